@@ -1,4 +1,6 @@
 // Slow and obvious versions for the tests to compare with. They use none of the program's tables.
+import random
+import ./network { Fact }
 import ./relations { Mask, Relation, Span, relation_between }
 
 // Every span whose edges are among the first few moments. n spans need 2n to take every shape.
@@ -43,4 +45,59 @@ pub fn mask_of(members: [Relation]) -> Mask {
   var mask: Mask = 0
   for member in members { mask |= member.bit() }
   mask
+}
+
+// Narrows every triangle over and over. Returns none if a pair is left with no relation.
+pub fn narrowed(event_count: Size, facts: [Fact]) -> List<List<Mask>>? {
+  var cells = List.filled(event_count, List.filled(event_count, Mask(8191)))
+  for a in 0..event_count { cells[a][a] = Relation.equals.bit() }
+  for fact in facts {
+    cells[fact.first][fact.second] &= fact.allowed
+    cells[fact.second][fact.first] &= converse(fact.allowed)
+  }
+
+  loop {
+    before = copy cells
+    for a in 0..event_count {
+      for b in 0..event_count {
+        for c in 0..event_count { cells[a][c] &= compose(cells[a][b], cells[b][c]) }
+      }
+    }
+
+    if cells.any(row => row.has(0)) { return none }
+    if cells == before { return cells }
+  }
+}
+
+fn converse(mask: Mask) -> Mask {
+  var turned: Mask = 0
+  for a in spans_within(4) {
+    for b in spans_within(4) {
+      if mask & relation_between(a, b).bit() != 0 { turned |= relation_between(b, a).bit() }
+    }
+  }
+
+  turned
+}
+
+// Generated facts use a few events and a few relations each, so that they often conflict.
+pub const few_events = 6
+pub type FewEvents = u32 where it < few_events
+pub data SmallFact { first: FewEvents, second: FewEvents, allowed: [Relation; 4] }
+
+pub fn SmallFact.fact(self) -> Fact { Fact { first: @first, second: @second, allowed: mask_of(@allowed) } }
+
+pub fn random_timeline(edit rng: random.Rng, event_count: Size, moments: Int) -> List<Span> {
+  List.filled_by(event_count, _ => {
+    start = rng.below(moments)
+    Span { start, end: start + 1 + rng.below(moments / 3) }
+  })
+}
+
+// Returns a fact that's true of the timeline, and that allows a few false relations too.
+pub fn true_fact(edit rng: random.Rng, timeline: [Span]) -> Fact {
+  (first, second) = (rng.below(timeline.size), rng.below(timeline.size))
+  noise = u16(rng.below(8192) & rng.below(8192) & rng.below(8192))
+  allowed = relation_between(timeline[first], timeline[second]).bit() | noise
+  Fact { first: u32(first), second: u32(second), allowed }
 }

@@ -1,0 +1,117 @@
+// Narrows the grid as facts arrive, and keeps a trail of every step that it took.
+//
+// The trail does three jobs. Its end is the queue of cells whose change has yet to be spread, it
+// undoes facts that turn out to conflict, and it shows which facts a conclusion came from.
+import ./grid { Event, Grid }
+import ./relations { Mask, compose, nothing }
+import ./scan
+
+// Says that `first` relates to `second` in one of the allowed ways.
+pub data Fact { first: Event, second: Event, allowed: Mask }
+
+// A cell is narrowed by the fact at some position, or by how both its events relate to a third.
+pub type Cause = fact(u32) | via(Event)
+
+pub data Step { first: Event, second: Event, before: Mask, after: Mask, cause: Cause }
+
+pub type Network {
+  pub readonly grid: Grid,
+  pub readonly facts: List<Fact> = [],
+  pub readonly trail: List<Step> = [],
+}
+
+pub fn Network.new() -> Network { Network { grid: Grid.new() } }
+
+pub fn Network.make_room(edit self, event_count: Size) { @grid.make_room(event_count) }
+
+// Adds all of the facts, or none of them if they lead to a contradiction.
+pub fn Network.add(edit self, facts: [Fact]) -> Bool {
+  (fact_count, step_count) = (@facts.size, @trail.size)
+  @facts.extend(facts)
+  if state(edit @grid, edit @trail, @facts, fact_count)
+      and settle(edit @grid, edit @trail, step_count) {
+    return true
+  }
+
+  undo(edit @grid, edit @trail, step_count)
+  @facts.truncate(fact_count)
+  false
+}
+
+// Each function from here to `narrow` returns false as soon as a cell has no relation left.
+
+fn state(edit grid: Grid, edit trail: List<Step>, facts: [Fact], from: Size) -> Bool {
+  for at in from..facts.size {
+    fact = facts[at]
+    if not narrow(edit grid, edit trail, fact.first, fact.second, fact.allowed, :fact(u32(at))) {
+      return false
+    }
+  }
+
+  true
+}
+
+// Spreads each step from `from` on, and the steps that those lead to, until nothing changes.
+fn settle(edit grid: Grid, edit trail: List<Step>, from: Size) -> Bool {
+  var next = from, found = List<Event>()
+  while next < trail.size {
+    step = trail[next]
+    next += 1
+    if grid.get(step.first, step.second) != step.after { continue }  // A later step will do it.
+    if not spread(edit grid, edit trail, step.first, step.second, edit found) { return false }
+    if not spread(edit grid, edit trail, step.second, step.first, edit found) { return false }
+  }
+
+  true
+}
+
+// Narrows how `first` relates to every event, by way of `via`. `found` is scratch space.
+fn spread(
+  edit grid: Grid,
+  edit trail: List<Step>,
+  first: Event,
+  via: Event,
+  edit found: List<Event>,
+) -> Bool {
+  found.clear()
+  scan.find_narrowable(grid.get(first, via), grid.rows[via], grid.rows[first], edit found)
+  for second in found {
+    if not infer(edit grid, edit trail, first, via, second) { return false }
+  }
+
+  true
+}
+
+inline fn infer(
+  edit grid: Grid,
+  edit trail: List<Step>,
+  first: Event,
+  via: Event,
+  second: Event,
+) -> Bool {
+  allowed = compose(grid.get(first, via), grid.get(via, second))
+  narrow(edit grid, edit trail, first, second, allowed, :via(via))
+}
+
+inline fn narrow(
+  edit grid: Grid,
+  edit trail: List<Step>,
+  first: Event,
+  second: Event,
+  allowed: Mask,
+  cause: Cause,
+) -> Bool {
+  before = grid.get(first, second)
+  after = before & allowed
+  if after != before {
+    grid.set(first, second, after)
+    trail.push(Step { first, second, before, after, cause })
+  }
+
+  after != nothing
+}
+
+fn undo(edit grid: Grid, edit trail: List<Step>, step_count: Size) {
+  for step in reverse trail[step_count..] { grid.set(step.first, step.second, step.before) }
+  trail.truncate(step_count)
+}
