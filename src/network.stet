@@ -5,6 +5,7 @@
 import ./grid { Event, Grid }
 import ./relations { Mask, compose, nothing }
 import ./scan
+import ./trace
 
 // Says that `first` relates to `second` in one of the allowed ways.
 pub data Fact { first: Event, second: Event, allowed: Mask }
@@ -12,7 +13,10 @@ pub data Fact { first: Event, second: Event, allowed: Mask }
 // A cell is narrowed by the fact at some position, or by how both its events relate to a third.
 pub type Cause = fact(u32) | via(Event)
 
-pub data Step { first: Event, second: Event, before: Mask, after: Mask, cause: Cause }
+// A cell that held `before` lost the relations that its cause doesn't allow.
+pub data Step { first: Event, second: Event, before: Mask, allowed: Mask, cause: Cause }
+
+pub fn Step.after(self) -> Mask { @before & @allowed }
 
 pub type Network {
   pub readonly grid: Grid,
@@ -26,26 +30,33 @@ pub fn Network.make_room(edit self, event_count: Size) { @grid.make_room(event_c
 
 // Adds all of the facts, or none of them if they lead to a contradiction.
 pub fn Network.add(edit self, facts: [Fact]) -> Bool {
-  (fact_count, step_count) = (@facts.size, @trail.size)
-  @facts.extend(facts)
-  if state(edit @grid, edit @trail, @facts, fact_count)
-      and settle(edit @grid, edit @trail, step_count) {
+  step_count = @trail.size
+  if state(edit @grid, edit @trail, facts, @facts.size) and settle(edit @grid, edit @trail, step_count) {
+    @facts.extend(facts)
     return true
   }
 
   undo(edit @grid, edit @trail, step_count)
-  @facts.truncate(fact_count)
   false
+}
+
+// If adding `facts` would lead to a contradiction, returns the positions of the network's own facts
+// that take part in it. Either way, it leaves the network as it was.
+pub fn Network.conflict_with(edit self, facts: [Fact]) -> List<Size>? {
+  step_count = @trail.size
+  fits = state(edit @grid, edit @trail, facts, @facts.size) and settle(edit @grid, edit @trail, step_count)
+  positions = if fits { none } else { trace.facts_behind(@grid, @trail).filter(at => at < @facts.size) }
+  undo(edit @grid, edit @trail, step_count)
+  positions
 }
 
 // Each function from here to `narrow` returns false as soon as a cell has no relation left.
 
-fn state(edit grid: Grid, edit trail: List<Step>, facts: [Fact], from: Size) -> Bool {
-  for at in from..facts.size {
-    fact = facts[at]
-    if not narrow(edit grid, edit trail, fact.first, fact.second, fact.allowed, :fact(u32(at))) {
-      return false
-    }
+// Narrows the cells that the facts name. The first fact is to have the position `position`.
+fn state(edit grid: Grid, edit trail: List<Step>, facts: [Fact], position: Size) -> Bool {
+  for at, fact in facts {
+    cause = Cause.fact(u32(position + at))
+    if not narrow(edit grid, edit trail, fact.first, fact.second, fact.allowed, cause) { return false }
   }
 
   true
@@ -57,7 +68,7 @@ fn settle(edit grid: Grid, edit trail: List<Step>, from: Size) -> Bool {
   while next < trail.size {
     step = trail[next]
     next += 1
-    if grid.get(step.first, step.second) != step.after { continue }  // A later step will do it.
+    if grid.get(step.first, step.second) != step.after() { continue }  // A later step will do it.
     if not spread(edit grid, edit trail, step.first, step.second, edit found) { return false }
     if not spread(edit grid, edit trail, step.second, step.first, edit found) { return false }
   }
@@ -105,7 +116,7 @@ inline fn narrow(
   after = before & allowed
   if after != before {
     grid.set(first, second, after)
-    trail.push(Step { first, second, before, after, cause })
+    trail.push(Step { first, second, before, allowed, cause })
   }
 
   after != nothing
