@@ -1,0 +1,67 @@
+import ./plain { mask_of }
+import ./relations { Span, has, relation_between }
+
+test "a statement has a clause for each thing that it says of its subject" {
+  expect parse(`"Siege of Karth" BEGAN during reign and ended before  "War and Peace"`)
+    == Sentence {
+      subject: "Siege of Karth",
+      clauses: [
+        Clause {
+          allowed: mask_of([:starts, :equals, :started_by, :during, :finishes, :overlapped_by]),
+          object: "reign",
+        },
+        Clause { allowed: mask_of([:before]), object: "War and Peace" },
+      ],
+    }
+
+  expect parse(`a before or met-by "before"`).clauses
+    == [Clause { allowed: mask_of([:before, :met_by]), object: "before" }]
+}
+
+test "each relation has a word" {
+  relation = each(Relation.all)
+  expect parse("a {word_for(relation)} b").clauses[0].allowed == relation.bit()
+}
+
+fn means(text: Str, is_true: fn(Span, Span) -> Bool) -> Bool {
+  allowed = parse(text).clauses[0].allowed
+  spans = plain.spans_within(4)
+  spans.all(a => spans.all(b => has(allowed, relation_between(a, b)) == is_true(a, b)))
+}
+
+test "a clause about an edge allows just the spans that it's true of" {
+  expect means("a began before b", (a, b) => a.start < b.start)
+  expect means("a began during b", (a, b) => b.start <= a.start < b.end)
+  expect means("a began after b", (a, b) => a.start > b.end)
+  expect means("a ended before b", (a, b) => a.end < b.start)
+  expect means("a ended during b", (a, b) => b.start < a.end <= b.end)
+  expect means("a ended after b", (a, b) => a.end > b.end)
+  expect means("a began after b began", (a, b) => a.start > b.start)
+  expect means("a began when b ended", (a, b) => a.start == b.end)
+  expect means("a ended before b ended", (a, b) => a.end < b.end)
+  expect means("a ended before or when b began", (a, b) => a.end <= b.start)
+  expect means("a began before or during b", (a, b) => a.start < b.end)
+}
+
+table Mistake | text: Str                | reason: Str {
+  empty       | ""                       | "expected an event's name, but found the end"
+  no_object   | "a before and after b"   | "expected an event's name, but found \"and\""
+  two_words   | "a before the war"       | "expected `and` or the end, but found \"war\""
+  misspelled  | "a began durring b"      | "expected `before`, `after`, `when` or `during`, but found \"durring\""
+  no_relation | "a b"                    | "expected `began`, `ended` or a relation such as `before`, but found \"b\""
+  bare_when   | "a began when b"         | "`when` needs `began` or `ended` after the name"
+  during_edge | "a began during b ended" | "`during` can't have `began` or `ended` after the name"
+  open_quote  | "a before \"b"           | "a quote isn't closed"
+  blank       | "a before \" \""         | "an event's name can't be blank"
+  comment     | "a before b#2"           | "a name with # or [ in it needs quotes"
+  newline     | "a before\nb"            | "a statement can't have control characters"
+}
+
+test "a mistake is named" {
+  mistake = each(Mistake.all)
+  expect parse(mistake.text) fails Unreadable { reason: mistake.reason }
+}
+
+test "any text is read or refused" (text: Text) {
+  _ = parse(text) catch _ { return }
+}
