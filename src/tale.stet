@@ -1,0 +1,80 @@
+// Statements as authors write them, alone or in a tale file:
+//
+//     [The Salt Chronicle]
+//     siege began during reign  # a comment
+import unicode
+import ./sentence { Sentence, Unreadable }
+
+// A statement that has been read, but that no world has accepted yet.
+pub type Draft {
+  pub readonly story: Text,
+  pub readonly text: Text,
+  pub readonly sentence: Sentence,
+}
+
+pub fn Draft.new(story: Str, text: Str) -> Draft {
+  trimmed = unicode.trim(text)
+  Draft { story: title(story), text: trimmed, sentence: sentence.parse(trimmed) }
+}
+
+fn title(story: Str) -> Str {
+  trimmed = unicode.trim(story)
+  if trimmed.is_empty() or trimmed.chars.any(c => c.is_unsafe_to_print()) {
+    fail Unreadable { reason: "a story's title can't be blank or have control characters" }
+  }
+
+  trimmed
+}
+
+pub data Line { number: Int, draft: Draft }
+pub data BadLine { number: Int, reason: Text }
+
+// Statements that come before any title belong to `default_story`.
+pub fn parse(text: Str, default_story: Str) -> List<Line> {
+  var story = copy default_story, lines = List<Line>()
+  for index, untrimmed in text.trim_prefix("\u{feff}").lines() {
+    number = index + 1
+    line = unicode.trim(untrimmed)
+    {
+      if line.strip_prefix("[") is some(rest) {
+        story = title(rest.strip_suffix("]")
+          else fail Unreadable { reason: "a title's line has to end with ]" })
+      } else if not without_comment(line).is_empty() {
+        lines.push(Line { number, draft: Draft.new(story, without_comment(line)) })
+      }
+    } catch e {
+      fail BadLine { number, reason: e.reason }
+    }
+  }
+
+  lines
+}
+
+fn without_comment(line: Str) -> Str {
+  var is_quoted = false
+  for at, byte in line.bytes {
+    if byte == '"' { is_quoted = not is_quoted }
+    if byte == '#' and not is_quoted { return line[..at] }
+  }
+
+  line
+}
+
+test "a tale has titles, statements, comments and blank lines" {
+  text = "\u{feff}a before b\r\n\n  # note\n[ Song #2 ]\n\"#1\" meets b  # why\n"
+  expect parse(text, "notes.tale") == [
+    Line { number: 1, draft: Draft("notes.tale", "a before b") },
+    Line { number: 5, draft: Draft("Song #2", "\"#1\" meets b") },
+  ]
+}
+
+test "a mistake is reported with its line" {
+  expect parse("a before b\n" + each("[Song", "[ ]", "[a\u{1b}]", "a before"), "x") fails BadLine {
+    number: 2,
+    ..,
+  }
+}
+
+test "any text is read or refused" (text: Text) {
+  _ = parse(text, "x") catch _ { return }
+}
