@@ -1,0 +1,95 @@
+// The statements that have been accepted, the events that they name, and what follows from them.
+import unicode
+import ./conflict
+import ./grid { Event }
+import ./network { Fact, Network }
+import ./relations { Mask, anything }
+import ./sentence { Sentence }
+import ./tale { Draft }
+
+// Its number stays the same for good, and isn't given to another statement.
+pub data Statement { number: Int, story: Text, text: Text, facts: List<Fact> }
+
+pub type Outcome =
+  | accepted(number: Int, new_events: List<Text>)
+  | repeated(number: Int)
+  | rejected(cited: List<Statement>)
+
+pub type World {
+  pub readonly statements: List<Statement> = [],
+  network: Network,
+  events: Map<Text, Event> = Map(),  // by `unicode.name_key`
+  owners: List<Size> = [],  // For each of the network's facts, its statement's position.
+  numbers: Map<(Text, Text), Int> = Map(),  // by story and text
+  next_number: Int = 1,
+}
+
+pub fn World.new() -> World { World { network: Network.new() } }
+
+pub fn World.event(self, name: Str) -> Event? { @events.get(unicode.name_key(name)) }
+
+// Returns the ways in which `first` may still relate to `second`.
+pub fn World.between(self, first: Event, second: Event) -> Mask { @network.grid.get(first, second) }
+
+pub fn World.add(edit self, draft: Draft) -> Outcome {
+  if @numbers.get((draft.story, draft.text)) is some(number) { return :repeated(number) }
+  (facts, new_events) = @facts_of(draft.sentence)
+  @network.make_room(@events.size + new_events.size)
+  if not @network.add(facts) { return :rejected(@cite(facts)) }
+
+  number = @next_number
+  @next_number += 1
+  @record(Statement { number, story: draft.story, text: draft.text, facts }, new_events)
+  :accepted(number, new_events)
+}
+
+// Returns statements that together exclude every relation that `between` leaves out.
+pub fn World.why(edit self, first: Event, second: Event) -> List<Statement> {
+  @cite([Fact { first, second, allowed: anything & ~@between(first, second) }])
+}
+
+// Also returns the names that the world doesn't have yet, which are given the next free numbers.
+fn World.facts_of(self, sentence: Sentence) -> (List<Fact>, List<Text>) {
+  var unknown = Map<Text, (Event, Text)>(), facts = List<Fact>()
+  first = @event_or_next(sentence.subject, edit unknown)
+  for clause in sentence.clauses {
+    second = @event_or_next(clause.object, edit unknown)
+    facts.push(Fact { first, second, allowed: clause.allowed })
+  }
+
+  (facts, unknown.map((_, named) => named.1))
+}
+
+fn World.event_or_next(self, name: Str, edit unknown: Map<Text, (Event, Text)>) -> Event {
+  key = unicode.name_key(name)
+  next = Event(@events.size + unknown.size)
+  @events.get(key) else unknown.get_or_insert(key, (next, name)).0
+}
+
+// Keeps a statement whose facts the network has just taken.
+fn World.record(edit self, take statement: Statement, new_events: [Text]) {
+  for name in new_events {
+    event = Event(@events.size)
+    @events[unicode.name_key(name)] = event
+  }
+
+  @owners.grow_by(statement.facts.size, @statements.size)
+  @numbers[(statement.story, statement.text)] = statement.number
+  @statements.push(statement)
+}
+
+// Returns statements that conflict with `proposed`, which the network can't take.
+fn World.cite(edit self, proposed: [Fact]) -> List<Statement> {
+  traced = @network.conflict_with(proposed) else panic("only a contradiction has a citation")
+  var positions = traced.map(at => @owners[at]).sorted()
+  positions.dedup()
+  cited =
+    conflict.trim(proposed, positions.map(at => @statements[at]), statement => statement.facts)
+
+  // Nothing proves the trace, so no author is blamed until the conflict has been found afresh.
+  if not conflict.is_found_among(cited.flat_map(statement => statement.facts) + proposed) {
+    panic("the cited statements should conflict on their own")
+  }
+
+  cited
+}

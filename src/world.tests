@@ -1,0 +1,73 @@
+import ./plain { SmallFact, few_events, mask_of }
+import ./sentence { word_for }
+
+fn World.say(edit self, text: Str) -> Outcome { @add(Draft("Tale", text)) }
+
+fn World.ask(self, first: Str, second: Str) -> Mask? {
+  @between(try @event(first), try @event(second))
+}
+
+fn Outcome.cited_numbers(self) -> List<Int>? {
+  if self is :rejected(cited) { cited.map(statement => statement.number) } else { none }
+}
+
+test "a contradiction cites its own statements and no others" {
+  var world = World.new()
+  expect world.say("Siege began during reign and ended before exile")
+    == :accepted(1, ["Siege", "reign", "exile"])
+  expect world.say("plague during reign") == :accepted(2, ["plague"])
+  expect world.say("exile meets return") == :accepted(3, ["return"])
+  expect world.say("exile meets return") == :repeated(3)
+  expect world.ask("SIEGE", "return") == mask_of([:before])
+  expect world.say("return before reign").cited_numbers() == [1, 3]
+}
+
+test "a statement can contradict itself" {
+  var world = World.new()
+  expect world.say(each("a before A", "a before b and after b")) == :rejected([])
+}
+
+test "a rejected statement leaves none of its clauses or events behind" {
+  var world = World.new()
+  _ = world.say("a before b")
+  _ = world.say("c before b")
+  expect world.say("a meets c and during ghost and after b").cited_numbers() == [1]
+  expect world.event("ghost") is none and world.ask("a", "c") == anything
+  expect world.say("other after b") == :accepted(3, ["other"])
+  expect world.ask("a", "other") == mask_of([:before])
+}
+
+fn SmallFact.text(self) -> Text { "e{@first} {@allowed.map(word_for).join(" or ")} e{@second}" }
+
+test "answers, reasons and citations agree with the plain version" (given: [SmallFact; 12]) {
+  var world = World.new(), accepted = List<Fact>()
+  for at, small in given {
+    match world.add(Draft("Tale {at}", small.text())) {
+      :accepted(_, _) => accepted.push(small.fact())
+      :rejected(cited) => {
+        facts = cited.map(statement => accepted[statement.number - 1])
+        expect plain.narrowed(few_events, facts + [small.fact()]) is none
+      }
+      :repeated(_) => panic("each statement has a story of its own")
+    }
+  }
+
+  cells = plain.narrowed(few_events, accepted) else panic("a contradiction was missed")
+  for asked in given.first_items(4) {
+    first = world.event("e{asked.first}") else continue
+    second = world.event("e{asked.second}") else continue
+    cell = cells[asked.first][asked.second]
+    expect world.between(first, second) == cell
+
+    reasons = world.why(first, second).map(statement => accepted[statement.number - 1])
+    otherwise = Fact { ..asked.fact(), allowed: anything & ~cell }
+    expect plain.narrowed(few_events, reasons + [otherwise]) is none
+  }
+}
+
+test "a contradiction that's too long to trim is cited all the same" {
+  var world = World.new()
+  for i in 0..110 { _ = world.say("e{i} before e{i + 1}") }
+  _ = world.say("aside during e50")
+  expect world.say("e110 meets e0").cited_numbers() == List.filled_by(110, i => i + 1)
+}
