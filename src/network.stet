@@ -31,7 +31,8 @@ pub fn Network.make_room(edit self, event_count: Size) { @grid.make_room(event_c
 // Adds all of the facts, or none of them if they lead to a contradiction.
 pub fn Network.add(edit self, facts: [Fact]) -> Bool {
   step_count = @trail.size
-  if state(edit @grid, edit @trail, facts, @facts.size) and settle(edit @grid, edit @trail, step_count) {
+  if state(edit @grid, edit @trail, facts, @facts.size)
+      and settle(edit @grid, edit @trail, step_count) {
     @facts.extend(facts)
     return true
   }
@@ -44,8 +45,14 @@ pub fn Network.add(edit self, facts: [Fact]) -> Bool {
 // that take part in it. Either way, it leaves the network as it was.
 pub fn Network.conflict_with(edit self, facts: [Fact]) -> List<Size>? {
   step_count = @trail.size
-  fits = state(edit @grid, edit @trail, facts, @facts.size) and settle(edit @grid, edit @trail, step_count)
-  positions = if fits { none } else { trace.facts_behind(@grid, @trail).filter(at => at < @facts.size) }
+  fits = state(edit @grid, edit @trail, facts, @facts.size)
+    and settle(edit @grid, edit @trail, step_count)
+  positions = if fits {
+    none
+  } else {
+    trace.facts_behind(@grid, @trail).filter(at => at < @facts.size)
+  }
+
   undo(edit @grid, edit @trail, step_count)
   positions
 }
@@ -56,7 +63,9 @@ pub fn Network.conflict_with(edit self, facts: [Fact]) -> List<Size>? {
 fn state(edit grid: Grid, edit trail: List<Step>, facts: [Fact], position: Size) -> Bool {
   for at, fact in facts {
     cause = Cause.fact(u32(position + at))
-    if not narrow(edit grid, edit trail, fact.first, fact.second, fact.allowed, cause) { return false }
+    if not narrow(edit grid, edit trail, fact.first, fact.second, fact.allowed, cause) {
+      return false
+    }
   }
 
   true

@@ -21,7 +21,8 @@ fn find_triangles() -> [[Mask; 13]; 13] {
   for a in spans {
     for b in spans {
       for c in spans {
-        found[Int(relation_between(a, b))][Int(relation_between(b, c))] |= relation_between(a, c).bit()
+        found[Int(relation_between(a, b))][Int(relation_between(b, c))] |= relation_between(a, c)
+          .bit()
       }
     }
   }
@@ -85,7 +86,9 @@ pub const few_events = 6
 pub type FewEvents = u32 where it < few_events
 pub data SmallFact { first: FewEvents, second: FewEvents, allowed: [Relation; 4] }
 
-pub fn SmallFact.fact(self) -> Fact { Fact { first: @first, second: @second, allowed: mask_of(@allowed) } }
+pub fn SmallFact.fact(self) -> Fact {
+  Fact { first: @first, second: @second, allowed: mask_of(@allowed) }
+}
 
 pub fn random_timeline(edit rng: random.Rng, event_count: Size, moments: Int) -> List<Span> {
   List.filled_by(event_count, _ => {
