@@ -18,6 +18,9 @@ pub data Step { first: Event, second: Event, before: Mask, allowed: Mask, cause:
 
 pub fn Step.after(self) -> Mask { @before & @allowed }
 
+// All that's needed to take a step again: the cell, and the event that it was narrowed by way of.
+pub data Inference { first: Event, via: Event, second: Event }
+
 pub type Network {
   pub readonly grid: Grid,
   pub readonly facts: List<Fact> = [],
@@ -39,6 +42,26 @@ pub fn Network.add(edit self, facts: [Fact]) -> Bool {
 
   undo(edit @grid, edit @trail, step_count)
   false
+}
+
+// Adds facts by the inferences that `add` once made for them, which is far quicker than searching.
+// Each is worked out again, so a wrong one can't rule out anything that the facts allow. Changes
+// nothing and returns false if one names an unknown event or leads to a contradiction.
+pub fn Network.replay(edit self, facts: [Fact], inferences: [Inference]) -> Bool {
+  step_count = @trail.size
+  if state(edit @grid, edit @trail, facts, @facts.size) and infer_each(edit @grid, edit @trail, inferences) {
+    @facts.extend(facts)
+    return true
+  }
+
+  undo(edit @grid, edit @trail, step_count)
+  false
+}
+
+pub fn Network.inferences(self, from_step: Size, to_step: Size) -> List<Inference> {
+  @trail[from_step..to_step].filter_map(step => {
+    if step.cause is :via(via) { Inference { first: step.first, via, second: step.second } } else { none }
+  })
 }
 
 // If adding `facts` would lead to a contradiction, returns the positions of the network's own facts
@@ -96,6 +119,16 @@ fn spread(
   found.clear()
   scan.find_narrowable(grid.get(first, via), grid.rows[via], grid.rows[first], edit found)
   for second in found {
+    if not infer(edit grid, edit trail, first, via, second) { return false }
+  }
+
+  true
+}
+
+fn infer_each(edit grid: Grid, edit trail: List<Step>, inferences: [Inference]) -> Bool {
+  for inference in inferences {
+    Inference { first, via, second } = inference
+    if max(first, max(via, second)) >= grid.rows.size { return false }
     if not infer(edit grid, edit trail, first, via, second) { return false }
   }
 

@@ -2,6 +2,7 @@
 import random
 import ./network { Fact }
 import ./relations { Mask, Relation, Span, relation_between }
+import ./sentence { word_for }
 
 // Every span whose edges are among the first few moments. n spans need 2n to take every shape.
 pub fn spans_within(moments: Int) -> List<Span> {
@@ -89,6 +90,8 @@ pub data SmallFact { first: FewEvents, second: FewEvents, allowed: [Relation; 4]
 pub fn SmallFact.fact(self) -> Fact {
   Fact { first: @first, second: @second, allowed: mask_of(@allowed) }
 }
+
+pub fn SmallFact.text(self) -> Text { "e{@first} {@allowed.map(word_for).join(" or ")} e{@second}" }
 
 pub fn random_timeline(edit rng: random.Rng, event_count: Size, moments: Int) -> List<Span> {
   List.filled_by(event_count, _ => {

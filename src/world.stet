@@ -2,7 +2,7 @@
 import unicode
 import ./conflict
 import ./grid { Event }
-import ./network { Fact, Network }
+import ./network { Fact, Inference, Network }
 import ./relations { Mask, anything }
 import ./sentence { Sentence }
 import ./tale { Draft }
@@ -20,11 +20,12 @@ pub type World {
   network: Network,
   events: Map<Text, Event> = Map(),  // by `unicode.name_key`
   owners: List<Size> = [],  // For each of the network's facts, its statement's position.
+  step_counts: List<Size> = [0],  // The trail's size at first, and after each statement.
   numbers: Map<(Text, Text), Int> = Map(),  // by story and text
-  next_number: Int = 1,
+  pub readonly next_number: Int,
 }
 
-pub fn World.new() -> World { World { network: Network.new() } }
+pub fn World.new(next_number: Int = 1) -> World { World { network: Network.new(), next_number } }
 
 pub fn World.event(self, name: Str) -> Event? { @events.get(unicode.name_key(name)) }
 
@@ -41,6 +42,20 @@ pub fn World.add(edit self, draft: Draft) -> Outcome {
   @next_number += 1
   @record(Statement { number, story: draft.story, text: draft.text, facts }, new_events)
   :accepted(number, new_events)
+}
+
+// Returns what was inferred when the statement at this position was added.
+pub fn World.inferences(self, position: Size) -> List<Inference> {
+  @network.inferences(@step_counts[position], @step_counts[position + 1])
+}
+
+// Puts back a statement that was saved with its inferences. Returns false if they don't fit.
+pub fn World.restore(edit self, number: Int, draft: Draft, inferences: [Inference]) -> Bool {
+  (facts, new_events) = @facts_of(draft.sentence)
+  @network.make_room(@events.size + new_events.size)
+  if not @network.replay(facts, inferences) { return false }
+  @record(Statement { number, story: draft.story, text: draft.text, facts }, new_events)
+  true
 }
 
 // Returns statements that together exclude every relation that `between` leaves out.
@@ -74,6 +89,7 @@ fn World.record(edit self, take statement: Statement, new_events: [Text]) {
   }
 
   @owners.grow_by(statement.facts.size, @statements.size)
+  @step_counts.push(@network.trail.size)
   @numbers[(statement.story, statement.text)] = statement.number
   @statements.push(statement)
 }

@@ -1,5 +1,4 @@
 import ./plain { SmallFact, few_events, mask_of }
-import ./sentence { word_for }
 
 fn World.say(edit self, text: Str) -> Outcome { @add(Draft("Tale", text)) }
 
@@ -36,8 +35,6 @@ test "a rejected statement leaves none of its clauses or events behind" {
   expect world.say("other after b") == :accepted(3, ["other"])
   expect world.ask("a", "other") == mask_of([:before])
 }
-
-fn SmallFact.text(self) -> Text { "e{@first} {@allowed.map(word_for).join(" or ")} e{@second}" }
 
 test "answers, reasons and citations agree with the plain version" (given: [SmallFact; 12]) {
   var world = World.new(), accepted = List<Fact>()
