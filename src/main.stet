@@ -4,21 +4,38 @@ import io
 import printf
 import system
 import ./report { Report, Submission }
-import ./tale
+import ./saved
+import ./sentence
+import ./tale { Draft }
 import ./world { World }
 
 // Checks statements about when things happened, and traces contradictions to their stories.
-data Options { command: Command }
+data Options {
+  world: cli.File?,  // the world's file, if it isn't world.tales
+  command: Command,
+}
 
 type Command =
+  // add a statement, such as 'siege began during reign'
+  | add(story: Text, statement: Text, Adding)
+  | import_tales(tales: TaleFiles, Adding)  // add the statements in tale files
   | check(tales: TaleFiles)  // look for contradictions among tale files, without a world
 
 type TaleFiles = List<cli.File> where it.size > 0
 
-Options is cli.Cli { command as "COMMAND" }
+data Adding {
+  dry_run: Bool,  // say what would happen, and save nothing
+}
+
+Options is cli.Cli { world as "-w --world FILE", command as "COMMAND" }
+Command is cli.Cli { import_tales as "import" }
+Adding is cli.Cli { dry_run as "-n --dry-run" }
 
 // The command couldn't be carried out.
 data Trouble { message: Text }
+
+// Stops a world's file from being created with nothing in it.
+data NothingToSave {}
 
 fn read_tales(files: [cli.File]) -> List<Submission> {
   var submissions = List<Submission>()
@@ -36,11 +53,39 @@ fn read_tales(files: [cli.File]) -> List<Submission> {
   submissions
 }
 
+// `file` is none if there's no such file yet.
+fn load(file: [u8]?) -> World {
+  contents = file else return World.new()
+  saved.decode(contents)
+    else fail Trouble { message: "the world's file is damaged, or isn't a world" }
+}
+
+fn add_to_world(path: Path, submissions: [Submission], adding: Adding) -> Report {
+  if adding.dry_run {
+    var world = if io.exists(path) { load(io.read(path)) } else { World.new() }
+    return report.submit(edit world, submissions, will_save: false)
+  }
+
+  var result = Report { text: "" }
+  io.update(path, file => {
+    var world = load(file)
+    result = report.submit(edit world, submissions, will_save: true)
+    if result.added > 0 { saved.encode(world) } else { file else fail NothingToSave {} }
+  }) catch NothingToSave {} {}
+
+  result
+}
+
 fn run(options: Options) -> Report {
+  path: Path = options.world?.path() else "world.tales"
   match options.command {
+    :add(story, text, adding) => {
+      add_to_world(path, [Submission { place: "new", draft: Draft(story, text) }], adding)
+    }
+    :import_tales(files, adding) => add_to_world(path, read_tales(files), adding)
     :check(files) => {
       var empty = World.new()
-      report.submit(edit empty, read_tales(files))
+      report.submit(edit empty, read_tales(files), will_save: false)
     }
   }
 }
@@ -50,6 +95,7 @@ fn main() -> u8 {
   result = run(options) catch e {
     message = match e {
       Trouble(trouble) => trouble.message
+      sentence.Unreadable(mistake) => mistake.reason
       io.Error(error) => error.unquoted()
     }
 

@@ -1,5 +1,8 @@
 // These tests run the real main on a simulated machine.
-import server/scenarios { CommandResult, run_command, start_command, write_file }
+import server/scenarios {
+  CommandResult, check_all_or_nothing, check_concurrent, read_file_bytes, run_command,
+  start_command, write_file,
+}
 
 const salt = """
   [The Salt Chronicle]
@@ -30,8 +33,10 @@ fn trouble(message: Str) -> CommandResult {
 
 test "check finds that two tales can't both be true" with scenarios {
   with_tool(() => {
-    expect run_command("check salt").stdout == "2 statements would be added.\n" + caveat
-    expect run_command("check song").stdout == "3 statements would be added.\n" + caveat
+    expect run_command("check salt").stdout
+      == "2 statements would be added.\nNew events: siege, reign, exile, plague.\n" + caveat
+    expect run_command("check song").stdout
+      == "3 statements would be added.\nNew events: exile, return, reign, feast.\n" + caveat
     expect run_command("check salt song") == printed(
       """
         Contradiction. These can't all be true, so the last is rejected:
@@ -40,6 +45,7 @@ test "check finds that two tales can't both be true" with scenarios {
           song:3  [Song of Return] return before reign
 
         4 statements would be added, 1 rejected.
+        New events: siege, reign, exile, plague, return, feast.
         """,
       exit_code: 1,
     )
@@ -58,8 +64,9 @@ test "a contradiction that narrowing misses isn't called consistent" with scenar
         """,
     )
 
-    expect run_command("check wars")
-      == CommandResult { stdout: "3 statements would be added.\n" + caveat }
+    expect run_command("check wars") == CommandResult {
+      stdout: "3 statements would be added.\nNew events: a, reign, b, c.\n" + caveat,
+    }
   })
 }
 
@@ -71,6 +78,88 @@ test "a tale that can't be read is trouble, and not a contradiction" with scenar
     expect run_command("check lost") == trouble("lost: no such file or folder")
     expect run_command("check").exit_code == 2
     expect run_command("--help").stdout.contains("usage")
+  })
+}
+
+test "a world keeps what's accepted, and cites it in later runs" with scenarios {
+  with_tool(() => {
+    expect run_command("import salt") == CommandResult {
+      stdout: "2 statements added as #1 to #2.\nNew events: siege, reign, exile, plague.\n"
+        + caveat,
+    }
+
+    expect run_command("add Song 'exile meets return'")
+      == CommandResult { stdout: "1 statement added as #3.\nNew events: return.\n" + caveat }
+
+    before = read_file_bytes("world.tales")
+    expect run_command("add Rumor 'return meets ghost and before reign'") == printed(
+      """
+        Contradiction. These can't all be true, so the last is rejected:
+          #1   [The Salt Chronicle] siege began during reign and ended before exile
+          #3   [Song] exile meets return
+          new  [Rumor] return meets ghost and before reign
+
+        0 statements added, 1 rejected.
+        """,
+      exit_code: 1,
+    )
+
+    expect run_command("import salt").stdout == "0 statements added, 2 already there.\n" + caveat
+    expect run_command("add --dry-run Song 'return after plague'").stdout
+      == "1 statement would be added.\n" + caveat
+    expect run_command("import --dry-run song").exit_code == 1
+    expect read_file_bytes("world.tales") == before
+    expect run_command("--world other add Rumor 'return before reign'").exit_code == 0
+  })
+}
+
+test "no world is made for a statement that's rejected, unreadable or only tried" with scenarios {
+  with_tool(() => {
+    expect run_command("add Rumor 'a before a'") == printed(
+      """
+        Contradiction. This can't be true:
+          new  [Rumor] a before a
+
+        0 statements added, 1 rejected.
+        """,
+      exit_code: 1,
+    )
+
+    expect run_command("add ' ' 'a before b'")
+      == trouble("a story's title can't be blank or have control characters")
+    expect run_command("import salt lost") == trouble("lost: no such file or folder")
+    expect run_command("import -n salt").exit_code == 0
+    expect read_file_bytes("world.tales") is none
+  })
+}
+
+test "a file that isn't a world is left alone" with scenarios {
+  with_tool(() => {
+    expect run_command("-w salt import song")
+      == trouble("the world's file is damaged, or isn't a world")
+    expect read_file_bytes("salt") == salt.bytes
+  })
+}
+
+// Each pair of these is run on the same world, with one paused at each of its file operations.
+table Concurrent | arguments: Str {
+  one_way        | "add One 'siege before feast'"
+  other_way      | "add Other 'feast before plague'"
+  song           | "import song"
+}
+
+test "two editors at once act as if one went first" (first: Concurrent, second: Concurrent)
+    with scenarios {
+  with_tool(() => {
+    _ = run_command("import salt")
+    check_concurrent(first.arguments, second.arguments)
+  })
+}
+
+test "whatever fails, the world is the old one or the new one" with scenarios {
+  with_tool(() => {
+    _ = run_command("import salt")
+    check_all_or_nothing("add Song 'exile meets return'")
   })
 }
 

@@ -49,7 +49,8 @@ pub fn Network.add(edit self, facts: [Fact]) -> Bool {
 // nothing and returns false if one names an unknown event or leads to a contradiction.
 pub fn Network.replay(edit self, facts: [Fact], inferences: [Inference]) -> Bool {
   step_count = @trail.size
-  if state(edit @grid, edit @trail, facts, @facts.size) and infer_each(edit @grid, edit @trail, inferences) {
+  if state(edit @grid, edit @trail, facts, @facts.size)
+      and infer_each(edit @grid, edit @trail, inferences) {
     @facts.extend(facts)
     return true
   }
@@ -60,7 +61,11 @@ pub fn Network.replay(edit self, facts: [Fact], inferences: [Inference]) -> Bool
 
 pub fn Network.inferences(self, from_step: Size, to_step: Size) -> List<Inference> {
   @trail[from_step..to_step].filter_map(step => {
-    if step.cause is :via(via) { Inference { first: step.first, via, second: step.second } } else { none }
+    if step.cause is :via(via) {
+      Inference { first: step.first, via, second: step.second }
+    } else {
+      none
+    }
   })
 }
 

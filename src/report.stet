@@ -8,14 +8,23 @@ const none_found = "No contradiction found, which doesn't prove that there is no
 // `place` says where a statement was read, such as "salt.tale:4".
 pub data Submission { place: Text, draft: Draft }
 
-pub data Report { text: Text, rejected: Int = 0 }
+pub data Report { text: Text, added: Int = 0, rejected: Int = 0 }
 
-// Offers each statement in turn. One that's rejected doesn't stop those after it.
-pub fn submit(edit world: World, submissions: [Submission]) -> Report {
-  var text = "", places = Map<Int, Text>(), repeated = 0, rejected = 0
+// New events are named, so that a misspelled one is noticed.
+const most_events_named = 10
+
+// Offers each statement in turn. One that's rejected doesn't stop those after it. If the world
+// won't be saved, the new statements' numbers would mean nothing, so they're cited by their places.
+pub fn submit(edit world: World, submissions: [Submission], will_save: Bool) -> Report {
+  var text = "", numbers = List<Int>(), places = Map<Int, Text>(), new_events = List<Text>()
+  var repeated = 0, rejected = 0
   for submission in submissions {
     match world.add(submission.draft) {
-      :accepted(number, _) => places[number] = submission.place
+      :accepted(number, names) => {
+        numbers.push(number)
+        new_events.extend(names)
+        if not will_save { places[number] = submission.place }
+      }
       :repeated(_) => repeated += 1
       :rejected(cited) => {
         rejected += 1
@@ -24,10 +33,30 @@ pub fn submit(edit world: World, submissions: [Submission]) -> Report {
     }
   }
 
-  text.add("{places.size.with_noun("statement", "statements")} would be added")
+  text.add(numbers.size.with_noun("statement", "statements"))
+  text.add(if will_save { " added{as_numbers(numbers)}" } else { " would be added" })
   if repeated > 0 { text.add(", {repeated} already there") }
-  text.add(if rejected > 0 { ", {rejected} rejected.\n" } else { ".\n{none_found}\n" })
-  Report { text, rejected }
+  text.add(if rejected > 0 { ", {rejected} rejected.\n" } else { ".\n" })
+  if not new_events.is_empty() { text.add("New events: {some_of(new_events)}.\n") }
+  if rejected == 0 { text.add("{none_found}\n") }
+  Report { text, added: numbers.size, rejected }
+}
+
+fn as_numbers(consecutive: [Int]) -> Text {
+  match consecutive {
+    [] => ""
+    [only] => " as #{only}"
+    [first, .., last] => " as #{first} to #{last}"
+  }
+}
+
+fn some_of(names: [Text]) -> Text {
+  named = names.first_items(most_events_named).join(", ")
+  if names.size > most_events_named {
+    "{named} and {names.size - most_events_named} more"
+  } else {
+    named
+  }
 }
 
 fn contradiction(cited: [Statement], places: Map<Int, Text>, rejected: Submission) -> Text {
