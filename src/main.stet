@@ -19,12 +19,17 @@ type Command =
   // add a statement, such as 'siege began during reign'
   | add(story: Text, statement: Text, Adding)
   | import_tales(tales: TaleFiles, Adding)  // add the statements in tale files
+  | ask(event: Text, other: Text, Asking)  // list the ways in which two events may relate
   | check(tales: TaleFiles)  // look for contradictions among tale files, without a world
 
 type TaleFiles = List<cli.File> where it.size > 0
 
 data Adding {
   dry_run: Bool,  // say what would happen, and save nothing
+}
+
+data Asking {
+  why: Bool,  // cite the statements that rule out the rest
 }
 
 Options is cli.Cli { world as "-w --world FILE", command as "COMMAND" }
@@ -83,6 +88,10 @@ fn run(options: Options) -> Report {
       add_to_world(path, [Submission { place: "new", draft: Draft(story, text) }], adding)
     }
     :import_tales(files, adding) => add_to_world(path, read_tales(files), adding)
+    :ask(event, other, asking) => {
+      var world = load(io.read(path))
+      Report { text: report.answer(edit world, event, other, says_why: asking.why) }
+    }
     :check(files) => {
       var empty = World.new()
       report.submit(edit empty, read_tales(files), will_save: false)
@@ -96,6 +105,7 @@ fn main() -> u8 {
     message = match e {
       Trouble(trouble) => trouble.message
       sentence.Unreadable(mistake) => mistake.reason
+      report.UnknownEvent(event) => "no statement mentions {event.name}"
       io.Error(error) => error.unquoted()
     }
 

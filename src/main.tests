@@ -141,11 +141,41 @@ test "a file that isn't a world is left alone" with scenarios {
   })
 }
 
+test "ask lists what's left, and why" with scenarios {
+  with_tool(() => {
+    expect run_command("ask siege reign") == trouble("world.tales: no such file or folder")
+    _ = run_command("import salt")
+    expect run_command("ask plague Reign") == printed("""
+      How plague may relate to Reign (5 of 13 not ruled out):
+        during         began and ended partway through Reign
+        finishes       began partway through Reign, and ended with it
+        after          began after Reign ended
+        met-by         began just as Reign ended
+        overlapped-by  began partway through Reign, and outlasted it
+      What isn't ruled out may still be impossible.
+      """)
+
+    _ = run_command("add Aside 'feast after plague'")
+    expect run_command("ask --why exile plague") == printed("""
+      How exile may relate to plague (1 of 13 not ruled out):
+        after  began after plague ended
+      The rest are ruled out by:
+        #1  [The Salt Chronicle] siege began during reign and ended before exile
+        #2  [The Salt Chronicle] plague during siege
+      What isn't ruled out may still be impossible.
+      """)
+
+    expect run_command("ask --why feast exile") == run_command("ask feast exile")
+    expect run_command("ask siege dragon") == trouble("no statement mentions dragon")
+  })
+}
+
 // Each pair of these is run on the same world, with one paused at each of its file operations.
 table Concurrent | arguments: Str {
   one_way        | "add One 'siege before feast'"
   other_way      | "add Other 'feast before plague'"
   song           | "import song"
+  ask            | "ask siege feast"
 }
 
 test "two editors at once act as if one went first" (first: Concurrent, second: Concurrent)
@@ -159,7 +189,7 @@ test "two editors at once act as if one went first" (first: Concurrent, second: 
 test "whatever fails, the world is the old one or the new one" with scenarios {
   with_tool(() => {
     _ = run_command("import salt")
-    check_all_or_nothing("add Song 'exile meets return'")
+    check_all_or_nothing("add Song 'exile meets return'", reads: ["ask siege return"])
   })
 }
 

@@ -1,4 +1,6 @@
 // Puts statements to a world, and words what comes of it.
+import ./relations { Relation, has }
+import ./sentence { word_for }
 import ./tale { Draft }
 import ./world { Statement, World }
 
@@ -62,10 +64,10 @@ fn some_of(names: [Text]) -> Text {
 fn contradiction(cited: [Statement], places: Map<Int, Text>, rejected: Submission) -> Text {
   var rows = cited.map(statement => {
     label = places.get(statement.number) else "#{statement.number}"
-    (copy label, "[{statement.story}] {statement.text}")
+    (copy label, quoted(statement.story, statement.text))
   })
 
-  rows.push((rejected.place, "[{rejected.draft.story}] {rejected.draft.text}"))
+  rows.push((rejected.place, quoted(rejected.draft.story, rejected.draft.text)))
   verdict = if cited.is_empty() {
     "This can't be true"
   } else {
@@ -74,6 +76,48 @@ fn contradiction(cited: [Statement], places: Map<Int, Text>, rejected: Submissio
 
   "Contradiction. {verdict}:\n{two_columns(rows)}\n"
 }
+
+pub data UnknownEvent { name: Text }
+
+// Lists the ways in which one event may still relate to another.
+pub fn answer(edit world: World, first_name: Str, second_name: Str, says_why: Bool) -> Text {
+  first = world.event(first_name) else fail UnknownEvent { name: first_name }
+  second = world.event(second_name) else fail UnknownEvent { name: second_name }
+  remaining = world.between(first, second)
+  rows = Relation.all
+    .filter(relation => has(remaining, relation))
+    .map(relation => (word_for(relation), meaning(relation, second_name)))
+
+  var text = "How {first_name} may relate to {second_name} ({rows.size} of 13 not ruled out):\n"
+  text.add(two_columns(rows))
+  reasons = if says_why { world.why(first, second) } else { [] }
+  if not reasons.is_empty() {
+    text.add("The rest are ruled out by:\n")
+    text.add(
+      two_columns(reasons.map(reason => ("#{reason.number}", quoted(reason.story, reason.text))))
+    )
+  }
+
+  text + "What isn't ruled out may still be impossible.\n"
+}
+
+table meaning(relation: Relation, other: Str) -> Text {
+  :before        | _ => "ended before {other} began"
+  :meets         | _ => "ended just as {other} began"
+  :overlaps      | _ => "began first, and ended partway through {other}"
+  :starts        | _ => "began with {other}, and ended first"
+  :during        | _ => "began and ended partway through {other}"
+  :finishes      | _ => "began partway through {other}, and ended with it"
+  :equals        | _ => "began and ended with {other}"
+  :after         | _ => "began after {other} ended"
+  :met_by        | _ => "began just as {other} ended"
+  :overlapped_by | _ => "began partway through {other}, and outlasted it"
+  :started_by    | _ => "began with {other}, and outlasted it"
+  :contains      | _ => "began first, and outlasted {other}"
+  :finished_by   | _ => "began first, and ended with {other}"
+}
+
+fn quoted(story: Str, text: Str) -> Text { "[{story}] {text}" }
 
 fn two_columns(rows: [(Text, Text)]) -> Text {
   width = rows.map(row => row.0.char_count()).max() else return ""
