@@ -20,8 +20,11 @@ type Command =
   | add(story: Text, statement: Text, Adding)
   | import_tales(tales: TaleFiles, Adding)  // add the statements in tale files
   | ask(event: Text, other: Text, Asking)  // list the ways in which two events may relate
+  | list  // print the world's statements as a tale file, with their numbers
+  | retract(numbers: Numbers)  // take statements back
   | check(tales: TaleFiles)  // look for contradictions among tale files, without a world
 
+type Numbers = List<Int> where it.size > 0
 type TaleFiles = List<cli.File> where it.size > 0
 
 data Adding {
@@ -81,6 +84,17 @@ fn add_to_world(path: Path, submissions: [Submission], adding: Adding) -> Report
   result
 }
 
+fn retract_from_world(path: Path, numbers: [Int]) -> Report {
+  var text = ""
+  io.update(path, file => {
+    var world = load(file else fail io.error(path, :missing))
+    text = report.retract(edit world, numbers)
+    saved.encode(world)
+  })
+
+  Report { text }
+}
+
 fn run(options: Options) -> Report {
   path: Path = options.world?.path() else "world.tales"
   match options.command {
@@ -92,6 +106,8 @@ fn run(options: Options) -> Report {
       var world = load(io.read(path))
       Report { text: report.answer(edit world, event, other, says_why: asking.why) }
     }
+    :list => Report { text: report.listing(load(io.read(path))) }
+    :retract(numbers) => retract_from_world(path, numbers)
     :check(files) => {
       var empty = World.new()
       report.submit(edit empty, read_tales(files), will_save: false)
@@ -106,6 +122,7 @@ fn main() -> u8 {
       Trouble(trouble) => trouble.message
       sentence.Unreadable(mistake) => mistake.reason
       report.UnknownEvent(event) => "no statement mentions {event.name}"
+      report.UnknownStatement(statement) => "there's no statement #{statement.number}"
       io.Error(error) => error.unquoted()
     }
 

@@ -170,11 +170,47 @@ test "ask lists what's left, and why" with scenarios {
   })
 }
 
+test "a retracted statement takes its conclusions with it, but not its number" with scenarios {
+  with_tool(() => {
+    expect run_command("retract 1") == trouble("world.tales: no such file or folder")
+    expect run_command("import salt song").exit_code == 1
+    expect run_command("retract 1 9") == trouble("there's no statement #9")
+    expect run_command("retract 4 1") == printed("""
+      Retracted:
+        #1  [The Salt Chronicle] siege began during reign and ended before exile
+        #4  [Song of Return] feast starts return
+      """)
+
+    expect run_command("ask siege reign") == trouble("no statement mentions reign")
+    expect run_command("import song").exit_code == 0
+    expect run_command("list") == printed("""
+      [The Salt Chronicle]
+      plague during siege  #2
+
+      [Song of Return]
+      exile meets return  #3
+      return before reign  #5
+      feast starts return  #6
+      """)
+  })
+}
+
+test "a listing can be imported, whatever its names and titles" with scenarios {
+  with_tool(() => {
+    expect run_command(`add '[Book] #2 "Ansa' '"[war] #1" before Ægir'`).exit_code == 0
+    listing = run_command("list").stdout
+    write_file("listing", listing)
+    expect run_command("-w copy import listing").exit_code == 0
+    expect run_command("-w copy list").stdout == listing
+  })
+}
+
 // Each pair of these is run on the same world, with one paused at each of its file operations.
 table Concurrent | arguments: Str {
   one_way        | "add One 'siege before feast'"
   other_way      | "add Other 'feast before plague'"
   song           | "import song"
+  retract        | "retract 2"
   ask            | "ask siege feast"
 }
 
@@ -189,7 +225,9 @@ test "two editors at once act as if one went first" (first: Concurrent, second: 
 test "whatever fails, the world is the old one or the new one" with scenarios {
   with_tool(() => {
     _ = run_command("import salt")
-    check_all_or_nothing("add Song 'exile meets return'", reads: ["ask siege return"])
+    check_all_or_nothing(each("add Song 'exile meets return'", "retract 1"), reads: [
+      "ask siege return", "list",
+    ])
   })
 }
 

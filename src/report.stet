@@ -91,12 +91,7 @@ pub fn answer(edit world: World, first_name: Str, second_name: Str, says_why: Bo
   var text = "How {first_name} may relate to {second_name} ({rows.size} of 13 not ruled out):\n"
   text.add(two_columns(rows))
   reasons = if says_why { world.why(first, second) } else { [] }
-  if not reasons.is_empty() {
-    text.add("The rest are ruled out by:\n")
-    text.add(
-      two_columns(reasons.map(reason => ("#{reason.number}", quoted(reason.story, reason.text))))
-    )
-  }
+  if not reasons.is_empty() { text.add("The rest are ruled out by:\n{numbered(reasons)}") }
 
   text + "What isn't ruled out may still be impossible.\n"
 }
@@ -115,6 +110,36 @@ table meaning(relation: Relation, other: Str) -> Text {
   :started_by    | _ => "began with {other}, and outlasted it"
   :contains      | _ => "began first, and outlasted {other}"
   :finished_by   | _ => "began first, and ended with {other}"
+}
+
+// Writes the world as a tale file, with each statement's number in a comment.
+pub fn listing(world: World) -> Text {
+  stories = world.statements.chunks_by(statement => statement.story).map(statements => {
+    lines = statements.map(statement => "{statement.text}  #{statement.number}\n")
+    "[{statements[0].story}]\n{lines.join("")}"
+  })
+
+  stories.join("\n")
+}
+
+pub data UnknownStatement { number: Int }
+
+pub fn retract(edit world: World, numbers: [Int]) -> Text {
+  for number in numbers {
+    if not world.statements.any(statement => statement.number == number) {
+      fail UnknownStatement { number }
+    }
+  }
+
+  retracted = world.statements.filter(statement => numbers.has(statement.number))
+  world = world.without(numbers)
+  "Retracted:\n{numbered(retracted)}"
+}
+
+fn numbered(statements: [Statement]) -> Text {
+  two_columns(
+    statements.map(statement => ("#{statement.number}", quoted(statement.story, statement.text)))
+  )
 }
 
 fn quoted(story: Str, text: Str) -> Text { "[{story}] {text}" }

@@ -34,14 +34,31 @@ pub fn World.between(self, first: Event, second: Event) -> Mask { @network.grid.
 
 pub fn World.add(edit self, draft: Draft) -> Outcome {
   if @numbers.get((draft.story, draft.text)) is some(number) { return :repeated(number) }
+  outcome = @add_as(@next_number, draft)
+  if outcome is :accepted(_, _) { @next_number += 1 }
+  outcome
+}
+
+fn World.add_as(edit self, number: Int, draft: Draft) -> Outcome {
   (facts, new_events) = @facts_of(draft.sentence)
   @network.make_room(@events.size + new_events.size)
   if not @network.add(facts) { return :rejected(@cite(facts)) }
-
-  number = @next_number
-  @next_number += 1
   @record(Statement { number, story: draft.story, text: draft.text, facts }, new_events)
   :accepted(number, new_events)
+}
+
+// Narrowing can't be undone out of order, so this builds a new world from the other statements.
+pub fn World.without(self, numbers: [Int]) -> World {
+  var rest = World.new(@next_number)
+  for statement in @statements {
+    if numbers.has(statement.number) { continue }
+    draft = Draft(statement.story, statement.text) catch _ { panic("it has been read before") }
+    if rest.add_as(statement.number, draft) is :rejected(_) {
+      panic("fewer statements can't have more contradictions")
+    }
+  }
+
+  rest
 }
 
 // Returns what was inferred when the statement at this position was added.

@@ -1,4 +1,4 @@
-import ./plain { SmallFact, few_events, mask_of }
+import ./plain { FewEvents, SmallFact, few_events, mask_of }
 
 fn World.say(edit self, text: Str) -> Outcome { @add(Draft("Tale", text)) }
 
@@ -67,4 +67,20 @@ test "a contradiction that's too long to trim is cited all the same" {
   for i in 0..110 { _ = world.say("e{i} before e{i + 1}") }
   _ = world.say("aside during e50")
   expect world.say("e110 meets e0").cited_numbers() == List.filled_by(110, i => i + 1)
+}
+
+test "retracting a statement leaves what the others would have made" (
+  given: [SmallFact; 10],
+  number: FewEvents,
+) {
+  var world = World.new(), others = World.new()
+  for small in given {
+    if world.say(small.text()) is :accepted(added, _) and added != number {
+      _ = others.say(small.text())
+    }
+  }
+
+  rest = world.without([Int(number)])
+  expect rest.events == others.events and rest.network == others.network
+  expect rest.next_number == world.next_number
 }
