@@ -1,6 +1,7 @@
 // Checks and shortens the list of statements that a contradiction cites, away from their world.
 import ./grid { Event }
-import ./network { Fact, Network }
+import ./narrower { Fact }
+import ./network { Network }
 
 // Trimming narrows a new network for each statement, so its time grows as the fourth power.
 const most_to_trim = 100

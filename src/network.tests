@@ -3,7 +3,7 @@ import ./plain { SmallFact, few_events, mask_of }
 import ./relations { has, relation_between }
 
 fn Network.cells(self, event_count: Size) -> List<List<Mask>> {
-  @grid.rows[..event_count].map(row => copy row[..event_count])
+  @narrower.grid.rows[..event_count].map(row => copy row[..event_count])
 }
 
 test "a siege that began during a reign can't be before the crowning that opened it" {
@@ -15,7 +15,7 @@ test "a siege that began during a reign can't be before the crowning that opened
     Fact { first: crowning, second: reign, allowed: mask_of([:meets]) },
   ])
 
-  expect network.grid.get(siege, crowning) == mask_of([:after])
+  expect network.between(siege, crowning) == mask_of([:after])
   expect not network.add([Fact { first: siege, second: crowning, allowed: mask_of([:before]) }])
 }
 

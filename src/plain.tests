@@ -1,6 +1,6 @@
 // Slow and obvious versions for the tests to compare with. They use none of the program's tables.
 import random
-import ./network { Fact }
+import ./narrower { Fact }
 import ./relations { Mask, Relation, Span, relation_between }
 import ./sentence { word_for }
 

@@ -4,7 +4,7 @@
 // contradictions are traced along.
 import bytes { Bytes }
 import xxh
-import ./network { Inference }
+import ./narrower { Inference }
 import ./tale { Draft }
 import ./world { World }
 

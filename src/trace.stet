@@ -1,6 +1,6 @@
 // Follows a contradiction back along the trail, to the facts that it came from.
 import ./grid { Grid }
-import ./network { Step }
+import ./narrower { Step }
 import ./relations { Mask, Relation, anything, compose, nothing }
 
 // Returns the positions of the facts behind the trail's last step, which emptied a cell of `grid`.

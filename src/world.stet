@@ -2,7 +2,8 @@
 import unicode
 import ./conflict
 import ./grid { Event }
-import ./network { Fact, Inference, Network }
+import ./narrower { Fact, Inference }
+import ./network { Network }
 import ./relations { Mask, anything }
 import ./sentence { Sentence }
 import ./tale { Draft }
@@ -30,7 +31,7 @@ pub fn World.new(next_number: Int = 1) -> World { World { network: Network.new()
 pub fn World.event(self, name: Str) -> Event? { @events.get(unicode.name_key(name)) }
 
 // Returns the ways in which `first` may still relate to `second`.
-pub fn World.between(self, first: Event, second: Event) -> Mask { @network.grid.get(first, second) }
+pub fn World.between(self, first: Event, second: Event) -> Mask { @network.between(first, second) }
 
 pub fn World.add(edit self, draft: Draft) -> Outcome {
   if @numbers.get((draft.story, draft.text)) is some(number) { return :repeated(number) }
@@ -106,7 +107,7 @@ fn World.record(edit self, take statement: Statement, new_events: [Text]) {
   }
 
   @owners.grow_by(statement.facts.size, @statements.size)
-  @step_counts.push(@network.trail.size)
+  @step_counts.push(@network.step_count())
   @numbers[(statement.story, statement.text)] = statement.number
   @statements.push(statement)
 }
