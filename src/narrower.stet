@@ -19,14 +19,29 @@ pub data Step { first: Event, second: Event, before: Mask, allowed: Mask, cause:
 
 pub fn Step.after(self) -> Mask { @before & @allowed }
 
+// A step links its events unless it leaves their cell just the composition of two others.
+// Composition is associative, so whatever follows from such a cell also follows from those two in
+// turn. It's therefore enough to spread a change along links, and most events have few of those.
+fn Step.is_link(self) -> Bool { @cause is :fact(_) or @after() != @allowed }
+
+// A scan does about this many cells in the time that it takes to follow one link.
+const cells_per_link = 24
+
 // All that's needed to take a step again: the cell, and the event that it was narrowed by way of.
 pub data Inference { first: Event, via: Event, second: Event }
 
-pub type Narrower { pub readonly grid: Grid, pub readonly trail: List<Step> = [] }
+pub type Narrower {
+  pub readonly grid: Grid,
+  pub readonly trail: List<Step> = [],
+  links: List<List<Event>> = [],  // For each event, the other end of each step that links it.
+}
 
 pub fn Narrower.new() -> Narrower { Narrower { grid: Grid.new() } }
 
-pub fn Narrower.make_room(edit self, event_count: Size) { @grid.make_room(event_count) }
+pub fn Narrower.make_room(edit self, event_count: Size) {
+  @grid.make_room(event_count)
+  @links.grow_to(@grid.rows.size, [])
+}
 
 // Narrows the cells that the facts name. The first fact is to have the position `position`.
 pub fn Narrower.state(edit self, facts: [Fact], position: Size) -> Bool {
@@ -45,18 +60,32 @@ pub fn Narrower.settle(edit self, from: Size) -> Bool {
   while next < @trail.size {
     step = @trail[next]
     next += 1
-    if @grid.get(step.first, step.second) != step.after() { continue }  // A later step will do it.
-    if not @spread(step.first, step.second, edit found) { return false }
-    if not @spread(step.second, step.first, edit found) { return false }
+    is_link = step.is_link()
+    is_outdated = @grid.get(step.first, step.second) != step.after()
+    if is_outdated and not is_link { continue }  // The cell's later step will do as much.
+    if not @spread(step.first, step.second, is_link, edit found) { return false }
+    if not @spread(step.second, step.first, is_link, edit found) { return false }
   }
 
   true
 }
 
-// Narrows how `first` relates to every event, by way of `via`. `found` is scratch space.
-fn Narrower.spread(edit self, first: Event, via: Event, edit found: List<Event>) -> Bool {
+// Narrows how `first` relates to other events, by way of `via`. A new link has to be tried with all
+// of them. `found` is scratch space.
+fn Narrower.spread(
+  edit self,
+  first: Event,
+  via: Event,
+  is_link: Bool,
+  edit found: List<Event>,
+) -> Bool {
   found.clear()
-  scan.find_narrowable(@grid.get(first, via), @grid.rows[via], @grid.rows[first], edit found)
+  if is_link or @links[via].size > @grid.rows.size / cells_per_link {
+    scan.find_narrowable(@grid.get(first, via), @grid.rows[via], @grid.rows[first], edit found)
+  } else {
+    found.extend(@links[via])
+  }
+
   for second in found {
     if not @infer(first, via, second) { return false }
   }
@@ -90,6 +119,10 @@ inline fn Narrower.narrow(
   if step.after() != step.before {
     @grid.set(first, second, step.after())
     @trail.push(step)
+    if step.is_link() {
+      @links[first].push(second)
+      @links[second].push(first)
+    }
   }
 
   step.after() != nothing
@@ -97,6 +130,13 @@ inline fn Narrower.narrow(
 
 // Takes back all but the first `step_count` steps.
 pub fn Narrower.undo(edit self, step_count: Size) {
-  for step in reverse @trail[step_count..] { @grid.set(step.first, step.second, step.before) }
+  for step in reverse @trail[step_count..] {
+    @grid.set(step.first, step.second, step.before)
+    if step.is_link() {
+      _ = @links[step.first].pop()
+      _ = @links[step.second].pop()
+    }
+  }
+
   @trail.truncate(step_count)
 }

@@ -6,6 +6,9 @@ fn Network.cells(self, event_count: Size) -> List<List<Mask>> {
   @narrower.grid.rows[..event_count].map(row => copy row[..event_count])
 }
 
+// In a small grid most changes are spread by scans, and in a large one along links.
+fn any_room() -> Size { each(few_events, 320) }
+
 test "a siege that began during a reign can't be before the crowning that opened it" {
   (siege, reign, crowning) = (Event(0), Event(1), Event(2))
   var network = Network.new()
@@ -23,7 +26,7 @@ test "each group of facts is taken or left whole, as in the plain version" (
   groups: List<(SmallFact, SmallFact?)>,
 ) {
   var network = Network.new(), accepted = List<Fact>()
-  network.make_room(few_events)
+  network.make_room(any_room())
   for (first, second) in groups.first_items(20) {
     var facts: List<Fact> = [first.fact()]
     if second is some(another) { facts.push(another.fact()) }
@@ -55,7 +58,7 @@ test "facts that are true of a timeline never rule it out, as the grid grows" (s
 test "a grid of several blocks settles where the plain version does" {
   var rng = random.new(each(1, 2)), network = Network.new()
   timeline = plain.random_timeline(edit rng, 40, 30)
-  network.make_room(timeline.size)
+  network.make_room(max(timeline.size, any_room()))
   for _ in 0..150 { expect network.add([plain.true_fact(edit rng, timeline)]) }
   expect network.cells(timeline.size) == plain.narrowed(timeline.size, network.facts)
 }
