@@ -6,9 +6,64 @@ import ./network { Network }
 // Trimming narrows a new network for each statement, so its time grows as the fourth power.
 const most_to_trim = 100
 
+// A citation this short isn't worth searching for a shorter one.
+const short_enough = 3
+
+// How many events around a proposal that search takes in, at each try.
+const search_sizes = [16, 64, 256]
+
 // Returns true if narrowing finds a contradiction among these facts and no others.
 pub fn is_found_among(facts: [Fact]) -> Bool {
-  // The events are numbered afresh, so that a few facts need only a small grid.
+  var (network, renumbered) = small_network_for(facts)
+  not network.add(renumbered)
+}
+
+// Returns the positions of some of the network's facts that conflict with `proposed`, which it
+// can't take.
+pub fn suspects(edit network: Network, proposed: [Fact]) -> List<Size> {
+  behind = network.conflict_with(proposed) else panic("only a contradiction can be traced")
+  traced = behind.filter(at => at < network.facts.size)
+  if traced.size <= short_enough { return traced }
+
+  // The trail has the first way that a thing was learned, but later facts may give a shorter one.
+  for event_count in search_sizes {
+    nearby = facts_near(network.facts, proposed, event_count)
+
+    // The proposal goes first, so that the search spreads out from it.
+    var (small, renumbered) = small_network_for(proposed + nearby.map(at => network.facts[at]))
+    found = small.conflict_with(renumbered) else continue
+    shortcut = found.filter_map(at => nearby.get(at - proposed.size))
+    return if shortcut.size < traced.size { shortcut } else { traced }
+  }
+
+  traced
+}
+
+// Returns the positions of the facts among the events that are the fewest facts from `proposed`.
+fn facts_near(facts: [Fact], proposed: [Fact], event_count: Size) -> List<Size> {
+  var near = Set.of(proposed.flat_map(fact => [fact.first, fact.second]))
+  while near.size < event_count {
+    next = facts.filter_map(fact => {
+      if near.has(fact.first) == near.has(fact.second) { return none }
+      if near.has(fact.first) { fact.second } else { fact.first }
+    })
+
+    if next.is_empty() { break }
+    for event in next {
+      if near.size < event_count { near.add(event) }
+    }
+  }
+
+  var positions = List<Size>()
+  for at, fact in facts {
+    if near.has(fact.first) and near.has(fact.second) { positions.push(at) }
+  }
+
+  positions
+}
+
+// Numbers the events afresh, so that a few facts need only a small grid. The network is empty.
+fn small_network_for(facts: [Fact]) -> (Network, List<Fact>) {
   var numbers = Map<Event, Event>(), renumbered = List<Fact>()
   for fact in facts {
     first = renumber(edit numbers, fact.first)
@@ -18,7 +73,7 @@ pub fn is_found_among(facts: [Fact]) -> Bool {
 
   var network = Network.new()
   network.make_room(numbers.size)
-  not network.add(renumbered)
+  (network, renumbered)
 }
 
 fn renumber(edit numbers: Map<Event, Event>, event: Event) -> Event {
@@ -26,17 +81,17 @@ fn renumber(edit numbers: Map<Event, Event>, event: Event) -> Event {
   numbers.get_or_insert(event, unused)
 }
 
-// `suspects` conflict with `proposed`. Returns them without those that the conflict doesn't need.
+// `cited` conflict with `proposed`. Returns them without those that the conflict doesn't need.
 pub fn trim<T: Copy>(
   proposed: [Fact],
-  take suspects: List<T>,
+  take cited: List<T>,
   facts_of: fn(T) -> List<Fact>,
 ) -> List<T> {
-  if suspects.size > most_to_trim { return suspects }
-  for at in reverse 0..suspects.size {
-    suspect = suspects.remove(at)
-    if not is_found_among(suspects.flat_map(facts_of) + proposed) { suspects.insert(at, suspect) }
+  if cited.size > most_to_trim { return cited }
+  for at in reverse 0..cited.size {
+    suspect = cited.remove(at)
+    if not is_found_among(cited.flat_map(facts_of) + proposed) { cited.insert(at, suspect) }
   }
 
-  suspects
+  cited
 }

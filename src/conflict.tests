@@ -14,8 +14,8 @@ test "a trace leaves out an unrelated fact, and one that a later fact outdid" {
     before(0, 1),
   ])
 
-  expect network.conflict_with([before(2, 0)]) == [2, 3]
-  expect network.conflict_with([before(2, 2)]) == []
+  expect network.conflict_with([before(2, 0)]) == [2, 3, 4]
+  expect network.conflict_with([before(2, 2)]) == [4]
   expect network.conflict_with([before(2, 3)]) is none
 }
 
@@ -30,8 +30,8 @@ test "traced facts conflict on their own, and once trimmed they're all needed" (
     found = network.conflict_with(proposed)
     expect network == untouched
     expect network.add(proposed) == (found is none)
-    positions = found else continue
-    traced = positions.map(at => network.facts[at])
+    if found is none { continue }
+    traced = suspects(edit network, proposed).map(at => network.facts[at])
     expect plain.narrowed(few_events, traced + proposed) is none
 
     cited = trim(proposed, traced, fact => [fact])
@@ -46,4 +46,13 @@ test "events with large numbers are checked in a small grid" {
   expect is_found_among([before(7, 4_000_000_000), before(4_000_000_000, 7)])
   expect not is_found_among([before(7, 4_000_000_000), before(4_000_000_000, 8)])
   expect not is_found_among([])
+}
+
+test "a short way that was learned later is cited in place of a long one" {
+  var network = Network.new()
+  network.make_room(12)
+  for event in 0..10 { expect network.add([before(Event(event), Event(event + 1))]) }
+  expect suspects(edit network, [before(10, 0)]).size == 10
+  expect network.add([before(0, 11), before(11, 10)])
+  expect suspects(edit network, [before(10, 0)]) == [10, 11]
 }

@@ -43,12 +43,12 @@ pub fn Network.inferences(self, from_step: Size, to_step: Size) -> List<Inferenc
   })
 }
 
-// If adding `facts` would lead to a contradiction, returns the positions of the network's own facts
-// that take part in it. Either way, it leaves the network as it was.
+// If adding `facts` would lead to a contradiction, returns the positions of the facts behind it,
+// counting the new ones after the network's own. Either way, it leaves the network as it was.
 pub fn Network.conflict_with(edit self, facts: [Fact]) -> List<Size>? {
   start = @step_count()
   fits = @narrower.state(facts, @facts.size) and @narrower.settle(start)
   behind = if fits { none } else { trace.facts_behind(@narrower.grid, @narrower.trail) }
   @narrower.undo(start)
-  behind.map(positions => positions.filter(at => at < @facts.size))
+  behind
 }

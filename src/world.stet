@@ -114,8 +114,7 @@ fn World.record(edit self, take statement: Statement, new_events: [Text]) {
 
 // Returns statements that conflict with `proposed`, which the network can't take.
 fn World.cite(edit self, proposed: [Fact]) -> List<Statement> {
-  traced = @network.conflict_with(proposed) else panic("only a contradiction has a citation")
-  var positions = traced.map(at => @owners[at]).sorted()
+  var positions = conflict.suspects(edit @network, proposed).map(at => @owners[at]).sorted()
   positions.dedup()
   cited =
     conflict.trim(proposed, positions.map(at => @statements[at]), statement => statement.facts)
