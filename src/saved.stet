@@ -8,7 +8,9 @@ import ./narrower { Inference }
 import ./tale { Draft }
 import ./world { World }
 
-data SavedStatement { number: Int, story: Text, text: Text, inferences: List<Inference> }
+// Each inference is three events in a row. A list of numbers is packed, so it's smaller than a list
+// of records and much quicker to read.
+data SavedStatement { number: Int, story: Text, text: Text, inferences: List<u32> }
 data SavedWorld { next_number: Int, statements: List<SavedStatement> }
 
 SavedWorld is Bytes { is_saved = true }
@@ -22,7 +24,7 @@ pub fn encode(world: World) -> List<u8> {
       number: statement.number,
       story: statement.story,
       text: statement.text,
-      inferences: world.inferences(position),
+      inferences: flatten(world.inferences(position)),
     })
   }
 
@@ -39,8 +41,26 @@ pub fn decode(file: [u8]) -> World? {
   var world = World.new(saved.next_number)
   for statement in saved.statements {
     draft = Draft(statement.story, statement.text) catch _ { return none }
-    if not world.restore(statement.number, draft, statement.inferences) { return none }
+    if not world.restore(statement.number, draft, try unflatten(statement.inferences)) {
+      return none
+    }
   }
 
   world
+}
+
+fn flatten(inferences: [Inference]) -> List<u32> {
+  var events = List<u32>()
+  for inference in inferences {
+    events.extend([inference.first, inference.via, inference.second])
+  }
+
+  events
+}
+
+fn unflatten(events: [u32]) -> List<Inference>? {
+  if events.size % 3 != 0 { return none }
+  List.filled_by(events.size / 3, i => {
+    Inference { first: events[3 * i], via: events[3 * i + 1], second: events[3 * i + 2] }
+  })
 }

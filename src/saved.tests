@@ -20,12 +20,12 @@ test "a file with any byte changed, or cut short, is refused" {
   }
 }
 
-fn file_with(inference: Inference) -> List<u8> {
+fn file_with(inferences: [u32]) -> List<u8> {
   statement = SavedStatement {
     number: 1,
     story: "Tale",
     text: "a before b and before c",
-    inferences: [inference],
+    inferences,
   }
 
   var file = bytes.encode(SavedWorld { next_number: 2, statements: [statement] })
@@ -34,7 +34,8 @@ fn file_with(inference: Inference) -> List<u8> {
 }
 
 test "a made-up inference rules nothing out" {
-  world = decode(file_with(Inference { first: 1, via: 0, second: 2 })) else panic("it should load")
+  world = decode(file_with([1, 0, 2])) else panic("it should load")
   expect world.between(1, 2).count_ones() == 13
-  expect decode(file_with(Inference { first: 1, via: 1000, second: 2 })) is none
+  expect decode(file_with([1, 1000, 2])) is none
+  expect decode(file_with([1, 0])) is none
 }
