@@ -1,4 +1,5 @@
 // Allen's thirteen relations between two spans of time, and sets of them as bit masks.
+part proofs/relations
 
 // A stretch of time. The program never has any: they give the claims and the tests their meaning.
 pub data Span { start: Int, end: Int } where start < end
@@ -64,9 +65,13 @@ pub fn Relation.bit(self) -> Mask { u16(1) << Int(self) }
 
 pub fn has(mask: Mask, relation: Relation) -> Bool { mask & relation.bit() != 0 }
 
-pub fn mask_where(is_wanted: fn(Relation) -> Bool) -> Mask {
+pub fn mask_where(is_wanted: pure fn(Relation) -> Bool) -> Mask {
+  claim every relation: Relation { has(result, relation) == is_wanted(relation) }
+
   var mask = nothing
-  for relation in Relation.all {
+  for at, relation in Relation.all {
+    invariant every other: Relation { has(mask, other) == (Int(other) < at and is_wanted(other)) }
+
     if is_wanted(relation) { mask |= relation.bit() }
   }
 
@@ -84,12 +89,27 @@ pub fn converse(mask: Mask) -> Mask {
 
 // Given how a may relate to b, and b to c, returns how a may relate to c.
 pub inline fn compose(first: Mask, second: Mask) -> Mask {
+  claim every a: Span, b: Span, c: Span {
+    if has(first, relation_between(a, b)) and has(second, relation_between(b, c)) {
+      has(result, relation_between(a, c))
+    }
+  } by {
+    real_spans_form_triangles(a, b, c)
+    masks_keep_triangles(
+      first,
+      second,
+      relation_between(a, b),
+      relation_between(b, c),
+      relation_between(a, c),
+    )
+  }
+
   (low, high) = halves(first)
   (second_low, second_high) = halves(second)
-  by_halves[low][second_low]
-    | by_halves[low][second_high]
-    | by_halves[high][second_low]
-    | by_halves[high][second_high]
+  compose_halves(low, second_low)
+    | compose_halves(low, second_high)
+    | compose_halves(high, second_low)
+    | compose_halves(high, second_high)
 }
 
 // A table for every pair of masks would take 128 MB. So a mask is split into its low seven bits and
@@ -103,23 +123,80 @@ pub fn mask_of_half(half: Half) -> Mask {
   if half < 128 { u16(half) } else { u16(half - 128) << 7 }
 }
 
-const by_halves: [[Mask; half_count]; half_count] = compose_all_halves()
+inline fn compose_halves(first: Half, second: Half) -> Mask {
+  claim covers(result, mask_of_half(first), mask_of_half(second))
 
-fn compose_all_halves() -> [[Mask; half_count]; half_count] {
-  var composed = [[nothing; half_count]; half_count]
-  for first in Relation.all {
-    for second in Relation.all {
-      possible = mask_where(third => can_form_triangle(first, second, third))
-      for row in 0..half_count {
-        if not has(mask_of_half(row), first) { continue }
-        for column in 0..half_count {
-          if has(mask_of_half(column), second) { composed[row][column] |= possible }
-        }
+  by_halves.entries[first * half_count + second]
+}
+
+type HalfTable { entries: List<Mask> } where entries.size == half_count * half_count
+  claim every at, entry in @entries {
+    covers(entry, mask_of_half(at / half_count), mask_of_half(at % half_count))
+  }
+
+const by_halves = HalfTable.new()
+
+fn HalfTable.new() -> HalfTable {
+  entries = List.filled_by(half_count * half_count, at => {
+    compose_members(mask_of_half(at / half_count), mask_of_half(at % half_count))
+  })
+
+  HalfTable { entries }
+}
+
+fn compose_members(first: Mask, second: Mask) -> Mask {
+  claim covers(result, first, second)
+
+  var composed = nothing
+  for at, r in Relation.all {
+    invariant every q: Relation, s: Relation, t: Relation {
+      if Int(q) < at and has(first, q) and has(second, s) and can_form_triangle(q, s, t) {
+        has(composed, t)
       }
     }
+
+    if has(first, r) { composed |= compose_with_members(r, second) }
   }
 
   composed
+}
+
+fn compose_with_members(first: Relation, second: Mask) -> Mask {
+  claim every s: Relation, t: Relation {
+    if has(second, s) and can_form_triangle(first, s, t) { has(result, t) }
+  }
+
+  var composed = nothing
+  for at, s in Relation.all {
+    invariant every q: Relation, t: Relation {
+      if Int(q) < at and has(second, q) and can_form_triangle(first, q, t) { has(composed, t) }
+    }
+
+    if has(second, s) { composed |= by_relations.rows[Int(first)][Int(s)] }
+  }
+
+  composed
+}
+
+// Allen's table, which has an entry for each pair of single relations.
+type RelationTable { rows: List<List<Mask>> }
+  where rows.size == 13 and every row in rows { row.size == 13 }
+  claim every r: Relation, s: Relation, t: Relation {
+    has(@rows[Int(r)][Int(s)], t) == can_form_triangle(r, s, t)
+  }
+
+const by_relations = RelationTable.new()
+
+fn RelationTable.new() -> RelationTable {
+  rows = Relation.all.map(r => Relation.all.map(s => mask_where(t => can_form_triangle(r, s, t))))
+  RelationTable { rows }
+}
+
+// `composed` has every relation that can complete a triangle with one from each of the others.
+spec fn covers(composed: Mask, first: Mask, second: Mask) -> Bool {
+  every r: Relation, s: Relation, t: Relation {
+    if has(first, r) and has(second, s) and can_form_triangle(r, s, t) { has(composed, t) }
+  }
 }
 
 // Three spans can relate in these ways if each choice of one edge from each can be put in order.
