@@ -4,9 +4,10 @@
 // undoes facts that turn out to conflict, and it shows which facts a conclusion came from.
 //
 // The methods that return a Bool return false as soon as a cell has no relation left.
-import ./grid { Event, Grid }
+import ./grid { Event, Grid, after_setting }
 import ./relations { Mask, compose, nothing }
 import ./scan
+import ./timeline { Timeline }
 
 // Says that `first` relates to `second` in one of the allowed ways.
 pub data Fact { first: Event, second: Event, allowed: Mask }
@@ -36,6 +37,26 @@ pub type Narrower {
   links: List<List<Event>> = [],  // For each event, the other end of each step that links it.
 }
 
+// What a cell would hold if all but the first `step_count` steps were undone.
+pub spec fn Narrower.cell_at(self, step_count: Int, a: Event, b: Event) -> Mask {
+  rewound(@grid.cell(a, b), @trail, step_count, a, b)
+}
+
+spec fn rewound(held: Mask, trail: [Step], step_count: Int, a: Event, b: Event) -> Mask {
+  if trail.size == 0 or trail.size <= step_count { return held }
+  last = trail[trail.size - 1]
+  before = after_setting(held, a, b, last.first, last.second, last.before)
+  rewound(before, trail[..trail.size - 1], step_count, a, b)
+}
+
+// Steps have only been added since `earlier`, and undoing them would bring it back.
+pub spec fn Narrower.follows(self, earlier: Narrower) -> Bool {
+  earlier.trail.is_prefix_of(@trail)
+    and every step_count in 0..=earlier.trail.size, a: Event, b: Event {
+      @cell_at(step_count, a, b) == earlier.cell_at(step_count, a, b)
+    }
+}
+
 pub fn Narrower.new() -> Narrower { Narrower { grid: Grid.new() } }
 
 pub fn Narrower.make_room(edit self, event_count: Size) {
@@ -45,7 +66,19 @@ pub fn Narrower.make_room(edit self, event_count: Size) {
 
 // Narrows the cells that the facts name. The first fact is to have the position `position`.
 pub fn Narrower.state(edit self, facts: [Fact], position: Size) -> Bool {
+  claim @follows(old self)
+  claim every timeline: Timeline {
+    if (old @grid).admits(timeline) and timeline.satisfies(facts) {
+      result and @grid.admits(timeline)
+    }
+  }
+
   for at, fact in facts {
+    invariant @follows(old self)
+    invariant every timeline: Timeline {
+      if (old @grid).admits(timeline) and timeline.satisfies(facts) { @grid.admits(timeline) }
+    }
+
     if not @narrow(fact.first, fact.second, fact.allowed, :fact(u32(position + at))) {
       return false
     }
@@ -56,8 +89,18 @@ pub fn Narrower.state(edit self, facts: [Fact], position: Size) -> Bool {
 
 // Spreads each step from `from` on, and the steps that those lead to, until nothing changes.
 pub fn Narrower.settle(edit self, from: Size) -> Bool {
+  claim @follows(old self)
+  claim every timeline: Timeline {
+    if (old @grid).admits(timeline) { result and @grid.admits(timeline) }
+  }
+
   var next = from, found = List<Event>()
   while next < @trail.size {
+    invariant @follows(old self)
+    invariant every timeline: Timeline {
+      if (old @grid).admits(timeline) { @grid.admits(timeline) }
+    }
+
     step = @trail[next]
     next += 1
     is_link = step.is_link()
@@ -79,6 +122,11 @@ fn Narrower.spread(
   is_link: Bool,
   edit found: List<Event>,
 ) -> Bool {
+  claim @follows(old self)
+  claim every timeline: Timeline {
+    if (old @grid).admits(timeline) { result and @grid.admits(timeline) }
+  }
+
   found.clear()
   if is_link or @links[via].size > @grid.rows.size / cells_per_link {
     scan.find_narrowable(@grid.get(first, via), @grid.rows[via], @grid.rows[first], edit found)
@@ -87,6 +135,11 @@ fn Narrower.spread(
   }
 
   for second in found {
+    invariant @follows(old self)
+    invariant every timeline: Timeline {
+      if (old @grid).admits(timeline) { @grid.admits(timeline) }
+    }
+
     if not @infer(first, via, second) { return false }
   }
 
@@ -95,7 +148,17 @@ fn Narrower.spread(
 
 // Also returns false if an inference names an event that the grid doesn't have.
 pub fn Narrower.infer_each(edit self, inferences: [Inference]) -> Bool {
+  claim @follows(old self)
+  claim every timeline: Timeline {
+    if (old @grid).admits(timeline) { @grid.admits(timeline) }
+  }
+
   for inference in inferences {
+    invariant @follows(old self)
+    invariant every timeline: Timeline {
+      if (old @grid).admits(timeline) { @grid.admits(timeline) }
+    }
+
     Inference { first, via, second } = inference
     if max(first, max(via, second)) >= @grid.rows.size { return false }
     if not @infer(first, via, second) { return false }
@@ -105,6 +168,11 @@ pub fn Narrower.infer_each(edit self, inferences: [Inference]) -> Bool {
 }
 
 inline fn Narrower.infer(edit self, first: Event, via: Event, second: Event) -> Bool {
+  claim @follows(old self)
+  claim every timeline: Timeline {
+    if (old @grid).admits(timeline) { result and @grid.admits(timeline) }
+  }
+
   @narrow(first, second, compose(@grid.get(first, via), @grid.get(via, second)), :via(via))
 }
 
@@ -115,6 +183,13 @@ inline fn Narrower.narrow(
   allowed: Mask,
   cause: Cause,
 ) -> Bool {
+  claim @follows(old self)
+  claim every timeline: Timeline {
+    if (old @grid).admits(timeline) and timeline.fits(first, second, allowed) {
+      result and @grid.admits(timeline)
+    }
+  }
+
   step = Step { first, second, before: @grid.get(first, second), allowed, cause }
   if step.after() != step.before {
     @grid.set(first, second, step.after())
@@ -130,7 +205,17 @@ inline fn Narrower.narrow(
 
 // Takes back all but the first `step_count` steps.
 pub fn Narrower.undo(edit self, step_count: Size) {
-  for step in reverse @trail[step_count..] {
+  require step_count <= @trail.size
+  claim @trail == (old @trail)[..step_count]
+  claim every a: Event, b: Event { @grid.cell(a, b) == (old self).cell_at(step_count, a, b) }
+
+  for at in reverse step_count..@trail.size {
+    invariant every a: Event, b: Event {
+      rewound(@grid.cell(a, b), @trail[..at], step_count, a, b)
+        == (old self).cell_at(step_count, a, b)
+    }
+
+    step = @trail[at]
     @grid.set(step.first, step.second, step.before)
     if step.is_link() {
       _ = @links[step.first].pop()
