@@ -2,6 +2,7 @@
 import ./grid { Event }
 import ./narrower { Fact }
 import ./network { Network }
+import ./timeline { Timeline, is_impossible }
 
 // Trimming narrows a new network for each statement, so its time grows as the fourth power.
 const most_to_trim = 100
@@ -14,6 +15,8 @@ const search_sizes = [16, 64, 256]
 
 // Returns true if narrowing finds a contradiction among these facts and no others.
 pub fn is_found_among(facts: [Fact]) -> Bool {
+  claim if result { is_impossible(facts) }
+
   var (network, renumbered) = small_network_for(facts)
   not network.add(renumbered)
 }
@@ -21,6 +24,8 @@ pub fn is_found_among(facts: [Fact]) -> Bool {
 // Returns the positions of some of the network's facts that conflict with `proposed`, which it
 // can't take.
 pub fn suspects(edit network: Network, proposed: [Fact]) -> List<Size> {
+  claim network.agrees_with(old network)
+
   behind = network.conflict_with(proposed) else panic("only a contradiction can be traced")
   traced = behind.filter(at => at < network.facts.size)
   if traced.size <= short_enough { return traced }
@@ -64,11 +69,21 @@ fn facts_near(facts: [Fact], proposed: [Fact], event_count: Size) -> List<Size> 
 
 // Numbers the events afresh, so that a few facts need only a small grid. The network is empty.
 fn small_network_for(facts: [Fact]) -> (Network, List<Fact>) {
+  claim result.0.facts == []
+  claim if is_impossible(result.1) { is_impossible(facts) }
+
   var numbers = Map<Event, Event>(), renumbered = List<Fact>()
-  for fact in facts {
+  for at, fact in facts {
+    invariant is_numbering(numbers) and renumbered.size == at
+    invariant every i in 0..at { stands_for(renumbered[i], facts[i], numbers.keys()) }
+
     first = renumber(edit numbers, fact.first)
     second = renumber(edit numbers, fact.second)
     renumbered.push(Fact { first, second, allowed: fact.allowed })
+  }
+
+  prove every timeline: Timeline {
+    if timeline.satisfies(facts) { timeline.of_events(numbers.keys()).satisfies(renumbered) }
   }
 
   var network = Network.new()
@@ -77,16 +92,33 @@ fn small_network_for(facts: [Fact]) -> (Network, List<Fact>) {
 }
 
 fn renumber(edit numbers: Map<Event, Event>, event: Event) -> Event {
+  proved require is_numbering(numbers)
+  claim is_numbering(numbers) and (old numbers).keys().is_prefix_of(numbers.keys())
+  claim numbers.keys().get(result) == event
+
   unused = Event(numbers.size)
   numbers.get_or_insert(event, unused)
 }
 
+// Each event's number is its position among the keys.
+spec fn is_numbering(numbers: Map<Event, Event>) -> Bool {
+  every event, number in numbers { numbers.keys().get(number) == event }
+}
+
+spec fn stands_for(renumbered: Fact, fact: Fact, events: [Event]) -> Bool {
+  events.get(renumbered.first) == fact.first
+    and events.get(renumbered.second) == fact.second
+    and renumbered.allowed == fact.allowed
+}
+
 // `cited` conflict with `proposed`. Returns them without those that the conflict doesn't need.
-pub fn trim<T: Copy>(
+pub fn trim<T: Copy + Equal>(
   proposed: [Fact],
   take cited: List<T>,
   facts_of: fn(T) -> List<Fact>,
 ) -> List<T> {
+  claim every item in result { (old cited).has(item) }
+
   if cited.size > most_to_trim { return cited }
   for at in reverse 0..cited.size {
     suspect = cited.remove(at)

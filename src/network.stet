@@ -19,7 +19,11 @@ pub spec fn Network.agrees_with(self, other: Network) -> Bool {
     and @narrower.grid.agrees_with(other.narrower.grid)
 }
 
-pub fn Network.new() -> Network { Network { narrower: Narrower.new() } }
+pub fn Network.new() -> Network {
+  claim result.facts == []
+
+  Network { narrower: Narrower.new() }
+}
 
 pub fn Network.make_room(edit self, event_count: Size) {
   claim @agrees_with(old self)

@@ -20,6 +20,11 @@ pub spec fn Timeline.satisfies(self, facts: [Fact]) -> Bool {
   every fact in facts { @fits(fact.first, fact.second, fact.allowed) }
 }
 
+// The same history, with these events numbered from 0.
+pub spec fn Timeline.of_events(self, events: [Event]) -> Timeline {
+  Timeline { spans: events.map(event => @span(event)) }
+}
+
 pub spec fn is_impossible(facts: [Fact]) -> Bool {
   every timeline: Timeline { not timeline.satisfies(facts) }
 }

@@ -7,6 +7,7 @@ import ./network { Network }
 import ./relations { Mask, anything }
 import ./sentence { Sentence }
 import ./tale { Draft }
+import ./timeline { Timeline, is_impossible }
 
 // Its number stays the same for good, and isn't given to another statement.
 pub data Statement { number: Int, story: Text, text: Text, facts: List<Fact> }
@@ -25,15 +26,50 @@ pub type World {
   numbers: Map<(Text, Text), Int> = Map(),  // by story and text
   pub readonly next_number: Int,
 }
+  claim @network.facts == facts_in(@statements)
+
+spec fn facts_in(statements: [Statement]) -> [Fact] {
+  statements.flat_map(statement => statement.facts)
+}
+
+// Nothing that can be asked or saved tells the two apart.
+spec fn World.agrees_with(self, other: World) -> Bool {
+  @statements == other.statements
+    and @network.agrees_with(other.network)
+    and @events == other.events
+    and @owners == other.owners
+    and @step_counts == other.step_counts
+    and @numbers == other.numbers
+    and @next_number == other.next_number
+}
+
+// `cited` are among the world's statements, and no timeline satisfies both them and `proposed`.
+spec fn World.is_refuted_by(self, proposed: [Fact], cited: [Statement]) -> Bool {
+  (every statement in cited { @statements.has(statement) })
+    and is_impossible(facts_in(cited) + proposed)
+}
 
 pub fn World.new(next_number: Int = 1) -> World { World { network: Network.new(), next_number } }
 
 pub fn World.event(self, name: Str) -> Event? { @events.get(unicode.name_key(name)) }
 
 // Returns the ways in which `first` may still relate to `second`.
-pub fn World.between(self, first: Event, second: Event) -> Mask { @network.between(first, second) }
+pub fn World.between(self, first: Event, second: Event) -> Mask {
+  // A relation is ruled out only when the statements exclude it.
+  claim every timeline: Timeline {
+    if timeline.satisfies(facts_in(@statements)) { timeline.fits(first, second, result) }
+  }
+
+  @network.between(first, second)
+}
 
 pub fn World.add(edit self, draft: Draft) -> Outcome {
+  // A rejected statement changes nothing, and what's cited against it conflicts with it.
+  claim result is :accepted(_, _) or @agrees_with(old self)
+  claim if result is :rejected(cited) {
+    (old self).is_refuted_by((old self).facts_of(draft.sentence).0, cited)
+  }
+
   if @numbers.get((draft.story, draft.text)) is some(number) { return :repeated(number) }
   outcome = @add_as(@next_number, draft)
   if outcome is :accepted(_, _) { @next_number += 1 }
@@ -41,10 +77,16 @@ pub fn World.add(edit self, draft: Draft) -> Outcome {
 }
 
 fn World.add_as(edit self, number: Int, draft: Draft) -> Outcome {
+  claim result is :accepted(_, _) or @agrees_with(old self)
+  claim if result is :rejected(cited) {
+    (old self).is_refuted_by((old self).facts_of(draft.sentence).0, cited)
+  }
+
   (facts, new_events) = @facts_of(draft.sentence)
   @network.make_room(@events.size + new_events.size)
   if not @network.add(facts) { return :rejected(@cite(facts)) }
-  @record(Statement { number, story: draft.story, text: draft.text, facts }, new_events)
+  @statements.push(Statement { number, story: draft.story, text: draft.text, facts })
+  @index_last(new_events)
   :accepted(number, new_events)
 }
 
@@ -72,12 +114,19 @@ pub fn World.restore(edit self, number: Int, draft: Draft, inferences: [Inferenc
   (facts, new_events) = @facts_of(draft.sentence)
   @network.make_room(@events.size + new_events.size)
   if not @network.replay(facts, inferences) { return false }
-  @record(Statement { number, story: draft.story, text: draft.text, facts }, new_events)
+  @statements.push(Statement { number, story: draft.story, text: draft.text, facts })
+  @index_last(new_events)
   true
 }
 
 // Returns statements that together exclude every relation that `between` leaves out.
 pub fn World.why(edit self, first: Event, second: Event) -> List<Statement> {
+  claim every timeline: Timeline {
+    if timeline.satisfies(facts_in(result)) {
+      timeline.fits(first, second, (old self).between(first, second))
+    }
+  }
+
   @cite([Fact { first, second, allowed: anything & ~@between(first, second) }])
 }
 
@@ -99,21 +148,24 @@ fn World.event_or_next(self, name: Str, edit unknown: Map<Text, (Event, Text)>) 
   @events.get(key) else unknown.get_or_insert(key, (next, name)).0
 }
 
-// Keeps a statement whose facts the network has just taken.
-fn World.record(edit self, take statement: Statement, new_events: [Text]) {
+// Enters the statement that has just been added, and the events that it's the first to name.
+fn World.index_last(edit self, new_events: [Text]) {
   for name in new_events {
     event = Event(@events.size)
     @events[unicode.name_key(name)] = event
   }
 
-  @owners.grow_by(statement.facts.size, @statements.size)
+  position = @statements.size - 1
+  statement = @statements[position]
+  @owners.grow_by(statement.facts.size, position)
   @step_counts.push(@network.step_count())
   @numbers[(statement.story, statement.text)] = statement.number
-  @statements.push(statement)
 }
 
 // Returns statements that conflict with `proposed`, which the network can't take.
 fn World.cite(edit self, proposed: [Fact]) -> List<Statement> {
+  claim @agrees_with(old self) and @is_refuted_by(proposed, result)
+
   var positions = conflict.suspects(edit @network, proposed).map(at => @owners[at]).sorted()
   positions.dedup()
   cited =
