@@ -74,7 +74,6 @@ pub fn Narrower.state(edit self, facts: [Fact], position: Size) -> Bool {
   }
 
   for at, fact in facts {
-    invariant @follows(old self)
     invariant every timeline: Timeline {
       if (old @grid).admits(timeline) and timeline.satisfies(facts) { @grid.admits(timeline) }
     }
@@ -96,7 +95,6 @@ pub fn Narrower.settle(edit self, from: Size) -> Bool {
 
   var next = from, found = List<Event>()
   while next < @trail.size {
-    invariant @follows(old self)
     invariant every timeline: Timeline {
       if (old @grid).admits(timeline) { @grid.admits(timeline) }
     }
@@ -135,7 +133,6 @@ fn Narrower.spread(
   }
 
   for second in found {
-    invariant @follows(old self)
     invariant every timeline: Timeline {
       if (old @grid).admits(timeline) { @grid.admits(timeline) }
     }
@@ -154,11 +151,6 @@ pub fn Narrower.infer_each(edit self, inferences: [Inference]) -> Bool {
   }
 
   for inference in inferences {
-    invariant @follows(old self)
-    invariant every timeline: Timeline {
-      if (old @grid).admits(timeline) { @grid.admits(timeline) }
-    }
-
     Inference { first, via, second } = inference
     if max(first, max(via, second)) >= @grid.rows.size { return false }
     if not @infer(first, via, second) { return false }
