@@ -33,3 +33,16 @@ test "the converse is the same pair seen from the other side" {
     }
   }
 }
+
+// Spreading a change only along links depends on these.
+test "composition is associative, and turns around with its operands" {
+  masks = Relation.all.map(relation => relation.bit())
+  for a in masks {
+    for b in masks {
+      expect converse(compose(a, b)) == compose(converse(b), converse(a))
+      for c in masks {
+        expect compose(compose(a, b), c) == compose(a, compose(b, c))
+      }
+    }
+  }
+}
