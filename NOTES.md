@@ -12,3 +12,15 @@
 5. An accepted statement is kept until someone retracts it, even if two editors write at once or the power fails.
 6. Narrowing goes on until nothing changes, so the answers don't depend on the order of the statements.
 7. Adding a statement among a thousand events feels immediate.
+
+## Other rules
+- Every event has a length, so it can't begin and end at the same moment.
+- `began after X` and `ended after X` mean after X ended. `began before X` means before X began.
+- Names that differ only in case are the same event. A name needs quotes if it's a keyword, or has a space, `#` or `[` in it. It can't contain a double quote.
+- An event exists while some statement names it. Asking about any other is an error.
+- `import` and `check` take statements in order, and go on after one is rejected. But if any line can't be read, nothing is imported.
+- In a tale file, statements above the first title belong to a story that's named after the file.
+- A statement that the same story has already made, in the same words, is skipped. So a tale can be imported again, though that doesn't retract lines that it has lost.
+- A statement's number is never reused. `retract` takes back all of the numbers that it's given, or none if one is unknown.
+- A citation is trimmed until narrowing needs every statement in it, unless the search came up with more than 100. It's not always the shortest one that exists.
+- A world's file that's damaged is refused, and never overwritten.
