@@ -222,6 +222,10 @@ test "two editors at once act as if one went first" (first: Concurrent, second: 
   })
 }
 
+test "two editors can start a world at once" with scenarios {
+  with_tool(() => check_concurrent("import salt", "import song", reads: ["list"]))
+}
+
 test "whatever fails, the world is the old one or the new one" with scenarios {
   with_tool(() => {
     _ = run_command("import salt")

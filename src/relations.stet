@@ -65,6 +65,11 @@ pub fn Relation.bit(self) -> Mask { u16(1) << Int(self) }
 
 pub fn has(mask: Mask, relation: Relation) -> Bool { mask & relation.bit() != 0 }
 
+// The other claims read masks through `has`, and would mean less if two relations shared a bit.
+pub proof fn each_relation_has_its_own_bit(relation: Relation, other: Relation) {
+  claim has(relation.bit(), other) == (relation == other)
+}
+
 pub fn mask_where(is_wanted: pure fn(Relation) -> Bool) -> Mask {
   claim every relation: Relation { has(result, relation) == is_wanted(relation) }
 
