@@ -1,6 +1,6 @@
 // Slow and obvious versions for the tests to compare with. They use none of the program's tables.
 import random
-import ./narrower { Fact }
+import ./fact { Fact }
 import ./relations { Mask, Relation, Span, relation_between }
 import ./sentence { word_for }
 
@@ -106,4 +106,39 @@ pub fn true_fact(edit rng: random.Rng, timeline: [Span]) -> Fact {
   noise = u16(rng.below(8192) & rng.below(8192) & rng.below(8192))
   allowed = relation_between(timeline[first], timeline[second]).bit() | noise
   Fact { first: u32(first), second: u32(second), allowed }
+}
+
+// Returns statements about one history, mostly of events that are near in time. A few are guesses.
+pub fn random_tale(edit rng: random.Rng, event_count: Size, size: Size) -> List<Text> {
+  spans = List.filled_by(event_count, at => {
+    start = 3 * at + rng.below(3)
+    Span { start, end: start + 1 + rng.below(if rng.below(20) == 0 { 90 } else { 12 }) }
+  })
+
+  List.filled_by(size, _ => {
+    first = rng.below(event_count)
+    clauses = List.filled_by(if rng.below(8) == 0 { 2 } else { 1 }, _ => {
+      reach = if rng.below(10) == 0 { event_count } else { 6 }
+      second = (first + rng.below(2 * reach) - reach).floor_mod(event_count)
+      random_clause(edit rng, spans[first], spans[second], "e{second}")
+    })
+
+    "e{first} {clauses.join(" and ")}"
+  })
+}
+
+fn random_clause(edit rng: random.Rng, a: Span, b: Span, name: Str) -> Text {
+  guesses = List.filled_by(3, _ => word_for(Relation.all[rng.below(13)]))
+  truth = word_for(relation_between(a, b))
+  match rng.below(12) {
+    0 => "{guesses[0]} {name}"
+    1 | 2 => "{truth} or {guesses[..1 + rng.below(3)].join(" or ")} {name}"
+    3..=6 => "{truth} {name}"
+    else => {
+      (edge, moment) = if rng.below(2) == 0 { ("began", a.start) } else { ("ended", a.end) }
+      (other_edge, other) = if rng.below(2) == 0 { ("began", b.start) } else { ("ended", b.end) }
+      order = if moment < other { "before" } else if moment > other { "after" } else { "when" }
+      "{edge} {order} {name} {other_edge}"
+    }
+  }
 }

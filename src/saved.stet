@@ -4,7 +4,7 @@
 // contradictions are traced along.
 import bytes { Bytes }
 import xxh
-import ./narrower { Inference }
+import ./fact { Inference }
 import ./tale { Draft }
 import ./world { World }
 

@@ -1,6 +1,5 @@
 // What it means for facts to be true. Only claims use this.
-import ./grid { Event }
-import ./narrower { Fact }
+import ./fact { Event, Fact }
 import ./relations { Mask, Span, has, relation_between }
 
 // One way that history could have gone, with a span for each event.

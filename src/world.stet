@@ -1,9 +1,8 @@
 // The statements that have been accepted, the events that they name, and what follows from them.
 import unicode
-import ./conflict
-import ./grid { Event }
-import ./narrower { Fact, Inference }
-import ./network { Network }
+import ./fact { Event, Fact, Inference }
+import ./model/conflict
+import ./model/network { Network }
 import ./relations { Mask, anything }
 import ./sentence { Sentence }
 import ./tale { Draft }

@@ -1,3 +1,5 @@
+import random
+import ./model/world as model
 import ./plain { FewEvents, SmallFact, few_events, mask_of }
 
 fn World.say(edit self, text: Str) -> Outcome { @add(Draft("Tale", text)) }
@@ -83,4 +85,36 @@ test "retracting a statement leaves what the others would have made" (
   rest = world.without([Int(number)])
   expect rest.events == others.events and rest.network == others.network
   expect rest.next_number == world.next_number
+}
+
+fn cited_by_model(outcome: model.Outcome) -> List<Int>? {
+  if outcome is :rejected(cited) { cited.map(statement => statement.number) } else { none }
+}
+
+// Puts a tale to the world and to the model, with questions and retractions along the way.
+fn compare_with_model(seed: u64, event_count: Size, size: Size) {
+  var rng = random.new(seed), world = World.new(), expected = model.World.new()
+  for text in plain.random_tale(edit rng, event_count, size) {
+    expect world.say(text).cited_numbers() == cited_by_model(expected.add(Draft("Tale", text)))
+    if rng.below(size) < 3 {
+      numbers = [1 + rng.below(world.next_number)]
+      (world, expected) = (world.without(numbers), expected.without(numbers))
+    }
+
+    if rng.below(size) >= 10 { continue }
+    first = world.event("e{rng.below(event_count)}") else continue
+    second = world.event("e{rng.below(event_count)}") else continue
+    expect world.between(first, second) == expected.between(first, second)
+    expect world.why(first, second).map(statement => statement.number)
+      == expected.why(first, second).map(statement => statement.number)
+  }
+}
+
+test "small worlds answer and cite just as the model does" (seed: u64) {
+  compare_with_model(seed, event_count: 20, size: 50)
+}
+
+test "larger worlds answer and cite just as the model does" {
+  set_time_limit(120s)
+  compare_with_model(each(1, 2, 3), event_count: 130, size: 500)
 }

@@ -1,6 +1,6 @@
 import random
-import ./plain { SmallFact, few_events, mask_of }
-import ./relations { has, relation_between }
+import /src/plain { SmallFact, few_events, mask_of }
+import /src/relations { has, relation_between }
 
 fn Network.cells(self, event_count: Size) -> List<List<Mask>> {
   @narrower.grid.rows[..event_count].map(row => copy row[..event_count])

@@ -4,13 +4,11 @@
 // undoes facts that turn out to conflict, and it shows which facts a conclusion came from.
 //
 // The methods that return a Bool return false as soon as a cell has no relation left.
-import ./grid { Event, Grid, after_setting }
-import ./relations { Mask, compose, nothing }
+import /src/fact { Event, Fact, Inference }
+import ./grid { Grid, after_setting }
+import /src/relations { Mask, compose, nothing }
 import ./scan
-import ./timeline { Timeline }
-
-// Says that `first` relates to `second` in one of the allowed ways.
-pub data Fact { first: Event, second: Event, allowed: Mask }
+import /src/timeline { Timeline }
 
 // A cell is narrowed by the fact at some position, or by how both its events relate to a third.
 pub type Cause = fact(u32) | via(Event)
@@ -27,9 +25,6 @@ fn Step.is_link(self) -> Bool { @cause is :fact(_) or @after() != @allowed }
 
 // A scan does about this many cells in the time that it takes to follow one link.
 const cells_per_link = 24
-
-// All that's needed to take a step again: the cell, and the event that it was narrowed by way of.
-pub data Inference { first: Event, via: Event, second: Event }
 
 pub type Narrower {
   pub readonly grid: Grid,

@@ -1,4 +1,4 @@
-import ./plain { SmallFact, few_events, mask_of }
+import /src/plain { SmallFact, few_events, mask_of }
 
 fn before(first: Event, second: Event) -> Fact {
   Fact { first, second, allowed: mask_of([:before]) }

@@ -1,5 +1,5 @@
 import random
-import ./plain
+import /src/plain
 
 test "the scan finds just the cells that a plain loop does" (first: Mask, seed: u64) {
   var rng = random.new(seed), onward = List<Mask>(), direct = List<Mask>()

@@ -2,7 +2,7 @@
 //
 // It only proposes. The network works out each new mask by itself, so a slip here could miss a
 // conclusion but never draw a false one.
-import ./relations { Mask, compose, half_count, halves, mask_of_half }
+import /src/relations { Mask, compose, half_count, halves, mask_of_half }
 
 // A row's size is a multiple of this.
 pub const block_size = 32

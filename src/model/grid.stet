@@ -1,10 +1,8 @@
 // The relations that are still possible between each pair of events.
-import ./relations { Mask, Relation, anything, converse }
+import /src/fact { Event }
+import /src/relations { Mask, Relation, anything, converse }
 import ./scan { block_size }
-import ./timeline { Timeline }
-
-// Events are numbered from 0.
-pub type Event = u32
+import /src/timeline { Timeline }
 
 // `rows[a][b]` is how a may relate to b. Both directions are stored, so that a scan reads only
 // rows. The grid is a whole number of blocks wide, and its spare events are related to nothing.

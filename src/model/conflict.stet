@@ -1,8 +1,7 @@
 // Checks and shortens the list of statements that a contradiction cites, away from their world.
-import ./grid { Event }
-import ./narrower { Fact }
+import /src/fact { Event, Fact }
 import ./network { Network }
-import ./timeline { Timeline, is_impossible }
+import /src/timeline { Timeline, is_impossible }
 
 // Trimming narrows a new network for each statement, so its time grows as the fourth power.
 const most_to_trim = 100
