@@ -83,6 +83,11 @@ pub fn mask_where(is_wanted: pure fn(Relation) -> Bool) -> Mask {
   mask
 }
 
+// Returns the relations in which the first span's `edge` is in this order with the second's.
+pub fn ordered(edge: Edge, order: Order, other_edge: Edge) -> Mask {
+  mask_where(relation => relation.order(edge, other_edge) == order)
+}
+
 // Given how a may relate to b, returns how b may relate to a.
 pub fn converse(mask: Mask) -> Mask {
   claim every a: Span, b: Span {

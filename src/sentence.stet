@@ -4,7 +4,7 @@
 //     clause     = RELATION { "or" RELATION } NAME
 //                | EDGE COMPARISON { "or" COMPARISON } NAME [ EDGE ]
 import unicode
-import ./relations { Edge, Mask, Order, Relation, mask_where, nothing }
+import ./relations { Edge, Mask, Relation, nothing, ordered }
 
 // Says how the statement's subject relates to one other event.
 pub data Clause { allowed: Mask, object: Text }
@@ -47,10 +47,6 @@ table mask_for(edge: Edge, comparison: Comparison, other_edge: Edge?) -> Mask? {
   :start | :during | none        => ordered(:start, :earlier, :end) & ~ordered(:start, :earlier, :start)
   :end   | :during | none        => ordered(:end, :later, :start) & ~ordered(:end, :later, :end)
   _      | _       | _           => none
-}
-
-fn ordered(edge: Edge, order: Order, other_edge: Edge) -> Mask {
-  mask_where(relation => relation.order(edge, other_edge) == order)
 }
 
 fn split_words(text: Str) -> List<Word> {

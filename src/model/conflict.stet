@@ -44,7 +44,7 @@ pub fn suspects(edit network: Network, proposed: [Fact]) -> List<Size> {
 }
 
 // Returns the positions of the facts among the events that are the fewest facts from `proposed`.
-fn facts_near(facts: [Fact], proposed: [Fact], event_count: Size) -> List<Size> {
+pub fn facts_near(facts: [Fact], proposed: [Fact], event_count: Size) -> List<Size> {
   var near = Set.of(proposed.flat_map(fact => [fact.first, fact.second]))
   while near.size < event_count {
     next = facts.filter_map(fact => {
