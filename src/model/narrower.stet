@@ -4,14 +4,11 @@
 // undoes facts that turn out to conflict, and it shows which facts a conclusion came from.
 //
 // The methods that return a Bool return false as soon as a cell has no relation left.
-import /src/fact { Event, Fact, Inference }
+import /src/fact { Cause, Event, Fact, Inference }
 import ./grid { Grid, after_setting }
 import /src/relations { Mask, compose, nothing }
 import ./scan
 import /src/timeline { Timeline }
-
-// A cell is narrowed by the fact at some position, or by how both its events relate to a third.
-pub type Cause = fact(u32) | via(Event)
 
 // A cell that held `before` lost the relations that its cause doesn't allow.
 pub data Step { first: Event, second: Event, before: Mask, allowed: Mask, cause: Cause }
