@@ -1,0 +1,168 @@
+// Shortens the list of statements that a contradiction cites. It comes to the same list as
+// model/conflict, but doesn't narrow facts that it can tell have no contradiction.
+import ./fact { Event, Fact, Inference }
+import ./ledger { Ledger }
+import ./narrower { Narrower }
+import ./nearby { Mentions, Nearby }
+import ./trace
+import ./trace { Derivation }
+import ./witness
+
+// Trimming may narrow a new network for each statement, so its time grows as the fourth power.
+const most_to_trim = 100
+
+// A citation this short isn't worth searching for a shorter one.
+pub const short_enough = 3
+
+// How many events around a proposal that search takes in, at each try.
+const search_sizes = [16, 64, 256]
+
+// Some statements, by their numbers in the ledger, and how they contradict a proposal.
+pub data Citation { owners: List<Size>, inferences: List<Inference> }
+
+// `traced` is how `proposed` was found to contradict the ledger's first `fact_count` facts.
+pub fn cite(
+  ledger: Ledger,
+  mentions: Mentions,
+  fact_count: Size,
+  proposed: [Fact],
+  take traced: Derivation,
+) -> Citation {
+  traced.positions.retain(at => at < fact_count)
+
+  // The trace has the first way that a thing was learned, but later facts may give a shorter one.
+  if traced.positions.size > short_enough
+      and shortcut(ledger.facts, mentions, fact_count, proposed) is some(found)
+      and found.positions.size < traced.positions.size {
+    traced = found
+  }
+
+  var owners = ledger.owners_of(traced.positions)
+  if owners.size > most_to_trim or not trim(ledger, proposed, edit owners) {
+    return Citation { owners, inferences: traced.inferences }
+  }
+
+  derivation = derive(owners.flat_map(owner => copy ledger.facts_of(owner)) + proposed)
+    else panic("trimming keeps the contradiction")
+  Citation { owners, inferences: derivation.inferences }
+}
+
+fn shortcut(facts: [Fact], mentions: Mentions, fact_count: Size, proposed: [Fact]) -> Derivation? {
+  var nearby = Nearby(mentions, fact_count, proposed)
+  for event_count in search_sizes {
+    positions = nearby.facts_among(mentions, facts, event_count)
+
+    // The proposal goes first, so that the search spreads out from it.
+    near = proposed + positions.map(at => facts[at])
+    if witness.is_found(nearby.rank_limit(event_count), near.map(fact => nearby.ranked(fact))) {
+      continue
+    }
+
+    var found = derive(near) else continue
+    found.positions = found.positions.filter_map(at => positions.get(at - proposed.size))
+    return found
+  }
+
+  none
+}
+
+// Narrows these facts and no others, and traces the contradiction if there is one.
+fn derive(facts: [Fact]) -> Derivation? {
+  (events, renumbered) = renumber(facts)
+  var narrower = Narrower()
+  narrower.make_room(events.size)
+  if narrower.add(renumbered, 0) { return none }
+  var derivation = trace.behind(narrower.changes, 0, (_, _) => [])
+  for edit inference in derivation.inferences {
+    Inference { first, via, second } = inference
+    inference = Inference { first: events[first], via: events[via], second: events[second] }
+  }
+
+  derivation
+}
+
+// Numbers the events afresh, so that a few facts need only a small grid. Also returns the old
+// numbers.
+fn renumber(facts: [Fact]) -> (List<Event>, List<Fact>) {
+  var numbers = Map<Event, Event>(), renumbered = List<Fact>()
+  for fact in facts {
+    first = copy numbers.get_or_insert(fact.first, Event(numbers.size))
+    second = copy numbers.get_or_insert(fact.second, Event(numbers.size))
+    renumbered.push(Fact { first, second, allowed: fact.allowed })
+  }
+
+  (numbers.keys(), renumbered)
+}
+
+// Drops the statements that the contradiction doesn't need, from the last to the first. Returns
+// true if there were any.
+fn trim(ledger: Ledger, proposed: [Fact], edit owners: List<Size>) -> Bool {
+  var facts = List<Fact>(), starts: List<Size> = [0]
+  for owner in owners {
+    facts.extend(ledger.facts_of(owner))
+    starts.push(facts.size)
+  }
+
+  var (events, rest) = renumber(facts + proposed)
+  chains = chains_of(events.size, rest)
+
+  // For each chain, whether the contradiction needs it, once that's known.
+  var verdicts = List.filled<Bool?>(chains.size, none)
+  for at in reverse 0..owners.size {
+    (start, end) = (starts[at], starts[at + 1])
+    if chains[start..end].any(chain => verdicts[chain] == true) { continue }
+    others = rest[..start] + rest[end..]
+    is_needed = not chains[start..end].all(chain => verdicts[chain] == false)
+      and not conflicts(events.size, others)
+    if end - start == 1 or not is_needed {
+      for chain in chains[start..end] { verdicts[chain] = is_needed }
+    }
+
+    if not is_needed {
+      rest = others
+      owners.remove(at)
+    }
+  }
+
+  owners.size < starts.size - 1
+}
+
+fn conflicts(event_count: Size, facts: [Fact]) -> Bool {
+  if witness.is_found(event_count, facts) { return false }
+  var narrower = Narrower()
+  narrower.make_room(event_count)
+  not narrower.add(facts, 0)
+}
+
+// Two facts are in one chain if they're the only ones to name some event. A chain with a fact
+// missing is just loose ends, which can't contradict anything, so its facts are needed all or none.
+// Returns, for each fact, the position of one that stands for its chain.
+fn chains_of(event_count: Size, facts: [Fact]) -> List<Size> {
+  var counts = List.filled(event_count, 0), ends = List.filled(event_count, [Size(0); 2])
+  for at, fact in facts {
+    for event in [fact.first, fact.second] {
+      ends[event][counts[event] % 2] = at
+      counts[event] += 1
+    }
+  }
+
+  var parents = List.filled_by(facts.size, at => Size(at))
+  for event, count in counts {
+    if count != 2 { continue }
+    [one, other] = ends[event]
+    joined = root_of(edit parents, other)
+    parents[root_of(edit parents, one)] = joined
+  }
+
+  List.filled_by(facts.size, at => root_of(edit parents, at))
+}
+
+fn root_of(edit parents: [Size], start: Size) -> Size {
+  var at = start
+  while parents[at] != at {
+    parents[at] = parents[parents[at]]
+    at = parents[at]
+  }
+
+  at
+}

@@ -1,0 +1,31 @@
+// The facts of a world's statements, in the order that they were accepted.
+import ./fact { Fact }
+
+// `owners` has a number for each fact's statement. Later statements have higher ones.
+pub type Ledger { pub readonly facts: List<Fact> = [], pub readonly owners: List<Size> = [] }
+
+pub fn Ledger.new() -> Ledger { Ledger {} }
+
+pub fn Ledger.push(edit self, owner: Size, fact: Fact) {
+  @facts.push(fact)
+  @owners.push(owner)
+}
+
+// Returns the position of a statement's first fact.
+pub fn Ledger.start_of(self, owner: Size) -> Size {
+  @owners.partition_point(other => other < owner)
+}
+
+pub fn Ledger.facts_of(self, owner: Size) -> [Fact] {
+  start = @start_of(owner)
+  var end = start
+  while @owners.get(end) == owner { end += 1 }
+  @facts[start..end]
+}
+
+// Returns the statements that these facts belong to, in order.
+pub fn Ledger.owners_of(self, positions: [Size]) -> List<Size> {
+  var owners = positions.map(at => @owners[at]).sorted()
+  owners.dedup()
+  owners
+}
