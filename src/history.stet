@@ -1,0 +1,191 @@
+// Every step that narrowing has taken, in two or three bytes each.
+//
+// Each event has a log, and a step is in the log of one of its two events, which is its owner. So a
+// cell's steps are found by reading just two logs. Steps come in bursts about a few events, so the
+// owner is the one whose log was written last, and most steps can be given by how they differ from
+// the one before them. A log has these records, with their bits from the lowest up:
+//
+//     next    1 byte   0, mask (3), other's increase (4)
+//     near    2 bytes  10, mask (3), other's increase (5), time's increase (6)
+//     small   5 bytes  110, mask (3), is_reversed (1), time's increase (9), via (12), other (12)
+//     common  a byte   1110, mask (3), is_reversed (1), then varints for time, via and other
+//     rare    a byte   1111, is_fact (1), 00, is_reversed (1), the same varints, and one for the mask
+//
+// A fact's step has its position in place of `via`.
+import ./fact { Cause, Event, Step }
+import ./narrower { Change }
+import ./relations { Edge, Mask, Order, converse, ordered }
+import ./trace { TimedStep }
+import ./varint
+
+// Nearly every step says that an edge of one event is before or after an edge of the other.
+const common_masks = make_common_masks()
+
+fn make_common_masks() -> [Mask; 8] {
+  var masks = [Mask(0); 8]
+  for code in 0..8 {
+    order = if code < 4 { Order.earlier } else { :later }
+    masks[code] = ordered(Edge.all[(code >> 1) & 1], order, Edge.all[code & 1])
+  }
+
+  masks
+}
+
+const rare = 8
+
+// For each mask, its position in `common_masks`, or else `rare`.
+const codes: List<u8> = List.filled_by(1 << 13, mask => u8(common_masks.find(u16(mask)) else rare))
+
+// A step as its owner's log has it. `allowed` is how the owner may relate to the other event, and
+// the step is reversed if the owner was its second.
+pub data Record { time: Int, other: Int, via: Int, allowed: Mask, is_reversed: Bool, is_fact: Bool }
+
+// No record can be given by how it differs from this.
+const no_record = Record {
+  time: -1024,
+  other: 0,
+  via: -1,
+  allowed: 0,
+  is_reversed: false,
+  is_fact: true,
+}
+
+// Adds to the ends of logs. It begins each with a whole record, so it needn't read what they hold.
+pub type Writer { last: List<Record> = [] }
+
+pub fn Writer.new() -> Writer { Writer {} }
+
+// The first change was at the time `start`.
+pub fn Writer.add(edit self, edit logs: [List<u8>], changes: [Change], start: Size) {
+  @last.grow_to(logs.size, no_record)
+  for at, change in changes {
+    Step { first, second, allowed, cause } = change.step
+
+    // A scan's steps are cheapest in one log, even if the other has been written more recently.
+    is_reversed = @last[second].time > @last[first].time
+      and not (at + 3 < changes.size
+        and changes[at + 3].step.first == first
+        and changes[at + 3].step.cause == cause)
+    (owner, other) = if is_reversed { (second, first) } else { (first, second) }
+    record = Record {
+      time: start + at,
+      other,
+      via: match cause {
+        :fact(position) => position
+        :via(via) => via
+      },
+      allowed: if is_reversed { converse(allowed) } else { allowed },
+      is_reversed,
+      is_fact: cause is :fact(_),
+    }
+
+    put(edit logs[owner], @last[owner], record)
+    @last[owner] = record
+  }
+}
+
+inline fn put(edit log: List<u8>, last: Record, record: Record) {
+  code = if record.is_fact { rare } else { Int(codes[record.allowed]) }
+  (wait, gap) = (record.time - last.time - 1, record.other - last.other - 1)
+  is_alike =
+    code != rare and record.via == last.via and record.is_reversed == last.is_reversed and gap >= 0
+  if is_alike and wait == 0 and gap < 16 {
+    log.push(u8((code << 1) | (gap << 4)))
+  } else if is_alike and wait < 64 and gap < 32 {
+    log.put_le16(u16(0b01 | (code << 2) | (gap << 5) | (wait << 10)))
+  } else if code != rare and wait < 512 and max(record.via, record.other) < 4096 {
+    log.push(u8(0b011 | (code << 3) | (Int(record.is_reversed) << 6) | ((wait & 1) << 7)))
+    log.put_le32(u32((wait >> 1) | (record.via << 8) | (record.other << 20)))
+  } else {
+    put_whole(edit log, record, code)
+  }
+}
+
+fn put_whole(edit log: List<u8>, record: Record, code: Int) {
+  tag = if code == rare { 0b1111 | (Int(record.is_fact) << 4) } else { 0b0111 | (code << 4) }
+  log.push(u8(tag | (Int(record.is_reversed) << 7)))
+  for number in [record.time, record.via, record.other] { varint.put(edit log, number) }
+  if code == rare { varint.put(edit log, record.allowed) }
+}
+
+// Visits the records from before the time `end`, and returns the number of bytes that they take.
+pub inline fn each_record(log: [u8], end: Size, visit: fn(Record)) -> Size {
+  var record = no_record, at: Size = 0
+  while at < log.size {
+    (start, tag) = (at, Int(log[at]))
+    if tag & 1 == 0 {
+      record.time += 1
+      record.other += (tag >> 4) + 1
+      record.allowed = common_masks[(tag >> 1) & 7]
+      record.is_fact = false
+      at += 1
+    } else if tag & 2 == 0 {
+      bits = Int(log.load_le16(at))
+      record.time += (bits >> 10) + 1
+      record.other += ((bits >> 5) & 31) + 1
+      record.allowed = common_masks[(bits >> 2) & 7]
+      record.is_fact = false
+      at += 2
+    } else if tag & 4 == 0 {
+      bits = Int(log.load_le32(at + 1))
+      record = Record {
+        time: record.time + (((bits & 255) << 1) | (tag >> 7)) + 1,
+        other: bits >> 20,
+        via: (bits >> 8) & 4095,
+        allowed: common_masks[(tag >> 3) & 7],
+        is_reversed: tag & 64 != 0,
+        is_fact: false,
+      }
+
+      at += 5
+    } else {
+      (record, at) = read_whole(log, at)
+    }
+
+    if record.time >= end { return start }
+    visit(record)
+  }
+
+  at
+}
+
+fn read_whole(log: [u8], start: Size) -> (Record, Size) {
+  tag = Int(log[start])
+  var at = start + 1
+  time = varint.read(log, edit at)
+  via = varint.read(log, edit at)
+  other = varint.read(log, edit at)
+  is_rare = tag & 8 != 0
+  allowed = if is_rare { Mask(varint.read(log, edit at)) } else { common_masks[(tag >> 4) & 7] }
+  is_fact = is_rare and tag & 16 != 0
+  (Record { time, other, via, allowed, is_reversed: tag & 128 != 0, is_fact }, at)
+}
+
+// Returns the steps before the time `end` that narrowed how two events relate, given their logs.
+pub fn steps_between(
+  a: Event,
+  log_of_a: [u8],
+  b: Event,
+  log_of_b: [u8],
+  end: Size,
+) -> List<TimedStep> {
+  var steps = List<TimedStep>()
+  find_steps(a, log_of_a, b, end, edit steps)
+  find_steps(b, log_of_b, a, end, edit steps)
+  steps.sort_by(timed => timed.time)
+  steps
+}
+
+fn find_steps(owner: Event, log: [u8], other: Event, end: Size, edit steps: List<TimedStep>) {
+  _ = each_record(log, end, record => {
+    if record.other != other { return }
+    cause: Cause = if record.is_fact { :fact(u32(record.via)) } else { :via(u32(record.via)) }
+    step = if record.is_reversed {
+      Step { first: other, second: owner, allowed: converse(record.allowed), cause }
+    } else {
+      Step { first: owner, second: other, allowed: record.allowed, cause }
+    }
+
+    steps.push(TimedStep { time: record.time, step })
+  })
+}

@@ -1,0 +1,39 @@
+import random
+
+// Steps that often follow on from each other, among events that are too many for the small record.
+fn random_steps(edit rng: random.Rng, events: [Event]) -> List<Step> {
+  var steps = List<Step>(), first = 0, second = 1, via = events[2]
+  for _ in 0..400 {
+    if rng.below(4) == 0 { first = rng.below(events.size) }
+    if rng.below(6) == 0 { via = events[rng.below(events.size)] }
+    second = (second + 1 + rng.below(2)) % events.size
+    if first == second { continue }
+    allowed = if rng.below(8) == 0 { u16(rng.below(8192)) } else { common_masks[rng.below(8)] }
+    cause: Cause = if rng.below(20) == 0 { :fact(via) } else { :via(via) }
+    steps.push(Step { first: events[first], second: events[second], allowed, cause })
+  }
+
+  steps
+}
+
+test "a cell's steps read back, up to any time, whoever wrote them" (seed: u64) {
+  var rng = random.new(seed), logs = List.filled(4200, List<u8>()), writer = Writer()
+  var written = List<TimedStep>(), time = 0
+  events: List<Event> = [0, 1, 17, 34, 66, 99, 4095, 4096, 4100]
+  for steps in random_steps(edit rng, events).chunks(40) {
+    if rng.below(3) == 0 { writer = Writer() }
+    time += [0, 0, 60, 500, 1 << 33][rng.below(5)]
+    writer.add(edit logs, steps.map(step => Change { step, before: 8191 }), time)
+    for at, step in steps { written.push(TimedStep { time: time + at, step }) }
+    time += steps.size
+  }
+
+  end = if rng.below(2) == 0 { time } else { written[rng.below(written.size)].time }
+  for at, a in events {
+    for b in events[at + 1..] {
+      expect steps_between(a, logs[a], b, logs[b], end) == written.filter(timed => {
+        timed.time < end and [timed.step.first, timed.step.second].sorted() == [a, b]
+      })
+    }
+  }
+}
