@@ -4,7 +4,18 @@ import ./fact { Fact }
 // `owners` has a number for each fact's statement. Later statements have higher ones.
 pub type Ledger { pub readonly facts: List<Fact> = [], pub readonly owners: List<Size> = [] }
 
-pub fn Ledger.new() -> Ledger { Ledger {} }
+pub fn Ledger.new(capacity: Size = 0) -> Ledger {
+  var ledger = Ledger {}
+  ledger.facts.reserve(capacity)
+  ledger.owners.reserve(capacity)
+  ledger
+}
+
+// Removes and returns the facts of this statement and the later ones.
+pub fn Ledger.split_off(edit self, owner: Size) -> Ledger {
+  start = @start_of(owner)
+  Ledger { facts: @facts.split_off(start), owners: @owners.split_off(start) }
+}
 
 pub fn Ledger.push(edit self, owner: Size, fact: Fact) {
   @facts.push(fact)

@@ -3,11 +3,12 @@ import cli
 import io
 import printf
 import system
+import ./archive
 import ./report { Report, Submission }
 import ./saved
 import ./sentence
 import ./tale { Draft }
-import ./world { World }
+import ./world { UnknownStatement, World }
 
 // Checks statements about when things happened, and traces contradictions to their stories.
 data Options {
@@ -64,8 +65,7 @@ fn read_tales(files: [cli.File]) -> List<Submission> {
 // `file` is none if there's no such file yet.
 fn load(file: [u8]?) -> World {
   contents = file else return World.new()
-  saved.decode(contents)
-    else fail Trouble { message: "the world's file is damaged, or isn't a world" }
+  saved.open(:memory(contents))
 }
 
 fn add_to_world(path: Path, submissions: [Submission], adding: Adding) -> Report {
@@ -78,7 +78,7 @@ fn add_to_world(path: Path, submissions: [Submission], adding: Adding) -> Report
   io.update(path, file => {
     var world = load(file)
     result = report.submit(edit world, submissions, will_save: true)
-    if result.added > 0 { saved.encode(world) } else { file else fail NothingToSave {} }
+    if result.added > 0 { world.encode().flatten() } else { file else fail NothingToSave {} }
   }) catch NothingToSave {} {}
 
   result
@@ -89,7 +89,7 @@ fn retract_from_world(path: Path, numbers: [Int]) -> Report {
   io.update(path, file => {
     var world = load(file else fail io.error(path, :missing))
     text = report.retract(edit world, numbers)
-    saved.encode(world)
+    world.encode().flatten()
   })
 
   Report { text }
@@ -106,7 +106,10 @@ fn run(options: Options) -> Report {
       var world = load(io.read(path))
       Report { text: report.answer(edit world, event, other, says_why: asking.why) }
     }
-    :list => Report { text: report.listing(load(io.read(path))) }
+    :list => {
+      var world = load(io.read(path))
+      Report { text: report.listing(world.statements()) }
+    }
     :retract(numbers) => retract_from_world(path, numbers)
     :check(files) => {
       var empty = World.new()
@@ -122,7 +125,8 @@ fn main() -> u8 {
       Trouble(trouble) => trouble.message
       sentence.Unreadable(mistake) => mistake.reason
       report.UnknownEvent(event) => "no statement mentions {event.name}"
-      report.UnknownStatement(statement) => "there's no statement #{statement.number}"
+      UnknownStatement(statement) => "there's no statement #{statement.number}"
+      archive.Damaged(_) => "the world's file is damaged, or isn't a world"
       io.Error(error) => error.unquoted()
     }
 

@@ -16,7 +16,13 @@ pub fn width_for(event_count: Size) -> Size { event_count.round_up(block_size) }
 // A step, and what its cell held before it.
 pub data Change { step: Step, before: Mask }
 
-fn Change.after(self) -> Mask { @before & @step.allowed }
+// The change that the fact at some position makes to a cell that held `before`.
+pub fn Change.of(fact: Fact, position: Size, before: Mask) -> Change {
+  Fact { first, second, allowed } = fact
+  Change { step: Step { first, second, allowed, cause: :fact(u32(position)) }, before }
+}
+
+pub fn Change.after(self) -> Mask { @before & @step.allowed }
 
 // A step links its events unless it leaves their cell just the composition of two others.
 // Composition is associative, so whatever follows from such a cell also follows from those two in
@@ -30,7 +36,25 @@ pub type Narrower {
   links: List<List<Event>> = [],  // For each event, the other end of each step that links it.
 }
 
-pub fn Narrower.new() -> Narrower { Narrower {} }
+pub fn Narrower.new(_capacity: Size = 0) -> Narrower { Narrower {} }
+
+// These four are for saving a narrower and making it again.
+pub fn Narrower.read_row(self, event: Event, edit row: [Mask]) {
+  row.copy_from(@rows[event][..row.size])
+}
+
+pub fn Narrower.write_row(edit self, event: Event, row: [Mask]) {
+  @rows[event][..row.size].copy_from(row)
+}
+
+pub inline fn Narrower.recall(edit self, a: Event, b: Event, allowed: Mask) {
+  @set(a, b, @get(a, b) & allowed)
+}
+
+pub fn Narrower.link(edit self, a: Event, b: Event) {
+  @links[a].push(b)
+  @links[b].push(a)
+}
 
 pub fn Narrower.make_room(edit self, event_count: Size) {
   if event_count <= @width { return }
@@ -144,10 +168,7 @@ inline fn Narrower.narrow(
   if change.after() != change.before {
     @set(first, second, change.after())
     @changes.push(change)
-    if change.is_link() {
-      @links[first].push(second)
-      @links[second].push(first)
-    }
+    if change.is_link() { @link(first, second) }
   }
 
   change.after() != nothing

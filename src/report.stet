@@ -1,8 +1,9 @@
 // Puts statements to a world, and words what comes of it.
 import ./relations { Relation, has }
 import ./sentence { word_for }
+import ./shelf { Statement }
 import ./tale { Draft }
-import ./world { Statement, World }
+import ./world { World }
 
 // Narrowing can miss a contradiction, so this is the only way to say that none turned up.
 const none_found = "No contradiction found, which doesn't prove that there is none."
@@ -20,8 +21,9 @@ const most_events_named = 10
 pub fn submit(edit world: World, submissions: [Submission], will_save: Bool) -> Report {
   var text = "", numbers = List<Int>(), places = Map<Int, Text>(), new_events = List<Text>()
   var repeated = 0, rejected = 0
-  for submission in submissions {
-    match world.add(submission.draft) {
+  for at, outcome in world.add_each(submissions.map(submission => submission.draft)) {
+    submission = submissions[at]
+    match outcome {
       :accepted(number, names) => {
         numbers.push(number)
         new_events.extend(names)
@@ -113,8 +115,8 @@ table meaning(relation: Relation, other: Str) -> Text {
 }
 
 // Writes the world as a tale file, with each statement's number in a comment.
-pub fn listing(world: World) -> Text {
-  stories = world.statements.chunks_by(statement => statement.story).map(statements => {
+pub fn listing(all: [Statement]) -> Text {
+  stories = all.chunks_by(statement => statement.story).map(statements => {
     lines = statements.map(statement => "{statement.text}  #{statement.number}\n")
     "[{statements[0].story}]\n{lines.join("")}"
   })
@@ -122,18 +124,8 @@ pub fn listing(world: World) -> Text {
   stories.join("\n")
 }
 
-pub data UnknownStatement { number: Int }
-
 pub fn retract(edit world: World, numbers: [Int]) -> Text {
-  for number in numbers {
-    if not world.statements.any(statement => statement.number == number) {
-      fail UnknownStatement { number }
-    }
-  }
-
-  retracted = world.statements.filter(statement => numbers.has(statement.number))
-  world = world.without(numbers)
-  "Retracted:\n{numbered(retracted)}"
+  "Retracted:\n{numbered(world.retract(numbers))}"
 }
 
 fn numbered(statements: [Statement]) -> Text {

@@ -1,41 +1,84 @@
+import system { FakeDisk }
+import ./model/world as model
 import ./plain { SmallFact }
 
-fn world_of(texts: [Text]) -> World {
+with Fs, Disk, FileInfo, FileControl = FakeDisk.new()
+
+fn file_of(texts: [Text]) -> List<u8> {
   var world = World.new()
-  for text in texts { _ = world.add(Draft("Tale", text)) }
-  world
+  _ = world.add_each(texts.map(text => Draft("Tale", text)))
+  world.encode().flatten()
 }
 
-test "a world reads back as it was, trail and all" (given: [SmallFact; 12]) {
-  world = world_of(["e0 began during e1"] + given.map(small => small.text()))
-  expect decode(encode(world)) == world
-}
-
-test "a file with any byte changed, or cut short, is refused" {
-  file = encode(world_of(["a before b", "b before c"]))
-  for at in 0..file.size {
-    var changed = copy file
-    changed[at] ^= 1
-    expect decode(changed) is none and decode(file[..at]) is none
-  }
-}
-
-fn file_with(inferences: [u32]) -> List<u8> {
-  statement = SavedStatement {
-    number: 1,
-    story: "Tale",
-    text: "a before b and before c",
-    inferences,
-  }
-
-  var file = bytes.encode(SavedWorld { next_number: 2, statements: [statement] })
+fn first_version_with(next_number: Int, statements: List<SavedStatement>) -> List<u8> {
+  var file = bytes.encode(SavedWorld { next_number, statements })
   file.put_le64(xxh.xxh64(file))
   file
 }
 
+// Writes a file as the first version of the program did.
+fn first_version_of(world: model.World) -> List<u8> {
+  first_version_with(world.next_number, List.filled_by(world.statements.size, position => {
+    statement = world.statements[position]
+    inferences = world.inferences(position).flat_map(step => [step.first, step.via, step.second])
+    SavedStatement {
+      number: statement.number,
+      story: statement.story,
+      text: statement.text,
+      inferences,
+    }
+  }))
+}
+
+fn model_of(texts: [Text]) -> model.World {
+  var world = model.World.new()
+  for text in texts { _ = world.add(Draft("Tale", text)) }
+  world
+}
+
+test "a world reads back as it was, steps and all" (given: [SmallFact; 12]) {
+  file = file_of(["e0 began during e1"] + given.map(small => small.text()))
+  expect open(:memory(file)).encode().flatten() == file
+}
+
+test "a world that the first version saved has the same answers and reasons" (
+  given: [SmallFact; 12],
+) {
+  var expected = model_of(given.map(small => small.text()))
+  var world = open(:memory(first_version_of(expected)))
+  if each(false, true) { world = open(:memory(world.encode().flatten())) }
+  expect world.next_number() == expected.next_number
+  for asked in given.first_items(4) {
+    first = expected.event("e{asked.first}") else continue
+    second = expected.event("e{(asked.second + 1) % plain.few_events}") else continue
+    expect world.between(first, second) == expected.between(first, second)
+    expect world.why(first, second).map(statement => (statement.number, statement.text))
+      == expected.why(first, second).map(statement => (statement.number, statement.text))
+  }
+}
+
+test "a file with any byte changed, cut short or added to is refused" {
+  texts: List<Text> = ["a before b", "b before c"]
+  file = if each(true, false) { file_of(texts) } else { first_version_of(model_of(texts)) }
+  for at in 0..file.size {
+    var changed = copy file
+    changed[at] ^= 1
+    expect open(:memory(changed)) fails Damaged {}
+    expect open(:memory(file[..at])) fails Damaged {}
+  }
+
+  expect open(:memory(file + [0])) fails Damaged {}
+}
+
+fn file_with(inferences: [u32]) -> List<u8> {
+  first_version_with(2, [
+    SavedStatement { number: 1, story: "Tale", text: "a before b and before c", inferences },
+  ])
+}
+
 test "a made-up inference rules nothing out" {
-  world = decode(file_with([1, 0, 2])) else panic("it should load")
+  var world = open(:memory(file_with([1, 0, 2])))
   expect world.between(1, 2).count_ones() == 13
-  expect decode(file_with([1, 1000, 2])) is none
-  expect decode(file_with([1, 0])) is none
+  expect open(:memory(file_with([1, 1000, 2]))) fails Damaged {}
+  expect open(:memory(file_with([1, 0]))) fails Damaged {}
 }

@@ -1,15 +1,19 @@
 // The statements that have been accepted, the events that they name, and what follows from them.
+//
+// A world is a shelf, most of which usually stays on the disk, and whatever a command has needed to
+// work out from that so far.
+import arrays
 import unicode
+import xxh
+import ./citing
+import ./citing { Rejection }
 import ./fact { Event, Fact, Inference }
-import ./model/conflict
-import ./model/network { Network }
-import ./relations { Mask, anything }
+import ./ledger { Ledger }
+import ./narrower { Change, Narrower, width_for }
+import ./relations { Mask, Relation, anything, converse }
 import ./sentence { Sentence }
+import ./shelf { Shelf, Statement }
 import ./tale { Draft }
-import ./timeline { Timeline, is_impossible }
-
-// Its number stays the same for good, and isn't given to another statement.
-pub data Statement { number: Int, story: Text, text: Text, facts: List<Fact> }
 
 pub type Outcome =
   | accepted(number: Int, new_events: List<Text>)
@@ -17,163 +21,342 @@ pub type Outcome =
   | rejected(cited: List<Statement>)
 
 pub type World {
-  pub readonly statements: List<Statement> = [],
-  network: Network,
-  events: Map<Text, Event> = Map(),  // by `unicode.name_key`
-  owners: List<Size> = [],  // For each of the network's facts, its statement's position.
-  step_counts: List<Size> = [0],  // The trail's size at first, and after each statement.
-  numbers: Map<(Text, Text), Int> = Map(),  // by story and text
-  pub readonly next_number: Int,
-}
-  claim @network.facts == facts_in(@statements)
-
-spec fn facts_in(statements: [Statement]) -> [Fact] {
-  statements.flat_map(statement => statement.facts)
+  shelf: Shelf,
+  room: Size,  // The most events that there has had to be room for, even in a rejected statement.
+  narrower: Narrower = Narrower(),
+  has_narrower: Bool = false,
+  ledger: Ledger = Ledger(),
+  index: Index? = none,
 }
 
-// Nothing that can be asked or saved tells the two apart.
-spec fn World.agrees_with(self, other: World) -> Bool {
-  @statements == other.statements
-    and @network.agrees_with(other.network)
-    and @events == other.events
-    and @owners == other.owners
-    and @step_counts == other.step_counts
-    and @numbers == other.numbers
-    and @next_number == other.next_number
+// Finds events by their keys, and statements by a hash of their story and text. A statement whose
+// hash is taken has the next one that isn't.
+type Index { events: Map<Text, Event>, positions: Map<u64, Size> }
+
+fn hash_of(story: Str, text: Str) -> u64 { xxh.xxh64(text, seed: xxh.xxh64(story)) }
+
+fn Index.add(edit self, story: Str, text: Str, position: Size) {
+  var hash = hash_of(story, text)
+  while @positions.get_or_insert(hash, position) != position { hash +%= 1 }
 }
 
-// `cited` are among the world's statements, and no timeline satisfies both them and `proposed`.
-spec fn World.is_refuted_by(self, proposed: [Fact], cited: [Statement]) -> Bool {
-  (every statement in cited { @statements.has(statement) })
-    and is_impossible(facts_in(cited) + proposed)
+pub fn World.new(next_number: Int = 1) -> World {
+  var shelf = Shelf()
+  shelf.totals.next_number = next_number
+  World.of(shelf)
 }
 
-pub fn World.new(next_number: Int = 1) -> World { World { network: Network.new(), next_number } }
+pub fn World.of(take shelf: Shelf) -> World { World { room: shelf.totals.event_count, shelf } }
 
-pub fn World.event(self, name: Str) -> Event? { @events.get(unicode.name_key(name)) }
+// Returns the contents of a file that holds the world, in pieces.
+pub fn World.encode(take self) -> List<List<u8>> {
+  var world = self
+  world.load_narrower()
+  (take world.shelf).encode(take world.narrower)
+}
+
+pub fn World.next_number(self) -> Int { @shelf.totals.next_number }
+
+pub fn World.event(self, name: Str) -> Event? { @event_with_key(unicode.name_key(name)) }
+
+fn World.event_with_key(self, key: Str) -> Event? {
+  if @index is some(index) { return index.events.get(key) }
+  var event: Event = 0
+  for name in @shelf.names().split('\n') {
+    if name == key and event < @shelf.totals.event_count { return event }
+    event += 1
+  }
+
+  none
+}
+
+pub fn World.statements(edit self) -> List<Statement> {
+  @load_ledger()
+  var positions = copy @ledger.owners
+  positions.dedup()
+  positions.map(position => @shelf.entry(position).statement)
+}
+
+fn World.has_ledger(self) -> Bool { @ledger.facts.size == @shelf.totals.fact_count }
+
+fn World.load_ledger(edit self) {
+  if not @has_ledger() { @ledger = @shelf.ledger() }
+}
+
+fn World.load_narrower(edit self) {
+  if not @has_narrower { (@narrower, @has_narrower) = (@shelf.narrower(@room), true) }
+  @narrower.make_room(@room)
+}
+
+// Reads all of the world, for work that's going to need much of it.
+fn World.load(edit self) {
+  if @index is not none { return }
+  @load_narrower()
+  @load_ledger()
+  @shelf.load()
+  var index = Index { events: Map(), positions: Map() }, last: Size? = none
+  for key in @shelf.names().lines() { index.events[key] = Event(index.events.size) }
+  for position in @ledger.owners {
+    if position == last { continue }
+    statement = @shelf.entry(position).statement
+    index.add(statement.story, statement.text, position)
+    last = position
+  }
+
+  @index = index
+}
 
 // Returns the ways in which `first` may still relate to `second`.
-pub fn World.between(self, first: Event, second: Event) -> Mask {
-  // A relation is ruled out only when the statements exclude it.
-  claim every timeline: Timeline {
-    if timeline.satisfies(facts_in(@statements)) { timeline.fits(first, second, result) }
-  }
-
-  @network.between(first, second)
-}
-
-pub fn World.add(edit self, draft: Draft) -> Outcome {
-  // A rejected statement changes nothing, and what's cited against it conflicts with it.
-  claim result is :accepted(_, _) or @agrees_with(old self)
-  claim if result is :rejected(cited) {
-    (old self).is_refuted_by((old self).facts_of(draft.sentence).0, cited)
-  }
-
-  if @numbers.get((draft.story, draft.text)) is some(number) { return :repeated(number) }
-  outcome = @add_as(@next_number, draft)
-  if outcome is :accepted(_, _) { @next_number += 1 }
-  outcome
-}
-
-fn World.add_as(edit self, number: Int, draft: Draft) -> Outcome {
-  claim result is :accepted(_, _) or @agrees_with(old self)
-  claim if result is :rejected(cited) {
-    (old self).is_refuted_by((old self).facts_of(draft.sentence).0, cited)
-  }
-
-  (facts, new_events) = @facts_of(draft.sentence)
-  @network.make_room(@events.size + new_events.size)
-  if not @network.add(facts) { return :rejected(@cite(facts)) }
-  @statements.push(Statement { number, story: draft.story, text: draft.text, facts })
-  @index_last(new_events)
-  :accepted(number, new_events)
-}
-
-// Narrowing can't be undone out of order, so this builds a new world from the other statements.
-pub fn World.without(self, numbers: [Int]) -> World {
-  var rest = World.new(@next_number)
-  for statement in @statements {
-    if numbers.has(statement.number) { continue }
-    draft = Draft(statement.story, statement.text) catch _ { panic("it has been read before") }
-    if rest.add_as(statement.number, draft) is :rejected(_) {
-      panic("fewer statements can't have more contradictions")
-    }
-  }
-
-  rest
-}
-
-// Returns what was inferred when the statement at this position was added.
-pub fn World.inferences(self, position: Size) -> List<Inference> {
-  @network.inferences(@step_counts[position], @step_counts[position + 1])
-}
-
-// Puts back a statement that was saved with its inferences. Returns false if they don't fit.
-pub fn World.restore(edit self, number: Int, draft: Draft, inferences: [Inference]) -> Bool {
-  (facts, new_events) = @facts_of(draft.sentence)
-  @network.make_room(@events.size + new_events.size)
-  if not @network.replay(facts, inferences) { return false }
-  @statements.push(Statement { number, story: draft.story, text: draft.text, facts })
-  @index_last(new_events)
-  true
+pub fn World.between(edit self, first: Event, second: Event) -> Mask {
+  remaining = @cell(first, second)
+  rejection = @denial(first, second, remaining)
+  @load_ledger()
+  citing.check(@shelf, @ledger, rejection)
+  remaining
 }
 
 // Returns statements that together exclude every relation that `between` leaves out.
 pub fn World.why(edit self, first: Event, second: Event) -> List<Statement> {
-  claim every timeline: Timeline {
-    if timeline.satisfies(facts_in(result)) {
-      timeline.fits(first, second, (old self).between(first, second))
+  @cite([@denial(first, second, @cell(first, second))])[0]
+}
+
+// What the logs say of two events, which nothing has checked.
+fn World.cell(self, first: Event, second: Event) -> Mask {
+  var held = if first == second { Relation.equals.bit() } else { anything }
+  for timed in @shelf.steps_between(first, second, @shelf.totals.step_count) {
+    held &= if timed.step.first == first {
+      timed.step.allowed
+    } else {
+      converse(timed.step.allowed)
     }
   }
 
-  @cite([Fact { first, second, allowed: anything & ~@between(first, second) }])
+  held
 }
 
-// Also returns the names that the world doesn't have yet, which are given the next free numbers.
-fn World.facts_of(self, sentence: Sentence) -> (List<Fact>, List<Text>) {
-  var unknown = Map<Text, (Event, Text)>(), facts = List<Fact>()
-  first = @event_or_next(sentence.subject, edit unknown)
+// The rejection of a statement that two events relate in none of the ways that remain.
+fn World.denial(self, first: Event, second: Event, remaining: Mask) -> Rejection {
+  fact = Fact { first, second, allowed: anything & ~remaining }
+  @rejection([fact], [Change.of(fact, @shelf.totals.fact_count, remaining)])
+}
+
+fn World.rejection(self, proposed: [Fact], changes: [Change]) -> Rejection {
+  Rejection {
+    proposed,
+    changes,
+    time: @shelf.totals.step_count,
+    fact_count: @shelf.totals.fact_count,
+  }
+}
+
+fn World.cite(edit self, rejections: [Rejection]) -> List<List<Statement>> {
+  if rejections.is_empty() { return [] }
+  @load_ledger()
+  cited = citing.cite_each(@shelf, @ledger, rejections)
+  cited.map(positions => positions.map(position => @shelf.entry(position).statement))
+}
+
+// For more drafts than this, it's quicker to read the whole world than to look things up in its
+// file.
+const few_drafts = 4
+
+// Rejections are cited together, but before they hold more changes than this between them.
+const most_waiting_changes = 1 << 20
+
+// Offers each draft in turn.
+pub fn World.add_each(edit self, drafts: [Draft]) -> List<Outcome> {
+  if drafts.size > few_drafts { @load() }
+  var outcomes = List<Outcome>()
+  var waiting = List<Rejection>()
+  var places = List<Size>()
+  var change_count = 0
+  for at, draft in drafts {
+    outcomes.push(@offer(draft, edit waiting))
+    if waiting.size > places.size {
+      change_count += waiting[places.size].changes.size
+      places.push(at)
+    }
+
+    if at + 1 < drafts.size and change_count < most_waiting_changes { continue }
+    for number, cited in take @cite(waiting.take()) { outcomes[places[number]] = :rejected(cited) }
+    (places, change_count) = ([], 0)
+  }
+
+  outcomes
+}
+
+// If the draft is rejected, this leaves the citing to its caller, and adds what that needs to
+// `waiting`.
+fn World.offer(edit self, draft: Draft, edit waiting: List<Rejection>) -> Outcome {
+  Reading { facts, new_keys, new_names } = @read(draft.sentence)
+  if new_keys.is_empty() and @number_of(draft, facts[0]) is some(number) {
+    return :repeated(number)
+  }
+
+  number = @next_number()
+  if @add_as(number, draft.story, draft.text, facts, new_keys) is some(rejection) {
+    waiting.push(rejection)
+    return :rejected([])
+  }
+
+  @shelf.totals.next_number += 1
+  :accepted(number, new_names)
+}
+
+// A sentence's facts, and the events in it that the world doesn't have, which get the next numbers.
+data Reading { facts: List<Fact> = [], new_keys: List<Text> = [], new_names: List<Text> = [] }
+
+fn World.read(self, sentence: Sentence) -> Reading {
+  var reading = Reading {}, unknown = Map<Text, Event>()
+  first = @event_or_next(sentence.subject, edit unknown, edit reading)
   for clause in sentence.clauses {
-    second = @event_or_next(clause.object, edit unknown)
-    facts.push(Fact { first, second, allowed: clause.allowed })
+    second = @event_or_next(clause.object, edit unknown, edit reading)
+    reading.facts.push(Fact { first, second, allowed: clause.allowed })
   }
 
-  (facts, unknown.map((_, named) => named.1))
+  reading
 }
 
-fn World.event_or_next(self, name: Str, edit unknown: Map<Text, (Event, Text)>) -> Event {
+fn World.event_or_next(
+  self,
+  name: Str,
+  edit unknown: Map<Text, Event>,
+  edit reading: Reading,
+) -> Event {
   key = unicode.name_key(name)
-  next = Event(@events.size + unknown.size)
-  @events.get(key) else unknown.get_or_insert(key, (next, name)).0
+  if (unknown.get(key) else @event_with_key(key)) is some(event) { return event }
+  next = Event(@shelf.totals.event_count + unknown.size)
+  unknown[key] = next
+  reading.new_keys.push(key)
+  reading.new_names.push(name)
+  next
 }
 
-// Enters the statement that has just been added, and the events that it's the first to name.
-fn World.index_last(edit self, new_events: [Text]) {
-  for name in new_events {
-    event = Event(@events.size)
-    @events[unicode.name_key(name)] = event
+// Returns the number of the statement that the same story has made in the same words.
+fn World.number_of(edit self, draft: Draft, first_fact: Fact) -> Int? {
+  var candidates = List<Size>()
+  if @index is some(index) {
+    var hash = hash_of(draft.story, draft.text)
+    while index.positions.get(hash) is some(position) {
+      candidates.push(position)
+      hash +%= 1
+    }
+  } else {
+    @load_ledger()
+    for at, fact in @ledger.facts {
+      if fact == first_fact { candidates.push(@ledger.owners[at]) }
+    }
   }
 
-  position = @statements.size - 1
-  statement = @statements[position]
-  @owners.grow_by(statement.facts.size, position)
-  @step_counts.push(@network.step_count())
-  @numbers[(statement.story, statement.text)] = statement.number
+  for position in candidates {
+    statement = @shelf.entry(position).statement
+    if statement.story == draft.story and statement.text == draft.text { return statement.number }
+  }
+
+  none
 }
 
-// Returns statements that conflict with `proposed`, which the network can't take.
-fn World.cite(edit self, proposed: [Fact]) -> List<Statement> {
-  claim @agrees_with(old self) and @is_refuted_by(proposed, result)
+fn World.add_as(
+  edit self,
+  number: Int,
+  story: Str,
+  text: Str,
+  facts: [Fact],
+  new_keys: [Text],
+) -> Rejection? {
+  @room = max(@room, @shelf.totals.event_count + new_keys.size)
+  position = @shelf.totals.fact_count
+  @load_narrower()
+  if not @narrower.add(facts, position) { return @rejection(facts, @narrower.changes) }
+  @enter(story, text, facts, new_keys)
+  @shelf.push(number, story, text, facts, new_keys, @narrower.changes)
+  none
+}
 
-  var positions = conflict.suspects(edit @network, proposed).map(at => @owners[at]).sorted()
+// Notes a statement that's about to go on the shelf.
+fn World.enter(edit self, story: Str, text: Str, facts: [Fact], new_keys: [Text]) {
+  position = @shelf.end()
+  if edit @index is some(index) {
+    index.add(story, text, position)
+    for key in new_keys { index.events[key] = Event(index.events.size) }
+  }
+
+  if @has_ledger() {
+    for fact in facts { @ledger.push(position, fact) }
+  }
+
+  // Whether a change is spread by a scan depends on the grid's width.
+  is_unusual = width_for(@room) != width_for(@shelf.totals.event_count + new_keys.size)
+  if is_unusual and @shelf.totals.first_unusual is none { @shelf.totals.first_unusual = position }
+}
+
+// Puts back a statement that was saved with its inferences. Returns false if they don't fit.
+pub fn World.restore(edit self, number: Int, draft: Draft, inferences: [Inference]) -> Bool {
+  @load()
+  Reading { facts, new_keys, .. } = @read(draft.sentence)
+  @room = @shelf.totals.event_count + new_keys.size
+  @load_narrower()
+  if not @narrower.replay(facts, @shelf.totals.fact_count, inferences) { return false }
+  @shelf.totals.first_unusual = 0  // The inferences don't say how wide a grid they were made in.
+  @enter(draft.story, draft.text, facts, new_keys)
+  @shelf.push(number, draft.story, draft.text, facts, new_keys, @narrower.changes)
+  true
+}
+
+pub data UnknownStatement { number: Int }
+
+// Leaves the world that the other statements would have made, and returns those that it took out.
+pub fn World.retract(edit self, numbers: [Int]) -> List<Statement> {
+  var positions = numbers.map(number => @position_of(number) else fail UnknownStatement { number })
+  positions.sort()
   positions.dedup()
-  cited =
-    conflict.trim(proposed, positions.map(at => @statements[at]), statement => statement.facts)
+  retracted = positions.map(position => @shelf.entry(position).statement)
+  first = positions.first() else return retracted
+  @redo(min(first, @shelf.totals.first_unusual else first), without: Set.of(positions))
+  retracted
+}
 
-  // Nothing proves the trace, so no author is blamed until the conflict has been found afresh.
-  if not conflict.is_found_among(cited.flat_map(statement => statement.facts) + proposed) {
-    panic("the cited statements should conflict on their own")
+fn World.position_of(edit self, number: Int) -> Size? {
+  @load_ledger()
+  owners = @ledger.owners
+  at = owners.partition_point(position => @shelf.entry(position).statement.number < number)
+  position = try owners.get(at)
+  if @shelf.entry(position).statement.number == number { position } else { none }
+}
+
+// Narrowing can't be undone out of order, so this goes back to the statement at the position
+// `from`, and adds it and the later ones again.
+fn World.redo(edit self, from: Size, without: Set<Size>) {
+  @shelf.load()
+  later = @ledger.split_off(from)
+  var positions = later.owners.filter(position => not without.has(position))
+  positions.dedup()
+  statements = positions.map(position => @shelf.entry(position).statement)
+  keys = @shelf.names().lines().map(key => copy key)
+  (@narrower, @index) = (Narrower(), none)
+  @shelf.rewind(from, @ledger)
+  @room = @shelf.totals.event_count
+  (@narrower, @has_narrower) = (@shelf.narrower(keys.size), true)
+
+  // Events are numbered in the order that they're first named, which may now be another.
+  var renamed =
+    List.filled_by(keys.size, event => if event < @room { some(Event(event)) } else { none })
+  for at, statement in statements {
+    var facts = copy later.facts_of(positions[at]), new_keys = List<Text>()
+    for edit fact in facts {
+      [first, second] = arrays.map([fact.first, fact.second], event => {
+        if renamed[event] is some(known) { return known }
+        next = Event(@room + new_keys.size)
+        renamed[event] = next
+        new_keys.push(keys[event])
+        next
+      })
+
+      (fact.first, fact.second) = (first, second)
+    }
+
+    if @add_as(statement.number, statement.story, statement.text, facts, new_keys) is not none {
+      panic("fewer statements can't have more contradictions")
+    }
   }
-
-  cited
 }

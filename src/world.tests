@@ -1,10 +1,16 @@
 import random
+import system { FakeDisk }
 import ./model/world as model
+import ./saved
 import ./plain { FewEvents, SmallFact, few_events, mask_of }
+
+with Fs, Disk, FileInfo, FileControl = FakeDisk.new()
 
 fn World.say(edit self, text: Str) -> Outcome { @add(Draft("Tale", text)) }
 
-fn World.ask(self, first: Str, second: Str) -> Mask? {
+fn World.add(edit self, draft: Draft) -> Outcome { @add_each([draft])[0] }
+
+fn World.ask(edit self, first: Str, second: Str) -> Mask? {
   @between(try @event(first), try @event(second))
 }
 
@@ -82,32 +88,71 @@ test "retracting a statement leaves what the others would have made" (
     }
   }
 
-  rest = world.without([Int(number)])
-  expect rest.events == others.events and rest.network == others.network
-  expect rest.next_number == world.next_number
+  next_number = world.next_number()
+  if 1 <= number < next_number { _ = world.retract([Int(number)]) }
+  world.load_ledger()
+  others.load_ledger()
+  expect world.shelf.names() == others.shelf.names() and world.ledger.facts == others.ledger.facts
+  for a in 0..Event(world.room) {
+    for b in 0..a {
+      expect world.shelf.steps_between(a, b, 1 << 20) == others.shelf.steps_between(a, b, 1 << 20)
+    }
+  }
+
+  expect world.next_number() == next_number
 }
 
 fn cited_by_model(outcome: model.Outcome) -> List<Int>? {
   if outcome is :rejected(cited) { cited.map(statement => statement.number) } else { none }
 }
 
-// Puts a tale to the world and to the model, with questions and retractions along the way.
+// The model's grid is as wide as its run has needed, so a new run starts it from its inferences.
+fn reopened(expected: model.World) -> model.World {
+  var world = model.World.new(expected.next_number)
+  for at, statement in expected.statements {
+    expect world.restore(statement.number, Draft("Tale", statement.text), expected.inferences(at))
+  }
+
+  world
+}
+
+// Puts a tale to the world and to the model, in runs of one statement or many, with questions and
+// retractions along the way.
 fn compare_with_model(seed: u64, event_count: Size, size: Size) {
-  var rng = random.new(seed), world = World.new(), expected = model.World.new()
-  for text in plain.random_tale(edit rng, event_count, size) {
-    expect world.say(text).cited_numbers() == cited_by_model(expected.add(Draft("Tale", text)))
-    if rng.below(size) < 3 {
-      numbers = [1 + rng.below(world.next_number)]
-      (world, expected) = (world.without(numbers), expected.without(numbers))
+  var rng = random.new(seed), world = World.new(), expected = model.World.new(), done = 0
+  drafts = plain.random_tale(edit rng, event_count, size).map(text => Draft("Tale", text))
+  while done < size {
+    run = drafts[done..].first_items(if rng.below(5) == 0 { size / 6 } else { 1 + rng.below(2) })
+    done += run.size
+    for at, outcome in world.add_each(run) {
+      wanted = expected.add(run[at])
+      expect outcome.name == wanted.name and outcome.cited_numbers() == cited_by_model(wanted)
     }
 
-    if rng.below(size) >= 10 { continue }
-    first = world.event("e{rng.below(event_count)}") else continue
-    second = world.event("e{rng.below(event_count)}") else continue
+    if rng.below(3) == 0 {
+      (world, expected) = (saved.open(:memory(world.encode().flatten())), reopened(expected))
+    }
+
+    if rng.below(6) == 0 and not expected.statements.is_empty() {
+      numbers = List.filled_by(1 + rng.below(2), _ => {
+        expected.statements[rng.below(expected.statements.size)].number
+      })
+
+      _ = world.retract(numbers)
+      expected = expected.without(numbers)
+    }
+
+    names = List.filled_by(2, _ => "e{rng.below(event_count)}")
+    expect names.map(name => world.event(name)) == names.map(name => expected.event(name))
+    first = world.event(names[0]) else continue
+    second = world.event(names[1]) else continue
     expect world.between(first, second) == expected.between(first, second)
     expect world.why(first, second).map(statement => statement.number)
       == expected.why(first, second).map(statement => statement.number)
   }
+
+  expect world.statements().map(statement => (statement.number, statement.text))
+    == expected.statements.map(statement => (statement.number, statement.text))
 }
 
 test "small worlds answer and cite just as the model does" (seed: u64) {

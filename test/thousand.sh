@@ -68,6 +68,17 @@ done
 
 [ "$rejected" -gt 0 ] || complain "no rumor was rejected"
 
+# A listing makes the same world again. The file's bytes also depend on where each run began, so
+# they're compared for a world that one run made, and the reasons for one that two runs did.
+"$PROGRAM" -w history list > listed.tale
+"$PROGRAM" -w copy import listed.tale > out
+cmp copy history
+
+rm copy
 "$PROGRAM" list > listed.tale
 "$PROGRAM" -w copy import listed.tale > out
-cmp copy world.tales
+"$PROGRAM" -w copy list | cmp - listed.tale
+for i in $(seq 1 20); do
+  "$PROGRAM" ask --why siege "e$i" > out
+  "$PROGRAM" -w copy ask --why siege "e$i" | cmp - out
+done

@@ -1,0 +1,286 @@
+// Says which column of an archive holds what, and how it's written.
+import arrays
+import ./archive { Archive, Source }
+import ./fact { Event, Fact }
+import ./history
+import ./ledger { Ledger }
+import ./narrower { Change, Narrower, width_for }
+import ./relations { Mask }
+import ./rows
+import ./trace { TimedStep }
+import ./varint
+
+// The events' logs come after these. Only the grid is ever changed other than by adding to its end.
+type Column =
+  | totals  // The last record counts.
+  | entries
+  | facts  // Each with its statement's position among the entries.
+  | names  // Each event's `unicode.name_key`, on a line.
+  | links  // The events of each step that was a link.
+  // As it was when the file was last written whole: where each row starts, and then the rows.
+  | grid
+
+const first_log = Column.all.size
+
+// Its number stays the same for good, and isn't given to another statement.
+pub data Statement { number: Int, story: Text, text: Text }
+
+// How much there was of each thing at some time.
+pub data Mark { event_count: Size, step_count: Size, links_size: Size }
+
+// A statement, and how far the world had got before it.
+pub data Entry { statement: Statement, mark: Mark }
+
+pub data Totals {
+  next_number: Int = 1,
+  event_count: Size = 0,
+  fact_count: Size = 0,
+  step_count: Size = 0,
+
+  // The first statement that a new world of the same statements might narrow by other steps.
+  first_unusual: Size? = none,
+}
+
+const totals_size = 40
+
+pub type Shelf {
+  archive: Archive,
+  pub totals: Totals,
+  writer: history.Writer = history.Writer(),
+  last_story: (Text, Size)? = none,  // A story's title, and the latest entry that spells it out.
+}
+
+pub fn Shelf.new() -> Shelf { Shelf { archive: Archive(), totals: Totals {} } }
+
+pub fn Shelf.open(take source: Source) -> Shelf {
+  archive = Archive.open(source)
+  end = archive.size(Int(Column.totals))
+  bytes = archive.read(Int(Column.totals), end - totals_size, end)
+  numbers = arrays.map([0, 8, 16, 24, 32], at => Size(bytes.load_le64(at)))
+  totals = Totals {
+    next_number: numbers[0],
+    event_count: numbers[1],
+    fact_count: numbers[2],
+    step_count: numbers[3],
+    first_unusual: Size.of(numbers[4] - 1),
+  }
+
+  Shelf { archive, totals }
+}
+
+fn Totals.encode(self) -> List<u8> {
+  var bytes = List<u8>()
+  for number in [
+    @next_number,
+    @event_count,
+    @fact_count,
+    @step_count,
+    (@first_unusual else -1) + 1,
+  ] {
+    bytes.put_le64(u64(number))
+  }
+
+  bytes
+}
+
+// Returns a file's contents, in pieces.
+pub fn Shelf.encode(take self, take narrower: Narrower) -> List<List<u8>> {
+  var shelf = self
+  shelf.load()
+  count = shelf.totals.event_count
+  var grid = List.filled(8 * (count + 1), u8(0)), row = List.filled(width_for(count), Mask(0))
+  for event in 0..count {
+    grid.store_le64(8 * event, u64(grid.size))
+    narrower.read_row(Event(event), edit row)
+    rows.put(edit grid, row)
+  }
+
+  _ = take narrower
+  grid.store_le64(8 * count, u64(grid.size))
+  shelf.archive.fresh.grow_to(first_log + count, [])
+  shelf.archive.fresh[Int(Column.totals)] = shelf.totals.encode()
+  shelf.archive.fresh[Int(Column.grid)] = grid
+  archive.encode(shelf.archive.fresh.take())
+}
+
+// Reads everything into memory but the grid, which can't be asked for afterward.
+pub fn Shelf.load(edit self) { @archive.load(except: Int(Column.grid)) }
+
+// Returns the position that the next statement will have.
+pub fn Shelf.end(self) -> Size { @archive.size(Int(Column.entries)) }
+
+// Adds a statement, with the keys of the events that it's the first to name, and what it led to.
+pub fn Shelf.push(
+  edit self,
+  number: Int,
+  story: Str,
+  text: Str,
+  facts: [Fact],
+  new_keys: [Text],
+  changes: [Change],
+) {
+  position = @end()
+  @push_entry(number, story, text)
+  for fact in facts {
+    put_fact(edit @archive.end_of(Int(Column.facts)), position, fact)
+  }
+
+  for key in new_keys { @archive.end_of(Int(Column.names)).extend("{key}\n") }
+  edit links = @archive.end_of(Int(Column.links))
+  for change in changes {
+    if not change.is_link() { continue }
+    varint.put(edit links, change.step.first)
+    varint.put(edit links, change.step.second)
+  }
+
+  @totals.event_count += new_keys.size
+  @archive.fresh.grow_to(first_log + @totals.event_count, [])
+  @writer.add(edit @archive.fresh[first_log..], changes, @totals.step_count)
+  @totals.fact_count += facts.size
+  @totals.step_count += changes.size
+}
+
+fn put_fact(edit bytes: List<u8>, owner: Size, fact: Fact) {
+  for number in [owner, fact.first, fact.second, fact.allowed] { varint.put(edit bytes, number) }
+}
+
+// An entry has its texts' sizes, its numbers, and its texts. If an earlier entry has the same
+// title, the title's size is 0, and the distance back to that entry follows.
+fn Shelf.push_entry(edit self, number: Int, story: Str, text: Str) {
+  (position, links_size) = (@end(), @archive.size(Int(Column.links)))
+  edit bytes = @archive.end_of(Int(Column.entries))
+  earlier = if @last_story is some((title, at)) and title == story { some(at) } else { none }
+  varint.put(edit bytes, text.size)
+  varint.put(edit bytes, if earlier is none { story.size } else { 0 })
+  if earlier is some(at) { varint.put(edit bytes, position - at) }
+  for part in [number, @totals.event_count, @totals.step_count, links_size] {
+    varint.put(edit bytes, part)
+  }
+
+  bytes.extend(text)
+  if earlier is none {
+    bytes.extend(story)
+    @last_story = (story, position)
+  }
+}
+
+// An entry's numbers take at most this many bytes.
+const most_entry_numbers_size = 7 * 10
+
+pub fn Shelf.entry(self, position: Size) -> Entry {
+  column = Int(Column.entries)
+  head = @archive.read(column, position, min(position + most_entry_numbers_size, @end()))
+  var at = 0
+  text_size = varint.read(head, edit at)
+  story_size = varint.read(head, edit at)
+  distance = if story_size == 0 { varint.read(head, edit at) } else { 0 }
+  number = varint.read(head, edit at)
+  event_count = varint.read(head, edit at)
+  step_count = varint.read(head, edit at)
+  links_size = varint.read(head, edit at)
+  text = @text_at(position + at, text_size)
+  story = if distance > 0 {
+    @entry(position - distance).statement.story
+  } else {
+    @text_at(position + at + text_size, story_size)
+  }
+
+  Entry {
+    statement: Statement { number, story, text },
+    mark: Mark { event_count, step_count, links_size },
+  }
+}
+
+fn Shelf.text_at(self, at: Size, size: Size) -> Text {
+  @archive.read(Int(Column.entries), at, at + size).into_text() else panic("only text is saved")
+}
+
+pub fn Shelf.ledger(self) -> Ledger {
+  bytes = @archive.whole(Int(Column.facts))
+  var ledger = Ledger(@totals.fact_count), at = 0
+  while at < bytes.size {
+    owner = varint.read(bytes, edit at)
+    first = Event(varint.read(bytes, edit at))
+    second = Event(varint.read(bytes, edit at))
+    ledger.push(owner, Fact { first, second, allowed: Mask(varint.read(bytes, edit at)) })
+  }
+
+  ledger
+}
+
+// Returns the events' keys, each on a line.
+pub fn Shelf.names(self) -> Text {
+  @archive.whole(Int(Column.names)).into_text() else panic("only text is saved")
+}
+
+// Returns the steps before the time `end` that narrowed how two events relate.
+pub fn Shelf.steps_between(self, a: Event, b: Event, end: Size) -> List<TimedStep> {
+  history.steps_between(a, @archive.whole(first_log + a), b, @archive.whole(first_log + b), end)
+}
+
+// The same, for a shelf that has been loaded. It can run on any core.
+pub fn Shelf.loaded_steps_between(self, a: Event, b: Event, end: Size) -> List<TimedStep> {
+  (log_of_a, log_of_b) = (@archive.fresh_part(first_log + a), @archive.fresh_part(first_log + b))
+  history.steps_between(a, log_of_a, b, log_of_b, end)
+}
+
+// Returns a narrower that has taken the shelf's steps, with room set aside for `capacity` events.
+pub fn Shelf.narrower(self, capacity: Size) -> Narrower {
+  var narrower = Narrower(capacity)
+  narrower.make_room(@totals.event_count)
+  grid = @archive.whole(Int(Column.grid))
+  count = if grid.is_empty() { 0 } else { Size(grid.load_le64(0)) / 8 - 1 }
+  var row = List.filled(width_for(count), Mask(0))
+  for event in 0..count {
+    rows.read(grid[Size(grid.load_le64(8 * event))..], edit row)
+    narrower.write_row(Event(event), row)
+  }
+
+  // The steps that the grid is missing are those in memory.
+  for event in 0..@totals.event_count {
+    _ = history.each_record(@archive.fresh_part(first_log + event), @totals.step_count, record => {
+      narrower.recall(Event(event), Event(record.other), record.allowed)
+    })
+  }
+
+  links = @archive.whole(Int(Column.links))
+  var at = 0
+  while at < links.size {
+    first = Event(varint.read(links, edit at))
+    narrower.link(first, Event(varint.read(links, edit at)))
+  }
+
+  narrower
+}
+
+// Goes back to how things were before the statement at this position. `ledger` has the facts so
+// far.
+pub fn Shelf.rewind(edit self, position: Size, ledger: Ledger) {
+  mark = @entry(position).mark
+  @load()
+  edit columns = @archive.fresh
+  columns[Int(Column.entries)].truncate(position)
+  columns[Int(Column.links)].truncate(mark.links_size)
+  edit names = columns[Int(Column.names)]
+  var names_size = 0
+  for _ in 0..mark.event_count { names_size += names[names_size..].find_or_end('\n') + 1 }
+  names.truncate(names_size)
+  columns[Int(Column.facts)].clear()
+  for at, fact in ledger.facts {
+    put_fact(edit columns[Int(Column.facts)], ledger.owners[at], fact)
+  }
+
+  columns.truncate(first_log + mark.event_count)
+  for edit log in columns[first_log..] {
+    log.truncate(history.each_record(log, mark.step_count, _ => {}))
+  }
+
+  (@writer, @last_story) = (history.Writer(), none)
+  @totals = Totals {
+    next_number: @totals.next_number,
+    event_count: mark.event_count,
+    fact_count: ledger.facts.size,
+    step_count: mark.step_count,
+    first_unusual: if @totals.first_unusual is some(at) and at < position { at } else { none },
+  }
+}
