@@ -3,9 +3,10 @@ import arrays
 import ./archive { Archive, Source }
 import ./fact { Event, Fact }
 import ./history
+import ./history { Record }
 import ./ledger { Ledger }
 import ./narrower { Change, Narrower, width_for }
-import ./relations { Mask }
+import ./relations { Mask, anything, converse }
 import ./rows
 import ./trace { TimedStep }
 import ./varint
@@ -224,25 +225,51 @@ pub fn Shelf.loaded_steps_between(self, a: Event, b: Event, end: Size) -> List<T
   history.steps_between(a, log_of_a, b, log_of_b, end)
 }
 
+// Returns how an event may relate to each of the shelf's other events.
+pub fn Shelf.row(self, event: Event) -> List<Mask> {
+  count = @grid_event_count()
+  var row = List.filled(width_for(@totals.event_count), anything)
+  if event < count {
+    starts = @archive.read(Int(Column.grid), 8 * event, 8 * event + 16)
+    bytes = @archive.read(Int(Column.grid), Size(starts.load_le64(0)), Size(starts.load_le64(8)))
+    rows.read(bytes, edit row[..width_for(count)])
+  }
+
+  @each_fresh_record((owner, record) => {
+    if owner == event { row[record.other] &= record.allowed }
+    if record.other == event { row[owner] &= converse(record.allowed) }
+  })
+
+  row.truncate(@totals.event_count)
+  row
+}
+
+fn Shelf.grid_event_count(self) -> Size {
+  if @archive.size(Int(Column.grid)) == 0 { return 0 }
+  Size(@archive.read(Int(Column.grid), 0, 8).load_le64(0)) / 8 - 1
+}
+
+// Visits the steps that the saved grid is missing, which are those in memory.
+inline fn Shelf.each_fresh_record(self, visit: fn(Event, Record)) {
+  for owner in 0..Event(@totals.event_count) {
+    log = @archive.fresh_part(first_log + owner)
+    _ = history.each_record(log, @totals.step_count, record => visit(owner, record))
+  }
+}
+
 // Returns a narrower that has taken the shelf's steps, with room set aside for `capacity` events.
 pub fn Shelf.narrower(self, capacity: Size) -> Narrower {
   var narrower = Narrower(capacity)
   narrower.make_room(@totals.event_count)
   grid = @archive.whole(Int(Column.grid))
-  count = if grid.is_empty() { 0 } else { Size(grid.load_le64(0)) / 8 - 1 }
+  count = @grid_event_count()
   var row = List.filled(width_for(count), Mask(0))
   for event in 0..count {
     rows.read(grid[Size(grid.load_le64(8 * event))..], edit row)
     narrower.write_row(Event(event), row)
   }
 
-  // The steps that the grid is missing are those in memory.
-  for event in 0..@totals.event_count {
-    _ = history.each_record(@archive.fresh_part(first_log + event), @totals.step_count, record => {
-      narrower.recall(Event(event), Event(record.other), record.allowed)
-    })
-  }
-
+  @each_fresh_record((owner, record) => narrower.recall(owner, Event(record.other), record.allowed))
   links = @archive.whole(Int(Column.links))
   var at = 0
   while at < links.size {

@@ -7,10 +7,10 @@ import unicode
 import xxh
 import ./citing
 import ./citing { Rejection }
-import ./fact { Event, Fact, Inference }
+import ./fact { Event, Fact, Inference, Step }
 import ./ledger { Ledger }
 import ./narrower { Change, Narrower, width_for }
-import ./relations { Mask, Relation, anything, converse }
+import ./relations { Mask, Relation, anything, compose, converse, nothing }
 import ./sentence { Sentence }
 import ./shelf { Shelf, Statement }
 import ./tale { Draft }
@@ -265,12 +265,45 @@ fn World.add_as(
   new_keys: [Text],
 ) -> Rejection? {
   @room = max(@room, @shelf.totals.event_count + new_keys.size)
-  position = @shelf.totals.fact_count
+  if not @has_narrower and facts is [fact] and @evident_changes(fact) is some(changes) {
+    if changes is [change] and change.after() == nothing { return @rejection(facts, changes) }
+    @enter(story, text, facts, new_keys)
+    @shelf.push(number, story, text, facts, new_keys, changes)
+    return none
+  }
+
   @load_narrower()
-  if not @narrower.add(facts, position) { return @rejection(facts, @narrower.changes) }
+  if not @narrower.add(facts, @shelf.totals.fact_count) {
+    return @rejection(facts, @narrower.changes)
+  }
+
   @enter(story, text, facts, new_keys)
   @shelf.push(number, story, text, facts, new_keys, @narrower.changes)
   none
+}
+
+// Returns the changes that narrowing would make for a fact, if that's clear without the whole grid.
+fn World.evident_changes(self, fact: Fact) -> List<Change>? {
+  stated = Change.of(fact, @shelf.totals.fact_count, @cell(fact.first, fact.second))
+  if stated.after() == stated.before { return [] }
+  if stated.after() == nothing { return [stated] }
+
+  // A new event's row is that of the one event that it's tied to, seen through the fact.
+  // Composition is associative, so nothing more follows.
+  (first, via) = (max(fact.first, fact.second), min(fact.first, fact.second))
+  if first < @shelf.totals.event_count { return none }
+  tie = if first == fact.first { fact.allowed } else { converse(fact.allowed) }
+  row = @shelf.row(via)
+  var changes: List<Change> = [stated]
+  changes.reserve_exact(row.size)
+  for second, onward in row {
+    allowed = compose(tie, onward)
+    if allowed == anything or second == via { continue }
+    step = Step { first, second: Event(second), allowed, cause: :via(via) }
+    changes.push(Change { step, before: anything })
+  }
+
+  changes
 }
 
 // Notes a statement that's about to go on the shelf.

@@ -155,6 +155,22 @@ fn compare_with_model(seed: u64, event_count: Size, size: Size) {
     == expected.statements.map(statement => (statement.number, statement.text))
 }
 
+test "a statement that's added without the grid takes the steps that it would with it" (seed: u64) {
+  var rng = random.new(seed), quick = World.new(), full = World.new()
+  full.load()
+  for text in plain.random_tale(edit rng, 40, 45) {
+    expect quick.say(text) == full.say(text)
+    if quick.has_narrower { quick = saved.open(:memory(quick.encode().flatten())) }
+  }
+
+  end = full.shelf.totals.step_count
+  for a in 0..Event(full.shelf.totals.event_count) {
+    for b in 0..a {
+      expect quick.shelf.steps_between(a, b, end + 1) == full.shelf.steps_between(a, b, end + 1)
+    }
+  }
+}
+
 test "small worlds answer and cite just as the model does" (seed: u64) {
   compare_with_model(seed, event_count: 20, size: 50)
 }
