@@ -1,8 +1,14 @@
 // A world's file, as numbered columns of bytes that are read only where they're needed.
 //
-//     header     the magic bytes, the file's size, a checksum of what follows, and its own checksum
+//     header     the magic bytes, a turn, the intended extent, the settled extent, and the turn again
 //     directory  its own size, and then the size of each column
 //     columns
+//     additions  each is a column's number, a size, and that many bytes to go at the column's end
+//
+// An extent is a size for the file, and a checksum of all that follows the header up to there.
+// Before an addition is written, the first half of the header gets a new turn and extent, and
+// afterward the second half does. So a crash can be told from a file that was cut short or added
+// to. Either write can stop at any byte, and still leave the turns different and one extent true.
 //
 // Opening checks the whole file, so damage anywhere is refused whatever is asked.
 import crc
@@ -47,48 +53,138 @@ fn Source.checksum(self, from: Size, to: Size) -> u64 {
 }
 
 const magic = "tales 2\n"
-const header_size = 32
+const header_size = 42
 
-data Header { size: Size, checksum: u64 }
+// Turns differ in several bits, so that a damaged byte seldom looks like the next one.
+const turn_step: u8 = 0x6b
+
+data Extent { size: u64, checksum: u64 }
+
+fn Extent.followed_by(self, bytes: [u8]) -> Extent {
+  Extent { size: @size + u64(bytes.size), checksum: crc.crc64(@checksum, bytes) }
+}
+
+data Header { begun: u8, intended: Extent, settled: Extent, ended: u8 }
+
+fn Header.at_rest(turn: u8, extent: Extent) -> Header {
+  Header { begun: turn, intended: extent, settled: extent, ended: turn }
+}
 
 fn Header.encode(self) -> List<u8> {
-  var bytes = copy magic.bytes
-  for number in [u64(@size), @checksum] { bytes.put_le64(number) }
-  bytes.put_le64(crc.crc64(0, bytes))
+  var bytes = concat([magic, [@begun]])
+  for extent in [@intended, @settled] {
+    bytes.put_le64(extent.size)
+    bytes.put_le64(extent.checksum)
+  }
+
+  bytes.push(@ended)
   bytes
 }
 
-fn Header.decode(bytes: [u8]) -> Header? {
-  header = Header { size: try Size.of(try bytes.le64(8)), checksum: try bytes.le64(16) }
-  if header.encode() == bytes and header.size >= header_size { header } else { none }
+fn Header.read(source: Source) -> Header {
+  bytes = source.read(0, header_size)
+  if not bytes.starts_with(magic) { fail Damaged {} }
+  Header {
+    begun: bytes[8],
+    intended: Extent { size: bytes.load_le64(9), checksum: bytes.load_le64(17) },
+    settled: Extent { size: bytes.load_le64(25), checksum: bytes.load_le64(33) },
+    ended: bytes[41],
+  }
+}
+
+// Returns the extent that the file has.
+fn Header.check(self, source: Source) -> Extent {
+  size = u64(source.size())
+  is_interrupted = @begun == @ended +% turn_step
+  if not is_interrupted and self != Header.at_rest(@begun, @intended) { fail Damaged {} }
+  if size == @intended.size and source.has(@intended) { return @intended }
+  is_cut_off = is_interrupted and (size == @settled.size or @settled.size < size <= @intended.size)
+  if is_cut_off and source.has(@settled) { @settled } else { fail Damaged {} }
+}
+
+fn Source.has(self, extent: Extent) -> Bool {
+  extent.size >= header_size and @checksum(header_size, Size(extent.size)) == extent.checksum
 }
 
 pub fn is_archive(source: Source) -> Bool {
   source.read(0, min(magic.size, source.size())) == magic.bytes
 }
 
-// Each column is what the file has of it, and then what's in memory.
+// Each column is what the file has of it in one piece, and then what's in memory.
 pub type Archive {
   source: Source = :memory([]),
   starts: List<Size> = [],  // Where each column starts in the file, and then where the last ends.
   pub fresh: List<List<u8>> = [],
+  added_sizes: List<Size> = [],  // How much of each column's fresh part the file's additions have.
+  extent: Extent = Extent { size: 0, checksum: 0 },
+  turn: u8 = 0,
+  pub readonly was_interrupted: Bool = false,
 }
 
 pub fn Archive.new() -> Archive { Archive {} }
 
 pub fn Archive.open(take source: Source) -> Archive {
-  header = Header.decode(source.read(0, header_size)) else fail Damaged {}
-  if source.size() != header.size or source.checksum(header_size, header.size) != header.checksum {
-    fail Damaged {}
-  }
-
+  header = Header.read(source)
+  extent = header.check(source)
   directory = source.read(header_size + 8, Size(source.read(header_size, 8).load_le64(0)))
-  var starts: List<Size> = [header_size + 8 + directory.size], at = 0
+  var starts = List<Size>(), end = header_size + 8 + directory.size, at = 0
+  starts.reserve_exact(directory.size + 1)
+  starts.push(end)
   while at < directory.size {
-    starts.push(starts[starts.size - 1] + varint.read(directory, edit at))
+    end += varint.read(directory, edit at)
+    starts.push(end)
   }
 
-  Archive { source, starts }
+  additions = source.read(end, Size(extent.size) - end)
+  var archive = Archive {
+    source,
+    starts,
+    extent,
+    turn: header.begun,
+    was_interrupted: header.begun != header.ended,
+  }
+
+  at = 0
+  while at < additions.size {
+    column = varint.read(additions, edit at)
+    size = varint.read(additions, edit at)
+    archive.end_of(column).extend(additions[at..at + size])
+    at += size
+  }
+
+  archive.added_sizes = archive.fresh.map(part => part.size)
+  archive
+}
+
+// What to write, in this order, to bring a file up to date. `bytes` go at the offset `at`.
+pub data Addition { header_before: List<u8>, at: Size, bytes: List<u8>, header_after: List<u8> }
+
+// Every run reads the additions into memory, so they're kept to this many bytes, and a sixteenth of
+// the rest of the file.
+const small_additions = 32 * 1024
+
+// Returns none if the file has to be written whole.
+pub fn Archive.addition(self) -> Addition? {
+  columns_end = try @starts.last()
+  if @was_interrupted { return none }
+  var bytes = List<u8>()
+  for column, part in @fresh {
+    unsaved = part[(@added_sizes.get(column) else 0)..]
+    if unsaved.is_empty() { continue }
+    varint.put(edit bytes, column)
+    varint.put(edit bytes, unsaved.size)
+    bytes.extend(unsaved)
+  }
+
+  intended = @extent.followed_by(bytes)
+  if Size(intended.size) - columns_end > small_additions + columns_end / 16 { return none }
+  begun = @turn +% turn_step
+  Addition {
+    header_before: Header { begun, intended, settled: @extent, ended: @turn }.encode(),
+    at: Size(@extent.size),
+    bytes,
+    header_after: Header.at_rest(begun, intended).encode(),
+  }
 }
 
 pub fn Archive.stored_size(self, column: Size) -> Size {
@@ -117,7 +213,8 @@ pub fn Archive.end_of(edit self, column: Size) -> edit List<u8> {
   @fresh[column]
 }
 
-// Reads all of each column into memory, apart from one that's left empty.
+// Reads all of each column into memory, apart from one that's left empty. The file can't be
+// added to after that.
 pub fn Archive.load(edit self, except: Size) {
   @fresh.grow_to(@starts.size - 1, [])
   for column in 0..@starts.size - 1 {
@@ -133,11 +230,8 @@ pub fn encode(take columns: List<List<u8>>) -> List<List<u8>> {
   for column in columns { varint.put(edit directory, column.size) }
   directory.store_le64(0, u64(directory.size - 8))
   columns.insert(0, directory)
-  var header = Header { size: header_size, checksum: 0 }
-  for piece in columns {
-    header = Header { size: header.size + piece.size, checksum: crc.crc64(header.checksum, piece) }
-  }
-
-  columns.insert(0, header.encode())
+  var extent = Extent { size: header_size, checksum: 0 }
+  for piece in columns { extent = extent.followed_by(piece) }
+  columns.insert(0, Header.at_rest(0, extent).encode())
   columns
 }

@@ -1,12 +1,12 @@
-// The command line. This is the only module that touches files.
+// The command line.
 import cli
 import io
 import printf
 import system
 import ./archive
 import ./report { Report, Submission }
-import ./saved
 import ./sentence
+import ./store
 import ./tale { Draft }
 import ./world { UnknownStatement, World }
 
@@ -43,9 +43,6 @@ Adding is cli.Cli { dry_run as "-n --dry-run" }
 // The command couldn't be carried out.
 data Trouble { message: Text }
 
-// Stops a world's file from being created with nothing in it.
-data NothingToSave {}
-
 fn read_tales(files: [cli.File]) -> List<Submission> {
   var submissions = List<Submission>()
   for file in files {
@@ -62,34 +59,26 @@ fn read_tales(files: [cli.File]) -> List<Submission> {
   submissions
 }
 
-// `file` is none if there's no such file yet.
-fn load(file: [u8]?) -> World {
-  contents = file else return World.new()
-  saved.open(:memory(contents))
-}
-
 fn add_to_world(path: Path, submissions: [Submission], adding: Adding) -> Report {
   if adding.dry_run {
-    var world = if io.exists(path) { load(io.read(path)) } else { World.new() }
+    var world = if io.exists(path) { store.read(path) } else { World.new() }
     return report.submit(edit world, submissions, will_save: false)
   }
 
   var result = Report { text: "" }
-  io.update(path, file => {
-    var world = load(file)
+  store.change(path, may_create: true, (edit world) => {
     result = report.submit(edit world, submissions, will_save: true)
-    if result.added > 0 { world.encode().flatten() } else { file else fail NothingToSave {} }
-  }) catch NothingToSave {} {}
+    result.added > 0
+  })
 
   result
 }
 
 fn retract_from_world(path: Path, numbers: [Int]) -> Report {
   var text = ""
-  io.update(path, file => {
-    var world = load(file else fail io.error(path, :missing))
+  store.change(path, may_create: false, (edit world) => {
     text = report.retract(edit world, numbers)
-    world.encode().flatten()
+    true
   })
 
   Report { text }
@@ -103,11 +92,11 @@ fn run(options: Options) -> Report {
     }
     :import_tales(files, adding) => add_to_world(path, read_tales(files), adding)
     :ask(event, other, asking) => {
-      var world = load(io.read(path))
+      var world = store.read(path)
       Report { text: report.answer(edit world, event, other, says_why: asking.why) }
     }
     :list => {
-      var world = load(io.read(path))
+      var world = store.read(path)
       Report { text: report.listing(world.statements()) }
     }
     :retract(numbers) => retract_from_world(path, numbers)

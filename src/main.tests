@@ -235,6 +235,17 @@ test "whatever fails, the world is the old one or the new one" with scenarios {
   })
 }
 
+test "whatever fails, a world that has been added to or is being made is whole" with scenarios {
+  with_tool(() => {
+    if each(true, false) {
+      _ = run_command("import salt")
+      _ = run_command("add Song 'exile meets return'")
+    }
+
+    check_all_or_nothing("add Song 'return after reign'", reads: ["ask --why reign return", "list"])
+  })
+}
+
 test "a reader that goes away ends the tool with 141" with scenarios {
   with_tool(() => {
     process = start_command("check salt")

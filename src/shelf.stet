@@ -1,6 +1,6 @@
 // Says which column of an archive holds what, and how it's written.
 import arrays
-import ./archive { Archive, Source }
+import ./archive { Addition, Archive, Source }
 import ./fact { Event, Fact }
 import ./history
 import ./history { Record }
@@ -103,6 +103,14 @@ pub fn Shelf.encode(take self, take narrower: Narrower) -> List<List<u8>> {
   shelf.archive.fresh[Int(Column.grid)] = grid
   archive.encode(shelf.archive.fresh.take())
 }
+
+// Returns what the file lacks, or none if it has to be written whole.
+pub fn Shelf.addition(edit self) -> Addition? {
+  @archive.end_of(Int(Column.totals)).extend(@totals.encode())
+  @archive.addition()
+}
+
+pub fn Shelf.was_interrupted(self) -> Bool { @archive.was_interrupted }
 
 // Reads everything into memory but the grid, which can't be asked for afterward.
 pub fn Shelf.load(edit self) { @archive.load(except: Int(Column.grid)) }

@@ -5,6 +5,7 @@
 import arrays
 import unicode
 import xxh
+import ./archive { Addition }
 import ./citing
 import ./citing { Rejection }
 import ./fact { Event, Fact, Inference, Step }
@@ -54,6 +55,12 @@ pub fn World.encode(take self) -> List<List<u8>> {
   world.load_narrower()
   (take world.shelf).encode(take world.narrower)
 }
+
+// Returns what the world's file lacks, or none if it has to be written whole.
+pub fn World.addition(edit self) -> Addition? { @shelf.addition() }
+
+// The last run that added to the world's file didn't finish.
+pub fn World.was_interrupted(self) -> Bool { @shelf.was_interrupted() }
 
 pub fn World.next_number(self) -> Int { @shelf.totals.next_number }
 

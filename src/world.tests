@@ -2,6 +2,7 @@ import random
 import system { FakeDisk }
 import ./model/world as model
 import ./saved
+import ./store
 import ./plain { FewEvents, SmallFact, few_events, mask_of }
 
 with Fs, Disk, FileInfo, FileControl = FakeDisk.new()
@@ -119,29 +120,35 @@ fn reopened(expected: model.World) -> model.World {
 // Puts a tale to the world and to the model, in runs of one statement or many, with questions and
 // retractions along the way.
 fn compare_with_model(seed: u64, event_count: Size, size: Size) {
-  var rng = random.new(seed), world = World.new(), expected = model.World.new(), done = 0
+  var rng = random.new(seed), expected = model.World.new(), done = 0
   drafts = plain.random_tale(edit rng, event_count, size).map(text => Draft("Tale", text))
   while done < size {
     run = drafts[done..].first_items(if rng.below(5) == 0 { size / 6 } else { 1 + rng.below(2) })
     done += run.size
-    for at, outcome in world.add_each(run) {
-      wanted = expected.add(run[at])
-      expect outcome.name == wanted.name and outcome.cited_numbers() == cited_by_model(wanted)
-    }
+    store.change("world", may_create: true, (edit world) => {
+      for at, outcome in world.add_each(run) {
+        wanted = expected.add(run[at])
+        expect outcome.name == wanted.name and outcome.cited_numbers() == cited_by_model(wanted)
+      }
 
-    if rng.below(3) == 0 {
-      (world, expected) = (saved.open(:memory(world.encode().flatten())), reopened(expected))
-    }
+      true
+    })
 
+    expected = reopened(expected)
     if rng.below(6) == 0 and not expected.statements.is_empty() {
       numbers = List.filled_by(1 + rng.below(2), _ => {
         expected.statements[rng.below(expected.statements.size)].number
       })
 
-      _ = world.retract(numbers)
+      store.change(
+        "world",
+        may_create: false,
+        (edit world) => not world.retract(numbers).is_empty(),
+      )
       expected = expected.without(numbers)
     }
 
+    var world = store.read("world")
     names = List.filled_by(2, _ => "e{rng.below(event_count)}")
     expect names.map(name => world.event(name)) == names.map(name => expected.event(name))
     first = world.event(names[0]) else continue
@@ -151,6 +158,7 @@ fn compare_with_model(seed: u64, event_count: Size, size: Size) {
       == expected.why(first, second).map(statement => statement.number)
   }
 
+  var world = store.read("world")
   expect world.statements().map(statement => (statement.number, statement.text))
     == expected.statements.map(statement => (statement.number, statement.text))
 }

@@ -29,3 +29,17 @@ expect_text err 'no such file or folder'
 
 expect_exit 0 "$PROGRAM" --help
 expect_text out usage
+
+# A hard link is a copy that stays as it was, and a symbolic link is another way to the same world.
+expect_exit 0 "$PROGRAM" import one.tale
+ln world.tales backup
+ln -s world.tales shortcut
+expect_exit 0 "$PROGRAM" add Song 'exile meets return'
+expect_exit 0 "$PROGRAM" -w shortcut add Song 'return meets feast'
+expect_exit 2 "$PROGRAM" -w backup ask siege return
+expect_exit 0 "$PROGRAM" ask siege feast
+[ -L shortcut ]
+
+# A world can be read from a pipe.
+cat world.tales | expect_exit 0 "$PROGRAM" -w /dev/stdin ask siege feast
+expect_text out '1 of 13'

@@ -1,0 +1,103 @@
+// Reads and changes a world's file, safely among other runs and through crashes.
+//
+// A run that changes the file holds a lock on it. Most changes are added to its end (see archive),
+// and the others replace it. Neither disturbs a run that has already opened it to read.
+import file_details
+import io
+import ./archive { Addition, Damaged }
+import ./saved
+import ./world { World }
+
+pub fn read(path: Path) -> World {
+  file = io.open(path)
+  if file.stat().kind is not :file { return saved.open(:memory(file.read_all())) }
+  saved.open(:file(file)) catch Damaged {} {
+    // It may just have changed while it was being checked.
+    again = io.open(path)
+    again.lock(shared: true)
+    saved.open(:file(again))
+  }
+}
+
+// Another run made or replaced the file first.
+data Overtaken {}
+
+// Stops a world's file from being created with nothing in it.
+data NothingToSave {}
+
+// `apply` returns true if it changed the world, and is called again if another run gets in first.
+// Unless `may_create`, the file has to exist.
+pub fn change<E>(path: Path, may_create: Bool, apply: fn(edit World) -> Bool fails E) {
+  loop {
+    {
+      stat = io.stat(path)
+      if stat?.kind == :file {
+        change_file(path, apply)
+      } else {
+        create(path, was_missing: stat is none, (edit world) => {
+          if not may_create { fail io.error(path, :missing) }
+          apply(edit world)
+        })
+      }
+
+      return
+    } catch Overtaken {} {}
+  }
+}
+
+fn create<E>(path: Path, was_missing: Bool, apply: fn(edit World) -> Bool fails E) {
+  io.update(path, contents => {
+    if contents is not none and was_missing { fail Overtaken {} }
+    if contents is not none { fail Damaged {} }
+    var world = World.new()
+    if not apply(edit world) { fail NothingToSave {} }
+    joined(world.encode())
+  }) catch NothingToSave {} {}
+}
+
+fn joined(take pieces: List<List<u8>>) -> List<u8> {
+  var bytes = List<u8>()
+  bytes.reserve_exact(pieces.sum(piece => piece.size))
+  for piece in take pieces { bytes.extend(piece) }
+  bytes
+}
+
+fn change_file<E>(path: Path, apply: fn(edit World) -> Bool fails E) {
+  file = io.open_to_write(path, create: false)
+  file.lock()
+  reader = io.open(path)
+  if not reader.stat().is_same_file(file.stat()) { fail Overtaken {} }
+  var world = saved.open(:file(reader))
+
+  // An addition that was cut off may read back without being on the disk, so it's saved afresh.
+  if not apply(edit world) and not world.was_interrupted() {
+    file.sync()
+    io.sync_parent(path)
+  } else if world.addition() is some(addition) and is_only_name(path) {
+    append(path, file, addition)
+  } else {
+    pieces = world.encode()
+    io.save_with(path, add => for piece in pieces { add(piece) })
+  }
+
+  file.close()
+}
+
+// Writing in place would change a hard link's copy too, and `sync_parent` doesn't follow a symbolic
+// one.
+fn is_only_name(path: Path) -> Bool {
+  file_details.metadata(path, follow: false) is some(found)
+    and found.kind is :file
+    and found.links == 1
+}
+
+fn append(path: Path, file: io.File, addition: Addition) {
+  io.sync_parent(path)  // The run that gave the file its name may have been killed before this.
+  file.write_at(0, addition.header_before)
+  file.sync()
+  file.write_at(addition.at, addition.bytes)
+  file.sync()
+
+  // The addition is safe under either header, so this one needn't reach the disk.
+  file.write_at(0, addition.header_after)
+}
