@@ -12,29 +12,15 @@
 //     rare    a byte   1111, is_fact (1), 00, is_reversed (1), the same varints, and one for the mask
 //
 // A fact's step has its position in place of `via`.
+import ./common
 import ./fact { Cause, Event, Step }
 import ./narrower { Change }
-import ./relations { Edge, Mask, Order, converse, ordered }
+import ./relations { Mask, converse }
 import ./trace { TimedStep }
 import ./varint
 
-// Nearly every step says that an edge of one event is before or after an edge of the other.
-const common_masks = make_common_masks()
-
-fn make_common_masks() -> [Mask; 8] {
-  var masks = [Mask(0); 8]
-  for code in 0..8 {
-    order = if code < 4 { Order.earlier } else { :later }
-    masks[code] = ordered(Edge.all[(code >> 1) & 1], order, Edge.all[code & 1])
-  }
-
-  masks
-}
-
+// Stands for a mask that isn't a common one.
 const rare = 8
-
-// For each mask, its position in `common_masks`, or else `rare`.
-const codes: List<u8> = List.filled_by(1 << 13, mask => u8(common_masks.find(u16(mask)) else rare))
 
 // A step as its owner's log has it. `allowed` is how the owner may relate to the other event, and
 // the step is reversed if the owner was its second.
@@ -85,7 +71,7 @@ pub fn Writer.add(edit self, edit logs: [List<u8>], changes: [Change], start: Si
 }
 
 inline fn put(edit log: List<u8>, last: Record, record: Record) {
-  code = if record.is_fact { rare } else { Int(codes[record.allowed]) }
+  code = if record.is_fact { rare } else { Int(common.code_of(record.allowed) else rare) }
   (wait, gap) = (record.time - last.time - 1, record.other - last.other - 1)
   is_alike =
     code != rare and record.via == last.via and record.is_reversed == last.is_reversed and gap >= 0
@@ -116,14 +102,14 @@ pub inline fn each_record(log: [u8], end: Size, visit: fn(Record)) -> Size {
     if tag & 1 == 0 {
       record.time += 1
       record.other += (tag >> 4) + 1
-      record.allowed = common_masks[(tag >> 1) & 7]
+      record.allowed = common.masks[(tag >> 1) & 7]
       record.is_fact = false
       at += 1
     } else if tag & 2 == 0 {
       bits = Int(log.load_le16(at))
       record.time += (bits >> 10) + 1
       record.other += ((bits >> 5) & 31) + 1
-      record.allowed = common_masks[(bits >> 2) & 7]
+      record.allowed = common.masks[(bits >> 2) & 7]
       record.is_fact = false
       at += 2
     } else if tag & 4 == 0 {
@@ -132,7 +118,7 @@ pub inline fn each_record(log: [u8], end: Size, visit: fn(Record)) -> Size {
         time: record.time + (((bits & 255) << 1) | (tag >> 7)) + 1,
         other: bits >> 20,
         via: (bits >> 8) & 4095,
-        allowed: common_masks[(tag >> 3) & 7],
+        allowed: common.masks[(tag >> 3) & 7],
         is_reversed: tag & 64 != 0,
         is_fact: false,
       }
@@ -156,7 +142,7 @@ fn read_whole(log: [u8], start: Size) -> (Record, Size) {
   via = varint.read(log, edit at)
   other = varint.read(log, edit at)
   is_rare = tag & 8 != 0
-  allowed = if is_rare { Mask(varint.read(log, edit at)) } else { common_masks[(tag >> 4) & 7] }
+  allowed = if is_rare { Mask(varint.read(log, edit at)) } else { common.masks[(tag >> 4) & 7] }
   is_fact = is_rare and tag & 16 != 0
   (Record { time, other, via, allowed, is_reversed: tag & 128 != 0, is_fact }, at)
 }

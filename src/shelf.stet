@@ -265,9 +265,10 @@ inline fn Shelf.each_fresh_record(self, visit: fn(Event, Record)) {
   }
 }
 
-// Returns a narrower that has taken the shelf's steps, with room set aside for `capacity` events.
+// Returns a narrower that has taken the shelf's steps, and that expects up to `capacity` events.
 pub fn Shelf.narrower(self, capacity: Size) -> Narrower {
-  var narrower = Narrower(capacity)
+  var narrower = Narrower()
+  narrower.plan_for(capacity)
   narrower.make_room(@totals.event_count)
   grid = @archive.whole(Int(Column.grid))
   count = @grid_event_count()

@@ -172,7 +172,17 @@ const most_waiting_changes = 1 << 20
 
 // Offers each draft in turn.
 pub fn World.add_each(edit self, drafts: [Draft]) -> List<Outcome> {
-  if drafts.size > few_drafts { @load() }
+  if drafts.size > few_drafts {
+    @load()
+    var names = Set<Str>()
+    for draft in drafts {
+      names.add(draft.sentence.subject)
+      for clause in draft.sentence.clauses { names.add(clause.object) }
+    }
+
+    @narrower.plan_for(@room + names.size)
+  }
+
   var outcomes = List<Outcome>()
   var waiting = List<Rejection>()
   var places = List<Size>()

@@ -1,8 +1,9 @@
 // The relations that are still possible between each pair of events.
 import /src/fact { Event }
 import /src/relations { Mask, Relation, anything, converse }
-import ./scan { block_size }
 import /src/timeline { Timeline }
+
+const block_size = 32
 
 // `rows[a][b]` is how a may relate to b. Both directions are stored, so that a scan reads only
 // rows. The grid is a whole number of blocks wide, and its spare events are related to nothing.

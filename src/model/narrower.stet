@@ -7,7 +7,6 @@
 import /src/fact { Cause, Event, Fact, Inference }
 import ./grid { Grid, after_setting }
 import /src/relations { Mask, compose, nothing }
-import ./scan
 import /src/timeline { Timeline }
 
 // A cell that held `before` lost the relations that its cause doesn't allow.
@@ -119,7 +118,7 @@ fn Narrower.spread(
 
   found.clear()
   if is_link or @links[via].size > @grid.rows.size / cells_per_link {
-    scan.find_narrowable(@grid.get(first, via), @grid.rows[via], @grid.rows[first], edit found)
+    for second in 0..@grid.rows.size { found.push(Event(second)) }
   } else {
     found.extend(@links[via])
   }
