@@ -2,7 +2,7 @@
 import ./conflict
 import ./fact { Fact, Inference }
 import ./ledger { Ledger }
-import ./narrower { Change }
+import ./change { Change }
 import ./nearby { Mentions }
 import ./refutation
 import ./shelf { Shelf }

@@ -12,91 +12,95 @@
 //     rare    a byte   1111, is_fact (1), 00, is_reversed (1), the same varints, and one for the mask
 //
 // A fact's step has its position in place of `via`.
+import hint
 import ./common
 import ./fact { Cause, Event, Step }
-import ./narrower { Change }
+import ./change { Change, by_fact }
 import ./relations { Mask, converse }
 import ./trace { TimedStep }
 import ./varint
-
-// Stands for a mask that isn't a common one.
-const rare = 8
 
 // A step as its owner's log has it. `allowed` is how the owner may relate to the other event, and
 // the step is reversed if the owner was its second.
 pub data Record { time: Int, other: Int, via: Int, allowed: Mask, is_reversed: Bool, is_fact: Bool }
 
+// What a log's next record may be given in terms of. `course` is twice the latest's via, plus 1 if
+// that was reversed.
+data Last { time: Int, course: Int, other: Int }
+
 // No record can be given by how it differs from this.
-const no_record = Record {
-  time: -1024,
-  other: 0,
-  via: -1,
-  allowed: 0,
-  is_reversed: false,
-  is_fact: true,
-}
+const no_last = Last { time: -1024, course: -1, other: 0 }
 
 // Adds to the ends of logs. It begins each with a whole record, so it needn't read what they hold.
-pub type Writer { last: List<Record> = [] }
+pub type Writer { lasts: List<Last> = [] }
 
 pub fn Writer.new() -> Writer { Writer {} }
 
 // The first change was at the time `start`.
 pub fn Writer.add(edit self, edit logs: [List<u8>], changes: [Change], start: Size) {
-  @last.grow_to(logs.size, no_record)
+  @lasts.grow_to(logs.size, no_last)
+  edit lasts = @lasts[..logs.size]
   for at, change in changes {
-    Step { first, second, allowed, cause } = change.step
-
     // A scan's steps are cheapest in one log, even if the other has been written more recently.
-    is_reversed = @last[second].time > @last[first].time
-      and not (at + 3 < changes.size
-        and changes[at + 3].step.first == first
-        and changes[at + 3].step.cause == cause)
-    (owner, other) = if is_reversed { (second, first) } else { (first, second) }
-    record = Record {
-      time: start + at,
-      other,
-      via: match cause {
-        :fact(position) => position
-        :via(via) => via
-      },
-      allowed: if is_reversed { converse(allowed) } else { allowed },
-      is_reversed,
-      is_fact: cause is :fact(_),
+    is_reversed =
+      lasts[change.second].time > lasts[change.first].time and not begins_run(changes, at)
+    (owner, other) = if is_reversed {
+      (change.second, change.first)
+    } else {
+      (change.first, change.second)
     }
 
-    put(edit logs[owner], @last[owner], record)
-    @last[owner] = record
+    allowed = if is_reversed { converse(change.allowed) } else { change.allowed }
+    (time, course) = (start + at, 2 * Int(change.source) + Int(is_reversed))
+    edit last = lasts[owner]
+    (wait, gap, is_alike) =
+      (time - last.time - 1, Int(other) - last.other - 1, course == last.course)
+    (last.time, last.course, last.other) = (time, course, other)
+    edit log = logs[owner]
+    if not change.has(by_fact) and common.code_of(allowed) is some(code) {
+      if is_alike and wait == 0 and 0 <= gap < 16 {
+        log.push(u8((code << 1) | (gap << 4)))
+        continue
+      } else if is_alike and 0 <= wait < 64 and 0 <= gap < 32 {
+        log.put_le16(u16(0b01 | (code << 2) | (gap << 5) | (wait << 10)))
+        continue
+      } else if 0 <= wait < 512 and change.source < 4096 and other < 4096 {
+        log.push(u8(0b011 | (code << 3) | (Int(is_reversed) << 6) | ((wait & 1) << 7)))
+        log.put_le32(u32(wait >> 1) | (change.source << 8) | (other << 20))
+        continue
+      }
+    }
+
+    is_fact = change.has(by_fact)
+    put_whole(edit log, Record { time, other, via: change.source, allowed, is_reversed, is_fact })
   }
 }
 
-inline fn put(edit log: List<u8>, last: Record, record: Record) {
-  code = if record.is_fact { rare } else { Int(common.code_of(record.allowed) else rare) }
-  (wait, gap) = (record.time - last.time - 1, record.other - last.other - 1)
-  is_alike =
-    code != rare and record.via == last.via and record.is_reversed == last.is_reversed and gap >= 0
-  if is_alike and wait == 0 and gap < 16 {
-    log.push(u8((code << 1) | (gap << 4)))
-  } else if is_alike and wait < 64 and gap < 32 {
-    log.put_le16(u16(0b01 | (code << 2) | (gap << 5) | (wait << 10)))
-  } else if code != rare and wait < 512 and max(record.via, record.other) < 4096 {
-    log.push(u8(0b011 | (code << 3) | (Int(record.is_reversed) << 6) | ((wait & 1) << 7)))
-    log.put_le32(u32((wait >> 1) | (record.via << 8) | (record.other << 20)))
+inline fn begins_run(changes: [Change], at: Size) -> Bool {
+  later = changes.get(at + 3) else return false
+  (later.first == changes[at].first) & (later.source == changes[at].source)
+}
+
+fn put_whole(edit log: List<u8>, record: Record) {
+  hint.no_inline()
+  code = if record.is_fact { none } else { common.code_of(record.allowed) }
+  tag = if code is some(known) {
+    0b0111 | (known << 4)
   } else {
-    put_whole(edit log, record, code)
+    0b1111 | (Int(record.is_fact) << 4)
   }
-}
 
-fn put_whole(edit log: List<u8>, record: Record, code: Int) {
-  tag = if code == rare { 0b1111 | (Int(record.is_fact) << 4) } else { 0b0111 | (code << 4) }
   log.push(u8(tag | (Int(record.is_reversed) << 7)))
-  for number in [record.time, record.via, record.other] { varint.put(edit log, number) }
-  if code == rare { varint.put(edit log, record.allowed) }
+  varint.put(edit log, record.time)
+  varint.put(edit log, record.via)
+  varint.put(edit log, record.other)
+  if code is none { varint.put(edit log, record.allowed) }
 }
 
 // Visits the records from before the time `end`, and returns the number of bytes that they take.
 pub inline fn each_record(log: [u8], end: Size, visit: fn(Record)) -> Size {
-  var record = no_record, at: Size = 0
+  var record = Record { time: 0, other: 0, via: 0, allowed: 0, is_reversed: false, is_fact: false }
+  var at: Size = 0
   while at < log.size {
     (start, tag) = (at, Int(log[at]))
     if tag & 1 == 0 {

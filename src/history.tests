@@ -16,6 +16,14 @@ fn random_steps(edit rng: random.Rng, events: [Event]) -> List<Step> {
   steps
 }
 
+fn change_for(step: Step) -> Change {
+  Step { first, second, allowed, cause } = step
+  match cause {
+    :fact(source) => Change { first, second, source, allowed, packed: by_fact }
+    :via(source) => Change { first, second, source, allowed, packed: 0 }
+  }
+}
+
 test "a cell's steps read back, up to any time, whoever wrote them" (seed: u64) {
   var rng = random.new(seed), logs = List.filled(4200, List<u8>()), writer = Writer()
   var written = List<TimedStep>(), time = 0
@@ -23,7 +31,7 @@ test "a cell's steps read back, up to any time, whoever wrote them" (seed: u64) 
   for steps in random_steps(edit rng, events).chunks(40) {
     if rng.below(3) == 0 { writer = Writer() }
     time += [0, 0, 60, 500, 1 << 33][rng.below(5)]
-    writer.add(edit logs, steps.map(step => Change { step, before: 8191 }), time)
+    writer.add(edit logs, steps.map(change_for), time)
     for at, step in steps { written.push(TimedStep { time: time + at, step }) }
     time += steps.size
   }

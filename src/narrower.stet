@@ -2,8 +2,10 @@
 // in the same order, since those decide which statements are cited.
 //
 // The methods that return a Bool return false as soon as a cell has no relation left.
+import hint
+import ./change { Change, by_fact, by_scan, was_linked }
 import ./common
-import ./fact { Cause, Event, Fact, Inference, Step }
+import ./fact { Event, Fact, Inference }
 import ./relations { Mask, Relation, anything, compose, converse, nothing }
 import ./scan
 
@@ -14,41 +16,35 @@ const cells_per_link = 24
 // The grid is a whole number of 32s wide, and its spare events are related to nothing.
 pub fn width_for(event_count: Size) -> Size { event_count.round_up(32) }
 
-// A step, and what its cell held before it.
-pub data Change { step: Step, before: Mask, is_from_scan: Bool = false, made_link: Bool = false }
-
-// The change that the fact at some position makes to a cell that held `before`.
-pub fn Change.of(fact: Fact, position: Size, before: Mask) -> Change {
-  Fact { first, second, allowed } = fact
-  Change { step: Step { first, second, allowed, cause: :fact(u32(position)) }, before }
-}
-
-pub fn Change.after(self) -> Mask { @before & @step.allowed }
-
-// A step links its events unless it leaves their cell just the composition of two others.
-// Composition is associative, so whatever follows from such a cell also follows from those two in
-// turn. It's therefore enough to spread a change along links, and most events have few of those.
-pub fn Change.is_link(self) -> Bool { @step.cause is :fact(_) or @after() != @step.allowed }
-
-// This bit of a cell says that its events are linked.
-const linked: u16 = 1 << 15
+// This bit of a cell says that its events are linked, and goes with its mask into a change.
+const linked = was_linked
 
 // `mask` is a copy of the cell, so that following an event's links needn't read its row.
 data Link { other: Event, mask: Mask }
 
 // An event's links are in the order that they were first made. `link_count` counts the steps that
 // made them, of which a link can have several. `touches` is explained at `Narrower.touch_count`.
-data Ties { links: List<Link> = [], link_count: Int = 0, touches: Int = 0 }
+data Ties {
+  links: List<Link> = [],
+  link_count: Int = 0,
+  touches: Int = 0,
+  last_touched_by: Event = 0,
+}
+
+// A wider grid couldn't be addressed.
+type Stride = Int where 0 <= it < 1 << 30
 
 pub type Narrower {
   pub readonly width: Size = 0,
   pub readonly changes: List<Change> = [],  // What the latest facts led to, even if it was undone.
   cells: List<u16> = [],  // How a may relate to b is at `a * stride + b`. Both directions are kept.
-  stride: u32 = 0,
+  stride: Stride = 0,
   expected_count: Size = 0,
   ties: List<Ties> = [],
   touch_base: Int = 0,
-  found: List<Event> = [],  // Scratch space for scans.
+  laggards: List<Link> = [],                     // See `find_laggards`.
+  laggards_of: (Event, Event, Int) = (0, 0, 0),  // Their hub and via, and the hub's touches then.
+  found: List<Event> = [],                       // Scratch space for scans.
 }
 
 pub fn Narrower.new() -> Narrower { Narrower {} }
@@ -76,10 +72,10 @@ fn Narrower.widen(edit self, capacity: Size) {
     cells.grow_by(stride - @stride, anything)
   }
 
-  (@cells, @stride) = (cells, u32(stride))
+  (@cells, @stride) = (cells, stride)
 }
 
-inline fn Narrower.place(self, a: Event, b: Event) -> Int { Int(u64(a) * u64(@stride)) + b }
+inline fn Narrower.place(self, a: Event, b: Event) -> Int { a * @stride + b }
 
 pub inline fn Narrower.get(self, a: Event, b: Event) -> Mask { @cells[@place(a, b)] & anything }
 
@@ -119,17 +115,17 @@ pub fn Narrower.add(edit self, facts: [Fact], position: Size) -> Bool {
 }
 
 fn Narrower.undo(edit self, change: Change) {
-  (first, second) = (change.step.first, change.step.second)
+  (first, second) = (change.first, change.second)
   for (event, other) in [(first, second), (second, first)] {
     if not change.is_link() { break }
     @ties[event].link_count -= 1
-    if change.made_link {
+    if not change.has(was_linked) {
       @ties[event].links.pop()
       @cells[@place(event, other)] &= ~linked
     }
   }
 
-  @set(first, second, change.before, @cells[@place(first, second)] & linked)
+  @set(first, second, change.before(), change.packed & linked)
 }
 
 // Adds facts by the inferences that were once made for them. Also returns false if one names an
@@ -140,7 +136,7 @@ pub fn Narrower.replay(edit self, facts: [Fact], position: Size, inferences: [In
     Inference { first, via, second } = inference
     if max(first, max(via, second)) >= @width { return false }
     allowed = compose(@get(first, via), @get(via, second))
-    if not @narrow(first, second, allowed, :via(via)) { return false }
+    if not @narrow_cell(first, second, allowed, via, 0) { return false }
   }
 
   true
@@ -150,7 +146,7 @@ fn Narrower.state(edit self, facts: [Fact], position: Size) -> Bool {
   @touch_base += 2 * @changes.size
   @changes.clear()
   for at, fact in facts {
-    if not @narrow(fact.first, fact.second, fact.allowed, :fact(u32(position + at))) {
+    if not @narrow_cell(fact.first, fact.second, fact.allowed, u32(position + at), by_fact) {
       return false
     }
   }
@@ -166,46 +162,83 @@ inline fn Narrower.touch_count(self, event: Event) -> Int {
 // Spreads each change, and the changes that those lead to.
 fn Narrower.settle(edit self) -> Bool {
   var next = 0
-  most_links = @width / cells_per_link
   while next < @changes.size {
     change = @changes[next]
     next += 1
-    (first, second) = (change.step.first, change.step.second)
+    (first, second) = (change.first, change.second)
     if change.is_link() {
       if not @spread_by_scan(first, second) or not @spread_by_scan(second, first) { return false }
       continue
     }
 
-    // Of the two rows, the one that has changed more is likelier to be in the cache.
-    second_count = @touch_count(second)
-    is_first_hot = @touch_count(first) >= second_count
-    mask = change.after()
-    held = if is_first_hot { @get(first, second) } else { converse(@get(second, first)) }
-    if held != mask { continue }  // The cell's later step will do as much.
-
-    // A scan has brought all of `first`'s row into line with that of some event v. If nothing else
-    // in `second`'s row has changed, v's row was already in line with it, so there's nothing to
-    // find.
-    if not (change.is_from_scan and second_count == 1) {
-      fits = if @ties[second].link_count > most_links {
-        @spread_by_scan(first, second)
+    // A scan has brought all of `first`'s row into line with that of some event. If nothing else in
+    // `second`'s row has changed, that event's row was in line with it, and so `first`'s is now.
+    (mask, second_count) = (change.after(), @touch_count(second))
+    if change.has(by_scan) and second_count == 1 {
+      fits = if @has_laggards(next - 1) {
+        @spread_along(second, first, converse(mask), by_laggards: true, reads_column: true)
       } else {
-        @spread_by_links(first, second, mask, reads_column: not is_first_hot)
+        @spread(second, first, converse(mask), reads_column: true)
       }
 
       if not fits { return false }
+      continue
     }
 
-    fits = if @ties[first].link_count > most_links {
-      @spread_by_scan(second, first)
-    } else {
-      @spread_by_links(second, first, converse(mask), reads_column: is_first_hot)
-    }
-
-    if not fits { return false }
+    // Of the two rows, the one that has changed more is likelier to be in the cache.
+    is_first_hot = @touch_count(first) >= second_count
+    held = if is_first_hot { @get(first, second) } else { converse(@get(second, first)) }
+    if held != mask { continue }  // The cell's later step will do as much.
+    if not @spread(first, second, mask, reads_column: not is_first_hot) { return false }
+    if not @spread(second, first, converse(mask), reads_column: is_first_hot) { return false }
   }
 
   true
+}
+
+inline fn Narrower.has_many_links(self, event: Event) -> Bool {
+  @ties[event].link_count * cells_per_link > @width
+}
+
+// Narrows how `first`, which relates to `via` by `mask`, relates to other events.
+inline fn Narrower.spread(
+  edit self,
+  first: Event,
+  via: Event,
+  mask: Mask,
+  reads_column: Bool,
+) -> Bool {
+  if @has_many_links(via) { return @spread_by_scan(first, via) }
+  @spread_along(first, via, mask, by_laggards: false, reads_column: reads_column)
+}
+
+// Finding a scan's laggards pays if it took this many steps.
+const long_scan = 12
+
+// Returns true if `laggards` are those of the scan that made this change.
+inline fn Narrower.has_laggards(edit self, at: Size) -> Bool {
+  (hub, via) = (@changes[at].first, @changes[at].source)
+  if @laggards_of == (hub, via, @ties[hub].touches) { return true }
+  later = @changes.get(at + long_scan) else return false
+  if later.first != hub or later.source != via { return false }
+  @find_laggards(hub, via)
+  true
+}
+
+// What a scan has passed on from `via` to `hub` is no news to an event that was already in line
+// with those two before the latest facts came. This finds the others that a spread from `hub` would
+// try.
+fn Narrower.find_laggards(edit self, hub: Event, via: Event) {
+  @laggards.clear()
+  @laggards_of = (hub, via, @ties[hub].touches)
+  (mask, is_all) = (@get(via, hub), @has_many_links(hub))
+  for at in 0..if is_all { @width } else { @ties[hub].links.size } {
+    other = if is_all { Event(at) } else { @ties[hub].links[at].other }
+    may_have_changed = @touch_count(other) > Int(@ties[other].last_touched_by == hub)
+    if may_have_changed or @get(via, other) & ~compose(mask, @get(hub, other)) != nothing {
+      @laggards.push(Link { other, mask: @get(hub, other) })
+    }
+  }
 }
 
 // Narrows how `first` relates to every other event, by way of `via`.
@@ -221,73 +254,108 @@ fn Narrower.spread_by_scan(edit self, first: Event, via: Event) -> Bool {
   )
   for at in 0..@found.size {
     second = @found[at]
+    if at + 8 < @found.size { @cells.prefetch(@place(@found[at + 8], first)) }
     allowed = compose(mask, @cells[onward + second] & anything)
-    if not @narrow(first, second, allowed, :via(via), is_from_scan: true) { return false }
+    if not @narrow_cell(first, second, allowed, via, by_scan) { return false }
   }
 
   true
 }
 
-// Narrows how `first`, which relates to `via` by `mask`, relates to the events that `via` is linked
-// to.
-inline fn Narrower.spread_by_links(
+// Like `spread`, for the events that `via` is linked to, or else for `laggards`.
+inline fn Narrower.spread_along(
   edit self,
   first: Event,
   via: Event,
   mask: Mask,
+  by_laggards: Bool,
   reads_column: Bool,
 ) -> Bool {
-  @found.clear()
-  links = @ties[via].links
-  if common.code_of(mask) is some(code) {
-    exclusions = common.exclusions_of(code, is_turned: reads_column)
-    (start, step) = if reads_column { (Int(first), @stride) } else { (@place(first, 0), u32(1)) }
-    cells = @cells[start..]
-    for at, link in links {
-      if cells[Int(u64(link.other) * u64(step))] & exclusions[link.mask] != 0 {
-        @found.push(u32(at))
+  var start = 0
+  loop {
+    links =
+      (if by_laggards { @laggards[..] } else { @ties[via].links[..] })[start..].first_items(64)
+    if links.is_empty() { return true }
+    var picked = @pick(first, mask, links, reads_column)
+    is_last = links.size < 64
+    while picked != 0 {
+      at = start + picked.trailing_zeros()
+      picked &= picked - 1
+      link = if by_laggards { @laggards[at] } else { @ties[via].links[at] }
+      held = if reads_column {
+        turned(@cells[@place(link.other, first)])
+      } else {
+        @cells[@place(first, link.other)]
       }
+
+      if not @narrow(first, link.other, held, compose(mask, link.mask), via, 0) { return false }
     }
-  } else {
-    for at in 0..links.size { @found.push(u32(at)) }
-  }
 
-  for at in 0..@found.size {
-    link = @ties[via].links[@found[at]]
-    if not @narrow(first, link.other, compose(mask, link.mask), :via(via)) { return false }
+    if is_last { return true }
+    start += 64
   }
-
-  true
 }
 
-inline fn Narrower.narrow(
+// A cell as it's seen from its other event.
+inline fn turned(cell: u16) -> u16 { converse(cell & anything) | (cell & linked) }
+
+// Returns a bit for each of up to 64 links whose cell in `first`'s row may have something to lose.
+// Few have, and those unpredictably, so this doesn't branch on that.
+inline fn Narrower.pick(self, first: Event, mask: Mask, links: [Link], reads_column: Bool) -> u64 {
+  require 1 <= links.size <= 64
+
+  code = common.code_of(mask) else return u64.max_value() >> (64 - links.size)
+  exclusions = common.exclusions_of(code, is_turned: reads_column)
+  var picked: u64 = 0
+  if reads_column {
+    (column, stride) = (@cells[first..], @stride)
+    for link in reverse links {
+      picked = (picked <<% 1) +% u64(Int(column[link.other * stride] & exclusions[link.mask] != 0))
+    }
+  } else {
+    row = @cells[@place(first, 0)..]
+    for link in reverse links {
+      picked = (picked <<% 1) +% u64(Int(row[link.other] & exclusions[link.mask] != 0))
+    }
+  }
+
+  picked
+}
+
+inline fn Narrower.narrow_cell(
   edit self,
   first: Event,
   second: Event,
   allowed: Mask,
-  cause: Cause,
-  is_from_scan: Bool = false,
+  source: u32,
+  flags: u16,
 ) -> Bool {
-  held = @cells[@place(first, second)]
-  var change = Change {
-    step: Step { first, second, allowed, cause },
-    before: held & anything,
-    is_from_scan,
-  }
+  @narrow(first, second, @cells[@place(first, second)], allowed, source, flags)
+}
 
-  if change.after() == change.before { return true }
-  @set(first, second, change.after(), held & linked)
-  for event in [first, second] {
-    @ties[event].touches = max(@ties[event].touches, @touch_base) + 1
-  }
-
-  if change.is_link() {
-    change.made_link = held & linked == 0
-    @link(first, second)
-  }
-
+// `held` is the cell as it stands, and `source` and `flags` are as in a Change.
+inline fn Narrower.narrow(
+  edit self,
+  first: Event,
+  second: Event,
+  held: u16,
+  allowed: Mask,
+  source: u32,
+  flags: u16,
+) -> Bool {
+  change = Change { first, second, source, allowed, packed: held | flags }
+  if change.after() == change.before() { return true }
   @changes.push(change)
+  @set(first, second, change.after(), held & linked)
+  @touch(first, second)
+  @touch(second, first)
+  if change.is_link() { @link(first, second) }
   change.after() != nothing
+}
+
+inline fn Narrower.touch(edit self, event: Event, other: Event) {
+  edit ties = @ties[event]
+  (ties.touches, ties.last_touched_by) = (max(ties.touches, @touch_base) + 1, other)
 }
 
 // `flag` is the cell's `linked` bit.
@@ -298,6 +366,7 @@ inline fn Narrower.set(edit self, a: Event, b: Event, mask: Mask, flag: u16) {
 }
 
 fn Narrower.copy_to_links(edit self, a: Event, b: Event) {
+  hint.no_inline()
   for (event, other) in [(a, b), (b, a)] {
     mask = @get(event, other)
     edit link =

@@ -17,9 +17,9 @@ fn compare_with_model(seed: u64, event_count: Size, room: Size, group_count: Siz
     start = expected.trail.size
     fits = expected.state(facts, position) and expected.settle(start)
     expect narrower.add(facts, position) == fits
-    expect narrower.changes.map(change => (change.step.first, change.step.second, change.before))
+    expect narrower.changes.map(change => (change.first, change.second, change.before()))
       == expected.trail[start..].map(step => (step.first, step.second, step.before))
-    expect narrower.changes.map(change => (change.step.allowed, change.step.cause))
+    expect narrower.changes.map(change => (change.allowed, change.step().cause))
       == expected.trail[start..].map(step => (step.allowed, step.cause))
     if fits { position += facts.size } else { expected.undo(start) }
   }

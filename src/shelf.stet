@@ -5,7 +5,8 @@ import ./fact { Event, Fact }
 import ./history
 import ./history { Record }
 import ./ledger { Ledger }
-import ./narrower { Change, Narrower, width_for }
+import ./change { Change }
+import ./narrower { Narrower, width_for }
 import ./relations { Mask, anything, converse }
 import ./rows
 import ./trace { TimedStep }
@@ -138,8 +139,8 @@ pub fn Shelf.push(
   edit links = @archive.end_of(Int(Column.links))
   for change in changes {
     if not change.is_link() { continue }
-    varint.put(edit links, change.step.first)
-    varint.put(edit links, change.step.second)
+    varint.put(edit links, change.first)
+    varint.put(edit links, change.second)
   }
 
   @totals.event_count += new_keys.size

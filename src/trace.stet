@@ -1,7 +1,7 @@
 // Follows a contradiction back to the facts that it came from. It looks only at the cells on the
 // way.
 import ./fact { Event, Inference, Step }
-import ./narrower { Change }
+import ./change { Change }
 import ./relations { Mask, Relation, anything, compose, converse, nothing }
 
 // A step's time is the number of steps that were taken before it.
@@ -20,11 +20,11 @@ pub fn behind<E>(
   last = changes.last() else panic("a contradiction takes at least one step")
   recent = Recent.new(changes)
   var search = Search {}, derivation = Derivation { positions: [], inferences: [] }
-  emptied = search.cell_for(last.step.first, last.step.second, (a, b) => {
+  emptied = search.cell_for(last.first, last.second, (a, b) => {
     earlier(a, b) + recent.steps_of(changes, start, a, b)
   })
 
-  search.demand(emptied, last.step.first, nothing, start + changes.size)
+  search.demand(emptied, last.first, nothing, start + changes.size)
   while search.next() is some((number, at)) {
     TimedStep { time, step } = search.cells[number].steps[at]
     (first, second) = (step.first, step.second)
@@ -120,7 +120,7 @@ type Recent { heads: List<Int> = [], previous: List<Int> = [] }
 fn Recent.new(changes: [Change]) -> Recent {
   var recent = Recent {}
   for at, change in changes {
-    low = min(change.step.first, change.step.second)
+    low = min(change.first, change.second)
     recent.heads.grow_to(low + 1, -1)
     recent.previous.push(replace(edit recent.heads[low], at))
   }
@@ -137,7 +137,7 @@ fn Recent.steps_of(
 ) -> List<TimedStep> {
   var steps = List<TimedStep>(), at = @heads.get(low) else -1
   while at >= 0 {
-    step = changes[at].step
+    step = changes[at].step()
     if max(step.first, step.second) == high {
       steps.insert(0, TimedStep { time: start + at, step })
     }

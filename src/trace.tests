@@ -11,7 +11,7 @@ test "a contradiction is traced to the model's facts" (given: [SmallFact; 16]) {
     if narrower.add(facts, network.facts.size) {
       expect network.add(facts)
       for change in narrower.changes {
-        trail.push(TimedStep { time: trail.size, step: change.step })
+        trail.push(TimedStep { time: trail.size, step: change.step() })
       }
 
       continue

@@ -8,9 +8,10 @@ import xxh
 import ./archive { Addition }
 import ./citing
 import ./citing { Rejection }
-import ./fact { Event, Fact, Inference, Step }
+import ./fact { Event, Fact, Inference }
 import ./ledger { Ledger }
-import ./narrower { Change, Narrower, width_for }
+import ./change { Change }
+import ./narrower { Narrower, width_for }
 import ./relations { Mask, Relation, anything, compose, converse, nothing }
 import ./sentence { Sentence }
 import ./shelf { Shelf, Statement }
@@ -302,7 +303,7 @@ fn World.add_as(
 // Returns the changes that narrowing would make for a fact, if that's clear without the whole grid.
 fn World.evident_changes(self, fact: Fact) -> List<Change>? {
   stated = Change.of(fact, @shelf.totals.fact_count, @cell(fact.first, fact.second))
-  if stated.after() == stated.before { return [] }
+  if stated.after() == stated.before() { return [] }
   if stated.after() == nothing { return [stated] }
 
   // A new event's row is that of the one event that it's tied to, seen through the fact.
@@ -316,8 +317,7 @@ fn World.evident_changes(self, fact: Fact) -> List<Change>? {
   for second, onward in row {
     allowed = compose(tie, onward)
     if allowed == anything or second == via { continue }
-    step = Step { first, second: Event(second), allowed, cause: :via(via) }
-    changes.push(Change { step, before: anything })
+    changes.push(Change { first, second: Event(second), source: via, allowed, packed: anything })
   }
 
   changes
