@@ -224,6 +224,8 @@ pub fn Archive.load(edit self, except: Size) {
   @starts.clear()
 }
 
+pub fn Archive.is_loaded(self) -> Bool { @starts.is_empty() }
+
 // Returns a file's contents, in pieces.
 pub fn encode(take columns: List<List<u8>>) -> List<List<u8>> {
   var directory = List.filled(8, u8(0))

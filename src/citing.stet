@@ -1,6 +1,9 @@
 // Finds the statements behind a contradiction, and has them checked.
+import parallel
 import ./conflict
 import ./fact { Fact, Inference }
+import ./history
+import ./history { Guide, Log }
 import ./ledger { Ledger }
 import ./change { Change }
 import ./nearby { Mentions }
@@ -26,13 +29,42 @@ pub fn check(shelf: Shelf, ledger: Ledger, rejection: Rejection) {
 
 // Returns the positions of the statements to cite for each rejection.
 pub fn cite_each(shelf: Shelf, ledger: Ledger, rejections: [Rejection]) -> List<List<Size>> {
-  traces = rejections.map(rejection => rejection.traced(shelf))
-  mentions = Mentions(shelf.totals.event_count, ledger.facts, _ => true)
-  List.filled_by(rejections.size, at => {
+  traces = if rejections.size >= many_rejections and shelf.is_loaded() {
+    trace_many(shelf.logs(), rejections)
+  } else {
+    rejections.map(rejection => rejection.traced(shelf))
+  }
+
+  // Only the search for a shorter citation needs these.
+  mentions = if traces.any(traced => traced.positions.size > conflict.short_enough + 1) {
+    Mentions(shelf.totals.event_count, ledger.facts)
+  } else {
+    Mentions(0, [])
+  }
+
+  parallel.filled_by(rejections.size, at => {
     rejection = rejections[at]
     citation = conflict.cite(ledger, mentions, rejection.fact_count, rejection.proposed, traces[at])
     insist(ledger, citation.owners, rejection.proposed, citation.inferences)
     citation.owners
+  })
+}
+
+// For this many, it pays to read each log once beforehand, and to use every core.
+const many_rejections = 16
+
+fn trace_many(logs: [List<u8>], rejections: [Rejection]) -> List<Derivation> {
+  guides = parallel.map(logs, log => Guide(log, logs.size))
+  parallel.map(rejections, rejection => {
+    trace.behind(rejection.changes, rejection.time, (a, b) => {
+      if max(a, b) >= logs.size { return [] }  // Only the rejected statement names it.
+      log_of_a = Log { owner: a, bytes: logs[a], guide: guides[a] }
+      history.steps_between(
+        log_of_a,
+        Log { owner: b, bytes: logs[b], guide: guides[b] },
+        rejection.time,
+      )
+    })
   })
 }
 

@@ -97,11 +97,23 @@ fn put_whole(edit log: List<u8>, record: Record) {
   if code is none { varint.put(edit log, record.allowed) }
 }
 
+// A place in a log, and the record before it.
+data Bookmark { at: Size, record: Record }
+
+const beginning = Bookmark {
+  at: 0,
+  record: Record { time: 0, other: 0, via: 0, allowed: 0, is_reversed: false, is_fact: false },
+}
+
 // Visits the records from before the time `end`, and returns the number of bytes that they take.
 pub inline fn each_record(log: [u8], end: Size, visit: fn(Record)) -> Size {
-  var record = Record { time: 0, other: 0, via: 0, allowed: 0, is_reversed: false, is_fact: false }
-  var at: Size = 0
-  while at < log.size {
+  read_on(log, beginning, log.size, end, visit).at
+}
+
+// Stops at the first record that starts at or after `stop`, or whose time isn't before `end`.
+inline fn read_on(log: [u8], from: Bookmark, stop: Size, end: Size, visit: fn(Record)) -> Bookmark {
+  var Bookmark { at, record } = from
+  while at < stop {
     (start, tag) = (at, Int(log[at]))
     if tag & 1 == 0 {
       record.time += 1
@@ -132,14 +144,14 @@ pub inline fn each_record(log: [u8], end: Size, visit: fn(Record)) -> Size {
       (record, at) = read_whole(log, at)
     }
 
-    if record.time >= end { return start }
+    if record.time >= end { return Bookmark { at: start, record } }
     visit(record)
   }
 
-  at
+  Bookmark { at, record }
 }
 
-fn read_whole(log: [u8], start: Size) -> (Record, Size) {
+inline fn read_whole(log: [u8], start: Size) -> (Record, Size) {
   tag = Int(log[start])
   var at = start + 1
   time = varint.read(log, edit at)
@@ -151,31 +163,75 @@ fn read_whole(log: [u8], start: Size) -> (Record, Size) {
   (Record { time, other, via, allowed, is_reversed: tag & 128 != 0, is_fact }, at)
 }
 
-// Returns the steps before the time `end` that narrowed how two events relate, given their logs.
-pub fn steps_between(
-  a: Event,
-  log_of_a: [u8],
-  b: Event,
-  log_of_b: [u8],
-  end: Size,
-) -> List<TimedStep> {
+const part_count = 8
+
+// Cuts a log into parts, and has a bit for each part that names each other event. A blank guide
+// says nothing, so that the whole log is read.
+pub type Guide { starts: List<Bookmark> = [], parts_naming: List<u8> = [] }
+
+pub fn Guide.blank() -> Guide { Guide {} }
+
+pub fn Guide.new(log: [u8], event_count: Size) -> Guide {
+  is_worth_its_memory = log.size >= event_count / part_count
+  if is_worth_its_memory { Guide.of(log, event_count) } else { Guide {} }
+}
+
+fn Guide.of(log: [u8], event_count: Size) -> Guide {
+  var starts: List<Bookmark> = [beginning], parts_naming = List.filled(event_count, u8(0))
+  for part in 0..part_count {
+    stop = log.size * (part + 1) / part_count
+    starts.push(read_on(log, starts[part], stop, 1 << 56, record => {
+      parts_naming[record.other] |= u8(1) << part
+    }))
+  }
+
+  Guide { starts, parts_naming }
+}
+
+pub data Log { owner: Event, bytes: [u8], guide: read Guide }
+
+// Returns the steps before the time `end` that narrowed how the owners of two logs relate.
+pub fn steps_between(a: Log, b: Log, end: Size) -> List<TimedStep> {
   var steps = List<TimedStep>()
-  find_steps(a, log_of_a, b, end, edit steps)
-  find_steps(b, log_of_b, a, end, edit steps)
+  a.find_steps(b.owner, end, edit steps)
+  b.find_steps(a.owner, end, edit steps)
   steps.sort_by(timed => timed.time)
   steps
 }
 
-fn find_steps(owner: Event, log: [u8], other: Event, end: Size, edit steps: List<TimedStep>) {
-  _ = each_record(log, end, record => {
-    if record.other != other { return }
-    cause: Cause = if record.is_fact { :fact(u32(record.via)) } else { :via(u32(record.via)) }
-    step = if record.is_reversed {
-      Step { first: other, second: owner, allowed: converse(record.allowed), cause }
-    } else {
-      Step { first: owner, second: other, allowed: record.allowed, cause }
-    }
+fn Log.find_steps(self, other: Event, end: Size, edit steps: List<TimedStep>) {
+  if @guide.starts.is_empty() {
+    return @find_in(beginning, @bytes.size, other, end, edit steps)
+  }
 
-    steps.push(TimedStep { time: record.time, step })
+  var parts = @guide.parts_naming.get(other) else return
+  while parts != 0 {
+    part = parts.trailing_zeros()
+    parts &= parts - 1
+    @find_in(@guide.starts[part], @guide.starts[part + 1].at, other, end, edit steps)
+  }
+}
+
+fn Log.find_in(
+  self,
+  from: Bookmark,
+  stop: Size,
+  other: Event,
+  end: Size,
+  edit steps: List<TimedStep>,
+) {
+  _ = read_on(@bytes, from, stop, end, record => {
+    if record.other == other { steps.push(record.timed_step(@owner)) }
   })
+}
+
+fn Record.timed_step(self, owner: Event) -> TimedStep {
+  cause: Cause = if @is_fact { :fact(u32(@via)) } else { :via(u32(@via)) }
+  step = if @is_reversed {
+    Step { first: Event(@other), second: owner, allowed: converse(@allowed), cause }
+  } else {
+    Step { first: owner, second: Event(@other), allowed: @allowed, cause }
+  }
+
+  TimedStep { time: @time, step }
 }

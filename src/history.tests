@@ -37,11 +37,16 @@ test "a cell's steps read back, up to any time, whoever wrote them" (seed: u64) 
   }
 
   end = if rng.below(2) == 0 { time } else { written[rng.below(written.size)].time }
+  is_guided = rng.below(2) == 0
   for at, a in events {
     for b in events[at + 1..] {
-      expect steps_between(a, logs[a], b, logs[b], end) == written.filter(timed => {
-        timed.time < end and [timed.step.first, timed.step.second].sorted() == [a, b]
-      })
+      guides =
+        [a, b].map(event => if is_guided { Guide.of(logs[event], logs.size) } else { Guide {} })
+      log_of_a = Log { owner: a, bytes: logs[a], guide: guides[0] }
+      expect steps_between(log_of_a, Log { owner: b, bytes: logs[b], guide: guides[1] }, end)
+        == written.filter(timed => {
+          timed.time < end and [timed.step.first, timed.step.second].sorted() == [a, b]
+        })
     }
   }
 }

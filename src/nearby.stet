@@ -6,11 +6,9 @@ pub type Mentions { starts: List<Size>, mentions: List<Mention> }
 
 data Mention { position: u32, other: Event }
 
-// Leaves out the facts at the positions for which `is_wanted` is false.
-pub fn Mentions.new(event_count: Size, facts: [Fact], is_wanted: fn(Size) -> Bool) -> Mentions {
+pub fn Mentions.new(event_count: Size, facts: [Fact]) -> Mentions {
   var starts = List.filled(event_count + 1, Size(0))
-  for position, fact in facts {
-    if not is_wanted(position) { continue }
+  for fact in facts {
     starts[fact.first] += 1
     starts[fact.second] += 1
   }
@@ -19,7 +17,6 @@ pub fn Mentions.new(event_count: Size, facts: [Fact], is_wanted: fn(Size) -> Boo
   for event in 0..event_count { starts[event + 1] += starts[event] }
   var mentions = List.filled(starts[event_count], Mention { position: 0, other: 0 })
   for position, fact in reverse facts {
-    if not is_wanted(position) { continue }
     for (event, other) in [(fact.first, fact.second), (fact.second, fact.first)] {
       starts[event] -= 1
       mentions[starts[event]] = Mention { position: u32(position), other }

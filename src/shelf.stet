@@ -3,7 +3,7 @@ import arrays
 import ./archive { Addition, Archive, Source }
 import ./fact { Event, Fact }
 import ./history
-import ./history { Record }
+import ./history { Guide, Log, Record }
 import ./ledger { Ledger }
 import ./change { Change }
 import ./narrower { Narrower, width_for }
@@ -225,14 +225,19 @@ pub fn Shelf.names(self) -> Text {
 
 // Returns the steps before the time `end` that narrowed how two events relate.
 pub fn Shelf.steps_between(self, a: Event, b: Event, end: Size) -> List<TimedStep> {
-  history.steps_between(a, @archive.whole(first_log + a), b, @archive.whole(first_log + b), end)
+  (guide, bytes_of_a, bytes_of_b) =
+    (Guide.blank(), @archive.whole(first_log + a), @archive.whole(first_log + b))
+  history.steps_between(
+    Log { owner: a, bytes: bytes_of_a, guide },
+    Log { owner: b, bytes: bytes_of_b, guide },
+    end,
+  )
 }
 
-// The same, for a shelf that has been loaded. It can run on any core.
-pub fn Shelf.loaded_steps_between(self, a: Event, b: Event, end: Size) -> List<TimedStep> {
-  (log_of_a, log_of_b) = (@archive.fresh_part(first_log + a), @archive.fresh_part(first_log + b))
-  history.steps_between(a, log_of_a, b, log_of_b, end)
-}
+pub fn Shelf.is_loaded(self) -> Bool { @archive.is_loaded() }
+
+// The events' logs, once the shelf is loaded.
+pub fn Shelf.logs(self) -> [List<u8>] { @archive.fresh[min(first_log, @archive.fresh.size)..] }
 
 // Returns how an event may relate to each of the shelf's other events.
 pub fn Shelf.row(self, event: Event) -> List<Mask> {

@@ -183,6 +183,15 @@ test "small worlds answer and cite just as the model does" (seed: u64) {
   compare_with_model(seed, event_count: 20, size: 50)
 }
 
+test "an import with many rejections cites just as the model does" {
+  set_time_limit(120s)
+  var rng = random.new(each(1, 2)), world = World.new(), expected = model.World.new()
+  drafts = plain.random_tale(edit rng, 90, 600).map(text => Draft("Tale", text))
+  cited = world.add_each(drafts).map(outcome => outcome.cited_numbers())
+  expect cited == drafts.map(draft => cited_by_model(expected.add(draft)))
+  expect cited.count(numbers => numbers is not none) > 30
+}
+
 test "larger worlds answer and cite just as the model does" {
   set_time_limit(120s)
   compare_with_model(each(1, 2, 3), event_count: 130, size: 500)
