@@ -195,6 +195,23 @@ test "a retracted statement takes its conclusions with it, but not its number" w
   })
 }
 
+test "a statement that added nothing can be retracted, and made again" with scenarios {
+  with_tool(() => {
+    _ = run_command("import salt")
+    _ = run_command("add Echo 'siege before exile'")
+    expect run_command("retract 3") == printed("Retracted:\n  #3  [Echo] siege before exile")
+    expect run_command("retract 3") == trouble("there's no statement #3")
+    expect not run_command("list").stdout.contains("Echo")
+    expect run_command("add Echo 'siege before exile'").stdout
+      .starts_with("1 statement added as #4")
+    expect run_command("retract 1").exit_code == 0
+    expect run_command("ask --why siege exile").stdout
+      .contains("by:\n  #4  [Echo] siege before exile\nW")
+    expect run_command("retract 4").exit_code == 0
+    expect run_command("list") == printed("[The Salt Chronicle]\nplague during siege  #2")
+  })
+}
+
 test "a listing can be imported, whatever its names and titles" with scenarios {
   with_tool(() => {
     expect run_command(`add '[Book] #2 "Ansa' '"[war] #1" before Ægir'`).exit_code == 0

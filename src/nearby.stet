@@ -1,5 +1,6 @@
 // Finds the facts around a few events.
 import ./fact { Event, Fact }
+import ./ledger { is_struck }
 
 // For each event, the facts that name it.
 pub type Mentions { starts: List<Size>, mentions: List<Mention> }
@@ -9,6 +10,7 @@ data Mention { position: u32, other: Event }
 pub fn Mentions.new(event_count: Size, facts: [Fact]) -> Mentions {
   var starts = List.filled(event_count + 1, Size(0))
   for fact in facts {
+    if is_struck(fact) { continue }
     starts[fact.first] += 1
     starts[fact.second] += 1
   }
@@ -17,6 +19,7 @@ pub fn Mentions.new(event_count: Size, facts: [Fact]) -> Mentions {
   for event in 0..event_count { starts[event + 1] += starts[event] }
   var mentions = List.filled(starts[event_count], Mention { position: 0, other: 0 })
   for position, fact in reverse facts {
+    if is_struck(fact) { continue }
     for (event, other) in [(fact.first, fact.second), (fact.second, fact.first)] {
       starts[event] -= 1
       mentions[starts[event]] = Mention { position: u32(position), other }

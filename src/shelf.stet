@@ -16,9 +16,10 @@ import ./varint
 type Column =
   | totals  // The last record counts.
   | entries
-  | facts  // Each with its statement's position among the entries.
-  | names  // Each event's `unicode.name_key`, on a line.
-  | links  // The events of each step that was a link.
+  | facts   // Each with its statement's position among the entries.
+  | struck  // The positions of statements that were retracted without going back to them.
+  | names   // Each event's `unicode.name_key`, on a line.
+  | links   // The events of each step that was a link.
   // As it was when the file was last written whole: where each row starts, and then the rows.
   | grid
 
@@ -215,7 +216,21 @@ pub fn Shelf.ledger(self) -> Ledger {
     ledger.push(owner, Fact { first, second, allowed: Mask(varint.read(bytes, edit at)) })
   }
 
+  struck = @archive.whole(Int(Column.struck))
+  at = 0
+  while at < struck.size { ledger.strike(varint.read(struck, edit at)) }
   ledger
+}
+
+pub fn Shelf.strike(edit self, position: Size) {
+  varint.put(edit @archive.end_of(Int(Column.struck)), position)
+}
+
+// Returns how far the world had got before the statement at this position, or has now if it's none.
+pub fn Shelf.mark(self, position: Size?) -> Mark {
+  if position is some(at) { return @entry(at).mark }
+  links_size = @archive.size(Int(Column.links))
+  Mark { event_count: @totals.event_count, step_count: @totals.step_count, links_size }
 }
 
 // Returns the events' keys, each on a line.
@@ -307,6 +322,7 @@ pub fn Shelf.rewind(edit self, position: Size, ledger: Ledger) {
   var names_size = 0
   for _ in 0..mark.event_count { names_size += names[names_size..].find_or_end('\n') + 1 }
   names.truncate(names_size)
+  columns[Int(Column.struck)].clear()
   columns[Int(Column.facts)].clear()
   for at, fact in ledger.facts {
     put_fact(edit columns[Int(Column.facts)], ledger.owners[at], fact)

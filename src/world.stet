@@ -9,7 +9,7 @@ import ./archive { Addition }
 import ./citing
 import ./citing { Rejection }
 import ./fact { Event, Fact, Inference }
-import ./ledger { Ledger }
+import ./ledger { Ledger, is_struck }
 import ./change { Change }
 import ./narrower { Narrower, width_for }
 import ./relations { Mask, Relation, anything, compose, converse, nothing }
@@ -80,9 +80,7 @@ fn World.event_with_key(self, key: Str) -> Event? {
 
 pub fn World.statements(edit self) -> List<Statement> {
   @load_ledger()
-  var positions = copy @ledger.owners
-  positions.dedup()
-  positions.map(position => @shelf.entry(position).statement)
+  @ledger.statements().map(position => @shelf.entry(position).statement)
 }
 
 fn World.has_ledger(self) -> Bool { @ledger.facts.size == @shelf.totals.fact_count }
@@ -102,13 +100,11 @@ fn World.load(edit self) {
   @load_narrower()
   @load_ledger()
   @shelf.load()
-  var index = Index { events: Map(), positions: Map() }, last: Size? = none
+  var index = Index { events: Map(), positions: Map() }
   for key in @shelf.names().lines() { index.events[key] = Event(index.events.size) }
-  for position in @ledger.owners {
-    if position == last { continue }
+  for position in @ledger.statements() {
     statement = @shelf.entry(position).statement
     index.add(statement.story, statement.text, position)
-    last = position
   }
 
   @index = index
@@ -361,29 +357,39 @@ pub fn World.retract(edit self, numbers: [Int]) -> List<Statement> {
   positions.sort()
   positions.dedup()
   retracted = positions.map(position => @shelf.entry(position).statement)
-  first = positions.first() else return retracted
-  @redo(min(first, @shelf.totals.first_unusual else first), without: Set.of(positions))
+
+  // Without a statement that led to no step and named no new event, the others would do as they
+  // did.
+  var from = @shelf.totals.first_unusual
+  for position in positions {
+    next = @ledger.owners.get(@ledger.start_of(position + 1))
+    if @shelf.mark(position) != @shelf.mark(next) { from = min(position, from else position) }
+    @ledger.strike(position)
+    @shelf.strike(position)
+  }
+
+  @index = none
+  if from is some(position) { @redo(position) }
   retracted
 }
 
 fn World.position_of(edit self, number: Int) -> Size? {
   @load_ledger()
-  owners = @ledger.owners
-  at = owners.partition_point(position => @shelf.entry(position).statement.number < number)
-  position = try owners.get(at)
-  if @shelf.entry(position).statement.number == number { position } else { none }
+  at = @ledger.owners.partition_point(position => @shelf.entry(position).statement.number < number)
+  position = try @ledger.owners.get(at)
+  is_there = @shelf.entry(position).statement.number == number and not is_struck(@ledger.facts[at])
+  if is_there { position } else { none }
 }
 
 // Narrowing can't be undone out of order, so this goes back to the statement at the position
-// `from`, and adds it and the later ones again.
-fn World.redo(edit self, from: Size, without: Set<Size>) {
+// `from`, and adds it and the later ones again, apart from those that have been struck out.
+fn World.redo(edit self, from: Size) {
   @shelf.load()
   later = @ledger.split_off(from)
-  var positions = later.owners.filter(position => not without.has(position))
-  positions.dedup()
+  positions = later.statements()
   statements = positions.map(position => @shelf.entry(position).statement)
   keys = @shelf.names().lines().map(key => copy key)
-  (@narrower, @index) = (Narrower(), none)
+  @narrower = Narrower()
   @shelf.rewind(from, @ledger)
   @room = @shelf.totals.event_count
   (@narrower, @has_narrower) = (@shelf.narrower(keys.size), true)

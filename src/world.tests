@@ -3,6 +3,7 @@ import system { FakeDisk }
 import ./model/world as model
 import ./saved
 import ./store
+import ./trace { TimedStep }
 import ./plain { FewEvents, SmallFact, few_events, mask_of }
 
 with Fs, Disk, FileInfo, FileControl = FakeDisk.new()
@@ -78,6 +79,22 @@ test "a contradiction that's too long to trim is cited all the same" {
   expect world.say("e110 meets e0").cited_numbers() == List.filled_by(110, i => i + 1)
 }
 
+fn World.live_facts(edit self) -> List<Fact> {
+  @load_ledger()
+  @ledger.facts.filter(fact => not is_struck(fact))
+}
+
+// Gives facts the positions that they'd have without those that are struck out.
+fn World.steps_between(self, a: Event, b: Event) -> List<TimedStep> {
+  var steps = @shelf.steps_between(a, b, @shelf.totals.step_count)
+  for edit timed in steps {
+    :fact(at) = timed.step.cause else continue
+    timed.step.cause = :fact(u32(@ledger.facts[..at].count(fact => not is_struck(fact))))
+  }
+
+  steps
+}
+
 test "retracting a statement leaves what the others would have made" (
   given: [SmallFact; 10],
   number: FewEvents,
@@ -91,12 +108,11 @@ test "retracting a statement leaves what the others would have made" (
 
   next_number = world.next_number()
   if 1 <= number < next_number { _ = world.retract([Int(number)]) }
-  world.load_ledger()
-  others.load_ledger()
-  expect world.shelf.names() == others.shelf.names() and world.ledger.facts == others.ledger.facts
+  expect world.shelf.names() == others.shelf.names()
+  expect world.live_facts() == others.live_facts()
   for a in 0..Event(world.room) {
     for b in 0..a {
-      expect world.shelf.steps_between(a, b, 1 << 20) == others.shelf.steps_between(a, b, 1 << 20)
+      expect world.steps_between(a, b) == others.steps_between(a, b)
     }
   }
 
