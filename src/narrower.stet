@@ -3,6 +3,7 @@
 //
 // The methods that return a Bool return false as soon as a cell has no relation left.
 import hint
+import parallel
 import ./change { Change, by_fact, by_scan, was_linked }
 import ./common
 import ./fact { Event, Fact, Inference }
@@ -79,16 +80,51 @@ inline fn Narrower.place(self, a: Event, b: Event) -> Int { a * @stride + b }
 
 pub inline fn Narrower.get(self, a: Event, b: Event) -> Mask { @cells[@place(a, b)] & anything }
 
-pub simd fn Narrower.read_row(self, event: Event, edit row: [Mask]) {
-  cells = @cells[@place(event, 0)..][..row.size]
-  for at in 0..row.size { row[at] = cells[at] & anything }
+// The bits above a cell's mask are the narrower's own.
+pub fn Narrower.row(self, event: Event) -> [u16] { @cells.chunk(event, @stride) }
+
+// These make a narrower again as it was saved, and the links have to come last. This one narrows
+// the first rows, each by itself, and returns what `fill` does for each.
+pub fn Narrower.fill_rows(
+  edit self,
+  count: Size,
+  fill: pure fn(Event, edit [u16]) -> Size,
+) -> List<Size> {
+  stride = @stride
+  bounds = List.filled_by(count + 1, event => event * stride)
+  parallel.map_parts(
+    edit @cells[..count * stride],
+    bounds,
+    (event, edit row) => fill(Event(event), edit row),
+  )
 }
 
-// These three make a narrower again as it was saved. The links have to come last.
-pub fn Narrower.write_row(edit self, event: Event, row: [Mask]) {
-  start = @place(event, 0)
-  edit cells = @cells[start..start + row.size]
-  for at in 0..row.size { cells[at] = row[at] }
+// Narrows each cell by the one for the other direction. It goes a tile at a time, for the cache's
+// sake.
+pub fn Narrower.match_directions(edit self) {
+  for top in 0..@width by tile_size {
+    for left in 0..=top by tile_size { match_tiles(edit @cells, @stride, top, left) }
+  }
+}
+
+const tile_size = 32
+
+simd fn match_tiles(edit cells: [u16], stride: Stride, top: Size, left: Size) {
+  var tile = [[u16(0); tile_size]; tile_size]
+  for (from, to) in [
+    (top * stride + left, left * stride + top),
+    (left * stride + top, top * stride + left),
+  ] {
+    for y in 0..tile_size {
+      row = cells[from + y * stride..][..tile_size]
+      for x in 0..tile_size { tile[x][y] = row[x] }
+    }
+
+    for y in 0..tile_size {
+      edit row = cells[to + y * stride..][..tile_size]
+      for x in 0..tile_size { row[x] &= converse(tile[y][x] & anything) }
+    }
+  }
 }
 
 pub inline fn Narrower.recall(edit self, a: Event, b: Event, allowed: Mask) {

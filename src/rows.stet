@@ -8,13 +8,16 @@ const block = 32
 const before = Relation.before.bit()
 const after = Relation.after.bit()
 
-pub simd fn put(edit bytes: List<u8>, row: [Mask]) {
+// It ignores the bits above a cell's mask.
+pub simd fn put(edit bytes: List<u8>, row: [u16]) {
   require row.size % block == 0
 
   start = bytes.size
   bytes.grow_by(row.size / 4, 0)
   for at in 0..row.size by block {
-    cells = row[at..at + block]
+    var cells = [u16(0); block]
+    whole = row[at..at + block]
+    for k in 0..block { cells[k] = whole[k] & anything }
     var befores: u32 = 0, afters: u32 = 0, blanks: u32 = 0
     for k in 0..block {
       befores |= if cells[k] == before { u32(1) << k } else { 0 }
@@ -32,14 +35,14 @@ pub simd fn put(edit bytes: List<u8>, row: [Mask]) {
     bytes.store_le32(start + at / 4 + 4, afters | blanks)
     var others = ~(befores | afters | blanks)
     while others != 0 {
-      bytes.put_le16(cells[others.trailing_zeros()])
+      bytes.put_le16(whole[others.trailing_zeros()] & anything)
       others &= others - 1
     }
   }
 }
 
 // `row` has to be as long as the one that was put.
-pub simd fn read(bytes: [u8], edit row: [Mask]) {
+pub simd fn read(bytes: [u8], edit row: [u16]) {
   require row.size % block == 0
 
   var next_other = row.size / 4
@@ -58,7 +61,7 @@ pub simd fn read(bytes: [u8], edit row: [Mask]) {
 
     var others = ~(befores | afters)
     while others != 0 {
-      cells[others.trailing_zeros()] = Mask(bytes.load_le16(next_other))
+      cells[others.trailing_zeros()] = bytes.load_le16(next_other)
       next_other += 2
       others &= others - 1
     }
@@ -66,8 +69,8 @@ pub simd fn read(bytes: [u8], edit row: [Mask]) {
 }
 
 test "a row reads back" (cells: [(u8, Mask); 64]) {
-  row = cells.map(((kind, mask)) => [before, after, anything, mask][kind % 4])
-  var bytes: List<u8> = [9], found = List.filled(row.size, Mask(0))
+  row = cells.map(((kind, mask)) => u16([before, after, anything, mask][kind % 4]))
+  var bytes: List<u8> = [9], found = List.filled(row.size, u16(0))
   put(edit bytes, row)
   read(bytes[1..], edit found)
   expect found == row

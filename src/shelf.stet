@@ -91,11 +91,10 @@ pub fn Shelf.encode(take self, take narrower: Narrower) -> List<List<u8>> {
   var shelf = self
   shelf.load()
   count = shelf.totals.event_count
-  var grid = List.filled(8 * (count + 1), u8(0)), row = List.filled(width_for(count), Mask(0))
+  var grid = List.filled(8 * (count + 1), u8(0))
   for event in 0..count {
     grid.store_le64(8 * event, u64(grid.size))
-    narrower.read_row(Event(event), edit row)
-    rows.put(edit grid, row)
+    rows.put(edit grid, narrower.row(Event(event))[..width_for(count)])
   }
 
   _ = take narrower
@@ -257,7 +256,7 @@ pub fn Shelf.logs(self) -> [List<u8>] { @archive.fresh[min(first_log, @archive.f
 // Returns how an event may relate to each of the shelf's other events.
 pub fn Shelf.row(self, event: Event) -> List<Mask> {
   count = @grid_event_count()
-  var row = List.filled(width_for(@totals.event_count), anything)
+  var row = List.filled<u16>(width_for(@totals.event_count), anything)
   if event < count {
     starts = @archive.read(Int(Column.grid), 8 * event, 8 * event + 16)
     bytes = @archive.read(Int(Column.grid), Size(starts.load_le64(0)), Size(starts.load_le64(8)))
@@ -269,8 +268,7 @@ pub fn Shelf.row(self, event: Event) -> List<Mask> {
     if record.other == event { row[owner] &= converse(record.allowed) }
   })
 
-  row.truncate(@totals.event_count)
-  row
+  row[..@totals.event_count].map(cell => Mask(cell))
 }
 
 fn Shelf.grid_event_count(self) -> Size {
@@ -288,33 +286,48 @@ inline fn Shelf.each_fresh_record(self, visit: fn(Event, Record)) {
 
 // Returns a narrower that has taken the shelf's steps, and that expects up to `capacity` events.
 pub fn Shelf.narrower(self, capacity: Size) -> Narrower {
-  var narrower = Narrower()
-  narrower.plan_for(capacity)
-  narrower.make_room(@totals.event_count)
-  grid = @archive.whole(Int(Column.grid))
-  count = @grid_event_count()
-  var row = List.filled(width_for(count), Mask(0))
-  for event in 0..count {
-    rows.read(grid[Size(grid.load_le64(8 * event))..], edit row)
-    narrower.write_row(Event(event), row)
-  }
+  var narrower = blank_narrower(@totals.event_count, capacity)
+  (grid, count) = (@archive.whole(Int(Column.grid)), @grid_event_count())
+  _ = narrower.fill_rows(count, (event, edit row) => {
+    rows.read(grid[Size(grid.load_le64(8 * event))..], edit row[..width_for(count)])
+    0
+  })
 
   @each_fresh_record((owner, record) => narrower.recall(owner, Event(record.other), record.allowed))
+  @restore_links(edit narrower)
+  narrower
+}
+
+fn blank_narrower(event_count: Size, capacity: Size) -> Narrower {
+  var narrower = Narrower()
+  narrower.plan_for(capacity)
+  narrower.make_room(event_count)
+  narrower
+}
+
+fn Shelf.restore_links(self, edit narrower: Narrower) {
   links = @archive.whole(Int(Column.links))
   var at = 0
   while at < links.size {
     first = Event(varint.read(links, edit at))
     narrower.link(first, Event(varint.read(links, edit at)))
   }
-
-  narrower
 }
 
-// Goes back to how things were before the statement at this position. `ledger` has the facts so
-// far.
-pub fn Shelf.rewind(edit self, position: Size, ledger: Ledger) {
+// Goes back to how things were before the statement at this position, and returns a narrower that
+// has got that far. `ledger` has the facts up to there.
+pub fn Shelf.rewind(edit self, position: Size, ledger: Ledger) -> Narrower {
   mark = @entry(position).mark
   @load()
+  var narrower = blank_narrower(mark.event_count, capacity: @totals.event_count)
+  logs = @logs()
+  log_sizes = narrower.fill_rows(mark.event_count, (event, edit row) => {
+    history.each_record(logs[event], mark.step_count, record => {
+      row[record.other] &= record.allowed
+    })
+  })
+
+  narrower.match_directions()
   edit columns = @archive.fresh
   columns[Int(Column.entries)].truncate(position)
   columns[Int(Column.links)].truncate(mark.links_size)
@@ -329,10 +342,7 @@ pub fn Shelf.rewind(edit self, position: Size, ledger: Ledger) {
   }
 
   columns.truncate(first_log + mark.event_count)
-  for edit log in columns[first_log..] {
-    log.truncate(history.each_record(log, mark.step_count, _ => {}))
-  }
-
+  for event, size in log_sizes { columns[first_log + event].truncate(size) }
   (@writer, @last_story) = (history.Writer(), none)
   @totals = Totals {
     next_number: @totals.next_number,
@@ -341,4 +351,7 @@ pub fn Shelf.rewind(edit self, position: Size, ledger: Ledger) {
     step_count: mark.step_count,
     first_unusual: if @totals.first_unusual is some(at) and at < position { at } else { none },
   }
+
+  @restore_links(edit narrower)
+  narrower
 }

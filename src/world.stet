@@ -390,9 +390,8 @@ fn World.redo(edit self, from: Size) {
   statements = positions.map(position => @shelf.entry(position).statement)
   keys = @shelf.names().lines().map(key => copy key)
   @narrower = Narrower()
-  @shelf.rewind(from, @ledger)
+  (@narrower, @has_narrower) = (@shelf.rewind(from, @ledger), true)
   @room = @shelf.totals.event_count
-  (@narrower, @has_narrower) = (@shelf.narrower(keys.size), true)
 
   // Events are numbered in the order that they're first named, which may now be another.
   var renamed =
