@@ -33,23 +33,25 @@ pub fn Source.read(self, at: Size, size: Size) -> List<u8> {
   }
 }
 
+fn Source.read_into(self, at: Size, edit into: [u8]) {
+  match self {
+    :memory(bytes) => into.copy_from(bytes.slice(at, at + into.size) else fail Damaged {})
+    :file(file) => if file.read_at(at, edit into) < into.size { fail Damaged {} }
+  }
+}
+
 // Small enough to stay in the processor's cache between being read and being summed.
 const piece_size = 64 * 1024
 
 fn Source.checksum(self, from: Size, to: Size) -> u64 {
-  match self {
-    :memory(bytes) => crc.crc64(0, bytes.slice(from, to) else fail Damaged {})
-    :file(file) => {
-      var piece = List.filled(min(piece_size, to - from), u8(0)), sum: u64 = 0
-      for at in from..to by piece_size {
-        size = min(piece_size, to - at)
-        if file.read_at(at, edit piece[..size]) < size { fail Damaged {} }
-        sum = crc.crc64(sum, piece[..size])
-      }
-
-      sum
-    }
+  var piece = List.filled(min(piece_size, to - from), u8(0)), sum: u64 = 0
+  for at in from..to by piece_size {
+    size = min(piece_size, to - at)
+    @read_into(at, edit piece[..size])
+    sum = crc.crc64(sum, piece[..size])
   }
+
+  sum
 }
 
 const magic = "tales 2\n"
@@ -200,8 +202,10 @@ pub fn Archive.size(self, column: Size) -> Size { @stored_size(column) + @fresh_
 pub fn Archive.read(self, column: Size, from: Size, to: Size) -> List<u8> {
   stored = @stored_size(column)
   if from >= stored { return copy @fresh_part(column)[from - stored..to - stored] }
-  var bytes = @source.read(@starts[column] + from, min(to, stored) - from)
-  if to > stored { bytes.extend(@fresh_part(column)[..to - stored]) }
+  if to <= stored { return @source.read(@starts[column] + from, to - from) }
+  var bytes = List.filled(to - from, u8(0))
+  @source.read_into(@starts[column] + from, edit bytes[..stored - from])
+  bytes[stored - from..].copy_from(@fresh_part(column)[..to - stored])
   bytes
 }
 

@@ -37,9 +37,9 @@ pub fn cite_each(shelf: Shelf, ledger: Ledger, rejections: [Rejection]) -> List<
 
   // Only the search for a shorter citation needs these.
   mentions = if traces.any(traced => traced.positions.size > conflict.short_enough + 1) {
-    Mentions(shelf.totals.event_count, ledger.facts)
+    Mentions(shelf.totals.event_count, ledger)
   } else {
-    Mentions(0, [])
+    Mentions(0, Ledger())
   }
 
   parallel.filled_by(rejections.size, at => {
@@ -70,7 +70,7 @@ fn trace_many(logs: [List<u8>], rejections: [Rejection]) -> List<Derivation> {
 
 // Nothing proves the search, so no author is blamed until the conflict has been worked out afresh.
 fn insist(ledger: Ledger, owners: [Size], proposed: [Fact], inferences: [Inference]) {
-  cited = owners.flat_map(owner => copy ledger.facts_of(owner))
+  cited = owners.flat_map(owner => ledger.facts_of(owner))
   if not refutation.refutes(cited + proposed, inferences) {
     panic("the cited statements should conflict on their own")
   }

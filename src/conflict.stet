@@ -32,7 +32,7 @@ pub fn cite(
 
   // The trace has the first way that a thing was learned, but later facts may give a shorter one.
   if traced.positions.size > short_enough
-      and shortcut(ledger.facts, mentions, fact_count, proposed) is some(found)
+      and shortcut(ledger, mentions, fact_count, proposed) is some(found)
       and found.positions.size < traced.positions.size {
     traced = found
   }
@@ -42,18 +42,18 @@ pub fn cite(
     return Citation { owners, inferences: traced.inferences }
   }
 
-  derivation = derive(owners.flat_map(owner => copy ledger.facts_of(owner)) + proposed)
+  derivation = derive(owners.flat_map(owner => ledger.facts_of(owner)) + proposed)
     else panic("trimming keeps the contradiction")
   Citation { owners, inferences: derivation.inferences }
 }
 
-fn shortcut(facts: [Fact], mentions: Mentions, fact_count: Size, proposed: [Fact]) -> Derivation? {
+fn shortcut(ledger: Ledger, mentions: Mentions, fact_count: Size, proposed: [Fact]) -> Derivation? {
   var nearby = Nearby(mentions, fact_count, proposed)
   for event_count in search_sizes {
-    positions = nearby.facts_among(mentions, facts, event_count)
+    positions = nearby.facts_among(mentions, ledger, event_count)
 
     // The proposal goes first, so that the search spreads out from it.
-    near = proposed + positions.map(at => facts[at])
+    near = proposed + positions.map(at => ledger.fact(at))
     if witness.is_found(nearby.rank_limit(event_count), near.map(fact => nearby.ranked(fact))) {
       continue
     }

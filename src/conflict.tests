@@ -5,19 +5,20 @@ import ./refutation
 test "trimming drops just the statements that the model's does" (
   given: [(SmallFact, SmallFact?); 10],
 ) {
-  var ledger = Ledger(), owners = List<Size>()
+  var ledger = Ledger(), owners = List<Size>(), facts = List<Fact>()
   for owner, (first, second) in given {
     var proposed: List<Fact> = [first.fact()]
     if second is some(another) { proposed.push(another.fact()) }
-    if derive(ledger.facts + proposed) is some(derivation) {
-      expect refutation.refutes(ledger.facts + proposed, derivation.inferences)
+    if derive(facts + proposed) is some(derivation) {
+      expect refutation.refutes(facts + proposed, derivation.inferences)
       var trimmed = copy owners
       _ = trim(ledger, proposed, edit trimmed)
-      expect trimmed == model.trim(proposed, owners, cited => copy ledger.facts_of(cited))
+      expect trimmed == model.trim(proposed, owners, cited => ledger.facts_of(cited))
     } else {
-      expect plain.narrowed(few_events, ledger.facts + proposed) is not none
+      expect plain.narrowed(few_events, facts + proposed) is not none
       for fact in proposed { ledger.push(owner, fact) }
       owners.push(owner)
+      facts.extend(proposed)
     }
   }
 }

@@ -1,15 +1,16 @@
 // Finds the facts around a few events.
 import ./fact { Event, Fact }
-import ./ledger { is_struck }
+import ./ledger { Ledger, is_struck }
 
 // For each event, the facts that name it.
 pub type Mentions { starts: List<Size>, mentions: List<Mention> }
 
 data Mention { position: u32, other: Event }
 
-pub fn Mentions.new(event_count: Size, facts: [Fact]) -> Mentions {
+pub fn Mentions.new(event_count: Size, ledger: Ledger) -> Mentions {
   var starts = List.filled(event_count + 1, Size(0))
-  for fact in facts {
+  for position in 0..ledger.size() {
+    fact = ledger.fact(position)
     if is_struck(fact) { continue }
     starts[fact.first] += 1
     starts[fact.second] += 1
@@ -18,7 +19,8 @@ pub fn Mentions.new(event_count: Size, facts: [Fact]) -> Mentions {
   // Each start is at the end of its event's part, until that part has been filled from the back.
   for event in 0..event_count { starts[event + 1] += starts[event] }
   var mentions = List.filled(starts[event_count], Mention { position: 0, other: 0 })
-  for position, fact in reverse facts {
+  for position in reverse 0..ledger.size() {
+    fact = ledger.fact(position)
     if is_struck(fact) { continue }
     for (event, other) in [(fact.first, fact.second), (fact.second, fact.first)] {
       starts[event] -= 1
@@ -68,15 +70,15 @@ fn Nearby.take_in(edit self, event: Event) {
 pub fn Nearby.facts_among(
   edit self,
   mentions: Mentions,
-  facts: [Fact],
+  ledger: Ledger,
   event_count: Size,
 ) -> List<Size> {
   while @events.size < event_count and @explored_count < @events.size {
     outward = @positions(mentions, @events[@explored_count..], rank => rank == unranked)
     @explored_count = @events.size
     for position in outward {
-      @take_in(facts[position].first)
-      @take_in(facts[position].second)
+      @take_in(ledger.fact(position).first)
+      @take_in(ledger.fact(position).second)
     }
   }
 

@@ -8,10 +8,12 @@ test "the nearest facts are the model's, whatever facts come later" (seed: u64) 
   facts = List.filled_by(60, _ => plain.true_fact(edit rng, timeline[..28]))
   proposed = List.filled_by(1 + rng.below(2), _ => plain.true_fact(edit rng, timeline))
   fact_count = rng.below(facts.size)
-  mentions = Mentions(28, facts)
+  var ledger = Ledger()
+  for owner, fact in facts { ledger.push(owner, fact) }
+  mentions = Mentions(28, ledger)
   var nearby = Nearby(mentions, fact_count, proposed)
   for event_count in [3, 8, 20, 40] {
-    expect nearby.facts_among(mentions, facts, event_count)
+    expect nearby.facts_among(mentions, ledger, event_count)
       == model.facts_near(facts[..fact_count], proposed, event_count)
   }
 }

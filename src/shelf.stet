@@ -4,6 +4,7 @@ import ./archive { Addition, Archive, Source }
 import ./fact { Event, Fact }
 import ./history
 import ./history { Guide, Log, Record }
+import ./ledger
 import ./ledger { Ledger }
 import ./change { Change }
 import ./narrower { Narrower, width_for }
@@ -132,7 +133,7 @@ pub fn Shelf.push(
   position = @end()
   @push_entry(number, story, text)
   for fact in facts {
-    put_fact(edit @archive.end_of(Int(Column.facts)), position, fact)
+    ledger.put(edit @archive.end_of(Int(Column.facts)), position, fact)
   }
 
   for key in new_keys { @archive.end_of(Int(Column.names)).extend("{key}\n") }
@@ -148,10 +149,6 @@ pub fn Shelf.push(
   @writer.add(edit @archive.fresh[first_log..], changes, @totals.step_count)
   @totals.fact_count += facts.size
   @totals.step_count += changes.size
-}
-
-fn put_fact(edit bytes: List<u8>, owner: Size, fact: Fact) {
-  for number in [owner, fact.first, fact.second, fact.allowed] { varint.put(edit bytes, number) }
 }
 
 // An entry has its texts' sizes, its numbers, and its texts. If an earlier entry has the same
@@ -205,20 +202,11 @@ fn Shelf.text_at(self, at: Size, size: Size) -> Text {
   @archive.read(Int(Column.entries), at, at + size).into_text() else panic("only text is saved")
 }
 
-pub fn Shelf.ledger(self) -> Ledger {
-  bytes = @archive.whole(Int(Column.facts))
-  var ledger = Ledger(@totals.fact_count), at = 0
-  while at < bytes.size {
-    owner = varint.read(bytes, edit at)
-    first = Event(varint.read(bytes, edit at))
-    second = Event(varint.read(bytes, edit at))
-    ledger.push(owner, Fact { first, second, allowed: Mask(varint.read(bytes, edit at)) })
-  }
-
+pub fn Shelf.read_ledger(self) -> Ledger {
+  var found = Ledger(@archive.whole(Int(Column.facts))), at = 0
   struck = @archive.whole(Int(Column.struck))
-  at = 0
-  while at < struck.size { ledger.strike(varint.read(struck, edit at)) }
-  ledger
+  while at < struck.size { found.strike(varint.read(struck, edit at)) }
+  found
 }
 
 pub fn Shelf.strike(edit self, position: Size) {
@@ -315,8 +303,8 @@ fn Shelf.restore_links(self, edit narrower: Narrower) {
 }
 
 // Goes back to how things were before the statement at this position, and returns a narrower that
-// has got that far. `ledger` has the facts up to there.
-pub fn Shelf.rewind(edit self, position: Size, ledger: Ledger) -> Narrower {
+// has got that far. `earlier` has the facts up to there.
+pub fn Shelf.rewind(edit self, position: Size, earlier: Ledger) -> Narrower {
   mark = @entry(position).mark
   @load()
   var narrower = blank_narrower(mark.event_count, capacity: @totals.event_count)
@@ -336,18 +324,14 @@ pub fn Shelf.rewind(edit self, position: Size, ledger: Ledger) -> Narrower {
   for _ in 0..mark.event_count { names_size += names[names_size..].find_or_end('\n') + 1 }
   names.truncate(names_size)
   columns[Int(Column.struck)].clear()
-  columns[Int(Column.facts)].clear()
-  for at, fact in ledger.facts {
-    put_fact(edit columns[Int(Column.facts)], ledger.owners[at], fact)
-  }
-
+  columns[Int(Column.facts)] = earlier.bytes
   columns.truncate(first_log + mark.event_count)
   for event, size in log_sizes { columns[first_log + event].truncate(size) }
   (@writer, @last_story) = (history.Writer(), none)
   @totals = Totals {
     next_number: @totals.next_number,
     event_count: mark.event_count,
-    fact_count: ledger.facts.size,
+    fact_count: earlier.size(),
     step_count: mark.step_count,
     first_unusual: if @totals.first_unusual is some(at) and at < position { at } else { none },
   }

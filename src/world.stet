@@ -83,10 +83,10 @@ pub fn World.statements(edit self) -> List<Statement> {
   @ledger.statements().map(position => @shelf.entry(position).statement)
 }
 
-fn World.has_ledger(self) -> Bool { @ledger.facts.size == @shelf.totals.fact_count }
+fn World.has_ledger(self) -> Bool { @ledger.size() == @shelf.totals.fact_count }
 
 fn World.load_ledger(edit self) {
-  if not @has_ledger() { @ledger = @shelf.ledger() }
+  if not @has_ledger() { @ledger = @shelf.read_ledger() }
 }
 
 fn World.load_narrower(edit self) {
@@ -257,8 +257,8 @@ fn World.number_of(edit self, draft: Draft, first_fact: Fact) -> Int? {
     }
   } else {
     @load_ledger()
-    for at, fact in @ledger.facts {
-      if fact == first_fact { candidates.push(@ledger.owners[at]) }
+    for at in 0..@ledger.size() {
+      if @ledger.fact(at) == first_fact { candidates.push(@ledger.owner(at)) }
     }
   }
 
@@ -362,7 +362,7 @@ pub fn World.retract(edit self, numbers: [Int]) -> List<Statement> {
   // did.
   var from = @shelf.totals.first_unusual
   for position in positions {
-    next = @ledger.owners.get(@ledger.start_of(position + 1))
+    next = @ledger.owner_after(position)
     if @shelf.mark(position) != @shelf.mark(next) { from = min(position, from else position) }
     @ledger.strike(position)
     @shelf.strike(position)
@@ -375,9 +375,10 @@ pub fn World.retract(edit self, numbers: [Int]) -> List<Statement> {
 
 fn World.position_of(edit self, number: Int) -> Size? {
   @load_ledger()
-  at = @ledger.owners.partition_point(position => @shelf.entry(position).statement.number < number)
-  position = try @ledger.owners.get(at)
-  is_there = @shelf.entry(position).statement.number == number and not is_struck(@ledger.facts[at])
+  at = @ledger.first_not(position => @shelf.entry(position).statement.number < number)
+  if at == @ledger.size() { return none }
+  position = @ledger.owner(at)
+  is_there = @shelf.entry(position).statement.number == number and not is_struck(@ledger.fact(at))
   if is_there { position } else { none }
 }
 
@@ -397,7 +398,7 @@ fn World.redo(edit self, from: Size) {
   var renamed =
     List.filled_by(keys.size, event => if event < @room { some(Event(event)) } else { none })
   for at, statement in statements {
-    var facts = copy later.facts_of(positions[at]), new_keys = List<Text>()
+    var facts = later.facts_of(positions[at]), new_keys = List<Text>()
     for edit fact in facts {
       [first, second] = arrays.map([fact.first, fact.second], event => {
         if renamed[event] is some(known) { return known }

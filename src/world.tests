@@ -81,7 +81,7 @@ test "a contradiction that's too long to trim is cited all the same" {
 
 fn World.live_facts(edit self) -> List<Fact> {
   @load_ledger()
-  @ledger.facts.filter(fact => not is_struck(fact))
+  @ledger.statements().flat_map(owner => @ledger.facts_of(owner))
 }
 
 // Gives facts the positions that they'd have without those that are struck out.
@@ -89,7 +89,9 @@ fn World.steps_between(self, a: Event, b: Event) -> List<TimedStep> {
   var steps = @shelf.steps_between(a, b, @shelf.totals.step_count)
   for edit timed in steps {
     :fact(at) = timed.step.cause else continue
-    timed.step.cause = :fact(u32(@ledger.facts[..at].count(fact => not is_struck(fact))))
+    timed.step.cause = :fact(
+      u32(List.filled_by(at, earlier => @ledger.fact(earlier)).count(fact => not is_struck(fact)))
+    )
   }
 
   steps
