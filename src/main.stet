@@ -4,7 +4,7 @@ import io
 import printf
 import system
 import ./archive
-import ./report { Report, Submission }
+import ./report { Report, Submissions }
 import ./sentence
 import ./store
 import ./tale { Draft }
@@ -43,23 +43,38 @@ Adding is cli.Cli { dry_run as "-n --dry-run" }
 // The command couldn't be carried out.
 data Trouble { message: Text }
 
-fn read_tales(files: [cli.File]) -> List<Submission> {
-  var submissions = List<Submission>()
+// The names and texts of tale files, as far as one that couldn't be read.
+data Tales { files: List<(Text, Text)> = [], failure: io.Error? = none }
+
+fn Tales.read(files: [cli.File]) -> Tales {
+  var tales = Tales {}
   for file in files {
-    name = printf.replace_control_chars(file.text())
-    lines = tale.parse(io.read_text(file.path()), name) catch tale.BadLine(line) {
+    text = io.read_text(file.path()) catch e { return Tales { ..tales, failure: e } }
+    tales.files.push((printf.replace_control_chars(file.text()), text))
+  }
+
+  tales
+}
+
+// Fails with the first thing that's wrong.
+fn Tales.submissions(self) -> Submissions {
+  var all = Submissions {}
+  for (name, text) in @files {
+    lines = tale.parse(text, name) catch tale.BadLine(line) {
       fail Trouble { message: "{name}:{line.number}: {line.reason}" }
     }
 
-    for line in lines {
-      submissions.push(Submission { place: "{name}:{line.number}", draft: line.draft })
+    for line in take lines {
+      all.places.push(:line(name, line.number))
+      all.drafts.push(take line.draft)
     }
   }
 
-  submissions
+  if @failure is some(error) { fail copy error }
+  all
 }
 
-fn add_to_world(path: Path, submissions: [Submission], adding: Adding) -> Report {
+fn add_to_world(path: Path, submissions: Submissions, adding: Adding) -> Report {
   if adding.dry_run {
     var world = if io.exists(path) { store.read(path) } else { World.new() }
     return report.submit(edit world, submissions, will_save: false)
@@ -88,9 +103,16 @@ fn run(options: Options) -> Report {
   path: Path = options.world?.path() else "world.tales"
   match options.command {
     :add(story, text, adding) => {
-      add_to_world(path, [Submission { place: "new", draft: Draft(story, text) }], adding)
+      add_to_world(
+        path,
+        Submissions { drafts: [Draft(story, text)], places: [:command_line] },
+        adding,
+      )
     }
-    :import_tales(files, adding) => add_to_world(path, read_tales(files), adding)
+    :import_tales(files, adding) => {
+      tales = Tales.read(files)
+      add_to_world(path, tales.submissions(), adding)
+    }
     :ask(event, other, asking) => {
       var world = store.read(path)
       Report { text: report.answer(edit world, event, other, says_why: asking.why) }
@@ -102,7 +124,8 @@ fn run(options: Options) -> Report {
     :retract(numbers) => retract_from_world(path, numbers)
     :check(files) => {
       var empty = World.new()
-      report.submit(edit empty, read_tales(files), will_save: false)
+      tales = Tales.read(files)
+      report.submit(edit empty, tales.submissions(), will_save: false)
     }
   }
 }

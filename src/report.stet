@@ -8,8 +8,15 @@ import ./world { World }
 // Narrowing can miss a contradiction, so this is the only way to say that none turned up.
 const none_found = "No contradiction found, which doesn't prove that there is none."
 
-// `place` says where a statement was read, such as "salt.tale:4".
-pub data Submission { place: Text, draft: Draft }
+// Where a statement was read.
+pub type Place = command_line | line(file: Str, number: Int)
+
+fn Place.text(self) -> Text {
+  if self is :line(file, number) { "{file}:{number}" } else { "new" }
+}
+
+// Each draft has a place.
+pub data Submissions { drafts: List<Draft> = [], places: List<Place> = [] }
 
 pub data Report { text: Text, added: Int = 0, rejected: Int = 0 }
 
@@ -18,24 +25,35 @@ const most_events_named = 10
 
 // Offers each statement in turn. One that's rejected doesn't stop those after it. If the world
 // won't be saved, the new statements' numbers would mean nothing, so they're cited by their places.
-pub fn submit(edit world: World, submissions: [Submission], will_save: Bool) -> Report {
-  var text = "", numbers = List<Int>(), places = Map<Int, Text>(), new_events = List<Text>()
-  var repeated = 0, rejected = 0
-  for at, outcome in world.add_each(submissions.map(submission => submission.draft)) {
-    submission = submissions[at]
-    match outcome {
-      :accepted(number, names) => {
-        numbers.push(number)
-        new_events.extend(names)
-        if not will_save { places[number] = submission.place }
-      }
-      :repeated(_) => repeated += 1
-      :rejected(cited) => {
-        rejected += 1
-        text.add(contradiction(cited, places, submission))
-      }
+pub fn submit(edit world: World, submissions: Submissions, will_save: Bool) -> Report {
+  (drafts, places) = (submissions.drafts[..], submissions.places[..])
+  var text = "", numbers = List<Int>(), new_events = List<Text>(), repeated = 0, rejected = 0
+  var unsaved = List<Size>()  // For each new number, its draft.
+  first_number = world.next_number()
+  world.add_each(drafts, (at, outcome) => match outcome {
+    :accepted(number, names) => {
+      numbers.push(number)
+      new_events.extend(names)
+      if not will_save { unsaved.push(at) }
     }
-  }
+    :repeated(_) => repeated += 1
+    :rejected(cited) => {
+      rejected += 1
+      var rows = cited.map(statement => {
+        draft = unsaved.get(statement.number - first_number)
+        label = if draft is some(cited_at) {
+          places[cited_at].text()
+        } else {
+          "#{statement.number}"
+        }
+
+        (label, quoted(statement.story, statement.text))
+      })
+
+      rows.push((places[at].text(), quoted(drafts[at].story, drafts[at].text)))
+      text.add(contradiction(rows))
+    }
+  })
 
   text.add(numbers.size.with_noun("statement", "statements"))
   text.add(if will_save { " added{as_numbers(numbers)}" } else { " would be added" })
@@ -63,14 +81,9 @@ fn some_of(names: [Text]) -> Text {
   }
 }
 
-fn contradiction(cited: [Statement], places: Map<Int, Text>, rejected: Submission) -> Text {
-  var rows = cited.map(statement => {
-    label = places.get(statement.number) else "#{statement.number}"
-    (copy label, quoted(statement.story, statement.text))
-  })
-
-  rows.push((rejected.place, quoted(rejected.draft.story, rejected.draft.text)))
-  verdict = if cited.is_empty() {
+// The last row is the rejected statement's.
+fn contradiction(rows: [(Text, Text)]) -> Text {
+  verdict = if rows.size == 1 {
     "This can't be true"
   } else {
     "These can't all be true, so the last is rejected"
@@ -138,5 +151,7 @@ fn quoted(story: Str, text: Str) -> Text { "[{story}] {text}" }
 
 fn two_columns(rows: [(Text, Text)]) -> Text {
   width = rows.map(row => row.0.char_count()).max() else return ""
-  rows.map(((label, rest)) => "  {label.pad_end(width)}  {rest}\n").join("")
+  var text = ""
+  for (label, rest) in rows { text.add("  {label.pad_end(width)}  {rest}\n") }
+  text
 }

@@ -7,35 +7,65 @@ import unicode
 import ./relations { Edge, Mask, Relation, nothing, ordered }
 
 // Says how the statement's subject relates to one other event.
-pub data Clause { allowed: Mask, object: Text }
-pub data Sentence { subject: Text, clauses: List<Clause> }
+pub data Clause { allowed: Mask, object: Str }
+pub data Sentence { subject: Str, clauses: List<Clause> }
 
 pub data Unreadable { reason: Text }
 
-// A word in quotes is always a name.
-data Word { text: Text, is_quoted: Bool }
+// A word in quotes is always a name, and so has no keyword.
+data Word { text: Str, is_quoted: Bool, keyword: Keyword? }
+
+type Keyword = joining | choosing | edge(Edge) | relation(Relation) | when
 
 type Comparison = before | after | when | during
 
 pub fn parse(text: Str) -> Sentence {
-  var words = Words { rest: split_words(text).reversed() }
+  var words = Words { rest: split_words(text) }
+  words.rest.reverse()
   subject = words.name()
   var clauses: List<Clause> = [words.clause()]
-  while words.skip("and") { clauses.push(words.clause()) }
+  while words.skip(:joining) { clauses.push(words.clause()) }
   if not words.rest.is_empty() { fail words.expected("`and` or the end") }
   Sentence { subject, clauses }
 }
 
 pub fn word_for(relation: Relation) -> Text { relation.name.replace("_", "-") }
 
-fn relation_named(word: Str) -> Relation? {
-  if word.has('_') { none } else { Relation.from_name(word.replace("-", "_")) }
+const keywords: List<(Text, Keyword)> = make_keywords()
+
+fn make_keywords() -> List<(Text, Keyword)> {
+  others: List<(Text, Keyword)> = [
+    ("and", :joining),
+    ("or", :choosing),
+    ("began", :edge(:start)),
+    ("ended", :edge(:end)),
+    ("when", :when),
+  ]
+  others + Relation.all.map(relation => (word_for(relation), Keyword.relation(relation)))
 }
 
-table edge_named(word: Str) -> Edge? {
-  "began" => :start
-  "ended" => :end
-  else    => none
+fn keyword_for(word: Str) -> Keyword? {
+  for (spelling, keyword) in keywords {
+    if word.size == spelling.size and word.equals_no_case_ascii(spelling) { return keyword }
+  }
+
+  none
+}
+
+fn relation_named(keyword: Keyword) -> Relation? {
+  if keyword is :relation(relation) { relation } else { none }
+}
+
+fn edge_named(keyword: Keyword) -> Edge? {
+  if keyword is :edge(edge) { edge } else { none }
+}
+
+table comparison_named(keyword: Keyword) -> Comparison? {
+  :relation(:before) => :before
+  :relation(:after)  => :after
+  :relation(:during) => :during
+  :when              => :when
+  else               => none
 }
 
 // Returns the relations in which the first span's `edge` compares in this way with the second span,
@@ -57,14 +87,17 @@ fn split_words(text: Str) -> List<Word> {
   parts = text.split('"').list()
   if parts.size % 2 == 0 { fail Unreadable { reason: "a quote isn't closed" } }
   var words = List<Word>()
+  words.reserve(8)
   for at, part in parts {
     if at % 2 == 1 {
-      words.push(Word { text: part, is_quoted: true })
+      words.push(Word { text: part, is_quoted: true, keyword: none })
     } else if part.has('#') or part.has('[') {
       // In a tale file, these begin a comment and a story's title.
       fail Unreadable { reason: "a name with # or [ in it needs quotes" }
     } else {
-      for word in part.words() { words.push(Word { text: word, is_quoted: false }) }
+      for word in part.words() {
+        words.push(Word { text: word, is_quoted: false, keyword: keyword_for(word) })
+      }
     }
   }
 
@@ -81,7 +114,7 @@ fn Words.clause(edit self) -> Clause {
     relation =
       @read(relation_named) else fail @expected("`began`, `ended` or a relation such as `before`")
     allowed |= relation.bit()
-    if not @skip("or") { return Clause { allowed, object: @name() } }
+    if not @skip(:choosing) { return Clause { allowed, object: @name() } }
   }
 }
 
@@ -89,9 +122,9 @@ fn Words.edge_clause(edit self, edge: Edge) -> Clause {
   var comparisons = List<Comparison>()
   loop {
     comparison =
-      @read(Comparison.from_name) else fail @expected("`before`, `after`, `when` or `during`")
+      @read(comparison_named) else fail @expected("`before`, `after`, `when` or `during`")
     comparisons.push(comparison)
-    if not @skip("or") { break }
+    if not @skip(:choosing) { break }
   }
 
   object = @name()
@@ -108,30 +141,24 @@ fn Words.edge_clause(edit self, edge: Edge) -> Clause {
 }
 
 // A bare keyword isn't a name, so that a forgotten name is noticed.
-fn Words.name(edit self) -> Text {
+fn Words.name(edit self) -> Str {
   word = @rest.last() else fail @expected("an event's name")
-  name = copy unicode.trim(word.text)
+  name = unicode.trim(word.text)
   if name.is_empty() { fail Unreadable { reason: "an event's name can't be blank" } }
-  if not word.is_quoted and is_keyword(name.lower_ascii()) { fail @expected("an event's name") }
+  if not word.is_quoted and keyword_for(name) is not none { fail @expected("an event's name") }
   _ = @rest.pop()
   name
 }
 
-fn is_keyword(word: Str) -> Bool {
-  word is "and" | "or" | "when" or edge_named(word) is not none or relation_named(word) is not none
-}
-
 // Reads the next word if it's a keyword that has a meaning here.
-fn Words.read<T: Plain>(edit self, meaning_of: fn(Str) -> T?) -> T? {
-  word = try @rest.last()
-  if word.is_quoted { return none }
-  meaning = try meaning_of(word.text.lower_ascii())
+fn Words.read<T: Plain>(edit self, meaning_of: fn(Keyword) -> T?) -> T? {
+  meaning = try meaning_of(try (try @rest.last()).keyword)
   _ = @rest.pop()
   meaning
 }
 
-fn Words.skip(edit self, keyword: Str) -> Bool {
-  @read(word => if word == keyword { some(true) } else { none }) is not none
+fn Words.skip(edit self, wanted: Keyword) -> Bool {
+  @read(keyword => if keyword == wanted { some(true) } else { none }) is not none
 }
 
 fn Words.expected(self, what: Str) -> Unreadable {

@@ -6,11 +6,7 @@ import unicode
 import ./sentence { Sentence, Unreadable }
 
 // A statement that has been read, but that no world has accepted yet.
-pub type Draft {
-  pub readonly story: Text,
-  pub readonly text: Text,
-  pub readonly sentence: Sentence,
-}
+pub type Draft { pub readonly story: Str, pub readonly text: Str, pub readonly sentence: Sentence }
 
 pub fn Draft.new(story: Str, text: Str) -> Draft {
   trimmed = unicode.trim(text)
@@ -31,7 +27,7 @@ pub data BadLine { number: Int, reason: Text }
 
 // Statements that come before any title belong to `default_story`.
 pub fn parse(text: Str, default_story: Str) -> List<Line> {
-  var story = copy default_story, lines = List<Line>()
+  var story = default_story, lines = List<Line>()
   for index, untrimmed in text.trim_prefix("\u{feff}").lines() {
     number = index + 1
     line = unicode.trim(untrimmed)

@@ -80,7 +80,7 @@ fn World.event_with_key(self, key: Str) -> Event? {
 
 pub fn World.statements(edit self) -> List<Statement> {
   @load_ledger()
-  @ledger.statements().map(position => @shelf.entry(position).statement)
+  @statements_at(@ledger.statements())
 }
 
 fn World.has_ledger(self) -> Bool { @ledger.size() == @shelf.totals.fact_count }
@@ -121,7 +121,8 @@ pub fn World.between(edit self, first: Event, second: Event) -> Mask {
 
 // Returns statements that together exclude every relation that `between` leaves out.
 pub fn World.why(edit self, first: Event, second: Event) -> List<Statement> {
-  @cite([@denial(first, second, @cell(first, second))])[0]
+  citations = @cite([@denial(first, second, @cell(first, second))])
+  @statements_at(citations[0])
 }
 
 // What the logs say of two events, which nothing has checked.
@@ -153,11 +154,15 @@ fn World.rejection(self, proposed: [Fact], changes: [Change]) -> Rejection {
   }
 }
 
-fn World.cite(edit self, rejections: [Rejection]) -> List<List<Statement>> {
+// Returns the positions of the statements to cite for each.
+fn World.cite(edit self, rejections: [Rejection]) -> List<List<Size>> {
   if rejections.is_empty() { return [] }
   @load_ledger()
-  cited = citing.cite_each(@shelf, @ledger, rejections)
-  cited.map(positions => positions.map(position => @shelf.entry(position).statement))
+  citing.cite_each(@shelf, @ledger, rejections)
+}
+
+fn World.statements_at(self, positions: [Size]) -> List<Statement> {
+  positions.map(position => @shelf.entry(position).statement)
 }
 
 // For more drafts than this, it's quicker to read the whole world than to look things up in its
@@ -167,8 +172,8 @@ const few_drafts = 4
 // Rejections are cited together, but before they hold more changes than this between them.
 const most_waiting_changes = 1 << 20
 
-// Offers each draft in turn.
-pub fn World.add_each(edit self, drafts: [Draft]) -> List<Outcome> {
+// Offers each draft in turn, and tells `visit` its position and what came of it, in the same order.
+pub fn World.add_each(edit self, drafts: [Draft], visit: fn(Size, Outcome)) {
   if drafts.size > few_drafts {
     @load()
     var names = Set<Str>()
@@ -180,23 +185,29 @@ pub fn World.add_each(edit self, drafts: [Draft]) -> List<Outcome> {
     @narrower.plan_for(@room + names.size)
   }
 
-  var outcomes = List<Outcome>()
-  var waiting = List<Rejection>()
-  var places = List<Size>()
-  var change_count = 0
-  for at, draft in drafts {
-    outcomes.push(@offer(draft, edit waiting))
-    if waiting.size > places.size {
-      change_count += waiting[places.size].changes.size
-      places.push(at)
+  var done = 0
+  while done < drafts.size {
+    var outcomes = List<Outcome>(), waiting = List<Rejection>(), change_count = 0
+    for draft in drafts[done..] {
+      outcome = @offer(draft, edit waiting)
+      if outcome is :rejected(_) { change_count += waiting[waiting.size - 1].changes.size }
+      outcomes.push(outcome)
+      if change_count > most_waiting_changes { break }
     }
 
-    if at + 1 < drafts.size and change_count < most_waiting_changes { continue }
-    for number, cited in take @cite(waiting.take()) { outcomes[places[number]] = :rejected(cited) }
-    (places, change_count) = ([], 0)
-  }
+    citations = @cite(waiting)
+    var cited_count = 0
+    for outcome in outcomes {
+      if outcome is :rejected(_) {
+        visit(done, :rejected(@statements_at(citations[cited_count])))
+        cited_count += 1
+      } else {
+        visit(done, outcome)
+      }
 
-  outcomes
+      done += 1
+    }
+  }
 }
 
 // If the draft is rejected, this leaves the citing to its caller, and adds what that needs to
@@ -356,7 +367,7 @@ pub fn World.retract(edit self, numbers: [Int]) -> List<Statement> {
   var positions = numbers.map(number => @position_of(number) else fail UnknownStatement { number })
   positions.sort()
   positions.dedup()
-  retracted = positions.map(position => @shelf.entry(position).statement)
+  retracted = @statements_at(positions)
 
   // Without a statement that led to no step and named no new event, the others would do as they
   // did.
@@ -388,7 +399,7 @@ fn World.redo(edit self, from: Size) {
   @shelf.load()
   later = @ledger.split_off(from)
   positions = later.statements()
-  statements = positions.map(position => @shelf.entry(position).statement)
+  statements = @statements_at(positions)
   keys = @shelf.names().lines().map(key => copy key)
   @narrower = Narrower()
   (@narrower, @has_narrower) = (@shelf.rewind(from, @ledger), true)

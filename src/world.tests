@@ -10,7 +10,13 @@ with Fs, Disk, FileInfo, FileControl = FakeDisk.new()
 
 fn World.say(edit self, text: Str) -> Outcome { @add(Draft("Tale", text)) }
 
-fn World.add(edit self, draft: Draft) -> Outcome { @add_each([draft])[0] }
+fn World.add_all(edit self, drafts: [Draft]) -> List<Outcome> {
+  var outcomes = List<Outcome>()
+  @add_each(drafts, (_, outcome) => outcomes.push(outcome))
+  outcomes
+}
+
+fn World.add(edit self, draft: Draft) -> Outcome { @add_all([draft])[0] }
 
 fn World.ask(edit self, first: Str, second: Str) -> Mask? {
   @between(try @event(first), try @event(second))
@@ -144,7 +150,7 @@ fn compare_with_model(seed: u64, event_count: Size, size: Size) {
     run = drafts[done..].first_items(if rng.below(5) == 0 { size / 6 } else { 1 + rng.below(2) })
     done += run.size
     store.change("world", may_create: true, (edit world) => {
-      for at, outcome in world.add_each(run) {
+      for at, outcome in world.add_all(run) {
         wanted = expected.add(run[at])
         expect outcome.name == wanted.name and outcome.cited_numbers() == cited_by_model(wanted)
       }
@@ -205,7 +211,7 @@ test "an import with many rejections cites just as the model does" {
   set_time_limit(120s)
   var rng = random.new(each(1, 2)), world = World.new(), expected = model.World.new()
   drafts = plain.random_tale(edit rng, 90, 600).map(text => Draft("Tale", text))
-  cited = world.add_each(drafts).map(outcome => outcome.cited_numbers())
+  cited = world.add_all(drafts).map(outcome => outcome.cited_numbers())
   expect cited == drafts.map(draft => cited_by_model(expected.add(draft)))
   expect cited.count(numbers => numbers is not none) > 30
 }
