@@ -212,6 +212,17 @@ test "a statement that added nothing can be retracted, and made again" with scen
   })
 }
 
+test "a retraction can go back to just after a new event whose log is empty" with scenarios {
+  with_tool(() => {
+    for statement in ["a before b", "c equals c", "a before c"] {
+      expect run_command("add Tale '{statement}'").exit_code == 0
+    }
+
+    expect run_command("retract 3").exit_code == 0
+    expect run_command("ask a c").stdout.contains("13 of 13")
+  })
+}
+
 test "a listing can be imported, whatever its names and titles" with scenarios {
   with_tool(() => {
     expect run_command(`add '[Book] #2 "Ansa' '"[war] #1" before Ægir'`).exit_code == 0

@@ -100,7 +100,6 @@ pub fn Shelf.encode(take self, take narrower: Narrower) -> List<List<u8>> {
 
   _ = take narrower
   grid.store_le64(8 * count, u64(grid.size))
-  shelf.archive.fresh.grow_to(first_log + count, [])
   shelf.archive.fresh[Int(Column.totals)] = shelf.totals.encode()
   shelf.archive.fresh[Int(Column.grid)] = grid
   archive.encode(shelf.archive.fresh.take())
@@ -115,7 +114,10 @@ pub fn Shelf.addition(edit self) -> Addition? {
 pub fn Shelf.was_interrupted(self) -> Bool { @archive.was_interrupted }
 
 // Reads everything into memory but the grid, which can't be asked for afterward.
-pub fn Shelf.load(edit self) { @archive.load(except: Int(Column.grid)) }
+pub fn Shelf.load(edit self) {
+  @archive.load(except: Int(Column.grid))
+  @archive.fresh.grow_to(first_log + @totals.event_count, [])
+}
 
 // Returns the position that the next statement will have.
 pub fn Shelf.end(self) -> Size { @archive.size(Int(Column.entries)) }
