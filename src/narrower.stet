@@ -133,13 +133,15 @@ pub inline fn Narrower.recall(edit self, a: Event, b: Event, allowed: Mask) {
 }
 
 pub fn Narrower.link(edit self, a: Event, b: Event) {
-  is_new = @cells[@place(a, b)] & linked == 0
-  for (event, other) in [(a, b), (b, a)] {
-    @ties[event].link_count += 1
-    if not is_new { continue }
-    @ties[event].links.push(Link { other, mask: @get(event, other) })
-    @cells[@place(event, other)] |= linked
-  }
+  held = @cells[@place(a, b)]
+  @ties[a].link_count += 1
+  @ties[b].link_count += 1
+  if held & linked != 0 { return }
+  mask = held & anything
+  @ties[a].links.push(Link { other: b, mask })
+  @ties[b].links.push(Link { other: a, mask: converse(mask) })
+  @cells[@place(a, b)] = mask | linked
+  @cells[@place(b, a)] = converse(mask) | linked
 }
 
 // Adds all of the facts, or none of them if they lead to a contradiction. The first is to have the

@@ -50,6 +50,7 @@ const totals_size = 40
 pub type Shelf {
   archive: Archive,
   pub totals: Totals,
+  pub readonly has_current_grid: Bool = false,  // Nothing has changed since `keep_grid`.
   writer: history.Writer = history.Writer(),
   last_story: (Text, Size)? = none,  // A story's title, and the latest entry that spells it out.
 }
@@ -87,21 +88,28 @@ fn Totals.encode(self) -> List<u8> {
   bytes
 }
 
-// Returns a file's contents, in pieces.
-pub fn Shelf.encode(take self, take narrower: Narrower) -> List<List<u8>> {
-  var shelf = self
-  shelf.load()
-  count = shelf.totals.event_count
+// Loads the shelf, and puts the grid of a narrower that has taken all of its steps on it.
+pub fn Shelf.keep_grid(edit self, take narrower: Narrower) {
+  count = @totals.event_count
   var grid = List.filled(8 * (count + 1), u8(0))
   for event in 0..count {
     grid.store_le64(8 * event, u64(grid.size))
     rows.put(edit grid, narrower.row(Event(event))[..width_for(count)])
   }
 
-  _ = take narrower
   grid.store_le64(8 * count, u64(grid.size))
+  _ = take narrower  // Its memory can go before the rest is loaded.
+  @load()
+  @archive.fresh[Int(Column.grid)] = grid
+  @has_current_grid = true
+}
+
+// Returns a file's contents, in pieces.
+pub fn Shelf.encode(take self) -> List<List<u8>> {
+  require @has_current_grid
+
+  var shelf = self
   shelf.archive.fresh[Int(Column.totals)] = shelf.totals.encode()
-  shelf.archive.fresh[Int(Column.grid)] = grid
   archive.encode(shelf.archive.fresh.take())
 }
 
@@ -132,6 +140,7 @@ pub fn Shelf.push(
   new_keys: [Text],
   changes: [Change],
 ) {
+  @has_current_grid = false
   position = @end()
   @push_entry(number, story, text)
   for fact in facts {
@@ -266,7 +275,7 @@ fn Shelf.grid_event_count(self) -> Size {
   Size(@archive.read(Int(Column.grid), 0, 8).load_le64(0)) / 8 - 1
 }
 
-// Visits the steps that the saved grid is missing, which are those in memory.
+// Visits the steps that are in memory, which include all that the grid is missing.
 inline fn Shelf.each_fresh_record(self, visit: fn(Event, Record)) {
   for owner in 0..Event(@totals.event_count) {
     log = @archive.fresh_part(first_log + owner)
@@ -326,10 +335,11 @@ pub fn Shelf.rewind(edit self, position: Size, earlier: Ledger) -> Narrower {
   for _ in 0..mark.event_count { names_size += names[names_size..].find_or_end('\n') + 1 }
   names.truncate(names_size)
   columns[Int(Column.struck)].clear()
+  columns[Int(Column.grid)].clear()
   columns[Int(Column.facts)] = earlier.bytes
   columns.truncate(first_log + mark.event_count)
   for event, size in log_sizes { columns[first_log + event].truncate(size) }
-  (@writer, @last_story) = (history.Writer(), none)
+  (@writer, @last_story, @has_current_grid) = (history.Writer(), none, false)
   @totals = Totals {
     next_number: @totals.next_number,
     event_count: mark.event_count,

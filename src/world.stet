@@ -53,8 +53,16 @@ pub fn World.of(take shelf: Shelf) -> World { World { room: shelf.totals.event_c
 // Returns the contents of a file that holds the world, in pieces.
 pub fn World.encode(take self) -> List<List<u8>> {
   var world = self
-  world.load_narrower()
-  (take world.shelf).encode(take world.narrower)
+  world.put_away()
+  (take world.shelf).encode()
+}
+
+// Trades the narrower and the index for the saved form of the grid, which is far smaller.
+fn World.put_away(edit self) {
+  if @shelf.has_current_grid { return }
+  @load_narrower()
+  (@has_narrower, @index) = (false, none)
+  @shelf.keep_grid(replace(edit @narrower, Narrower()))
 }
 
 // Returns what the world's file lacks, or none if it has to be written whole.
@@ -195,6 +203,7 @@ pub fn World.add_each(edit self, drafts: [Draft], visit: fn(Size, Outcome)) {
       if change_count > most_waiting_changes { break }
     }
 
+    if @index is not none and done + outcomes.size == drafts.size { @put_away() }
     citations = @cite(waiting)
     var cited_count = 0
     for outcome in outcomes {
