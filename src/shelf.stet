@@ -209,6 +209,19 @@ pub fn Shelf.entry(self, position: Size) -> Entry {
   }
 }
 
+// For more statements than this, one read of all the entries is quicker than a few for each.
+const few_statements = 200
+
+pub fn Shelf.statements(self, positions: [Size]) -> List<Statement> {
+  if positions.size <= few_statements or @is_loaded() {
+    return positions.map(position => @entry(position).statement)
+  }
+
+  var loaded = Shelf()
+  loaded.archive.end_of(Int(Column.entries)).append(@archive.whole(Int(Column.entries)))
+  positions.map(position => loaded.entry(position).statement)
+}
+
 fn Shelf.text_at(self, at: Size, size: Size) -> Text {
   @archive.read(Int(Column.entries), at, at + size).into_text() else panic("only text is saved")
 }

@@ -88,7 +88,7 @@ fn World.event_with_key(self, key: Str) -> Event? {
 
 pub fn World.statements(edit self) -> List<Statement> {
   @load_ledger()
-  @statements_at(@ledger.statements())
+  @shelf.statements(@ledger.statements())
 }
 
 fn World.has_ledger(self) -> Bool { @ledger.size() == @shelf.totals.fact_count }
@@ -130,7 +130,7 @@ pub fn World.between(edit self, first: Event, second: Event) -> Mask {
 // Returns statements that together exclude every relation that `between` leaves out.
 pub fn World.why(edit self, first: Event, second: Event) -> List<Statement> {
   citations = @cite([@denial(first, second, @cell(first, second))])
-  @statements_at(citations[0])
+  @shelf.statements(citations[0])
 }
 
 // What the logs say of two events, which nothing has checked.
@@ -169,10 +169,6 @@ fn World.cite(edit self, rejections: [Rejection]) -> List<List<Size>> {
   citing.cite_each(@shelf, @ledger, rejections)
 }
 
-fn World.statements_at(self, positions: [Size]) -> List<Statement> {
-  positions.map(position => @shelf.entry(position).statement)
-}
-
 // For more drafts than this, it's quicker to read the whole world than to look things up in its
 // file.
 const few_drafts = 4
@@ -208,7 +204,7 @@ pub fn World.add_each(edit self, drafts: [Draft], visit: fn(Size, Outcome)) {
     var cited_count = 0
     for outcome in outcomes {
       if outcome is :rejected(_) {
-        visit(done, :rejected(@statements_at(citations[cited_count])))
+        visit(done, :rejected(@shelf.statements(citations[cited_count])))
         cited_count += 1
       } else {
         visit(done, outcome)
@@ -282,8 +278,7 @@ fn World.number_of(edit self, draft: Draft, first_fact: Fact) -> Int? {
     }
   }
 
-  for position in candidates {
-    statement = @shelf.entry(position).statement
+  for statement in @shelf.statements(candidates) {
     if statement.story == draft.story and statement.text == draft.text { return statement.number }
   }
 
@@ -376,7 +371,7 @@ pub fn World.retract(edit self, numbers: [Int]) -> List<Statement> {
   var positions = numbers.map(number => @position_of(number) else fail UnknownStatement { number })
   positions.sort()
   positions.dedup()
-  retracted = @statements_at(positions)
+  retracted = @shelf.statements(positions)
 
   // Without a statement that led to no step and named no new event, the others would do as they
   // did.
@@ -408,7 +403,7 @@ fn World.redo(edit self, from: Size) {
   @shelf.load()
   later = @ledger.split_off(from)
   positions = later.statements()
-  statements = @statements_at(positions)
+  statements = @shelf.statements(positions)
   keys = @shelf.names().lines().map(key => copy key)
   @narrower = Narrower()
   (@narrower, @has_narrower) = (@shelf.rewind(from, @ledger), true)
