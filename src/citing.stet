@@ -1,14 +1,15 @@
 // Finds the statements behind a contradiction, and has them checked.
 import parallel
+import ./change { Change }
 import ./conflict
 import ./fact { Fact, Inference }
 import ./history
 import ./history { Guide, Log }
 import ./ledger { Ledger }
-import ./change { Change }
 import ./nearby { Mentions }
 import ./refutation
 import ./shelf { Shelf }
+import ./timeline { Timeline, is_impossible }
 import ./trace
 import ./trace { Derivation }
 
@@ -22,13 +23,29 @@ fn Rejection.traced(self, shelf: Shelf) -> Derivation {
 
 // Panics unless the ledger's facts bear a rejection out.
 pub fn check(shelf: Shelf, ledger: Ledger, rejection: Rejection) {
+  claim if succeeds {
+    every timeline: Timeline {
+      not (ledger.is_true_in(timeline) and timeline.satisfies(rejection.proposed))
+    }
+  }
+
   traced = rejection.traced(shelf)
   owners = ledger.owners_of(traced.positions.filter(at => at < rejection.fact_count))
   insist(ledger, owners, rejection.proposed, traced.inferences)
 }
 
+// Each list of statements can't be true together with what its rejection proposed, whatever else
+// is.
+pub spec fn refutes_each(ledger: Ledger, cited: [List<Size>], rejections: [Rejection]) -> Bool {
+  cited.size == rejections.size and every at in 0..cited.size {
+    is_impossible(ledger.facts_of_each(cited[at]) + rejections[at].proposed)
+  }
+}
+
 // Returns the positions of the statements to cite for each rejection.
 pub fn cite_each(shelf: Shelf, ledger: Ledger, rejections: [Rejection]) -> List<List<Size>> {
+  claim if succeeds { refutes_each(ledger, result, rejections) }
+
   traces = if rejections.size >= many_rejections and shelf.is_loaded() {
     trace_many(shelf.logs(), rejections)
   } else {
@@ -70,8 +87,9 @@ fn trace_many(logs: [List<u8>], rejections: [Rejection]) -> List<Derivation> {
 
 // Nothing proves the search, so no author is blamed until the conflict has been worked out afresh.
 fn insist(ledger: Ledger, owners: [Size], proposed: [Fact], inferences: [Inference]) {
-  cited = owners.flat_map(owner => ledger.facts_of(owner))
-  if not refutation.refutes(cited + proposed, inferences) {
+  claim is_impossible(ledger.facts_of_each(owners) + proposed)
+
+  if not refutation.refutes(ledger.facts_of_each(owners) + proposed, inferences) {
     panic("the cited statements should conflict on their own")
   }
 }

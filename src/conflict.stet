@@ -42,8 +42,8 @@ pub fn cite(
     return Citation { owners, inferences: traced.inferences }
   }
 
-  derivation = derive(owners.flat_map(owner => ledger.facts_of(owner)) + proposed)
-    else panic("trimming keeps the contradiction")
+  derivation =
+    derive(ledger.facts_of_each(owners) + proposed) else panic("trimming keeps the contradiction")
   Citation { owners, inferences: derivation.inferences }
 }
 

@@ -13,9 +13,9 @@
 //
 // A fact's step has its position in place of `via`.
 import hint
+import ./change { Change, by_fact }
 import ./common
 import ./fact { Cause, Event, Step }
-import ./change { Change, by_fact }
 import ./relations { Mask, converse }
 import ./trace { TimedStep }
 import ./varint

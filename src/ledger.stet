@@ -1,9 +1,11 @@
 // The facts of a world's statements, in the order that they were accepted. Each has an owner, which
 // is a number for its statement. Later statements have higher ones.
 import ./fact { Fact }
-import ./relations { Mask, nothing }
+import ./relations { anything, nothing }
+import ./timeline { Timeline }
 
-// It's kept as it's saved, so that it needn't be decoded: two events, a mask, and the owner.
+// It's kept as it's saved, so that it needn't be decoded: two events, and then a word with the
+// mask in its low 13 bits and the owner above them.
 pub type Ledger { pub readonly bytes: List<u8> = [] }
 
 const record_size = 16
@@ -13,7 +15,7 @@ pub fn Ledger.new(take bytes: List<u8> = []) -> Ledger { Ledger { bytes } }
 pub fn put(edit bytes: List<u8>, owner: Size, fact: Fact) {
   bytes.put_le32(fact.first)
   bytes.put_le32(fact.second)
-  bytes.put_le64(u64(fact.allowed) | (u64(owner) << 16))
+  bytes.put_le64(u64(fact.allowed) | (u64(owner) << 13))
 }
 
 pub fn Ledger.push(edit self, owner: Size, fact: Fact) { put(edit @bytes, owner, fact) }
@@ -25,12 +27,12 @@ pub inline fn Ledger.fact(self, at: Size) -> Fact {
   Fact {
     first: record.load_le32(0),
     second: record.load_le32(4),
-    allowed: Mask(record.load_le16(8)),
+    allowed: record.load_le16(8) & anything,
   }
 }
 
 pub inline fn Ledger.owner(self, at: Size) -> Size {
-  Size(@bytes.load_le64(at * record_size + 8) >> 16)
+  Size(@bytes.load_le64(at * record_size + 8) >> 13)
 }
 
 // Returns the position of the first fact whose owner isn't early. Early ones have to come first.
@@ -57,6 +59,38 @@ pub fn Ledger.facts_of(self, owner: Size) -> List<Fact> {
   List.filled_by(end - start, at => @fact(start + at))
 }
 
+// The timeline satisfies every fact that hasn't been struck out.
+pub spec fn Ledger.is_true_in(self, timeline: Timeline) -> Bool {
+  every at in 0..@size() {
+    is_struck(@fact(at)) or timeline.fits(@fact(at).first, @fact(at).second, @fact(at).allowed)
+  }
+}
+
+// Returns the facts of some statements. One that has been struck out has none.
+pub fn Ledger.facts_of_each(self, owners: [Size]) -> List<Fact> {
+  claim every timeline: Timeline {
+    if @is_true_in(timeline) { timeline.satisfies(result) }
+  }
+
+  var facts = List<Fact>()
+  for owner in owners {
+    invariant every timeline: Timeline {
+      if @is_true_in(timeline) { timeline.satisfies(facts) }
+    }
+
+    (start, end) = @range_of(owner)
+    for at in start..end {
+      invariant every timeline: Timeline {
+        if @is_true_in(timeline) { timeline.satisfies(facts) }
+      }
+
+      if not is_struck(@fact(at)) { facts.push(@fact(at)) }
+    }
+  }
+
+  facts
+}
+
 pub fn Ledger.owner_after(self, owner: Size) -> Size? {
   end = @range_of(owner).1
   if end < @size() { @owner(end) } else { none }
@@ -79,7 +113,7 @@ pub fn is_struck(fact: Fact) -> Bool { fact.allowed == nothing }
 
 pub fn Ledger.strike(edit self, owner: Size) {
   (start, end) = @range_of(owner)
-  for at in start..end { @bytes.store_le16(at * record_size + 8, nothing) }
+  for at in start..end { @bytes.store_le64(at * record_size + 8, u64(owner) << 13) }
 }
 
 // Returns the statements that haven't been struck out.

@@ -1,12 +1,12 @@
 // Says which column of an archive holds what, and how it's written.
 import arrays
 import ./archive { Addition, Archive, Source }
+import ./change { Change }
 import ./fact { Event, Fact }
 import ./history
 import ./history { Guide, Log, Record }
 import ./ledger
 import ./ledger { Ledger }
-import ./change { Change }
 import ./narrower { Narrower, width_for }
 import ./relations { Mask, anything, converse }
 import ./rows

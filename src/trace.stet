@@ -1,7 +1,7 @@
 // Follows a contradiction back to the facts that it came from. It looks only at the cells on the
 // way.
-import ./fact { Event, Inference, Step }
 import ./change { Change }
+import ./fact { Event, Inference, Step }
 import ./relations { Mask, Relation, anything, compose, converse, nothing }
 
 // A step's time is the number of steps that were taken before it.

@@ -6,16 +6,17 @@ import arrays
 import unicode
 import xxh
 import ./archive { Addition }
+import ./change { Change }
 import ./citing
 import ./citing { Rejection }
 import ./fact { Event, Fact, Inference }
 import ./ledger { Ledger, is_struck }
-import ./change { Change }
 import ./narrower { Narrower, width_for }
 import ./relations { Mask, Relation, anything, compose, converse, nothing }
 import ./sentence { Sentence }
 import ./shelf { Shelf, Statement }
 import ./tale { Draft }
+import ./timeline { Timeline }
 
 pub type Outcome =
   | accepted(number: Int, new_events: List<Text>)
@@ -120,6 +121,13 @@ fn World.load(edit self) {
 
 // Returns the ways in which `first` may still relate to `second`.
 pub fn World.between(edit self, first: Event, second: Event) -> Mask {
+  // A relation is ruled out only when the statements exclude it.
+  claim if succeeds {
+    every timeline: Timeline {
+      if @ledger.is_true_in(timeline) { timeline.fits(first, second, result) }
+    }
+  }
+
   remaining = @cell(first, second)
   rejection = @denial(first, second, remaining)
   @load_ledger()
@@ -164,6 +172,8 @@ fn World.rejection(self, proposed: [Fact], changes: [Change]) -> Rejection {
 
 // Returns the positions of the statements to cite for each.
 fn World.cite(edit self, rejections: [Rejection]) -> List<List<Size>> {
+  claim if succeeds { citing.refutes_each(@ledger, result, rejections) }
+
   if rejections.is_empty() { return [] }
   @load_ledger()
   citing.cite_each(@shelf, @ledger, rejections)
@@ -218,6 +228,9 @@ pub fn World.add_each(edit self, drafts: [Draft], visit: fn(Size, Outcome)) {
 // If the draft is rejected, this leaves the citing to its caller, and adds what that needs to
 // `waiting`.
 fn World.offer(edit self, draft: Draft, edit waiting: List<Rejection>) -> Outcome {
+  // A rejected statement changes nothing that's saved.
+  claim if succeeds { result is :accepted(_, _) or identical(@shelf, old @shelf) }
+
   Reading { facts, new_keys, new_names } = @read(draft.sentence)
   if new_keys.is_empty() and @number_of(draft, facts[0]) is some(number) {
     return :repeated(number)
@@ -293,6 +306,8 @@ fn World.add_as(
   facts: [Fact],
   new_keys: [Text],
 ) -> Rejection? {
+  claim if succeeds { result is none or identical(@shelf, old @shelf) }
+
   @room = max(@room, @shelf.totals.event_count + new_keys.size)
   if not @has_narrower and facts is [fact] and @evident_changes(fact) is some(changes) {
     if changes is [change] and change.after() == nothing { return @rejection(facts, changes) }

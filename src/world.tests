@@ -1,10 +1,10 @@
 import random
 import system { FakeDisk }
 import ./model/world as model
+import ./plain { FewEvents, SmallFact, few_events, mask_of }
 import ./saved
 import ./store
 import ./trace { TimedStep }
-import ./plain { FewEvents, SmallFact, few_events, mask_of }
 
 with Fs, Disk, FileInfo, FileControl = FakeDisk.new()
 

@@ -1,7 +1,7 @@
 // Checks and shortens the list of statements that a contradiction cites, away from their world.
 import /src/fact { Event, Fact }
-import ./network { Network }
 import /src/timeline { Timeline, is_impossible }
+import ./network { Network }
 
 // Trimming narrows a new network for each statement, so its time grows as the fourth power.
 const most_to_trim = 100

@@ -5,9 +5,9 @@
 //
 // The methods that return a Bool return false as soon as a cell has no relation left.
 import /src/fact { Cause, Event, Fact, Inference }
-import ./grid { Grid, after_setting }
 import /src/relations { Mask, compose, nothing }
 import /src/timeline { Timeline }
+import ./grid { Grid, after_setting }
 
 // A cell that held `before` lost the relations that its cause doesn't allow.
 pub data Step { first: Event, second: Event, before: Mask, allowed: Mask, cause: Cause }

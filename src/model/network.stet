@@ -1,9 +1,9 @@
 // Facts about numbered events, and all that narrowing concludes from them. A group of facts is
 // taken whole or not at all.
 import /src/fact { Event, Fact, Inference }
-import ./narrower { Narrower }
 import /src/relations { Mask }
 import /src/timeline { Timeline, is_impossible }
+import ./narrower { Narrower }
 import ./trace
 
 pub type Network { narrower: Narrower, pub readonly facts: List<Fact> = [] }

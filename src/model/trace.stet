@@ -1,7 +1,7 @@
 // Follows a contradiction back along the trail, to the facts that it came from.
+import /src/relations { Mask, Relation, anything, compose, nothing }
 import ./grid { Grid }
 import ./narrower { Step }
-import /src/relations { Mask, Relation, anything, compose, nothing }
 
 // Returns the positions of the facts behind the trail's last step, which emptied a cell of `grid`.
 pub fn facts_behind(take grid: Grid, trail: [Step]) -> List<Size> {

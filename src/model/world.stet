@@ -1,12 +1,12 @@
 // The plain version of a world, which the tests hold the real one to, down to its citations.
 import unicode
 import /src/fact { Event, Fact, Inference }
-import ./conflict
-import ./network { Network }
 import /src/relations { Mask, anything }
 import /src/sentence { Sentence }
 import /src/tale { Draft }
 import /src/timeline { Timeline, is_impossible }
+import ./conflict
+import ./network { Network }
 
 // Its number stays the same for good, and isn't given to another statement.
 pub data Statement { number: Int, story: Text, text: Text, facts: List<Fact> }
