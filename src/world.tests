@@ -1,5 +1,7 @@
 import random
+import sim
 import system { FakeDisk }
+import tasks
 import ./model/world as model
 import ./plain { FewEvents, SmallFact, few_events, mask_of }
 import ./saved
@@ -214,6 +216,42 @@ test "an import with many rejections cites just as the model does" {
   cited = world.add_all(drafts).map(outcome => outcome.cited_numbers())
   expect cited == drafts.map(draft => cited_by_model(expected.add(draft)))
   expect cited.count(numbers => numbers is not none) > 30
+}
+
+// A rejected statement's events widen the grid for the rest of its run, which changes the steps.
+test "a retraction takes the steps of a world that never saw a rejected statement" {
+  var rng = random.new(each(1, 2, 3)), world = World.new(), expected = model.World.new()
+  wide = "x " + List.filled_by(200, i => "before y{i} and ").join("") + "before x"
+  texts = plain.random_tale(edit rng, 30, 90)
+  for text in texts[..9] + [wide] + texts[9..] + ["e0 equals e0"] {
+    expect world.say(text).cited_numbers() == cited_by_model(expected.add(Draft("Tale", text)))
+  }
+
+  last = world.next_number() - 1
+  _ = world.retract([last])
+  var fresh = World.new()
+  for statement in expected.without([last]).statements { _ = fresh.say(statement.text) }
+  fresh.load_ledger()
+  for a in 0..Event(fresh.room) {
+    for b in 0..a {
+      expect world.steps_between(a, b) == fresh.steps_between(a, b)
+    }
+  }
+}
+
+test "a made-up step in a world's logs is never given as an answer" {
+  sim.allow_panics(1)
+  answer = tasks.isolated(() => {
+    var world = World.new()
+    fact = Fact { first: 0, second: 1, allowed: mask_of([:before, :after]) }
+    made_up = Change.of(Fact { ..fact, allowed: mask_of([:before]) }, 0, anything)
+    world.shelf.push(1, "Tale", "a before or after b", [fact], ["a", "b"], [made_up])
+    some(world.between(0, 1))
+  }) catch _ {
+    none
+  }
+
+  expect answer is none
 }
 
 test "larger worlds answer and cite just as the model does" {

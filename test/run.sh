@@ -43,3 +43,17 @@ expect_exit 0 "$PROGRAM" ask siege feast
 # A world can be read from a pipe.
 cat world.tales | expect_exit 0 "$PROGRAM" -w /dev/stdin ask siege feast
 expect_text out '1 of 13'
+
+# Editors who add and retract at the same time lose none of each other's statements.
+for editor in 1 2 3 4; do
+  for turn in 1 2 3 4 5 6 7 8; do
+    "$PROGRAM" -w busy add "Story $editor" "e$editor-$turn during reign" > /dev/null
+    number=$("$PROGRAM" -w busy add Rumor "r$editor meets reign" | sed -n 's/.* as #\([0-9]*\).*/\1/p')
+    "$PROGRAM" -w busy retract "$number" > /dev/null
+    "$PROGRAM" -w busy ask "e$editor-$turn" reign | grep -q '1 of 13'
+  done &
+done
+
+wait
+expect_exit 0 "$PROGRAM" -w busy list
+[ "$(grep -c 'during reign' out)" = 32 ] && ! grep -q meets out || { cat out; exit 1; }

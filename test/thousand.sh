@@ -2,7 +2,7 @@
 # Runs each command of the built program, $PROGRAM, on worlds of a thousand events.
 set -eu
 
-# An add takes about 50 ms. The limit leaves room for a slow and busy machine.
+# These adds take up to about 30 ms. The limit leaves room for a slow and busy machine.
 limit_ms=500
 
 complain() { echo "$1"; exit 1; }

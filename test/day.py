@@ -1,16 +1,20 @@
 #!/usr/bin/env python3
 """Times an editor's day: one large import into a new world, and then 200 runs on that world.
 
-    slow/day.py PROGRAM [OTHER]
+    test/day.py [PROGRAM...]
 
-Given two builds, it also fails unless they print the same and exit with the same codes.
+It fails unless each build, or else $PROGRAM, prints just what the first version of the program
+did, which narrowed as src/model does, and exits with the same codes.
 """
-import collections, os, random, sys, tempfile, time
+import collections, hashlib, os, random, sys, tempfile, time
 
 RELATIONS = """before meets overlaps starts during finishes equals after met-by overlapped-by
     started-by contains finished-by""".split()
 KINDS = "siege battle reign feast plague exile voyage council".split()
 STORIES = 400
+
+# For each number of events, a digest of the first version's day.
+DIGESTS = {1000: "3e4fd5518a3d5261", 2000: "191caab292b31b9a"}
 
 
 def relation(a, b):
@@ -94,7 +98,7 @@ def make_day(event_count, statement_count, seed):
 
 
 def spend_day(program, tale, runs):
-    """Prints the times, and returns the exit codes and all that the runs printed."""
+    """Prints the times, and returns a digest of the exit codes and all that the runs printed."""
     times, codes = collections.defaultdict(list), []
     with tempfile.TemporaryDirectory() as folder, tempfile.TemporaryFile() as output:
         os.chdir(folder)
@@ -110,13 +114,14 @@ def spend_day(program, tale, runs):
         seconds, size = sum(map(sum, times.values())) / 1000, os.path.getsize("world.tales")
         print(f"  {seconds:.2f} s ({each}), {size / 1e6:.1f} MB on disk", flush=True)
         output.seek(0)
-        return codes, output.read()
+        return hashlib.sha256(bytes(codes) + output.read()).hexdigest()[:16]
 
 
 if __name__ == "__main__":
     programs = [os.path.abspath(path) for path in sys.argv[1:] or [os.environ["PROGRAM"]]]
-    for seed, event_count in [(1, 1000), (2, 2000)]:
+    for event_count, expected in DIGESTS.items():
         print(f"{event_count} events:")
-        day = make_day(event_count, 10 * event_count, seed)
-        results = [spend_day(program, *day) for program in programs]
-        if any(result != results[0] for result in results): sys.exit("the builds disagree")
+        day = make_day(event_count, 10 * event_count, seed=event_count // 1000)
+        for program in programs:
+            digest = spend_day(program, *day)
+            if digest != expected: sys.exit(f"expected the digest {expected}, but got {digest}")
