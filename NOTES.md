@@ -3,6 +3,7 @@
 ## Open questions
 - **Does "began during the reign" include the reign's first moment?** Here it does, and "ended during" includes its last, since the wider reading can't rule out something that an author meant. Plain `during` is Allen's strict relation.
 - **Does "ended before the exile" allow it to end just as the exile begins?** Here it doesn't, as with Allen's `before`. An author who means both writes `ended before or when exile began`.
+- **May a faster version cite other statements for the same contradiction?** Here it may not, so the program takes the same steps as src/model and saves them all. That's most of what `import` and `retract` cost, and most of the file.
 
 ## Rules that must always hold
 1. A relation is ruled out only when the statements exclude it.
@@ -24,3 +25,5 @@
 - A statement's number is never reused. `retract` takes back all of the numbers that it's given, or none if one is unknown.
 - A citation is trimmed until narrowing needs every statement in it, unless the search came up with more than 100. It's not always the shortest one that exists.
 - A world's file that's damaged is refused, and never overwritten.
+- A world that the first version of the program saved still opens, slowly. It's converted when it next changes, and the first version can't read it after that.
+- A retracted statement is never listed or cited again, but its words may stay in the world's file.

@@ -56,17 +56,31 @@ A tale file has a statement on each line, under its story's `[Title]`. `#` begin
 It narrows three events at a time, which doesn't find every contradiction. Say that three wars never touch, and that each starts or finishes the same reign. That's impossible, as a reign has only two ends, but no three of those events show it. So `tales` never says that a world is consistent, or that a relation is possible.
 
 ## Speed
-Among a thousand events, a whole run of `add` takes about 50 ms with up to 5,000 statements, and about 200 ms with 30,000. Memory and the world's file grow as the square of the number of events. A chain of ten thousand takes 2 s for an `add`, 3 GB of memory and 300 MB of disk.
+These are whole runs on four cores, in the worlds that test/day.py makes.
+
+| | 10,000 statements, 1,000 events | 20,000 statements, 2,000 events |
+|-|-|-|
+| `import`, with hundreds of rejections | 0.3 s, 21 MB | 0.9 s, 43 MB |
+| `add` or `ask`, usually | 3 ms, 4 MB | 5 ms, 4 MB |
+| `retract`, at most | 0.15 s, 12 MB | 0.7 s, 35 MB |
+| The world's file | 3 MB | 10 MB |
+
+An `add` takes about three times as long if it narrows events that were already there, or has several clauses. A `retract` narrows the later statements again, so an early one takes longest, unless it added nothing new. An `add` to a world with a second hard link, or through a symbolic link, rewrites the whole file.
+
+Memory and the file grow as the square of the number of events. A chain of ten thousand takes 76 MB of disk, and 20 to 110 ms and up to 230 MB of memory for an `add`.
 
 ## What's proved, and what's tested
-These are proved, for statements that have been read into masks and numbered events:
-- A relation is ruled out only if no timeline that satisfies the world's statements has it. That holds whatever inferences a world's file contains.
-- A statement is rejected only if no timeline satisfies both it and the statements that are cited, all of which are in the world. Likewise, those that `--why` cites exclude the rest on their own. The search for them isn't proved: its answer is checked on every call, by a check that is.
-- A rejected statement leaves the world's statements, events and conclusions as they were.
+These are proved, for statements that have been read into masks and numbered events, which a world's file keeps beside their words:
+- `ask` rules a relation out only if no timeline that satisfies the world's statements has it. That holds whatever steps and conclusions the file contains.
+- The statements that are cited against a rejected one can't all be true together with it. Likewise, those that `--why` cites exclude the rest on their own.
+- A rejected statement leaves all that's saved of the world as it was.
 
-These are only tested:
-- Reading statements, matching names, and wording the output, including its warnings.
-- That narrowing, with its vector code, finds all that three events at a time can show. It's compared with a plain version.
+The first two are checked on every call. Narrowing and the search for citations aren't proved, so each result is worked out again by a small check that is, and the program stops if that fails.
+
+src/model is a slow, plain version whose narrowing is proved to rule out only what the statements exclude. These are only tested:
+- That the program takes the same steps as the model, and gives the same answers and citations.
+- Reading statements, matching names, finding a cited statement's words, and wording the output, including its warnings.
+- That narrowing finds all that three events at a time can show, and that a rejected statement's steps are undone before the next one in an import.
 - That a citation has no statement to spare (see NOTES.md), and that retracting leaves what the other statements would have made.
-- That a world reads back as it was saved, that a rejection leaves its file untouched, and that the file survives crashes and two editors at once.
+- That a world reads back as it was saved, by this version or the first, that a rejection leaves its file untouched, and that the file survives crashes and several editors at once.
 - The speed.
