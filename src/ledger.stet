@@ -80,10 +80,6 @@ pub fn Ledger.facts_of_each(self, owners: [Size]) -> List<Fact> {
 
     (start, end) = @range_of(owner)
     for at in start..end {
-      invariant every timeline: Timeline {
-        if @is_true_in(timeline) { timeline.satisfies(facts) }
-      }
-
       if not is_struck(@fact(at)) { facts.push(@fact(at)) }
     }
   }

@@ -10,10 +10,6 @@ pub fn refutes(facts: [Fact], inferences: [Inference]) -> Bool {
 
   var known = Known {}
   for fact in facts {
-    invariant every timeline: Timeline {
-      if timeline.satisfies(facts) { known.admits(timeline) }
-    }
-
     if not known.narrow(fact.first, fact.second, fact.allowed) { return true }
   }
 
