@@ -73,14 +73,14 @@ Memory and the file grow as the square of the number of events. A chain of ten t
 These are proved, for statements that have been read into masks and numbered events, which a world's file keeps beside their words:
 - `ask` rules a relation out only if no timeline that satisfies the world's statements has it. That holds whatever steps and conclusions the file contains.
 - The statements that are cited against a rejected one can't all be true together with it. Likewise, those that `--why` cites exclude the rest on their own.
-- A rejected statement leaves all that's saved of the world as it was.
+- A rejected statement leaves the world's statements, events and recorded steps as they were.
 
 The first two are checked on every call. Narrowing and the search for citations aren't proved, so each result is worked out again by a small check that is, and the program stops if that fails.
 
 src/model is a slow, plain version whose narrowing is proved to rule out only what the statements exclude. These are only tested:
 - That the program takes the same steps as the model, and gives the same answers and citations.
 - Reading statements, matching names, finding a cited statement's words, and wording the output, including its warnings.
-- That narrowing finds all that three events at a time can show, and that a rejected statement's steps are undone before the next one in an import.
+- That narrowing finds all that three events at a time can show, and that the grid is put back after a rejected statement.
 - That a citation has no statement to spare (see NOTES.md), and that retracting leaves what the other statements would have made.
 - That a world reads back as it was saved, by this version or the first, that a rejection leaves its file untouched, and that the file survives crashes and several editors at once.
 - The speed.

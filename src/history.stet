@@ -12,7 +12,6 @@
 //     rare    a byte   1111, is_fact (1), 00, is_reversed (1), the same varints, and one for the mask
 //
 // A fact's step has its position in place of `via`.
-import hint
 import ./change { Change, by_fact }
 import ./common
 import ./fact { Cause, Event, Step }
@@ -82,7 +81,6 @@ inline fn begins_run(changes: [Change], at: Size) -> Bool {
 }
 
 fn put_whole(edit log: List<u8>, record: Record) {
-  hint.no_inline()
   code = if record.is_fact { none } else { common.code_of(record.allowed) }
   tag = if code is some(known) {
     0b0111 | (known << 4)

@@ -2,7 +2,6 @@
 // in the same order, since those decide which statements are cited.
 //
 // The methods that return a Bool return false as soon as a cell has no relation left.
-import hint
 import parallel
 import ./change { Change, by_fact, by_scan, was_linked }
 import ./common
@@ -404,7 +403,6 @@ inline fn Narrower.set(edit self, a: Event, b: Event, mask: Mask, flag: u16) {
 }
 
 fn Narrower.copy_to_links(edit self, a: Event, b: Event) {
-  hint.no_inline()
   for (event, other) in [(a, b), (b, a)] {
     mask = @get(event, other)
     edit link =

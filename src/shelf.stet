@@ -1,5 +1,4 @@
 // Says which column of an archive holds what, and how it's written.
-import arrays
 import ./archive { Addition, Archive, Source }
 import ./change { Change }
 import ./fact { Event, Fact }
@@ -61,7 +60,7 @@ pub fn Shelf.open(take source: Source) -> Shelf {
   archive = Archive.open(source)
   end = archive.size(Int(Column.totals))
   bytes = archive.read(Int(Column.totals), end - totals_size, end)
-  numbers = arrays.map([0, 8, 16, 24, 32], at => Size(bytes.load_le64(at)))
+  numbers = [0, 8, 16, 24, 32].map(at => Size(bytes.load_le64(at)))
   totals = Totals {
     next_number: numbers[0],
     event_count: numbers[1],

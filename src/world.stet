@@ -2,7 +2,6 @@
 //
 // A world is a shelf, most of which usually stays on the disk, and whatever a command has needed to
 // work out from that so far.
-import arrays
 import unicode
 import xxh
 import ./archive { Addition }
@@ -425,24 +424,32 @@ fn World.redo(edit self, from: Size) {
   @room = @shelf.totals.event_count
 
   // Events are numbered in the order that they're first named, which may now be another.
-  var renamed =
-    List.filled_by(keys.size, event => if event < @room { some(Event(event)) } else { none })
+  var renamed = List.filled_by(@room, event => some(Event(event)))
+  renamed.grow_to(keys.size, none)
   for at, statement in statements {
     var facts = later.facts_of(positions[at]), new_keys = List<Text>()
     for edit fact in facts {
-      [first, second] = arrays.map([fact.first, fact.second], event => {
-        if renamed[event] is some(known) { return known }
-        next = Event(@room + new_keys.size)
-        renamed[event] = next
-        new_keys.push(keys[event])
-        next
-      })
-
-      (fact.first, fact.second) = (first, second)
+      fact.first = @rename(fact.first, keys, edit renamed, edit new_keys)
+      fact.second = @rename(fact.second, keys, edit renamed, edit new_keys)
     }
 
     if @add_as(statement.number, statement.story, statement.text, facts, new_keys) is not none {
       panic("fewer statements can't have more contradictions")
     }
   }
+}
+
+// Returns the number that an event has now, which is the next free one if nothing has named it yet.
+fn World.rename(
+  self,
+  event: Event,
+  keys: [Text],
+  edit renamed: [Event?],
+  edit new_keys: List<Text>,
+) -> Event {
+  if renamed[event] is some(known) { return known }
+  next = Event(@shelf.totals.event_count + new_keys.size)
+  renamed[event] = next
+  new_keys.push(keys[event])
+  next
 }
