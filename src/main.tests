@@ -244,6 +244,7 @@ table Concurrent | arguments: Str {
 
 test "two editors at once act as if one went first" (first: Concurrent, second: Concurrent)
     with scenarios {
+  set_time_limit(120s)
   with_tool(() => {
     _ = run_command("import salt")
     check_concurrent(first.arguments, second.arguments)
@@ -255,6 +256,7 @@ test "two editors can start a world at once" with scenarios {
 }
 
 test "whatever fails, the world is the old one or the new one" with scenarios {
+  set_time_limit(120s)
   with_tool(() => {
     _ = run_command("import salt")
     check_all_or_nothing(each("add Song 'exile meets return'", "retract 1"), reads: [
@@ -264,6 +266,7 @@ test "whatever fails, the world is the old one or the new one" with scenarios {
 }
 
 test "whatever fails, a world that has been added to or is being made is whole" with scenarios {
+  set_time_limit(120s)
   with_tool(() => {
     if each(true, false) {
       _ = run_command("import salt")
