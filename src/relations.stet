@@ -7,6 +7,10 @@ pub data Span { start: Int, end: Int } where start < end
 pub type Edge = start | end
 pub type Order = earlier | same | later
 
+pub spec fn Span.moment(self, edge: Edge) -> Int {
+  if edge == :start { @start } else { @end }
+}
+
 // Each column compares an edge of the first span with an edge of the second. The six relations
 // below `equals` are the converses of the six above it, in the same order.
 pub table Relation | start_to_start: Order | start_to_end: Order | end_to_start: Order
@@ -85,6 +89,14 @@ pub fn mask_where(is_wanted: pure fn(Relation) -> Bool) -> Mask {
 
 // Returns the relations in which the first span's `edge` is in this order with the second's.
 pub fn ordered(edge: Edge, order: Order, other_edge: Edge) -> Mask {
+  claim every a: Span, b: Span {
+    has(result, relation_between(a, b)) == match order {
+      :earlier => a.moment(edge) < b.moment(other_edge)
+      :same => a.moment(edge) == b.moment(other_edge)
+      :later => a.moment(edge) > b.moment(other_edge)
+    }
+  }
+
   mask_where(relation => relation.order(edge, other_edge) == order)
 }
 

@@ -3,12 +3,14 @@
 //     statement  = NAME clause { "and" clause }
 //     clause     = RELATION { "or" RELATION } NAME
 //                | EDGE COMPARISON { "or" COMPARISON } NAME [ EDGE ]
+part proofs/sentence
+
 import unicode
-import ./relations { Edge, Mask, Relation, nothing, ordered }
+import ./relations { Edge, Mask, Relation, Span, has, nothing, ordered, relation_between }
 
 // Says how the statement's subject relates to one other event.
-pub data Clause { allowed: Mask, object: Str }
-pub data Sentence { subject: Str, clauses: List<Clause> }
+pub data Clause { allowed: Mask, object: Str } where allowed != nothing
+pub data Sentence { subject: Str, clauses: List<Clause> } where clauses.size > 0
 
 pub data Unreadable { reason: Text }
 
@@ -20,13 +22,67 @@ type Keyword = joining | choosing | edge(Edge) | relation(Relation) | when
 type Comparison = before | after | when | during
 
 pub fn parse(text: Str) -> Sentence {
-  var words = Words { rest: split_words(text) }
-  words.rest.reverse()
+  // Every word is accounted for, and each clause allows just the spans that its words are true of.
+  claim if succeeds and split_words(text) returns all {
+    all.size > 0 and all[0].is_name(result.subject) and are_read_as(all[1..], result.clauses)
+  }
+
+  var words = Words { all: split_words(text) }
   subject = words.name()
   var clauses: List<Clause> = [words.clause()]
-  while words.skip(:joining) { clauses.push(words.clause()) }
-  if not words.rest.is_empty() { fail words.expected("`and` or the end") }
+  while words.skip(:joining) {
+    invariant 1 <= words.at <= words.all.size and are_read_as(words.all[1..words.at], clauses)
+
+    spec start = words.at
+    clauses.push(words.clause())
+    prove words.all[1..words.at].find_last_where(word => word.keyword == :joining) == start - 2
+    prove words.all[1..words.at][..start - 2] == words.all[1..start - 1]
+    prove words.all[1..words.at][start - 1..] == words.all[start..words.at]
+  }
+
+  if words.at < words.all.size { fail words.expected("`and` or the end") }
   Sentence { subject, clauses }
+}
+
+spec fn Word.is_name(self, name: Str) -> Bool { @keyword is none and unicode.trim(@text) == name }
+
+// The clauses are what `and` separates.
+spec fn are_read_as(words: [Word], clauses: [Clause]) -> Bool {
+  last = clauses.last() else return false
+  cut = words.find_last_where(word => word.keyword == :joining)
+    else return clauses.size == 1 and is_read_as(words, last)
+
+  is_read_as(words[cut + 1..], last) and are_read_as(words[..cut], clauses[..clauses.size - 1])
+}
+
+spec fn is_read_as(words: [Word], clause: Clause) -> Bool {
+  opaque
+  words.size > 0
+    and (any word in words { word.is_name(clause.object) })
+    and (every word in words { word.keyword is not none or word.is_name(clause.object) })
+    and every a: Span, b: Span {
+      has(clause.allowed, relation_between(a, b)) == any word in words {
+        is_true_of(word.keyword, edge_in(words[0]), edge_in(words[words.size - 1]), a, b)
+      }
+    }
+}
+
+spec fn edge_in(word: Word) -> Edge? {
+  if word.keyword is some(:edge(edge)) { edge } else { none }
+}
+
+// What one of a clause's alternatives says of its subject, a, and its object, b, if the clause
+// begins and ends with these edges. It's written from the README and the notes, with no masks.
+spec fn is_true_of(keyword: Keyword?, first: Edge?, last: Edge?, a: Span, b: Span) -> Bool {
+  edge = first else return keyword == :relation(relation_between(a, b))
+  match keyword {
+    some(:relation(:before)) => a.moment(edge) < b.moment(last else :start)
+    some(:relation(:after)) => a.moment(edge) > b.moment(last else :end)
+    some(:when) => last is some(other) and a.moment(edge) == b.moment(other)
+    some(:relation(:during)) if edge == :start => b.start <= a.start < b.end
+    some(:relation(:during)) => b.start < a.end <= b.end
+    else => false
+  }
 }
 
 pub fn word_for(relation: Relation) -> Text { relation.name.replace("_", "-") }
@@ -104,13 +160,22 @@ fn split_words(text: Str) -> List<Word> {
   words
 }
 
-// The words that are left to read, with the next one last.
-type Words { rest: List<Word> }
+// A statement's words, and the position of the next one to read.
+type Words { all: List<Word>, at: Size = 0 }
 
 fn Words.clause(edit self) -> Clause {
+  claim if succeeds { @has_read(old self, old @at, result) }
+
   if @read(edge_named) is some(edge) { return @edge_clause(edge) }
   var allowed = nothing
   loop {
+    invariant @all == old @all and old @at <= @at
+    invariant @at == old @at or @at <= @all.size
+    invariant every at in old @at..@at { @all[at].keyword is some(:relation(_) | :choosing) }
+    invariant every other: Relation {
+      has(allowed, other) == any at in old @at..@at { @all[at].keyword == :relation(other) }
+    }
+
     relation =
       @read(relation_named) else fail @expected("`began`, `ended` or a relation such as `before`")
     allowed |= relation.bit()
@@ -118,9 +183,31 @@ fn Words.clause(edit self) -> Clause {
   }
 }
 
+// The words from `start` up to the next one are one whole clause.
+spec fn Words.has_read(self, earlier: Words, start: Int, clause: Clause) -> Bool {
+  @all == earlier.all
+    and 0 <= start < @at <= @all.size
+    and (every at in start..@at { @all[at].keyword != :joining })
+    and is_read_as(@all[start..@at], clause)
+}
+
 fn Words.edge_clause(edit self, edge: Edge) -> Clause {
+  proved require 0 < @at <= @all.size and @all[@at - 1].keyword == :edge(edge)
+  claim if succeeds { @has_read(old self, old @at - 1, result) }
+
   var comparisons = List<Comparison>()
   loop {
+    invariant @all == old @all and old @at <= @at <= @all.size
+    invariant every at in old @at..@at {
+      @all[at].keyword is some(:relation(_) | :when | :choosing)
+    }
+
+    invariant every other: Comparison {
+      comparisons.has(other) == any at in old @at..@at {
+        @all[at].keyword is some(keyword) and comparison_named(keyword) == other
+      }
+    }
+
     comparison =
       @read(comparison_named) else fail @expected("`before`, `after`, `when` or `during`")
     comparisons.push(comparison)
@@ -130,7 +217,13 @@ fn Words.edge_clause(edit self, edge: Edge) -> Clause {
   object = @name()
   other_edge = @read(edge_named)
   var allowed = nothing
-  for comparison in comparisons {
+  for at, comparison in comparisons {
+    invariant every a: Span, b: Span {
+      has(allowed, relation_between(a, b))
+        == any done in comparisons[..at] { is_true_of(done.keyword(), edge, other_edge, a, b) }
+    }
+
+    proof mask_has_its_meaning(edge, comparison, other_edge)
     allowed |= mask_for(edge, comparison, other_edge) else {
       reason = if other_edge is none { "`when` needs" } else { "`during` can't have" }
       fail Unreadable { reason: "{reason} `began` or `ended` after the name" }
@@ -142,18 +235,24 @@ fn Words.edge_clause(edit self, edge: Edge) -> Clause {
 
 // A bare keyword isn't a name, so that a forgotten name is noticed.
 fn Words.name(edit self) -> Str {
-  word = @rest.last() else fail @expected("an event's name")
+  claim @all == old @all
+  claim if succeeds {
+    @at == old @at + 1 and @at <= @all.size and @all[old @at].is_name(result)
+  }
+
+  word = @all.get(@at) else fail @expected("an event's name")
   name = unicode.trim(word.text)
   if name.is_empty() { fail Unreadable { reason: "an event's name can't be blank" } }
-  if not word.is_quoted and keyword_for(name) is not none { fail @expected("an event's name") }
-  _ = @rest.pop()
+  is_keyword = word.keyword is not none or (not word.is_quoted and keyword_for(name) is not none)
+  if is_keyword { fail @expected("an event's name") }
+  @at += 1
   name
 }
 
 // Reads the next word if it's a keyword that has a meaning here.
 fn Words.read<T: Plain>(edit self, meaning_of: fn(Keyword) -> T?) -> T? {
-  meaning = try meaning_of(try (try @rest.last()).keyword)
-  _ = @rest.pop()
+  meaning = try meaning_of(try (try @all.get(@at)).keyword)
+  @at += 1
   meaning
 }
 
@@ -162,6 +261,6 @@ fn Words.skip(edit self, wanted: Keyword) -> Bool {
 }
 
 fn Words.expected(self, what: Str) -> Unreadable {
-  found = if @rest.last() is some(word) { "\"{word.text}\"" } else { "the end" }
+  found = if @all.get(@at) is some(word) { "\"{word.text}\"" } else { "the end" }
   Unreadable { reason: "expected {what}, but found {found}" }
 }

@@ -62,6 +62,10 @@ test "a mistake is named" {
   expect parse(mistake.text) fails Unreadable { reason: mistake.reason }
 }
 
+test "a keyword isn't a name, even with an unusual space beside it" {
+  expect parse("a before " + each("Meets", "\u{a0}meets", "when\u{2003}")) fails Unreadable { .. }
+}
+
 test "any text is read or refused" (text: Text) {
   _ = parse(text) catch _ { return }
 }
