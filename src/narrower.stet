@@ -9,7 +9,7 @@ import ./fact { Event, Fact, Inference }
 import ./relations { Mask, Relation, anything, compose, converse, nothing }
 import ./scan
 
-// A change is spread by a scan if there are more links to follow than the grid's width divided by
+// A change is spread by a scan if there are more links to follow than `needed_width` divided by
 // this. Another rule would take other steps, and so lead to other citations.
 const cells_per_link = 24
 
@@ -39,6 +39,7 @@ pub type Narrower {
   pub readonly changes: List<Change> = [],  // What the latest facts led to, even if it was undone.
   cells: List<u16> = [],  // How a may relate to b is at `a * stride + b`. Both directions are kept.
   stride: Stride = 0,
+  needed_width: Size = 0,  // Less than `width` if facts that were turned down needed more.
   expected_count: Size = 0,
   ties: List<Ties> = [],
   touch_base: Int = 0,
@@ -52,9 +53,11 @@ pub fn Narrower.new() -> Narrower { Narrower {} }
 // Says how many events there will be at most, so that the grid can grow to that in a few moves.
 pub fn Narrower.plan_for(edit self, event_count: Size) { @expected_count = event_count }
 
+// Says how many events there will be with the next facts.
 pub fn Narrower.make_room(edit self, event_count: Size) {
-  if event_count <= @width { return }
   width = width_for(event_count)
+  @needed_width = width
+  if width <= @width { return }
   if width > @stride { @widen(max(width, min(4 * width, @expected_count))) }
   @cells.grow_to(width * @stride, anything)
   for event in @width..width { @cells[event * @stride + event] = Relation.equals.bit() }
@@ -234,7 +237,7 @@ fn Narrower.settle(edit self) -> Bool {
 }
 
 inline fn Narrower.has_many_links(self, event: Event) -> Bool {
-  @ties[event].link_count * cells_per_link > @width
+  @ties[event].link_count * cells_per_link > @needed_width
 }
 
 // Narrows how `first`, which relates to `via` by `mask`, relates to other events.

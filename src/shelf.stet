@@ -40,7 +40,8 @@ pub data Totals {
   fact_count: Size = 0,
   step_count: Size = 0,
 
-  // The first statement that a new world of the same statements might narrow by other steps.
+  // The first statement that a new world of the same statements might narrow by other steps. Only
+  // a world that an earlier version of the program saved has one.
   first_unusual: Size? = none,
 }
 

@@ -10,7 +10,7 @@ import ./citing
 import ./citing { Rejection }
 import ./fact { Event, Fact, Inference }
 import ./ledger { Ledger, is_struck }
-import ./narrower { Narrower, width_for }
+import ./narrower { Narrower }
 import ./relations { Mask, Relation, anything, compose, converse, nothing }
 import ./sentence { Sentence }
 import ./shelf { Shelf, Statement }
@@ -24,7 +24,6 @@ pub type Outcome =
 
 pub type World {
   shelf: Shelf,
-  room: Size,  // The most events that there has had to be room for, even in a rejected statement.
   narrower: Narrower = Narrower(),
   has_narrower: Bool = false,
   ledger: Ledger = Ledger(),
@@ -48,7 +47,7 @@ pub fn World.new(next_number: Int = 1) -> World {
   World.of(shelf)
 }
 
-pub fn World.of(take shelf: Shelf) -> World { World { room: shelf.totals.event_count, shelf } }
+pub fn World.of(take shelf: Shelf) -> World { World { shelf } }
 
 // Returns the contents of a file that holds the world, in pieces.
 pub fn World.encode(take self) -> List<List<u8>> {
@@ -97,9 +96,10 @@ fn World.load_ledger(edit self) {
   if not @has_ledger() { @ledger = @shelf.read_ledger() }
 }
 
-fn World.load_narrower(edit self) {
-  if not @has_narrower { (@narrower, @has_narrower) = (@shelf.narrower(@room), true) }
-  @narrower.make_room(@room)
+fn World.load_narrower(edit self, new_event_count: Size = 0) {
+  room = @shelf.totals.event_count + new_event_count
+  if not @has_narrower { (@narrower, @has_narrower) = (@shelf.narrower(room), true) }
+  @narrower.make_room(room)
 }
 
 // Reads all of the world, for work that's going to need much of it.
@@ -195,7 +195,7 @@ pub fn World.add_each(edit self, drafts: [Draft], visit: fn(Size, Outcome)) {
       for clause in draft.sentence.clauses { names.add(clause.object) }
     }
 
-    @narrower.plan_for(@room + names.size)
+    @narrower.plan_for(@shelf.totals.event_count + names.size)
   }
 
   var done = 0
@@ -307,7 +307,6 @@ fn World.add_as(
 ) -> Rejection? {
   claim if succeeds { result is none or identical(@shelf, old @shelf) }
 
-  @room = max(@room, @shelf.totals.event_count + new_keys.size)
   if not @has_narrower and facts is [fact] and @evident_changes(fact) is some(changes) {
     if changes is [change] and change.after() == nothing { return @rejection(facts, changes) }
     @enter(story, text, facts, new_keys)
@@ -315,7 +314,7 @@ fn World.add_as(
     return none
   }
 
-  @load_narrower()
+  @load_narrower(new_keys.size)
   if not @narrower.add(facts, @shelf.totals.fact_count) {
     return @rejection(facts, @narrower.changes)
   }
@@ -359,18 +358,13 @@ fn World.enter(edit self, story: Str, text: Str, facts: [Fact], new_keys: [Text]
   if @has_ledger() {
     for fact in facts { @ledger.push(position, fact) }
   }
-
-  // Whether a change is spread by a scan depends on the grid's width.
-  is_unusual = width_for(@room) != width_for(@shelf.totals.event_count + new_keys.size)
-  if is_unusual and @shelf.totals.first_unusual is none { @shelf.totals.first_unusual = position }
 }
 
 // Puts back a statement that was saved with its inferences. Returns false if they don't fit.
 pub fn World.restore(edit self, number: Int, draft: Draft, inferences: [Inference]) -> Bool {
   @load()
   Reading { facts, new_keys, .. } = @read(draft.sentence)
-  @room = @shelf.totals.event_count + new_keys.size
-  @load_narrower()
+  @load_narrower(new_keys.size)
   if not @narrower.replay(facts, @shelf.totals.fact_count, inferences) { return false }
   @shelf.totals.first_unusual = 0  // The inferences don't say how wide a grid they were made in.
   @enter(draft.story, draft.text, facts, new_keys)
@@ -421,10 +415,9 @@ fn World.redo(edit self, from: Size) {
   keys = @shelf.names().lines().map(key => copy key)
   @narrower = Narrower()
   (@narrower, @has_narrower) = (@shelf.rewind(from, @ledger), true)
-  @room = @shelf.totals.event_count
 
   // Events are numbered in the order that they're first named, which may now be another.
-  var renamed = List.filled_by(@room, event => some(Event(event)))
+  var renamed = List.filled_by(@shelf.totals.event_count, event => some(Event(event)))
   renamed.grow_to(keys.size, none)
   for at, statement in statements {
     var facts = later.facts_of(positions[at]), new_keys = List<Text>()

@@ -120,7 +120,7 @@ test "retracting a statement leaves what the others would have made" (
   if 1 <= number < next_number { _ = world.retract([Int(number)]) }
   expect world.shelf.names() == others.shelf.names()
   expect world.live_facts() == others.live_facts()
-  for a in 0..Event(world.room) {
+  for a in 0..Event(world.shelf.totals.event_count) {
     for b in 0..a {
       expect world.steps_between(a, b) == others.steps_between(a, b)
     }
@@ -133,7 +133,7 @@ fn cited_by_model(outcome: model.Outcome) -> List<Int>? {
   if outcome is :rejected(cited) { cited.map(statement => statement.number) } else { none }
 }
 
-// The model's grid is as wide as its run has needed, so a new run starts it from its inferences.
+// A new run of the model starts from its inferences, as the first version of the program did.
 fn reopened(expected: model.World) -> model.World {
   var world = model.World.new(expected.next_number)
   for at, statement in expected.statements {
@@ -218,12 +218,31 @@ test "an import with many rejections cites just as the model does" {
   expect cited.count(numbers => numbers is not none) > 30
 }
 
-// A rejected statement's events widen the grid for the rest of its run, which changes the steps.
+// Names enough new events to widen the grid, which once changed how later statements were narrowed.
+fn wide_contradiction() -> Text {
+  "x " + List.filled_by(200, i => "before y{i} and ").join("") + "before x"
+}
+
+test "an import saves the same bytes with its rejected statements as without them" (seed: u64) {
+  var rng = random.new(seed), world = World.new(), spared = World.new()
+  var texts = plain.random_tale(edit rng, 30, 90)
+  texts.insert(rng.below(40), wide_contradiction())
+  drafts = texts.map(text => Draft(if text.size % 2 == 0 { "Tale" } else { "Song" }, text))
+  var others = List<Draft>(), outcomes = List<Outcome>()
+  for at, outcome in world.add_all(drafts) {
+    if outcome is :rejected(_) { continue }
+    others.push(drafts[at])
+    outcomes.push(outcome)
+  }
+
+  expect spared.add_all(others) == outcomes
+  expect spared.encode() == world.encode()
+}
+
 test "a retraction takes the steps of a world that never saw a rejected statement" {
   var rng = random.new(each(1, 2, 3)), world = World.new(), expected = model.World.new()
-  wide = "x " + List.filled_by(200, i => "before y{i} and ").join("") + "before x"
   texts = plain.random_tale(edit rng, 30, 90)
-  for text in texts[..9] + [wide] + texts[9..] + ["e0 equals e0"] {
+  for text in texts[..9] + [wide_contradiction()] + texts[9..] + ["e0 equals e0"] {
     expect world.say(text).cited_numbers() == cited_by_model(expected.add(Draft("Tale", text)))
   }
 
@@ -232,7 +251,7 @@ test "a retraction takes the steps of a world that never saw a rejected statemen
   var fresh = World.new()
   for statement in expected.without([last]).statements { _ = fresh.say(statement.text) }
   fresh.load_ledger()
-  for a in 0..Event(fresh.room) {
+  for a in 0..Event(fresh.shelf.totals.event_count) {
     for b in 0..a {
       expect world.steps_between(a, b) == fresh.steps_between(a, b)
     }

@@ -26,6 +26,7 @@ pub type Narrower {
   pub readonly grid: Grid,
   pub readonly trail: List<Step> = [],
   links: List<List<Event>> = [],  // For each event, the other end of each step that links it.
+  link_limit: Size = 0,           // An event with more links than this is scanned.
 }
 
 // What a cell would hold if all but the first `step_count` steps were undone.
@@ -53,6 +54,9 @@ pub fn Narrower.new() -> Narrower { Narrower { grid: Grid.new() } }
 pub fn Narrower.make_room(edit self, event_count: Size) {
   @grid.make_room(event_count)
   @links.grow_to(@grid.rows.size, [])
+
+  // This doesn't go by the grid, which a rejected statement may have widened.
+  @link_limit = event_count.round_up(32) / cells_per_link
 }
 
 // Narrows the cells that the facts name. The first fact is to have the position `position`.
@@ -117,7 +121,7 @@ fn Narrower.spread(
   }
 
   found.clear()
-  if is_link or @links[via].size > @grid.rows.size / cells_per_link {
+  if is_link or @links[via].size > @link_limit {
     for second in 0..@grid.rows.size { found.push(Event(second)) }
   } else {
     found.extend(@links[via])
