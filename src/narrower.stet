@@ -2,6 +2,8 @@
 // in the same order, since those decide which statements are cited.
 //
 // The methods that return a Bool return false as soon as a cell has no relation left.
+part proofs/narrower
+
 import parallel
 import ./change { Change, by_fact, by_scan, was_linked }
 import ./common
@@ -47,30 +49,77 @@ pub type Narrower {
   laggards_of: (Event, Event, Int) = (0, 0, 0),  // Their hub and via, and the hub's touches then.
   found: List<Event> = [],                       // Scratch space for scans.
 }
+  claim @width <= @stride and @cells.size == @width * @stride
 
-pub fn Narrower.new() -> Narrower { Narrower {} }
+// A pair that the grid has no room for yet is blank.
+pub spec fn Narrower.cell(self, a: Event, b: Event) -> Mask {
+  if a < @width and b < @stride and @cells.get(a * @stride + b) is some(held) {
+    return held & anything
+  }
+
+  if a == b { Relation.equals.bit() } else { anything }
+}
+
+// The grid's two directions agree. That's only tested of one that has been read from a file.
+pub spec fn Narrower.is_mirrored(self) -> Bool {
+  (every a: Event, b: Event { @cell(b, a) == converse(@cell(a, b)) })
+    and every a: Event { @cell(a, a) & ~Relation.equals.bit() == nothing }
+}
+
+pub spec fn Narrower.has_masks_of(self, other: Narrower) -> Bool {
+  every a: Event, b: Event { @cell(a, b) == other.cell(a, b) }
+}
+
+pub fn Narrower.new() -> Narrower {
+  claim result.is_mirrored()
+
+  Narrower {}
+}
 
 // Says how many events there will be at most, so that the grid can grow to that in a few moves.
 pub fn Narrower.plan_for(edit self, event_count: Size) { @expected_count = event_count }
 
 // Says how many events there will be with the next facts.
 pub fn Narrower.make_room(edit self, event_count: Size) {
+  claim @has_masks_of(old self)
+
   width = width_for(event_count)
   @needed_width = width
   if width <= @width { return }
   if width > @stride { @widen(max(width, min(4 * width, @expected_count))) }
+  spec widened = self
   @cells.grow_to(width * @stride, anything)
-  for event in @width..width { @cells[event * @stride + event] = Relation.equals.bit() }
+  for event in @width..width {
+    invariant every a: Event, b: Event {
+      if a < width and b < @stride {
+        @cells[a * @stride + b] & anything
+          == if a == b and a >= event { anything } else { widened.cell(a, b) }
+      }
+    }
+
+    proof places_differ(Event(event), Event(event), @stride, width)
+    @cells[event * @stride + event] = Relation.equals.bit()
+  }
+
   @ties.grow_to(width, Ties {})
   @width = width
 }
 
 fn Narrower.widen(edit self, capacity: Size) {
+  proved require capacity > @stride
+  claim @width == old @width and @stride >= capacity
+  claim @has_masks_of(old self)
+
   // An odd number of blocks keeps a column's cells from crowding into a few sets of the cache.
   stride = (capacity.ceil_div(scan.block_size) | 1) * scan.block_size
   var cells = List<u16>()
   cells.reserve_exact(stride * stride)
   for event in 0..@width {
+    invariant cells.size == event * stride
+    invariant every a: Event, b: Event {
+      if a < event and b < stride { cells[a * stride + b] & anything == @cell(a, b) }
+    }
+
     cells.extend(@cells.chunk(event, @stride))
     cells.grow_by(stride - @stride, anything)
   }
@@ -135,6 +184,10 @@ pub inline fn Narrower.recall(edit self, a: Event, b: Event, allowed: Mask) {
 }
 
 pub fn Narrower.link(edit self, a: Event, b: Event) {
+  claim if (old self).is_mirrored() { @has_masks_of(old self) }
+
+  proof places_differ(a, b, @stride, @width)
+  proof places_differ(b, a, @stride, @width)
   held = @cells[@place(a, b)]
   @ties[a].link_count += 1
   @ties[b].link_count += 1
@@ -149,14 +202,32 @@ pub fn Narrower.link(edit self, a: Event, b: Event) {
 // Adds all of the facts, or none of them if they lead to a contradiction. The first is to have the
 // position `position`.
 pub fn Narrower.add(edit self, facts: [Fact], position: Size) -> Bool {
+  claim if (old self).is_mirrored() { @is_mirrored() and (result or @has_masks_of(old self)) }
+
   if @state(facts, position) and @settle() { return true }
-  for at in reverse 0..@changes.size { @undo(@changes[at]) }
+  for at in reverse 0..@changes.size {
+    invariant if (old self).is_mirrored() {
+      every a: Event, b: Event {
+        rewound(@cell(a, b), @changes[..at], a, b) == (old self).cell(a, b)
+      }
+    }
+
+    @undo(@changes[at])
+  }
+
   false
 }
 
 fn Narrower.undo(edit self, change: Change) {
+  claim every x: Event, y: Event {
+    @cell(x, y)
+      == after_setting((old self).cell(x, y), x, y, change.first, change.second, change.before())
+  }
+
   (first, second) = (change.first, change.second)
   for (event, other) in [(first, second), (second, first)] {
+    invariant @has_masks_of(old self)
+
     if not change.is_link() { break }
     @ties[event].link_count -= 1
     if not change.has(was_linked) {
@@ -183,9 +254,16 @@ pub fn Narrower.replay(edit self, facts: [Fact], position: Size, inferences: [In
 }
 
 fn Narrower.state(edit self, facts: [Fact], position: Size) -> Bool {
+  claim if (old self).is_mirrored() {
+    @is_mirrored() and every a: Event, b: Event { @origin(a, b) == (old self).cell(a, b) }
+  }
+
   @touch_base += 2 * @changes.size
   @changes.clear()
+  spec start = self
   for at, fact in facts {
+    invariant @follows(start)
+
     if not @narrow_cell(fact.first, fact.second, fact.allowed, u32(position + at), by_fact) {
       return false
     }
@@ -201,8 +279,12 @@ inline fn Narrower.touch_count(self, event: Event) -> Int {
 
 // Spreads each change, and the changes that those lead to.
 fn Narrower.settle(edit self) -> Bool {
+  claim @follows(old self)
+
   var next = 0
   while next < @changes.size {
+    invariant @follows(old self)
+
     change = @changes[next]
     next += 1
     (first, second) = (change.first, change.second)
@@ -248,6 +330,8 @@ inline fn Narrower.spread(
   mask: Mask,
   reads_column: Bool,
 ) -> Bool {
+  claim @follows(old self)
+
   if @has_many_links(via) { return @spread_by_scan(first, via) }
   @spread_along(first, via, mask, by_laggards: false, reads_column: reads_column)
 }
@@ -283,6 +367,8 @@ fn Narrower.find_laggards(edit self, hub: Event, via: Event) {
 
 // Narrows how `first` relates to every other event, by way of `via`.
 fn Narrower.spread_by_scan(edit self, first: Event, via: Event) -> Bool {
+  claim @follows(old self)
+
   (mask, size) = (@get(first, via), @width.round_up(scan.block_size))
   (onward, direct) = (@place(via, 0), @place(first, 0))
   @found.clear()
@@ -293,6 +379,8 @@ fn Narrower.spread_by_scan(edit self, first: Event, via: Event) -> Bool {
     edit @found,
   )
   for at in 0..@found.size {
+    invariant @follows(old self)
+
     second = @found[at]
     if at + 8 < @found.size { @cells.prefetch(@place(@found[at + 8], first)) }
     allowed = compose(mask, @cells[onward + second] & anything)
@@ -311,14 +399,20 @@ inline fn Narrower.spread_along(
   by_laggards: Bool,
   reads_column: Bool,
 ) -> Bool {
+  claim @follows(old self)
+
   var start = 0
   loop {
+    invariant @follows(old self)
+
     links =
       (if by_laggards { @laggards[..] } else { @ties[via].links[..] })[start..].first_items(64)
     if links.is_empty() { return true }
     var picked = @pick(first, mask, links, reads_column)
     is_last = links.size < 64
     while picked != 0 {
+      invariant @follows(old self)
+
       at = start + picked.trailing_zeros()
       picked &= picked - 1
       link = if by_laggards { @laggards[at] } else { @ties[via].links[at] }
@@ -370,6 +464,9 @@ inline fn Narrower.narrow_cell(
   source: u32,
   flags: u16,
 ) -> Bool {
+  proved require flags & anything == 0
+  claim @follows(old self)
+
   @narrow(first, second, @cells[@place(first, second)], allowed, source, flags)
 }
 
@@ -383,13 +480,25 @@ inline fn Narrower.narrow(
   source: u32,
   flags: u16,
 ) -> Bool {
+  proved require flags & anything == 0
+  proved require if @is_mirrored() and first < @width and second < @width {
+    held & anything == @cell(first, second)
+  }
+
+  claim @follows(old self)
+
   change = Change { first, second, source, allowed, packed: held | flags }
   if change.after() == change.before() { return true }
   @changes.push(change)
   @set(first, second, change.after(), held & linked)
+  proof setting_keeps_mirror(old self, self, first, second, change.after())
+  proof noted_change_is_undone(old self, self, change)
+  prove change.before() == held & anything and change.after() & ~change.before() == nothing
+  spec noted = self
   @touch(first, second)
   @touch(second, first)
   if change.is_link() { @link(first, second) }
+  prove if noted.is_mirrored() { @has_masks_of(noted) and @changes == noted.changes }
   change.after() != nothing
 }
 
@@ -400,6 +509,14 @@ inline fn Narrower.touch(edit self, event: Event, other: Event) {
 
 // `flag` is the cell's `linked` bit.
 inline fn Narrower.set(edit self, a: Event, b: Event, mask: Mask, flag: u16) {
+  proved require flag & anything == 0
+  claim a < @width and b < @width
+  claim every x: Event, y: Event {
+    @cell(x, y) == after_setting((old self).cell(x, y), x, y, a, b, mask)
+  }
+
+  proof places_differ(a, b, @stride, @width)
+  proof places_differ(b, a, @stride, @width)
   @cells[@place(b, a)] = converse(mask) | flag
   @cells[@place(a, b)] = mask | flag
   if flag != 0 { @copy_to_links(a, b) }

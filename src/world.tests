@@ -205,6 +205,27 @@ test "a statement that's added without the grid takes the steps that it would wi
   }
 }
 
+// The proof that a rejection puts the grid back starts from this.
+test "a grid that's read back agrees in both directions, and with the logs" (seed: u64) {
+  var rng = random.new(seed)
+  drafts = plain.random_tale(edit rng, 36, 60).map(text => Draft("Tale", text))
+  for run in [drafts[..50], drafts[50..54], drafts[54..]] {
+    store.change("world", may_create: true, (edit world) => not world.add_all(run).is_empty())
+    var world = store.read("world")
+    if run.size == 6 {
+      _ = world.retract([world.statements()[rng.below(20)].number])
+    }
+
+    world.load_narrower()
+    for a in 0..Event(world.shelf.totals.event_count) {
+      for b in 0..=a {
+        cell = world.cell(a, b)
+        expect world.narrower.get(a, b) == cell and world.narrower.get(b, a) == converse(cell)
+      }
+    }
+  }
+}
+
 test "small worlds answer and cite just as the model does" (seed: u64) {
   compare_with_model(seed, event_count: 20, size: 50)
 }
