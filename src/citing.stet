@@ -21,8 +21,12 @@ fn Rejection.traced(self, shelf: Shelf) -> Derivation {
   trace.behind(@changes, @time, (a, b) => shelf.steps_between(a, b, @time))
 }
 
-// Panics unless the ledger's facts bear a rejection out.
-pub fn check(shelf: Shelf, ledger: Ledger, rejection: Rejection) {
+// Returns the positions of statements that bear a rejection out, without looking for fewer.
+pub fn cite_roughly(shelf: Shelf, ledger: Ledger, rejection: Rejection) -> List<Size> {
+  claim if succeeds {
+    is_impossible(ledger.facts_of_each(result) + rejection.proposed)
+  }
+
   claim if succeeds {
     every timeline: Timeline {
       not (ledger.is_true_in(timeline) and timeline.satisfies(rejection.proposed))
@@ -32,6 +36,7 @@ pub fn check(shelf: Shelf, ledger: Ledger, rejection: Rejection) {
   traced = rejection.traced(shelf)
   owners = ledger.owners_of(traced.positions.filter(at => at < rejection.fact_count))
   insist(ledger, owners, rejection.proposed, traced.inferences)
+  owners
 }
 
 // Each list of statements can't be true together with what its rejection proposed, whatever else

@@ -8,7 +8,7 @@ import ./report { Report, Submissions }
 import ./sentence
 import ./store
 import ./tale { Draft }
-import ./world { UnknownStatement, World }
+import ./world { UnknownEvent, UnknownStatement, World }
 
 // Checks statements about when things happened, and traces contradictions to their stories.
 data Options {
@@ -136,7 +136,7 @@ fn main() -> u8 {
     message = match e {
       Trouble(trouble) => trouble.message
       sentence.Unreadable(mistake) => mistake.reason
-      report.UnknownEvent(event) => "no statement mentions {event.name}"
+      UnknownEvent(event) => "no statement mentions {event.name}"
       UnknownStatement(statement) => "there's no statement #{statement.number}"
       archive.Damaged(_) => "the world's file is damaged, or isn't a world"
       io.Error(error) => error.unquoted()

@@ -3,7 +3,7 @@ import ./relations { Relation, has }
 import ./sentence { word_for }
 import ./shelf { Statement }
 import ./tale { Draft }
-import ./world { World }
+import ./world { Answer, World }
 
 // Narrowing can miss a contradiction, so this is the only way to say that none turned up.
 const none_found = "No contradiction found, which doesn't prove that there is none."
@@ -92,21 +92,18 @@ fn contradiction(rows: [(Text, Text)]) -> Text {
   "Contradiction. {verdict}:\n{two_columns(rows)}\n"
 }
 
-pub data UnknownEvent { name: Text }
-
 // Lists the ways in which one event may still relate to another.
 pub fn answer(edit world: World, first_name: Str, second_name: Str, says_why: Bool) -> Text {
-  first = world.event(first_name) else fail UnknownEvent { name: first_name }
-  second = world.event(second_name) else fail UnknownEvent { name: second_name }
-  remaining = world.between(first, second)
+  Answer { remaining, reasons } = world.ask(first_name, second_name, will_show_reasons: says_why)
   rows = Relation.all
     .filter(relation => has(remaining, relation))
     .map(relation => (word_for(relation), meaning(relation, second_name)))
 
   var text = "How {first_name} may relate to {second_name} ({rows.size} of 13 not ruled out):\n"
   text.add(two_columns(rows))
-  reasons = if says_why { world.why(first, second) } else { [] }
-  if not reasons.is_empty() { text.add("The rest are ruled out by:\n{numbered(reasons)}") }
+  if says_why and not reasons.is_empty() {
+    text.add("The rest are ruled out by:\n{numbered(reasons)}")
+  }
 
   text + "What isn't ruled out may still be impossible.\n"
 }

@@ -49,10 +49,12 @@ test "a world that the first version saved has the same answers and reasons" (
   if each(false, true) { world = open(:memory(world.encode().flatten())) }
   expect world.next_number() == expected.next_number
   for asked in given.first_items(4) {
-    first = expected.event("e{asked.first}") else continue
-    second = expected.event("e{(asked.second + 1) % plain.few_events}") else continue
-    expect world.between(first, second) == expected.between(first, second)
-    expect world.why(first, second).map(statement => (statement.number, statement.text))
+    (a, b) = ("e{asked.first}", "e{(asked.second + 1) % plain.few_events}")
+    first = expected.event(a) else continue
+    second = expected.event(b) else continue
+    expect world.ask(a, b, will_show_reasons: false).remaining == expected.between(first, second)
+    expect world.ask(a, b, will_show_reasons: true).reasons
+        .map(statement => (statement.number, statement.text))
       == expected.why(first, second).map(statement => (statement.number, statement.text))
   }
 }
@@ -78,7 +80,7 @@ fn file_with(inferences: [u32]) -> List<u8> {
 
 test "a made-up inference rules nothing out" {
   var world = open(:memory(file_with([1, 0, 2])))
-  expect world.between(1, 2).count_ones() == 13
+  expect world.ask("b", "c", will_show_reasons: false).remaining.count_ones() == 13
   expect open(:memory(file_with([1, 1000, 2]))) fails Damaged {}
   expect open(:memory(file_with([1, 0]))) fails Damaged {}
 }

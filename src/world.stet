@@ -10,12 +10,14 @@ import ./citing
 import ./citing { Rejection }
 import ./fact { Event, Fact, Inference }
 import ./ledger { Ledger, is_struck }
+import ./meaning
+import ./meaning { Assertion, History, assertions_in }
 import ./narrower { Narrower }
 import ./relations { Mask, Relation, anything, compose, converse, nothing }
 import ./sentence { Sentence }
 import ./shelf { Shelf, Statement }
 import ./tale { Draft }
-import ./timeline { Timeline }
+import ./timeline { is_impossible }
 
 pub type Outcome =
   | accepted(number: Int, new_events: List<Text>)
@@ -118,26 +120,71 @@ fn World.load(edit self) {
   @index = index
 }
 
-// Returns the ways in which `first` may still relate to `second`.
-pub fn World.between(edit self, first: Event, second: Event) -> Mask {
-  // A relation is ruled out only when the statements exclude it.
-  claim if succeeds {
-    every timeline: Timeline {
-      if @ledger.is_true_in(timeline) { timeline.fits(first, second, result) }
+pub data UnknownEvent { name: Text }
+
+// The ways in which one event may still relate to another, and statements that exclude the rest.
+pub data Answer { remaining: Mask, reasons: List<Statement> }
+
+// It takes longer to find reasons that are few enough to be shown.
+pub fn World.ask(edit self, first: Str, second: Str, will_show_reasons: Bool) -> Answer {
+  // A relation is ruled out only when the reasons, as they're worded, exclude it on their own.
+  claim every history: History {
+    if succeeds and bears_out_all(history, result.reasons) {
+      history.fits(Assertion.of(first, second, result.remaining))
     }
   }
 
-  remaining = @cell(first, second)
-  rejection = @denial(first, second, remaining)
+  a = @event(first) else fail UnknownEvent { name: first }
+  b = @event(second) else fail UnknownEvent { name: second }
+  remaining = @cell(a, b)
+  denial = @denial(a, b, remaining)
   @load_ledger()
-  citing.check(@shelf, @ledger, rejection)
-  remaining
+  positions = if will_show_reasons {
+    citing.cite_each(@shelf, @ledger, [denial])[0]
+  } else {
+    citing.cite_roughly(@shelf, @ledger, denial)
+  }
+
+  otherwise = Assertion.of(first, second, anything & ~remaining)
+  Answer { remaining, reasons: @testify(positions, denial.proposed, [otherwise]) }
 }
 
-// Returns statements that together exclude every relation that `between` leaves out.
-pub fn World.why(edit self, first: Event, second: Event) -> List<Statement> {
-  citations = @cite([@denial(first, second, @cell(first, second))])
-  @shelf.statements(citations[0])
+spec fn bears_out_all(history: History, statements: [Statement]) -> Bool {
+  every statement in statements { history.bears_out(statement.text) }
+}
+
+// Returns the statements at these positions, whose facts conflict with `proposed`. It panics unless
+// their words conflict with `asserted` in the same way.
+fn World.testify(
+  self,
+  positions: [Size],
+  proposed: [Fact],
+  asserted: [Assertion],
+) -> List<Statement> {
+  proved require is_impossible(@ledger.facts_of_each(positions) + proposed)
+  claim every history: History {
+    if succeeds and bears_out_all(history, result) {
+      any assertion in asserted { not history.fits(assertion) }
+    }
+  }
+
+  cited = @shelf.statements(positions)
+  var said = List<Assertion>()
+  for statement in cited {
+    invariant every history: History {
+      if bears_out_all(history, cited) {
+        every assertion in said { history.fits(assertion) }
+      }
+    }
+
+    said.append(assertions_in(statement.text) else panic("only statements are saved"))
+  }
+
+  if not meaning.restate(said + asserted, @ledger.facts_of_each(positions) + proposed) {
+    panic("the cited statements' words should say what their facts do")
+  }
+
+  cited
 }
 
 // What the logs say of two events, which nothing has checked.
@@ -187,6 +234,20 @@ const most_waiting_changes = 1 << 20
 
 // Offers each draft in turn, and tells `visit` its position and what came of it, in the same order.
 pub fn World.add_each(edit self, drafts: [Draft], visit: fn(Size, Outcome)) {
+  // No history bears out both a rejected draft and the statements that are handed out with it.
+  claim before tell(at, outcome, _) {
+    at < drafts.size
+      and if outcome is :rejected(cited) {
+        every history: History {
+          not (bears_out_all(history, cited) and history.bears_out(drafts[at].text))
+        }
+      }
+  }
+
+  // Each draft's outcome is told once, in order.
+  claim before tell(at, _, _) { at == tell.calls.size }
+  claim if succeeds { tell.calls.size == drafts.size }
+
   if drafts.size > few_drafts {
     @load()
     var names = Set<Str>()
@@ -200,6 +261,8 @@ pub fn World.add_each(edit self, drafts: [Draft], visit: fn(Size, Outcome)) {
 
   var done = 0
   while done < drafts.size {
+    invariant tell.calls.size == done and done <= drafts.size
+
     var outcomes = List<Outcome>(), waiting = List<Rejection>(), change_count = 0
     for draft in drafts[done..] {
       outcome = @offer(draft, edit waiting)
@@ -212,17 +275,25 @@ pub fn World.add_each(edit self, drafts: [Draft], visit: fn(Size, Outcome)) {
     citations = @cite(waiting)
     var cited_count = 0
     for outcome in outcomes {
+      invariant tell.calls.size == done and done <= drafts.size
+
+      draft = drafts[done]
       if outcome is :rejected(_) {
-        visit(done, :rejected(@shelf.statements(citations[cited_count])))
+        asserted = assertions_in(draft.text) else panic("it has been read before")
+        cited = @testify(citations[cited_count], waiting[cited_count].proposed, asserted)
+        tell(done, :rejected(cited), visit)
         cited_count += 1
       } else {
-        visit(done, outcome)
+        tell(done, outcome, visit)
       }
 
       done += 1
     }
   }
 }
+
+// Claims can name this call, as they can't one of `visit` itself.
+fn tell(at: Size, outcome: Outcome, visit: fn(Size, Outcome)) { visit(at, outcome) }
 
 // If the draft is rejected, this leaves the citing to its caller, and adds what that needs to
 // `waiting`.

@@ -20,8 +20,14 @@ fn World.add_all(edit self, drafts: [Draft]) -> List<Outcome> {
 
 fn World.add(edit self, draft: Draft) -> Outcome { @add_all([draft])[0] }
 
-fn World.ask(edit self, first: Str, second: Str) -> Mask? {
-  @between(try @event(first), try @event(second))
+fn World.between(edit self, first: Str, second: Str) -> Mask {
+  @ask(first, second, will_show_reasons: false).remaining
+}
+
+fn World.why(edit self, first: Str, second: Str) -> List<Statement> {
+  answer = @ask(first, second, will_show_reasons: true)
+  expect answer.remaining == @between(first, second)
+  answer.reasons
 }
 
 fn Outcome.cited_numbers(self) -> List<Int>? {
@@ -35,7 +41,7 @@ test "a contradiction cites its own statements and no others" {
   expect world.say("plague during reign") == :accepted(2, ["plague"])
   expect world.say("exile meets return") == :accepted(3, ["return"])
   expect world.say("exile meets return") == :repeated(3)
-  expect world.ask("SIEGE", "return") == mask_of([:before])
+  expect world.between("SIEGE", "return") == mask_of([:before])
   expect world.say("return before reign").cited_numbers() == [1, 3]
 }
 
@@ -49,9 +55,9 @@ test "a rejected statement leaves none of its clauses or events behind" {
   _ = world.say("a before b")
   _ = world.say("c before b")
   expect world.say("a meets c and during ghost and after b").cited_numbers() == [1]
-  expect world.event("ghost") is none and world.ask("a", "c") == anything
+  expect world.event("ghost") is none and world.between("a", "c") == anything
   expect world.say("other after b") == :accepted(3, ["other"])
-  expect world.ask("a", "other") == mask_of([:before])
+  expect world.between("a", "other") == mask_of([:before])
 }
 
 test "answers, reasons and citations agree with the plain version" (given: [SmallFact; 12]) {
@@ -69,8 +75,8 @@ test "answers, reasons and citations agree with the plain version" (given: [Smal
 
   cells = plain.narrowed(few_events, accepted) else panic("a contradiction was missed")
   for asked in given.first_items(4) {
-    first = world.event("e{asked.first}") else continue
-    second = world.event("e{asked.second}") else continue
+    (first, second) = ("e{asked.first}", "e{asked.second}")
+    if world.event(first) is none or world.event(second) is none { continue }
     cell = cells[asked.first][asked.second]
     expect world.between(first, second) == cell
 
@@ -179,8 +185,8 @@ fn compare_with_model(seed: u64, event_count: Size, size: Size) {
     expect names.map(name => world.event(name)) == names.map(name => expected.event(name))
     first = world.event(names[0]) else continue
     second = world.event(names[1]) else continue
-    expect world.between(first, second) == expected.between(first, second)
-    expect world.why(first, second).map(statement => statement.number)
+    expect world.between(names[0], names[1]) == expected.between(first, second)
+    expect world.why(names[0], names[1]).map(statement => statement.number)
       == expected.why(first, second).map(statement => statement.number)
   }
 
@@ -279,19 +285,38 @@ test "a retraction takes the steps of a world that never saw a rejected statemen
   }
 }
 
+// Returns false if asking about a and b, or contradicting what's known of them, stops the program.
+fn is_believed(text: Str, fact: Fact, step: Fact) -> Bool {
+  way = each(0..3)
+  tasks.isolated(() => {
+    var world = World.new()
+    world.shelf.push(1, "Tale", text, [fact], ["a", "b"], [Change.of(step, 0, anything)])
+    match way {
+      0 => world.between("a", "b") == step.allowed
+      1 => world.why("a", "b").size == 1
+      else => world.say("a after b") is :rejected(_)
+    }
+  }) catch _ {
+    false
+  }
+}
+
+const a_before_b = Fact { first: 0, second: 1, allowed: mask_of([:before]) }
+
+test "a step that follows from a statement's words is given as an answer, and cited" {
+  expect is_believed("a before b", a_before_b, step: a_before_b)
+}
+
 test "a made-up step in a world's logs is never given as an answer" {
   sim.allow_panics(1)
-  answer = tasks.isolated(() => {
-    var world = World.new()
-    fact = Fact { first: 0, second: 1, allowed: mask_of([:before, :after]) }
-    made_up = Change.of(Fact { ..fact, allowed: mask_of([:before]) }, 0, anything)
-    world.shelf.push(1, "Tale", "a before or after b", [fact], ["a", "b"], [made_up])
-    some(world.between(0, 1))
-  }) catch _ {
-    none
-  }
+  fact = Fact { ..a_before_b, allowed: mask_of([:before, :after]) }
+  expect not is_believed("a before or after b", fact, step: a_before_b)
+}
 
-  expect answer is none
+test "facts that aren't what a statement's words say are never given as an answer" {
+  sim.allow_panics(1)
+  text = each("a before or after b", "b before a", "a before c", "a before")
+  expect not is_believed(text, a_before_b, step: a_before_b)
 }
 
 test "larger worlds answer and cite just as the model does" {
