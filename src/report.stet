@@ -1,7 +1,7 @@
 // Puts statements to a world, and words what comes of it.
+import ./entry { Statement }
 import ./relations { Relation, has }
 import ./sentence { word_for }
-import ./shelf { Statement }
 import ./tale { Draft }
 import ./world { Answer, World }
 

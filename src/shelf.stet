@@ -1,6 +1,8 @@
 // Says which column of an archive holds what, and how it's written.
 import ./archive { Addition, Archive, Source }
 import ./change { Change }
+import ./entry as entries
+import ./entry { Head, Mark, Statement }
 import ./fact { Event, Fact }
 import ./history
 import ./history { Guide, Log, Record }
@@ -24,12 +26,6 @@ type Column =
   | grid
 
 const first_log = Column.all.size
-
-// Its number stays the same for good, and isn't given to another statement.
-pub data Statement { number: Int, story: Text, text: Text }
-
-// How much there was of each thing at some time.
-pub data Mark { event_count: Size, step_count: Size, links_size: Size }
 
 // A statement, and how far the world had got before it.
 pub data Entry { statement: Statement, mark: Mark }
@@ -162,51 +158,29 @@ pub fn Shelf.push(
   @totals.step_count += changes.size
 }
 
-// An entry has its texts' sizes, its numbers, and its texts. If an earlier entry has the same
-// title, the title's size is 0, and the distance back to that entry follows.
 fn Shelf.push_entry(edit self, number: Int, story: Str, text: Str) {
-  (position, links_size) = (@end(), @archive.size(Int(Column.links)))
-  edit bytes = @archive.end_of(Int(Column.entries))
-  earlier = if @last_story is some((title, at)) and title == story { some(at) } else { none }
-  varint.put(edit bytes, text.size)
-  varint.put(edit bytes, if earlier is none { story.size } else { 0 })
-  if earlier is some(at) { varint.put(edit bytes, position - at) }
-  for part in [number, @totals.event_count, @totals.step_count, links_size] {
-    varint.put(edit bytes, part)
+  (position, mark) = (@end(), @mark_now())
+  distance = if @last_story is some((title, at)) and title == story {
+    some(Size(position - at))
+  } else {
+    none
   }
 
-  bytes.extend(text)
-  if earlier is none {
-    bytes.extend(story)
-    @last_story = (story, position)
-  }
+  entries.put(edit @archive.end_of(Int(Column.entries)), number, story, text, mark, distance)
+  if distance is none { @last_story = (story, position) }
 }
 
-// An entry's numbers take at most this many bytes.
-const most_entry_numbers_size = 7 * 10
-
 pub fn Shelf.entry(self, position: Size) -> Entry {
-  column = Int(Column.entries)
-  head = @archive.read(column, position, min(position + most_entry_numbers_size, @end()))
-  var at = 0
-  text_size = varint.read(head, edit at)
-  story_size = varint.read(head, edit at)
-  distance = if story_size == 0 { varint.read(head, edit at) } else { 0 }
-  number = varint.read(head, edit at)
-  event_count = varint.read(head, edit at)
-  step_count = varint.read(head, edit at)
-  links_size = varint.read(head, edit at)
-  text = @text_at(position + at, text_size)
-  story = if distance > 0 {
-    @entry(position - distance).statement.story
+  end = min(position + entries.most_head_size, @end())
+  head = Head.read(@archive.read(Int(Column.entries), position, end))
+  text = @text_at(position + head.size, head.text_size)
+  story = if head.distance > 0 {
+    @entry(position - head.distance).statement.story
   } else {
-    @text_at(position + at + text_size, story_size)
+    @text_at(position + head.size + head.text_size, head.story_size)
   }
 
-  Entry {
-    statement: Statement { number, story, text },
-    mark: Mark { event_count, step_count, links_size },
-  }
+  Entry { statement: Statement { number: head.number, story, text }, mark: head.mark }
 }
 
 // For more statements than this, one read of all the entries is quicker than a few for each.
@@ -239,7 +213,10 @@ pub fn Shelf.strike(edit self, position: Size) {
 
 // Returns how far the world had got before the statement at this position, or has now if it's none.
 pub fn Shelf.mark(self, position: Size?) -> Mark {
-  if position is some(at) { return @entry(at).mark }
+  if position is some(at) { @entry(at).mark } else { @mark_now() }
+}
+
+fn Shelf.mark_now(self) -> Mark {
   links_size = @archive.size(Int(Column.links))
   Mark { event_count: @totals.event_count, step_count: @totals.step_count, links_size }
 }

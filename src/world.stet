@@ -8,6 +8,7 @@ import ./archive { Addition }
 import ./change { Change }
 import ./citing
 import ./citing { Rejection }
+import ./entry { Statement }
 import ./fact { Event, Fact, Inference }
 import ./ledger { Ledger, is_struck }
 import ./meaning
@@ -15,7 +16,7 @@ import ./meaning { Assertion, History, assertions_in }
 import ./narrower { Narrower }
 import ./relations { Mask, Relation, anything, compose, converse, nothing }
 import ./sentence { Sentence }
-import ./shelf { Shelf, Statement }
+import ./shelf { Shelf }
 import ./tale { Draft }
 import ./timeline { is_impossible }
 

@@ -1,0 +1,51 @@
+// Why a number reads back, whatever is around it.
+part of varint
+
+spec fn encoding(number: Int) -> [u8] {
+  claim result.size > 0 and (number < 0 or result[result.size - 1] < 128)
+
+  if number < 128 {
+    [u8.wrap(number)]
+  } else {
+    [u8.wrap(number % 128 + 128)] + encoding(number / 128)
+  }
+}
+
+proof fn encoding_reads_back(bytes: [u8], at: Int, number: Int) {
+  require number >= 0, appears_at(bytes, encoding(number), at)
+  decreases number
+  claim number_at(bytes, at) == number and end_of(bytes, at) == at + encoding(number).size
+
+  prove bytes[at] == encoding(number)[0]
+
+  if number >= 128 {
+    prove every k in 0..encoding(number / 128).size {
+      encoding(number / 128)[k] == encoding(number)[k + 1]
+    }
+
+    encoding_reads_back(bytes, at + 1, number / 128)
+  }
+}
+
+pub proof fn numbers_move(part: [u8], whole: [u8], offset: Int) {
+  require appears_at(whole, part, offset)
+  claim every at in 0..part.size {
+    if end_of(part, at) <= part.size {
+      end_of(whole, offset + at) == offset + end_of(part, at)
+        and number_at(whole, offset + at) == number_at(part, at)
+    }
+  } by {
+    number_moves(part, whole, offset, at)
+  }
+}
+
+pub proof fn number_moves(part: [u8], whole: [u8], offset: Int, at: Int) {
+  require appears_at(whole, part, offset), at >= 0
+  decreases part.size - at
+  claim if end_of(part, at) <= part.size {
+    end_of(whole, offset + at) == offset + end_of(part, at)
+      and number_at(whole, offset + at) == number_at(part, at)
+  }
+
+  if at < part.size { number_moves(part, whole, offset, at + 1) }
+}
