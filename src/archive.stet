@@ -17,6 +17,9 @@ import ./varint
 
 pub data Damaged {}
 
+// What a file held when it was checked.
+type Contents = ProofOnly<List<u8>>
+
 pub type Source = memory(List<u8>) | file(io.File)
 
 pub fn Source.size(self) -> Size {
@@ -27,6 +30,8 @@ pub fn Source.size(self) -> Size {
 }
 
 pub fn Source.read(self, at: Size, size: Size) -> List<u8> {
+  claim if succeeds { result.size == size }
+
   match self {
     :memory(bytes) => copy (bytes.slice(at, at + size) else fail Damaged {})
     :file(file) => file.read_exact(at, size) else fail Damaged {}
@@ -40,15 +45,30 @@ fn Source.read_into(self, at: Size, edit into: [u8]) {
   }
 }
 
+// Each read so far has found what `contents` has there. No proof can know that a file stays as it
+// is, so this is a condition of the claims about what's saved.
+spec fn reads_agree_with(contents: [u8]) -> Bool {
+  (every Source.read(_, at, _) returned bytes { appears_at(contents, bytes, at) })
+    and every Source.read_into(_, at, into) returned _ { appears_at(contents, into, at) }
+}
+
 // Small enough to stay in the processor's cache between being read and being summed.
 const piece_size = 64 * 1024
 
-fn Source.checksum(self, from: Size, to: Size) -> u64 {
+// For the proofs, it adds the bytes to `seen`.
+fn Source.checksum(self, from: Size, to: Size, edit seen: Contents) -> u64 {
+  claim if succeeds { seen.size == old seen.size + to - from }
+
   var piece = List.filled(min(piece_size, to - from), u8(0)), sum: u64 = 0
-  for at in from..to by piece_size {
+  var at = from
+  while at < to {
+    invariant at <= to and seen.size == old seen.size + at - from
+
     size = min(piece_size, to - at)
     @read_into(at, edit piece[..size])
     sum = crc.crc64(sum, piece[..size])
+    seen = proof_only(seen + piece[..size])
+    at += size
   }
 
   sum
@@ -95,17 +115,23 @@ fn Header.read(source: Source) -> Header {
 }
 
 // Returns the extent that the file has.
-fn Header.check(self, source: Source) -> Extent {
+fn Header.check(self, source: Source, edit seen: Contents) -> Extent {
+  claim if succeeds { seen.size == result.size }
+
   size = u64(source.size())
   is_interrupted = @begun == @ended +% turn_step
   if not is_interrupted and self != Header.at_rest(@begun, @intended) { fail Damaged {} }
-  if size == @intended.size and source.has(@intended) { return @intended }
+  if size == @intended.size and source.has(@intended, edit seen) { return @intended }
   is_cut_off = is_interrupted and (size == @settled.size or @settled.size < size <= @intended.size)
-  if is_cut_off and source.has(@settled) { @settled } else { fail Damaged {} }
+  if is_cut_off and source.has(@settled, edit seen) { @settled } else { fail Damaged {} }
 }
 
-fn Source.has(self, extent: Extent) -> Bool {
-  extent.size >= header_size and @checksum(header_size, Size(extent.size)) == extent.checksum
+fn Source.has(self, extent: Extent, edit seen: Contents) -> Bool {
+  claim if succeeds and result { seen.size == extent.size }
+
+  seen = proof_only(repeated_byte(0, header_size))  // Nothing reads the header again.
+  extent.size >= header_size
+    and @checksum(header_size, Size(extent.size), edit seen) == extent.checksum
 }
 
 pub fn is_archive(source: Source) -> Bool {
@@ -121,18 +147,42 @@ pub type Archive {
   extent: Extent = Extent { size: 0, checksum: 0 },
   turn: u8 = 0,
   pub readonly was_interrupted: Bool = false,
+  contents: Contents = proof_only([]),
+}
+  claim every start in @starts { start <= @contents.size }
+  claim every at in 1..@starts.size { @starts[at - 1] <= @starts[at] }
+
+// The file still has what it had when it was opened, wherever it has been read.
+pub spec fn Archive.is_steady(self) -> Bool { reads_agree_with(@contents) }
+
+pub spec fn Archive.has_file_of(self, other: Archive) -> Bool { @contents == other.contents }
+
+pub spec fn Archive.stored(self, column: Int) -> [u8] {
+  if 0 <= column < @starts.size - 1 { @contents[@starts[column]..@starts[column + 1]] } else { [] }
 }
 
-pub fn Archive.new() -> Archive { Archive {} }
+pub spec fn Archive.column(self, column: Int) -> [u8] {
+  @stored(column) + if 0 <= column < @fresh.size { @fresh[column] } else { [] }
+}
+
+pub fn Archive.new() -> Archive {
+  claim every column: Int { result.column(column) == [] }
+
+  Archive {}
+}
 
 pub fn Archive.open(take source: Source) -> Archive {
   header = Header.read(source)
-  extent = header.check(source)
+  var contents: Contents = proof_only([])
+  extent = header.check(source, edit contents)
   directory = source.read(header_size + 8, Size(source.read(header_size, 8).load_le64(0)))
   var starts = List<Size>(), end = header_size + 8 + directory.size, at = 0
   starts.reserve_exact(directory.size + 1)
   starts.push(end)
   while at < directory.size {
+    invariant every start in starts { start <= end }
+    invariant every later in 1..starts.size { starts[later - 1] <= starts[later] }
+
     end += varint.read(directory, edit at)
     starts.push(end)
   }
@@ -144,6 +194,7 @@ pub fn Archive.open(take source: Source) -> Archive {
     extent,
     turn: header.begun,
     was_interrupted: header.begun != header.ended,
+    contents,
   }
 
   at = 0
@@ -197,9 +248,17 @@ pub fn Archive.fresh_part(self, column: Size) -> [u8] {
   if column < @fresh.size { @fresh[column] } else { [] }
 }
 
-pub fn Archive.size(self, column: Size) -> Size { @stored_size(column) + @fresh_part(column).size }
+pub fn Archive.size(self, column: Size) -> Size {
+  claim result == @column(column).size
+
+  @stored_size(column) + @fresh_part(column).size
+}
 
 pub fn Archive.read(self, column: Size, from: Size, to: Size) -> List<u8> {
+  claim if succeeds and @is_steady() {
+    from <= to <= @column(column).size and result == @column(column)[from..to]
+  }
+
   stored = @stored_size(column)
   if from >= stored { return copy @fresh_part(column)[from - stored..to - stored] }
   if to <= stored { return @source.read(@starts[column] + from, to - from) }
@@ -209,7 +268,21 @@ pub fn Archive.read(self, column: Size, from: Size, to: Size) -> List<u8> {
   bytes
 }
 
-pub fn Archive.whole(self, column: Size) -> List<u8> { @read(column, 0, @size(column)) }
+pub fn Archive.whole(self, column: Size) -> List<u8> {
+  claim if succeeds and @is_steady() { result == @column(column) }
+
+  @read(column, 0, @size(column))
+}
+
+// Returns an archive that has just one of the columns, all in memory.
+pub fn Archive.excerpt(self, column: Size) -> Archive {
+  claim if succeeds { result.has_file_of(self) }
+  claim if succeeds and @is_steady() { result.column(column) == @column(column) }
+
+  var excerpt = Archive { contents: @contents }
+  excerpt.end_of(column).append(@whole(column))
+  excerpt
+}
 
 // Returns the end of a column, to add to.
 pub fn Archive.end_of(edit self, column: Size) -> edit List<u8> {
@@ -220,8 +293,23 @@ pub fn Archive.end_of(edit self, column: Size) -> edit List<u8> {
 // Reads all of each column into memory, apart from one that's left empty. The file can't be
 // added to after that.
 pub fn Archive.load(edit self, except: Size) {
+  claim @has_file_of(old self)
+  claim if succeeds { @is_loaded() }
+  claim if succeeds and @is_steady() {
+    every column: Int {
+      column == except or @column(column) == (old self).column(column)
+    }
+  }
+
   @fresh.grow_to(@starts.size - 1, [])
+  spec grown = self
   for column in 0..@starts.size - 1 {
+    invariant @fresh.size == grown.fresh.size and @starts == grown.starts and @has_file_of(grown)
+    invariant every later in column..@fresh.size { @fresh[later] == grown.fresh[later] }
+    invariant if @is_steady() {
+      every done in 0..column { done == except or @fresh[done] == grown.column(done) }
+    }
+
     if column != except { @fresh[column] = @whole(column) }
   }
 

@@ -1,8 +1,8 @@
 // Says which column of an archive holds what, and how it's written.
 import ./archive { Addition, Archive, Source }
 import ./change { Change }
-import ./entry as entries
-import ./entry { Head, Mark, Statement }
+import ./entry
+import ./entry { Head, Mark, Statement, wording_at }
 import ./fact { Event, Fact }
 import ./history
 import ./history { Guide, Log, Record }
@@ -50,6 +50,11 @@ pub type Shelf {
   writer: history.Writer = history.Writer(),
   last_story: (Text, Size)? = none,  // A story's title, and the latest entry that spells it out.
 }
+
+// The file still has what it had when it was opened, wherever it has been read.
+pub spec fn Shelf.is_steady(self) -> Bool { @archive.is_steady() }
+
+pub spec fn Shelf.entries(self) -> [u8] { @archive.column(Int(Column.entries)) }
 
 pub fn Shelf.new() -> Shelf { Shelf { archive: Archive(), totals: Totals {} } }
 
@@ -166,13 +171,22 @@ fn Shelf.push_entry(edit self, number: Int, story: Str, text: Str) {
     none
   }
 
-  entries.put(edit @archive.end_of(Int(Column.entries)), number, story, text, mark, distance)
+  entry.put(edit @archive.end_of(Int(Column.entries)), number, story, text, mark, distance)
   if distance is none { @last_story = (story, position) }
 }
 
 pub fn Shelf.entry(self, position: Size) -> Entry {
-  end = min(position + entries.most_head_size, @end())
+  claim if succeeds and @is_steady() and wording_at(@entries(), position) is some(wording) {
+    result.statement.wording() == wording
+  }
+
+  proof unfold wording_at(@entries(), position)
+  end = min(position + entry.most_head_size, @end())
   head = Head.read(@archive.read(Int(Column.entries), position, end))
+  proof if @is_steady() {
+    entry.sizes_move(@entries()[position..end], @entries(), position, 0)
+  }
+
   text = @text_at(position + head.size, head.text_size)
   story = if head.distance > 0 {
     @entry(position - head.distance).statement.story
@@ -187,16 +201,40 @@ pub fn Shelf.entry(self, position: Size) -> Entry {
 const few_statements = 200
 
 pub fn Shelf.statements(self, positions: [Size]) -> List<Statement> {
-  if positions.size <= few_statements or @is_loaded() {
-    return positions.map(position => @entry(position).statement)
+  claim if succeeds { result.size == positions.size }
+  claim if succeeds and @is_steady() { are_at(@entries(), positions, result) }
+
+  if positions.size <= few_statements or @is_loaded() { return @read_each(positions) }
+  Shelf { archive: @archive.excerpt(Int(Column.entries)), totals: Totals {} }.read_each(positions)
+}
+
+pub spec fn are_at(entries: [u8], positions: [Size], statements: [Statement]) -> Bool {
+  statements.size == positions.size and every at, position in positions {
+    if wording_at(entries, position) is some(wording) { statements[at].wording() == wording }
+  }
+}
+
+fn Shelf.read_each(self, positions: [Size]) -> List<Statement> {
+  claim if succeeds { result.size == positions.size }
+  claim if succeeds and @is_steady() { are_at(@entries(), positions, result) }
+
+  var statements = List<Statement>()
+  statements.reserve_exact(positions.size)
+  for at, position in positions {
+    invariant statements.size == at
+    invariant if @is_steady() { are_at(@entries(), positions[..at], statements) }
+
+    statements.push(@entry(position).statement)
   }
 
-  var loaded = Shelf()
-  loaded.archive.end_of(Int(Column.entries)).append(@archive.whole(Int(Column.entries)))
-  positions.map(position => loaded.entry(position).statement)
+  statements
 }
 
 fn Shelf.text_at(self, at: Size, size: Size) -> Text {
+  claim if succeeds and @is_steady() {
+    at + size <= @entries().size and result == @entries()[at..at + size]
+  }
+
   @archive.read(Int(Column.entries), at, at + size).into_text() else panic("only text is saved")
 }
 
