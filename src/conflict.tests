@@ -16,7 +16,7 @@ test "trimming drops just the statements that the model's does" (
       expect trimmed == model.trim(proposed, owners, cited => ledger.facts_of(cited))
     } else {
       expect plain.narrowed(few_events, facts + proposed) is not none
-      for fact in proposed { ledger.push(owner, fact) }
+      ledger.push(owner, proposed)
       owners.push(owner)
       facts.extend(proposed)
     }

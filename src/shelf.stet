@@ -144,10 +144,7 @@ pub fn Shelf.push(
   @has_current_grid = false
   position = @end()
   @push_entry(number, story, text)
-  for fact in facts {
-    ledger.put(edit @archive.end_of(Int(Column.facts)), position, fact)
-  }
-
+  ledger.put(edit @archive.end_of(Int(Column.facts)), position, facts)
   for key in new_keys { @archive.end_of(Int(Column.names)).extend("{key}\n") }
   edit links = @archive.end_of(Int(Column.links))
   for change in changes {

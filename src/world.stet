@@ -427,9 +427,7 @@ fn World.enter(edit self, story: Str, text: Str, facts: [Fact], new_keys: [Text]
     for key in new_keys { index.events[key] = Event(index.events.size) }
   }
 
-  if @has_ledger() {
-    for fact in facts { @ledger.push(position, fact) }
-  }
+  if @has_ledger() { @ledger.push(position, facts) }
 }
 
 // Puts back a statement that was saved with its inferences. Returns false if they don't fit.
@@ -470,7 +468,16 @@ pub fn World.retract(edit self, numbers: [Int]) -> List<Statement> {
 
 fn World.position_of(edit self, number: Int) -> Size? {
   @load_ledger()
-  at = @ledger.first_not(position => @shelf.entry(position).statement.number < number)
+  var at: Size = 0, high = @ledger.size()
+  while at < high {
+    middle = (at + high) / 2
+    if @shelf.entry(@ledger.owner(middle)).statement.number < number {
+      at = middle + 1
+    } else {
+      high = middle
+    }
+  }
+
   if at == @ledger.size() { return none }
   position = @ledger.owner(at)
   is_there = @shelf.entry(position).statement.number == number and not is_struck(@ledger.fact(at))
