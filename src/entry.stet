@@ -102,15 +102,22 @@ pub fn Head.read(bytes: [u8]) -> Head {
   Head { text_size, story_size, distance, number, mark, size: at }
 }
 
-// If there's a distance, the entry that far back has to have the same title.
-pub fn put(edit bytes: List<u8>, number: Size, story: Str, text: Str, mark: Mark, distance: Size?) {
+// If there's a distance, the entry that far back has to have the same title. For the claim,
+// `stored` is what the file has before `bytes`.
+pub fn put(
+  edit bytes: List<u8>,
+  number: Size,
+  story: Str,
+  text: Str,
+  mark: Mark,
+  distance: Size?,
+  stored: ProofOnly<List<u8>>,
+) {
+  spec position = stored.size + old bytes.size
   require not story.is_empty()
   claim (old bytes).is_prefix_of(bytes)
-  claim every before: List<u8> {
-    if distance is none
-        or has_title(before + old bytes, before.size + old bytes.size - (distance else 0), story) {
-      wording_at(before + bytes, before.size + old bytes.size) == Wording { number, story, text }
-    }
+  claim if distance is none or has_title(stored + old bytes, position - (distance else 0), story) {
+    wording_at(stored + bytes, position) == Wording { number, story, text }
   }
 
   varint.put(edit bytes, text.size)
@@ -124,19 +131,10 @@ pub fn put(edit bytes: List<u8>, number: Size, story: Str, text: Str, mark: Mark
   proof unfold sizes_at(bytes, old bytes.size)
   bytes.extend(text)
   if distance is none { bytes.extend(story) }
-  prove every before: List<u8> {
-    if distance is none
-        or has_title(before + old bytes, before.size + old bytes.size - (distance else 0), story) {
-      wording_at(before + bytes, before.size + old bytes.size) == Wording { number, story, text }
-    }
-  } by {
-    sizes_move(head, before + bytes, before.size, old bytes.size)
-    wording_stays(
-      before + old bytes,
-      before + bytes,
-      before.size + old bytes.size - (distance else 0),
-    )
-    unfold wording_at(before + bytes, before.size + old bytes.size)
+  proof {
+    sizes_move(head, stored + bytes, stored.size, old bytes.size)
+    wording_stays(stored + old bytes, stored + bytes, position - (distance else 0))
+    unfold wording_at(stored + bytes, position)
   }
 }
 

@@ -10,9 +10,9 @@ import ./timeline { Timeline }
 // mask in its low 13 bits and the owner above them.
 pub type Ledger { pub readonly bytes: List<u8> = [] }
 
-const record_size = 16
+pub const record_size = 16
 
-pub spec data Record { owner: Size, fact: Fact }
+pub spec data Record { owner: Int, fact: Fact }
 
 pub spec fn records_in(bytes: [u8]) -> [Record] {
   opaque
@@ -28,7 +28,7 @@ spec fn record_at(bytes: [u8], start: Int) -> Record {
   word = bytes.load_le64(start + 8)
   (first, second) = (bytes.load_le32(start), bytes.load_le32(start + 4))
   Record {
-    owner: Size(word >> 13),
+    owner: Int(word >> 13),
     fact: Fact { first, second, allowed: u16.wrap(word) & anything },
   }
 }
@@ -48,7 +48,7 @@ pub spec fn is_live(records: [Record], owner: Int) -> Bool {
   any record in records { record.owner == owner and not is_struck(record.fact) }
 }
 
-pub spec fn owned_by(owner: Size, facts: [Fact]) -> [Record] {
+pub spec fn owned_by(owner: Int, facts: [Fact]) -> [Record] {
   facts.map(fact => Record { owner, fact })
 }
 

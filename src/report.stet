@@ -30,7 +30,7 @@ pub fn submit(edit world: World, submissions: Submissions, will_save: Bool) -> R
   var text = "", numbers = List<Int>(), new_events = List<Text>(), repeated = 0, rejected = 0
   var unsaved = List<Size>()  // For each new number, its draft.
   first_number = world.next_number()
-  world.add_each(drafts, (at, outcome) => match outcome {
+  _ = world.add_each(drafts, (at, outcome) => match outcome {
     :accepted(number, names) => {
       numbers.push(number)
       new_events.extend(names)

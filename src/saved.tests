@@ -6,7 +6,7 @@ with Fs, Disk, FileInfo, FileControl = FakeDisk.new()
 
 fn file_of(texts: [Text]) -> List<u8> {
   var world = World.new()
-  world.add_each(texts.map(text => Draft("Tale", text)), (_, _) => {})
+  _ = world.add_each(texts.map(text => Draft("Tale", text)), (_, _) => {})
   world.encode().flatten()
 }
 

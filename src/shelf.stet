@@ -2,13 +2,15 @@
 import ./archive { Addition, Archive, Source }
 import ./change { Change }
 import ./entry
-import ./entry { Head, Mark, Statement, wording_at }
+import ./entry { Head, Mark, Statement, Wording, wording_at }
 import ./fact { Event, Fact }
 import ./history
 import ./history { Guide, Log, Record }
 import ./ledger
-import ./ledger { Ledger }
+import ./ledger { Ledger, is_struck, owned_by }
 import ./narrower { Narrower, width_for }
+import ./register
+import ./register { Register }
 import ./relations { Mask, anything, converse }
 import ./rows
 import ./trace { TimedStep }
@@ -56,7 +58,24 @@ pub spec fn Shelf.is_steady(self) -> Bool { @archive.is_steady() }
 
 pub spec fn Shelf.entries(self) -> [u8] { @archive.column(Int(Column.entries)) }
 
-pub fn Shelf.new() -> Shelf { Shelf { archive: Archive(), totals: Totals {} } }
+pub spec fn Shelf.register(self) -> Register {
+  Register {
+    entries: @entries(),
+    facts: @archive.column(Int(Column.facts)),
+    struck: @archive.column(Int(Column.struck)),
+    fact_count: @totals.fact_count,
+    next_number: @totals.next_number,
+    last_story: @last_story,
+  }
+}
+
+pub spec fn Shelf.has_file_of(self, other: Shelf) -> Bool { @archive.has_file_of(other.archive) }
+
+pub fn Shelf.new(next_number: Int = 1) -> Shelf {
+  claim result.register().is_sound() and result.register().records().is_empty()
+
+  Shelf { archive: Archive(), totals: Totals { next_number } }
+}
 
 pub fn Shelf.open(take source: Source) -> Shelf {
   archive = Archive.open(source)
@@ -91,6 +110,9 @@ fn Totals.encode(self) -> List<u8> {
 
 // Loads the shelf, and puts the grid of a narrower that has taken all of its steps on it.
 pub fn Shelf.keep_grid(edit self, take narrower: Narrower) {
+  claim @has_file_of(old self)
+  claim if succeeds and @is_steady() { @register() == (old self).register() }
+
   count = @totals.event_count
   var grid = List.filled(8 * (count + 1), u8(0))
   for event in 0..count {
@@ -124,6 +146,10 @@ pub fn Shelf.was_interrupted(self) -> Bool { @archive.was_interrupted }
 
 // Reads everything into memory but the grid, which can't be asked for afterward.
 pub fn Shelf.load(edit self) {
+  claim @has_file_of(old self)
+  claim if succeeds { @is_loaded() }
+  claim if succeeds and @is_steady() { @register() == (old self).register() }
+
   @archive.load(except: Int(Column.grid))
   @archive.fresh.grow_to(first_log + @totals.event_count, [])
 }
@@ -141,11 +167,35 @@ pub fn Shelf.push(
   new_keys: [Text],
   changes: [Change],
 ) {
+  spec was = (old self).register()
+  claim @has_file_of(old self) and @totals.next_number == max(was.next_number, number + 1)
+  claim if was.is_sound() and was.is_below(number) {
+    @register().is_sound()
+      and @register().is_below(number + 1)
+      and @register().records() == was.records() + owned_by(was.entries.size, facts)
+      and if any fact in facts { not is_struck(fact) } {
+        @register().adds(was, Wording { number, story, text })
+      }
+  }
+
   @has_current_grid = false
   position = @end()
   @push_entry(number, story, text)
   ledger.put(edit @archive.end_of(Int(Column.facts)), position, facts)
-  for key in new_keys { @archive.end_of(Int(Column.names)).extend("{key}\n") }
+  @totals.fact_count += facts.size
+  @totals.next_number = max(@totals.next_number, number + 1)
+  proof if was.is_sound() and was.is_below(number) {
+    register.after_adding(was, @register(), Wording { number, story, text }, facts)
+  }
+
+  @push_steps(new_keys, changes)
+}
+
+fn Shelf.push_steps(edit self, new_keys: [Text], changes: [Change]) {
+  claim @has_file_of(old self) and @register() == (old self).register()
+
+  edit names = @archive.end_of(Int(Column.names))
+  for key in new_keys { names.extend("{key}\n") }
   edit links = @archive.end_of(Int(Column.links))
   for change in changes {
     if not change.is_link() { continue }
@@ -156,11 +206,21 @@ pub fn Shelf.push(
   @totals.event_count += new_keys.size
   @archive.fresh.grow_to(first_log + @totals.event_count, [])
   @writer.add(edit @archive.fresh[first_log..], changes, @totals.step_count)
-  @totals.fact_count += facts.size
   @totals.step_count += changes.size
 }
 
 fn Shelf.push_entry(edit self, number: Int, story: Str, text: Str) {
+  spec was = (old self).register()
+  claim @has_file_of(old self)
+  claim @register() == Register { ..was, entries: @entries(), last_story: @last_story }
+  claim was.entries.is_prefix_of(@entries())
+  claim if was.is_sound() {
+    wording_at(@entries(), was.entries.size) == Wording { number, story, text }
+  }
+
+  claim @last_story == was.last_story
+    or (@last_story is some((title, at)) and title == story and at == was.entries.size)
+
   (position, mark) = (@end(), @mark_now())
   distance = if @last_story is some((title, at)) and title == story {
     some(Size(position - at))
@@ -168,7 +228,20 @@ fn Shelf.push_entry(edit self, number: Int, story: Str, text: Str) {
     none
   }
 
-  entry.put(edit @archive.end_of(Int(Column.entries)), number, story, text, mark, distance)
+  stored: ProofOnly<List<u8>> = proof_only(@archive.stored(Int(Column.entries)))
+  edit bytes = @archive.end_of(Int(Column.entries))
+  prove stored + bytes == was.entries
+  prove if was.is_sound() and distance is some(back) {
+    entry.has_title(stored + bytes, stored.size + bytes.size - back, story)
+  }
+
+  entry.put(edit bytes, number, story, text, mark, distance, stored)
+  prove if was.is_sound() {
+    wording_at(stored + bytes, was.entries.size) == Wording { number, story, text }
+  }
+
+  spec longer = stored + bytes
+  prove @entries() == longer
   if distance is none { @last_story = (story, position) }
 }
 
@@ -236,9 +309,27 @@ fn Shelf.text_at(self, at: Size, size: Size) -> Text {
 }
 
 pub fn Shelf.read_ledger(self) -> Ledger {
+  claim if succeeds and @is_steady() and @register().is_sound() {
+    result.records() == @register().records() and ledger.has_whole_records(result.bytes)
+  }
+
   var found = Ledger(@archive.whole(Int(Column.facts))), at = 0
   struck = @archive.whole(Int(Column.struck))
-  while at < struck.size { found.strike(varint.read(struck, edit at)) }
+  spec whole = found
+  spec var done: List<Int> = []
+  proof unfold @register().records()
+  while at < struck.size {
+    invariant found.bytes.size == whole.bytes.size
+    invariant varint.numbers_from(struck, 0) == done + varint.numbers_from(struck, at)
+    invariant if ledger.is_in_order(whole.records()) {
+      found.records() == ledger.struck_out(whole.records(), done)
+    }
+
+    position = varint.read(struck, edit at)
+    found.strike(position)
+    spec done = done + [position]
+  }
+
   found
 }
 

@@ -18,6 +18,17 @@ pub spec fn end_of(bytes: [u8], at: Int) -> Int {
   if (bytes.get(at) else 0) < 128 { at + 1 } else { end_of(bytes, at + 1) }
 }
 
+// The numbers from this place to the end.
+pub spec fn numbers_from(bytes: [u8], at: Int) -> [Int] {
+  decreases bytes.size - at
+
+  if at >= bytes.size {
+    []
+  } else {
+    [number_at(bytes, at)] + numbers_from(bytes, end_of(bytes, at))
+  }
+}
+
 // `later` has the whole numbers of `bytes`, in the same places.
 pub spec fn keeps_numbers(bytes: [u8], later: [u8]) -> Bool {
   every at in 0..bytes.size {

@@ -2,20 +2,25 @@
 //
 // A world is a shelf, most of which usually stays on the disk, and whatever a command has needed to
 // work out from that so far.
+part proofs/world
+
 import unicode
 import xxh
 import ./archive { Addition }
 import ./change { Change }
 import ./citing
 import ./citing { Rejection }
-import ./entry { Statement }
+import ./entry { Statement, Wording, wording_at }
 import ./fact { Event, Fact, Inference }
-import ./ledger { Ledger, is_struck }
+import ./ledger
+import ./ledger { Ledger, has_whole_records, is_live, is_struck }
 import ./meaning
 import ./meaning { Assertion, History, assertions_in }
 import ./narrower { Narrower }
+import ./register { Register }
 import ./relations { Mask, Relation, anything, compose, converse, nothing }
 import ./sentence { Sentence }
+import ./shelf
 import ./shelf { Shelf }
 import ./tale { Draft }
 import ./timeline { is_impossible }
@@ -44,10 +49,32 @@ fn Index.add(edit self, story: Str, text: Str, position: Size) {
   while @positions.get_or_insert(hash, position) != position { hash +%= 1 }
 }
 
+pub spec fn World.register(self) -> Register { @shelf.register() }
+
+pub spec fn World.has(self, statement: Statement) -> Bool { @register().has(statement.wording()) }
+
+// The condition of the claims about which statements a world has. Its register is as the program
+// leaves it, its ledger is unread or up to date, and its file hasn't changed under it.
+pub spec fn World.is_sound(self) -> Bool {
+  @register().is_sound()
+    and (@ledger.bytes.is_empty() or @has_current_ledger())
+    and @shelf.is_steady()
+}
+
+spec fn World.has_current_ledger(self) -> Bool {
+  has_whole_records(@ledger.bytes) and @ledger.records() == @register().records()
+}
+
+// If `earlier` was sound, so is this, and it has the same statements and the same next number.
+pub spec fn World.keeps(self, earlier: World) -> Bool {
+  @shelf.has_file_of(earlier.shelf)
+    and if earlier.is_sound() { @is_sound() and @register() == earlier.register() }
+}
+
 pub fn World.new(next_number: Int = 1) -> World {
-  var shelf = Shelf()
-  shelf.totals.next_number = next_number
-  World.of(shelf)
+  claim result.is_sound() and every statement: Statement { not result.has(statement) }
+
+  World { shelf: Shelf(next_number) }
 }
 
 pub fn World.of(take shelf: Shelf) -> World { World { shelf } }
@@ -61,6 +88,8 @@ pub fn World.encode(take self) -> List<List<u8>> {
 
 // Trades the narrower and the index for the saved form of the grid, which is far smaller.
 fn World.put_away(edit self) {
+  claim if succeeds { @keeps(old self) }
+
   if @shelf.has_current_grid { return }
   @load_narrower()
   (@has_narrower, @index) = (false, none)
@@ -89,13 +118,44 @@ fn World.event_with_key(self, key: Str) -> Event? {
 }
 
 pub fn World.statements(edit self) -> List<Statement> {
+  claim never uses files except [files.read]
+  claim if succeeds { @keeps(old self) }
+
+  // It lists just the statements that the world has, once each, in order of their numbers.
+  claim if succeeds and (old self).is_sound() {
+    (every statement in result { @has(statement) })
+      and (every wording: Wording {
+        if @register().has(wording) {
+          any statement in result { statement.wording() == wording }
+        }
+      })
+      and every at in 1..result.size { result[at - 1].number < result[at].number }
+  }
+
   @load_ledger()
   @shelf.statements(@ledger.statements())
+}
+
+// Returns the statements at these positions, and panics if one has been retracted.
+fn World.quote(self, positions: [Size]) -> List<Statement> {
+  claim if succeeds and @is_sound() {
+    shelf.are_at(@register().entries, positions, result)
+      and every statement in result { @has(statement) }
+  }
+
+  if not positions.all(position => @ledger.has(position)) {
+    panic("only the world's statements are quoted")
+  }
+
+  @shelf.statements(positions)
 }
 
 fn World.has_ledger(self) -> Bool { @ledger.size() == @shelf.totals.fact_count }
 
 fn World.load_ledger(edit self) {
+  claim if succeeds { @keeps(old self) }
+  claim if succeeds and (old self).is_sound() { @has_current_ledger() }
+
   if not @has_ledger() { @ledger = @shelf.read_ledger() }
 }
 
@@ -107,6 +167,8 @@ fn World.load_narrower(edit self, new_event_count: Size = 0) {
 
 // Reads all of the world, for work that's going to need much of it.
 fn World.load(edit self) {
+  claim if succeeds { @keeps(old self) }
+
   if @index is not none { return }
   @load_narrower()
   @load_ledger()
@@ -134,6 +196,14 @@ pub fn World.ask(edit self, first: Str, second: Str, will_show_reasons: Bool) ->
       history.fits(Assertion.of(first, second, result.remaining))
     }
   }
+
+  // The reasons are statements that the world has.
+  claim if succeeds and (old self).is_sound() {
+    every reason in result.reasons { @has(reason) }
+  }
+
+  claim if succeeds { @keeps(old self) }
+  claim never uses files except [files.read]
 
   a = @event(first) else fail UnknownEvent { name: first }
   b = @event(second) else fail UnknownEvent { name: second }
@@ -169,7 +239,11 @@ fn World.testify(
     }
   }
 
-  cited = @shelf.statements(positions)
+  claim if succeeds and @is_sound() {
+    every statement in result { @has(statement) }
+  }
+
+  cited = @quote(positions)
   var said = List<Assertion>()
   for statement in cited {
     invariant every history: History {
@@ -220,6 +294,7 @@ fn World.rejection(self, proposed: [Fact], changes: [Change]) -> Rejection {
 // Returns the positions of the statements to cite for each.
 fn World.cite(edit self, rejections: [Rejection]) -> List<List<Size>> {
   claim if succeeds { citing.refutes_each(@ledger, result, rejections) }
+  claim if succeeds { @keeps(old self) }
 
   if rejections.is_empty() { return [] }
   @load_ledger()
@@ -234,7 +309,12 @@ const few_drafts = 4
 const most_waiting_changes = 1 << 20
 
 // Offers each draft in turn, and tells `visit` its position and what came of it, in the same order.
-pub fn World.add_each(edit self, drafts: [Draft], visit: fn(Size, Outcome)) {
+// For the claims, it also returns the outcomes.
+pub fn World.add_each(
+  edit self,
+  drafts: [Draft],
+  visit: fn(Size, Outcome),
+) -> ProofOnly<List<Outcome>> {
   // No history bears out both a rejected draft and the statements that are handed out with it.
   claim before tell(at, outcome, _) {
     at < drafts.size
@@ -247,7 +327,17 @@ pub fn World.add_each(edit self, drafts: [Draft], visit: fn(Size, Outcome)) {
 
   // Each draft's outcome is told once, in order.
   claim before tell(at, _, _) { at == tell.calls.size }
-  claim if succeeds { tell.calls.size == drafts.size }
+  claim if succeeds {
+    tell.calls.size == drafts.size and result.size == drafts.size
+  }
+
+  claim if succeeds {
+    every tell(at, outcome, _) returned _ { at < result.size and result[at] == outcome }
+  }
+
+  claim if succeeds and (old self).is_sound() {
+    @is_sound() and @comes_of(old self, drafts, result)
+  }
 
   if drafts.size > few_drafts {
     @load()
@@ -260,13 +350,27 @@ pub fn World.add_each(edit self, drafts: [Draft], visit: fn(Size, Outcome)) {
     @narrower.plan_for(@shelf.totals.event_count + names.size)
   }
 
-  var done = 0
+  var done = 0, told: ProofOnly<List<Outcome>> = proof_only([])
   while done < drafts.size {
-    invariant tell.calls.size == done and done <= drafts.size
+    invariant tell.calls.size == done and done <= drafts.size and told.size == done
+    invariant every tell(at, outcome, _) returned _ { at < told.size and told[at] == outcome }
+    invariant @shelf.has_file_of(old @shelf)
+    invariant if (old self).is_sound() { @is_sound() and @comes_of(old self, drafts, told) }
 
     var outcomes = List<Outcome>(), waiting = List<Rejection>(), change_count = 0
-    for draft in drafts[done..] {
+    for offered, draft in drafts[done..] {
+      invariant outcomes.size == offered and @shelf.has_file_of(old @shelf)
+      invariant if (old self).is_sound() {
+        @is_sound() and @comes_of(old self, drafts, told + outcomes)
+      }
+
+      spec before = self
       outcome = @offer(draft, edit waiting)
+      proof if (old self).is_sound() {
+        one_more_outcome(old self, before, self, drafts, told + outcomes, outcome)
+      }
+
+      prove told + outcomes + [outcome] == told + (outcomes + [outcome])
       if outcome is :rejected(_) { change_count += waiting[waiting.size - 1].changes.size }
       outcomes.push(outcome)
       if change_count > most_waiting_changes { break }
@@ -275,22 +379,57 @@ pub fn World.add_each(edit self, drafts: [Draft], visit: fn(Size, Outcome)) {
     if @index is not none and done + outcomes.size == drafts.size { @put_away() }
     citations = @cite(waiting)
     var cited_count = 0
-    for outcome in outcomes {
-      invariant tell.calls.size == done and done <= drafts.size
+    spec start = done
+    for count, outcome in outcomes {
+      invariant tell.calls.size == done and done == start + count and told.size == done
+      invariant every tell(at, earlier, _) returned _ { at < told.size and told[at] == earlier }
+      invariant if (old self).is_sound() { @comes_of(old self, drafts, told + outcomes[count..]) }
 
-      draft = drafts[done]
+      var whole = outcome
       if outcome is :rejected(_) {
-        asserted = assertions_in(draft.text) else panic("it has been read before")
-        cited = @testify(citations[cited_count], waiting[cited_count].proposed, asserted)
-        tell(done, :rejected(cited), visit)
+        asserted = assertions_in(drafts[done].text) else panic("it has been read before")
+        whole = :rejected(@testify(citations[cited_count], waiting[cited_count].proposed, asserted))
         cited_count += 1
-      } else {
-        tell(done, outcome, visit)
+        proof if (old self).is_sound() {
+          with_citation(old self, self, drafts, told + outcomes[count..], done, whole)
+        }
       }
 
+      prove told + [whole] + outcomes[count + 1..]
+        == (told + outcomes[count..]).with_item_at(done, whole)
+      tell(done, whole, visit)
+      told = proof_only(told + [whole])
       done += 1
     }
   }
+
+  told
+}
+
+// The world is what became of `earlier` when the first drafts had these outcomes.
+pub spec fn World.comes_of(self, earlier: World, drafts: [Draft], outcomes: [Outcome]) -> Bool {
+  opaque
+  (was, now) = (earlier.register(), @register())
+  outcomes.size <= drafts.size
+    // It has the earlier statements and the accepted drafts, and nothing else.
+    and (every wording: Wording {
+      now.has(wording)
+        == (was.has(wording) or any at, outcome in outcomes {
+          outcome is :accepted(number, _) and wording == wording_of(drafts[at], number)
+        })
+    })
+    and now.next_number == was.next_number + outcomes.count(outcome => outcome is :accepted(_, _))
+    and every at, outcome in outcomes {
+      match outcome {
+        :accepted(number, _) => was.next_number <= number < now.next_number
+        :repeated(number) => now.has(wording_of(drafts[at], number))
+        :rejected(cited) => every statement in cited { @has(statement) }
+      }
+    }
+}
+
+pub spec fn wording_of(draft: Draft, number: Int) -> Wording {
+  Wording { number, story: draft.story, text: draft.text }
 }
 
 // Claims can name this call, as they can't one of `visit` itself.
@@ -299,8 +438,10 @@ fn tell(at: Size, outcome: Outcome, visit: fn(Size, Outcome)) { visit(at, outcom
 // If the draft is rejected, this leaves the citing to its caller, and adds what that needs to
 // `waiting`.
 fn World.offer(edit self, draft: Draft, edit waiting: List<Rejection>) -> Outcome {
-  // A rejected statement changes nothing that's saved.
-  claim if succeeds { result is :accepted(_, _) or identical(@shelf, old @shelf) }
+  // A statement that isn't accepted changes nothing that's saved, nor how anything is looked up.
+  claim if succeeds { result is :accepted(_, _) or @is_as(old self) }
+  claim if succeeds { @shelf.has_file_of(old @shelf) }
+  claim if succeeds and (old self).is_sound() { @is_sound() and @is_after(old self, draft, result) }
 
   Reading { facts, new_keys, new_names } = @read(draft.sentence)
   if new_keys.is_empty() and @number_of(draft, facts[0]) is some(number) {
@@ -313,17 +454,43 @@ fn World.offer(edit self, draft: Draft, edit waiting: List<Rejection>) -> Outcom
     return :rejected([])
   }
 
-  @shelf.totals.next_number += 1
   :accepted(number, new_names)
+}
+
+// It's the same, though it may have read its ledger or its grid, or made more room.
+spec fn World.is_as(self, earlier: World) -> Bool {
+  identical(@shelf, earlier.shelf)
+    and identical(@index, earlier.index)
+    and (not earlier.has_ledger() or @ledger == earlier.ledger)
+    and if earlier.has_narrower and earlier.narrower.is_mirrored() {
+      @has_narrower and @narrower.has_masks_of(earlier.narrower)
+    }
+}
+
+spec fn World.is_after(self, earlier: World, draft: Draft, outcome: Outcome) -> Bool {
+  (was, now) = (earlier.register(), @register())
+  match outcome {
+    :accepted(number, _) => {
+      number == was.next_number
+        and now.next_number == number + 1
+        and now.adds(was, wording_of(draft, number))
+    }
+    :repeated(number) => now == was and now.has(wording_of(draft, number))
+    :rejected(cited) => now == was and cited.is_empty()
+  }
 }
 
 // A sentence's facts, and the events in it that the world doesn't have, which get the next numbers.
 data Reading { facts: List<Fact> = [], new_keys: List<Text> = [], new_names: List<Text> = [] }
 
 fn World.read(self, sentence: Sentence) -> Reading {
+  claim if succeeds { result.facts.size > 0 and not is_struck(result.facts[0]) }
+
   var reading = Reading {}, unknown = Map<Text, Event>()
   first = @event_or_next(sentence.subject, edit unknown, edit reading)
-  for clause in sentence.clauses {
+  for at, clause in sentence.clauses {
+    invariant reading.facts.size == at and (at == 0 or not is_struck(reading.facts[0]))
+
     second = @event_or_next(clause.object, edit unknown, edit reading)
     reading.facts.push(Fact { first, second, allowed: clause.allowed })
   }
@@ -348,6 +515,11 @@ fn World.event_or_next(
 
 // Returns the number of the statement that the same story has made in the same words.
 fn World.number_of(edit self, draft: Draft, first_fact: Fact) -> Int? {
+  claim if succeeds { @keeps(old self) and @is_as(old self) }
+  claim if succeeds and (old self).is_sound() and result is some(number) {
+    @register().has(wording_of(draft, number))
+  }
+
   var candidates = List<Size>()
   if @index is some(index) {
     var hash = hash_of(draft.story, draft.text)
@@ -362,7 +534,7 @@ fn World.number_of(edit self, draft: Draft, first_fact: Fact) -> Int? {
     }
   }
 
-  for statement in @shelf.statements(candidates) {
+  for statement in @quote(candidates) {
     if statement.story == draft.story and statement.text == draft.text { return statement.number }
   }
 
@@ -377,7 +549,17 @@ fn World.add_as(
   facts: [Fact],
   new_keys: [Text],
 ) -> Rejection? {
-  claim if succeeds { result is none or identical(@shelf, old @shelf) }
+  spec was = (old self).register()
+  claim if succeeds { result is none or @is_as(old self) }
+  claim if succeeds { @shelf.has_file_of(old @shelf) }
+  claim if succeeds and (old self).is_sound() and was.is_below(number) { @is_sound() }
+  claim if succeeds and (old self).is_sound() and was.is_below(number) and result is none {
+    @register().is_below(number + 1)
+      and @register().next_number == max(was.next_number, number + 1)
+      and if any fact in facts { not is_struck(fact) } {
+        @register().adds(was, Wording { number, story, text })
+      }
+  }
 
   if not @has_narrower and facts is [fact] and @evident_changes(fact) is some(changes) {
     if changes is [change] and change.after() == nothing { return @rejection(facts, changes) }
@@ -421,6 +603,14 @@ fn World.evident_changes(self, fact: Fact) -> List<Change>? {
 
 // Notes a statement that's about to go on the shelf.
 fn World.enter(edit self, story: Str, text: Str, facts: [Fact], new_keys: [Text]) {
+  claim if (old self).has_ledger() and has_whole_records(old @ledger.bytes) {
+    has_whole_records(@ledger.bytes)
+      and @ledger.records()
+        == (old @ledger).records() + ledger.owned_by(@register().entries.size, facts)
+  }
+
+  claim (old self).has_ledger() or @ledger == old @ledger
+
   position = @shelf.end()
   if edit @index is some(index) {
     index.add(story, text, position)

@@ -14,7 +14,7 @@ fn World.say(edit self, text: Str) -> Outcome { @add(Draft("Tale", text)) }
 
 fn World.add_all(edit self, drafts: [Draft]) -> List<Outcome> {
   var outcomes = List<Outcome>()
-  @add_each(drafts, (_, outcome) => outcomes.push(outcome))
+  _ = @add_each(drafts, (_, outcome) => outcomes.push(outcome))
   outcomes
 }
 
