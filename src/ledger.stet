@@ -162,12 +162,13 @@ pub fn Ledger.facts_of(self, owner: Size) -> List<Fact> {
   facts
 }
 
-// Returns true only for a statement that hasn't been struck out.
+// Returns true if the statement is here, and hasn't been struck out.
 pub fn Ledger.has(self, owner: Size) -> Bool {
   claim if result { is_live(@records(), owner) }
+  claim if is_in_order(@records()) and is_live(@records(), owner) { result }
 
   (start, end) = @range_of(owner)
-  start < end and not is_struck(@fact(start))
+  any at in start..end { not is_struck(@fact(at)) }
 }
 
 // The timeline satisfies every fact that hasn't been struck out.

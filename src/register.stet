@@ -2,7 +2,7 @@
 part proofs/register
 
 import ./entry
-import ./entry { Wording, has_title, wording_at }
+import ./entry { Statement, Wording, has_title, wording_at }
 import ./fact { Fact }
 import ./ledger
 import ./ledger { Record, is_live, is_struck, owned_by, records_in, struck_out }
@@ -59,6 +59,29 @@ pub spec fn Register.comes_before(self, earlier: Int, later: Int) -> Bool {
     and wording_at(@entries[..later], earlier) is some(first)
     and wording_at(@entries, earlier) == first
     and first.number < second.number
+}
+
+pub spec fn Register.has_number(self, number: Int) -> Bool {
+  any record in @records() { @has_at(record.owner, number) }
+}
+
+// It has a statement with this number, whose entry is at this position.
+pub spec fn Register.has_at(self, position: Int, number: Int) -> Bool {
+  is_live(@records(), position)
+    and wording_at(@entries, position) is some(wording)
+    and wording.number == number
+}
+
+// The number of the statement that a record belongs to.
+pub spec fn Register.number_of(self, at: Int) -> Int {
+  record = @records().get(at) else return 0
+  wording_at(@entries, record.owner)?.number else 0
+}
+
+// No two statements have the same number.
+pub proof fn numbers_are_unique(register: Register, one: Wording, other: Wording) {
+  require register.is_sound(), register.has(one), register.has(other)
+  claim one.number != other.number or one == other
 }
 
 // It has the statements that `earlier` had, and this one.

@@ -59,6 +59,29 @@ test "a world that the first version saved has the same answers and reasons" (
   }
 }
 
+test "retracting from a world that the first version saved leaves the other statements' world" (
+  given: [SmallFact; 12],
+  choice: u8,
+) {
+  before = model_of(["e0 began during e1"] + given.map(small => small.text()))
+  number = before.statements[choice % before.statements.size].number
+  var world = open(:memory(first_version_of(before)))
+  expect world.retract([number]).map(statement => statement.number) == [number]
+  world = open(:memory(world.encode().flatten()))
+
+  var expected = before.without([number])
+  expect world.next_number() == before.next_number
+  expect world.statements().map(statement => (statement.number, statement.text))
+    == expected.statements.map(statement => (statement.number, statement.text))
+  for asked in given.first_items(4) {
+    (a, b) = ("e{asked.first}", "e{(asked.second + 1) % plain.few_events}")
+    first = expected.event(a) else continue
+    second = expected.event(b) else continue
+    expect world.ask(a, b, will_show_reasons: true).reasons.map(reason => reason.number)
+      == expected.why(first, second).map(reason => reason.number)
+  }
+}
+
 test "a file with any byte changed, cut short or added to is refused" {
   texts: List<Text> = ["a before b", "b before c"]
   file = if each(true, false) { file_of(texts) } else { first_version_of(model_of(texts)) }

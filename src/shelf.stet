@@ -334,7 +334,19 @@ pub fn Shelf.read_ledger(self) -> Ledger {
 }
 
 pub fn Shelf.strike(edit self, position: Size) {
+  spec was = (old self).register()
+  claim @has_file_of(old self) and @register() == Register { ..was, struck: @register().struck }
+  claim if was.is_sound() and position < was.entries.size {
+    @register().is_sound() and @register().records() == ledger.struck_out(was.records(), [position])
+  }
+
   varint.put(edit @archive.end_of(Int(Column.struck)), position)
+  proof if was.is_sound() and position < was.entries.size {
+    added = @archive.fresh[Int(Column.struck)][(old @archive).fresh_part(Int(Column.struck)).size..]
+    prove @register().struck == was.struck + added
+    varint.one_more_number(was.struck, added, 0)
+    register.after_striking(was, @register(), position)
+  }
 }
 
 // Returns how far the world had got before the statement at this position, or has now if it's none.
@@ -432,6 +444,19 @@ fn Shelf.restore_links(self, edit narrower: Narrower) {
 // Goes back to how things were before the statement at this position, and returns a narrower that
 // has got that far. `earlier` has the facts up to there.
 pub fn Shelf.rewind(edit self, position: Size, earlier: Ledger) -> Narrower {
+  spec was = (old self).register()
+  claim @has_file_of(old self)
+  claim if succeeds and @is_steady() and position <= was.entries.size {
+    @register() == Register {
+      entries: was.entries[..position],
+      facts: earlier.bytes,
+      struck: [],
+      fact_count: earlier.size(),
+      next_number: was.next_number,
+      last_story: none,
+    }
+  }
+
   mark = @entry(position).mark
   @load()
   var narrower = blank_narrower(mark.event_count, capacity: @totals.event_count)
@@ -454,7 +479,8 @@ pub fn Shelf.rewind(edit self, position: Size, earlier: Ledger) -> Narrower {
   columns[Int(Column.grid)].clear()
   columns[Int(Column.facts)] = earlier.bytes
   columns.truncate(first_log + mark.event_count)
-  for event, size in log_sizes { columns[first_log + event].truncate(size) }
+  edit kept_logs = columns[first_log..]
+  for event, size in log_sizes { kept_logs[event].truncate(size) }
   (@writer, @last_story, @has_current_grid) = (history.Writer(), none, false)
   @totals = Totals {
     next_number: @totals.next_number,

@@ -43,6 +43,8 @@ pub inline fn put(edit bytes: List<u8>, number: Size) {
   claim bytes[bytes.size - 1] < 128
   claim number_at(bytes, old bytes.size) == number and end_of(bytes, old bytes.size) == bytes.size
   claim keeps_numbers(old bytes, bytes)
+  claim number_at(bytes[old bytes.size..], 0) == number
+    and end_of(bytes[old bytes.size..], 0) == bytes.size - old bytes.size
 
   var rest = number
   while rest >= 128 {
@@ -55,6 +57,7 @@ pub inline fn put(edit bytes: List<u8>, number: Size) {
   bytes.push(u8(rest))
   prove bytes == old bytes + encoding(number)
   proof encoding_reads_back(bytes, old bytes.size, number)
+  proof encoding_reads_back(bytes[old bytes.size..], 0, number)
   proof numbers_move(old bytes, bytes, 0)
 }
 

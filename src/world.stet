@@ -17,6 +17,7 @@ import ./ledger { Ledger, has_whole_records, is_live, is_struck }
 import ./meaning
 import ./meaning { Assertion, History, assertions_in }
 import ./narrower { Narrower }
+import ./register
 import ./register { Register }
 import ./relations { Mask, Relation, anything, compose, converse, nothing }
 import ./sentence { Sentence }
@@ -636,19 +637,34 @@ pub data UnknownStatement { number: Int }
 
 // Leaves the world that the other statements would have made, and returns those that it took out.
 pub fn World.retract(edit self, numbers: [Int]) -> List<Statement> {
-  var positions = numbers.map(number => @position_of(number) else fail UnknownStatement { number })
-  positions.sort()
-  positions.dedup()
-  retracted = @shelf.statements(positions)
+  spec was = (old self).register()
+  claim never uses files except [files.read]
 
-  // Without a statement that led to no step and named no new event, the others would do as they
-  // did.
-  var from = @shelf.totals.first_unusual
-  for position in positions {
-    next = @ledger.owner_after(position)
-    if @shelf.mark(position) != @shelf.mark(next) { from = min(position, from else position) }
-    @ledger.strike(position)
-    @shelf.strike(position)
+  // Just those statements go, and their numbers aren't given again.
+  claim if succeeds and (old self).is_sound() {
+    @is_sound() and @register().drops(was, numbers) and @register().next_number == was.next_number
+  }
+
+  claim if succeeds and (old self).is_sound() {
+    (every statement in result { (old self).has(statement) and numbers.has(statement.number) })
+      and every number in numbers {
+        any statement in result { statement.number == number }
+      }
+  }
+
+  // It refuses only a number that no statement has, and then takes out none.
+  claim if fails UnknownStatement(unknown) {
+    @keeps(old self)
+      and numbers.has(unknown.number)
+      and if (old self).is_sound() { not was.has_number(unknown.number) }
+  }
+
+  @load_ledger()
+  positions = @positions_of(numbers)
+  retracted = @quote(positions)
+  from = @strike_out(positions)
+  proof if (old self).is_sound() {
+    register.after_striking_all(was, @register(), positions, numbers)
   }
 
   @index = none
@@ -656,45 +672,165 @@ pub fn World.retract(edit self, numbers: [Int]) -> List<Statement> {
   retracted
 }
 
-fn World.position_of(edit self, number: Int) -> Size? {
-  @load_ledger()
-  var at: Size = 0, high = @ledger.size()
-  while at < high {
-    middle = (at + high) / 2
-    if @shelf.entry(@ledger.owner(middle)).statement.number < number {
-      at = middle + 1
+// Returns them in order, and once each.
+fn World.positions_of(self, numbers: [Int]) -> List<Size> {
+  claim if succeeds and @is_sound() and @has_current_ledger() {
+    (every position in result {
+      any number in numbers { @register().has_at(position, number) }
+    })
+      and every number in numbers {
+        any position in result { @register().has_at(position, number) }
+      }
+  }
+
+  claim if fails UnknownStatement(unknown) {
+    numbers.has(unknown.number)
+      and if @is_sound() and @has_current_ledger() { not @register().has_number(unknown.number) }
+  }
+
+  var positions = List<Size>()
+  for at, number in numbers {
+    invariant positions.size == at
+    invariant if @is_sound() and @has_current_ledger() {
+      every done in 0..at { @register().has_at(positions[done], numbers[done]) }
+    }
+
+    positions.push(@position_of(number) else fail UnknownStatement { number })
+  }
+
+  spec found = positions
+  positions.sort()
+  positions.dedup()
+  prove every position in positions { found.has(position) }
+  prove every position in found { positions.has(position) }
+  positions
+}
+
+fn World.position_of(self, number: Int) -> Size? {
+  claim if succeeds and @is_sound() and @has_current_ledger() {
+    if result is some(position) {
+      @register().has_at(position, number)
     } else {
-      high = middle
+      not @register().has_number(number)
     }
   }
 
-  if at == @ledger.size() { return none }
+  var at: Size = 0, high = @ledger.size()
+  while at < high {
+    invariant at <= high <= @ledger.size()
+    invariant if @is_sound() and @has_current_ledger() {
+      (at == 0 or @register().number_of(at - 1) < number)
+        and (high == @ledger.size() or @register().number_of(high) >= number)
+    }
+
+    middle = (at + high) / 2
+    if @number_at(middle) < number { at = middle + 1 } else { high = middle }
+  }
+
+  proof if @is_sound() and @has_current_ledger() {
+    register.only_place_for(@register(), number, at)
+  }
+
+  if at == @ledger.size() or @number_at(at) != number { return none }
   position = @ledger.owner(at)
-  is_there = @shelf.entry(position).statement.number == number and not is_struck(@ledger.fact(at))
-  if is_there { position } else { none }
+  if @ledger.has(position) { position } else { none }
+}
+
+// Returns the number of the statement that a fact in the ledger belongs to.
+fn World.number_at(self, at: Size) -> Int {
+  claim if succeeds and @is_sound() and @has_current_ledger() {
+    result == @register().number_of(at)
+  }
+
+  @shelf.entry(@ledger.owner(at)).statement.number
+}
+
+// Returns the position from which the statements have to be narrowed again, if any do.
+fn World.strike_out(edit self, positions: [Size]) -> Size? {
+  spec was = (old self).register()
+  claim @shelf.has_file_of(old @shelf)
+  claim if succeeds
+      and (old self).is_sound()
+      and (old self).has_current_ledger()
+      and every position in positions { position < was.entries.size } {
+    @is_sound()
+      and @has_current_ledger()
+      and @register() == Register { ..was, struck: @register().struck }
+      and @register().records() == ledger.struck_out(was.records(), positions)
+  }
+
+  // Without a statement that led to no step and named no new event, the others would do as they
+  // did.
+  var from = @shelf.totals.first_unusual
+  for at, position in positions {
+    invariant @shelf.has_file_of(old @shelf)
+      and @register() == Register { ..was, struck: @register().struck }
+    invariant if (old self).is_sound()
+        and (old self).has_current_ledger()
+        and every struck in positions { struck < was.entries.size } {
+      @is_sound()
+        and @has_current_ledger()
+        and @register().records() == ledger.struck_out(was.records(), positions[..at])
+    }
+
+    next = @ledger.owner_after(position)
+    if @shelf.mark(position) != @shelf.mark(next) { from = min(position, from else position) }
+    @ledger.strike(position)
+    @shelf.strike(position)
+    proof ledger.one_more_struck(was.records(), positions[..at], position)
+    prove positions[..at] + [position] == positions[..at + 1]
+  }
+
+  from
 }
 
 // Narrowing can't be undone out of order, so this goes back to the statement at the position
 // `from`, and adds it and the later ones again, apart from those that have been struck out.
 fn World.redo(edit self, from: Size) {
+  spec was = (old self).register()
+  claim if succeeds and (old self).is_sound() and (old self).has_current_ledger() {
+    @is_sound() and @register().drops(was, []) and @register().next_number == was.next_number
+  }
+
   @shelf.load()
   later = @ledger.split_off(from)
   positions = later.statements()
   statements = @shelf.statements(positions)
   keys = @shelf.names().lines().map(key => copy key)
   @narrower = Narrower()
-  (@narrower, @has_narrower) = (@shelf.rewind(from, @ledger), true)
+  (@narrower, @has_narrower) = (@shelf.rewind(later.owner(0), @ledger), true)
+  spec cut = @register()
+  proof if (old self).is_sound() and (old self).has_current_ledger() {
+    prove was.records()[@ledger.records().size] == later.records()[0]
+    register.after_cutting(was, cut, later.records())
+    prove every at, record in later.records() { was.records()[cut.records().size + at] == record }
+    prove ledger.is_in_order(later.records())
+    register.rest_comes_after(was, cut, later.records(), positions, statements)
+  }
 
   // Events are numbered in the order that they're first named, which may now be another.
   var renamed = List.filled_by(@shelf.totals.event_count, event => some(Event(event)))
   renamed.grow_to(keys.size, none)
   for at, statement in statements {
+    invariant @shelf.has_file_of(old @shelf)
+    invariant if (old self).is_sound() and (old self).has_current_ledger() {
+      @is_sound()
+        and @register().next_number == was.next_number
+        and (at == statements.size or @register().is_below(statements[at].number))
+        and every wording: Wording {
+          @register().has(wording)
+            == (cut.has(wording) or any done in 0..at { statements[done].wording() == wording })
+        }
+    }
+
     var facts = later.facts_of(positions[at]), new_keys = List<Text>()
+    spec masks = facts.map(fact => fact.allowed)
     for edit fact in facts {
       fact.first = @rename(fact.first, keys, edit renamed, edit new_keys)
       fact.second = @rename(fact.second, keys, edit renamed, edit new_keys)
     }
 
+    prove every place, mask in masks { facts[place].allowed == mask }
     if @add_as(statement.number, statement.story, statement.text, facts, new_keys) is not none {
       panic("fewer statements can't have more contradictions")
     }

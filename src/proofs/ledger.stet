@@ -1,4 +1,4 @@
-// Why a record reads the same wherever it is.
+// Why a record reads the same wherever it is, and strikes add up.
 part of ledger
 
 proof fn record_moves(part: [u8], whole: [u8], offset: Int, start: Int) {
@@ -28,4 +28,8 @@ pub proof fn records_join(earlier: [u8], later: [u8]) {
   } by {
     record_moves(later, both, earlier.size, (at - count) * record_size)
   }
+}
+
+pub proof fn one_more_struck(records: [Record], owners: [Int], owner: Int) {
+  claim struck_out(struck_out(records, owners), [owner]) == struck_out(records, owners + [owner])
 }

@@ -40,3 +40,153 @@ pub proof fn after_adding(was: Register, now: Register, added: Wording, facts: [
     now.records()[was.records().size + at] == Record { owner: end, fact }
   }
 }
+
+pub proof fn after_striking(was: Register, now: Register, position: Int) {
+  require was.is_sound(), 0 <= position < was.entries.size
+  require now == Register { ..was, struck: now.struck }, (now.struck.last() else 0) < 128
+  require varint.numbers_from(now.struck, 0) == varint.numbers_from(was.struck, 0) + [position]
+  claim now.is_sound() and now.records() == struck_out(was.records(), [position])
+
+  prove now.records() == struck_out(was.records(), [position]) by {
+    unfold now.records()
+    unfold was.records()
+  }
+
+  prove every at, record in now.records() { record.owner == was.records()[at].owner }
+}
+
+// Striking out the statements with some numbers leaves all of the others.
+pub proof fn after_striking_all(was: Register, now: Register, positions: [Int], numbers: [Int]) {
+  require was.is_sound(),
+    now.entries == was.entries,
+    now.records() == struck_out(was.records(), positions)
+  require every position in positions {
+    any number in numbers { was.has_at(position, number) }
+  }
+
+  require every number in numbers {
+    any position in positions { was.has_at(position, number) }
+  }
+
+  claim now.drops(was, numbers)
+
+  prove every record in was.records() {
+    wording_at(was.entries, record.owner) is some(wording)
+      and numbers.has(wording.number) == positions.has(record.owner)
+  }
+
+  prove every at, record in was.records() {
+    now.records()[at] == if positions.has(record.owner) { record.struck() } else { record }
+  }
+}
+
+// `later` are the records that `now` lacks, of which the first is the first of its statement's.
+pub proof fn after_cutting(was: Register, now: Register, later: [Record]) {
+  require was.is_sound(), later.size > 0, was.records() == records_in(now.facts) + later
+  require every record in records_in(now.facts) { record.owner < later[0].owner }
+  require 0 <= later[0].owner <= was.entries.size, now.entries == was.entries[..later[0].owner]
+  require now.facts.size == ledger.record_size * now.fact_count, now.next_number == was.next_number
+  require now.struck.is_empty(), now.last_story is none
+  claim now.is_sound() and now.records() == records_in(now.facts)
+  claim every record in later {
+    wording_at(was.entries, record.owner) is some(wording) and now.is_below(wording.number)
+  }
+
+  claim every wording: Wording {
+    was.has(wording)
+      == (now.has(wording) or any record in later {
+        not is_struck(record.fact) and wording_at(was.entries, record.owner) == wording
+      })
+  }
+
+  (kept, cut) = (records_in(now.facts), later[0].owner)
+  prove now.records() == kept by { unfold now.records() }
+  prove every at, record in kept { was.records()[at] == record }
+  prove every at, record in later { was.records()[kept.size + at] == record }
+  prove every record in later { record.owner >= cut }
+  prove every record in kept { was.comes_before(record.owner, cut) }
+  prove every record in kept {
+    wording_at(now.entries, record.owner) == wording_at(was.entries, record.owner)
+  }
+
+  prove every position in 0..=cut { now.entries[..position] == was.entries[..position] }
+  prove every earlier in kept, record in kept {
+    if earlier.owner < record.owner {
+      was.comes_before(earlier.owner, record.owner)
+        and now.comes_before(earlier.owner, record.owner)
+    }
+  }
+
+  prove every record in was.records() { kept.has(record) or later.has(record) }
+}
+
+// Only the statement that a binary search ends at can have the number.
+pub proof fn only_place_for(register: Register, number: Int, at: Int) {
+  require register.is_sound(), 0 <= at <= register.records().size
+  require at == 0 or register.number_of(at - 1) < number
+  require at == register.records().size or register.number_of(at) >= number
+  claim if register.has_number(number) {
+    at < register.records().size and register.has_at(register.records()[at].owner, number)
+  }
+
+  records = register.records()
+  prove every earlier in 0..at { register.number_of(earlier) < number } by {
+    numbers_rise(register, earlier, at - 1)
+  }
+
+  prove every later in at..records.size {
+    records[later].owner == records[at].owner or register.number_of(later) > number
+  } by {
+    numbers_rise(register, at, later)
+  }
+
+  prove every other, record in records {
+    if register.has_at(record.owner, number) { register.number_of(other) == number }
+  }
+}
+
+proof fn numbers_rise(register: Register, earlier: Int, later: Int) {
+  require register.is_sound(), 0 <= earlier <= later < register.records().size
+  claim register.number_of(earlier) <= register.number_of(later)
+  claim register.records()[earlier].owner == register.records()[later].owner
+    or register.number_of(earlier) < register.number_of(later)
+}
+
+// The statements that a cut took off can be put back in order.
+pub proof fn rest_comes_after(
+  was: Register,
+  cut: Register,
+  later: [Record],
+  positions: [Int],
+  statements: [Statement],
+) {
+  require was.is_sound(), was.records() == cut.records() + later, statements.size == positions.size
+  require every record in later {
+    wording_at(was.entries, record.owner) is some(wording) and cut.is_below(wording.number)
+  }
+
+  require every position in positions { is_live(later, position) }
+  require every record in later { is_struck(record.fact) or positions.has(record.owner) }
+  require every at in 1..positions.size { positions[at - 1] < positions[at] }
+  require every at, position in positions {
+    if wording_at(was.entries, position) is some(wording) { statements[at].wording() == wording }
+  }
+
+  claim every statement in statements {
+    cut.is_below(statement.number) and statement.number < was.next_number
+  }
+
+  claim every at in 1..statements.size { statements[at - 1].number < statements[at].number }
+  claim every wording: Wording {
+    (any record in later {
+      not is_struck(record.fact) and wording_at(was.entries, record.owner) == wording
+    }) == any at in 0..statements.size { statements[at].wording() == wording }
+  }
+
+  prove every at, record in later { was.records()[cut.records().size + at] == record }
+  prove every at, position in positions {
+    wording_at(was.entries, position) == statements[at].wording()
+  }
+
+  prove every at in 1..positions.size { was.comes_before(positions[at - 1], positions[at]) }
+}

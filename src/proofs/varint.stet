@@ -49,3 +49,26 @@ pub proof fn number_moves(part: [u8], whole: [u8], offset: Int, at: Int) {
 
   if at < part.size { number_moves(part, whole, offset, at + 1) }
 }
+
+pub proof fn one_more_number(bytes: [u8], added: [u8], at: Int) {
+  require 0 <= at <= bytes.size, (bytes.last() else 0) < 128, end_of(added, 0) == added.size
+  decreases bytes.size - at
+  claim numbers_from(bytes + added, at) == numbers_from(bytes, at) + [number_at(added, 0)]
+
+  if at < bytes.size {
+    number_ends(bytes, at)
+    number_moves(bytes, bytes + added, 0, at)
+    one_more_number(bytes, added, end_of(bytes, at))
+  } else {
+    number_moves(added, bytes + added, bytes.size, 0)
+    prove numbers_from(bytes + added, bytes.size + added.size) == []
+  }
+}
+
+proof fn number_ends(bytes: [u8], at: Int) {
+  require 0 <= at < bytes.size, bytes[bytes.size - 1] < 128
+  decreases bytes.size - at
+  claim end_of(bytes, at) <= bytes.size
+
+  if at + 1 < bytes.size { number_ends(bytes, at + 1) }
+}
