@@ -101,6 +101,17 @@ fn file_with(inferences: [u32]) -> List<u8> {
   ])
 }
 
+test "a retraction narrows again all that the first version saved, even once it's converted" {
+  texts: List<Text> = ["a before b", "b before c", "a before or meets b"]
+  var world = open(:memory(first_version_with(4, List.filled_by(3, at => {
+    SavedStatement { number: at + 1, story: "Tale", text: texts[at], inferences: [] }
+  }))))
+
+  if each(false, true) { world = open(:memory(world.encode().flatten())) }
+  _ = world.retract([3])
+  expect world.ask("a", "c", will_show_reasons: true).remaining == plain.mask_of([:before])
+}
+
 test "a made-up inference rules nothing out" {
   var world = open(:memory(file_with([1, 0, 2])))
   expect world.ask("b", "c", will_show_reasons: false).remaining.count_ones() == 13

@@ -315,6 +315,7 @@ pub fn World.add_each(
   edit self,
   drafts: [Draft],
   visit: fn(Size, Outcome),
+  most_waiting: Size = most_waiting_changes,
 ) -> ProofOnly<List<Outcome>> {
   // No history bears out both a rejected draft and the statements that are handed out with it.
   claim before tell(at, outcome, _) {
@@ -374,7 +375,7 @@ pub fn World.add_each(
       prove told + outcomes + [outcome] == told + (outcomes + [outcome])
       if outcome is :rejected(_) { change_count += waiting[waiting.size - 1].changes.size }
       outcomes.push(outcome)
-      if change_count > most_waiting_changes { break }
+      if change_count > most_waiting { break }
     }
 
     if @index is not none and done + outcomes.size == drafts.size { @put_away() }

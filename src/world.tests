@@ -236,6 +236,59 @@ test "small worlds answer and cite just as the model does" (seed: u64) {
   compare_with_model(seed, event_count: 20, size: 50)
 }
 
+test "an import has the same outcomes however often it stops to cite" (seed: u64) {
+  var rng = random.new(seed), world = World.new(), at_once = World.new(), outcomes = List<Outcome>()
+  drafts = plain.random_tale(edit rng, 20, 90).map(text => Draft("Tale", text))
+  _ = world.add_each(drafts, (_, outcome) => outcomes.push(outcome), most_waiting: each(0, 3))
+  expect outcomes == at_once.add_all(drafts)
+  expect world.encode() == at_once.encode()
+}
+
+test "a world that stays in memory does as one that's saved after each change" (seed: u64) {
+  var rng = random.new(seed), kept = World.new(), file = World.new().encode().flatten()
+  drafts = plain.random_tale(edit rng, 12, 30).map(text => Draft("Tale", text))
+  for _ in 0..8 {
+    var opened = saved.open(:memory(file))
+    run = drafts[rng.below(drafts.size)..].first_items(sim.one_of([1, 2, 9]))
+    expect kept.add_all(run) == opened.add_all(run)
+    if rng.below(2) == 0 and rng.choice(kept.statements()) is some(statement) {
+      kept.load()
+      expect kept.retract([statement.number]) == opened.retract([statement.number])
+    }
+
+    file = opened.encode().flatten()
+  }
+
+  var (one, other) = (saved.open(:memory(kept.encode().flatten())), saved.open(:memory(file)))
+  expect one.statements() == other.statements() and one.shelf.names() == other.shelf.names()
+  for event in 0..Event(one.shelf.totals.event_count) {
+    expect one.shelf.row(event) == other.shelf.row(event)
+  }
+}
+
+test "the answers don't depend on the order of the statements" (seed: u64) {
+  var rng = random.new(seed), world = World.new(), shuffled = World.new()
+  _ = world.add_all(plain.random_tale(edit rng, 40, 120).map(text => Draft("Tale", text)))
+  var texts = world.statements().map(statement => statement.text)
+  rng.shuffle(edit texts)
+  expect shuffled.add_all(texts.map(text => Draft("Tale", text)))
+    .all(outcome => outcome is :accepted(_, _))
+  events = world.shelf.names().lines().map(name => shuffled.event(name) else panic("it's named"))
+  for a, event in events {
+    row = shuffled.shelf.row(event)
+    expect world.shelf.row(Event(a)) == events.map(other => row[other])
+  }
+}
+
+test "a statement whose hash another has taken is added once" {
+  var world = World.new()
+  world.load()
+  _ = world.say("a before b")
+  if edit world.index is some(index) { index.positions[hash_of("Tale", "b after a")] = 0 }
+  expect world.say("b after a") == :accepted(2, [])
+  expect world.say("b after a") == :repeated(2)
+}
+
 test "an import with many rejections cites just as the model does" {
   set_time_limit(120s)
   var rng = random.new(each(1, 2)), world = World.new(), expected = model.World.new()
