@@ -75,6 +75,8 @@ fn Tales.submissions(self) -> Submissions {
 }
 
 fn add_to_world(path: Path, submissions: Submissions, adding: Adding) -> Report {
+  claim if adding.dry_run { store.change never called }
+
   if adding.dry_run {
     var world = if io.exists(path) { store.read(path) } else { World.new() }
     return report.submit(edit world, submissions, will_save: false)

@@ -70,6 +70,10 @@ pub spec fn Narrower.has_masks_of(self, other: Narrower) -> Bool {
   every a: Event, b: Event { @cell(a, b) == other.cell(a, b) }
 }
 
+pub spec fn Narrower.has_emptied_a_cell(self) -> Bool {
+  any change in @changes { change.after() == nothing }
+}
+
 pub fn Narrower.new() -> Narrower {
   claim result.is_mirrored()
 
@@ -203,6 +207,7 @@ pub fn Narrower.link(edit self, a: Event, b: Event) {
 // position `position`.
 pub fn Narrower.add(edit self, facts: [Fact], position: Size) -> Bool {
   claim if (old self).is_mirrored() { @is_mirrored() and (result or @has_masks_of(old self)) }
+  claim result != @has_emptied_a_cell()
 
   if @state(facts, position) and @settle() { return true }
   for at in reverse 0..@changes.size {
@@ -258,11 +263,13 @@ fn Narrower.state(edit self, facts: [Fact], position: Size) -> Bool {
     @is_mirrored() and every a: Event, b: Event { @origin(a, b) == (old self).cell(a, b) }
   }
 
+  claim result != @has_emptied_a_cell()
+
   @touch_base += 2 * @changes.size
   @changes.clear()
   spec start = self
   for at, fact in facts {
-    invariant @follows(start)
+    invariant @follows(start, fits: true)
 
     if not @narrow_cell(fact.first, fact.second, fact.allowed, u32(position + at), by_fact) {
       return false
@@ -279,11 +286,11 @@ inline fn Narrower.touch_count(self, event: Event) -> Int {
 
 // Spreads each change, and the changes that those lead to.
 fn Narrower.settle(edit self) -> Bool {
-  claim @follows(old self)
+  claim @follows(old self, fits: result)
 
   var next = 0
   while next < @changes.size {
-    invariant @follows(old self)
+    invariant @follows(old self, fits: true)
 
     change = @changes[next]
     next += 1
@@ -330,7 +337,7 @@ inline fn Narrower.spread(
   mask: Mask,
   reads_column: Bool,
 ) -> Bool {
-  claim @follows(old self)
+  claim @follows(old self, fits: result)
 
   if @has_many_links(via) { return @spread_by_scan(first, via) }
   @spread_along(first, via, mask, by_laggards: false, reads_column: reads_column)
@@ -367,7 +374,7 @@ fn Narrower.find_laggards(edit self, hub: Event, via: Event) {
 
 // Narrows how `first` relates to every other event, by way of `via`.
 fn Narrower.spread_by_scan(edit self, first: Event, via: Event) -> Bool {
-  claim @follows(old self)
+  claim @follows(old self, fits: result)
 
   (mask, size) = (@get(first, via), @width.round_up(scan.block_size))
   (onward, direct) = (@place(via, 0), @place(first, 0))
@@ -379,7 +386,7 @@ fn Narrower.spread_by_scan(edit self, first: Event, via: Event) -> Bool {
     edit @found,
   )
   for at in 0..@found.size {
-    invariant @follows(old self)
+    invariant @follows(old self, fits: true)
 
     second = @found[at]
     if at + 8 < @found.size { @cells.prefetch(@place(@found[at + 8], first)) }
@@ -399,11 +406,11 @@ inline fn Narrower.spread_along(
   by_laggards: Bool,
   reads_column: Bool,
 ) -> Bool {
-  claim @follows(old self)
+  claim @follows(old self, fits: result)
 
   var start = 0
   loop {
-    invariant @follows(old self)
+    invariant @follows(old self, fits: true)
 
     links =
       (if by_laggards { @laggards[..] } else { @ties[via].links[..] })[start..].first_items(64)
@@ -411,7 +418,7 @@ inline fn Narrower.spread_along(
     var picked = @pick(first, mask, links, reads_column)
     is_last = links.size < 64
     while picked != 0 {
-      invariant @follows(old self)
+      invariant @follows(old self, fits: true)
 
       at = start + picked.trailing_zeros()
       picked &= picked - 1
@@ -465,7 +472,7 @@ inline fn Narrower.narrow_cell(
   flags: u16,
 ) -> Bool {
   proved require flags & anything == 0
-  claim @follows(old self)
+  claim @follows(old self, fits: result)
 
   @narrow(first, second, @cells[@place(first, second)], allowed, source, flags)
 }
@@ -485,7 +492,7 @@ inline fn Narrower.narrow(
     held & anything == @cell(first, second)
   }
 
-  claim @follows(old self)
+  claim @follows(old self, fits: result)
 
   change = Change { first, second, source, allowed, packed: held | flags }
   if change.after() == change.before() { return true }

@@ -7,6 +7,7 @@ import ./world { Answer, World }
 
 // Narrowing can miss a contradiction, so this is the only way to say that none turned up.
 const none_found = "No contradiction found, which doesn't prove that there is none."
+const may_be_impossible = "What isn't ruled out may still be impossible.\n"
 
 // Where a statement was read.
 pub type Place = command_line | line(file: Str, number: Int)
@@ -26,6 +27,9 @@ const most_events_named = 10
 // Offers each statement in turn. One that's rejected doesn't stop those after it. If the world
 // won't be saved, the new statements' numbers would mean nothing, so they're cited by their places.
 pub fn submit(edit world: World, submissions: Submissions, will_save: Bool) -> Report {
+  // Finding no contradiction always comes with its warning.
+  claim if succeeds and result.rejected == 0 { result.text.ends_with("{none_found}\n") }
+
   (drafts, places) = (submissions.drafts[..], submissions.places[..])
   var text = "", numbers = List<Int>(), new_events = List<Text>(), repeated = 0, rejected = 0
   var unsaved = List<Size>()  // For each new number, its draft.
@@ -94,6 +98,8 @@ fn contradiction(rows: [(Text, Text)]) -> Text {
 
 // Lists the ways in which one event may still relate to another.
 pub fn answer(edit world: World, first_name: Str, second_name: Str, says_why: Bool) -> Text {
+  claim if succeeds { result.ends_with(may_be_impossible) }
+
   Answer { remaining, reasons } = world.ask(first_name, second_name, will_show_reasons: says_why)
   rows = Relation.all
     .filter(relation => has(remaining, relation))
@@ -105,7 +111,7 @@ pub fn answer(edit world: World, first_name: Str, second_name: Str, says_why: Bo
     text.add("The rest are ruled out by:\n{numbered(reasons)}")
   }
 
-  text + "What isn't ruled out may still be impossible.\n"
+  text + may_be_impossible
 }
 
 table meaning(relation: Relation, other: Str) -> Text {

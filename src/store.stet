@@ -9,6 +9,11 @@ import ./saved
 import ./world { World }
 
 pub fn read(path: Path) -> World {
+  claim never uses files except [files.read, io.File.lock]
+
+  // It only tries again once no other run can be changing the file.
+  claim before saved.open(_) { saved.open never called or io.File.lock returned _ }
+
   file = io.open(path)
   if file.stat().kind is not :file { return saved.open(:memory(file.read_all())) }
   saved.open(:file(file)) catch Damaged {} {
@@ -92,6 +97,13 @@ fn is_only_name(path: Path) -> Bool {
 }
 
 fn append(path: Path, file: io.File, addition: Addition) {
+  // The file's name is on the disk before it's written, and each write before the next is made.
+  claim before io.File.write_at(_, _, _) {
+    io.sync_parent(path) returned _ and io.File.sync.calls.size == io.File.write_at.calls.size
+  }
+
+  claim if succeeds { io.File.write_at.calls.size == 3 }
+
   io.sync_parent(path)  // The run that gave the file its name may have been killed before this.
   file.write_at(0, addition.header_before)
   file.sync()

@@ -15,9 +15,11 @@ spec fn after_setting(held: Mask, x: Event, y: Event, a: Event, b: Event, mask: 
   if x == a and y == b { mask } else if x == b and y == a { converse(mask) } else { held }
 }
 
-// Every change since `earlier` has been noted, with what its cell held.
-spec fn Narrower.follows(self, earlier: Narrower) -> Bool {
-  @width == earlier.width
+// Every change since `earlier` has been noted, with what its cell held, and `fits` says that none
+// has emptied a cell.
+spec fn Narrower.follows(self, earlier: Narrower, fits: Bool) -> Bool {
+  (earlier.has_emptied_a_cell() or fits != @has_emptied_a_cell())
+    and @width == earlier.width
     and @stride == earlier.stride
     and if earlier.is_mirrored() {
       @is_mirrored() and every a: Event, b: Event { @origin(a, b) == earlier.origin(a, b) }
