@@ -62,8 +62,6 @@ fn Source.checksum(self, from: Size, to: Size, edit seen: Contents) -> u64 {
   var piece = List.filled(min(piece_size, to - from), u8(0)), sum: u64 = 0
   var at = from
   while at < to {
-    invariant at <= to and seen.size == old seen.size + at - from
-
     size = min(piece_size, to - at)
     @read_into(at, edit piece[..size])
     sum = crc.crc64(sum, piece[..size])
@@ -181,7 +179,6 @@ pub fn Archive.open(take source: Source) -> Archive {
   starts.push(end)
   while at < directory.size {
     invariant every start in starts { start <= end }
-    invariant every later in 1..starts.size { starts[later - 1] <= starts[later] }
 
     end += varint.read(directory, edit at)
     starts.push(end)
@@ -302,14 +299,7 @@ pub fn Archive.load(edit self, except: Size) {
   }
 
   @fresh.grow_to(@starts.size - 1, [])
-  spec grown = self
   for column in 0..@starts.size - 1 {
-    invariant @fresh.size == grown.fresh.size and @starts == grown.starts and @has_file_of(grown)
-    invariant every later in column..@fresh.size { @fresh[later] == grown.fresh[later] }
-    invariant if @is_steady() {
-      every done in 0..column { done == except or @fresh[done] == grown.column(done) }
-    }
-
     if column != except { @fresh[column] = @whole(column) }
   }
 

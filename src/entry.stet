@@ -89,7 +89,6 @@ pub fn Head.read(bytes: [u8]) -> Head {
   claim result.sizes() == sizes_at(bytes, 0) and result.size <= bytes.size
   claim result.story_size == 0 or result.distance == 0
 
-  proof unfold sizes_at(bytes, 0)
   var at = 0
   text_size = varint.read(bytes, edit at)
   story_size = varint.read(bytes, edit at)
@@ -128,13 +127,11 @@ pub fn put(
   varint.put(edit bytes, mark.step_count)
   varint.put(edit bytes, mark.links_size)
   spec head = bytes
-  proof unfold sizes_at(bytes, old bytes.size)
   bytes.extend(text)
   if distance is none { bytes.extend(story) }
   proof {
     sizes_move(head, stored + bytes, stored.size, old bytes.size)
     wording_stays(stored + old bytes, stored + bytes, position - (distance else 0))
-    unfold wording_at(stored + bytes, position)
   }
 }
 

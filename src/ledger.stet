@@ -70,10 +70,7 @@ pub fn put(edit bytes: List<u8>, owner: Size, facts: [Fact]) {
     invariant (old bytes).is_prefix_of(bytes) and bytes.size == old bytes.size + record_size * at
     invariant records_in(bytes[old bytes.size..]) == owned_by(owner, facts[..at])
 
-    spec before = bytes
     put_one(edit bytes, owner, fact)
-    proof records_join(before[old bytes.size..], bytes[before.size..])
-    prove bytes[old bytes.size..] == before[old bytes.size..] + bytes[before.size..]
   }
 }
 
@@ -84,9 +81,6 @@ inline fn put_one(edit bytes: List<u8>, owner: Size, fact: Fact) {
   bytes.put_le32(fact.first)
   bytes.put_le32(fact.second)
   bytes.put_le64(u64(fact.allowed) | (u64(owner) << 13))
-  prove record_at(bytes, old bytes.size) == Record { owner, fact }
-  proof record_moves(bytes[old bytes.size..], bytes, old bytes.size, 0)
-  proof unfold records_in(bytes[old bytes.size..])
 }
 
 pub fn Ledger.push(edit self, owner: Size, facts: [Fact]) {
@@ -95,8 +89,6 @@ pub fn Ledger.push(edit self, owner: Size, facts: [Fact]) {
   }
 
   put(edit @bytes, owner, facts)
-  proof records_join(old @bytes, @bytes[old @bytes.size..])
-  prove @bytes == old @bytes + @bytes[old @bytes.size..]
 }
 
 pub fn Ledger.size(self) -> Size { @bytes.size / record_size }
@@ -105,8 +97,6 @@ pub inline fn Ledger.fact(self, at: Size) -> Fact {
   claim at < @size() and result == @records()[at].fact
 
   record = @bytes.chunk(at, record_size)
-  proof unfold records_in(@bytes)
-  proof record_moves(record, @bytes, at * record_size, 0)
   Fact {
     first: record.load_le32(0),
     second: record.load_le32(4),
@@ -117,7 +107,6 @@ pub inline fn Ledger.fact(self, at: Size) -> Fact {
 pub inline fn Ledger.owner(self, at: Size) -> Size {
   claim at < @size() and result == @records()[at].owner
 
-  proof unfold records_in(@bytes)
   Size(@bytes.load_le64(at * record_size + 8) >> 13)
 }
 
@@ -133,7 +122,6 @@ fn Ledger.range_of(self, owner: Size) -> (Size, Size) {
 
   var start: Size = 0, high = @size()
   while start < high {
-    invariant start <= high <= @size()
     invariant start == 0 or @records()[start - 1].owner < owner
     invariant high == @size() or @records()[high].owner >= owner
 
@@ -142,11 +130,7 @@ fn Ledger.range_of(self, owner: Size) -> (Size, Size) {
   }
 
   var end = start
-  while end < @size() and @owner(end) == owner {
-    invariant start <= end <= @size() and every at in start..end { @records()[at].owner == owner }
-
-    end += 1
-  }
+  while end < @size() and @owner(end) == owner { end += 1 }
 
   (start, end)
 }
@@ -158,7 +142,6 @@ pub fn Ledger.facts_of(self, owner: Size) -> List<Fact> {
 
   (start, end) = @range_of(owner)
   facts = List.filled_by(end - start, at => @fact(start + at))
-  prove every at in start..end { facts[at - start] == @records()[at].fact }
   facts
 }
 
@@ -221,8 +204,6 @@ pub fn Ledger.split_off(edit self, owner: Size) -> Ledger {
 
   later = Ledger { bytes: @bytes.split_off(@range_of(owner).0 * record_size) }
   proof records_join(@bytes, later.bytes)
-  prove old @bytes == @bytes + later.bytes
-  prove every at, record in later.records() { record == (old self).records()[@size() + at] }
   later
 }
 
@@ -237,7 +218,6 @@ pub fn Ledger.strike(edit self, owner: Size) {
 
   (start, end) = @range_of(owner)
   for at in start..end {
-    invariant @bytes.size == old @bytes.size
     invariant every other in 0..@size() {
       @records()[other]
         == if start <= other < at {
@@ -273,11 +253,6 @@ pub fn Ledger.statements(self) -> List<Size> {
 
   var found = List<Size>()
   for at in 0..@size() {
-    invariant every owner in found { is_live(@records(), owner) }
-    invariant every done in 0..at {
-      is_struck(@records()[done].fact) or found.has(@records()[done].owner)
-    }
-
     invariant if is_in_order(@records()) {
       (every later in 0..found.size, earlier in 0..later { found[earlier] < found[later] })
         and every owner in found { at > 0 and owner <= @records()[at - 1].owner }

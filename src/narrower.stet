@@ -101,7 +101,6 @@ pub fn Narrower.make_room(edit self, event_count: Size) {
       }
     }
 
-    proof places_differ(Event(event), Event(event), @stride, width)
     @cells[event * @stride + event] = Relation.equals.bit()
   }
 
@@ -190,8 +189,6 @@ pub inline fn Narrower.recall(edit self, a: Event, b: Event, allowed: Mask) {
 pub fn Narrower.link(edit self, a: Event, b: Event) {
   claim if (old self).is_mirrored() { @has_masks_of(old self) }
 
-  proof places_differ(a, b, @stride, @width)
-  proof places_differ(b, a, @stride, @width)
   held = @cells[@place(a, b)]
   @ties[a].link_count += 1
   @ties[b].link_count += 1
@@ -267,10 +264,7 @@ fn Narrower.state(edit self, facts: [Fact], position: Size) -> Bool {
 
   @touch_base += 2 * @changes.size
   @changes.clear()
-  spec start = self
   for at, fact in facts {
-    invariant @follows(start, fits: true)
-
     if not @narrow_cell(fact.first, fact.second, fact.allowed, u32(position + at), by_fact) {
       return false
     }
@@ -386,8 +380,6 @@ fn Narrower.spread_by_scan(edit self, first: Event, via: Event) -> Bool {
     edit @found,
   )
   for at in 0..@found.size {
-    invariant @follows(old self, fits: true)
-
     second = @found[at]
     if at + 8 < @found.size { @cells.prefetch(@place(@found[at + 8], first)) }
     allowed = compose(mask, @cells[onward + second] & anything)
@@ -410,16 +402,12 @@ inline fn Narrower.spread_along(
 
   var start = 0
   loop {
-    invariant @follows(old self, fits: true)
-
     links =
       (if by_laggards { @laggards[..] } else { @ties[via].links[..] })[start..].first_items(64)
     if links.is_empty() { return true }
     var picked = @pick(first, mask, links, reads_column)
     is_last = links.size < 64
     while picked != 0 {
-      invariant @follows(old self, fits: true)
-
       at = start + picked.trailing_zeros()
       picked &= picked - 1
       link = if by_laggards { @laggards[at] } else { @ties[via].links[at] }

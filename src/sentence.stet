@@ -36,8 +36,6 @@ pub fn parse(text: Str) -> Sentence {
     spec start = words.at
     clauses.push(words.clause())
     prove words.all[1..words.at].find_last_where(word => word.keyword == :joining) == start - 2
-    prove words.all[1..words.at][..start - 2] == words.all[1..start - 1]
-    prove words.all[1..words.at][start - 1..] == words.all[start..words.at]
   }
 
   if words.at < words.all.size { fail words.expected("`and` or the end") }
@@ -170,7 +168,6 @@ fn Words.clause(edit self) -> Clause {
   var allowed = nothing
   loop {
     invariant @all == old @all and old @at <= @at
-    invariant @at == old @at or @at <= @all.size
     invariant every at in old @at..@at { @all[at].keyword is some(:relation(_) | :choosing) }
     invariant every other: Relation {
       has(allowed, other) == any at in old @at..@at { @all[at].keyword == :relation(other) }

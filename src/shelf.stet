@@ -230,18 +230,9 @@ fn Shelf.push_entry(edit self, number: Int, story: Str, text: Str) {
 
   stored: ProofOnly<List<u8>> = proof_only(@archive.stored(Int(Column.entries)))
   edit bytes = @archive.end_of(Int(Column.entries))
-  prove stored + bytes == was.entries
-  prove if was.is_sound() and distance is some(back) {
-    entry.has_title(stored + bytes, stored.size + bytes.size - back, story)
-  }
 
   entry.put(edit bytes, number, story, text, mark, distance, stored)
-  prove if was.is_sound() {
-    wording_at(stored + bytes, was.entries.size) == Wording { number, story, text }
-  }
 
-  spec longer = stored + bytes
-  prove @entries() == longer
   if distance is none { @last_story = (story, position) }
 }
 
@@ -250,7 +241,6 @@ pub fn Shelf.entry(self, position: Size) -> Entry {
     result.statement.wording() == wording
   }
 
-  proof unfold wording_at(@entries(), position)
   end = min(position + entry.most_head_size, @end())
   head = Head.read(@archive.read(Int(Column.entries), position, end))
   proof if @is_steady() {
@@ -291,7 +281,6 @@ fn Shelf.read_each(self, positions: [Size]) -> List<Statement> {
   var statements = List<Statement>()
   statements.reserve_exact(positions.size)
   for at, position in positions {
-    invariant statements.size == at
     invariant if @is_steady() { are_at(@entries(), positions[..at], statements) }
 
     statements.push(@entry(position).statement)
@@ -317,9 +306,7 @@ pub fn Shelf.read_ledger(self) -> Ledger {
   struck = @archive.whole(Int(Column.struck))
   spec whole = found
   spec var done: List<Int> = []
-  proof unfold @register().records()
   while at < struck.size {
-    invariant found.bytes.size == whole.bytes.size
     invariant varint.numbers_from(struck, 0) == done + varint.numbers_from(struck, at)
     invariant if ledger.is_in_order(whole.records()) {
       found.records() == ledger.struck_out(whole.records(), done)
@@ -343,7 +330,6 @@ pub fn Shelf.strike(edit self, position: Size) {
   varint.put(edit @archive.end_of(Int(Column.struck)), position)
   proof if was.is_sound() and position < was.entries.size {
     added = @archive.fresh[Int(Column.struck)][(old @archive).fresh_part(Int(Column.struck)).size..]
-    prove @register().struck == was.struck + added
     varint.one_more_number(was.struck, added, 0)
     register.after_striking(was, @register(), position)
   }

@@ -48,15 +48,11 @@ pub inline fn put(edit bytes: List<u8>, number: Size) {
 
   var rest = number
   while rest >= 128 {
-    invariant bytes + encoding(rest) == old bytes + encoding(number)
-
     bytes.push(u8(rest & 127) | 128)
     rest >>= 7
   }
 
   bytes.push(u8(rest))
-  prove bytes == old bytes + encoding(number)
-  proof encoding_reads_back(bytes, old bytes.size, number)
   proof encoding_reads_back(bytes[old bytes.size..], 0, number)
   proof numbers_move(old bytes, bytes, 0)
 }

@@ -355,8 +355,6 @@ pub fn World.add_each(
   var done = 0, told: ProofOnly<List<Outcome>> = proof_only([])
   while done < drafts.size {
     invariant tell.calls.size == done and done <= drafts.size and told.size == done
-    invariant every tell(at, outcome, _) returned _ { at < told.size and told[at] == outcome }
-    invariant @shelf.has_file_of(old @shelf)
     invariant if (old self).is_sound() { @is_sound() and @comes_of(old self, drafts, told) }
 
     var outcomes = List<Outcome>(), waiting = List<Rejection>(), change_count = 0
@@ -384,7 +382,6 @@ pub fn World.add_each(
     spec start = done
     for count, outcome in outcomes {
       invariant tell.calls.size == done and done == start + count and told.size == done
-      invariant every tell(at, earlier, _) returned _ { at < told.size and told[at] == earlier }
       invariant if (old self).is_sound() { @comes_of(old self, drafts, told + outcomes[count..]) }
 
       var whole = outcome
@@ -392,9 +389,6 @@ pub fn World.add_each(
         asserted = assertions_in(drafts[done].text) else panic("it has been read before")
         whole = :rejected(@testify(citations[cited_count], waiting[cited_count].proposed, asserted))
         cited_count += 1
-        proof if (old self).is_sound() {
-          with_citation(old self, self, drafts, told + outcomes[count..], done, whole)
-        }
       }
 
       prove told + [whole] + outcomes[count + 1..]
@@ -490,9 +484,7 @@ fn World.read(self, sentence: Sentence) -> Reading {
 
   var reading = Reading {}, unknown = Map<Text, Event>()
   first = @event_or_next(sentence.subject, edit unknown, edit reading)
-  for at, clause in sentence.clauses {
-    invariant reading.facts.size == at and (at == 0 or not is_struck(reading.facts[0]))
-
+  for clause in sentence.clauses {
     second = @event_or_next(clause.object, edit unknown, edit reading)
     reading.facts.push(Fact { first, second, allowed: clause.allowed })
   }
@@ -718,7 +710,6 @@ fn World.position_of(self, number: Int) -> Size? {
 
   var at: Size = 0, high = @ledger.size()
   while at < high {
-    invariant at <= high <= @ledger.size()
     invariant if @is_sound() and @has_current_ledger() {
       (at == 0 or @register().number_of(at - 1) < number)
         and (high == @ledger.size() or @register().number_of(high) >= number)
@@ -779,7 +770,6 @@ fn World.strike_out(edit self, positions: [Size]) -> Size? {
     @ledger.strike(position)
     @shelf.strike(position)
     proof ledger.one_more_struck(was.records(), positions[..at], position)
-    prove positions[..at] + [position] == positions[..at + 1]
   }
 
   from
@@ -802,10 +792,7 @@ fn World.redo(edit self, from: Size) {
   (@narrower, @has_narrower) = (@shelf.rewind(later.owner(0), @ledger), true)
   spec cut = @register()
   proof if (old self).is_sound() and (old self).has_current_ledger() {
-    prove was.records()[@ledger.records().size] == later.records()[0]
     register.after_cutting(was, cut, later.records())
-    prove every at, record in later.records() { was.records()[cut.records().size + at] == record }
-    prove ledger.is_in_order(later.records())
     register.rest_comes_after(was, cut, later.records(), positions, statements)
   }
 
@@ -813,7 +800,6 @@ fn World.redo(edit self, from: Size) {
   var renamed = List.filled_by(@shelf.totals.event_count, event => some(Event(event)))
   renamed.grow_to(keys.size, none)
   for at, statement in statements {
-    invariant @shelf.has_file_of(old @shelf)
     invariant if (old self).is_sound() and (old self).has_current_ledger() {
       @is_sound()
         and @register().next_number == was.next_number

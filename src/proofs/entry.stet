@@ -8,8 +8,6 @@ pub proof fn sizes_move(part: [u8], whole: [u8], offset: Int, at: Int) {
   }
 
   varint.numbers_move(part, whole, offset)
-  unfold sizes_at(part, at)
-  unfold sizes_at(whole, offset + at)
 }
 
 pub proof fn wording_stays(entries: [u8], longer: [u8], position: Int) {
@@ -19,8 +17,6 @@ pub proof fn wording_stays(entries: [u8], longer: [u8], position: Int) {
     wording_at(longer, position) == wording
   }
 
-  unfold wording_at(entries, position)
-  unfold wording_at(longer, position)
   if position >= 0 {
     sizes_move(entries, longer, 0, position)
     distance = sizes_at(entries, position).distance

@@ -59,6 +59,4 @@ proof fn noted_change_is_undone(was: Narrower, now: Narrower, change: Change) {
   claim if was.is_mirrored() and change.before() == was.cell(change.first, change.second) {
     every a: Event, b: Event { now.origin(a, b) == was.origin(a, b) }
   }
-
-  prove now.changes[..now.changes.size - 1] == was.changes
 }

@@ -14,12 +14,7 @@ pub proof fn after_adding(was: Register, now: Register, added: Wording, facts: [
   claim if any fact in facts { not is_struck(fact) } { now.adds(was, added) }
 
   end = was.entries.size
-  ledger.records_join(was.facts, now.facts[was.facts.size..])
-  prove now.facts == was.facts + now.facts[was.facts.size..]
-  prove now.records() == was.records() + owned_by(end, facts) by {
-    unfold now.records()
-    unfold was.records()
-  }
+  prove now.records() == was.records() + owned_by(end, facts)
 
   prove every position in 0..end {
     if wording_at(was.entries, position) is some(wording) {
@@ -29,13 +24,6 @@ pub proof fn after_adding(was: Register, now: Register, added: Wording, facts: [
     entry.wording_stays(was.entries, now.entries, position)
   }
 
-  prove every position in 0..=end { now.entries[..position] == was.entries[..position] }
-  prove now.entries[..end] == was.entries
-  prove every record in was.records() {
-    now.comes_before(record.owner, end) and now.records().has(record)
-  }
-
-  prove every record in now.records() { record.owner == end or was.records().has(record) }
   prove every at, fact in facts {
     now.records()[was.records().size + at] == Record { owner: end, fact }
   }
@@ -47,12 +35,7 @@ pub proof fn after_striking(was: Register, now: Register, position: Int) {
   require varint.numbers_from(now.struck, 0) == varint.numbers_from(was.struck, 0) + [position]
   claim now.is_sound() and now.records() == struck_out(was.records(), [position])
 
-  prove now.records() == struck_out(was.records(), [position]) by {
-    unfold now.records()
-    unfold was.records()
-  }
-
-  prove every at, record in now.records() { record.owner == was.records()[at].owner }
+  prove now.records() == struck_out(was.records(), [position])
 }
 
 // Striking out the statements with some numbers leaves all of the others.
@@ -73,10 +56,6 @@ pub proof fn after_striking_all(was: Register, now: Register, positions: [Int], 
   prove every record in was.records() {
     wording_at(was.entries, record.owner) is some(wording)
       and numbers.has(wording.number) == positions.has(record.owner)
-  }
-
-  prove every at, record in was.records() {
-    now.records()[at] == if positions.has(record.owner) { record.struck() } else { record }
   }
 }
 
@@ -100,24 +79,7 @@ pub proof fn after_cutting(was: Register, now: Register, later: [Record]) {
   }
 
   (kept, cut) = (records_in(now.facts), later[0].owner)
-  prove now.records() == kept by { unfold now.records() }
-  prove every at, record in kept { was.records()[at] == record }
-  prove every at, record in later { was.records()[kept.size + at] == record }
-  prove every record in later { record.owner >= cut }
-  prove every record in kept { was.comes_before(record.owner, cut) }
-  prove every record in kept {
-    wording_at(now.entries, record.owner) == wording_at(was.entries, record.owner)
-  }
-
-  prove every position in 0..=cut { now.entries[..position] == was.entries[..position] }
-  prove every earlier in kept, record in kept {
-    if earlier.owner < record.owner {
-      was.comes_before(earlier.owner, record.owner)
-        and now.comes_before(earlier.owner, record.owner)
-    }
-  }
-
-  prove every record in was.records() { kept.has(record) or later.has(record) }
+  prove now.records() == kept
 }
 
 // Only the statement that a binary search ends at can have the number.
@@ -128,28 +90,6 @@ pub proof fn only_place_for(register: Register, number: Int, at: Int) {
   claim if register.has_number(number) {
     at < register.records().size and register.has_at(register.records()[at].owner, number)
   }
-
-  records = register.records()
-  prove every earlier in 0..at { register.number_of(earlier) < number } by {
-    numbers_rise(register, earlier, at - 1)
-  }
-
-  prove every later in at..records.size {
-    records[later].owner == records[at].owner or register.number_of(later) > number
-  } by {
-    numbers_rise(register, at, later)
-  }
-
-  prove every other, record in records {
-    if register.has_at(record.owner, number) { register.number_of(other) == number }
-  }
-}
-
-proof fn numbers_rise(register: Register, earlier: Int, later: Int) {
-  require register.is_sound(), 0 <= earlier <= later < register.records().size
-  claim register.number_of(earlier) <= register.number_of(later)
-  claim register.records()[earlier].owner == register.records()[later].owner
-    or register.number_of(earlier) < register.number_of(later)
 }
 
 // The statements that a cut took off can be put back in order.
@@ -182,11 +122,4 @@ pub proof fn rest_comes_after(
       not is_struck(record.fact) and wording_at(was.entries, record.owner) == wording
     }) == any at in 0..statements.size { statements[at].wording() == wording }
   }
-
-  prove every at, record in later { was.records()[cut.records().size + at] == record }
-  prove every at, position in positions {
-    wording_at(was.entries, position) == statements[at].wording()
-  }
-
-  prove every at in 1..positions.size { was.comes_before(positions[at - 1], positions[at]) }
 }

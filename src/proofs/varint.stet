@@ -16,15 +16,7 @@ proof fn encoding_reads_back(bytes: [u8], at: Int, number: Int) {
   decreases number
   claim number_at(bytes, at) == number and end_of(bytes, at) == at + encoding(number).size
 
-  prove bytes[at] == encoding(number)[0]
-
-  if number >= 128 {
-    prove every k in 0..encoding(number / 128).size {
-      encoding(number / 128)[k] == encoding(number)[k + 1]
-    }
-
-    encoding_reads_back(bytes, at + 1, number / 128)
-  }
+  if number >= 128 { encoding_reads_back(bytes, at + 1, number / 128) }
 }
 
 pub proof fn numbers_move(part: [u8], whole: [u8], offset: Int) {
@@ -56,19 +48,9 @@ pub proof fn one_more_number(bytes: [u8], added: [u8], at: Int) {
   claim numbers_from(bytes + added, at) == numbers_from(bytes, at) + [number_at(added, 0)]
 
   if at < bytes.size {
-    number_ends(bytes, at)
     number_moves(bytes, bytes + added, 0, at)
     one_more_number(bytes, added, end_of(bytes, at))
   } else {
     number_moves(added, bytes + added, bytes.size, 0)
-    prove numbers_from(bytes + added, bytes.size + added.size) == []
   }
-}
-
-proof fn number_ends(bytes: [u8], at: Int) {
-  require 0 <= at < bytes.size, bytes[bytes.size - 1] < 128
-  decreases bytes.size - at
-  claim end_of(bytes, at) <= bytes.size
-
-  if at + 1 < bytes.size { number_ends(bytes, at + 1) }
 }
