@@ -3,12 +3,12 @@
 ## Open questions
 - **Does "began during the reign" include the reign's first moment?** Here it does, and "ended during" includes its last, since the wider reading can't rule out something that an author meant. Plain `during` is Allen's strict relation.
 - **Does "ended before the exile" allow it to end just as the exile begins?** Here it doesn't, as with Allen's `before`. An author who means both writes `ended before or when exile began`.
-- **May a faster version cite other statements for the same contradiction?** Here it may not, so the program takes the same steps as src/model and saves them all. That's most of what `import` and `retract` cost, and most of the file.
+- **May a faster version cite other statements for the same contradiction?** Here it may not, so the program takes the same steps as src/model and saves them all. That's most of what `import` and `retract` cost, and most of the file. The one exception is after a rejected statement that named many new events. Earlier versions let that change what the same import went on to cite, against rule 3.
 
 ## Rules that must always hold
 1. A relation is ruled out only when the statements exclude it.
 2. A statement is rejected only with a list of statements that can't all be true, whatever else the world says.
-3. A rejected statement changes nothing, not even by those of its clauses that would have fitted.
+3. A rejected statement changes nothing, not even by those of its clauses that would have fitted, and not even which statements are cited later.
 4. "No contradiction found" is never worded as "consistent".
 5. An accepted statement is kept until someone retracts it, even if two editors write at once or the power fails.
 6. Narrowing goes on until nothing changes, so the answers don't depend on the order of the statements.

@@ -70,17 +70,32 @@ An `add` takes about three times as long if it narrows events that were already 
 Memory and the file grow as the square of the number of events. A chain of ten thousand takes 76 MB of disk, and 20 to 110 ms and up to 230 MB of memory for an `add`.
 
 ## What's proved, and what's tested
-These are proved, for statements that have been read into masks and numbered events, which a world's file keeps beside their words:
-- `ask` rules a relation out only if no timeline that satisfies the world's statements has it. That holds whatever steps and conclusions the file contains.
-- The statements that are cited against a rejected one can't all be true together with it. Likewise, those that `--why` cites exclude the rest on their own.
-- A rejected statement leaves the world's statements, events and recorded steps as they were.
+**Checked on every call.** Narrowing and the search for citations aren't proved. So each result is worked out again from the words of the statements behind it, by a small check that is proved, and the program stops if that fails. This holds whatever facts, steps and conclusions the world's file contains:
+- `ask` rules a relation out only if some statements, as they're worded, exclude it on their own. With `--why`, they're the ones that it cites.
+- The statements that are cited against a rejected one can't all be true together with it.
 
-The first two are checked on every call. Narrowing and the search for citations aren't proved, so each result is worked out again by a small check that is, and the program stops if that fails.
+**Proved of reading a statement.** Each clause allows just the pairs of spans that its words are true of, and no word is skipped. The proof starts once the text has been split into names and keywords.
 
-src/model is a slow, plain version whose narrowing is proved to rule out only what the statements exclude. These are only tested:
-- That the program takes the same steps as the model, and gives the same answers and citations.
-- Reading statements, matching names, finding a cited statement's words, and wording the output, including its warnings.
-- That narrowing finds all that three events at a time can show, and that the grid is put back after a rejected statement.
-- That a citation has no statement to spare (see NOTES.md), and that retracting leaves what the other statements would have made.
+**Proved of a world's statements.** These go by the bytes that hold its statements and their facts. They suppose that those bytes are as the program leaves them, which is proved of a new world and after each add and retract, and that the file isn't overwritten while a run reads it. They stop where a file is opened or written.
+- After `add` or `import`, the world has its earlier statements and the accepted ones, word for word, and no others. A statement is skipped only if the world has it already.
+- `retract` takes out just the statements with the numbers that it's given, and none of their facts counts afterward. It refuses only a number that no statement has, and then takes out none.
+- `list` is given just the world's statements, in order. Only those are cited, or stand behind an answer.
+- No two statements have the same number, and a number is never given again.
+
+**Also proved:**
+- A rejected statement leaves the world's statements, facts, events, recorded steps and index as they were. It leaves the grid's masks as they were too, if the grid's two directions agreed, as they do in a new grid and go on doing when statements are added.
+- Narrowing turns a statement down just when it has left some pair with no relation.
+- A report with no rejection ends with the warning that this proves nothing, and an answer with its own.
+- A dry run doesn't call the code that saves. Each write that adds to a file is synced before the next is made.
+
+src/model is a slow, plain version whose narrowing is proved to rule out only what the statements exclude.
+
+**Only tested:**
+- That the program takes the same steps as the model, and gives the same answers and citations. Whole runs are also compared with a plain list of statements.
+- That no contradiction is missed that three events at a time can show, whatever the order of the statements. That includes saving all of an accepted statement's facts, and renumbering events after a retraction.
+- Splitting text into words, the keywords' spellings, which statements can't be read, matching names, and wording the output.
+- That a rejected statement leaves the grid's links as they were, so that an import saves the same bytes without it, and that the two directions agree in a grid that has been read from a file or rebuilt for a retraction.
+- That a citation has no statement to spare (see NOTES.md), and that retracting leaves the steps that the other statements would have made.
 - That a world reads back as it was saved, by this version or the first, that a rejection leaves its file untouched, and that the file survives crashes and several editors at once.
+- That the checks above never stop a run on a world that the program saved.
 - The speed.
