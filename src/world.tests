@@ -282,11 +282,13 @@ test "the answers don't depend on the order of the statements" (seed: u64) {
 
 test "a statement whose hash another has taken is added once" {
   var world = World.new()
-  world.load()
   _ = world.say("a before b")
-  if edit world.index is some(index) { index.positions[hash_of("Tale", "b after a")] = 0 }
-  expect world.say("b after a") == :accepted(2, [])
-  expect world.say("b after a") == :repeated(2)
+  world.load()
+  var index = world.index else panic("it's loaded")
+  index.positions[hash_of("Tale", "b after a")] = 0
+  world.index = index
+  draft = Draft("Tale", "b after a")
+  expect world.add_all([draft, draft]) == [:accepted(2, []), :repeated(2)]
 }
 
 test "an import with many rejections cites just as the model does" {
