@@ -3,6 +3,7 @@ import server/scenarios {
   CommandResult, check_all_or_nothing, check_concurrent, read_file_bytes, run_command,
   start_command, write_file,
 }
+import sim
 import ./fact { Fact }
 import ./plain { SmallFact, few_events }
 import ./relations
@@ -346,6 +347,34 @@ test "two editors at once act as if one went first" (first: Concurrent, second: 
 
 test "two editors can start a world at once" with scenarios {
   with_tool(() => check_concurrent("import salt", "import song", reads: ["list"]))
+}
+
+// Makes world.tales, and returns it with a later version that has another editor's statement too.
+fn ours_and_theirs() -> (List<u8>, List<u8>) {
+  _ = run_command("import salt")
+  ours = read_file_bytes("world.tales") else panic("it's saved")
+  _ = run_command("add Them 'feast after reign and after siege and after plague'")
+  theirs = read_file_bytes("world.tales") else panic("it's saved")
+  write_file("world.tales", ours)
+  (ours, theirs)
+}
+
+test "a world that's copied over the file during a run keeps its statements" with scenarios {
+  with_tool(() => {
+    (_, theirs) = ours_and_theirs()
+    command = each("add Song 'exile meets return'", "retract 2")
+
+    // By this operation, the run has checked the file and has yet to write.
+    (result, copied) = sim.pause_at_file_operation(
+      15,
+      1m,
+      () => run_command(command),
+      _ => { write_file("world.tales", theirs) },
+    )
+
+    expect copied is not none and result.exit_code == 0
+    expect run_command("list").stdout.contains("[Them]")
+  })
 }
 
 test "whatever fails, the world is the old one or the new one" with scenarios {
