@@ -1,6 +1,6 @@
 // These tests run the real main on a simulated machine.
 import server/scenarios {
-  CommandResult, check_all_or_nothing, check_concurrent, read_file_bytes, run_command,
+  CommandResult, check_all_or_nothing, check_concurrent, main_host, read_file_bytes, run_command,
   start_command, write_file,
 }
 import sim
@@ -374,6 +374,58 @@ test "a world that's copied over the file during a run keeps its statements" wit
 
     expect copied is not none and result.exit_code == 0
     expect run_command("list").stdout.contains("[Them]")
+  })
+}
+
+// Another program, which takes no lock, overwrites the world or renames a file to its name.
+fn put_in_place(contents: [u8], by_rename: Bool) {
+  if not by_rename { return write_file("world.tales", contents) }
+  main_host().edit_disk(disk => {
+    disk.write_file("incoming", contents)
+    with Fs = edit disk {
+      expect Fs.rename(:path("incoming"), :path("world.tales")) is :done
+    }
+  })
+}
+
+fn files_on_disk() -> Map<Text, List<u8>> { main_host().edit_disk(disk => disk.files) }
+
+test "until a run writes, whatever is put in the world's place counts as having come first"
+    with scenarios {
+  set_time_limit(120s)
+  with_tool(() => {
+    (ours, theirs) = ours_and_theirs()
+    command = each("add Song 'exile meets return'", "import song", "retract 2")
+    by_rename = each(false, true)
+    files_before = files_on_disk()
+    write_file("world.tales", theirs)
+    expected = (run_command(command), run_command("list"))
+
+    var operation = 1
+    loop {
+      // No program can notice a change that comes just before its first write.
+      write_file("world.tales", ours)
+      (_, has_written) = sim.pause_at_file_operation(
+        operation + 1,
+        1m,
+        () => run_command(command),
+        _ => { files_on_disk() != files_before },
+      )
+
+      if has_written != false { break }
+      write_file("world.tales", ours)
+      (result, _) = sim.pause_at_file_operation(
+        operation,
+        1m,
+        () => run_command(command),
+        _ => { put_in_place(theirs, by_rename) },
+      )
+
+      expect (result, run_command("list")) == expected
+      operation += 1
+    }
+
+    expect operation > 15
   })
 }
 
