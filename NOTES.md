@@ -25,5 +25,6 @@
 - A statement's number is never reused. `retract` takes back all of the numbers that it's given, or none if one is unknown.
 - A citation is trimmed until narrowing needs every statement in it, unless the search came up with more than 100. It's not always the shortest one that exists.
 - A world's file that's damaged is refused, and never overwritten.
+- If another program, such as git or cp, changes the world's file before a run has begun to write it, the run starts again from the new file.
 - A world that the first version of the program saved still opens, slowly. It's converted when it next changes, and the first version can't read it after that.
 - A retracted statement is never listed or cited again, but its words may stay in the world's file.

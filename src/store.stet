@@ -1,7 +1,8 @@
 // Reads and changes a world's file, safely among other runs and through crashes.
 //
 // A run that changes the file holds a lock on it. Most changes are added to its end (see archive),
-// and the others replace it. Neither disturbs a run that has already opened it to read.
+// and the others replace it. Neither disturbs a run that has already opened it to read. Other
+// programs, such as git or cp, take no lock, so a run looks at the file again before it writes.
 import file_details
 import io
 import ./archive { Addition, Damaged }
@@ -24,13 +25,17 @@ pub fn read(path: Path) -> World {
   }
 }
 
-// Another run made or replaced the file first.
+// Another run or program made, replaced or changed the file first.
 data Overtaken {}
+
+fn insist_unchanged(path: Path, seen: io.Stat?) {
+  if io.stat(path) != seen { fail Overtaken {} }
+}
 
 // Stops a world's file from being created with nothing in it.
 data NothingToSave {}
 
-// `apply` returns true if it changed the world, and is called again if another run gets in first.
+// `apply` returns true if it changed the world, and is called again if the run is overtaken.
 // Unless `may_create`, the file has to exist.
 pub fn change<E>(path: Path, may_create: Bool, apply: fn(edit World) -> Bool fails E) {
   loop {
@@ -70,19 +75,26 @@ fn joined(take pieces: List<List<u8>>) -> List<u8> {
 fn change_file<E>(path: Path, apply: fn(edit World) -> Bool fails E) {
   file = io.open_to_write(path, create: false)
   file.lock()
+  seen = io.stat(path)
   reader = io.open(path)
   if not reader.stat().is_same_file(file.stat()) { fail Overtaken {} }
-  var world = saved.open(:file(reader))
+  var world = saved.open(:file(reader)) catch Damaged {} {
+    insist_unchanged(path, seen)
+    fail Damaged {}
+  }
 
   // An addition that was cut off may read back without being on the disk, so it's saved afresh.
   if not apply(edit world) and not world.was_interrupted() {
     file.sync()
     io.sync_parent(path)
   } else if world.addition() is some(addition) and is_only_name(path) {
-    append(path, file, addition)
+    append(path, seen, file, addition)
   } else {
     pieces = world.encode()
-    io.save_with(path, add => for piece in pieces { add(piece) })
+    io.save_with(path, add => {
+      for piece in pieces { add(piece) }
+      insist_unchanged(path, seen)
+    })
   }
 
   file.close()
@@ -96,7 +108,7 @@ fn is_only_name(path: Path) -> Bool {
     and found.links == 1
 }
 
-fn append(path: Path, file: io.File, addition: Addition) {
+fn append(path: Path, seen: io.Stat?, file: io.File, addition: Addition) {
   // The file's name is on the disk before it's written, and each write before the next is made.
   claim before io.File.write_at(_, _, _) {
     io.sync_parent(path) returned _ and io.File.sync.calls.size == io.File.write_at.calls.size
@@ -105,6 +117,7 @@ fn append(path: Path, file: io.File, addition: Addition) {
   claim if succeeds { io.File.write_at.calls.size == 3 }
 
   io.sync_parent(path)  // The run that gave the file its name may have been killed before this.
+  insist_unchanged(path, seen)
   file.write_at(0, addition.header_before)
   file.sync()
   file.write_at(addition.at, addition.bytes)
