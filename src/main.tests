@@ -238,6 +238,17 @@ test "a listing can be imported, whatever its names and titles" with scenarios {
   })
 }
 
+test "a first event whose name begins with a byte-order mark survives a retraction" with scenarios {
+  with_tool(() => {
+    for other in ["exile", "feast"] {
+      expect run_command("add Tale '\"\u{feff}siege\" before {other}'").exit_code == 0
+    }
+
+    expect run_command("retract 1").exit_code == 0
+    expect run_command("ask '\u{feff}siege' feast").stdout.contains("1 of 13")
+  })
+}
+
 test "a trial run cites the world's statements by number, and its own by their lines"
     with scenarios {
   with_tool(() => {
