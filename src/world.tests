@@ -266,6 +266,50 @@ test "a world that stays in memory does as one that's saved after each change" (
   }
 }
 
+// What a name may begin or end with. Functions on text treat some of these specially.
+const odd_texts: List<Text> = ["", "\u{feff}", "\u{200b}", "\u{301}", "#", "[", "]", "\\", "ß", "İ"]
+
+// Names come in pairs that differ only by what's around them.
+fn odd_names(edit rng: random.Rng) -> List<Text> {
+  List.filled_by(few_events, event => {
+    start = odd_texts[rng.below(odd_texts.size)]
+    end = odd_texts[1 + rng.below(odd_texts.size - 1)]
+    if event % 2 == 0 { "{start}n{event}{end}" } else { "n{event - 1}" }
+  })
+}
+
+// Adds in runs that are long and short enough for each way of looking up a name, and retracts after
+// each. Returns the outcomes and the answers, without the names.
+fn course_of(names: [Text], given: [SmallFact]) -> List<Text> {
+  texts = given.map(small => {
+    ways = small.allowed.map(sentence.word_for).join(" or ")
+    "\"{names[small.first]}\" {ways} \"{names[small.second]}\""
+  })
+
+  var file = World.new().encode().flatten(), course = List<Text>()
+  for run in [texts[..3], texts[3..9], texts[9..]] {
+    var world = saved.open(:memory(file))
+    for outcome in world.add_all(run.map(text => Draft("Tale", text))) {
+      course.push("{outcome.name} {outcome.cited_numbers() else []}")
+    }
+
+    if world.statements().first() is some(first) { _ = world.retract([first.number]) }
+    file = world.encode().flatten()
+    world = saved.open(:memory(file))
+    known = names.filter(name => world.event(name) is not none)
+    course.push("{names.map(name => known.has(name))}")
+    for name in known { course.push("{world.between(known[0], name)}") }
+  }
+
+  course
+}
+
+test "what the events are called makes no difference" (given: [SmallFact; 12], seed: u64) {
+  var rng = random.new(seed)
+  plain_names = List.filled_by(few_events, event => "e{event}")
+  expect course_of(odd_names(edit rng), given) == course_of(plain_names, given)
+}
+
 test "the answers don't depend on the order of the statements" (seed: u64) {
   var rng = random.new(seed), world = World.new(), shuffled = World.new()
   _ = world.add_all(plain.random_tale(edit rng, 40, 120).map(text => Draft("Tale", text)))
