@@ -345,9 +345,22 @@ fn Shelf.mark_now(self) -> Mark {
   Mark { event_count: @totals.event_count, step_count: @totals.step_count, links_size }
 }
 
-// Returns the events' keys, each on a line.
-pub fn Shelf.names(self) -> Text {
+// Returns each event's `unicode.name_key`, in order.
+pub fn Shelf.keys(self) -> List<Text> { keys_in(@names()).map(key => copy key) }
+
+pub fn Shelf.event_with_key(self, key: Str) -> Event? {
+  keys_in(@names()).find(key).map(at => Event(at))
+}
+
+fn Shelf.names(self) -> Text {
   @archive.whole(Int(Column.names)).into_text() else panic("only text is saved")
+}
+
+// `lines` won't do, since it drops a byte-order mark, which a key may begin with.
+fn keys_in(names: Str) -> List<Str> {
+  var keys = names.split('\n').list()
+  keys.pop()
+  keys
 }
 
 // Returns the steps before the time `end` that narrowed how two events relate.

@@ -108,14 +108,7 @@ pub fn World.next_number(self) -> Int { @shelf.totals.next_number }
 pub fn World.event(self, name: Str) -> Event? { @event_with_key(unicode.name_key(name)) }
 
 fn World.event_with_key(self, key: Str) -> Event? {
-  if @index is some(index) { return index.events.get(key) }
-  var event: Event = 0
-  for name in @shelf.names().split('\n') {
-    if name == key and event < @shelf.totals.event_count { return event }
-    event += 1
-  }
-
-  none
+  if @index is some(index) { index.events.get(key) } else { @shelf.event_with_key(key) }
 }
 
 pub fn World.statements(edit self) -> List<Statement> {
@@ -175,7 +168,7 @@ fn World.load(edit self) {
   @load_ledger()
   @shelf.load()
   var index = Index { events: Map(), positions: Map() }
-  for key in @shelf.names().lines() { index.events[key] = Event(index.events.size) }
+  for event, key in @shelf.keys() { index.events[key] = Event(event) }
   for position in @ledger.statements() {
     statement = @shelf.entry(position).statement
     index.add(statement.story, statement.text, position)
@@ -787,7 +780,7 @@ fn World.redo(edit self, from: Size) {
   later = @ledger.split_off(from)
   positions = later.statements()
   statements = @shelf.statements(positions)
-  keys = @shelf.names().lines().map(key => copy key)
+  keys = @shelf.keys()
   @narrower = Narrower()
   (@narrower, @has_narrower) = (@shelf.rewind(later.owner(0), @ledger), true)
   spec cut = @register()

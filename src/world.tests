@@ -124,7 +124,7 @@ test "retracting a statement leaves what the others would have made" (
 
   next_number = world.next_number()
   if 1 <= number < next_number { _ = world.retract([Int(number)]) }
-  expect world.shelf.names() == others.shelf.names()
+  expect world.shelf.keys() == others.shelf.keys()
   expect world.live_facts() == others.live_facts()
   for a in 0..Event(world.shelf.totals.event_count) {
     for b in 0..a {
@@ -260,7 +260,7 @@ test "a world that stays in memory does as one that's saved after each change" (
   }
 
   var (one, other) = (saved.open(:memory(kept.encode().flatten())), saved.open(:memory(file)))
-  expect one.statements() == other.statements() and one.shelf.names() == other.shelf.names()
+  expect one.statements() == other.statements() and one.shelf.keys() == other.shelf.keys()
   for event in 0..Event(one.shelf.totals.event_count) {
     expect one.shelf.row(event) == other.shelf.row(event)
   }
@@ -317,7 +317,7 @@ test "the answers don't depend on the order of the statements" (seed: u64) {
   rng.shuffle(edit texts)
   expect shuffled.add_all(texts.map(text => Draft("Tale", text)))
     .all(outcome => outcome is :accepted(_, _))
-  events = world.shelf.names().lines().map(name => shuffled.event(name) else panic("it's named"))
+  events = world.shelf.keys().map(name => shuffled.event(name) else panic("it's named"))
   for a, event in events {
     row = shuffled.shelf.row(event)
     expect world.shelf.row(Event(a)) == events.map(other => row[other])
