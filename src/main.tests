@@ -86,6 +86,15 @@ test "a tale that can't be read is trouble, and not a contradiction" with scenar
   })
 }
 
+test "the byte-order mark of a file that was joined or pasted hides no contradiction"
+    with scenarios {
+  with_tool(() => {
+    write_file("joined", "\u{feff}siege before exile\n\u{feff}exile before siege\n")
+    expect run_command("import joined").exit_code == 1
+    expect run_command("add Song '\u{feff}exile before siege'").exit_code == 1
+  })
+}
+
 test "a world keeps what's accepted, and cites it in later runs" with scenarios {
   with_tool(() => {
     expect run_command("import salt") == CommandResult {
