@@ -55,22 +55,3 @@ fn without_comment(line: Str) -> Str {
 
   line
 }
-
-test "a tale has titles, statements, comments and blank lines" {
-  text = "\u{feff}a before b\r\n\n  # note\n[ Song #2 ]\n\"#1\" meets b  # why\n"
-  expect parse(text, "notes.tale") == [
-    Line { number: 1, draft: Draft("notes.tale", "a before b") },
-    Line { number: 5, draft: Draft("Song #2", "\"#1\" meets b") },
-  ]
-}
-
-test "a mistake is reported with its line" {
-  expect parse("a before b\n" + each("[Song", "[ ]", "[a\u{1b}]", "a before"), "x") fails BadLine {
-    number: 2,
-    ..,
-  }
-}
-
-test "any text is read or refused" (text: Text) {
-  _ = parse(text, "x") catch _ { return }
-}

@@ -1,0 +1,43 @@
+test "a tale has titles, statements, comments and blank lines" {
+  text = "\u{feff}a before b\r\n\n  # note\n[ Song #2 ]\n\"#1\" meets b  # why\n"
+  expect parse(text, "notes.tale") == [
+    Line { number: 1, draft: Draft("notes.tale", "a before b") },
+    Line { number: 5, draft: Draft("Song #2", "\"#1\" meets b") },
+  ]
+}
+
+test "a mistake is reported with its line" {
+  expect parse("a before b\n" + each("[Song", "[ ]", "[a\u{1b}]", "a before"), "x") fails BadLine {
+    number: 2,
+    ..,
+  }
+}
+
+test "any text is read or refused" (text: Text) {
+  _ = parse(text, "x") catch _ { return }
+}
+
+// The kinds of line that a tale has.
+table Sample | line: Str {
+  blank      | ""
+  comment    | "# a note"
+  title      | "[Song]"
+  odd_title  | "[[Book] #2]"
+  statement  | "a before b"
+  quoted     | "  \"#1\" meets \"b]\""
+}
+
+// Returns what each statement says, and in which story.
+fn drafts_in(text: Str) -> List<(Text, Text)> {
+  parse(text, "x").map(line => (copy line.draft.story, copy line.draft.text))
+}
+
+test "a byte-order mark at either end of any line changes nothing" (
+  lines: List<(Sample, Bool, Bool)>,
+) {
+  marked = lines.map(((sample, is_before, is_after)) => {
+    "\u{feff}".repeat(Int(is_before)) + sample.line + "\u{feff}".repeat(Int(is_after))
+  })
+
+  expect drafts_in(marked.join("\n")) == drafts_in(lines.map(line => line.0.line).join("\n"))
+}
