@@ -18,6 +18,7 @@
 - Every event has a length, so it can't begin and end at the same moment.
 - `began after X` and `ended after X` mean after X ended. `began before X` means before X began.
 - Names that differ only in case are the same event. A name needs quotes if it's a keyword, or has a space, `#` or `[` in it. It can't contain a double quote.
+- A byte-order mark at either end of a line, a statement or a title is ignored, so tale files can be joined.
 - An event exists while some statement names it. Asking about any other is an error.
 - `import` and `check` take statements in order, and go on after one is rejected. But if any line can't be read, nothing is imported.
 - In a tale file, statements above the first title belong to a story that's named after the file.

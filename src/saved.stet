@@ -29,7 +29,7 @@ fn decode_first_version(file: [u8]) -> World? {
   saved = try bytes.try_decode<SavedWorld>(body)
   var world = World.new(try Size.of(saved.next_number))
   for statement in saved.statements {
-    draft = Draft(statement.story, statement.text) catch _ { return none }
+    draft = Draft.as_saved(statement.story, statement.text) catch _ { return none }
     if not world.restore(
       try Size.of(statement.number),
       draft,

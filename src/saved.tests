@@ -112,6 +112,15 @@ test "a retraction narrows again all that the first version saved, even once it'
   expect world.ask("a", "c", will_show_reasons: true).remaining == plain.mask_of([:before])
 }
 
+test "what the first version saved keeps its words, even those that would now be trimmed" {
+  texts: List<Text> = ["a before b", "\u{feff}b before a"]
+  var world = open(:memory(first_version_with(3, List.filled_by(2, at => {
+    SavedStatement { number: at + 1, story: "Tale", text: texts[at], inferences: [] }
+  }))))
+
+  expect world.statements().map(statement => statement.text) == texts
+}
+
 test "a made-up inference rules nothing out" {
   var world = open(:memory(file_with([1, 0, 2])))
   expect world.ask("b", "c", will_show_reasons: false).remaining.count_ones() == 13

@@ -8,18 +8,26 @@ import ./sentence { Sentence, Unreadable }
 // A statement that has been read, but that no world has accepted yet.
 pub type Draft { pub readonly story: Str, pub readonly text: Str, pub readonly sentence: Sentence }
 
-pub fn Draft.new(story: Str, text: Str) -> Draft {
-  trimmed = unicode.trim(text)
-  Draft { story: title(story), text: trimmed, sentence: sentence.parse(trimmed) }
+pub fn Draft.new(story: Str, text: Str) -> Draft { Draft.as_saved(title(story), trim(text)) }
+
+// A statement that a world has accepted before keeps its very words, as its facts depend on them.
+pub fn Draft.as_saved(story: Str, text: Str) -> Draft {
+  Draft { story: printable(story), text, sentence: sentence.parse(text) }
 }
 
-fn title(story: Str) -> Str {
-  trimmed = unicode.trim(story)
-  if trimmed.is_empty() or trimmed.chars.any(c => c.is_unsafe_to_print()) {
+// Joining files or pasting from one leaves byte-order marks, which nobody can see.
+fn trim(text: Str) -> Str {
+  unicode.trim_where(text, c => c.is_space() or c == '\u{feff}')
+}
+
+fn title(story: Str) -> Str { printable(trim(story)) }
+
+fn printable(story: Str) -> Str {
+  if story.is_empty() or story.chars.any(c => c.is_unsafe_to_print()) {
     fail Unreadable { reason: "a story's title can't be blank or have control characters" }
   }
 
-  trimmed
+  story
 }
 
 pub data Line { number: Int, draft: Draft }
@@ -28,9 +36,9 @@ pub data BadLine { number: Int, reason: Text }
 // Statements that come before any title belong to `default_story`.
 pub fn parse(text: Str, default_story: Str) -> List<Line> {
   var story = default_story, lines = List<Line>()
-  for index, untrimmed in text.trim_prefix("\u{feff}").lines() {
+  for index, untrimmed in text.lines() {
     number = index + 1
-    line = unicode.trim(untrimmed)
+    line = trim(untrimmed)
     {
       if line.strip_prefix("[") is some(rest) {
         story = title(rest.strip_suffix("]")
