@@ -6,6 +6,12 @@ test "a tale has titles, statements, comments and blank lines" {
   ]
 }
 
+test "a title can have a comment after it" {
+  comment = each("# answers [The Song]", "# second draft")
+  expect parse("[Salt]  {comment}\na before b", "x")
+    == [Line { number: 2, draft: Draft("Salt", "a before b") }]
+}
+
 test "a mistake is reported with its line" {
   expect parse("a before b\n" + each("[Song", "[ ]", "[a\u{1b}]", "a before"), "x") fails BadLine {
     number: 2,
