@@ -47,3 +47,30 @@ test "a byte-order mark at either end of any line changes nothing" (
 
   expect drafts_in(marked.join("\n")) == drafts_in(lines.map(line => line.0.line).join("\n"))
 }
+
+// What matters to how a line is cut up.
+table Piece | text: Str {
+  open      | "["
+  close     | "]"
+  hash      | "#"
+  quote     | "\""
+  space     | " "
+  word      | "a"
+}
+
+fn text_of(pieces: [Piece]) -> Text { pieces.map(piece => piece.text).join("") }
+
+test "a comment after any line changes nothing" (lines: List<(Sample, List<Piece>)>) {
+  commented = lines.map(((sample, pieces)) => "{sample.line} #{text_of(pieces)}")
+  expect drafts_in(commented.join("\n")) == drafts_in(lines.map(line => line.0.line).join("\n"))
+}
+
+test "any title that's accepted can be written in a tale file" (pieces: [Piece; 7]) {
+  story = text_of(pieces)
+  draft = Draft(story, "a before b") catch _ {
+    expect story.is_blank() or (story.has(']') and story.has('#'))
+    return
+  }
+
+  expect parse("[{draft.story}]\na before b", "x") == [Line { number: 2, draft }]
+}
