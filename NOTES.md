@@ -22,6 +22,7 @@
 - An event exists while some statement names it. Asking about any other is an error.
 - `import` and `check` take statements in order, and go on after one is rejected. But if any line can't be read, nothing is imported.
 - In a tale file, statements above the first title belong to a story that's named after the file.
+- A title may have `#` and brackets in it, so a comment after one begins only where its brackets are all closed. A title that would be cut short by that, such as `Book] #2`, is refused.
 - A statement that the same story has already made, in the same words, is skipped. So a tale can be imported again, though that doesn't retract lines that it has lost.
 - A statement's number is never reused. `retract` takes back all of the numbers that it's given, or none if one is unknown.
 - A citation is trimmed until narrowing needs every statement in it, unless the search came up with more than 100. It's not always the shortest one that exists.

@@ -20,7 +20,29 @@ fn trim(text: Str) -> Str {
   unicode.trim_where(text, c => c.is_space() or c == '\u{feff}')
 }
 
-fn title(story: Str) -> Str { printable(trim(story)) }
+fn title(story: Str) -> Str {
+  trimmed = printable(trim(story))
+  if end_of_title("{trimmed}]") != trimmed.size {
+    fail Unreadable { reason: "a story's title can't have a stray ] and then #" }
+  }
+
+  trimmed
+}
+
+// Returns the position of the ] that ends a title, given what follows its [. A title may have # and
+// brackets of its own, so a comment begins only where all of its brackets are closed.
+fn end_of_title(rest: Str) -> Size? {
+  var depth = 1
+  for at, byte in rest.bytes {
+    if byte == '[' { depth += 1 }
+    if byte != ']' { continue }
+    depth -= 1
+    after = trim(rest[at + 1..])
+    if after.is_empty() or (depth <= 0 and after.starts_with("#")) { return at }
+  }
+
+  none
+}
 
 fn printable(story: Str) -> Str {
   if story.is_empty() or story.chars.any(c => c.is_unsafe_to_print()) {
@@ -41,8 +63,11 @@ pub fn parse(text: Str, default_story: Str) -> List<Line> {
     line = trim(untrimmed)
     {
       if line.strip_prefix("[") is some(rest) {
-        story = title(rest.strip_suffix("]")
-          else fail Unreadable { reason: "a title's line has to end with ]" })
+        end = end_of_title(rest) else fail Unreadable {
+          reason: "a title's line has to end with ], or with ] and a comment",
+        }
+
+        story = title(rest[..end])
       } else if not without_comment(line).is_empty() {
         lines.push(Line { number, draft: Draft.new(story, without_comment(line)) })
       }
