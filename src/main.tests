@@ -95,6 +95,16 @@ test "the byte-order mark of a file that was joined or pasted hides no contradic
   })
 }
 
+test "a comment doesn't swallow the statements after a line break of another kind" with scenarios {
+  with_tool(() => {
+    write_file("pasted", "siege before exile  # so they say\u{2028}exile before siege\n")
+    write_file("mac", "# Notes\rsiege before exile\rexile before siege\r")
+    name = each("pasted", "mac")
+    expect run_command("check {name}")
+      == trouble("{name}:1: this line has a line break in it that isn't LF or CR LF")
+  })
+}
+
 test "a world keeps what's accepted, and cites it in later runs" with scenarios {
   with_tool(() => {
     expect run_command("import salt") == CommandResult {
