@@ -74,3 +74,14 @@ test "any title that's accepted can be written in a tale file" (pieces: [Piece; 
 
   expect parse("[{draft.story}]\na before b", "x") == [Line { number: 2, draft }]
 }
+
+test "no statement is lost, whatever ends the lines" (lines: [(Sample, Bool); 4]) {
+  texts = lines.map(((sample, has_comment)) => sample.line + " # why".repeat(Int(has_comment)))
+  ending = each("\r\n", "\r", "\u{b}", "\u{c}", "\u{85}", "\u{2028}", "\u{2029}")
+  found = drafts_in(texts.join(ending)) catch _ {
+    expect ending != "\r\n"
+    return
+  }
+
+  expect found == drafts_in(texts.join("\n"))
+}
