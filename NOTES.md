@@ -21,6 +21,7 @@
 - A byte-order mark at either end of a line, a statement or a title is ignored, so tale files can be joined.
 - An event exists while some statement names it. Asking about any other is an error.
 - `import` and `check` take statements in order, and go on after one is rejected. But if any line can't be read, nothing is imported.
+- A tale file's lines end with LF or CR LF. Another kind of line break within a line is refused, even in a comment.
 - In a tale file, statements above the first title belong to a story that's named after the file.
 - A title may have `#` and brackets in it, so a comment after one begins only where its brackets are all closed. A title that would be cut short by that, such as `Book] #2`, is refused.
 - A statement that the same story has already made, in the same words, is skipped. So a tale can be imported again, though that doesn't retract lines that it has lost.

@@ -62,6 +62,11 @@ pub fn parse(text: Str, default_story: Str) -> List<Line> {
     number = index + 1
     line = trim(untrimmed)
     {
+      // An editor may show it as two lines, and a comment would hide the second.
+      if line.chars.any(is_line_break) {
+        fail Unreadable { reason: "this line has a line break in it that isn't LF or CR LF" }
+      }
+
       if line.strip_prefix("[") is some(rest) {
         end = end_of_title(rest) else fail Unreadable {
           reason: "a title's line has to end with ], or with ] and a comment",
@@ -78,6 +83,8 @@ pub fn parse(text: Str, default_story: Str) -> List<Line> {
 
   lines
 }
+
+fn is_line_break(c: Char) -> Bool { c is '\n'..='\r' | '\u{85}' | '\u{2028}' | '\u{2029}' }
 
 fn without_comment(line: Str) -> Str {
   var is_quoted = false
