@@ -76,7 +76,7 @@ Memory and the file grow as the square of the number of events. A chain of ten t
 
 **Proved of reading a statement.** Each clause allows just the pairs of spans that its words are true of, and no word is skipped. The proof starts once the text has been split into names and keywords.
 
-**Proved of a world's statements.** These go by the bytes that hold its statements and their facts. They suppose that those bytes are as the program leaves them, which is proved of a new world and after each add and retract, and that the file isn't overwritten while a run reads it. They stop where a file is opened or written.
+**Proved of a world's statements.** These go by the bytes that hold its statements and their facts. They suppose that those bytes are as the program leaves them, which is proved of a new world and after each add and retract, and that the file isn't overwritten while a run reads it. They don't cover opening the file, deciding whether to save it, or writing it.
 - After `add` or `import`, the world has its earlier statements and the accepted ones, word for word, and no others. A statement is skipped only if the world has it already.
 - `retract` takes out just the statements with the numbers that it's given, and none of their facts counts afterward. It refuses only a number that no statement has, and then takes out none.
 - `list` is given just the world's statements, in order. Only those are cited, or stand behind an answer.
@@ -84,7 +84,7 @@ Memory and the file grow as the square of the number of events. A chain of ten t
 
 **Also proved:**
 - A rejected statement leaves the world's statements, facts, events, recorded steps and index as they were. It leaves the grid's masks as they were too, if the grid's two directions agreed, as they do in a new grid and go on doing when statements are added.
-- Narrowing turns a statement down just when it has left some pair with no relation.
+- Narrowing the grid turns a statement down just when it has left some pair with no relation. A statement of one clause often takes a shortcut past the grid, which is only tested.
 - A report with no rejection ends with the warning that this proves nothing, and an answer with its own.
 - A dry run doesn't call the code that saves. Each write that adds to a file is synced before the next is made.
 
@@ -92,10 +92,10 @@ src/model is a slow, plain version whose narrowing is proved to rule out only wh
 
 **Only tested:**
 - That the program takes the same steps as the model, and gives the same answers and citations. Whole runs are also compared with a plain list of statements.
-- That no contradiction is missed that three events at a time can show, whatever the order of the statements. That includes saving all of an accepted statement's facts, and renumbering events after a retraction.
-- Splitting text into words, the keywords' spellings, which statements can't be read, matching names, and wording the output.
+- That no contradiction is missed that three events at a time can show, and that `ask` rules out all that they do, whatever the order of the statements. That includes saving just the facts that an accepted statement's words say, and keeping track of which event has which name.
+- Finding a tale file's titles, statements and comments, splitting text into words, the keywords' spellings, which statements can't be read, matching names, and wording the output.
 - That a rejected statement leaves the grid's links as they were, so that an import saves the same bytes without it, and that the two directions agree in a grid that has been read from a file or rebuilt for a retraction.
 - That a citation has no statement to spare (see NOTES.md), and that retracting leaves the steps that the other statements would have made.
-- That a world reads back as it was saved, by this version or the first, that a rejection leaves its file untouched, and that the file survives crashes and several editors at once.
+- That a world reads back as it was saved, by this version or the first, that a rejection leaves its file untouched, and that the file survives crashes, several editors at once, and another program replacing it before a run writes.
 - That the checks above never stop a run on a world that the program saved.
 - The speed.
