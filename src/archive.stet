@@ -72,7 +72,11 @@ fn Source.checksum(self, from: Size, to: Size, edit seen: Contents) -> u64 {
   sum
 }
 
-const magic = "tales 2\n"
+// The second version laid its files out in the same way, but read statements by other rules. No
+// checksum covers these, so they differ in more than one byte.
+const magic = "Tales 3\n"
+const second_magic = "tales 2\n"
+
 const header_size = 42
 
 // Turns differ in several bits, so that a damaged byte seldom looks like the next one.
@@ -103,7 +107,7 @@ fn Header.encode(self) -> List<u8> {
 
 fn Header.read(source: Source) -> Header {
   bytes = source.read(0, header_size)
-  if not bytes.starts_with(magic) { fail Damaged {} }
+  if not is_magic(bytes[..magic.size]) { fail Damaged {} }
   Header {
     begun: bytes[8],
     intended: Extent { size: bytes.load_le64(9), checksum: bytes.load_le64(17) },
@@ -132,9 +136,14 @@ fn Source.has(self, extent: Extent, edit seen: Contents) -> Bool {
     and @checksum(header_size, Size(extent.size), edit seen) == extent.checksum
 }
 
+fn is_magic(bytes: [u8]) -> Bool { bytes == magic.bytes or bytes == second_magic.bytes }
+
 pub fn is_archive(source: Source) -> Bool {
-  source.read(0, min(magic.size, source.size())) == magic.bytes
+  is_magic(source.read(0, min(magic.size, source.size())))
 }
+
+// Returns true if the archive is of this version, and not the second.
+pub fn is_current(source: Source) -> Bool { source.read(0, magic.size) == magic.bytes }
 
 // Each column is what the file has of it in one piece, and then what's in memory.
 pub type Archive {

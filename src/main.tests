@@ -282,6 +282,25 @@ test "a trial run cites the world's statements by number, and its own by their l
   })
 }
 
+// saved.tests lists its statements.
+const misread: [u8] = embed "earlier/misread.tales"
+
+test "a world that an earlier version saved is left as it is until it changes" with scenarios {
+  with_tool(() => {
+    write_file("world.tales", misread)
+    listing = run_command("list").stdout
+    expect run_command("ask --why exile 'Feast of Lamps'").stdout.contains("  #4  [Song] exile")
+    expect run_command("add -n Song 'exile meets return'").exit_code == 0
+    expect run_command("add Song 'siege before reign'").exit_code == 1
+    expect run_command("retract 3") == trouble("there's no statement #3")
+    expect read_file_bytes("world.tales") == misread
+
+    expect run_command("add Song 'exile meets return'").exit_code == 0
+    expect read_file_bytes("world.tales")?.starts_with("Tales 3") == true
+    expect run_command("list").stdout == listing + "exile meets return  #9\n"
+  })
+}
+
 type Action = add(SmallFact) | try_out(SmallFact) | retract(u8) | ask(SmallFact)
 
 // A statement in a plain list, which stands for the world.
@@ -478,6 +497,22 @@ test "whatever fails, a world that has been added to or is being made is whole" 
     }
 
     check_all_or_nothing("add Song 'return after reign'", reads: ["ask --why reign return", "list"])
+  })
+}
+
+test "whatever fails, a world that an earlier version saved is converted whole or not at all"
+    with scenarios {
+  set_time_limit(120s)
+  with_tool(() => {
+    write_file("world.tales", misread)
+    check_all_or_nothing(each("add Song 'exile meets return'", "retract 1"), reads: ["list"])
+  })
+}
+
+test "two editors can convert a world at once" with scenarios {
+  with_tool(() => {
+    write_file("world.tales", misread)
+    check_concurrent("add Song 'exile meets return'", "retract 1", reads: ["list"])
   })
 }
 

@@ -7,7 +7,7 @@ part proofs/narrower
 import parallel
 import ./change { Change, by_fact, by_scan, was_linked }
 import ./common
-import ./fact { Event, Fact, Inference }
+import ./fact { Event, Fact }
 import ./relations { Mask, Relation, anything, compose, converse, nothing }
 import ./scan
 
@@ -239,20 +239,6 @@ fn Narrower.undo(edit self, change: Change) {
   }
 
   @set(first, second, change.before(), change.packed & linked)
-}
-
-// Adds facts by the inferences that were once made for them. Also returns false if one names an
-// event that the grid has no room for. Either way, it undoes nothing.
-pub fn Narrower.replay(edit self, facts: [Fact], position: Size, inferences: [Inference]) -> Bool {
-  if not @state(facts, position) { return false }
-  for inference in inferences {
-    Inference { first, via, second } = inference
-    if max(first, max(via, second)) >= @width { return false }
-    allowed = compose(@get(first, via), @get(via, second))
-    if not @narrow_cell(first, second, allowed, via, 0) { return false }
-  }
-
-  true
 }
 
 fn Narrower.state(edit self, facts: [Fact], position: Size) -> Bool {

@@ -1,20 +1,43 @@
 // Opens a world's file, whichever version of the program wrote it.
+//
+// Earlier versions read statements by other rules, so nothing that they worked out is believed.
+// Their statements are narrowed afresh each time, until a change saves the world in today's form.
 import bytes { Bytes }
 import xxh
 import ./archive
 import ./archive { Damaged, Source }
-import ./fact { Inference }
+import ./entry { Statement }
 import ./shelf { Shelf }
 import ./tale { Draft }
 import ./world { World }
 
 pub fn open(take source: Source) -> World {
-  if archive.is_archive(source) { return World.of(Shelf.open(source)) }
-  decode_first_version(source.read(0, source.size())) else fail Damaged {}
+  if not archive.is_archive(source) {
+    earlier = decode_first_version(source.read(0, source.size())) else fail Damaged {}
+    return earlier.world()
+  }
+
+  is_current = archive.is_current(source)
+  var world = World.of(Shelf.open(source))
+  if is_current { return world }
+  Earlier {
+    statements: world.statements(),
+    next_number: world.next_number(),
+    was_interrupted: world.was_interrupted,
+  }.world()
+}
+
+// All that counts of a world that an earlier version saved.
+type Earlier { statements: List<Statement>, next_number: Int, was_interrupted: Bool = false }
+
+fn Earlier.world(self) -> World {
+  var world = World.of_statements(@statements, @next_number) else fail Damaged {}
+  world.was_interrupted = @was_interrupted
+  world
 }
 
 // The first version has the statements as they were written, each with the inferences that it led
-// to, and loading takes the same steps again. Each inference is three events in a row.
+// to.
 data SavedStatement { number: Int, story: Text, text: Text, inferences: List<u32> }
 data SavedWorld { next_number: Int, statements: List<SavedStatement> }
 
@@ -23,28 +46,16 @@ SavedWorld is Bytes { is_saved = true }
 const checksum_size = 8
 
 // Returns none if the file is damaged, or isn't a world.
-fn decode_first_version(file: [u8]) -> World? {
+fn decode_first_version(file: [u8]) -> Earlier? {
   body = try file.slice(0, file.size - checksum_size)
   if file.le64(body.size) != xxh.xxh64(body) { return none }
   saved = try bytes.try_decode<SavedWorld>(body)
-  var world = World.new(try Size.of(saved.next_number))
+  var statements = List<Statement>()
   for statement in saved.statements {
     draft = Draft.as_saved(statement.story, statement.text) catch _ { return none }
-    if not world.restore(
-      try Size.of(statement.number),
-      draft,
-      try unflatten(statement.inferences),
-    ) {
-      return none
-    }
+    number = try Size.of(statement.number)
+    statements.push(Statement { number, story: draft.story, text: draft.text })
   }
 
-  world
-}
-
-fn unflatten(events: [u32]) -> List<Inference>? {
-  if events.size % 3 != 0 { return none }
-  List.filled_by(events.size / 3, i => {
-    Inference { first: events[3 * i], via: events[3 * i + 1], second: events[3 * i + 2] }
-  })
+  Earlier { statements, next_number: try Size.of(saved.next_number) }
 }

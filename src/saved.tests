@@ -4,6 +4,10 @@ import ./plain { SmallFact }
 
 with Fs, Disk, FileInfo, FileControl = FakeDisk.new()
 
+// The second version made this in several runs. It retracted #3 by narrowing again, and #6 and #8
+// by striking them out.
+const misread: [u8] = embed "earlier/misread.tales"
+
 fn file_of(texts: [Text]) -> List<u8> {
   var world = World.new()
   _ = world.add_each(texts.map(text => Draft("Tale", text)), (_, _) => {})
@@ -84,7 +88,7 @@ test "retracting from a world that the first version saved leaves the other stat
 
 test "a file with any byte changed, cut short or added to is refused" {
   texts: List<Text> = ["a before b", "b before c"]
-  file = if each(true, false) { file_of(texts) } else { first_version_of(model_of(texts)) }
+  file = each(file_of(texts), first_version_of(model_of(texts)), copy misread)
   for at in 0..file.size {
     var changed = copy file
     changed[at] ^= 1
@@ -122,8 +126,21 @@ test "what the first version saved keeps its words, even those that would now be
 }
 
 test "a made-up inference rules nothing out" {
-  var world = open(:memory(file_with([1, 0, 2])))
+  inferences: List<u32> = each([1, 0, 2], [1, 1000, 2], [1, 0])
+  var world = open(:memory(file_with(inferences)))
   expect world.ask("b", "c", will_show_reasons: false).remaining.count_ones() == 13
-  expect open(:memory(file_with([1, 1000, 2]))) fails Damaged {}
-  expect open(:memory(file_with([1, 0]))) fails Damaged {}
+}
+
+test "a world that the second version saved keeps its statements, and its next number" {
+  var world = open(:memory(misread))
+  expect world.addition() is none
+  if each(false, true) { world = open(:memory(world.encode().flatten())) }
+  expect world.next_number() == 9
+  expect world.statements() == [
+    Statement { number: 1, story: "Salt", text: "siege began during or after reign" },
+    Statement { number: 2, story: "Salt", text: `"King's Fall" before exile` },
+    Statement { number: 4, story: "Song", text: `exile before "Feast of Lamps"` },
+    Statement { number: 5, story: "Song", text: `plague before "King’s  Fall"` },
+    Statement { number: 7, story: "Song", text: "“war” before famine." },
+  ]
 }

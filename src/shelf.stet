@@ -37,13 +37,9 @@ pub data Totals {
   event_count: Size = 0,
   fact_count: Size = 0,
   step_count: Size = 0,
-
-  // The first statement that a new world of the same statements might narrow by other steps. Only
-  // a world that an earlier version of the program saved has one.
-  first_unusual: Size? = none,
 }
 
-const totals_size = 40
+const totals_size = 40  // The last 8 bytes meant something only to the second version.
 
 pub type Shelf {
   archive: Archive,
@@ -81,13 +77,12 @@ pub fn Shelf.open(take source: Source) -> Shelf {
   archive = Archive.open(source)
   end = archive.size(Int(Column.totals))
   bytes = archive.read(Int(Column.totals), end - totals_size, end)
-  numbers = [0, 8, 16, 24, 32].map(at => Size(bytes.load_le64(at)))
+  numbers = [0, 8, 16, 24].map(at => Size(bytes.load_le64(at)))
   totals = Totals {
     next_number: numbers[0],
     event_count: numbers[1],
     fact_count: numbers[2],
     step_count: numbers[3],
-    first_unusual: Size.of(numbers[4] - 1),
   }
 
   Shelf { archive, totals }
@@ -95,13 +90,7 @@ pub fn Shelf.open(take source: Source) -> Shelf {
 
 fn Totals.encode(self) -> List<u8> {
   var bytes = List<u8>()
-  for number in [
-    @next_number,
-    @event_count,
-    @fact_count,
-    @step_count,
-    (@first_unusual else -1) + 1,
-  ] {
+  for number in [@next_number, @event_count, @fact_count, @step_count, 0] {
     bytes.put_le64(u64(number))
   }
 
@@ -486,7 +475,6 @@ pub fn Shelf.rewind(edit self, position: Size, earlier: Ledger) -> Narrower {
     event_count: mark.event_count,
     fact_count: earlier.size(),
     step_count: mark.step_count,
-    first_unusual: if @totals.first_unusual is some(at) and at < position { at } else { none },
   }
 
   @restore_links(edit narrower)

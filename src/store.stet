@@ -84,7 +84,7 @@ fn change_file<E>(path: Path, apply: fn(edit World) -> Bool fails E) {
   }
 
   // An addition that was cut off may read back without being on the disk, so it's saved afresh.
-  if not apply(edit world) and not world.was_interrupted() {
+  if not apply(edit world) and not world.was_interrupted {
     file.sync()
     io.sync_parent(path)
   } else if world.addition() is some(addition) and is_only_name(path) {

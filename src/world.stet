@@ -11,7 +11,7 @@ import ./change { Change }
 import ./citing
 import ./citing { Rejection }
 import ./entry { Statement, Wording, wording_at }
-import ./fact { Event, Fact, Inference }
+import ./fact { Event, Fact }
 import ./ledger
 import ./ledger { Ledger, has_whole_records, is_live, is_struck }
 import ./meaning
@@ -20,6 +20,7 @@ import ./narrower { Narrower }
 import ./register
 import ./register { Register }
 import ./relations { Mask, Relation, anything, compose, converse, nothing }
+import ./sentence
 import ./sentence { Sentence }
 import ./shelf
 import ./shelf { Shelf }
@@ -37,6 +38,7 @@ pub type World {
   has_narrower: Bool = false,
   ledger: Ledger = Ledger(),
   index: Index? = none,
+  pub was_interrupted: Bool = false,  // The last run that added to the world's file didn't finish.
 }
 
 // Finds events by their keys, and statements by a hash of their story and text. A statement whose
@@ -78,7 +80,9 @@ pub fn World.new(next_number: Int = 1) -> World {
   World { shelf: Shelf(next_number) }
 }
 
-pub fn World.of(take shelf: Shelf) -> World { World { shelf } }
+pub fn World.of(take shelf: Shelf) -> World {
+  World { was_interrupted: shelf.was_interrupted(), shelf }
+}
 
 // Returns the contents of a file that holds the world, in pieces.
 pub fn World.encode(take self) -> List<List<u8>> {
@@ -99,9 +103,6 @@ fn World.put_away(edit self) {
 
 // Returns what the world's file lacks, or none if it has to be written whole.
 pub fn World.addition(edit self) -> Addition? { @shelf.addition() }
-
-// The last run that added to the world's file didn't finish.
-pub fn World.was_interrupted(self) -> Bool { @shelf.was_interrupted() }
 
 pub fn World.next_number(self) -> Int { @shelf.totals.next_number }
 
@@ -607,16 +608,19 @@ fn World.enter(edit self, story: Str, text: Str, facts: [Fact], new_keys: [Text]
   if @has_ledger() { @ledger.push(position, facts) }
 }
 
-// Puts back a statement that was saved with its inferences. Returns false if they don't fit.
-pub fn World.restore(edit self, number: Int, draft: Draft, inferences: [Inference]) -> Bool {
-  @load()
-  Reading { facts, new_keys, .. } = @read(draft.sentence)
-  @load_narrower(new_keys.size)
-  if not @narrower.replay(facts, @shelf.totals.fact_count, inferences) { return false }
-  @shelf.totals.first_unusual = 0  // The inferences don't say how wide a grid they were made in.
-  @enter(draft.story, draft.text, facts, new_keys)
-  @shelf.push(number, draft.story, draft.text, facts, new_keys, @narrower.changes)
-  true
+// Makes a world from the words of statements that have their numbers already. Returns none if they
+// conflict.
+pub fn World.of_statements(statements: [Statement], next_number: Int) -> World? {
+  var world = World.new(next_number)
+  world.load()
+  for statement in statements {
+    parsed = sentence.parse(statement.text) catch _ { panic("only statements are saved") }
+    Reading { facts, new_keys, .. } = world.read(parsed)
+    rejection = world.add_as(statement.number, statement.story, statement.text, facts, new_keys)
+    if rejection is not none { return none }
+  }
+
+  world
 }
 
 pub data UnknownStatement { number: Int }
@@ -746,7 +750,7 @@ fn World.strike_out(edit self, positions: [Size]) -> Size? {
 
   // Without a statement that led to no step and named no new event, the others would do as they
   // did.
-  var from = @shelf.totals.first_unusual
+  var from: Size? = none
   for at, position in positions {
     invariant @shelf.has_file_of(old @shelf)
       and @register() == Register { ..was, struck: @register().struck }
