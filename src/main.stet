@@ -85,7 +85,10 @@ fn add_to_world(path: Path, submissions: Submissions, adding: Adding) -> Report 
   var result = Report { text: "" }
   store.change(path, may_create: true, (edit world) => {
     result = report.submit(edit world, submissions, will_save: true)
-    result.added > 0
+
+    // An addition that was cut off may read back without being on the disk, so it's saved afresh
+    // before anyone is told that a statement is already there.
+    result.added > 0 or (result.repeated > 0 and world.was_interrupted)
   })
 
   result

@@ -301,6 +301,21 @@ test "a world that an earlier version saved is left as it is until it changes" w
   })
 }
 
+test "a world whose last addition was cut off is saved to vouch for a statement, not to reject one"
+    with scenarios {
+  with_tool(() => {
+    _ = run_command("add Salt 'siege began during or after reign'")
+    var file = each(read_file_bytes("world.tales") else panic("it's saved"), copy misread)
+    file[8] +%= 0x6b  // A turn has begun, and not ended.
+    write_file("world.tales", file)
+    expect run_command("add Song 'siege before reign'").exit_code == 1
+    expect read_file_bytes("world.tales") == file
+    expect run_command("add Salt 'siege began during or after reign'").stdout
+      .starts_with("0 statements added, 1 already there")
+    expect read_file_bytes("world.tales") != file
+  })
+}
+
 type Action = add(SmallFact) | try_out(SmallFact) | retract(u8) | ask(SmallFact)
 
 // A statement in a plain list, which stands for the world.

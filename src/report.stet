@@ -19,7 +19,7 @@ fn Place.text(self) -> Text {
 // Each draft has a place.
 pub data Submissions { drafts: List<Draft> = [], places: List<Place> = [] }
 
-pub data Report { text: Text, added: Int = 0, rejected: Int = 0 }
+pub data Report { text: Text, added: Int = 0, repeated: Int = 0, rejected: Int = 0 }
 
 // New events are named, so that a misspelled one is noticed.
 const most_events_named = 10
@@ -65,7 +65,7 @@ pub fn submit(edit world: World, submissions: Submissions, will_save: Bool) -> R
   text.add(if rejected > 0 { ", {rejected} rejected.\n" } else { ".\n" })
   if not new_events.is_empty() { text.add("New events: {some_of(new_events)}.\n") }
   if rejected == 0 { text.add("{none_found}\n") }
-  Report { text, added: numbers.size, rejected }
+  Report { text, added: numbers.size, repeated, rejected }
 }
 
 fn as_numbers(consecutive: [Int]) -> Text {

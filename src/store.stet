@@ -35,7 +35,7 @@ fn insist_unchanged(path: Path, seen: io.Stat?) {
 // Stops a world's file from being created with nothing in it.
 data NothingToSave {}
 
-// `apply` returns true if it changed the world, and is called again if the run is overtaken.
+// `apply` returns true if the world is to be saved, and is called again if the run is overtaken.
 // Unless `may_create`, the file has to exist.
 pub fn change<E>(path: Path, may_create: Bool, apply: fn(edit World) -> Bool fails E) {
   loop {
@@ -83,8 +83,7 @@ fn change_file<E>(path: Path, apply: fn(edit World) -> Bool fails E) {
     fail Damaged {}
   }
 
-  // An addition that was cut off may read back without being on the disk, so it's saved afresh.
-  if not apply(edit world) and not world.was_interrupted {
+  if not apply(edit world) {
     file.sync()
     io.sync_parent(path)
   } else if world.addition() is some(addition) and is_only_name(path) {
