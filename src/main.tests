@@ -95,6 +95,82 @@ test "the byte-order mark of a file that was joined or pasted hides no contradic
   })
 }
 
+test "during or after allows beginning just as the other ends, and likewise for ending"
+    with scenarios {
+  with_tool(() => {
+    write_file(
+      "t.tale",
+      """
+        [Salt]
+        siege began during or after reign
+        plague ended before or during exile
+        feast began after or during reign
+        [Song]
+        reign meets siege
+        plague meets exile
+        """,
+    )
+
+    expect run_command("import t.tale") == CommandResult {
+      stdout: "5 statements added as #1 to #5.\nNew events: siege, reign, plague, exile, feast.\n"
+        + caveat,
+    }
+
+    expect run_command("ask --why feast reign") == printed("""
+      How feast may relate to reign (8 of 13 not ruled out):
+        starts         began with reign, and ended first
+        during         began and ended partway through reign
+        finishes       began partway through reign, and ended with it
+        equals         began and ended with reign
+        after          began after reign ended
+        met-by         began just as reign ended
+        overlapped-by  began partway through reign, and outlasted it
+        started-by     began with reign, and outlasted it
+      The rest are ruled out by:
+        #3  [Salt] feast began after or during reign
+      What isn't ruled out may still be impossible.
+      """)
+  })
+}
+
+test "other clauses don't allow the moment where two events meet" with scenarios {
+  with_tool(() => {
+    write_file(
+      "t.tale",
+      """
+        [Salt]
+        siege began during reign
+        feast during or after reign
+        plague ended before exile
+        [Song]
+        reign meets siege
+        reign meets feast
+        plague meets exile
+        """,
+    )
+
+    expect run_command("check t.tale") == printed(
+      """
+        Contradiction. These can't all be true, so the last is rejected:
+          t.tale:2  [Salt] siege began during reign
+          t.tale:6  [Song] reign meets siege
+
+        Contradiction. These can't all be true, so the last is rejected:
+          t.tale:3  [Salt] feast during or after reign
+          t.tale:7  [Song] reign meets feast
+
+        Contradiction. These can't all be true, so the last is rejected:
+          t.tale:4  [Salt] plague ended before exile
+          t.tale:8  [Song] plague meets exile
+
+        3 statements would be added, 3 rejected.
+        New events: siege, reign, feast, plague, exile.
+        """,
+      exit_code: 1,
+    )
+  })
+}
+
 test "a comment doesn't swallow the statements after a line break of another kind" with scenarios {
   with_tool(() => {
     write_file("pasted", "siege before exile  # so they say\u{2028}exile before siege\n")
@@ -298,6 +374,15 @@ test "a world that an earlier version saved is left as it is until it changes" w
     expect run_command("add Song 'exile meets return'").exit_code == 0
     expect read_file_bytes("world.tales")?.starts_with("Tales 3") == true
     expect run_command("list").stdout == listing + "exile meets return  #9\n"
+  })
+}
+
+test "a world that an earlier version saved reads during or after as a new one does"
+    with scenarios {
+  with_tool(() => {
+    write_file("world.tales", misread)
+    expect run_command("ask siege reign").stdout.contains("met-by")
+    expect run_command("add Song 'reign meets siege'").exit_code == 0
   })
 }
 
