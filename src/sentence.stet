@@ -59,10 +59,26 @@ spec fn is_read_as(words: [Word], clause: Clause) -> Bool {
     and (any word in words { word.is_name(clause.object) })
     and (every word in words { word.keyword is not none or word.is_name(clause.object) })
     and every a: Span, b: Span {
-      has(clause.allowed, relation_between(a, b)) == any word in words {
-        is_true_of(word.keyword, edge_in(words[0]), edge_in(words[words.size - 1]), a, b)
-      }
+      has(clause.allowed, relation_between(a, b))
+        == (falls_between_alternatives(words, a, b) or any word in words {
+          is_true_of(word.keyword, edge_in(words[0]), edge_in(words[words.size - 1]), a, b)
+        })
     }
+}
+
+// "began during or after" also allows beginning just as the other ends, and "ended before or
+// during" ending just as it begins.
+spec fn falls_between_alternatives(words: [Word], a: Span, b: Span) -> Bool {
+  first = words.first() else return false
+  edge = edge_in(first) else return false
+  mentions(words, :during) and match edge {
+    :start => mentions(words, :after) and a.start == b.end
+    :end => mentions(words, :before) and a.end == b.start
+  }
+}
+
+spec fn mentions(words: [Word], relation: Relation) -> Bool {
+  any word in words { word.keyword == :relation(relation) }
 }
 
 spec fn edge_in(word: Word) -> Edge? {

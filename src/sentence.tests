@@ -43,6 +43,27 @@ test "a clause about an edge allows just the spans that it's true of" {
   expect means("a began before or during b", (a, b) => a.start < b.end)
 }
 
+// What one alternative says of the moment when an event began or ended.
+fn is_true_at(moment: Int, edge: Str, word: Str, b: Span) -> Bool {
+  match word {
+    "before" => moment < b.start
+    "after" => moment > b.end
+    else => if edge == "began" { b.start <= moment < b.end } else { b.start < moment <= b.end }
+  }
+}
+
+test "alternatives allow what each of them does, and leave no single moment out between them" {
+  edge = each("began", "ended")
+  words = List.filled_by(each(1..=3), _ => each("before", "during", "after"))
+  expect means("a {edge} {words.join(" or ")} b", (a, b) => {
+    // At twice the scale, there's a moment on each side of every edge.
+    moment = 2 * if edge == "began" { a.start } else { a.end }
+    other = Span { start: 2 * b.start, end: 2 * b.end }
+    is_allowed = [-1, 0, 1].map(by => words.any(word => is_true_at(moment + by, edge, word, other)))
+    is_allowed[1] or (is_allowed[0] and is_allowed[2])
+  })
+}
+
 table Mistake | text: Str                | reason: Str {
   empty       | ""                       | "expected an event's name, but found the end"
   no_object   | "a before and after b"   | "expected an event's name, but found \"and\""
