@@ -1,9 +1,6 @@
 # Notes
 
 ## Open questions
-- **Should "began during or after the reign" allow it to begin just as the reign ends?** Here it doesn't, since neither `during` nor `after` does alone. So a tale that says "began when reign ended" is rejected against it, though its author probably meant to allow that. "ended before or during" leaves out the other's first moment in the same way. Authors can write `began after or when reign began` and `ended before or when reign ended`. A wider reading would need saved worlds to be converted.
-- **Does "began during the reign" include the reign's first moment?** Here it does, and "ended during" includes its last, since the wider reading can't rule out something that an author meant. Plain `during` is Allen's strict relation.
-- **Does "ended before the exile" allow it to end just as the exile begins?** Here it doesn't, as with Allen's `before`. An author who means both writes `ended before or when exile began`.
 - **May a faster version cite other statements for the same contradiction?** Here it may not, so the program takes the same steps as src/model and saves them all. That's most of what `import` and `retract` cost, and most of the file. The one exception is after a rejected statement that named many new events. Earlier versions let that change what the same import went on to cite, against rule 3.
 - **Should names that only look alike be one event?** Here they're two if they differ by an invisible character, by their inner spaces, by curly quotes or by the Turkish capitals of i and ı. A contradiction between them is then missed, and the only sign is the list of new events, which names ten at most.
 - **Is `./salt.tale` the same story as `salt.tale`?** Here a story with no title is named by the path as it's typed, which keeps two folders' files apart. But importing one file by two paths adds its statements twice, and each copy has to be retracted.
@@ -21,6 +18,8 @@
 
 ## Other rules
 - Every event has a length, so it can't begin and end at the same moment.
+- `began during X` includes X's first moment, and `ended during X` its last. Plain `during` is Allen's strict relation, and `ended before X` alone is strict too.
+- A `began` clause with both `during` and `after` among its alternatives also allows beginning just as the other event ends. An `ended` clause with both `before` and `during` also allows ending just as it begins. Plain `during or after` allows just those two relations.
 - `began after X` and `ended after X` mean after X ended. `began before X` means before X began.
 - Names that differ only in case are the same event, with the Turkish exception above. A name needs quotes if it's a keyword, or has a space, `#` or `[` in it. It can't contain a double quote.
 - A byte-order mark at either end of a line, a statement or a title is ignored, so tale files can be joined.
@@ -34,5 +33,5 @@
 - A citation is trimmed until narrowing needs every statement in it, unless the search came up with more than 100. It's not always the shortest one that exists.
 - A world's file that's damaged is refused, and never overwritten.
 - If another program, such as git or cp, changes the world's file before a run has begun to write it, the run starts again from the new file.
-- A world that the first version of the program saved still opens, slowly. It's converted when it next changes, and the first version can't read it after that.
+- A world that an earlier version saved keeps its statements' numbers, stories and words, and answers by today's rules. It's slow until it next changes, when it's converted, and earlier versions can't read it after that. Asking, listing, a dry run and a rejection leave its file untouched.
 - A retracted statement is never listed or cited again, but its words may stay in the world's file.

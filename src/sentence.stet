@@ -243,6 +243,12 @@ fn Words.edge_clause(edit self, edge: Edge) -> Clause {
     }
   }
 
+  // `during` stops a moment short of `after` or `before`, and whoever gives both means no gap.
+  if comparisons.has(:during) {
+    if edge == :start and comparisons.has(:after) { allowed |= ordered(:start, :same, :end) }
+    if edge == :end and comparisons.has(:before) { allowed |= ordered(:end, :same, :start) }
+  }
+
   Clause { allowed, object }
 }
 
