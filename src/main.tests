@@ -171,6 +171,52 @@ test "other clauses don't allow the moment where two events meet" with scenarios
   })
 }
 
+test "names that look the same hide no contradiction, and are cited word for word" with scenarios {
+  with_tool(() => {
+    write_file(
+      "t.tale",
+      """
+        [Salt]
+        "King's Fall" before exile
+        exile before "Feast of Lamps"
+        [Song]
+        exile before "King’s Fall"
+        "Feast  of\u{a0}Lamps" before ex\u{ad}ile
+        """,
+    )
+
+    expect run_command("import t.tale") == printed(
+      """
+        Contradiction. These can't all be true, so the last is rejected:
+          #1        [Salt] "King's Fall" before exile
+          t.tale:5  [Song] exile before "King’s Fall"
+
+        Contradiction. These can't all be true, so the last is rejected:
+          #2        [Salt] exile before "Feast of Lamps"
+          t.tale:6  [Song] "Feast  of\u{a0}Lamps" before ex\u{ad}ile
+
+        2 statements added as #1 to #2, 2 rejected.
+        New events: King's Fall, exile, Feast of Lamps.
+        """,
+      exit_code: 1,
+    )
+
+    expect run_command("ask 'king’s  fall' 'Feast of Lamps'") == printed("""
+      How king’s  fall may relate to Feast of Lamps (1 of 13 not ruled out):
+        before  ended before Feast of Lamps began
+      What isn't ruled out may still be impossible.
+      """)
+  })
+}
+
+test "a name with nothing to see in it is blank" with scenarios {
+  with_tool(() => {
+    name = each("\u{200b}", "\"\u{ad} \u{2060}\u{feff}\"")
+    expect run_command("add Salt 'siege before {name}'")
+      == trouble("an event's name can't be blank")
+  })
+}
+
 test "a comment doesn't swallow the statements after a line break of another kind" with scenarios {
   with_tool(() => {
     write_file("pasted", "siege before exile  # so they say\u{2028}exile before siege\n")
@@ -383,6 +429,14 @@ test "a world that an earlier version saved reads during or after as a new one d
     write_file("world.tales", misread)
     expect run_command("ask siege reign").stdout.contains("met-by")
     expect run_command("add Song 'reign meets siege'").exit_code == 0
+  })
+}
+
+test "a world that an earlier version saved joins the names that look the same" with scenarios {
+  with_tool(() => {
+    write_file("world.tales", misread)
+    expect run_command("ask plague exile").stdout.contains("1 of 13")
+    expect run_command("add Song 'exile before plague'").exit_code == 1
   })
 }
 
