@@ -2,6 +2,7 @@ import random
 import sim
 import system { FakeDisk }
 import tasks
+import unicode
 import ./model/world as model
 import ./plain { FewEvents, SmallFact, few_events, mask_of }
 import ./saved
@@ -279,11 +280,11 @@ fn odd_names(edit rng: random.Rng) -> List<Text> {
 }
 
 // Adds in runs that are long and short enough for each way of looking up a name, and retracts after
-// each. Returns the outcomes and the answers, without the names.
-fn course_of(names: [Text], given: [SmallFact]) -> List<Text> {
+// each. Returns the outcomes and the answers, without the names. `spell` writes each mention.
+fn course_of(names: [Text], given: [SmallFact], spell: fn(Str) -> Text) -> List<Text> {
   texts = given.map(small => {
     ways = small.allowed.map(sentence.word_for).join(" or ")
-    "\"{names[small.first]}\" {ways} \"{names[small.second]}\""
+    "\"{spell(names[small.first])}\" {ways} \"{spell(names[small.second])}\""
   })
 
   var file = World.new().encode().flatten(), course = List<Text>()
@@ -296,9 +297,9 @@ fn course_of(names: [Text], given: [SmallFact]) -> List<Text> {
     if world.statements().first() is some(first) { _ = world.retract([first.number]) }
     file = world.encode().flatten()
     world = saved.open(:memory(file))
-    known = names.filter(name => world.event(name) is not none)
+    known = names.filter(name => world.event(spell(name)) is not none)
     course.push("{names.map(name => known.has(name))}")
-    for name in known { course.push("{world.between(known[0], name)}") }
+    for name in known { course.push("{world.between(spell(known[0]), spell(name))}") }
   }
 
   course
@@ -307,7 +308,51 @@ fn course_of(names: [Text], given: [SmallFact]) -> List<Text> {
 test "what the events are called makes no difference" (given: [SmallFact; 12], seed: u64) {
   var rng = random.new(seed)
   plain_names = List.filled_by(few_events, event => "e{event}")
-  expect course_of(odd_names(edit rng), given) == course_of(plain_names, given)
+  expect course_of(odd_names(edit rng), given, name => copy name)
+    == course_of(plain_names, given, name => copy name)
+}
+
+const unseen: List<Text> = ["", "", "", "\u{ad}", "\u{200b}", "\u{2060}", "\u{feff}"]
+const spaces: List<Text> = [" ", "  ", "\t", "\u{a0}", " \u{200b} ", "\u{2009}\u{3000}"]
+const apostrophes: List<Text> = ["'", "‘", "’"]
+
+// Returns the name as it might come from another keyboard or word processor.
+fn respelled(edit rng: random.Rng, name: Str) -> Text {
+  var text = ""
+  for c in unicode.nfd(" ".repeat(rng.below(2)) + name + " ".repeat(rng.below(2))).chars {
+    text.add(unseen[rng.below(unseen.size)])
+    match c {
+      ' ' => text.add(spaces[rng.below(spaces.size)])
+      '\'' => text.add(apostrophes[rng.below(apostrophes.size)])
+      else => text.push_char(if rng.below(2) == 0 { unicode.upper_char(c) } else { c })
+    }
+  }
+
+  text + unseen[rng.below(unseen.size)]
+}
+
+test "how each mention of an event is typed makes no difference" (
+  given: [SmallFact; 12],
+  seed: u64,
+) {
+  var rng = random.new(seed)
+  names: List<Text> = ["king's fall", "kings fall", "king'sfall", "'fête'", "fête", "fete"]
+  expect course_of(names, given, name => respelled(edit rng, name))
+    == course_of(List.filled_by(few_events, event => "e{event}"), given, name => copy name)
+}
+
+// Some of these count as each other or as nothing, and some only look as if they might.
+const name_pieces = " \u{a0}\u{ad}\u{200b}\u{200c}\u{200d}\u{2060}\u{feff}'‘’ʼ`-‐iIıİ\u{301}"
+
+test "two names are one event just when the model says so" {
+  pieces = name_pieces.char_list()
+  names = pieces.flat_map(one => pieces.map(other => "e{one}{other}x"))
+  var world = World.new(), expected = model.World.new()
+  texts = names.map(name => "\"{name}\" equals \"{name}\"")
+  drafts = texts.map(text => Draft("Tale", text))
+  _ = world.add_all(drafts)
+  for draft in drafts { _ = expected.add(draft) }
+  expect names.map(name => world.event(name)) == names.map(name => expected.event(name))
 }
 
 test "the answers don't depend on the order of the statements" (seed: u64) {

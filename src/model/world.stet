@@ -19,7 +19,7 @@ pub type Outcome =
 pub type World {
   pub readonly statements: List<Statement> = [],
   network: Network,
-  events: Map<Text, Event> = Map(),  // by `unicode.name_key`
+  events: Map<Text, Event> = Map(),  // by `key_for`
   owners: List<Size> = [],  // For each of the network's facts, its statement's position.
   step_counts: List<Size> = [0],  // The trail's size at first, and after each statement.
   numbers: Map<(Text, Text), Int> = Map(),  // by story and text
@@ -50,7 +50,14 @@ spec fn World.is_refuted_by(self, proposed: [Fact], cited: [Statement]) -> Bool 
 
 pub fn World.new(next_number: Int = 1) -> World { World { network: Network.new(), next_number } }
 
-pub fn World.event(self, name: Str) -> Event? { @events.get(unicode.name_key(name)) }
+// Names are the same event's if they have the same key.
+fn key_for(name: Str) -> Text {
+  var text = name.replace("‘", "'").replace("’", "'")
+  for ignored in ["\u{ad}", "\u{200b}", "\u{2060}", "\u{feff}"] { text = text.replace(ignored, "") }
+  unicode.name_key(unicode.words(text).join(" "))
+}
+
+pub fn World.event(self, name: Str) -> Event? { @events.get(key_for(name)) }
 
 // Returns the ways in which `first` may still relate to `second`.
 pub fn World.between(self, first: Event, second: Event) -> Mask {
@@ -142,7 +149,7 @@ fn World.facts_of(self, sentence: Sentence) -> (List<Fact>, List<Text>) {
 }
 
 fn World.event_or_next(self, name: Str, edit unknown: Map<Text, (Event, Text)>) -> Event {
-  key = unicode.name_key(name)
+  key = key_for(name)
   next = Event(@events.size + unknown.size)
   @events.get(key) else unknown.get_or_insert(key, (next, name)).0
 }
@@ -151,7 +158,7 @@ fn World.event_or_next(self, name: Str, edit unknown: Map<Text, (Event, Text)>) 
 fn World.index_last(edit self, new_events: [Text]) {
   for name in new_events {
     event = Event(@events.size)
-    @events[unicode.name_key(name)] = event
+    @events[key_for(name)] = event
   }
 
   position = @statements.size - 1
