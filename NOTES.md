@@ -2,7 +2,6 @@
 
 ## Open questions
 - **May a faster version cite other statements for the same contradiction?** Here it may not, so the program takes the same steps as src/model and saves them all. That's most of what `import` and `retract` cost, and most of the file. The one exception is after a rejected statement that named many new events. Earlier versions let that change what the same import went on to cite, against rule 3.
-- **Should names that only look alike be one event?** Here they're two if they differ by an invisible character, by their inner spaces, by curly quotes or by the Turkish capitals of i and ı. A contradiction between them is then missed, and the only sign is the list of new events, which names ten at most.
 - **Is `./salt.tale` the same story as `salt.tale`?** Here a story with no title is named by the path as it's typed, which keeps two folders' files apart. But importing one file by two paths adds its statements twice, and each copy has to be retracted.
 - **Must a run survive another program writing the world's file at any moment?** Here it doesn't, since such a program takes no lock. A copy that lands once a run has begun to write can be lost, or leave a file that's refused as damaged until it's copied again. One that overwrites the file while it's being read can stop the run with exit code 101 or 102, and nothing saved.
 - **Is a file whose words and facts disagree "damaged", if its checksum is right?** Here it isn't, since only a bug or a forgery makes one. It opens, may miss contradictions, and stops a run that quotes such a statement with exit code 101. `list` still works, and importing that listing makes a sound world, with new numbers.
@@ -21,7 +20,8 @@
 - `began during X` includes X's first moment, and `ended during X` its last. Plain `during` is Allen's strict relation, and `ended before X` alone is strict too.
 - A `began` clause with both `during` and `after` among its alternatives also allows beginning just as the other event ends. An `ended` clause with both `before` and `during` also allows ending just as it begins. Plain `during or after` allows just those two relations.
 - `began after X` and `ended after X` mean after X ended. `began before X` means before X began.
-- Names that differ only in case are the same event, with the Turkish exception above. A name needs quotes if it's a keyword, or has a space, `#` or `[` in it. It can't contain a double quote.
+- Wherever names are matched, case doesn't count, ‘ and ’ count as ', and U+00AD, U+200B, U+2060 and U+FEFF are ignored. Then a run of white space counts as one space, or as none at either end. A new name with nothing left is refused as blank, and saved ones are all one event. Statements are listed and cited word for word.
+- A name needs quotes if it's a keyword, or has a space, `#` or `[` in it. It can't contain a double quote.
 - A byte-order mark at either end of a line, a statement or a title is ignored, so tale files can be joined.
 - An event exists while some statement names it. Asking about any other is an error.
 - `import` and `check` take statements in order, and go on after one is rejected. But if any line can't be read, nothing is imported.

@@ -1,24 +1,24 @@
 // What a statement's words say. Authors see words, and not the numbered facts that are saved beside
 // them, so whatever has been concluded from the facts is checked against the words here.
-import unicode
 import ./fact { Fact }
+import ./naming
 import ./relations { Mask, Span, has, relation_between }
 import ./sentence
 import ./timeline { Timeline, is_impossible }
 
-// A fact whose events are given by their `unicode.name_key`.
+// A fact whose events are given by their `naming.key_for`.
 pub data Assertion { first: Text, second: Text, allowed: Mask }
 
 pub fn Assertion.of(first_name: Str, second_name: Str, allowed: Mask) -> Assertion {
-  Assertion { first: unicode.name_key(first_name), second: unicode.name_key(second_name), allowed }
+  Assertion { first: naming.key_for(first_name), second: naming.key_for(second_name), allowed }
 }
 
-// Returns none if the text isn't a statement.
+// Returns none if the text isn't a statement, even one that only an earlier version would take.
 pub fn assertions_in(text: Str) -> List<Assertion>? {
-  parsed = sentence.parse(text) catch _ { return none }
-  first = unicode.name_key(parsed.subject)
+  parsed = sentence.parse(text, is_saved: true) catch _ { return none }
+  first = naming.key_for(parsed.subject)
   parsed.clauses.map(clause => {
-    Assertion { first, second: unicode.name_key(clause.object), allowed: clause.allowed }
+    Assertion { first, second: naming.key_for(clause.object), allowed: clause.allowed }
   })
 }
 

@@ -117,12 +117,23 @@ test "a retraction narrows again all that the first version saved, even once it'
 }
 
 test "what the first version saved keeps its words, even those that would now be trimmed" {
-  texts: List<Text> = ["a before b", "\u{feff}b before a"]
+  texts: List<Text> = ["a before b", "\u{feff}b after a"]
   var world = open(:memory(first_version_with(3, List.filled_by(2, at => {
     SavedStatement { number: at + 1, story: "Tale", text: texts[at], inferences: [] }
   }))))
 
   expect world.statements().map(statement => statement.text) == texts
+}
+
+test "a saved name that would now be blank is kept, and can be asked about" {
+  text = "\u{200b} before a"
+  var world = open(:memory(first_version_with(2, [
+    SavedStatement { number: 1, story: "Tale", text, inferences: [] },
+  ])))
+
+  if each(false, true) { world = open(:memory(world.encode().flatten())) }
+  expect world.ask("\u{200b}", "a", will_show_reasons: true).reasons
+    == [Statement { number: 1, story: "Tale", text }]
 }
 
 test "a made-up inference rules nothing out" {

@@ -6,6 +6,7 @@
 part proofs/sentence
 
 import unicode
+import ./naming
 import ./relations { Edge, Mask, Relation, Span, has, nothing, ordered, relation_between }
 
 // Says how the statement's subject relates to one other event.
@@ -21,13 +22,14 @@ type Keyword = joining | choosing | edge(Edge) | relation(Relation) | when
 
 type Comparison = before | after | when | during
 
-pub fn parse(text: Str) -> Sentence {
+// A statement that's saved may have names that a new one can't.
+pub fn parse(text: Str, is_saved: Bool = false) -> Sentence {
   // Every word is accounted for, and each clause allows just the spans that its words are true of.
   claim if succeeds and split_words(text) returns all {
     all.size > 0 and all[0].is_name(result.subject) and are_read_as(all[1..], result.clauses)
   }
 
-  var words = Words { all: split_words(text) }
+  var words = Words { all: split_words(text), is_saved }
   subject = words.name()
   var clauses: List<Clause> = [words.clause()]
   while words.skip(:joining) {
@@ -175,7 +177,7 @@ fn split_words(text: Str) -> List<Word> {
 }
 
 // A statement's words, and the position of the next one to read.
-type Words { all: List<Word>, at: Size = 0 }
+type Words { all: List<Word>, is_saved: Bool, at: Size = 0 }
 
 fn Words.clause(edit self) -> Clause {
   claim if succeeds { @has_read(old self, old @at, result) }
@@ -261,11 +263,16 @@ fn Words.name(edit self) -> Str {
 
   word = @all.get(@at) else fail @expected("an event's name")
   name = unicode.trim(word.text)
-  if name.is_empty() { fail Unreadable { reason: "an event's name can't be blank" } }
+  if not @is_saved { word.check_as_new_name() }
   is_keyword = word.keyword is not none or (not word.is_quoted and keyword_for(name) is not none)
   if is_keyword { fail @expected("an event's name") }
   @at += 1
   name
+}
+
+fn Word.check_as_new_name(self) {
+  seen = naming.as_seen(@text)
+  if seen.is_empty() { fail Unreadable { reason: "an event's name can't be blank" } }
 }
 
 // Reads the next word if it's a keyword that has a meaning here.

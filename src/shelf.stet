@@ -22,7 +22,7 @@ type Column =
   | entries
   | facts   // Each with its statement's position among the entries.
   | struck  // The positions of statements that were retracted without going back to them.
-  | names   // Each event's `unicode.name_key`, on a line.
+  | names   // Each event's `naming.key_for`, on a line.
   | links   // The events of each step that was a link.
   // As it was when the file was last written whole: where each row starts, and then the rows.
   | grid
@@ -334,7 +334,7 @@ fn Shelf.mark_now(self) -> Mark {
   Mark { event_count: @totals.event_count, step_count: @totals.step_count, links_size }
 }
 
-// Returns each event's `unicode.name_key`, in order.
+// Returns each event's `naming.key_for`, in order.
 pub fn Shelf.keys(self) -> List<Text> { keys_in(@names()).map(key => copy key) }
 
 pub fn Shelf.event_with_key(self, key: Str) -> Event? {
@@ -345,7 +345,6 @@ fn Shelf.names(self) -> Text {
   @archive.whole(Int(Column.names)).into_text() else panic("only text is saved")
 }
 
-// `lines` won't do, since it drops a byte-order mark, which a key may begin with.
 fn keys_in(names: Str) -> List<Str> {
   var keys = names.split('\n').list()
   keys.pop()

@@ -8,11 +8,13 @@ import ./sentence { Sentence, Unreadable }
 // A statement that has been read, but that no world has accepted yet.
 pub type Draft { pub readonly story: Str, pub readonly text: Str, pub readonly sentence: Sentence }
 
-pub fn Draft.new(story: Str, text: Str) -> Draft { Draft.as_saved(title(story), trim(text)) }
+pub fn Draft.new(story: Str, text: Str) -> Draft {
+  Draft { story: title(story), text: trim(text), sentence: sentence.parse(trim(text)) }
+}
 
 // A statement that a world has accepted before keeps its very words, as its facts depend on them.
 pub fn Draft.as_saved(story: Str, text: Str) -> Draft {
-  Draft { story: printable(story), text, sentence: sentence.parse(text) }
+  Draft { story: printable(story), text, sentence: sentence.parse(text, is_saved: true) }
 }
 
 // Joining files or pasting from one leaves byte-order marks, which nobody can see.

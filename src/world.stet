@@ -4,7 +4,6 @@
 // work out from that so far.
 part proofs/world
 
-import unicode
 import xxh
 import ./archive { Addition }
 import ./change { Change }
@@ -16,6 +15,7 @@ import ./ledger
 import ./ledger { Ledger, has_whole_records, is_live, is_struck }
 import ./meaning
 import ./meaning { Assertion, History, assertions_in }
+import ./naming
 import ./narrower { Narrower }
 import ./register
 import ./register { Register }
@@ -106,7 +106,7 @@ pub fn World.addition(edit self) -> Addition? { @shelf.addition() }
 
 pub fn World.next_number(self) -> Int { @shelf.totals.next_number }
 
-pub fn World.event(self, name: Str) -> Event? { @event_with_key(unicode.name_key(name)) }
+pub fn World.event(self, name: Str) -> Event? { @event_with_key(naming.key_for(name)) }
 
 fn World.event_with_key(self, key: Str) -> Event? {
   if @index is some(index) { index.events.get(key) } else { @shelf.event_with_key(key) }
@@ -492,7 +492,7 @@ fn World.event_or_next(
   edit unknown: Map<Text, Event>,
   edit reading: Reading,
 ) -> Event {
-  key = unicode.name_key(name)
+  key = naming.key_for(name)
   if (unknown.get(key) else @event_with_key(key)) is some(event) { return event }
   next = Event(@shelf.totals.event_count + unknown.size)
   unknown[key] = next
@@ -614,7 +614,10 @@ pub fn World.of_statements(statements: [Statement], next_number: Int) -> World? 
   var world = World.new(next_number)
   world.load()
   for statement in statements {
-    parsed = sentence.parse(statement.text) catch _ { panic("only statements are saved") }
+    parsed = sentence.parse(statement.text, is_saved: true) catch _ {
+      panic("only statements are saved")
+    }
+
     Reading { facts, new_keys, .. } = world.read(parsed)
     rejection = world.add_as(statement.number, statement.story, statement.text, facts, new_keys)
     if rejection is not none { return none }

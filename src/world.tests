@@ -267,14 +267,15 @@ test "a world that stays in memory does as one that's saved after each change" (
   }
 }
 
-// What a name may begin or end with. Functions on text treat some of these specially.
+// What a name may begin or end with. Functions on text treat some of these specially, and the first
+// three don't tell names apart.
 const odd_texts: List<Text> = ["", "\u{feff}", "\u{200b}", "\u{301}", "#", "[", "]", "\\", "ß", "İ"]
 
 // Names come in pairs that differ only by what's around them.
 fn odd_names(edit rng: random.Rng) -> List<Text> {
   List.filled_by(few_events, event => {
     start = odd_texts[rng.below(odd_texts.size)]
-    end = odd_texts[1 + rng.below(odd_texts.size - 1)]
+    end = odd_texts[3 + rng.below(odd_texts.size - 3)]
     if event % 2 == 0 { "{start}n{event}{end}" } else { "n{event - 1}" }
   })
 }
@@ -282,11 +283,13 @@ fn odd_names(edit rng: random.Rng) -> List<Text> {
 // Adds in runs that are long and short enough for each way of looking up a name, and retracts after
 // each. Returns the outcomes and the answers, without the names. `spell` writes each mention.
 fn course_of(names: [Text], given: [SmallFact], spell: fn(Str) -> Text) -> List<Text> {
-  texts = given.map(small => {
+  spelled = given.map(small => {
     ways = small.allowed.map(sentence.word_for).join(" or ")
     "\"{spell(names[small.first])}\" {ways} \"{spell(names[small.second])}\""
   })
 
+  // A statement that comes again has the same words, or it wouldn't count as repeated.
+  texts = given.map(small => copy spelled[given.find(small) else panic("it's there")])
   var file = World.new().encode().flatten(), course = List<Text>()
   for run in [texts[..3], texts[3..9], texts[9..]] {
     var world = saved.open(:memory(file))

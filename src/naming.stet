@@ -1,0 +1,23 @@
+// Says which names are the same event's.
+import unicode
+
+// Saved worlds hold these keys, so a change here needs a new version of the file (see saved).
+pub fn key_for(name: Str) -> Text { unicode.name_key(as_seen(name)) }
+
+// Returns a name without the differences that keyboards and word processors make, and readers miss.
+pub fn as_seen(name: Str) -> Text {
+  var seen = "", has_gap = false
+  for c in name.chars {
+    if c is '\u{ad}' | '\u{200b}' | '\u{2060}' | '\u{feff}' { continue }
+    if c.is_space() {
+      has_gap = not seen.is_empty()
+      continue
+    }
+
+    if has_gap { seen.push(' ') }
+    has_gap = false
+    seen.push_char(if c is '‘' | '’' { '\'' } else { c })
+  }
+
+  seen
+}
