@@ -217,6 +217,23 @@ test "a name with nothing to see in it is blank" with scenarios {
   })
 }
 
+test "punctuation makes no stray events" with scenarios {
+  with_tool(() => {
+    advice = "so drop the mark, or put the name in straight double quotes"
+    expect run_command("add Salt 'siege began during reign, and ended before exile.'")
+      == trouble("the name `reign,` ends with punctuation, {advice}")
+
+    write_file("t.tale", "[Salt]\nexile before siege\n“siege” before “exile”\n")
+    expect run_command("import t.tale")
+      == trouble("t.tale:3: the name `“siege”` has a curly quote in it, {advice}")
+    expect read_file_bytes("world.tales") is none
+
+    expect run_command(`add Salt '"Aldric Jr." before St.Ives and before exile'`) == CommandResult {
+      stdout: "1 statement added as #1.\nNew events: Aldric Jr., St.Ives, exile.\n" + caveat,
+    }
+  })
+}
+
 test "a comment doesn't swallow the statements after a line break of another kind" with scenarios {
   with_tool(() => {
     write_file("pasted", "siege before exile  # so they say\u{2028}exile before siege\n")
@@ -437,6 +454,18 @@ test "a world that an earlier version saved joins the names that look the same" 
     write_file("world.tales", misread)
     expect run_command("ask plague exile").stdout.contains("1 of 13")
     expect run_command("add Song 'exile before plague'").exit_code == 1
+  })
+}
+
+test "saved statements keep their stray punctuation, and can be asked about and cited"
+    with scenarios {
+  with_tool(() => {
+    write_file("world.tales", misread)
+    if each(false, true) { expect run_command("retract 1").exit_code == 0 }
+    cited = "[Song] “war” before famine.\n"
+    expect run_command("ask --why “war” famine.").stdout.contains(cited)
+    expect run_command(`add Rumor '"famine." before "“war”"'`).stdout.contains(cited)
+    expect run_command("ask war famine.") == trouble("no statement mentions war")
   })
 }
 
