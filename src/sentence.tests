@@ -87,6 +87,38 @@ test "a keyword isn't a name, even with an unusual space beside it" {
   expect parse("a before " + each("Meets", "\u{a0}meets", "when\u{2003}")) fails Unreadable { .. }
 }
 
+fn names_in(sentence: Sentence) -> List<Text> {
+  [sentence.subject].map(name => copy name) + sentence.clauses.map(clause => copy clause.object)
+}
+
+// Puts something before and after one word of a statement.
+fn with_marks(words: [Str], at: Size, before: Str, after: Str) -> Text {
+  var marked = words.map(word => copy word)
+  marked[at] = before + marked[at] + after
+  marked.join(" ")
+}
+
+test "wherever prose would put a mark, and whatever hides it, it makes no new event" {
+  words = "a began after b ended and meets or before c and ended during d".words().list()
+  (before, after) =
+    each(("", ","), ("", "."), ("", ";"), ("", ":"), ("“", ""), ("", "”"), ("“", "”"))
+  unseen = each("", "\u{a0}", "\u{200b}", "\u{ad}\u{2003}")
+  text = with_marks(words, each(0..words.size), before, after + unseen)
+  expect parse(text) fails Unreadable { .. }
+}
+
+test "a name with a mark is read if it's in straight quotes, or was saved" {
+  name = each("Jr.", "a,", "a;", "a:", "“a”", "a”b", ".")
+  expect names_in(parse("\"{name}\" before \"{name}\"")) == [name, name]
+  expect names_in(parse("{name} before {name}", is_saved: true)) == [name, name]
+  expect parse(each("{name} before b", "b before {name}")) fails Unreadable { .. }
+}
+
+test "other punctuation needs no quotes" {
+  name = each("St.Ives", "1,000", ".a", "a:b", "a!", "a?", "kings’", "‘a’", "(a)", "a…")
+  expect names_in(parse("{name} before {name}")) == [name, name]
+}
+
 test "any text is read or refused" (text: Text) {
   _ = parse(text) catch _ { return }
 }
