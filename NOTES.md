@@ -21,7 +21,8 @@
 - A `began` clause with both `during` and `after` among its alternatives also allows beginning just as the other event ends. An `ended` clause with both `before` and `during` also allows ending just as it begins. Plain `during or after` allows just those two relations.
 - `began after X` and `ended after X` mean after X ended. `began before X` means before X began.
 - Wherever names are matched, case doesn't count, ‘ and ’ count as ', and U+00AD, U+200B, U+2060 and U+FEFF are ignored. Then a run of white space counts as one space, or as none at either end. A new name with nothing left is refused as blank, and saved ones are all one event. Statements are listed and cited word for word.
-- A name needs quotes if it's a keyword, or has a space, `#` or `[` in it. It can't contain a double quote.
+- A name needs quotes if it's a keyword, or has a space, `#` or `[` in it. It can't contain a straight double quote.
+- In a new statement, a name that's not in straight double quotes can't end with a comma, full stop, semicolon or colon, even before characters that are ignored, or contain “ or ”. Saved statements keep such names, and `ask` finds them.
 - A byte-order mark at either end of a line, a statement or a title is ignored, so tale files can be joined.
 - An event exists while some statement names it. Asking about any other is an error.
 - `import` and `check` take statements in order, and go on after one is rejected. But if any line can't be read, nothing is imported.

@@ -272,7 +272,17 @@ fn Words.name(edit self) -> Str {
 
 fn Word.check_as_new_name(self) {
   seen = naming.as_seen(@text)
-  if seen.is_empty() { fail Unreadable { reason: "an event's name can't be blank" } }
+  last = seen.bytes.last() else fail Unreadable { reason: "an event's name can't be blank" }
+  if @is_quoted { return }
+
+  // Such a mark is more likely the sentence's than the name's, and would make a stray event.
+  if seen.contains("“") or seen.contains("”") { fail @stray_mark("has a curly quote in it") }
+  if last is ',' | '.' | ';' | ':' { fail @stray_mark("ends with punctuation") }
+}
+
+fn Word.stray_mark(self, fault: Str) -> Unreadable {
+  advice = "drop the mark, or put the name in straight double quotes"
+  Unreadable { reason: "the name `{@text}` {fault}, so {advice}" }
 }
 
 // Reads the next word if it's a keyword that has a meaning here.
