@@ -8,7 +8,7 @@ import ./report { Report, Submissions }
 import ./sentence
 import ./store
 import ./tale { Draft }
-import ./world { UnknownEvent, UnknownStatement, World }
+import ./world { Conflicts, UnknownEvent, UnknownStatement, World }
 
 // Checks statements about when things happened, and traces contradictions to their stories.
 data Options {
@@ -78,12 +78,13 @@ fn add_to_world(path: Path, submissions: Submissions, adding: Adding) -> Report 
   claim if adding.dry_run { store.change never called }
 
   if adding.dry_run {
-    var world = if io.exists(path) { store.read(path) } else { World.new() }
+    var world = if io.exists(path) { store.read(path).into_world() } else { World.new() }
     return report.submit(edit world, submissions, will_save: false)
   }
 
   var result = Report { text: "" }
-  store.change(path, may_create: true, (edit world) => {
+  store.change(path, may_create: true, (edit opened) => {
+    edit world = opened.world()
     result = report.submit(edit world, submissions, will_save: true)
 
     // An addition that was cut off may read back without being on the disk, so it's saved afresh
@@ -96,8 +97,8 @@ fn add_to_world(path: Path, submissions: Submissions, adding: Adding) -> Report 
 
 fn retract_from_world(path: Path, numbers: [Int]) -> Report {
   var text = ""
-  store.change(path, may_create: false, (edit world) => {
-    text = report.retract(edit world, numbers)
+  store.change(path, may_create: false, (edit opened) => {
+    text = report.retract(edit opened.world(), numbers)
     true
   })
 
@@ -119,12 +120,12 @@ fn run(options: Options) -> Report {
       add_to_world(path, tales.submissions(), adding)
     }
     :ask(event, other, asking) => {
-      var world = store.read(path)
+      var world = store.read(path).into_world()
       Report { text: report.answer(edit world, event, other, says_why: asking.why) }
     }
     :list => {
-      var world = store.read(path)
-      Report { text: report.listing(world.statements()) }
+      var opened = store.read(path)
+      Report { text: report.listing(opened.statements()) }
     }
     :retract(numbers) => retract_from_world(path, numbers)
     :check(files) => {
@@ -143,6 +144,10 @@ fn main() -> u8 {
       sentence.Unreadable(mistake) => mistake.reason
       UnknownEvent(event) => "no statement mentions {event.name}"
       UnknownStatement(statement) => "there's no statement #{statement.number}"
+      Conflicts(conflicts) => {
+        io.print_error("tales: {report.conflicts(conflicts)}")
+        return 2
+      }
       archive.Damaged(_) => "the world's file is damaged, or isn't a world"
       io.Error(error) => error.unquoted()
     }

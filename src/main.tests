@@ -219,13 +219,13 @@ test "a name with nothing to see in it is blank" with scenarios {
 
 test "punctuation makes no stray events" with scenarios {
   with_tool(() => {
-    advice = "so drop the mark, or put the name in straight double quotes"
+    remedy = "so drop the mark, or put the name in straight double quotes"
     expect run_command("add Salt 'siege began during reign, and ended before exile.'")
-      == trouble("the name `reign,` ends with punctuation, {advice}")
+      == trouble("the name `reign,` ends with punctuation, {remedy}")
 
     write_file("t.tale", "[Salt]\nexile before siege\n“siege” before “exile”\n")
     expect run_command("import t.tale")
-      == trouble("t.tale:3: the name `“siege”` has a curly quote in it, {advice}")
+      == trouble("t.tale:3: the name `“siege”` has a curly quote in it, {remedy}")
     expect read_file_bytes("world.tales") is none
 
     expect run_command(`add Salt '"Aldric Jr." before St.Ives and before exile'`) == CommandResult {
@@ -466,6 +466,59 @@ test "saved statements keep their stray punctuation, and can be asked about and 
     expect run_command("ask --why “war” famine.").stdout.contains(cited)
     expect run_command(`add Rumor '"famine." before "“war”"'`).stdout.contains(cited)
     expect run_command("ask war famine.") == trouble("no statement mentions war")
+  })
+}
+
+// The second version saved this too.
+const conflicted: [u8] = embed "earlier/conflicted.tales"
+
+const conflicts = """
+  tales: this world's statements conflict, now that names that look the same are one event
+
+  These can't all be true:
+    #1  [Salt] "King's Fall" before exile
+    #4  [Salt] exile before feast
+    #5  [Song] feast before "King’s Fall"
+
+  These can't all be true:
+    #2  [Salt] siege meets reign
+    #6  [Song] siege after re\u{ad}ign
+  """
+
+const advice = "Nothing was changed. Retract a statement of each conflict, all in one command.\n"
+
+test "a world whose statements now conflict can be listed, and other commands cite its conflicts"
+    with scenarios {
+  with_tool(() => {
+    write_file("world.tales", conflicted)
+    write_file("empty", "")
+    command = each(
+      "ask plague siege",
+      "ask --why dragon siege",
+      "add Song 'a before b'",
+      "add -n Song 'a before b'",
+      "add Salt 'siege meets reign'",
+      "import song",
+      "import empty",
+      "retract 8",
+    )
+
+    expect run_command(command) == CommandResult { exit_code: 2, stderr: "{conflicts}\n\n{advice}" }
+    expect run_command("list") == printed("""
+      [Salt]
+      "King's Fall" before exile  #1
+      siege meets reign  #2
+      exile before feast  #4
+
+      [Song]
+      feast before "King’s Fall"  #5
+      siege after re\u{ad}ign  #6
+
+      [Echo]
+      siege before or meets reign  #7
+      plague during siege  #8
+      """)
+    expect read_file_bytes("world.tales") == conflicted
   })
 }
 

@@ -3,7 +3,7 @@ import ./entry { Statement }
 import ./relations { Relation, has }
 import ./sentence { word_for }
 import ./tale { Draft }
-import ./world { Answer, World }
+import ./world { Answer, Conflicts, World }
 
 // Narrowing can miss a contradiction, so this is the only way to say that none turned up.
 const none_found = "No contradiction found, which doesn't prove that there is none."
@@ -142,6 +142,17 @@ pub fn listing(all: [Statement]) -> Text {
 
 pub fn retract(edit world: World, numbers: [Int]) -> Text {
   "Retracted:\n{numbered(world.retract(numbers))}"
+}
+
+// Says why a world that an earlier version saved can't be used yet.
+pub fn conflicts(found: Conflicts) -> Text {
+  var text = "this world's statements conflict, now that names that look the same are one event\n\n"
+  for list in found.lists {
+    verdict = if list.size == 1 { "This can't be true" } else { "These can't all be true" }
+    text.add("{verdict}:\n{numbered(list)}\n")
+  }
+
+  text + "Nothing was changed. Retract a statement of each conflict, all in one command."
 }
 
 fn numbered(statements: [Statement]) -> Text {

@@ -3,35 +3,56 @@
 // Earlier versions read statements by other rules, so nothing that they worked out is believed.
 // Their statements are narrowed afresh each time, until a change saves the world in today's form.
 import bytes { Bytes }
+import io
 import xxh
 import ./archive
 import ./archive { Damaged, Source }
 import ./entry { Statement }
 import ./shelf { Shelf }
 import ./tale { Draft }
-import ./world { World }
+import ./world { Conflicts, World }
 
-pub fn open(take source: Source) -> World {
+pub type Opened = current(World) | earlier(Earlier)
+
+// All that counts of a world that an earlier version saved.
+pub type Earlier { statements: List<Statement>, next_number: Int, was_interrupted: Bool = false }
+
+pub fn open(take source: Source) -> Opened {
   if not archive.is_archive(source) {
-    earlier = decode_first_version(source.read(0, source.size())) else fail Damaged {}
-    return earlier.world()
+    return :earlier(decode_first_version(source.read(0, source.size())) else fail Damaged {})
   }
 
   is_current = archive.is_current(source)
   var world = World.of(Shelf.open(source))
-  if is_current { return world }
-  Earlier {
+  if is_current { return :current(world) }
+  :earlier(Earlier {
     statements: world.statements(),
     next_number: world.next_number(),
     was_interrupted: world.was_interrupted,
-  }.world()
+  })
 }
 
-// All that counts of a world that an earlier version saved.
-type Earlier { statements: List<Statement>, next_number: Int, was_interrupted: Bool = false }
+// Fails with the conflicts, if today's rules find any among an earlier version's statements.
+pub fn Opened.world(edit self) -> edit World fails Conflicts | Damaged | io.Error {
+  if self is :earlier(earlier) { self = :current(earlier.world()) }
+  :current(world) = edit self else panic("it has just been converted")
+  world
+}
+
+pub fn Opened.into_world(take self) -> World {
+  match take self {
+    :current(world) => world
+    :earlier(earlier) => earlier.world()
+  }
+}
+
+// They can be listed even if they conflict.
+pub fn Opened.statements(edit self) -> List<Statement> {
+  if self is :earlier(earlier) { copy earlier.statements } else { @world().statements() }
+}
 
 fn Earlier.world(self) -> World {
-  var world = World.of_statements(@statements, @next_number) else fail Damaged {}
+  var world = World.of_statements(@statements, @next_number)
   world.was_interrupted = @was_interrupted
   world
 }

@@ -8,6 +8,8 @@ with Fs, Disk, FileInfo, FileControl = FakeDisk.new()
 // by striking them out.
 const misread: [u8] = embed "earlier/misread.tales"
 
+fn world_in(file: [u8]) -> World { open(:memory(file)).into_world() }
+
 fn file_of(texts: [Text]) -> List<u8> {
   var world = World.new()
   _ = world.add_each(texts.map(text => Draft("Tale", text)), (_, _) => {})
@@ -42,15 +44,15 @@ fn model_of(texts: [Text]) -> model.World {
 
 test "a world reads back as it was, steps and all" (given: [SmallFact; 12]) {
   file = file_of(["e0 began during e1"] + given.map(small => small.text()))
-  expect open(:memory(file)).encode().flatten() == file
+  expect world_in(file).encode().flatten() == file
 }
 
 test "a world that the first version saved has the same answers and reasons" (
   given: [SmallFact; 12],
 ) {
   var expected = model_of(given.map(small => small.text()))
-  var world = open(:memory(first_version_of(expected)))
-  if each(false, true) { world = open(:memory(world.encode().flatten())) }
+  var world = world_in(first_version_of(expected))
+  if each(false, true) { world = world_in(world.encode().flatten()) }
   expect world.next_number() == expected.next_number
   for asked in given.first_items(4) {
     (a, b) = ("e{asked.first}", "e{(asked.second + 1) % plain.few_events}")
@@ -69,9 +71,9 @@ test "retracting from a world that the first version saved leaves the other stat
 ) {
   before = model_of(["e0 began during e1"] + given.map(small => small.text()))
   number = before.statements[choice % before.statements.size].number
-  var world = open(:memory(first_version_of(before)))
+  var world = world_in(first_version_of(before))
   expect world.retract([number]).map(statement => statement.number) == [number]
-  world = open(:memory(world.encode().flatten()))
+  world = world_in(world.encode().flatten())
 
   var expected = before.without([number])
   expect world.next_number() == before.next_number
@@ -107,45 +109,45 @@ fn file_with(inferences: [u32]) -> List<u8> {
 
 test "a retraction narrows again all that the first version saved, even once it's converted" {
   texts: List<Text> = ["a before b", "b before c", "a before or meets b"]
-  var world = open(:memory(first_version_with(4, List.filled_by(3, at => {
+  var world = world_in(first_version_with(4, List.filled_by(3, at => {
     SavedStatement { number: at + 1, story: "Tale", text: texts[at], inferences: [] }
-  }))))
+  })))
 
-  if each(false, true) { world = open(:memory(world.encode().flatten())) }
+  if each(false, true) { world = world_in(world.encode().flatten()) }
   _ = world.retract([3])
   expect world.ask("a", "c", will_show_reasons: true).remaining == plain.mask_of([:before])
 }
 
 test "what the first version saved keeps its words, even those that would now be trimmed" {
   texts: List<Text> = ["a before b", "\u{feff}b after a"]
-  var world = open(:memory(first_version_with(3, List.filled_by(2, at => {
+  var world = world_in(first_version_with(3, List.filled_by(2, at => {
     SavedStatement { number: at + 1, story: "Tale", text: texts[at], inferences: [] }
-  }))))
+  })))
 
   expect world.statements().map(statement => statement.text) == texts
 }
 
 test "a saved name that would now be blank is kept, and can be asked about" {
   text = "\u{200b} before a"
-  var world = open(:memory(first_version_with(2, [
+  var world = world_in(first_version_with(2, [
     SavedStatement { number: 1, story: "Tale", text, inferences: [] },
-  ])))
+  ]))
 
-  if each(false, true) { world = open(:memory(world.encode().flatten())) }
+  if each(false, true) { world = world_in(world.encode().flatten()) }
   expect world.ask("\u{200b}", "a", will_show_reasons: true).reasons
     == [Statement { number: 1, story: "Tale", text }]
 }
 
 test "a made-up inference rules nothing out" {
   inferences: List<u32> = each([1, 0, 2], [1, 1000, 2], [1, 0])
-  var world = open(:memory(file_with(inferences)))
+  var world = world_in(file_with(inferences))
   expect world.ask("b", "c", will_show_reasons: false).remaining.count_ones() == 13
 }
 
 test "a world that the second version saved keeps its statements, and its next number" {
-  var world = open(:memory(misread))
+  var world = world_in(misread)
   expect world.addition() is none
-  if each(false, true) { world = open(:memory(world.encode().flatten())) }
+  if each(false, true) { world = world_in(world.encode().flatten()) }
   expect world.next_number() == 9
   expect world.statements() == [
     Statement { number: 1, story: "Salt", text: "siege began during or after reign" },
@@ -154,4 +156,41 @@ test "a world that the second version saved keeps its statements, and its next n
     Statement { number: 5, story: "Song", text: `plague before "King’s  Fall"` },
     Statement { number: 7, story: "Song", text: "“war” before famine." },
   ]
+}
+
+// Numbers them 2, 4, 6 and so on, as if others had been retracted.
+fn statements_of(given: [SmallFact]) -> List<Statement> {
+  List.filled_by(given.size, at => {
+    Statement { number: 2 * at + 2, story: "Tale {at / 3}", text: given[at].text() }
+  })
+}
+
+fn earlier_with(statements: [Statement]) -> Opened {
+  open(:memory(first_version_with(99, statements.map(statement => {
+    Statement { number, story, text } = statement
+    SavedStatement { number, story, text, inferences: [] }
+  }))))
+}
+
+fn have_conflict(statements: [Statement], given: [SmallFact]) -> Bool {
+  facts = statements.map(statement => given[statement.number / 2 - 1].fact())
+  plain.narrowed(plain.few_events, facts) is none
+}
+
+test "each conflict is trimmed and stands alone, and none is left without their last statements" (
+  given: [SmallFact; 12],
+) {
+  statements = statements_of(given)
+  var opened = earlier_with(statements), lists = List<List<Statement>>()
+  { _ = opened.world().next_number() } catch Conflicts(found) { lists = found.lists }
+  expect opened.statements() == statements
+  for list in lists {
+    expect list.all(statement => statements.has(statement)) and have_conflict(list, given)
+    for spared in list {
+      expect not have_conflict(list.filter(other => other != spared), given)
+    }
+  }
+
+  rest = statements.filter(statement => not lists.any(list => list.last() == statement))
+  expect not have_conflict(rest, given)
 }

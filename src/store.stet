@@ -7,9 +7,10 @@ import file_details
 import io
 import ./archive { Addition, Damaged }
 import ./saved
+import ./saved { Opened }
 import ./world { World }
 
-pub fn read(path: Path) -> World {
+pub fn read(path: Path) -> Opened {
   claim never uses files except [files.read, io.File.lock]
 
   // It only tries again once no other run can be changing the file.
@@ -37,16 +38,16 @@ data NothingToSave {}
 
 // `apply` returns true if the world is to be saved, and is called again if the run is overtaken.
 // Unless `may_create`, the file has to exist.
-pub fn change<E>(path: Path, may_create: Bool, apply: fn(edit World) -> Bool fails E) {
+pub fn change<E>(path: Path, may_create: Bool, apply: fn(edit Opened) -> Bool fails E) {
   loop {
     {
       stat = io.stat(path)
       if stat?.kind == :file {
         change_file(path, apply)
       } else {
-        create(path, was_missing: stat is none, (edit world) => {
+        create(path, was_missing: stat is none, (edit opened) => {
           if not may_create { fail io.error(path, :missing) }
-          apply(edit world)
+          apply(edit opened)
         })
       }
 
@@ -55,13 +56,13 @@ pub fn change<E>(path: Path, may_create: Bool, apply: fn(edit World) -> Bool fai
   }
 }
 
-fn create<E>(path: Path, was_missing: Bool, apply: fn(edit World) -> Bool fails E) {
+fn create<E>(path: Path, was_missing: Bool, apply: fn(edit Opened) -> Bool fails E) {
   io.update(path, contents => {
     if contents is not none and was_missing { fail Overtaken {} }
     if contents is not none { fail Damaged {} }
-    var world = World.new()
-    if not apply(edit world) { fail NothingToSave {} }
-    joined(world.encode())
+    var opened = Opened.current(World.new())
+    if not apply(edit opened) { fail NothingToSave {} }
+    joined(opened.into_world().encode())
   }) catch NothingToSave {} {}
 }
 
@@ -72,24 +73,24 @@ fn joined(take pieces: List<List<u8>>) -> List<u8> {
   bytes
 }
 
-fn change_file<E>(path: Path, apply: fn(edit World) -> Bool fails E) {
+fn change_file<E>(path: Path, apply: fn(edit Opened) -> Bool fails E) {
   file = io.open_to_write(path, create: false)
   file.lock()
   seen = io.stat(path)
   reader = io.open(path)
   if not reader.stat().is_same_file(file.stat()) { fail Overtaken {} }
-  var world = saved.open(:file(reader)) catch Damaged {} {
+  var opened = saved.open(:file(reader)) catch Damaged {} {
     insist_unchanged(path, seen)
     fail Damaged {}
   }
 
-  if not apply(edit world) {
+  if not apply(edit opened) {
     file.sync()
     io.sync_parent(path)
-  } else if world.addition() is some(addition) and is_only_name(path) {
+  } else if opened.world().addition() is some(addition) and is_only_name(path) {
     append(path, seen, file, addition)
   } else {
-    pieces = world.encode()
+    pieces = opened.into_world().encode()
     io.save_with(path, add => {
       for piece in pieces { add(piece) }
       insist_unchanged(path, seen)

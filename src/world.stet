@@ -608,22 +608,35 @@ fn World.enter(edit self, story: Str, text: Str, facts: [Fact], new_keys: [Text]
   if @has_ledger() { @ledger.push(position, facts) }
 }
 
-// Makes a world from the words of statements that have their numbers already. Returns none if they
-// conflict.
-pub fn World.of_statements(statements: [Statement], next_number: Int) -> World? {
-  var world = World.new(next_number)
+// The statements in each list can't all be true, and the others can go together without the last of
+// each.
+pub data Conflicts { lists: List<List<Statement>> }
+
+// Makes a world from the words of statements that have their numbers already.
+pub fn World.of_statements(statements: [Statement], next_number: Int) -> World {
+  var world = World.new(next_number), lists = List<List<Statement>>()
   world.load()
   for statement in statements {
-    parsed = sentence.parse(statement.text, is_saved: true) catch _ {
-      panic("only statements are saved")
-    }
-
-    Reading { facts, new_keys, .. } = world.read(parsed)
-    rejection = world.add_as(statement.number, statement.story, statement.text, facts, new_keys)
-    if rejection is not none { return none }
+    if world.restore(statement) is some(conflict) { lists.push(conflict) }
   }
 
+  if not lists.is_empty() { fail Conflicts { lists } }
   world
+}
+
+// Adds the statement, or else returns some that can't all be true, of which it's the last.
+fn World.restore(edit self, statement: Statement) -> List<Statement>? {
+  parsed = sentence.parse(statement.text, is_saved: true) catch _ {
+    panic("only statements are saved")
+  }
+
+  Reading { facts, new_keys, .. } = @read(parsed)
+  rejection = try @add_as(statement.number, statement.story, statement.text, facts, new_keys)
+  asserted = assertions_in(statement.text) else panic("it has been read before")
+  positions = @cite([rejection])[0]
+  var conflict = @testify(positions, rejection.proposed, asserted)
+  conflict.push(statement)
+  conflict
 }
 
 pub data UnknownStatement { number: Int }

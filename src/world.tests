@@ -11,6 +11,8 @@ import ./trace { TimedStep }
 
 with Fs, Disk, FileInfo, FileControl = FakeDisk.new()
 
+fn world_in(file: [u8]) -> World { saved.open(:memory(file)).into_world() }
+
 fn World.say(edit self, text: Str) -> Outcome { @add(Draft("Tale", text)) }
 
 fn World.add_all(edit self, drafts: [Draft]) -> List<Outcome> {
@@ -158,8 +160,8 @@ fn compare_with_model(seed: u64, event_count: Size, size: Size) {
   while done < size {
     run = drafts[done..].first_items(if rng.below(5) == 0 { size / 6 } else { 1 + rng.below(2) })
     done += run.size
-    store.change("world", may_create: true, (edit world) => {
-      for at, outcome in world.add_all(run) {
+    store.change("world", may_create: true, (edit opened) => {
+      for at, outcome in opened.world().add_all(run) {
         wanted = expected.add(run[at])
         expect outcome.name == wanted.name and outcome.cited_numbers() == cited_by_model(wanted)
       }
@@ -176,12 +178,12 @@ fn compare_with_model(seed: u64, event_count: Size, size: Size) {
       store.change(
         "world",
         may_create: false,
-        (edit world) => not world.retract(numbers).is_empty(),
+        (edit opened) => not opened.world().retract(numbers).is_empty(),
       )
       expected = expected.without(numbers)
     }
 
-    var world = store.read("world")
+    var world = store.read("world").into_world()
     names = List.filled_by(2, _ => "e{rng.below(event_count)}")
     expect names.map(name => world.event(name)) == names.map(name => expected.event(name))
     first = world.event(names[0]) else continue
@@ -191,7 +193,7 @@ fn compare_with_model(seed: u64, event_count: Size, size: Size) {
       == expected.why(first, second).map(statement => statement.number)
   }
 
-  var world = store.read("world")
+  var world = store.read("world").into_world()
   expect world.statements().map(statement => (statement.number, statement.text))
     == expected.statements.map(statement => (statement.number, statement.text))
 }
@@ -201,7 +203,7 @@ test "a statement that's added without the grid takes the steps that it would wi
   full.load()
   for text in plain.random_tale(edit rng, 40, 45) {
     expect quick.say(text) == full.say(text)
-    if quick.has_narrower { quick = saved.open(:memory(quick.encode().flatten())) }
+    if quick.has_narrower { quick = world_in(quick.encode().flatten()) }
   }
 
   end = full.shelf.totals.step_count
@@ -217,8 +219,12 @@ test "a grid that's read back agrees in both directions, and with the logs" (see
   var rng = random.new(seed)
   drafts = plain.random_tale(edit rng, 36, 60).map(text => Draft("Tale", text))
   for run in [drafts[..50], drafts[50..54], drafts[54..]] {
-    store.change("world", may_create: true, (edit world) => not world.add_all(run).is_empty())
-    var world = store.read("world")
+    store.change(
+      "world",
+      may_create: true,
+      (edit opened) => not opened.world().add_all(run).is_empty(),
+    )
+    var world = store.read("world").into_world()
     if run.size == 6 {
       _ = world.retract([world.statements()[rng.below(20)].number])
     }
@@ -249,7 +255,7 @@ test "a world that stays in memory does as one that's saved after each change" (
   var rng = random.new(seed), kept = World.new(), file = World.new().encode().flatten()
   drafts = plain.random_tale(edit rng, 12, 30).map(text => Draft("Tale", text))
   for _ in 0..8 {
-    var opened = saved.open(:memory(file))
+    var opened = world_in(file)
     run = drafts[rng.below(drafts.size)..].first_items(sim.one_of([1, 2, 9]))
     expect kept.add_all(run) == opened.add_all(run)
     if rng.below(2) == 0 and rng.choice(kept.statements()) is some(statement) {
@@ -260,7 +266,7 @@ test "a world that stays in memory does as one that's saved after each change" (
     file = opened.encode().flatten()
   }
 
-  var (one, other) = (saved.open(:memory(kept.encode().flatten())), saved.open(:memory(file)))
+  var (one, other) = (world_in(kept.encode().flatten()), world_in(file))
   expect one.statements() == other.statements() and one.shelf.keys() == other.shelf.keys()
   for event in 0..Event(one.shelf.totals.event_count) {
     expect one.shelf.row(event) == other.shelf.row(event)
@@ -292,14 +298,14 @@ fn course_of(names: [Text], given: [SmallFact], spell: fn(Str) -> Text) -> List<
   texts = given.map(small => copy spelled[given.find(small) else panic("it's there")])
   var file = World.new().encode().flatten(), course = List<Text>()
   for run in [texts[..3], texts[3..9], texts[9..]] {
-    var world = saved.open(:memory(file))
+    var world = world_in(file)
     for outcome in world.add_all(run.map(text => Draft("Tale", text))) {
       course.push("{outcome.name} {outcome.cited_numbers() else []}")
     }
 
     if world.statements().first() is some(first) { _ = world.retract([first.number]) }
     file = world.encode().flatten()
-    world = saved.open(:memory(file))
+    world = world_in(file)
     known = names.filter(name => world.event(spell(name)) is not none)
     course.push("{names.map(name => known.has(name))}")
     for name in known { course.push("{world.between(spell(known[0]), spell(name))}") }
