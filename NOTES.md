@@ -35,4 +35,5 @@
 - A world's file that's damaged is refused, and never overwritten.
 - If another program, such as git or cp, changes the world's file before a run has begun to write it, the run starts again from the new file.
 - A world that an earlier version saved keeps its statements' numbers, stories and words, and answers by today's rules. It's slow until it next changes, when it's converted, and earlier versions can't read it after that. Asking, listing, a dry run and a rejection leave its file untouched.
+- If joining names makes such a world's statements conflict, none is dropped. `list` works, and so does a `retract` that leaves no conflict. Any other command on it exits 2, changes nothing, and cites the conflicts on standard error. A `retract` that fails also cites those that it would have left.
 - A retracted statement is never listed or cited again, but its words may stay in the world's file.

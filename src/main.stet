@@ -98,7 +98,7 @@ fn add_to_world(path: Path, submissions: Submissions, adding: Adding) -> Report 
 fn retract_from_world(path: Path, numbers: [Int]) -> Report {
   var text = ""
   store.change(path, may_create: false, (edit opened) => {
-    text = report.retract(edit opened.world(), numbers)
+    text = report.retraction(opened.retract(numbers))
     true
   })
 

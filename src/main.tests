@@ -485,7 +485,8 @@ const conflicts = """
     #6  [Song] siege after re\u{ad}ign
   """
 
-const advice = "Nothing was changed. Retract a statement of each conflict, all in one command.\n"
+const advice =
+  "Nothing was changed. One `retract` has to end them all, as the last of each would.\n"
 
 test "a world whose statements now conflict can be listed, and other commands cite its conflicts"
     with scenarios {
@@ -519,6 +520,48 @@ test "a world whose statements now conflict can be listed, and other commands ci
       plague during siege  #8
       """)
     expect read_file_bytes("world.tales") == conflicted
+  })
+}
+
+test "a retraction that would leave a conflict changes nothing, and cites what it would leave too"
+    with scenarios {
+  with_tool(() => {
+    write_file("world.tales", conflicted)
+    (numbers, more) = each(
+      ("5", ""),
+      ("5 6 3", "There's no statement #3.\n"),
+      (
+        "2 5",
+        """
+          These can't all be true:
+            #6  [Song] siege after re\u{ad}ign
+            #7  [Echo] siege before or meets reign
+
+
+          """,
+      ),
+    )
+
+    expect run_command("retract {numbers}")
+      == CommandResult { exit_code: 2, stderr: "{conflicts}\n\n{more}{advice}" }
+    expect read_file_bytes("world.tales") == conflicted
+  })
+}
+
+test "a retraction that leaves no conflict brings the world back into use" with scenarios {
+  with_tool(() => {
+    write_file("world.tales", conflicted)
+    expect run_command("retract 6 4 6") == printed("""
+      Retracted:
+        #4  [Salt] exile before feast
+        #6  [Song] siege after re\u{ad}ign
+      """)
+
+    expect run_command("ask --why feast exile").stdout.contains("""
+        #1  [Salt] "King's Fall" before exile
+        #5  [Song] feast before "King’s Fall"
+      """)
+    expect run_command("add Song 'a before b'").stdout.starts_with("1 statement added as #9")
   })
 }
 

@@ -140,9 +140,7 @@ pub fn listing(all: [Statement]) -> Text {
   stories.join("\n")
 }
 
-pub fn retract(edit world: World, numbers: [Int]) -> Text {
-  "Retracted:\n{numbered(world.retract(numbers))}"
-}
+pub fn retraction(statements: [Statement]) -> Text { "Retracted:\n{numbered(statements)}" }
 
 // Says why a world that an earlier version saved can't be used yet.
 pub fn conflicts(found: Conflicts) -> Text {
@@ -152,7 +150,8 @@ pub fn conflicts(found: Conflicts) -> Text {
     text.add("{verdict}:\n{numbered(list)}\n")
   }
 
-  text + "Nothing was changed. Retract a statement of each conflict, all in one command."
+  if found.unknown_number is some(number) { text.add("There's no statement #{number}.\n") }
+  text + "Nothing was changed. One `retract` has to end them all, as the last of each would."
 }
 
 fn numbered(statements: [Statement]) -> Text {

@@ -10,7 +10,7 @@ import ./archive { Damaged, Source }
 import ./entry { Statement }
 import ./shelf { Shelf }
 import ./tale { Draft }
-import ./world { Conflicts, World }
+import ./world { Conflicts, UnknownStatement, World }
 
 pub type Opened = current(World) | earlier(Earlier)
 
@@ -51,10 +51,47 @@ pub fn Opened.statements(edit self) -> List<Statement> {
   if self is :earlier(earlier) { copy earlier.statements } else { @world().statements() }
 }
 
+// Returns the statements that it took out. It fails with the conflicts if any would be left.
+pub fn Opened.retract(edit self, numbers: [Int]) -> List<Statement> {
+  :earlier(earlier) = self else return @world().retract(numbers)
+  (world, retracted) = earlier.without(numbers) catch e {
+    // As nothing is taken out, the editor needs all of the world's conflicts too.
+    var found = earlier.conflicts()
+    match e {
+      Conflicts(left) => for list in left.lists { found.lists.push_unique(list) }
+      UnknownStatement(unknown) if found.lists.is_empty() => fail unknown
+      UnknownStatement(unknown) => found.unknown_number = unknown.number
+      else => fail e
+    }
+
+    fail found
+  }
+
+  self = :current(world)
+  retracted
+}
+
 fn Earlier.world(self) -> World {
   var world = World.of_statements(@statements, @next_number)
   world.was_interrupted = @was_interrupted
   world
+}
+
+fn Earlier.conflicts(self) -> Conflicts {
+  _ = @world() catch Conflicts(found) { return found }
+  Conflicts { lists: [] }
+}
+
+// Returns the world of the other statements, and those that have these numbers.
+fn Earlier.without(self, numbers: [Int]) -> (World, List<Statement>) {
+  (given, known) = (Set.of(numbers), Set.of(@statements.map(statement => statement.number)))
+  for number in numbers {
+    if not known.has(number) { fail UnknownStatement { number } }
+  }
+
+  rest = @statements.filter(statement => not given.has(statement.number))
+  world = World.of_statements(rest, @next_number)
+  (world, @statements.filter(statement => given.has(statement.number)))
 }
 
 // The first version has the statements as they were written, each with the inferences that it led

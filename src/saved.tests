@@ -71,9 +71,9 @@ test "retracting from a world that the first version saved leaves the other stat
 ) {
   before = model_of(["e0 began during e1"] + given.map(small => small.text()))
   number = before.statements[choice % before.statements.size].number
-  var world = world_in(first_version_of(before))
-  expect world.retract([number]).map(statement => statement.number) == [number]
-  world = world_in(world.encode().flatten())
+  var opened = open(:memory(first_version_of(before)))
+  expect opened.retract([number]).map(statement => statement.number) == [number]
+  var world = world_in(opened.into_world().encode().flatten())
 
   var expected = before.without([number])
   expect world.next_number() == before.next_number
@@ -193,4 +193,24 @@ test "each conflict is trimmed and stands alone, and none is left without their 
 
   rest = statements.filter(statement => not lists.any(list => list.last() == statement))
   expect not have_conflict(rest, given)
+}
+
+test "a retraction from conflicting statements takes out just its own, if that leaves no conflict" (
+  given: [SmallFact; 8],
+  is_taken: [Bool; 8],
+) {
+  statements = statements_of(given)
+  taken = statements.filter(statement => is_taken[statement.number / 2 - 1])
+  rest = statements.filter(statement => not taken.has(statement))
+  var opened = earlier_with(statements)
+  retracted = opened.retract(taken.map(statement => statement.number)) catch Conflicts(found) {
+    expect have_conflict(rest, given) and opened.statements() == statements
+    expect found.lists.all(list => have_conflict(list, given))
+    expect found.lists.any(list => list.all(statement => rest.has(statement)))
+    return
+  }
+
+  expect retracted == taken and not have_conflict(rest, given)
+  var world = world_in(opened.into_world().encode().flatten())
+  expect world.statements() == rest and world.next_number() == 99
 }
