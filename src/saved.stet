@@ -7,10 +7,10 @@ import io
 import xxh
 import ./archive
 import ./archive { Damaged, Source }
-import ./entry { Statement }
+import ./entry { Statement, Wording }
 import ./shelf { Shelf }
 import ./tale { Draft }
-import ./world { Conflicts, UnknownStatement, World }
+import ./world { Conflicts, UnknownStatement, World, are_numbered_below }
 
 pub type Opened = current(World) | earlier(Earlier)
 
@@ -84,6 +84,15 @@ fn Earlier.conflicts(self) -> Conflicts {
 
 // Returns the world of the other statements, and those that have these numbers.
 fn Earlier.without(self, numbers: [Int]) -> (World, List<Statement>) {
+  // The world keeps every other statement, and none of those.
+  claim if succeeds and result.0.is_steady() and are_numbered_below(@statements, @next_number) {
+    result.0.register().next_number == @next_number and every wording: Wording {
+      result.0.register().has(wording) == any statement in @statements {
+        statement.wording() == wording and not numbers.has(statement.number)
+      }
+    }
+  }
+
   (given, known) = (Set.of(numbers), Set.of(@statements.map(statement => statement.number)))
   for number in numbers {
     if not known.has(number) { fail UnknownStatement { number } }

@@ -59,10 +59,10 @@ pub spec fn World.has(self, statement: Statement) -> Bool { @register().has(stat
 // The condition of the claims about which statements a world has. Its register is as the program
 // leaves it, its ledger is unread or up to date, and its file hasn't changed under it.
 pub spec fn World.is_sound(self) -> Bool {
-  @register().is_sound()
-    and (@ledger.bytes.is_empty() or @has_current_ledger())
-    and @shelf.is_steady()
+  @register().is_sound() and (@ledger.bytes.is_empty() or @has_current_ledger()) and @is_steady()
 }
+
+pub spec fn World.is_steady(self) -> Bool { @shelf.is_steady() }
 
 spec fn World.has_current_ledger(self) -> Bool {
   has_whole_records(@ledger.bytes) and @ledger.records() == @register().records()
@@ -76,6 +76,7 @@ pub spec fn World.keeps(self, earlier: World) -> Bool {
 
 pub fn World.new(next_number: Int = 1) -> World {
   claim result.is_sound() and every statement: Statement { not result.has(statement) }
+  claim result.register().records().is_empty() and result.register().next_number == next_number
 
   World { shelf: Shelf(next_number) }
 }
@@ -617,9 +618,35 @@ pub data Conflicts {
 
 // Makes a world from the words of statements that have their numbers already.
 pub fn World.of_statements(statements: [Statement], next_number: Int) -> World {
+  // No statement is lost, renumbered or reworded, and no number is given again.
+  claim if succeeds and result.is_steady() and are_numbered_below(statements, next_number) {
+    result.is_sound() and result.register().next_number == next_number and every wording: Wording {
+      result.register().has(wording)
+        == any statement in statements { statement.wording() == wording }
+    }
+  }
+
+  // It fails only with statements that can't all be true, as they're worded.
+  claim if fails Conflicts(found) {
+    found.lists.size > 0 and every list in found.lists { conflict_on_their_own(list) }
+  }
+
   var world = World.new(next_number), lists = List<List<Statement>>()
   world.load()
-  for statement in statements {
+  for at, statement in statements {
+    invariant every list in lists { conflict_on_their_own(list) }
+    invariant if lists.is_empty()
+        and world.is_steady()
+        and are_numbered_below(statements, next_number) {
+      world.is_sound()
+        and world.register().next_number == next_number
+        and (at == statements.size or world.register().is_below(statements[at].number))
+        and every wording: Wording {
+          world.register().has(wording)
+            == any done in 0..at { statements[done].wording() == wording }
+        }
+    }
+
     if world.restore(statement) is some(conflict) { lists.push(conflict) }
   }
 
@@ -627,8 +654,32 @@ pub fn World.of_statements(statements: [Statement], next_number: Int) -> World {
   world
 }
 
+pub spec fn are_numbered_below(statements: [Statement], next_number: Int) -> Bool {
+  (every statement in statements { statement.number < next_number })
+    and every later in 0..statements.size, earlier in 0..later {
+      statements[earlier].number < statements[later].number
+    }
+}
+
+spec fn conflict_on_their_own(statements: [Statement]) -> Bool {
+  every history: History { not bears_out_all(history, statements) }
+}
+
 // Adds the statement, or else returns some that can't all be true, of which it's the last.
 fn World.restore(edit self, statement: Statement) -> List<Statement>? {
+  spec was = (old self).register()
+  claim if succeeds { @shelf.has_file_of(old @shelf) }
+  claim if succeeds and result is some(conflict) { conflict_on_their_own(conflict) }
+  claim if succeeds
+      and result is none
+      and (old self).is_sound()
+      and was.is_below(statement.number) {
+    @is_sound()
+      and @register().is_below(statement.number + 1)
+      and @register().next_number == max(was.next_number, statement.number + 1)
+      and @register().adds(was, statement.wording())
+  }
+
   parsed = sentence.parse(statement.text, is_saved: true) catch _ {
     panic("only statements are saved")
   }
