@@ -68,6 +68,20 @@ done
 
 [ "$rejected" -gt 0 ] || complain "no rumor was rejected"
 
+# With the second version's magic bytes, a world is narrowed afresh until it changes, and is quick
+# from then on.
+cp history earlier
+printf 'tales 2\n' | dd of=earlier conv=notrunc 2> /dev/null
+cp earlier untouched
+"$PROGRAM" -w history ask --why e1 e2 > out
+"$PROGRAM" -w earlier ask --why e1 e2 | cmp - out
+cmp earlier untouched
+"$PROGRAM" -w earlier add Test 'siege began during e1' > out
+[ "$(head -n 1 earlier)" = 'Tales 3' ] || complain "the earlier world wasn't converted"
+mv world.tales with_siege
+timed_add earlier 0 'feast began during or after siege'
+mv with_siege world.tales
+
 # A listing makes the same world again. The file's bytes also depend on where each run began, so
 # they're compared for a world that one run made, and the reasons for one that two runs did.
 "$PROGRAM" -w history list > listed.tale
