@@ -41,7 +41,9 @@ Build it with `stet release -o out/tales`, and put out/ on your PATH.
 `tales list` prints the world as a tale file, with each statement's number. `add` and `import` take `--dry-run`. The exit code is 1 if a statement was rejected, 2 if the command couldn't be carried out, and 3 if its output was lost.
 
 ## Writing statements
-A statement is an event's name, and then clauses about it that are joined by `and`. A name is one word, or anything in double quotes.
+A statement is an event's name, and then clauses about it that are joined by `and`. A name is one word, or anything in straight double quotes. It needs those quotes to end with a comma, full stop, semicolon or colon, as in `"Aldric Jr."`, or to contain “ or ”. So don't punctuate a statement as you would a sentence.
+
+Names are matched whatever their case and spacing. ‘ and ’ count as ', and soft hyphens, zero-width spaces, word joiners and byte-order marks are ignored.
 
 | A clause | Examples |
 |-|-|
@@ -50,10 +52,21 @@ A statement is an event's name, and then clauses about it that are joined by `an
 | The same, against the other's beginning or end | `began after reign began`, `ended when exile began` |
 | Alternatives | `before or after plague`, `ended before or when exile began` |
 
-A tale file has a statement on each line, under its story's `[Title]`. `#` begins a comment.
+`began during or after reign` includes beginning just as the reign ends, and `ended before or during reign` includes ending just as it begins.
+
+A tale file has a statement on each line, under its story's `[Title]`. `#` begins a comment. Give every story a title. One without is named by its file's path as you type it, so importing `salt.tale` and then `./salt.tale` adds its statements twice.
+
+## Worlds that an earlier version saved
+They keep every statement's number, story and words, and answer by today's rules. Until such a world next changes, each command but `list` narrows it afresh, which takes about as long as importing it. After that, earlier versions can't read it.
+
+Names that were separate events may now be one, and that can make a world's statements conflict. None is dropped. `list` works, and so does a `retract` that leaves no conflict. Any other command exits 2, changes nothing, and cites the conflicts with their statements' numbers.
 
 ## What it can miss
 It narrows three events at a time, which doesn't find every contradiction. Say that three wars never touch, and that each starts or finishes the same reign. That's impossible, as a reign has only two ends, but no three of those events show it. So `tales` never says that a world is consistent, or that a relation is possible.
+
+Names that only look alike in some other way are separate events, so a contradiction between them is missed. That includes the Turkish capitals, as in `İpek` and `ipek`, and different dashes. Watch the list of new events.
+
+Runs of `tales` can share a world, but other programs, such as git, cp or a sync, shouldn't write its file during a run. A copy that lands once a run has begun to write can be lost, or leave a file that's refused as damaged until it's copied again. One that lands while the file is being read can stop the run, with nothing saved.
 
 ## Speed
 These are whole runs on four cores, in the worlds that test/day.py makes.
@@ -73,6 +86,7 @@ Memory and the file grow as the square of the number of events. A chain of ten t
 **Checked on every call.** Narrowing and the search for citations aren't proved. So each result is worked out again from the words of the statements behind it, by a small check that is proved, and the program stops if that fails. This holds whatever facts, steps and conclusions the world's file contains:
 - `ask` rules a relation out only if some statements, as they're worded, exclude it on their own. With `--why`, they're the ones that it cites.
 - The statements that are cited against a rejected one can't all be true together with it.
+- The statements of each conflict that's found in an earlier version's world can't all be true.
 
 **Proved of reading a statement.** Each clause allows just the pairs of spans that its words are true of, and no word is skipped. The proof starts once the text has been split into names and keywords.
 
@@ -81,6 +95,7 @@ Memory and the file grow as the square of the number of events. A chain of ten t
 - `retract` takes out just the statements with the numbers that it's given, and none of their facts counts afterward. It refuses only a number that no statement has, and then takes out none.
 - `list` is given just the world's statements, in order. Only those are cited, or stand behind an answer.
 - No two statements have the same number, and a number is never given again.
+- A world that's made afresh from an earlier version's statements has just those, with their numbers, stories and words, less any that are being retracted. That supposes that their numbers rise, and are below the next one to be given. Reading them from the old file is only tested.
 
 **Also proved:**
 - A rejected statement leaves the world's statements, facts, events, recorded steps and index as they were. It leaves the grid's masks as they were too, if the grid's two directions agreed, as they do in a new grid and go on doing when statements are added.
@@ -96,6 +111,7 @@ src/model is a slow, plain version whose narrowing is proved to rule out only wh
 - Finding a tale file's titles, statements and comments, splitting text into words, the keywords' spellings, which statements can't be read, matching names, and wording the output.
 - That a rejected statement leaves the grid's links as they were, so that an import saves the same bytes without it, and that the two directions agree in a grid that has been read from a file or rebuilt for a retraction.
 - That a citation has no statement to spare (see NOTES.md), and that retracting leaves the steps that the other statements would have made.
-- That a world reads back as it was saved, by this version or the first, that a rejection leaves its file untouched, and that the file survives crashes, several editors at once, and another program replacing it before a run writes.
+- That a world reads back as it was saved, by this version or an earlier one, that a rejection leaves its file untouched, and that the file survives crashes, several editors at once, and another program replacing it before a run writes.
+- That an earlier version's world is refused just when narrowing finds a conflict in it, that retracting the last statement of each conflict is enough, and what `list` and `retract` print for such a world.
 - That the checks above never stop a run on a world that the program saved.
 - The speed.
