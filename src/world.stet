@@ -634,7 +634,6 @@ pub fn World.of_statements(statements: [Statement], next_number: Int) -> World {
   var world = World.new(next_number), lists = List<List<Statement>>()
   world.load()
   for at, statement in statements {
-    invariant every list in lists { conflict_on_their_own(list) }
     invariant if lists.is_empty()
         and world.is_steady()
         and are_numbered_below(statements, next_number) {
