@@ -251,6 +251,13 @@ fn Words.edge_clause(edit self, edge: Edge) -> Clause {
     if edge == :end and comparisons.has(:before) { allowed |= ordered(:end, :same, :start) }
   }
 
+  // The claim goes by the words, and the code by the comparisons that it made of them.
+  prove every comparison: Comparison {
+    if comparison.keyword() is :relation(relation) {
+      mentions(@all[old @at - 1..@at], relation) == comparisons.has(comparison)
+    }
+  }
+
   Clause { allowed, object }
 }
 
