@@ -1,18 +1,20 @@
 # Notes
 
 ## Open questions
-- **Is a line "new" if the world has it already?** Here it is, since tales are read before the world is opened. So an old tale or a listing with a name like `exile.` can't be imported again until that name is quoted or mended. The mended line has other words, so it's added beside the saved one, which then needs retracting.
-- **Does "each conflict" in a saved world mean every set of statements that conflict?** Here it doesn't, as there can be exponentially many. The statements are taken in order, and one conflict is cited for each that doesn't fit those kept before it. Retracting the last of each always works. Retracting another can uncover a further conflict, which the refusal then cites.
+- **Should `add` skip a statement that its story has already, even with a name like `exile.`?** Here it still refuses it, since the rule was settled for the lines of tales, naming just `import`, `revise` and `check`.
 
 ## Rules that must always hold
 1. A relation is ruled out only when the statements, as they're now read, exclude it, whichever version saved the world.
 2. A statement is rejected only with a list of statements that can't all be true, whatever else the world says.
 3. A rejected statement changes nothing, not even by those of its clauses that would have fitted, and not even which statements are cited later.
 4. "No contradiction found" is never worded as "consistent".
-5. An accepted statement is kept until someone retracts it, even if two editors write at once or the power fails.
+5. An accepted statement is kept until someone retracts it or revises it away, even if two editors write at once or the power fails.
 6. Narrowing goes on until nothing changes, so the answers don't depend on the order of the statements.
 7. Adding a statement among a thousand events feels immediate.
 8. No saved statement is lost, renumbered or reworded by a later version.
+9. A revision is all or nothing, even if two editors write at once or the power fails. Either each named story has exactly its draft's statements, or the world is as it was.
+10. Every statement that a revision doesn't drop keeps its number, story and words.
+11. After a revision, just those relations are ruled out that would be in a new world with the same statements.
 
 ## Other rules
 - Every event has a length, so it can't begin and end at the same moment.
@@ -21,18 +23,24 @@
 - `began after X` and `ended after X` mean after X ended. `began before X` means before X began.
 - Wherever names are matched, case doesn't count, ‘ and ’ count as ', and U+00AD, U+200B, U+2060 and U+FEFF are ignored. Then a run of white space counts as one space, or as none at either end. A new name with nothing left is refused as blank, and saved ones are all one event. Statements are listed and cited word for word.
 - A name needs quotes if it's a keyword, or has a space, `#` or `[` in it. It can't contain a straight double quote.
-- In a new statement, a name that's not in straight double quotes can't end with a comma, full stop, semicolon or colon, even before characters that are ignored, or contain “ or ”. Saved statements keep such names, and `ask` finds them.
+- In a new statement, a name that's not in straight double quotes can't end with a comma, full stop, semicolon or colon, even before characters that are ignored, or contain “ or ”. Saved statements keep such names, and `ask` finds them. A tale's line isn't new if its story has it in the world, word for word, so `import` skips it and `revise` keeps it. `check` has no world, and refuses it.
 - A byte-order mark at either end of a line, a statement or a title is ignored, so tale files can be joined.
 - An event exists while some statement names it. Asking about any other is an error.
 - `import` and `check` take statements in order, and go on after one is rejected. But if any line can't be read, nothing is imported.
 - A tale file's lines end with LF or CR LF. Another kind of line break within a line is refused, even in a comment.
 - In a tale file, statements above the first title belong to a story that's named by the file's path, as it's typed.
 - A title may have `#` and brackets in it, so a comment after one begins only where its brackets are all closed. A title that would be cut short by that, such as `Book] #2`, is refused.
-- A statement that the same story has already made, in the same words, is skipped. So a tale can be imported again, though that doesn't retract lines that it has lost.
+- A statement that the same story has already made, in the same words, is skipped. So a tale can be imported again, though only `revise` retracts the lines that it has lost.
+- `revise` takes all that its files have under one title as that story's draft. Titles match exactly. A repeated line counts once, where it first stands, even if it's rejected.
+- `revise` makes every named story's retractions first, and then tries the new lines in the files' order. It goes on after a rejection, and never cites a statement that the drafts drop against a new line.
+- `revise` exits 2 for the first unreadable line, or file with neither title nor statement, or else for the first story that the world has no statement from. A world with no file has no stories.
+- A revision's lines of events compare the whole world before and after. Events are spelled and ordered as they first appear in the added or retracted rows, and each line names ten at most.
+- Rewriting a story takes about as long as retracting its statements, and rewriting every story about as long as importing them.
 - A statement's number is never reused. `retract` takes back all of the numbers that it's given, or none if one is unknown.
 - A citation is trimmed until narrowing needs every statement in it, unless the search came up with more than 100. It's not always the shortest one that exists. A later version may cite other statements, so long as they conflict on their own and are trimmed in this way.
 - A world's file that's damaged is refused, and never overwritten. A forged one with a right checksum may open, miss contradictions, and stop a run with exit code 101.
 - If another program, such as git or cp, changes the world's file before a run has begun to write it, the run starts again from the new file.
-- A world that an earlier version saved keeps its statements' numbers, stories and words, and answers by today's rules. It's slow until it next changes, when it's converted, and earlier versions can't read it after that. Asking, listing, a dry run and a rejection leave its file untouched.
-- If joining names makes such a world's statements conflict, none is dropped. `list` works, and so does a `retract` that leaves no conflict. Any other command on it exits 2, changes nothing, and cites the conflicts on standard error. A `retract` that fails also cites those that it would have left.
+- A world that an earlier version saved keeps its statements' numbers, stories and words, and answers by today's rules. It's slow until it next changes, when it's converted, and earlier versions can't read it after that. Asking, listing, a dry run, a rejection and a revision that changes nothing leave its file untouched. But if the last write to a file was cut off, it's saved afresh before a statement is called kept or already there.
+- If joining names makes such a world's statements conflict, none is dropped. `list` works, and so does a `retract` or a `revise` whose retractions leave no conflict. Any other command on it exits 2, changes nothing, and cites the conflicts on standard error. A `retract` or `revise` that fails also cites those that it would have left.
+- Such a world's statements are taken in order, and one conflict is cited for each that doesn't fit those kept before it. Retracting the last of each always works. Retracting another can uncover a further conflict.
 - A retracted statement is never listed or cited again, but its words may stay in the world's file.
