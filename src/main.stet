@@ -5,9 +5,10 @@ import printf
 import system
 import ./archive
 import ./report { Report, Submissions }
+import ./saved { Opened }
 import ./sentence
 import ./store
-import ./tale { Draft }
+import ./tale { Draft, SavedLines }
 import ./world { Conflicts, UnknownEvent, UnknownStatement, World }
 
 // Checks statements about when things happened, and traces contradictions to their stories.
@@ -41,7 +42,10 @@ Command is cli.Cli { import_tales as "import" }
 Adding is cli.Cli { dry_run as "-n --dry-run" }
 
 // The command couldn't be carried out.
-data Trouble { message: Text }
+data Trouble {
+  message: Text,
+  may_be_saved: Bool = false,  // It's with a line that could be read if a world had it already.
+}
 
 // The names and texts of tale files, as far as one that couldn't be read.
 data Tales { files: List<(Text, Text)> = [], failure: io.Error? = none }
@@ -57,11 +61,14 @@ fn Tales.read(files: [cli.File]) -> Tales {
 }
 
 // Fails with the first thing that's wrong.
-fn Tales.submissions(self) -> Submissions {
+fn Tales.submissions(self, saved: SavedLines = SavedLines([])) -> Submissions {
   var all = Submissions {}
   for (name, text) in @files {
-    lines = tale.parse(text, name) catch tale.BadLine(line) {
-      fail Trouble { message: "{name}:{line.number}: {line.reason}" }
+    lines = tale.parse(text, name, saved) catch tale.BadLine(line) {
+      fail Trouble {
+        message: "{name}:{line.number}: {line.reason}",
+        may_be_saved: line.may_be_saved,
+      }
     }
 
     for line in take lines {
@@ -74,25 +81,56 @@ fn Tales.submissions(self) -> Submissions {
   all
 }
 
-fn add_to_world(path: Path, submissions: Submissions, adding: Adding) -> Report {
-  claim if adding.dry_run { store.change never called }
-
+// Saves the world if the report says that it has changed.
+fn change_world<E>(path: Path, adding: Adding, apply: fn(edit Opened) -> Report fails E) -> Report {
   if adding.dry_run {
-    var world = if io.exists(path) { store.read(path).into_world() } else { World.new() }
-    return report.submit(edit world, submissions, will_save: false)
+    var opened = if io.exists(path) { store.read(path) } else { :current(World.new()) }
+    return apply(edit opened)
   }
 
   var result = Report { text: "" }
   store.change(path, may_create: true, (edit opened) => {
-    edit world = opened.world()
-    result = report.submit(edit world, submissions, will_save: true)
+    result = apply(edit opened)
 
     // An addition that was cut off may read back without being on the disk, so it's saved afresh
     // before anyone is told that a statement is already there.
-    result.added > 0 or (result.repeated > 0 and world.was_interrupted)
+    result.added > 0 or (result.repeated > 0 and opened.world().was_interrupted)
   })
 
   result
+}
+
+fn change_by_tales<E>(
+  path: Path,
+  tales: Tales,
+  adding: Adding,
+  apply: fn(edit Opened, Submissions) -> Report fails E,
+) -> Report {
+  submissions = tales.submissions() catch Trouble { may_be_saved: true, .. } {
+    // They're read again under the lock, or another editor could retract that line in between.
+    return change_world(path, adding, (edit opened) => {
+      saved = SavedLines(opened.statements())
+      apply(edit opened, tales.submissions(saved))
+    })
+  }
+
+  change_world(path, adding, (edit opened) => apply(edit opened, submissions))
+}
+
+fn add_to_world(path: Path, submissions: Submissions, adding: Adding) -> Report {
+  claim if adding.dry_run { store.change never called }
+
+  change_world(path, adding, (edit opened) => {
+    report.submit(edit opened.world(), submissions, will_save: not adding.dry_run)
+  })
+}
+
+fn import_to_world(path: Path, tales: Tales, adding: Adding) -> Report {
+  claim if adding.dry_run { store.change never called }
+
+  change_by_tales(path, tales, adding, (edit opened, submissions) => {
+    report.submit(edit opened.world(), submissions, will_save: not adding.dry_run)
+  })
 }
 
 fn retract_from_world(path: Path, numbers: [Int]) -> Report {
@@ -115,10 +153,7 @@ fn run(options: Options) -> Report {
         adding,
       )
     }
-    :import_tales(files, adding) => {
-      tales = Tales.read(files)
-      add_to_world(path, tales.submissions(), adding)
-    }
+    :import_tales(files, adding) => import_to_world(path, Tales.read(files), adding)
     :ask(event, other, asking) => {
       var world = store.read(path).into_world()
       Report { text: report.answer(edit world, event, other, says_why: asking.why) }

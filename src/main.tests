@@ -469,6 +469,53 @@ test "saved statements keep their stray punctuation, and can be asked about and 
   })
 }
 
+const curly_war = "the name `“war”` has a curly quote in it, so drop the mark, "
+  + "or put the name in straight double quotes"
+
+test "import skips a line that its story has, whatever its names, and check refuses it"
+    with scenarios {
+  with_tool(() => {
+    write_file("world.tales", misread)
+    if each(false, true) { expect run_command("retract 1").exit_code == 0 }
+    write_file("old", "[Song]\n  “war” before famine.  #7\nexile meets return")
+    expect run_command("check old") == trouble("old:2: {curly_war}")
+    expect run_command("-w other import old") == trouble("old:2: {curly_war}")
+    expect read_file_bytes("other") is none
+    expect run_command("import -n old").stdout
+      == "1 statement would be added, 1 already there.\nNew events: return.\n" + caveat
+    expect run_command("import old").stdout
+      == "1 statement added as #9, 1 already there.\nNew events: return.\n" + caveat
+
+    expect run_command("retract 7").exit_code == 0
+    expect run_command("import old") == trouble("old:2: {curly_war}")
+  })
+}
+
+test "a saved line excuses no other, and the first that can't be read is reported" with scenarios {
+  with_tool(() => {
+    write_file("world.tales", misread)
+    (lines, message) = each(
+      ("“war”  before famine.\na before", "old:3: {curly_war}"),
+      ("[Salt]\n“war” before famine.", "old:4: {curly_war}"),
+      ("“war” before", "old:3: {curly_war}"),
+      ("a before\nb before c.", "old:3: expected an event's name, but found the end"),
+    )
+
+    write_file("old", "[Song]\n“war” before famine.\n{lines}")
+    expect run_command("import old lost") == trouble(message)
+    expect read_file_bytes("world.tales") == misread
+  })
+}
+
+test "a saved line that's retracted during an import doesn't come back as a new one"
+    with scenarios {
+  with_tool(() => {
+    write_file("world.tales", misread)
+    write_file("old", "[Song]\n“war” before famine.\nexile meets return")
+    check_concurrent("import old", "retract 7", reads: ["list"])
+  })
+}
+
 // The second version saved this too.
 const conflicted: [u8] = embed "earlier/conflicted.tales"
 

@@ -3,6 +3,7 @@
 //     [The Salt Chronicle]
 //     siege began during reign  # a comment
 import unicode
+import ./entry { Statement }
 import ./sentence { Sentence, Unreadable }
 
 // A statement that has been read, but that no world has accepted yet.
@@ -54,11 +55,26 @@ fn printable(story: Str) -> Str {
   story
 }
 
-pub data Line { number: Int, draft: Draft }
-pub data BadLine { number: Int, reason: Text }
+// The story and the words of each of a world's statements.
+pub type SavedLines { all: Set<(Text, Text)> }
 
-// Statements that come before any title belong to `default_story`.
-pub fn parse(text: Str, default_story: Str) -> List<Line> {
+pub fn SavedLines.new(statements: [Statement]) -> SavedLines {
+  SavedLines { all: Set.of(statements.map(statement => (statement.story, statement.text))) }
+}
+
+fn SavedLines.has(self, draft: Draft) -> Bool { @all.has((draft.story, draft.text)) }
+
+pub data Line { number: Int, draft: Draft }
+
+pub data BadLine {
+  number: Int,
+  reason: Text,
+  may_be_saved: Bool = false,  // Its only fault is a name that a new statement can't have.
+}
+
+// Statements that come before any title belong to `default_story`. A line isn't new if it's one of
+// the `saved` statements, in the same story and word for word.
+pub fn parse(text: Str, default_story: Str, saved: SavedLines = SavedLines([])) -> List<Line> {
   var story = default_story, lines = List<Line>()
   for index, untrimmed in text.lines() {
     number = index + 1
@@ -76,14 +92,27 @@ pub fn parse(text: Str, default_story: Str) -> List<Line> {
 
         story = title(rest[..end])
       } else if not without_comment(line).is_empty() {
-        lines.push(Line { number, draft: Draft.new(story, without_comment(line)) })
+        lines.push(Line.read(number, story, without_comment(line), saved))
       }
-    } catch e {
+    } catch Unreadable(e) {
       fail BadLine { number, reason: e.reason }
     }
   }
 
   lines
+}
+
+fn Line.read(number: Int, story: Str, text: Str, saved: SavedLines) -> Line {
+  draft = Draft.new(story, text) catch e {
+    as_saved = Draft.as_saved(title(story), trim(text)) catch _ { fail e }
+    if not saved.has(as_saved) {
+      fail BadLine { number, reason: e.reason, may_be_saved: true }
+    }
+
+    as_saved
+  }
+
+  Line { number, draft }
 }
 
 fn is_line_break(c: Char) -> Bool { c is '\n'..='\r' | '\u{85}' | '\u{2028}' | '\u{2029}' }
