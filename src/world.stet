@@ -109,6 +109,8 @@ pub fn World.next_number(self) -> Int { @shelf.totals.next_number }
 
 pub fn World.event(self, name: Str) -> Event? { @event_with_key(naming.key_for(name)) }
 
+pub fn World.event_keys(self) -> List<Text> { @shelf.keys() }
+
 fn World.event_with_key(self, key: Str) -> Event? {
   if @index is some(index) { index.events.get(key) } else { @shelf.event_with_key(key) }
 }

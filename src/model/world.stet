@@ -110,6 +110,42 @@ pub fn World.without(self, numbers: [Int]) -> World {
   rest
 }
 
+pub data Revision { world: World, citations: List<List<Statement>> }
+
+// Takes out what the stories' drafts lack, and then tries each line of the drafts once. The
+// revision only stands if there are no citations.
+pub fn World.revised(self, stories: [Str], drafts: [Draft]) -> Revision {
+  dropped = @statements.filter(statement => {
+    stories.has(statement.story)
+      and not drafts.any(draft => draft.story == statement.story and draft.text == statement.text)
+  })
+
+  var world = @without(dropped.map(statement => statement.number))
+  var citations = List<List<Statement>>()
+  for at, draft in drafts {
+    if drafts[..at].any(other => other.story == draft.story and other.text == draft.text) {
+      continue
+    }
+
+    if world.add(draft) is :rejected(cited) { citations.push(cited) }
+  }
+
+  Revision { world, citations }
+}
+
+// Returns the events that the other world lacks, spelled and ordered as they first appear.
+pub fn World.events_not_in(self, other: World) -> List<Text> {
+  var names = List<Text>()
+  for statement in @statements {
+    draft = Draft(statement.story, statement.text) catch _ { panic("it has been read before") }
+    for name in other.facts_of(draft.sentence).1 {
+      if not names.any(known => key_for(known) == key_for(name)) { names.push(name) }
+    }
+  }
+
+  names
+}
+
 // Returns what was inferred when the statement at this position was added.
 pub fn World.inferences(self, position: Size) -> List<Inference> {
   @network.inferences(@step_counts[position], @step_counts[position + 1])
