@@ -64,7 +64,7 @@ fn Tales.read(files: [cli.File]) -> Tales {
 fn Tales.submissions(self, saved: SavedLines = SavedLines([])) -> Submissions {
   var all = Submissions {}
   for (name, text) in @files {
-    lines = tale.parse(text, name, saved) catch tale.BadLine(line) {
+    tale.Tale { lines, .. } = tale.parse(text, name, saved) catch tale.BadLine(line) {
       fail Trouble {
         message: "{name}:{line.number}: {line.reason}",
         may_be_saved: line.may_be_saved,

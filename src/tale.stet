@@ -72,10 +72,13 @@ pub data BadLine {
   may_be_saved: Bool = false,  // Its only fault is a name that a new statement can't have.
 }
 
+// Its stories are those that it has a title or a statement of, once each.
+pub data Tale { stories: List<Str>, lines: List<Line> }
+
 // Statements that come before any title belong to `default_story`. A line isn't new if it's one of
 // the `saved` statements, in the same story and word for word.
-pub fn parse(text: Str, default_story: Str, saved: SavedLines = SavedLines([])) -> List<Line> {
-  var story = default_story, lines = List<Line>()
+pub fn parse(text: Str, default_story: Str, saved: SavedLines = SavedLines([])) -> Tale {
+  var story = default_story, stories = Set<Str>(), lines = List<Line>()
   for index, untrimmed in text.lines() {
     number = index + 1
     line = trim(untrimmed)
@@ -91,15 +94,17 @@ pub fn parse(text: Str, default_story: Str, saved: SavedLines = SavedLines([])) 
         }
 
         story = title(rest[..end])
+        stories.add(story)
       } else if not without_comment(line).is_empty() {
         lines.push(Line.read(number, story, without_comment(line), saved))
+        if stories.is_empty() { stories.add(title(default_story)) }
       }
     } catch Unreadable(e) {
       fail BadLine { number, reason: e.reason }
     }
   }
 
-  lines
+  Tale { stories: stories.keys(), lines }
 }
 
 fn Line.read(number: Int, story: Str, text: Str, saved: SavedLines) -> Line {

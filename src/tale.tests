@@ -1,14 +1,21 @@
 test "a tale has titles, statements, comments and blank lines" {
   text = "\u{feff}a before b\r\n\n  # note\n[ Song #2 ]\n\"#1\" meets b  # why\n"
-  expect parse(text, "notes.tale") == [
+  expect parse(text, "notes.tale").lines == [
     Line { number: 1, draft: Draft("notes.tale", "a before b") },
     Line { number: 5, draft: Draft("Song #2", "\"#1\" meets b") },
   ]
 }
 
+test "a tale's stories include those with no statements, and the default only if it has some" {
+  expect parse("a before b\n[Song]\n[ Salt ]\nb before c\n[Song]", "x").stories
+    == ["x", "Song", "Salt"]
+  expect parse("# a note\n[Song]", "x").stories == ["Song"]
+  expect parse("\n# a note", "x").stories.is_empty()
+}
+
 test "a title can have a comment after it" {
   comment = each("# answers [The Song]", "# second draft")
-  expect parse("[Salt]  {comment}\na before b", "x")
+  expect parse("[Salt]  {comment}\na before b", "x").lines
     == [Line { number: 2, draft: Draft("Salt", "a before b") }]
 }
 
@@ -35,7 +42,7 @@ table Sample | line: Str {
 
 // Returns what each statement says, and in which story.
 fn drafts_in(text: Str) -> List<(Text, Text)> {
-  parse(text, "x").map(line => (copy line.draft.story, copy line.draft.text))
+  parse(text, "x").lines.map(line => (copy line.draft.story, copy line.draft.text))
 }
 
 test "a byte-order mark at either end of any line changes nothing" (
@@ -72,7 +79,7 @@ test "any title that's accepted can be written in a tale file" (pieces: [Piece; 
     return
   }
 
-  expect parse("[{draft.story}]\na before b", "x") == [Line { number: 2, draft }]
+  expect parse("[{draft.story}]\na before b", "x").lines == [Line { number: 2, draft }]
 }
 
 test "no statement is lost, whatever ends the lines" (lines: [(Sample, Bool); 4]) {
