@@ -5,6 +5,7 @@ import printf
 import system
 import ./archive
 import ./report { Report, Submissions }
+import ./revision { UnknownStory, revise }
 import ./saved { Opened }
 import ./sentence
 import ./store
@@ -21,6 +22,7 @@ type Command =
   // add a statement, such as 'siege began during reign'
   | add(story: Text, statement: Text, Adding)
   | import_tales(tales: TaleFiles, Adding)  // add the statements in tale files
+  | revise(tales: TaleFiles, Adding)  // replace stories with their new drafts, or change nothing
   | ask(event: Text, other: Text, Asking)  // list the ways in which two events may relate
   | list  // print the world's statements as a tale file, with their numbers
   | retract(numbers: Numbers)  // take statements back
@@ -48,10 +50,14 @@ data Trouble {
 }
 
 // The names and texts of tale files, as far as one that couldn't be read.
-data Tales { files: List<(Text, Text)> = [], failure: io.Error? = none }
+data Tales {
+  files: List<(Text, Text)> = [],
+  failure: io.Error? = none,
+  may_be_blank: Bool,  // A file needn't have any title or statement.
+}
 
-fn Tales.read(files: [cli.File]) -> Tales {
-  var tales = Tales {}
+fn Tales.read(files: [cli.File], may_be_blank: Bool = true) -> Tales {
+  var tales = Tales { may_be_blank }
   for file in files {
     text = io.read_text(file.path()) catch e { return Tales { ..tales, failure: e } }
     tales.files.push((printf.replace_control_chars(file.text()), text))
@@ -64,13 +70,18 @@ fn Tales.read(files: [cli.File]) -> Tales {
 fn Tales.submissions(self, saved: SavedLines = SavedLines([])) -> Submissions {
   var all = Submissions {}
   for (name, text) in @files {
-    tale.Tale { lines, .. } = tale.parse(text, name, saved) catch tale.BadLine(line) {
+    tale.Tale { stories, lines } = tale.parse(text, name, saved) catch tale.BadLine(line) {
       fail Trouble {
         message: "{name}:{line.number}: {line.reason}",
         may_be_saved: line.may_be_saved,
       }
     }
 
+    if stories.is_empty() and not @may_be_blank {
+      fail Trouble { message: "{name}: a draft needs a title or a statement" }
+    }
+
+    all.stories.extend(stories)
     for line in take lines {
       all.places.push(:line(name, line.number))
       all.drafts.push(take line.draft)
@@ -94,7 +105,9 @@ fn change_world<E>(path: Path, adding: Adding, apply: fn(edit Opened) -> Report 
 
     // An addition that was cut off may read back without being on the disk, so it's saved afresh
     // before anyone is told that a statement is already there.
-    result.added > 0 or (result.repeated > 0 and opened.world().was_interrupted)
+    result.added > 0
+      or result.retracted > 0
+      or (result.repeated > 0 and opened.world().was_interrupted)
   })
 
   result
@@ -133,6 +146,15 @@ fn import_to_world(path: Path, tales: Tales, adding: Adding) -> Report {
   })
 }
 
+fn revise_world(path: Path, tales: Tales, adding: Adding) -> Report {
+  claim if adding.dry_run { store.change never called }
+
+  change_by_tales(path, tales, adding, (edit opened, submissions) => {
+    revised = revise(edit opened, submissions.stories.keys(), submissions.drafts)
+    report.revision(revised, submissions, will_save: not adding.dry_run)
+  })
+}
+
 fn retract_from_world(path: Path, numbers: [Int]) -> Report {
   var text = ""
   store.change(path, may_create: false, (edit opened) => {
@@ -154,6 +176,7 @@ fn run(options: Options) -> Report {
       )
     }
     :import_tales(files, adding) => import_to_world(path, Tales.read(files), adding)
+    :revise(files, adding) => revise_world(path, Tales.read(files, may_be_blank: false), adding)
     :ask(event, other, asking) => {
       var world = store.read(path).into_world()
       Report { text: report.answer(edit world, event, other, says_why: asking.why) }
@@ -179,6 +202,7 @@ fn main() -> u8 {
       sentence.Unreadable(mistake) => mistake.reason
       UnknownEvent(event) => "no statement mentions {event.name}"
       UnknownStatement(statement) => "there's no statement #{statement.number}"
+      UnknownStory(story) => "there's {report.unknown_story(story.title)}"
       Conflicts(conflicts) => {
         io.print_error("tales: {report.conflicts(conflicts)}")
         return 2

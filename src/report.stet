@@ -1,6 +1,7 @@
 // Puts statements to a world, and words what comes of it.
 import ./entry { Statement }
 import ./relations { Relation, has }
+import ./revision { Revision }
 import ./sentence { word_for }
 import ./tale { Draft }
 import ./world { Answer, Conflicts, World }
@@ -16,10 +17,20 @@ fn Place.text(self) -> Text {
   if self is :line(file, number) { "{file}:{number}" } else { "new" }
 }
 
-// Each draft has a place.
-pub data Submissions { drafts: List<Draft> = [], places: List<Place> = [] }
+// Each draft has a place. The stories are those that tale files name, even with no statements.
+pub data Submissions {
+  stories: Set<Str> = Set(),
+  drafts: List<Draft> = [],
+  places: List<Place> = [],
+}
 
-pub data Report { text: Text, added: Int = 0, repeated: Int = 0, rejected: Int = 0 }
+pub data Report {
+  text: Text,
+  added: Int = 0,
+  retracted: Int = 0,
+  repeated: Int = 0,
+  rejected: Int = 0,
+}
 
 // New events are named, so that a misspelled one is noticed.
 const most_events_named = 10
@@ -30,11 +41,10 @@ pub fn submit(edit world: World, submissions: Submissions, will_save: Bool) -> R
   // Finding no contradiction always comes with its warning.
   claim if succeeds and result.rejected == 0 { result.text.ends_with("{none_found}\n") }
 
-  (drafts, places) = (submissions.drafts[..], submissions.places[..])
   var text = "", numbers = List<Int>(), new_events = List<Text>(), repeated = 0, rejected = 0
   var unsaved = List<Size>()  // For each new number, its draft.
   first_number = world.next_number()
-  _ = world.add_each(drafts, (at, outcome) => match outcome {
+  _ = world.add_each(submissions.drafts, (at, outcome) => match outcome {
     :accepted(number, names) => {
       numbers.push(number)
       new_events.extend(names)
@@ -43,19 +53,7 @@ pub fn submit(edit world: World, submissions: Submissions, will_save: Bool) -> R
     :repeated(_) => repeated += 1
     :rejected(cited) => {
       rejected += 1
-      var rows = cited.map(statement => {
-        draft = unsaved.get(statement.number - first_number)
-        label = if draft is some(cited_at) {
-          places[cited_at].text()
-        } else {
-          "#{statement.number}"
-        }
-
-        (label, quoted(statement.story, statement.text))
-      })
-
-      rows.push((places[at].text(), quoted(drafts[at].story, drafts[at].text)))
-      text.add(contradiction(rows))
+      text.add(contradiction(submissions.citation(at, cited, unsaved, first_number)))
     }
   })
 
@@ -63,9 +61,70 @@ pub fn submit(edit world: World, submissions: Submissions, will_save: Bool) -> R
   text.add(if will_save { " added{as_numbers(numbers)}" } else { " would be added" })
   if repeated > 0 { text.add(", {repeated} already there") }
   text.add(if rejected > 0 { ", {rejected} rejected.\n" } else { ".\n" })
-  if not new_events.is_empty() { text.add("New events: {some_of(new_events)}.\n") }
+  text.add(events_line("New events", new_events))
   if rejected == 0 { text.add("{none_found}\n") }
   Report { text, added: numbers.size, repeated, rejected }
+}
+
+// Returns rows for the statements that are cited against a draft, and then for it. The drafts in
+// `unsaved` have the numbers from `first_number` on, and are labeled by their places instead.
+fn Submissions.citation(
+  self,
+  at: Size,
+  cited: [Statement],
+  unsaved: [Size],
+  first_number: Int,
+) -> List<(Text, Text)> {
+  rows = cited.map(statement => {
+    draft = unsaved.get(statement.number - first_number)
+    label = if draft is some(cited_at) { @places[cited_at].text() } else { "#{statement.number}" }
+    (label, quoted(statement.story, statement.text))
+  })
+
+  rows + [(@places[at].text(), quoted(@drafts[at].story, @drafts[at].text))]
+}
+
+pub fn revision(revised: Revision, submissions: Submissions, will_save: Bool) -> Report {
+  claim if result.rejected == 0 { result.text.ends_with("{none_found}\n") }
+
+  if not revised.rejected.is_empty() { return rejected_revision(revised, submissions) }
+  Revision { kept, retracted, accepted, .. } = revised
+  (retracting, adding, revising) = if will_save {
+    ("Retracted", "Added", "revised")
+  } else {
+    ("Would retract", "Would add", "would be revised")
+  }
+
+  added = List.filled_by(accepted.size, turn => {
+    (draft, place) = (submissions.drafts[accepted[turn]], submissions.places[accepted[turn]])
+    label = if will_save { "#{revised.first_number + turn}" } else { place.text() }
+    (label, quoted(draft.story, draft.text))
+  })
+
+  var text = ""
+  if not retracted.is_empty() { text.add("{retracting}:\n{numbered(retracted)}") }
+  if not added.is_empty() { text.add("{adding}:\n{two_columns(added)}") }
+  text.add(submissions.stories.size.with_noun("story", "stories"))
+  text.add(" {revising}: {kept} kept, {retracted.size} retracted, {added.size} added.\n")
+  text.add(events_line("New events", revised.new_events))
+  text.add(events_line("Events no longer mentioned", revised.lost_events))
+  text.add("{none_found}\n")
+  Report { text, added: added.size, retracted: retracted.size, repeated: kept }
+}
+
+fn rejected_revision(revised: Revision, submissions: Submissions) -> Report {
+  var text = ""
+  for (at, cited) in revised.rejected {
+    text.add(contradiction(submissions.citation(at, cited, revised.accepted, revised.first_number)))
+  }
+
+  rejected = revised.rejected.size
+  text.add("Nothing was revised: {rejected.with_noun("statement", "statements")} rejected.\n")
+  Report { text, rejected }
+}
+
+pub fn unknown_story(title: Str) -> Text {
+  "no statement from [{title}], so check its title, or use `import` for a new story"
 }
 
 fn as_numbers(consecutive: [Int]) -> Text {
@@ -74,6 +133,10 @@ fn as_numbers(consecutive: [Int]) -> Text {
     [only] => " as #{only}"
     [first, .., last] => " as #{first} to #{last}"
   }
+}
+
+fn events_line(heading: Str, names: [Text]) -> Text {
+  if names.is_empty() { "" } else { "{heading}: {some_of(names)}.\n" }
 }
 
 fn some_of(names: [Text]) -> Text {
