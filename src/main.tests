@@ -859,6 +859,90 @@ test "a story with no title can be revised, and each line of events names ten" w
   })
 }
 
+test "an earlier version's world is converted by a revision only if that changes it"
+    with scenarios {
+  with_tool(() => {
+    write_file("world.tales", misread)
+    write_file("listing", run_command("list").stdout)
+    expect run_leaving_world("revise listing").stdout
+      == "2 stories revised: 5 kept, 0 retracted, 0 added.\n" + caveat
+
+    write_file("t", "[Song]\nsiege before reign")
+    expect run_leaving_world("revise t").exit_code == 1
+    write_file("t", "[Song]\nreign meets siege\n“war” before famine.")
+    expect run_leaving_world("revise -n t").exit_code == 0
+    expect run_command("revise t") == printed("""
+      Retracted:
+        #4  [Song] exile before "Feast of Lamps"
+        #5  [Song] plague before "King’s  Fall"
+      Added:
+        #9  [Song] reign meets siege
+      1 story revised: 1 kept, 2 retracted, 1 added.
+      Events no longer mentioned: Feast of Lamps, plague.
+      No contradiction found, which doesn't prove that there is none.
+      """)
+
+    // In another story, the same line would be new.
+    write_file("moved", "[Song]\n[Salt]\n“war” before famine.")
+    expect run_leaving_world("revise moved") == trouble("moved:3: {curly_war}")
+    write_file("t", "[Song]")
+    expect run_command("revise t").stdout.contains("no longer mentioned: “war”, famine..\n")
+  })
+}
+
+test "a revision that would leave a conflict fails as its retraction would" with scenarios {
+  with_tool(() => {
+    write_file("world.tales", conflicted)
+    (text, numbers) = each(
+      (run_command("list").stdout, "8"),
+      ("[Song]\nsiege after re\u{ad}ign\na before a", "5"),
+      ("[Salt]", "1 2 4"),
+    )
+
+    write_file("t", text)
+    result = run_leaving_world("revise {each("", "-n")} t")
+    expect result.exit_code == 2 and result == run_command("retract {numbers}")
+  })
+}
+
+test "an unknown story is named along with a world's conflicts" with scenarios {
+  with_tool(() => {
+    write_file("world.tales", conflicted)
+    write_file("t", "[Song]\n[Slat]")
+    expect run_leaving_world("revise t") == CommandResult {
+      exit_code: 2,
+      stderr: "{conflicts}\n\nThere's {no_story("Slat")}.\n{advice}",
+    }
+  })
+}
+
+test "a revision whose retractions end every conflict goes ahead" with scenarios {
+  with_tool(() => {
+    write_file("world.tales", conflicted)
+    write_file("t", "[Song]\nfeast before exile")
+    expect run_leaving_world("revise t").exit_code == 1
+    write_file("t", "[Song]\nfeast meets siege")
+    expect run_command("revise t").stdout.contains("Added:\n  #9  [Song] feast meets siege\n")
+    expect run_command("ask exile reign").stdout.contains("1 of 13")
+  })
+}
+
+test "a world whose last addition was cut off is saved to keep a statement, not to reject one"
+    with scenarios {
+  with_tool(() => {
+    _ = run_command("import salt")
+    var file = each(read_file_bytes("world.tales") else panic("it's saved"), copy misread)
+    file[8] +%= 0x6b  // A turn has begun, and not ended.
+    write_file("world.tales", file)
+    listing = run_command("list").stdout
+    write_file("t", listing + "a before a")
+    expect run_leaving_world("revise t").exit_code == 1
+    write_file("t", listing)
+    expect run_command("revise t").exit_code == 0
+    expect read_file_bytes("world.tales") != file
+  })
+}
+
 type Action = add(SmallFact) | try_out(SmallFact) | retract(u8) | ask(SmallFact)
 
 // A statement in a plain list, which stands for the world.

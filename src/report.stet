@@ -214,6 +214,7 @@ pub fn conflicts(found: Conflicts) -> Text {
   }
 
   if found.unknown_number is some(number) { text.add("There's no statement #{number}.\n") }
+  if found.unknown_story is some(title) { text.add("There's {unknown_story(title)}.\n") }
   text + "Nothing was changed. One `retract` has to end them all, as the last of each would."
 }
 

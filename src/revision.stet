@@ -4,7 +4,7 @@ import ./naming
 import ./saved { Opened }
 import ./sentence
 import ./tale { Draft }
-import ./world { World }
+import ./world { Conflicts, World }
 
 pub data UnknownStory { title: Text }
 
@@ -56,7 +56,15 @@ pub data Revision {
 // The drafts are all of these stories' lines. If any is rejected, the world is left partly revised,
 // and mustn't be saved.
 pub fn revise(edit opened: Opened, stories: [Str], drafts: [Draft]) -> Revision {
-  plan = Plan.of(opened.statements(), stories, drafts)
+  plan = Plan.of(opened.statements(), stories, drafts) catch UnknownStory(unknown) {
+    // `import` would be refused by a world with conflicts, so the editor needs those too.
+    _ = opened.world() catch Conflicts(found) {
+      fail Conflicts { ..found, unknown_story: unknown.title }
+    }
+
+    fail unknown
+  }
+
   retracted = opened.retract(plan.dropped)
   dropped_events = events_in(retracted)
   edit world = opened.world()

@@ -99,7 +99,8 @@ fn Earlier.without(self, numbers: [Int]) -> (World, List<Statement>) {
   }
 
   rest = @statements.filter(statement => not given.has(statement.number))
-  world = World.of_statements(rest, @next_number)
+  var world = World.of_statements(rest, @next_number)
+  world.was_interrupted = @was_interrupted
   (world, @statements.filter(statement => given.has(statement.number)))
 }
 

@@ -616,6 +616,7 @@ fn World.enter(edit self, story: Str, text: Str, facts: [Fact], new_keys: [Text]
 pub data Conflicts {
   lists: List<List<Statement>>,
   unknown_number: Int? = none,  // A retraction was given it, and no statement has it.
+  unknown_story: Text? = none,  // Likewise for a revision.
 }
 
 // Makes a world from the words of statements that have their numbers already.
