@@ -1158,6 +1158,38 @@ test "two editors can convert a world at once" with scenarios {
   })
 }
 
+// It moves a line from one story to another.
+const both_drafts = "[Salt]\nplague during siege\nexile meets return\n[Song]\nwedding before return"
+
+test "a revision and another editor's change act as if one went first" with scenarios {
+  set_time_limit(120s)
+  with_first_draft(() => {
+    write_file("both.tale", both_drafts)
+    other = each("revise salt.tale", "add Song 'feast after wedding'", "retract 2", "list")
+    (first, second) = each(("revise both.tale", other), (other, "revise both.tale"))
+    check_concurrent(first, second, reads: ["list"])
+  })
+}
+
+test "whatever fails, every story is revised or none is" with scenarios {
+  set_time_limit(120s)
+  with_first_draft(() => {
+    if each(false, true) { write_file("world.tales", misread) }
+    write_file("both.tale", both_drafts)
+    check_all_or_nothing("revise both.tale", reads: ["ask wedding exile", "list"])
+  })
+}
+
+test "whatever fails, a revision that's added to the file's end is whole" with scenarios {
+  set_time_limit(120s)
+  with_first_draft(() => {
+    // This adds nothing new, so dropping it narrows nothing again.
+    _ = run_command("add Echo 'siege before exile'")
+    write_file("echo.tale", "[Echo]\nfeast after wedding\nfeast meets famine")
+    check_all_or_nothing("revise echo.tale", reads: ["ask famine siege", "list"])
+  })
+}
+
 test "a reader that goes away ends the tool with 141" with scenarios {
   with_tool(() => {
     process = start_command("check salt")
