@@ -53,6 +53,9 @@ pub data Revision {
   lost_events: List<Text> = [],
 }
 
+// For more numbers than this, it's quicker to read the whole world than to find each in its file.
+const few_numbers = 200
+
 // The drafts are all of these stories' lines. If any is rejected, the world is left partly revised,
 // and mustn't be saved.
 pub fn revise(edit opened: Opened, stories: [Str], drafts: [Draft]) -> Revision {
@@ -65,6 +68,7 @@ pub fn revise(edit opened: Opened, stories: [Str], drafts: [Draft]) -> Revision 
     fail unknown
   }
 
+  if plan.dropped.size > few_numbers and edit opened is :current(saved) { saved.load() }
   retracted = opened.retract(plan.dropped)
   dropped_events = events_in(retracted)
   edit world = opened.world()

@@ -164,7 +164,7 @@ fn World.load_narrower(edit self, new_event_count: Size = 0) {
 }
 
 // Reads all of the world, for work that's going to need much of it.
-fn World.load(edit self) {
+pub fn World.load(edit self) {
   claim if succeeds { @keeps(old self) }
 
   if @index is not none { return }
