@@ -87,6 +87,12 @@ fn Submissions.citation(
 pub fn revision(revised: Revision, submissions: Submissions, will_save: Bool) -> Report {
   claim if result.rejected == 0 { result.text.ends_with("{none_found}\n") }
 
+  // A revision with a rejection gives no reason to save the world.
+  claim result.rejected == revised.rejected.size
+  claim if result.rejected > 0 {
+    (result.added, result.retracted, result.repeated) == (0, 0, 0)
+  }
+
   if not revised.rejected.is_empty() { return rejected_revision(revised, submissions) }
   Revision { kept, retracted, accepted, .. } = revised
   (retracting, adding, revising) = if will_save {

@@ -1,12 +1,24 @@
 // Replaces stories' statements with those of their new drafts.
-import ./entry { Statement }
+import ./entry { Statement, Wording }
 import ./naming
 import ./saved { Opened }
 import ./sentence
 import ./tale { Draft }
-import ./world { Conflicts, World }
+import ./world { Conflicts, World, wording_of }
 
 pub data UnknownStory { title: Text }
+
+spec fn is_line_of(draft: Draft, wording: Wording) -> Bool {
+  wording.story == draft.story and wording.text == draft.text
+}
+
+spec fn is_drafted(wording: Wording, drafts: [Draft]) -> Bool {
+  any draft in drafts { is_line_of(draft, wording) }
+}
+
+spec fn is_dropped(wording: Wording, stories: [Str], drafts: [Draft]) -> Bool {
+  (any title in stories { wording.story == title }) and not is_drafted(wording, drafts)
+}
 
 // What has to change for some stories to have just their drafts' statements.
 data Plan {
@@ -15,7 +27,29 @@ data Plan {
   new: List<Size>,     // The positions of the drafts to try.
 }
 
+spec fn Plan.tries(self, draft: Draft, drafts: [Draft]) -> Bool {
+  any at in @new {
+    at < drafts.size and drafts[at].story == draft.story and drafts[at].text == draft.text
+  }
+}
+
 fn Plan.of(statements: [Statement], stories: [Str], drafts: [Draft]) -> Plan {
+  claim if succeeds {
+    every number: Int {
+      result.dropped.has(number) == any statement in statements {
+        statement.number == number and is_dropped(statement.wording(), stories, drafts)
+      }
+    }
+  }
+
+  // Each line is there already, or is tried.
+  claim if succeeds {
+    (every at in result.new { at < drafts.size }) and every draft in drafts {
+      (any statement in statements { is_line_of(draft, statement.wording()) })
+        or result.tries(draft, drafts)
+    }
+  }
+
   named = Set.of(stories)
   drafted = Set.of(drafts.map(draft => (draft.story, draft.text)))
   var plan = Plan { kept: 0, dropped: [], new: [] }, found = Set<Str>(), had = Set<(Str, Str)>()
@@ -36,6 +70,15 @@ fn Plan.of(statements: [Statement], stories: [Str], drafts: [Draft]) -> Plan {
   }
 
   for at, draft in drafts {
+    invariant every tried in plan.new { tried < at }
+    invariant every done in drafts[..at] { had.has((done.story, done.text)) }
+    invariant every line in had {
+      (any statement in statements { statement.story == line.0 and statement.text == line.1 })
+        or any tried in plan.new {
+          drafts[tried].story == line.0 and drafts[tried].text == line.1
+        }
+    }
+
     if had.add((draft.story, draft.text)) { plan.new.push(at) }
   }
 
@@ -59,6 +102,64 @@ const few_numbers = 200
 // The drafts are all of these stories' lines. If any is rejected, the world is left partly revised,
 // and mustn't be saved.
 pub fn revise(edit opened: Opened, stories: [Str], drafts: [Draft]) -> Revision {
+  // Just the statements that aren't dropped stay, with their numbers, stories and words.
+  claim if succeeds and (old opened).is_sound() and opened.is_steady() {
+    opened.is_sound() and every wording: Wording {
+      if (old opened).has(wording) {
+        opened.has(wording) == not is_dropped(wording, stories, drafts)
+      }
+    }
+  }
+
+  // Any other statement is a line of the drafts, with a number that hasn't been given before.
+  claim if succeeds and (old opened).is_sound() and opened.is_steady() {
+    every wording: Wording {
+      if opened.has(wording) and not (old opened).has(wording) {
+        is_drafted(wording, drafts) and wording.number >= (old opened).next_number()
+      }
+    }
+  }
+
+  // No line is left out unless a rejection is reported.
+  claim if succeeds
+      and (old opened).is_sound()
+      and opened.is_steady()
+      and result.rejected.is_empty() {
+    every draft in drafts {
+      any wording: Wording { opened.has(wording) and is_line_of(draft, wording) }
+    }
+  }
+
+  plan = plan_for(edit opened, stories, drafts)
+  retracted = opened.retract(plan.dropped)
+  :current(world) = edit opened else panic("a retraction converts it")
+  var revision = Revision { kept: plan.kept, retracted, first_number: world.next_number() }
+  revision.try_lines(edit world, drafts, plan.new)
+  revision.compare_events(left: world.event_keys())
+  revision
+}
+
+fn plan_for(edit opened: Opened, stories: [Str], drafts: [Draft]) -> Plan {
+  claim if succeeds { opened.keeps(old opened) }
+  claim if succeeds and (old opened).is_sound() {
+    every wording: Wording {
+      if opened.has(wording) {
+        result.dropped.has(wording.number) == is_dropped(wording, stories, drafts)
+      }
+    }
+  }
+
+  claim if succeeds {
+    every at in result.new { at < drafts.size }
+  }
+
+  claim if succeeds and (old opened).is_sound() {
+    every draft in drafts {
+      (any wording: Wording { opened.has(wording) and is_line_of(draft, wording) })
+        or result.tries(draft, drafts)
+    }
+  }
+
   plan = Plan.of(opened.statements(), stories, drafts) catch UnknownStory(unknown) {
     // `import` would be refused by a world with conflicts, so the editor needs those too.
     _ = opened.world() catch Conflicts(found) {
@@ -68,26 +169,62 @@ pub fn revise(edit opened: Opened, stories: [Str], drafts: [Draft]) -> Revision 
     fail unknown
   }
 
-  if plan.dropped.size > few_numbers and edit opened is :current(saved) { saved.load() }
-  retracted = opened.retract(plan.dropped)
-  dropped_events = events_in(retracted)
-  edit world = opened.world()
-  var revision = Revision { kept: plan.kept, retracted, first_number: world.next_number() }
-  _ = world.add_each(plan.new.map(at => drafts[at]), (turn, outcome) => match outcome {
-    :accepted(_, names) => {
-      revision.accepted.push(plan.new[turn])
-      revision.new_events.extend(names.filter(name => not dropped_events.has(naming.key_for(name))))
+  if plan.dropped.size > few_numbers { opened.load() }
+  plan
+}
+
+// Offers the drafts at these positions, none of which the world has.
+fn Revision.try_lines(edit self, edit world: World, drafts: [Draft], new: [Size]) {
+  spec was = (old world).register()
+  proved require every at in new { at < drafts.size }
+  claim if succeeds { world.is_steady() == (old world).is_steady() }
+  claim if succeeds and (old world).is_sound() {
+    world.is_sound() and every wording: Wording {
+      if was.has(wording) {
+        world.register().has(wording)
+      } else if world.register().has(wording) {
+        is_drafted(wording, drafts) and wording.number >= was.next_number
+      }
     }
-    :rejected(cited) => revision.rejected.push((plan.new[turn], cited))
+  }
+
+  claim if succeeds and (old world).is_sound() and @rejected.is_empty() {
+    every at in new {
+      any wording: Wording {
+        world.register().has(wording) and is_line_of(drafts[at], wording)
+      }
+    }
+  }
+
+  end = world.next_number() + new.size
+  lines = new.map(at => drafts[at])
+  _outcomes = world.add_each(lines, (turn, outcome) => match outcome {
+    :accepted(_, names) => {
+      @accepted.push(new[turn])
+      @new_events.extend(names)
+    }
+    :rejected(cited) => @rejected.push((new[turn], cited))
     :repeated(_) => panic("only new lines are tried, once each")
   })
 
-  left = Set.of(world.event_keys())
-  for key, name in dropped_events {
-    if not left.has(key) { revision.lost_events.push(name) }
+  if @rejected.is_empty() and world.next_number() != end {
+    panic("each line that isn't rejected should take a number")
   }
 
-  revision
+  prove if (old world).is_sound() and @rejected.is_empty() {
+    every turn, line in lines {
+      _outcomes[turn] is :accepted(number, _) and world.register().has(wording_of(line, number))
+    }
+  }
+}
+
+// An event of a retracted statement isn't new, and is lost unless its key is among those `left`.
+fn Revision.compare_events(edit self, left: [Text]) {
+  (dropped, keys) = (events_in(@retracted), Set.of(left))
+  @new_events.retain(name => not dropped.has(naming.key_for(name)))
+  for key, name in dropped {
+    if not keys.has(key) { @lost_events.push(name) }
+  }
 }
 
 // Returns the events' names by their keys, spelled and ordered as they first appear.

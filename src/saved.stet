@@ -17,6 +17,40 @@ pub type Opened = current(World) | earlier(Earlier)
 // All that counts of a world that an earlier version saved.
 pub type Earlier { statements: List<Statement>, next_number: Int, was_interrupted: Bool = false }
 
+pub spec fn Opened.has(self, wording: Wording) -> Bool {
+  match self {
+    :current(world) => world.register().has(wording)
+    :earlier(earlier) => any statement in earlier.statements { statement.wording() == wording }
+  }
+}
+
+pub spec fn Opened.next_number(self) -> Int {
+  match self {
+    :current(world) => world.register().next_number
+    :earlier(earlier) => earlier.next_number
+  }
+}
+
+// The condition of the claims about which statements it has.
+pub spec fn Opened.is_sound(self) -> Bool {
+  match self {
+    :current(world) => world.is_sound()
+    :earlier(earlier) => are_numbered_below(earlier.statements, earlier.next_number)
+  }
+}
+
+pub spec fn Opened.is_steady(self) -> Bool {
+  if self is :current(world) { world.is_steady() }
+}
+
+// If `was` was sound, so is this, and it has the same statements and the same next number.
+pub spec fn Opened.keeps(self, was: Opened) -> Bool {
+  match was {
+    :current(world) => self is :current(now) and now.keeps(world)
+    :earlier(earlier) => self is :earlier(now) and now == earlier
+  }
+}
+
 pub fn open(take source: Source) -> Opened {
   if not archive.is_archive(source) {
     return :earlier(decode_first_version(source.read(0, source.size())) else fail Damaged {})
@@ -46,13 +80,41 @@ pub fn Opened.into_world(take self) -> World {
   }
 }
 
+// Reads all of the world, for work that's going to need much of it.
+pub fn Opened.load(edit self) {
+  claim if succeeds { @keeps(old self) }
+
+  if edit self is :current(world) { world.load() }
+}
+
 // They can be listed even if they conflict.
 pub fn Opened.statements(edit self) -> List<Statement> {
+  claim if succeeds and (old self).is_sound() {
+    every one in result, other in result {
+      one.number != other.number or one.wording() == other.wording()
+    }
+  }
+
+  claim if succeeds and (old self).is_sound() {
+    every wording: Wording {
+      @has(wording) == any statement in result { statement.wording() == wording }
+    }
+  }
+
+  claim if succeeds { @keeps(old self) }
+
   if self is :earlier(earlier) { copy earlier.statements } else { @world().statements() }
 }
 
 // Returns the statements that it took out. It fails with the conflicts if any would be left.
 pub fn Opened.retract(edit self, numbers: [Int]) -> List<Statement> {
+  claim if succeeds { self is :current(_) }
+  claim if succeeds and (old self).is_sound() and @is_steady() {
+    @is_sound() and @next_number() == (old self).next_number() and every wording: Wording {
+      @has(wording) == ((old self).has(wording) and not numbers.has(wording.number))
+    }
+  }
+
   :earlier(earlier) = self else return @world().retract(numbers)
   (world, retracted) = earlier.without(numbers) catch e {
     // As nothing is taken out, the editor needs all of the world's conflicts too.

@@ -334,6 +334,7 @@ pub fn World.add_each(
     every tell(at, outcome, _) returned _ { at < result.size and result[at] == outcome }
   }
 
+  claim if succeeds { @shelf.has_file_of(old @shelf) }
   claim if succeeds and (old self).is_sound() {
     @is_sound() and @comes_of(old self, drafts, result)
   }
