@@ -35,7 +35,7 @@
 - `revise` makes every named story's retractions first, and then tries the new lines in the files' order. It goes on after a rejection, and never cites a statement that the drafts drop against a new line.
 - `revise` exits 2 for the first unreadable line, or file with neither title nor statement, or else for the first story that the world has no statement from. A world with no file has no stories.
 - A revision's lines of events compare the whole world before and after. Events are spelled and ordered as they first appear in the added or retracted rows, and each line names ten at most.
-- Rewriting a story takes about as long as retracting its statements, and rewriting every story about as long as importing them.
+- Rewriting a story takes about as long as retracting the first of its statements that added anything new, and rewriting every story about as long as importing them.
 - A statement's number is never reused. `retract` takes back all of the numbers that it's given, or none if one is unknown.
 - A citation is trimmed until narrowing needs every statement in it, unless the search came up with more than 100. It's not always the shortest one that exists. A later version may cite other statements, so long as they conflict on their own and are trimmed in this way.
 - A world's file that's damaged is refused, and never overwritten. A forged one with a right checksum may open, miss contradictions, and stop a run with exit code 101.
