@@ -1,7 +1,7 @@
 // Puts statements to a world, and words what comes of it.
 import ./entry { Statement }
 import ./relations { Relation, has }
-import ./revision { Revision }
+import ./revision { EventChanges, Revision }
 import ./sentence { word_for }
 import ./tale { Draft }
 import ./world { Answer, Conflicts, World }
@@ -112,8 +112,7 @@ pub fn revision(revised: Revision, submissions: Submissions, will_save: Bool) ->
   if not added.is_empty() { text.add("{adding}:\n{two_columns(added)}") }
   text.add(submissions.stories.size.with_noun("story", "stories"))
   text.add(" {revising}: {kept} kept, {retracted.size} retracted, {added.size} added.\n")
-  text.add(events_line("New events", revised.new_events))
-  text.add(events_line("Events no longer mentioned", revised.lost_events))
+  text.add(events_lines(revised.events))
   text.add("{none_found}\n")
   Report { text, added: added.size, retracted: retracted.size, repeated: kept }
 }
@@ -139,6 +138,10 @@ fn as_numbers(consecutive: [Int]) -> Text {
     [only] => " as #{only}"
     [first, .., last] => " as #{first} to #{last}"
   }
+}
+
+fn events_lines(events: EventChanges) -> Text {
+  events_line("New events", events.new) + events_line("Events no longer mentioned", events.lost)
 }
 
 fn events_line(heading: Str, names: [Text]) -> Text {

@@ -92,9 +92,11 @@ pub data Revision {
   first_number: Int,  // The accepted drafts have the numbers from this one on.
   accepted: List<Size> = [],
   rejected: List<(Size, List<Statement>)> = [],  // Each with what's cited against it.
-  new_events: List<Text> = [],
-  lost_events: List<Text> = [],
+  events: EventChanges = EventChanges {},
 }
+
+// The events that a world has gained and lost.
+pub data EventChanges { new: List<Text> = [], lost: List<Text> = [] }
 
 // For more numbers than this, it's quicker to read the whole world than to find each in its file.
 const few_numbers = 200
@@ -135,7 +137,7 @@ pub fn revise(edit opened: Opened, stories: [Str], drafts: [Draft]) -> Revision 
   :current(world) = edit opened else panic("a retraction converts it")
   var revision = Revision { kept: plan.kept, retracted, first_number: world.next_number() }
   revision.try_lines(edit world, drafts, plan.new)
-  revision.compare_events(left: world.event_keys())
+  revision.events.compare(revision.retracted, left: world.event_keys())
   revision
 }
 
@@ -201,7 +203,7 @@ fn Revision.try_lines(edit self, edit world: World, drafts: [Draft], new: [Size]
   _outcomes = world.add_each(lines, (turn, outcome) => match outcome {
     :accepted(_, names) => {
       @accepted.push(new[turn])
-      @new_events.extend(names)
+      @events.new.extend(names)
     }
     :rejected(cited) => @rejected.push((new[turn], cited))
     :repeated(_) => panic("only new lines are tried, once each")
@@ -219,11 +221,11 @@ fn Revision.try_lines(edit self, edit world: World, drafts: [Draft], new: [Size]
 }
 
 // An event of a retracted statement isn't new, and is lost unless its key is among those `left`.
-fn Revision.compare_events(edit self, left: [Text]) {
-  (dropped, keys) = (events_in(@retracted), Set.of(left))
-  @new_events.retain(name => not dropped.has(naming.key_for(name)))
+pub fn EventChanges.compare(edit self, retracted: [Statement], left: [Text]) {
+  (dropped, keys) = (events_in(retracted), Set.of(left))
+  @new.retain(name => not dropped.has(naming.key_for(name)))
   for key, name in dropped {
-    if not keys.has(key) { @lost_events.push(name) }
+    if not keys.has(key) { @lost.push(name) }
   }
 }
 

@@ -3,14 +3,9 @@ import system { FakeDisk }
 import ./model/world as model
 import ./plain
 import ./store
+import ./worlds { check_saved_world, opened_with }
 
 with Fs, Disk, FileInfo, FileControl = FakeDisk.new()
-
-fn opened_with(drafts: [Draft]) -> Opened {
-  var world = World.new()
-  _ = world.add_each(drafts, (_, _) => {})
-  :current(world)
-}
 
 test "a corrected line isn't held against its old draft, even one that another story drops" {
   var opened = opened_with([Draft("Salt", "a before b"), Draft("Song", "b after a")])
@@ -23,7 +18,7 @@ test "an event that's dropped and mentioned again is neither new nor lost" {
   var opened = opened_with([Draft("Salt", "War before Exile"), Draft("Salt", "feast after WAR")])
   drafts = [Draft("Salt", "Siege before exile"), Draft("Salt", "reign contains siege")]
   revision = revise(edit opened, ["Salt"], drafts)
-  expect revision.new_events == ["Siege", "reign"] and revision.lost_events == ["War", "feast"]
+  expect revision.events.new == ["Siege", "reign"] and revision.events.lost == ["War", "feast"]
 }
 
 test "titles match exactly" {
@@ -46,8 +41,8 @@ fn check_revision(before: model.World, stories: [Str], drafts: [Draft]) -> model
     revision = revise(edit opened, stories, drafts)
     expect revision.rejected.map(((_, cited)) => cited.map(statement => statement.number))
       == citations.map(cited => cited.map(statement => statement.number))
-    expect revision.new_events == after.events_not_in(before)
-    expect revision.lost_events == before.events_not_in(after)
+    expect revision.events.new == after.events_not_in(before)
+    expect revision.events.lost == before.events_not_in(after)
 
     (was, now) = (before.statements.map(one => one.number), after.statements.map(one => one.number))
     expect revision.retracted.map(one => one.number) == was.filter(number => not now.has(number))
@@ -59,21 +54,6 @@ fn check_revision(before: model.World, stories: [Str], drafts: [Draft]) -> model
   })
 
   if citations.is_empty() { after } else { before }
-}
-
-fn check_saved_world(expected: model.World, names: [Text]) {
-  var world = store.read("world").into_world()
-  expect world.next_number() == expected.next_number
-  expect world.statements().map(one => (one.number, one.story, one.text))
-    == expected.statements.map(one => (one.number, one.story, one.text))
-  for at, a in names {
-    expect world.event(a) == expected.event(a)
-    first = expected.event(a) else continue
-    for b in names[..at] {
-      second = expected.event(b) else continue
-      expect world.ask(a, b, will_show_reasons: false).remaining == expected.between(first, second)
-    }
-  }
 }
 
 test "a run of revisions leaves the statements, events and answers that the model does" (

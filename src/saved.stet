@@ -106,6 +106,11 @@ pub fn Opened.statements(edit self) -> List<Statement> {
   if self is :earlier(earlier) { copy earlier.statements } else { @world().statements() }
 }
 
+pub fn Opened.statement(edit self, number: Int) -> Statement? {
+  :earlier(earlier) = self else return @world().statement(number)
+  earlier.statements.first_where(statement => statement.number == number)
+}
+
 // Returns the statements that it took out. It fails with the conflicts if any would be left.
 pub fn Opened.retract(edit self, numbers: [Int]) -> List<Statement> {
   claim if succeeds { self is :current(_) }

@@ -18,6 +18,19 @@ pub fn Draft.as_saved(story: Str, text: Str) -> Draft {
   Draft { story: printable(story), text, sentence: sentence.parse(text, is_saved: true) }
 }
 
+// New words that have been read, for a saved statement whose story isn't known yet.
+pub type Correction { pub readonly text: Str, sentence: Sentence }
+
+pub fn Correction.new(text: Str) -> Correction {
+  Correction { text: trim(text), sentence: sentence.parse(trim(text)) }
+}
+
+// The title isn't read again, as an earlier version may have saved one that's now trimmed or
+// refused.
+pub fn Correction.in_story(self, saved_title: Str) -> Draft {
+  Draft { story: saved_title, text: @text, sentence: @sentence }
+}
+
 // Joining files or pasting from one leaves byte-order marks, which nobody can see.
 fn trim(text: Str) -> Str {
   unicode.trim_where(text, c => c.is_space() or c == '\u{feff}')

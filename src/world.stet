@@ -134,6 +134,12 @@ pub fn World.statements(edit self) -> List<Statement> {
   @shelf.statements(@ledger.statements())
 }
 
+pub fn World.statement(edit self, number: Int) -> Statement? {
+  @load_ledger()
+  position = try @position_of(number)
+  @quote([position])[0]
+}
+
 // Returns the statements at these positions, and panics if one has been retracted.
 fn World.quote(self, positions: [Size]) -> List<Statement> {
   claim if succeeds and @is_sound() {

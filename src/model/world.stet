@@ -133,6 +133,15 @@ pub fn World.revised(self, stories: [Str], drafts: [Draft]) -> Revision {
   Revision { world, citations }
 }
 
+// Retracts a statement and offers the words to its story, unless they're its own. If they're
+// rejected, the world is as it was.
+pub fn World.replaced(self, statement: Statement, text: Str) -> (World, Outcome) {
+  if text == statement.text { return (self, :repeated(statement.number)) }
+  var world = @without([statement.number])
+  outcome = world.add(Draft(statement.story, text))
+  if outcome is :rejected(_) { (self, outcome) } else { (world, outcome) }
+}
+
 // Returns the events that the other world lacks, spelled and ordered as they first appear.
 pub fn World.events_not_in(self, other: World) -> List<Text> {
   var names = List<Text>()
