@@ -4,12 +4,13 @@ import io
 import printf
 import system
 import ./archive
+import ./replacement { replace_statement }
 import ./report { Report, Submissions }
 import ./revision { UnknownStory, revise }
 import ./saved { Opened }
 import ./sentence
 import ./store
-import ./tale { Draft, SavedLines }
+import ./tale { Correction, Draft, SavedLines }
 import ./world { Conflicts, UnknownEvent, UnknownStatement, World }
 
 // Checks statements about when things happened, and traces contradictions to their stories.
@@ -23,6 +24,7 @@ type Command =
   | add(story: Text, statement: Text, Adding)
   | import_tales(tales: TaleFiles, Adding)  // add the statements in tale files
   | revise(tales: TaleFiles, Adding)  // replace stories with their new drafts, or change nothing
+  | replace(number: Int, statement: Text, Adding)  // reword one statement, or change nothing
   | ask(event: Text, other: Text, Asking)  // list the ways in which two events may relate
   | list  // print the world's statements as a tale file, with their numbers
   | retract(numbers: Numbers)  // take statements back
@@ -92,15 +94,22 @@ fn Tales.submissions(self, saved: SavedLines = SavedLines([])) -> Submissions {
   all
 }
 
-// Saves the world if the report says that it has changed.
-fn change_world<E>(path: Path, adding: Adding, apply: fn(edit Opened) -> Report fails E) -> Report {
+// Saves the world if the report says that it has changed. Unless `may_create`, its file has to
+// exist.
+fn change_world<E>(
+  path: Path,
+  adding: Adding,
+  may_create: Bool = true,
+  apply: fn(edit Opened) -> Report fails E,
+) -> Report {
   if adding.dry_run {
-    var opened = if io.exists(path) { store.read(path) } else { :current(World.new()) }
+    is_new = may_create and not io.exists(path)
+    var opened = if is_new { :current(World.new()) } else { store.read(path) }
     return apply(edit opened)
   }
 
   var result = Report { text: "" }
-  store.change(path, may_create: true, (edit opened) => {
+  store.change(path, may_create, (edit opened) => {
     result = apply(edit opened)
 
     // An addition that was cut off may read back without being on the disk, so it's saved afresh
@@ -155,6 +164,15 @@ fn revise_world(path: Path, tales: Tales, adding: Adding) -> Report {
   })
 }
 
+fn replace_in_world(path: Path, number: Int, correction: Correction, adding: Adding) -> Report {
+  claim if adding.dry_run { store.change never called }
+
+  change_world(path, adding, may_create: false, (edit opened) => {
+    replaced = replace_statement(edit opened, number, correction)
+    report.replacement(replaced, correction.text, will_save: not adding.dry_run)
+  })
+}
+
 fn retract_from_world(path: Path, numbers: [Int]) -> Report {
   var text = ""
   store.change(path, may_create: false, (edit opened) => {
@@ -177,6 +195,7 @@ fn run(options: Options) -> Report {
     }
     :import_tales(files, adding) => import_to_world(path, Tales.read(files), adding)
     :revise(files, adding) => revise_world(path, Tales.read(files, may_be_blank: false), adding)
+    :replace(number, text, adding) => replace_in_world(path, number, Correction(text), adding)
     :ask(event, other, asking) => {
       var world = store.read(path).into_world()
       Report { text: report.answer(edit world, event, other, says_why: asking.why) }

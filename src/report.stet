@@ -1,6 +1,7 @@
 // Puts statements to a world, and words what comes of it.
 import ./entry { Statement }
 import ./relations { Relation, has }
+import ./replacement { Replacement }
 import ./revision { EventChanges, Revision }
 import ./sentence { word_for }
 import ./tale { Draft }
@@ -128,6 +129,39 @@ fn rejected_revision(revised: Revision, submissions: Submissions) -> Report {
   Report { text, rejected }
 }
 
+pub fn replacement(replaced: Replacement, words: Str, will_save: Bool) -> Report {
+  claim if result.rejected == 0 { result.text.ends_with("{none_found}\n") }
+
+  // Rejected words give no reason to save the world, so the original stays.
+  claim if replaced.outcome is :rejected(_) {
+    (result.added, result.retracted, result.repeated, result.rejected) == (0, 0, 0, 1)
+  }
+
+  Replacement { original, outcome, events } = replaced
+  (new_label, row) = (Place.command_line.text(), quoted(original.story, words))
+  (heading, label) = match outcome {
+    :accepted(number, _) => if will_save {
+      ("Added", "#{number}")
+    } else {
+      ("Would add", new_label)
+    }
+    :repeated(number) => ("Already there", "#{number}")
+    :rejected(cited) => {
+      citation = contradiction(cited.map(numbered_row) + [(new_label, row)])
+      return Report { text: "{citation}Nothing was replaced: 1 statement rejected.\n", rejected: 1 }
+    }
+  }
+
+  (is_added, is_retracted) = (outcome is :accepted(_, _), outcome != :repeated(original.number))
+  retracting = if will_save { "Retracted" } else { "Would retract" }
+  var text = ""
+  if is_retracted { text.add("{retracting}:\n{numbered([original])}") }
+  text.add("{heading}:\n{two_columns([(label, row)])}")
+  text.add(events_lines(events))
+  text.add("{none_found}\n")
+  Report { text, added: Int(is_added), retracted: Int(is_retracted), repeated: Int(not is_added) }
+}
+
 pub fn unknown_story(title: Str) -> Text {
   "no statement from [{title}], so check its title, or use `import` for a new story"
 }
@@ -227,10 +261,10 @@ pub fn conflicts(found: Conflicts) -> Text {
   text + "Nothing was changed. One `retract` has to end them all, as the last of each would."
 }
 
-fn numbered(statements: [Statement]) -> Text {
-  two_columns(
-    statements.map(statement => ("#{statement.number}", quoted(statement.story, statement.text)))
-  )
+fn numbered(statements: [Statement]) -> Text { two_columns(statements.map(numbered_row)) }
+
+fn numbered_row(statement: Statement) -> (Text, Text) {
+  ("#{statement.number}", quoted(statement.story, statement.text))
 }
 
 fn quoted(story: Str, text: Str) -> Text { "[{story}] {text}" }
