@@ -1070,6 +1070,59 @@ test "unreadable words, an unknown number or a missing world replace nothing" wi
   })
 }
 
+test "an earlier version's world is converted by a replacement only if that changes it"
+    with scenarios {
+  with_tool(() => {
+    write_file("world.tales", misread)
+    expect run_leaving_world("replace 1 'siege began during or after reign'").stdout
+      == "Already there:\n  #1  [Salt] siege began during or after reign\n" + caveat
+    expect run_leaving_world("replace 3 'a before b'") == trouble("there's no statement #3")
+    expect run_leaving_world("replace 7 'exile before plague'").exit_code == 1
+    expect run_leaving_world("replace -n 7 'war before famine'").exit_code == 0
+    expect run_command("replace 7 'war before famine'") == printed("""
+      Retracted:
+        #7  [Song] “war” before famine.
+      Added:
+        #9  [Song] war before famine
+      New events: war, famine.
+      Events no longer mentioned: “war”, famine..
+      No contradiction found, which doesn't prove that there is none.
+      """)
+    expect read_file_bytes("world.tales")?.starts_with("Tales 3") == true
+  })
+}
+
+test "add and replace refuse a name that a new statement can't have, even if the story has it"
+    with scenarios {
+  with_tool(() => {
+    write_file("world.tales", misread)
+    command = each("add Song", "replace 7", "replace 4")
+    expect run_leaving_world("{command} '“war” before famine.'") == trouble(curly_war)
+  })
+}
+
+test "a replacement that would leave a conflict fails as its retraction would" with scenarios {
+  with_tool(() => {
+    write_file("world.tales", conflicted)
+    number = each(2, 3, 5, 8)
+    result = run_leaving_world("replace {each("", "-n")} {number} 'a before b'")
+    expect result.exit_code == 2 and result == run_command("retract {number}")
+  })
+}
+
+test "a world whose last addition was cut off is saved to keep a statement's own words"
+    with scenarios {
+  with_tool(() => {
+    _ = run_command("add Salt 'siege began during or after reign'")
+    var file = each(read_file_bytes("world.tales") else panic("it's saved"), copy misread)
+    file[8] +%= 0x6b  // A turn has begun, and not ended.
+    write_file("world.tales", file)
+    expect run_leaving_world("replace 1 'a before a'").exit_code == 1
+    expect run_command("replace 1 'siege began during or after reign'").exit_code == 0
+    expect read_file_bytes("world.tales") != file
+  })
+}
+
 type Action = add(SmallFact) | try_out(SmallFact) | retract(u8) | ask(SmallFact)
 
 // A statement in a plain list, which stands for the world.

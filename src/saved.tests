@@ -1,6 +1,8 @@
 import system { FakeDisk }
 import ./model/world as model
 import ./plain { SmallFact }
+import ./replacement { replace_statement }
+import ./tale { Correction }
 
 with Fs, Disk, FileInfo, FileControl = FakeDisk.new()
 
@@ -213,4 +215,34 @@ test "a retraction from conflicting statements takes out just its own, if that l
   expect retracted == taken and not have_conflict(rest, given)
   var world = world_in(opened.into_world().encode().flatten())
   expect world.statements() == rest and world.next_number() == 99
+}
+
+test "a replacement keeps a saved title that would now be trimmed or refused" {
+  story = each("\u{feff}Salt", "Book] #2")
+  var opened = earlier_with([Statement { number: 1, story, text: "a before b" }])
+  if each(false, true) {
+    opened = open(:memory(opened.into_world().encode().flatten()))
+  }
+
+  _ = replace_statement(edit opened, 1, Correction("a after b"))
+  expect opened.statements() == [Statement { number: 99, story, text: "a after b" }]
+}
+
+const one_conflict: List<Statement> = [
+  Statement { number: 1, story: "Salt", text: `"King's Fall" before exile` },
+  Statement { number: 2, story: "Song", text: `exile before "King’s Fall"` },
+]
+
+test "a replacement whose retraction ends every conflict goes ahead" {
+  var opened = earlier_with(one_conflict)
+  replaced = replace_statement(edit opened, 2, Correction("exile meets return"))
+  expect replaced.events.new == ["return"] and replaced.events.lost.is_empty()
+  expect world_in(opened.into_world().encode().flatten()).statements()
+    == [one_conflict[0], Statement { number: 99, story: "Song", text: "exile meets return" }]
+}
+
+test "a statement's own words end no conflict" {
+  var opened = earlier_with(one_conflict)
+  expect replace_statement(edit opened, 2, Correction(one_conflict[1].text)) fails Conflicts { .. }
+  expect opened.statements() == one_conflict
 }
