@@ -1370,6 +1370,29 @@ test "whatever fails, a revision that's added to the file's end is whole" with s
   })
 }
 
+test "a replacement and another editor's change act as if one went first" with scenarios {
+  set_time_limit(120s)
+  with_first_draft(() => {
+    replacing = "replace 2 'plague after siege'"
+    other = each("replace 2 'plague meets siege'", "add Song 'plague during reign'", "list")
+    (first, second) = each((replacing, other), (other, replacing))
+    check_concurrent(first, second, reads: ["list"])
+  })
+}
+
+test "whatever fails, a statement is replaced or left as it was" with scenarios {
+  set_time_limit(120s)
+  with_first_draft(() => {
+    // This adds nothing new, so its replacement is added to the file's end.
+    _ = run_command("add Echo 'siege before exile'")
+    (is_earlier, number) = each((false, 2), (false, 6), (true, 2))
+    if is_earlier { write_file("world.tales", misread) }
+    check_all_or_nothing("replace {number} 'famine after siege'", reads: [
+      "ask famine reign", "list",
+    ])
+  })
+}
+
 test "a reader that goes away ends the tool with 141" with scenarios {
   with_tool(() => {
     process = start_command("check salt")
