@@ -1,5 +1,5 @@
 #!/usr/bin/env python3
-"""Revises the worlds of test/day.py, and compares the times with those of retract and import.
+"""Times revise and replace in the worlds of test/day.py, against retract and import.
 
     test/revise.py [PROGRAM [EVENTS]]
 """
@@ -32,10 +32,10 @@ def best_ms(world, *arguments):
 
 
 def compare(what, ms, other, other_ms):
-    print(f"{what}: revise {ms:.0f} ms, {other} {other_ms:.0f} ms", flush=True)
+    print(f"{what}: {ms:.0f} ms, {other} {other_ms:.0f} ms", flush=True)
 
     # The margin is for a slow and busy machine.
-    assert ms < 2 * other_ms + 100, "the revision took too long"
+    assert ms < 2 * other_ms + 100, f"{what} took too long"
 
 
 def write(name, text):
@@ -71,10 +71,21 @@ with tempfile.TemporaryDirectory() as folder:
     for at in [0, len(stories) // 2, len(stories) - 1]:
         write("draft.tale", rewritten(stories[at]))
         retract_ms = best_ms("first", "retract", *re.findall(r"#(\d+)", stories[at]))
-        compare(f"story {at}", best_ms("first", "revise", "draft.tale"), "retract", retract_ms)
+        compare(f"revising story {at}", best_ms("first", "revise", "draft.tale"), "retract", retract_ms)
         check_against_new_world()
 
     write("draft.tale", rewritten(listing))
     import_ms = best_ms(None, "import", "draft.tale")
-    compare("every story", best_ms("first", "revise", "draft.tale"), "import", import_ms)
+    compare("revising every story", best_ms("first", "revise", "draft.tale"), "import", import_ms)
     check_against_new_world()
+
+    for at in [0, len(stories) // 2, len(stories) - 1]:
+        title, line = stories[at].split("\n")[:2]
+        words, number = line.upper().rsplit("  #", 1)
+        retract_ms = best_ms("first", "retract", number)
+        tales("add", title[1:-1], words)
+        expected = tales("list")
+        replace_ms = best_ms("first", "replace", number, words)
+        compare(f"replacing #{number}", replace_ms, "retract", retract_ms)
+        assert tales("list") == expected
+        check_against_new_world()
