@@ -107,6 +107,14 @@ pub fn Opened.statements(edit self) -> List<Statement> {
 }
 
 pub fn Opened.statement(edit self, number: Int) -> Statement? {
+  claim if succeeds { @keeps(old self) }
+  claim if succeeds and (old self).is_sound() {
+    every wording: Wording {
+      (@has(wording) and wording.number == number)
+        == (result is some(found) and found.wording() == wording)
+    }
+  }
+
   :earlier(earlier) = self else return @world().statement(number)
   earlier.statements.first_where(statement => statement.number == number)
 }
@@ -117,6 +125,12 @@ pub fn Opened.retract(edit self, numbers: [Int]) -> List<Statement> {
   claim if succeeds and (old self).is_sound() and @is_steady() {
     @is_sound() and @next_number() == (old self).next_number() and every wording: Wording {
       @has(wording) == ((old self).has(wording) and not numbers.has(wording.number))
+    }
+  }
+
+  claim if succeeds and (old self).is_sound() {
+    every statement in result {
+      (old self).has(statement.wording()) and numbers.has(statement.number)
     }
   }
 
@@ -158,6 +172,10 @@ fn Earlier.without(self, numbers: [Int]) -> (World, List<Statement>) {
         statement.wording() == wording and not numbers.has(statement.number)
       }
     }
+  }
+
+  claim if succeeds {
+    every statement in result.1 { @statements.has(statement) and numbers.has(statement.number) }
   }
 
   (given, known) = (Set.of(numbers), Set.of(@statements.map(statement => statement.number)))

@@ -135,6 +135,15 @@ pub fn World.statements(edit self) -> List<Statement> {
 }
 
 pub fn World.statement(edit self, number: Int) -> Statement? {
+  claim if succeeds { @keeps(old self) }
+  claim if succeeds and (old self).is_sound() {
+    if result is some(found) {
+      @has(found) and found.number == number
+    } else {
+      not @register().has_number(number)
+    }
+  }
+
   @load_ledger()
   position = try @position_of(number)
   @quote([position])[0]
