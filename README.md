@@ -54,7 +54,20 @@ When an author rewrites a story, `revise` replaces its statements with those of 
 
 All that the files have under one title is that story's whole draft, so a title with no statements withdraws its story. A line that's the same word for word keeps its number, and other stories are left alone. If any new line is rejected, nothing is revised, in any story. A story that the world has no statement from needs `import`.
 
-`tales list` prints the world as a tale file, with each statement's number. `add`, `import` and `revise` take `--dry-run`. The exit code is 1 if a statement was rejected, 2 if the command couldn't be carried out, and 3 if its output was lost.
+To correct just one statement, give `replace` its number and the new words.
+
+    $ tales replace 6 'drought during plague'
+    Retracted:
+      #6  [The Salt Chronicle] famine during plague
+    Added:
+      #7  [The Salt Chronicle] drought during plague
+    New events: drought.
+    Events no longer mentioned: famine.
+    No contradiction found, which doesn't prove that there is none.
+
+The new words go to the same story, and aren't checked against those that they correct. If the story has them under another number, the old statement is retracted and nothing is added. If they're the statement's own words, or they're rejected, nothing changes.
+
+`tales list` prints the world as a tale file, with each statement's number. `add`, `import`, `revise` and `replace` take `--dry-run`. The exit code is 1 if a statement was rejected, 2 if the command couldn't be carried out, and 3 if its output was lost.
 
 ## Writing statements
 A statement is an event's name, and then clauses about it that are joined by `and`. A name is one word, or anything in straight double quotes. It needs those quotes to end with a comma, full stop, semicolon or colon, as in `"Aldric Jr."`, or to contain “ or ”. So don't punctuate a statement as you would a sentence.
@@ -75,9 +88,9 @@ A tale file has a statement on each line, under its story's `[Title]`. `#` begin
 ## Worlds that an earlier version saved
 They keep every statement's number, story and words, and answer by today's rules. Until such a world next changes, each command but `list` narrows it afresh, which takes about as long as importing it. After that, earlier versions can't read it.
 
-A saved statement may have a name like `exile.`, which a new one can't. If its story's tale has that line word for word, `import` skips it and `revise` keeps it. `check` has no world, and refuses it.
+A saved statement may have a name like `exile.`, which a new one can't. If its story's tale has that line word for word, `import` skips it and `revise` keeps it. `check` has no world, and refuses it. `add` and `replace` refuse it too.
 
-Names that were separate events may now be one, and that can make a world's statements conflict. None is dropped. `list` works, and so does a `retract` or a `revise` whose retractions leave no conflict. Any other command exits 2, changes nothing, and cites the conflicts with their statements' numbers.
+Names that were separate events may now be one, and that can make a world's statements conflict. None is dropped. `list` works, and so does a `retract`, `revise` or `replace` whose retractions leave no conflict. Any other command exits 2, changes nothing, and cites the conflicts with their statements' numbers.
 
 ## What it can miss
 It narrows three events at a time, which doesn't find every contradiction. Say that three wars never touch, and that each starts or finishes the same reign. That's impossible, as a reign has only two ends, but no three of those events show it. So `tales` never says that a world is consistent, or that a relation is possible.
@@ -98,7 +111,7 @@ These are whole runs on four cores, in the worlds that test/day.py makes.
 
 An `add` takes about three times as long if it narrows events that were already there, or has several clauses. A `retract` narrows the later statements again, so an early one takes longest, unless it added nothing new. An `add` to a world with a second hard link, or through a symbolic link, rewrites the whole file.
 
-Revising a story takes a few milliseconds more than retracting the lines that it drops. Rewriting every story takes about a third longer than importing them. test/revise.py times both.
+Revising a story takes a few milliseconds more than retracting the lines that it drops. Rewriting every story takes about a third longer than importing them. A `replace` takes about as long as a `retract` and an `add`. test/revise.py times all three.
 
 Memory and the file grow as the square of the number of events. A chain of ten thousand takes 76 MB of disk, and 20 to 110 ms and up to 230 MB of memory for an `add`.
 
@@ -110,10 +123,11 @@ Memory and the file grow as the square of the number of events. A chain of ten t
 
 **Proved of reading a statement.** Each clause allows just the pairs of spans that its words are true of, and no word is skipped. The proof starts once the text has been split into names and keywords.
 
-**Proved of a world's statements.** These go by the bytes that hold its statements and their facts. They suppose that those bytes are as the program leaves them, which is proved of a new world and after each add, retraction and revision, and that the file isn't overwritten while a run reads it. They don't cover opening the file, deciding whether to save it, or writing it.
+**Proved of a world's statements.** These go by the bytes that hold its statements and their facts. They suppose that those bytes are as the program leaves them, which is proved of a new world and after each add, retraction, revision and replacement, and that the file isn't overwritten while a run reads it. They don't cover opening the file, deciding whether to save it, or writing it.
 - After `add` or `import`, the world has its earlier statements and the accepted ones, word for word, and no others. A statement is skipped only if the world has it already.
 - `retract` takes out just the statements with the numbers that it's given, and none of their facts counts afterward. It refuses only a number that no statement has, and then takes out none.
 - `revise` takes out just those statements of the named stories that their drafts lack. Every other keeps its number, story and words, and all that it adds are lines of the drafts, with new numbers. That it adds every new line, unless it reports a rejection, is checked on every call.
+- `replace` takes out the statement with the number that it's given, unless the new words are its own. Every other keeps its number, story and words. All that it can add is the new words, in the same story and with the next number, and the story has them unless it reports a rejection. It never cites the old statement against them.
 - `list` is given just the world's statements, in order. Only those are cited, or stand behind an answer.
 - No two statements have the same number, and a number is never given again.
 - A world that's made afresh from an earlier version's statements has just those, with their numbers, stories and words, less any that are being retracted. That supposes that their numbers rise, and are below the next one to be given. Reading them from the old file is only tested.
@@ -134,6 +148,7 @@ src/model is a slow, plain version whose narrowing is proved to rule out only wh
 - That a citation has no statement to spare (see NOTES.md), and that retracting leaves the steps that the other statements would have made.
 - That a world reads back as it was saved, by this version or an earlier one, that a rejection leaves its file untouched, and that the file survives crashes, several editors at once, and another program replacing it before a run writes.
 - That a revision is saved whole or not at all, through rejections, crashes and other editors' changes. That it leaves the answers of a new world with the same statements, which drafts it refuses, and its counts and lines of events.
-- That an earlier version's world is refused just when narrowing finds a conflict in it, that retracting the last statement of each conflict is enough, and what `list`, `retract` and `revise` print for such a world.
+- The same of a replacement: that it's saved whole or not at all, so that rejected words leave the old statement, and that it leaves the answers of a new world. Also which words and numbers it refuses, that it adds nothing that the story has already, and its lines of events.
+- That an earlier version's world is refused just when narrowing finds a conflict in it, that retracting the last statement of each conflict is enough, and what `list`, `retract`, `revise` and `replace` print for such a world.
 - That the checks above never stop a run on a world that the program saved.
 - The speed.
