@@ -116,27 +116,32 @@ Revising a story takes a few milliseconds more than retracting the lines that it
 Memory and the file grow as the square of the number of events. A chain of ten thousand takes 76 MB of disk, and 20 to 110 ms and up to 230 MB of memory for an `add`.
 
 ## What's proved, and what's tested
-**Checked on every call.** Narrowing and the search for citations aren't proved. So each result is worked out again from the words of the statements behind it, by a small check that is proved, and the program stops if that fails. This holds whatever facts, steps and conclusions the world's file contains:
+All of the proofs and checks trust the program to find a tale's statements, split them into words, match their names, and print the results. Those jobs are only tested, so a line that's misread can still be wrongly accepted or rejected.
+
+**Checked on every call.** Narrowing and the search for citations aren't proved. So a small, proved check works each result out again from the words of the statements behind it, and the program stops if that fails. These hold whatever the world's file contains:
 - `ask` rules a relation out only if some statements, as they're worded, exclude it on their own. With `--why`, they're the ones that it cites.
 - The statements that are cited against a rejected one can't all be true together with it.
 - The statements of each conflict that's found in an earlier version's world can't all be true.
 
-**Proved of reading a statement.** Each clause allows just the pairs of spans that its words are true of, and no word is skipped. The proof starts once the text has been split into names and keywords.
+**Proved of reading a statement.** No clause is left out, and each allows just the relations that its words say.
 
-**Proved of a world's statements.** These go by the bytes that hold its statements and their facts. They suppose that those bytes are as the program leaves them, which is proved of a new world and after each add, retraction, revision and replacement, and that the file isn't overwritten while a run reads it. They don't cover opening the file, deciding whether to save it, or writing it.
-- After `add` or `import`, the world has its earlier statements and the accepted ones, word for word, and no others. A statement is skipped only if the world has it already.
-- `retract` takes out just the statements with the numbers that it's given, and none of their facts counts afterward. It refuses only a number that no statement has, and then takes out none.
-- `revise` takes out just those statements of the named stories that their drafts lack. Every other keeps its number, story and words, and all that it adds are lines of the drafts, with new numbers. That it adds every new line, unless it reports a rejection, is checked on every call.
-- `replace` takes out the statement with the number that it's given, unless the new words are its own. Every other keeps its number, story and words. All that it can add is the new words, in the same story and with the next number, and the story has them unless it reports a rejection. It never cites the old statement against them.
-- `list` is given just the world's statements, in order. Only those are cited, or stand behind an answer.
+**Proved of a world's statements.** These are about the world that a run holds in memory. Opening its file, deciding whether to save it, and writing it are only tested. The proofs suppose that the file gives back what the program left in it, and isn't overwritten during the run.
+- After `add` or `import`, the world has its earlier statements and the accepted ones, word for word, and no others. A statement is skipped only if its story has it already.
+- `retract` takes out just the statements with the numbers that it's given. In a world that this version saved, it calls a number unknown only if no statement has it, and then takes out none.
+- `revise` takes out just those statements of the named stories that their drafts lack. Every other keeps its number, story and words. It adds only lines of the drafts, with new numbers. That it adds every new line, unless it reports a rejection, is checked on every call.
+- `replace` takes out the statement with the number that it's given, unless the new words are its own. Every other keeps its number, story and words. It can add only the new words, in the same story and with the next number, and the story has them unless it reports a rejection. It never cites the old statement against them.
+- `list` has just the world's statements. No other, such as a retracted one, is ever cited or stands behind an answer.
 - No two statements have the same number, and a number is never given again.
-- A world that's made afresh from an earlier version's statements has just those, with their numbers, stories and words, less any that are being retracted. That supposes that their numbers rise, and are below the next one to be given. Reading them from the old file is only tested.
+- Converting an earlier version's world keeps each statement's number, story and words, and adds none. That supposes that the old file's numbers rise, and are below the next one to be given.
+
+`revise` and `replace` retract before they try the new words, and a rejection keeps the old statements only because nothing is saved. So it's only tested that a rejected revision or replacement loses nothing.
 
 **Also proved:**
-- A rejected statement leaves the world's statements, facts, events, recorded steps and index as they were. It leaves the grid's masks as they were too, if the grid's two directions agreed, as they do in a new grid and go on doing when statements are added.
-- Narrowing the grid turns a statement down just when it has left some pair with no relation. A statement of one clause often takes a shortcut past the grid, which is only tested.
-- A report with no rejection ends with the warning that this proves nothing, and an answer with its own.
-- A dry run doesn't call the code that saves. Each write that adds to a file is synced before the next is made.
+- Trying a statement that's rejected leaves the world's statements, events and recorded conclusions as they were. It also puts back the working table of relations between events, provided that the table said the same of each pair from both sides. A new table is proved to do so, and to go on doing so as statements are added.
+- Narrowing rejects a statement just when one of its steps leaves some pair with no relation. That doesn't show that it takes every step that it could. A statement of one clause often takes a shortcut, which is only tested.
+- The report of an `add`, `import`, `check`, `revise` or `replace` that rejects nothing ends with the warning that this proves nothing. An answer from `ask` ends with its own warning.
+- A dry run doesn't call the code that saves.
+- When a change is added to the end of the world's file, each write is synced to the disk before the next is made.
 
 src/model is a slow, plain version whose narrowing is proved to rule out only what the statements exclude.
 
@@ -144,7 +149,7 @@ src/model is a slow, plain version whose narrowing is proved to rule out only wh
 - That the program takes the same steps as the model, and gives the same answers and citations. Whole runs are also compared with a plain list of statements.
 - That no contradiction is missed that three events at a time can show, and that `ask` rules out all that they do, whatever the order of the statements. That includes saving just the facts that an accepted statement's words say, and keeping track of which event has which name.
 - Finding a tale file's titles, statements and comments, splitting text into words, the keywords' spellings, which statements can't be read, matching names, and wording the output.
-- That a rejected statement leaves the grid's links as they were, so that an import saves the same bytes without it, and that the two directions agree in a grid that has been read from a file or rebuilt for a retraction.
+- That an import saves the same bytes with or without its rejected statements. That the table of relations says the same of each pair from both sides, once it has been read from a file or rebuilt for a retraction.
 - That a citation has no statement to spare (see NOTES.md), and that retracting leaves the steps that the other statements would have made.
 - That a world reads back as it was saved, by this version or an earlier one, that a rejection leaves its file untouched, and that the file survives crashes, several editors at once, and another program replacing it before a run writes.
 - That a revision is saved whole or not at all, through rejections, crashes and other editors' changes. That it leaves the answers of a new world with the same statements, which drafts it refuses, and its counts and lines of events.
