@@ -1,7 +1,7 @@
 # Notes
 
 ## Open questions
-- **Should `replace` retract the old statement even if the new words are rejected?** A `retract` and then an `add` would, and the ticket calls it a shorthand for those. But rule 3 and SPEC.md say that a rejected statement changes nothing, so here the old statement stays, and the run exits 1.
+None.
 
 ## Rules that must always hold
 1. A relation is ruled out only when the statements, as they're now read, exclude it, whichever version saved the world.
@@ -37,7 +37,7 @@
 - `revise` exits 2 for the first unreadable line, or file with neither title nor statement, or else for the first story that the world has no statement from. A world with no file has no stories.
 - The lines of events of a revision or a replacement compare the whole world before and after. Events are spelled and ordered as they first appear in the added or retracted rows, and each line names ten at most.
 - Rewriting a story takes about as long as retracting the first of its statements that added anything new, and rewriting every story about as long as importing them.
-- `replace` saves its retraction and its addition together, or neither. The new statement has the old one's title exactly as it was saved, even if a new story couldn't.
+- `replace` saves its retraction and its addition together, or neither, so the old statement stays if the new words are rejected. The new statement has the old one's title exactly as it was saved, even if a new story couldn't.
 - `replace` exits 2 for words that can't be read, or else for a missing world, or else for an unknown number. A dry run does the same.
 - A statement's number is never reused. `retract` takes back all of the numbers that it's given, or none if one is unknown.
 - A citation is trimmed until narrowing needs every statement in it, unless the search came up with more than 100. It's not always the shortest one that exists. A later version may cite other statements, so long as they conflict on their own and are trimmed in this way.
