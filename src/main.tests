@@ -234,6 +234,24 @@ test "punctuation makes no stray events" with scenarios {
   })
 }
 
+fn two_readings(clause: Str) -> Text {
+  "`{clause}` may be about the whole event or just one end, "
+    + "so repeat `began` or `ended`, or put the plain clause first"
+}
+
+test "a clause that began or ended could carry over to is refused" with scenarios {
+  with_first_draft(() => {
+    expect run_leaving_world("add Salt 'siege began after plague and before exile'")
+      == trouble(two_readings("before exile"))
+    expect run_leaving_world("replace 2 'flood ended after plague and before or during exile'")
+      == trouble(two_readings("before or during exile"))
+
+    write_file("t", "[Salt]\nsiege began after plague and before exile\nsiege overlaps exile")
+    expect run_leaving_world("{each("check", "import", "revise")} t")
+      == trouble("t:2: {two_readings("before exile")}")
+  })
+}
+
 test "a comment doesn't swallow the statements after a line break of another kind" with scenarios {
   with_tool(() => {
     write_file("pasted", "siege before exile  # so they say\u{2028}exile before siege\n")
