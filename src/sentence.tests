@@ -1,3 +1,4 @@
+import sim
 import ./plain { mask_of }
 import ./relations { Span, has, relation_between }
 
@@ -62,6 +63,37 @@ test "alternatives allow what each of them does, and leave no single moment out 
     is_allowed = [-1, 0, 1].map(by => words.any(word => is_true_at(moment + by, edge, word, other)))
     is_allowed[1] or (is_allowed[0] and is_allowed[2])
   })
+}
+
+// A beginning's or an end's clause, with the word that says which, or else a plain one.
+table Lead    | edge: Str | clause: Str {
+  began       | "began"   | "began after b"
+  ended       | "ended"   | "ENDED before or during b"
+  both_edges  | "began"   | "began when b ended"
+  plain       | ""        | "meets b"
+  quoted_edge | ""        | "contains \"began\""
+}
+
+fn is_readable(text: Str) -> Bool {
+  _ = parse(text) catch _ { return false }
+  true
+}
+
+test "a new statement is refused just if began or ended could carry over an and" (
+  leads: [Lead; 3],
+  other: Relation,
+) {
+  ways = List.filled_by(1 + Sim.below(3), _ => sim.one_of([:before, :after, :during, other]))
+  (doubtful, at) = ("{ways.map(word_for).join(" or ")} c", Sim.below(leads.size + 1))
+  var clauses = leads.map(lead => copy lead.clause)
+  clauses.insert(at, doubtful)
+  text = "a {clauses.join(" and ")}"
+  edge = leads.get(at - 1)?.edge else ""
+  expect is_readable(text) == (edge.is_empty() or not is_readable("a {edge} {doubtful}"))
+
+  // Once it's saved, each clause means what it would alone.
+  expect parse(text, is_saved: true).clauses.map(clause => clause.allowed)
+    == clauses.map(clause => parse("a {clause}").clauses[0].allowed)
 }
 
 table Mistake | text: Str                | reason: Str {
