@@ -11,7 +11,7 @@ None.
 5. An accepted statement is kept until someone retracts it, replaces it or revises it away, even if two editors write at once or the power fails.
 6. Narrowing goes on until nothing changes, so the answers don't depend on the order of the statements.
 7. Adding a statement among a thousand events feels immediate.
-8. No saved statement is lost, renumbered or reworded by a later version.
+8. No saved statement is lost, renumbered, reworded or given another meaning by a later version.
 9. A revision is all or nothing, even if two editors write at once or the power fails. Either each named story has exactly its draft's statements, or the world is as it was.
 10. Every statement that a revision doesn't drop keeps its number, story and words.
 11. After a revision or a replacement, just those relations are ruled out that would be in a new world with the same statements.
@@ -24,7 +24,8 @@ None.
 - `began after X` and `ended after X` mean after X ended. `began before X` means before X began.
 - Wherever names are matched, case doesn't count, ‘ and ’ count as ', and U+00AD, U+200B, U+2060 and U+FEFF are ignored. Then a run of white space counts as one space, or as none at either end. A new name with nothing left is refused as blank, and saved ones are all one event. Statements are listed and cited word for word.
 - A name needs quotes if it's a keyword, or has a space, `#` or `[` in it. It can't contain a straight double quote.
-- In a new statement, a name that's not in straight double quotes can't end with a comma, full stop, semicolon or colon, even before characters that are ignored, or contain “ or ”. Saved statements keep such names, and `ask` finds them. A tale's line isn't new if its story has it in the world, word for word, so `import` skips it and `revise` keeps it. `check` has no world, and refuses it. `add` and `replace` refuse it even if the story has it.
+- In a new statement, a name that's not in straight double quotes can't end with a comma, full stop, semicolon or colon, even before characters that are ignored, or contain “ or ”.
+- Saved statements keep the names and the order of clauses that a new one can't have, and `ask` finds those names. A tale's line isn't new if its story has it in the world, word for word, so `import` skips it and `revise` keeps it. `check` has no world, and refuses it. `add` and `replace` refuse it even if the story has it.
 - A byte-order mark at either end of a line, a statement or a title is ignored, so tale files can be joined.
 - An event exists while some statement names it. Asking about any other is an error.
 - `import` and `check` take statements in order, and go on after one is rejected. But if any line can't be read, nothing is imported.

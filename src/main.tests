@@ -534,6 +534,35 @@ test "a saved line that's retracted during an import doesn't come back as a new 
   })
 }
 
+// A build of the third version saved this, before some of its statements and titles were refused.
+const lenient: [u8] = embed "earlier/lenient.tales"
+
+table Refused  | number: Int | text: Str                                   | pair: Str     | way: Str {
+  two_readings | 1           | "siege began after plague and before exile" | "siege exile" | "before"
+}
+
+test "a saved statement that a new one can't copy keeps its meaning, and its place in its tale"
+    with scenarios {
+  with_tool(() => {
+    write_file("world.tales", lenient)
+    line = each(Refused.all)
+    write_file("t", "[Salt]\n{line.text}")
+    expect run_leaving_world("import t").stdout == "0 statements added, 1 already there.\n" + caveat
+    for command in ["check t", "add Salt '{line.text}'", "replace {line.number} '{line.text}'"] {
+      expect run_leaving_world(command).exit_code == 2
+    }
+
+    write_file("moved", "[Song]\n{line.text}")
+    expect run_leaving_world("import moved").stderr.starts_with("tales: moved:2: ")
+
+    answer = run_command("ask --why {line.pair}").stdout
+    expect answer.contains("(1 of 13 not ruled out):\n  {line.way} ")
+    expect answer.contains("#{line.number}  [Salt] {line.text}\n")
+    expect run_command("revise t").stdout.contains("1 kept, 1 retracted, 0 added")
+    expect run_command("ask --why {line.pair}").stdout == answer
+  })
+}
+
 // The second version saved this too.
 const conflicted: [u8] = embed "earlier/conflicted.tales"
 

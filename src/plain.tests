@@ -117,11 +117,16 @@ pub fn random_tale(edit rng: random.Rng, event_count: Size, size: Size) -> List<
 
   List.filled_by(size, _ => {
     first = rng.below(event_count)
-    clauses = List.filled_by(if rng.below(8) == 0 { 2 } else { 1 }, _ => {
+    var clauses = List.filled_by(if rng.below(8) == 0 { 2 } else { 1 }, _ => {
       reach = if rng.below(10) == 0 { event_count } else { 6 }
       second = (first + rng.below(2 * reach) - reach).floor_mod(event_count)
       random_clause(edit rng, spans[first], spans[second], "e{second}")
     })
+
+    // Such a clause may be refused after one with `began` or `ended`.
+    if clauses is [_, last] and last.cut(' ').0 is "before" | "after" | "during" {
+      clauses.sort_by(clause => clause.cut(' ').0 is "began" | "ended")
+    }
 
     "e{first} {clauses.join(" and ")}"
   })

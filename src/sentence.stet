@@ -22,7 +22,7 @@ type Keyword = joining | choosing | edge(Edge) | relation(Relation) | when
 
 type Comparison = before | after | when | during
 
-// A statement that's saved may have names that a new one can't.
+// A statement that's saved may have names, or an order of clauses, that a new one can't.
 pub fn parse(text: Str, is_saved: Bool = false) -> Sentence {
   // Every word is accounted for, and each clause allows just the spans that its words are true of.
   claim if succeeds and split_words(text) returns all {
@@ -41,7 +41,28 @@ pub fn parse(text: Str, is_saved: Bool = false) -> Sentence {
   }
 
   if words.at < words.all.size { fail words.expected("`and` or the end") }
+  if not is_saved { check_order_of_clauses(words.all[1..]) }
   Sentence { subject, clauses }
+}
+
+// In `began after plague and before exile`, a reader may carry `began` over to the second clause.
+fn check_order_of_clauses(words: [Word]) {
+  var follows_edge = false
+  for clause in words.split_where(word => word.keyword == :joining) {
+    if follows_edge and clause.all(word => word.could_follow_edge()) {
+      quoted = clause.map(word => word.text).join(" ")
+      advice = "repeat `began` or `ended`, or put the plain clause first"
+      fail Unreadable {
+        reason: "`{quoted}` may be about the whole event or just one end, so {advice}",
+      }
+    }
+
+    follows_edge = clause[0].keyword is some(:edge(_))
+  }
+}
+
+fn Word.could_follow_edge(self) -> Bool {
+  @keyword is none | some(:choosing | :relation(:before | :after | :during))
 }
 
 spec fn Word.is_name(self, name: Str) -> Bool { @keyword is none and unicode.trim(@text) == name }

@@ -82,7 +82,7 @@ pub data Line { number: Int, draft: Draft }
 pub data BadLine {
   number: Int,
   reason: Text,
-  may_be_saved: Bool = false,  // Its only fault is a name that a new statement can't have.
+  may_be_saved: Bool = false,  // It could be read if a world had it already.
 }
 
 // Its stories are those that it has a title or a statement of, once each.
