@@ -252,6 +252,24 @@ test "a clause that began or ended could carry over to is refused" with scenario
   })
 }
 
+fn unpaired(title: Str) -> Text { "the brackets in the title `{title}` don't pair up" }
+
+test "a statement doesn't vanish into a title" with scenarios {
+  with_tool(() => {
+    write_file(
+      "b.tale",
+      "[Salt] siege before reign # see [Song]\nx before y\n[Song]\nreign before siege\n",
+    )
+    expect run_leaving_world("import b.tale")
+      == trouble("b.tale:1: {unpaired("Salt] siege before reign # see [Song")}")
+
+    write_file("c.tale", "[Salt]\na before b\n[1] b before a [sic]\nc before d\n")
+    expect run_leaving_world("{each("check", "import", "revise")} c.tale")
+      == trouble("c.tale:3: {unpaired("1] b before a [sic")}")
+    expect run_leaving_world("add 'Book [2' 'siege before reign'") == trouble(unpaired("Book [2"))
+  })
+}
+
 test "a comment doesn't swallow the statements after a line break of another kind" with scenarios {
   with_tool(() => {
     write_file("pasted", "siege before exile  # so they say\u{2028}exile before siege\n")
