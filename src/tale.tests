@@ -72,6 +72,39 @@ test "a comment after any line changes nothing" (lines: List<(Sample, List<Piece
   expect drafts_in(commented.join("\n")) == drafts_in(lines.map(line => line.0.line).join("\n"))
 }
 
+fn pairs_up(text: Str) -> Bool {
+  var brackets = text.bytes.filter(byte => byte is '[' | ']')
+  while brackets.contains("[]") { brackets = brackets.replace("[]", "") }
+  brackets.is_empty()
+}
+
+fn stories_in(text: Str, path: Str = "x") -> List<Text>? {
+  tale = parse(text, path) catch _ { return none }
+  tale.stories.map(story => copy story)
+}
+
+test "a title ends at the ] that closes its [, and only a comment may follow" (
+  inside: [Piece; 3],
+  beyond: [Piece; 3],
+) {
+  rest = "a{text_of(inside)}]{text_of(beyond)}{each("", "]")}"
+  var expected: List<Text>? = none
+  for at, byte in rest.bytes {
+    if byte != ']' or not pairs_up(rest[..at]) { continue }
+    if rest[at + 1..].cut('#').0.is_blank() { expected = [rest[..at].trim()] }
+  }
+
+  expect stories_in("[{rest}") == expected
+}
+
+test "a title that's given alone, or taken from a path, is accepted just if its brackets pair up" (
+  pieces: [Piece; 5],
+) {
+  story = "a{text_of(pieces)}a"
+  expect (stories_in("a before b", path: story) == [story]) == pairs_up(story)
+  expect ((Draft(story, "a before b").story == story) catch _ { false }) == pairs_up(story)
+}
+
 test "any title that's accepted can be written in a tale file" (pieces: [Piece; 7]) {
   story = text_of(pieces)
   draft = Draft(story, "a before b") catch _ {
