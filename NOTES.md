@@ -1,7 +1,7 @@
 # Notes
 
 ## Open questions
-None.
+- **Should `check` accept a saved title whose brackets don't pair up?** Such a title is to work wherever it did, and `check` did take it. But `check` has no world to find it in, so it refuses it, as it does a saved statement that a new one can't copy. `import --dry-run` accepts it.
 
 ## Rules that must always hold
 1. A relation is ruled out only when the statements, as they're now read, exclude it, whichever version saved the world.
@@ -31,7 +31,7 @@ None.
 - `import` and `check` take statements in order, and go on after one is rejected. But if any line can't be read, nothing is imported.
 - A tale file's lines end with LF or CR LF. Another kind of line break within a line is refused, even in a comment.
 - In a tale file, statements above the first title belong to a story that's named by the file's path, as it's typed.
-- A title may have `#` and brackets in it, so a comment after one begins only where its brackets are all closed. A title that would be cut short by that, such as `Book] #2`, is refused.
+- A title may have `#` and brackets in it, so a comment after one begins only where its brackets are all closed. A title that would be cut short by that, such as `Book] #2`, is refused even if the world has it.
 - A statement that the same story has already made, in the same words, is skipped. So a tale can be imported again, though only `revise` retracts the lines that it has lost.
 - `revise` takes all that its files have under one title as that story's draft. Titles match exactly. A repeated line counts once, where it first stands, even if it's rejected.
 - `revise` makes every named story's retractions first, and then tries the new lines in the files' order. It goes on after a rejection, and never cites a statement that the drafts drop against a new line.

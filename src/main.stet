@@ -139,10 +139,14 @@ fn change_by_tales<E>(
   change_world(path, adding, (edit opened) => apply(edit opened, submissions))
 }
 
-fn add_to_world(path: Path, submissions: Submissions, adding: Adding) -> Report {
+fn add_to_world(path: Path, story: Str, text: Str, adding: Adding) -> Report {
   claim if adding.dry_run { store.change never called }
 
+  // If only the world can excuse the title, it's read again under the lock.
+  as_new = some(Draft(story, text)) catch sentence.Unreadable { may_be_saved: true, .. } { none }
   change_world(path, adding, (edit opened) => {
+    draft = as_new else Draft(story, text, SavedLines(opened.statements()))
+    submissions = Submissions { drafts: [draft], places: [:command_line] }
     report.submit(edit opened.world(), submissions, will_save: not adding.dry_run)
   })
 }
@@ -186,13 +190,7 @@ fn retract_from_world(path: Path, numbers: [Int]) -> Report {
 fn run(options: Options) -> Report {
   path: Path = options.world?.path() else "world.tales"
   match options.command {
-    :add(story, text, adding) => {
-      add_to_world(
-        path,
-        Submissions { drafts: [Draft(story, text)], places: [:command_line] },
-        adding,
-      )
-    }
+    :add(story, text, adding) => add_to_world(path, story, text, adding)
     :import_tales(files, adding) => import_to_world(path, Tales.read(files), adding)
     :revise(files, adding) => revise_world(path, Tales.read(files, may_be_blank: false), adding)
     :replace(number, text, adding) => replace_in_world(path, number, Correction(text), adding)

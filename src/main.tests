@@ -581,6 +581,56 @@ test "a saved statement that a new one can't copy keeps its meaning, and its pla
   })
 }
 
+test "a saved title needn't pair its brackets, for as long as it has a statement" with scenarios {
+  with_tool(() => {
+    write_file("world.tales", lenient)
+    (title, number) = each(("Salt] siege before reign # see [Song", 3), ("Book [2", 4))
+    write_file("t", "[{title}]\na before b\nb before c")
+    expect run_leaving_world("add -n '{title}' 'a before b'").exit_code == 0
+    expect run_command("add ' {title}' 'a before b'").stdout.starts_with("1 statement added as #7.")
+    expect run_command("import t").stdout.starts_with("1 statement added as #8, 1 already there.")
+    expect run_command("replace {number} 'c before d'").stdout.contains("#9  [{title}] c before d")
+    expect run_command("revise t").stdout.contains("2 kept, 1 retracted, 0 added")
+    expect run_command("check t") == trouble("t:1: {unpaired(title)}")
+    expect run_leaving_world("add 'Book [3' 'a before b'") == trouble(unpaired("Book [3"))
+
+    write_file("withdrawn", "[{title}]")
+    expect run_command("revise withdrawn").stdout.contains("0 kept, 2 retracted, 0 added")
+    expect run_leaving_world("add '{title}' 'a before b'") == trouble(unpaired(title))
+    expect run_leaving_world("import t") == trouble("t:1: {unpaired(title)}")
+  })
+}
+
+test "a path's brackets have to pair up only if it names a new story" with scenarios {
+  with_tool(() => {
+    write_file("world.tales", lenient)
+    for name in ["a[1.tale", "a[2.tale"] { write_file(name, "# Notes\np before q\nq before r") }
+    command = each("import", "revise")
+    expect run_leaving_world("{command} 'a[2.tale'")
+      == trouble("a[2.tale:2: {unpaired("a[2.tale")}")
+    expect run_command("{command} 'a[1.tale'").exit_code == 0
+    write_file("a[2.tale", "[Salt]\np before q")
+    expect run_command("{command} 'a[2.tale'").exit_code == 0
+  })
+}
+
+test "a listing with statements and titles that new ones can't copy revises nothing"
+    with scenarios {
+  with_tool(() => {
+    write_file("world.tales", lenient)
+    write_file("listing", run_command("list").stdout)
+    expect run_leaving_world("revise listing").stdout
+      == "5 stories revised: 6 kept, 0 retracted, 0 added.\n" + caveat
+  })
+}
+
+test "a saved title that's withdrawn during an add doesn't come back as a new one" with scenarios {
+  with_tool(() => {
+    write_file("world.tales", lenient)
+    check_concurrent("add 'Book [2' 'a before b'", "retract 4", reads: ["list"])
+  })
+}
+
 // The second version saved this too.
 const conflicted: [u8] = embed "earlier/conflicted.tales"
 

@@ -13,7 +13,10 @@ import ./relations { Edge, Mask, Relation, Span, has, nothing, ordered, relation
 pub data Clause { allowed: Mask, object: Str } where allowed != nothing
 pub data Sentence { subject: Str, clauses: List<Clause> } where clauses.size > 0
 
-pub data Unreadable { reason: Text }
+pub data Unreadable {
+  reason: Text,
+  may_be_saved: Bool = false,  // It could be read if a world had it already.
+}
 
 // A word in quotes is always a name, and so has no keyword.
 data Word { text: Str, is_quoted: Bool, keyword: Keyword? }

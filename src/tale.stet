@@ -9,8 +9,10 @@ import ./sentence { Sentence, Unreadable }
 // A statement that has been read, but that no world has accepted yet.
 pub type Draft { pub readonly story: Str, pub readonly text: Str, pub readonly sentence: Sentence }
 
-pub fn Draft.new(story: Str, text: Str) -> Draft {
-  Draft { story: title(story), text: trim(text), sentence: sentence.parse(trim(text)) }
+pub fn Draft.new(story: Str, text: Str, saved: SavedLines = SavedLines([])) -> Draft {
+  from story, text
+
+  Draft { story: title(story, saved), text: trim(text), sentence: sentence.parse(trim(text)) }
 }
 
 // A statement that a world has accepted before keeps its very words, as its facts depend on them.
@@ -36,13 +38,33 @@ fn trim(text: Str) -> Str {
   unicode.trim_where(text, c => c.is_space() or c == '\u{feff}')
 }
 
-fn title(story: Str) -> Str {
+fn title(story: Str, saved: SavedLines) -> Str {
+  from story
+
   trimmed = printable(trim(story))
   if end_of_title("{trimmed}]") != trimmed.size {
     fail Unreadable { reason: "a story's title can't have a stray ] and then #" }
   }
 
+  // Otherwise a line such as `[1] b before a [sic]` would be a title.
+  if not has_paired_brackets(trimmed) and not saved.stories.has(trimmed) {
+    fail Unreadable {
+      reason: "the brackets in the title `{trimmed}` don't pair up",
+      may_be_saved: true,
+    }
+  }
+
   trimmed
+}
+
+fn has_paired_brackets(text: Str) -> Bool {
+  var depth = 0
+  for byte in text.bytes {
+    depth += Int(byte == '[') - Int(byte == ']')
+    if depth < 0 { return false }
+  }
+
+  depth == 0
 }
 
 // Returns the position of the ] that ends a title, given what follows its [. A title may have # and
@@ -69,10 +91,13 @@ fn printable(story: Str) -> Str {
 }
 
 // The story and the words of each of a world's statements.
-pub type SavedLines { all: Set<(Text, Text)> }
+pub type SavedLines { all: Set<(Text, Text)>, stories: Set<Text> }
 
 pub fn SavedLines.new(statements: [Statement]) -> SavedLines {
-  SavedLines { all: Set.of(statements.map(statement => (statement.story, statement.text))) }
+  SavedLines {
+    all: Set.of(statements.map(statement => (statement.story, statement.text))),
+    stories: Set.of(statements.map(statement => statement.story)),
+  }
 }
 
 fn SavedLines.has(self, draft: Draft) -> Bool { @all.has((draft.story, draft.text)) }
@@ -89,7 +114,7 @@ pub data BadLine {
 pub data Tale { stories: List<Str>, lines: List<Line> }
 
 // Statements that come before any title belong to `default_story`. A line isn't new if it's one of
-// the `saved` statements, in the same story and word for word.
+// the `saved` statements, in the same story and word for word. Nor is a title that one of them has.
 pub fn parse(text: Str, default_story: Str, saved: SavedLines = SavedLines([])) -> Tale {
   var story = default_story, stories = Set<Str>(), lines = List<Line>()
   for index, untrimmed in text.lines() {
@@ -106,14 +131,14 @@ pub fn parse(text: Str, default_story: Str, saved: SavedLines = SavedLines([])) 
           reason: "a title's line has to end with ], or with ] and a comment",
         }
 
-        story = title(rest[..end])
+        story = title(rest[..end], saved)
         stories.add(story)
       } else if not without_comment(line).is_empty() {
         lines.push(Line.read(number, story, without_comment(line), saved))
-        if stories.is_empty() { stories.add(title(default_story)) }
+        if stories.is_empty() { stories.add(title(default_story, saved)) }
       }
     } catch Unreadable(e) {
-      fail BadLine { number, reason: e.reason }
+      fail BadLine { number, reason: e.reason, may_be_saved: e.may_be_saved }
     }
   }
 
@@ -121,12 +146,9 @@ pub fn parse(text: Str, default_story: Str, saved: SavedLines = SavedLines([])) 
 }
 
 fn Line.read(number: Int, story: Str, text: Str, saved: SavedLines) -> Line {
-  draft = Draft.new(story, text) catch e {
-    as_saved = Draft.as_saved(title(story), trim(text)) catch _ { fail e }
-    if not saved.has(as_saved) {
-      fail BadLine { number, reason: e.reason, may_be_saved: true }
-    }
-
+  draft = Draft.new(story, text, saved) catch e {
+    as_saved = Draft.as_saved(title(story, saved), trim(text)) catch _ { fail e }
+    if not saved.has(as_saved) { fail Unreadable { ..e, may_be_saved: true } }
     as_saved
   }
 

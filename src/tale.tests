@@ -107,12 +107,21 @@ test "a title that's given alone, or taken from a path, is accepted just if its 
 
 test "any title that's accepted can be written in a tale file" (pieces: [Piece; 7]) {
   story = text_of(pieces)
-  draft = Draft(story, "a before b") catch _ {
-    expect story.is_blank() or (story.has(']') and story.has('#'))
+  is_saved = each(false, true)
+  saved = SavedLines(
+    if is_saved {
+      [Statement { number: 1, story: story.trim(), text: "c meets d" }]
+    } else {
+      []
+    }
+  )
+  draft = Draft(story, "a before b", saved) catch _ {
+    expect story.is_blank()
+      or if is_saved { story.has(']') and story.has('#') } else { not pairs_up(story) }
     return
   }
 
-  expect parse("[{draft.story}]\na before b", "x").lines == [Line { number: 2, draft }]
+  expect parse("[{draft.story}]\na before b", "x", saved).lines == [Line { number: 2, draft }]
 }
 
 test "no statement is lost, whatever ends the lines" (lines: [(Sample, Bool); 4]) {
