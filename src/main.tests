@@ -270,6 +270,24 @@ test "a statement doesn't vanish into a title" with scenarios {
   })
 }
 
+test "a pasted space hides no contradiction" with scenarios {
+  with_tool(() => {
+    (space, code) =
+      each(("\u{a0}", "00A0"), ("\u{2009}", "2009"), ("\u{202f}", "202F"), ("\u{3000}", "3000"))
+    message = "the name `reign{space}began` has a space (U+{code}) in it, "
+      + "so type a plain space, or put the name in straight double quotes"
+    text = "siege began after reign{space}began"
+    write_file("a.tale", "[Salt]\n{text}\n[Song]\nsiege before reign\n")
+    for command in ["check", "import", "revise"] {
+      expect run_leaving_world("{command} a.tale") == trouble("a.tale:2: {message}")
+    }
+
+    for command in ["add Salt", "replace 1"] {
+      expect run_leaving_world("{command} '{text}'") == trouble(message)
+    }
+  })
+}
+
 test "a comment doesn't swallow the statements after a line break of another kind" with scenarios {
   with_tool(() => {
     write_file("pasted", "siege before exile  # so they say\u{2028}exile before siege\n")
