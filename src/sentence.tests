@@ -146,6 +146,28 @@ test "a name with a mark is read if it's in straight quotes, or was saved" {
   expect parse(each("{name} before b", "b before {name}")) fails Unreadable { .. }
 }
 
+fn all_spaces() -> List<Char> {
+  List
+    .filled_by(0x10000, code => u32(code))
+    .filter_map(code => Char.of(code))
+    .filter(c => c.is_space())
+}
+
+const spaces = all_spaces()
+
+fn seen_in(text: Str) -> (List<Text>, List<Mask>) {
+  parsed = parse(text)
+  (names_in(parsed).map(name => naming.key_for(name)), parsed.clauses.map(clause => clause.allowed))
+}
+
+test "whatever space is between two words, a statement is refused or means what it seems to" {
+  words = "a began after b ended and meets or before c and ended when d began".words().list()
+  at = each(1..words.size)
+  gap = each("", " ", "\u{200b}") + "{each(spaces)}" + each("", " ", "\u{ad}")
+  seen = seen_in(words[..at].join(" ") + gap + words[at..].join(" ")) catch _ { return }
+  expect seen == seen_in(words.join(" "))
+}
+
 test "other punctuation needs no quotes" {
   name = each("St.Ives", "1,000", ".a", "a:b", "a!", "a?", "kings’", "‘a’", "(a)", "a…")
   expect names_in(parse("{name} before {name}")) == [name, name]
