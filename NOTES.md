@@ -24,7 +24,7 @@
 - `began after X` and `ended after X` mean after X ended. `began before X` means before X began.
 - Wherever names are matched, case doesn't count, ‘ and ’ count as ', and U+00AD, U+200B, U+2060 and U+FEFF are ignored. Then a run of white space counts as one space, or as none at either end. A new name with nothing left is refused as blank, and saved ones are all one event. Statements are listed and cited word for word.
 - A name needs quotes if it's a keyword, or has a space, `#` or `[` in it. It can't contain a straight double quote.
-- In a new statement, a name that's not in straight double quotes can't end with a comma, full stop, semicolon or colon, even before characters that are ignored, or contain “ or ”.
+- In a new statement, a name that's not in straight double quotes can't end with a comma, full stop, semicolon or colon, even before characters that are ignored, or contain “ or ”. Nor can it have white space inside it. A space with only ignored characters beyond it is at the name's end.
 - Saved statements keep the names and the order of clauses that a new one can't have, and `ask` finds those names. A tale's line isn't new if its story has it in the world, word for word, so `import` skips it and `revise` keeps it. `check` has no world, and refuses it. `add` and `replace` refuse it even if the story has it.
 - A byte-order mark at either end of a line, a statement or a title is ignored, so tale files can be joined.
 - An event exists while some statement names it. Asking about any other is an error.

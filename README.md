@@ -70,7 +70,7 @@ The new words go to the same story, and aren't checked against those that they c
 `tales list` prints the world as a tale file, with each statement's number. `add`, `import`, `revise` and `replace` take `--dry-run`. The exit code is 1 if a statement was rejected, 2 if the command couldn't be carried out, and 3 if its output was lost.
 
 ## Writing statements
-A statement is an event's name, and then clauses about it that are joined by `and`. A name is one word, or anything in straight double quotes. It needs those quotes to end with a comma, full stop, semicolon or colon, as in `"Aldric Jr."`, or to contain “ or ”. So don't punctuate a statement as you would a sentence.
+A statement is an event's name, and then clauses about it that are joined by `and`. A name is one word, or anything in straight double quotes. It needs those quotes to end with a comma, full stop, semicolon or colon, as in `"Aldric Jr."`, or to contain “ or ”. So don't punctuate a statement as you would a sentence. Words are separated by plain spaces or tabs. A name with any other space inside it, such as a pasted no-break space, is refused unless it's in those quotes, and the message gives the character's code.
 
 Names are matched whatever their case and spacing. ‘ and ’ count as ', and soft hyphens, zero-width spaces, word joiners and byte-order marks are ignored.
 
@@ -92,7 +92,7 @@ Give every story a title. One without is named by its file's path as you type it
 ## Worlds that an earlier version saved
 They keep every statement's number, story and words, and answer by today's rules. Until such a world next changes, each command but `list` narrows it afresh, which takes about as long as importing it. After that, earlier versions can't read it.
 
-A saved statement may have a name like `exile.`, which a new one can't. Or it may be like `siege began after plague and before exile`, which still means that the whole siege was before the exile. If its author meant only the beginning, correct it with `replace`. If a story's tale has such a saved line word for word, `import` skips it and `revise` keeps it. `check` has no world, and refuses it. `add` and `replace` refuse it too.
+A saved statement may have a name that a new one can't, such as `exile.`, or one with a no-break space and no quotes. Or it may be like `siege began after plague and before exile`, which still means that the whole siege was before the exile. If its author meant only the beginning, correct it with `replace`. If a story's tale has such a saved line word for word, `import` skips it and `revise` keeps it. `check` has no world, and refuses it. `add` and `replace` refuse it too.
 
 A title whose brackets don't pair up still works in `add`, `import`, `revise` and `replace`, for as long as the world has a statement from it. `check` refuses it.
 

@@ -573,8 +573,9 @@ test "a saved line that's retracted during an import doesn't come back as a new 
 // A build of the third version saved this, before some of its statements and titles were refused.
 const lenient: [u8] = embed "earlier/lenient.tales"
 
-table Refused  | number: Int | text: Str                                   | pair: Str     | way: Str {
-  two_readings | 1           | "siege began after plague and before exile" | "siege exile" | "before"
+table Refused  | number: Int | text: Str                                   | pair: Str             | way: Str {
+  two_readings | 1           | "siege began after plague and before exile" | "siege exile"         | "before"
+  pasted_space | 2           | "flood began after reign\u{a0}began"        | "flood 'reign began'" | "after"
 }
 
 test "a saved statement that a new one can't copy keeps its meaning, and its place in its tale"

@@ -8,7 +8,7 @@ pub fn key_for(name: Str) -> Text { unicode.name_key(as_seen(name)) }
 pub fn as_seen(name: Str) -> Text {
   var seen = "", has_gap = false
   for c in name.chars {
-    if c is '\u{ad}' | '\u{200b}' | '\u{2060}' | '\u{feff}' { continue }
+    if is_ignored(c) { continue }
     if c.is_space() {
       has_gap = not seen.is_empty()
       continue
@@ -20,4 +20,11 @@ pub fn as_seen(name: Str) -> Text {
   }
 
   seen
+}
+
+fn is_ignored(c: Char) -> Bool { c is '\u{ad}' | '\u{200b}' | '\u{2060}' | '\u{feff}' }
+
+// Returns the first white space that has something to see on each side of it.
+pub fn space_inside(name: Str) -> Char? {
+  unicode.trim_where(name, c => c.is_space() or is_ignored(c)).chars.first_where(c => c.is_space())
 }

@@ -306,6 +306,13 @@ fn Word.check_as_new_name(self) {
   last = seen.bytes.last() else fail Unreadable { reason: "an event's name can't be blank" }
   if @is_quoted { return }
 
+  // Such a space looks like one between words, and may have joined `began` or `ended` to the name.
+  if naming.space_inside(@text) is some(space) {
+    code = Int(space).hex(4).upper_ascii()
+    advice = "type a plain space, or put the name in straight double quotes"
+    fail Unreadable { reason: "the name `{@text}` has a space (U+{code}) in it, so {advice}" }
+  }
+
   // Such a mark is more likely the sentence's than the name's, and would make a stray event.
   if seen.contains("“") or seen.contains("”") { fail @stray_mark("has a curly quote in it") }
   if last is ',' | '.' | ';' | ':' { fail @stray_mark("ends with punctuation") }

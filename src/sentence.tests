@@ -168,6 +168,22 @@ test "whatever space is between two words, a statement is refused or means what 
   expect seen == seen_in(words.join(" "))
 }
 
+test "an unusual space may be at a name's end, in straight quotes, or in a saved name" {
+  space = each(spaces.filter(c => c != ' ' and not c.is_unsafe_to_print()))
+  end = each("{space}", "{space}\u{200b}", "\u{ad}{space}")
+  expect seen_in("{end}a{end} before {end}b{end}") == seen_in("a before b")
+
+  name = "a{space}b"
+  expect names_in(parse("\"{name}\" before \"{name}\"")) == [name, name]
+  expect names_in(parse("{name} before {name}", is_saved: true)) == [name, name]
+  expect not is_readable("{name} before c") and not is_readable("c before {name}")
+}
+
+test "the space that's named is the one inside the name" {
+  reason = (copy parse("\u{a0}\u{200b}\u{2009}a\u{202f}b before c").subject) catch e { e.reason }
+  expect reason.contains("(U+202F)")
+}
+
 test "other punctuation needs no quotes" {
   name = each("St.Ives", "1,000", ".a", "a:b", "a!", "a?", "kings’", "‘a’", "(a)", "a…")
   expect names_in(parse("{name} before {name}")) == [name, name]
