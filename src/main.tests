@@ -993,6 +993,31 @@ test "a story with no title can be revised, and each line of events names ten" w
   })
 }
 
+// These are соль.tale and река.tale in Windows-1251.
+fn salt_path() -> Text { system.decode_file_name([0xf1, 0xee, 0xeb, 0xfc]) + ".tale" }
+fn river_path() -> Text { system.decode_file_name([0xf0, 0xe5, 0xea, 0xe0]) + ".tale" }
+
+const needs_title = "put a [Title] above this statement, as a path can't name a story "
+  + "if it isn't UTF-8, has control characters, or begins or ends with a space"
+
+test "untitled tales whose paths aren't UTF-8 aren't taken for one story" with scenarios {
+  with_tool(() => {
+    write_file(salt_path(), "siege before reign")
+    write_file(river_path(), "# Notes\nflood before exile\n[Song]")
+    for command in ["import", "revise", "check"] {
+      expect run_command("{command} {salt_path()}") == trouble("����.tale:1: {needs_title}")
+      expect run_command("{command} {river_path()}") == trouble("����.tale:2: {needs_title}")
+    }
+
+    expect read_file_bytes("world.tales") is none
+    write_file(salt_path(), "[Salt]\nsiege before reign")
+    write_file(river_path(), "# Notes\n[River]\nflood before exile")
+    expect run_command("import {salt_path()} {river_path()}").exit_code == 0
+    expect run_leaving_world("revise {river_path()}").stdout
+      == "1 story revised: 1 kept, 0 retracted, 0 added.\n" + caveat
+  })
+}
+
 test "an earlier version's world is converted by a revision only if that changes it"
     with scenarios {
   with_tool(() => {
