@@ -1018,6 +1018,41 @@ test "untitled tales whose paths aren't UTF-8 aren't taken for one story" with s
   })
 }
 
+// What printing, trimming or matching names might lose from a path.
+fn odd_pieces() -> List<Text> {
+  pieces: List<Text> = [
+    "",
+    " ",
+    "\u{a0}",
+    "\u{feff}",
+    "\u{200b}",
+    "\t",
+    "\u{1b}",
+    "\u{200e}",
+    "\u{fffd}",
+    "é",
+    "É",
+    "e\u{301}",
+  ]
+  pieces + [system.decode_file_name([0xe8]), system.decode_file_name([0xe9])]
+}
+
+test "whatever the paths of untitled tales, revising one leaves the others alone" with scenarios {
+  with_tool(() => {
+    (start, end) = each(("", "ab"), ("a", "b"), ("ab", ""))
+    paths = odd_pieces().map(piece => start + piece + end)
+    for at, path in paths {
+      write_file(path, "e{at} before exile")
+      exit_code = run_command("import '{path}'").exit_code
+      is_listed = run_command("list").stdout.contains("[{path}]\ne{at} before exile")
+      expect exit_code == if is_listed { 0 } else { 2 }
+    }
+
+    for path in paths { _ = run_leaving_world("revise '{path}'") }
+    expect run_command("list").stdout.contains("[{start}é{end}]")
+  })
+}
+
 test "an earlier version's world is converted by a revision only if that changes it"
     with scenarios {
   with_tool(() => {
