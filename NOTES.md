@@ -2,6 +2,7 @@
 
 ## Open questions
 - **Should `check` accept a saved title whose brackets don't pair up?** Such a title is to work wherever it did, and `check` did take it. But `check` has no world to find it in, so it refuses it, as it does a saved statement that a new one can't copy. `import --dry-run` accepts it.
+- **May an untitled tale also be refused if its path has control characters, or a space at one end?** The owner named only paths that aren't UTF-8. But a title can't hold these either, so two such files would be one story, and revising one would break rule 13. They're refused in the same way.
 
 ## Rules that must always hold
 1. A relation is ruled out only when the statements, as they're now read, exclude it, whichever version saved the world.
@@ -16,6 +17,7 @@
 10. Every statement that a revision doesn't drop keeps its number, story and words.
 11. After a revision or a replacement, just those relations are ruled out that would be in a new world with the same statements.
 12. A replacement's new statement belongs to the old one's story, and every other statement keeps its number, story and words.
+13. Revising a story leaves every other story alone.
 
 ## Other rules
 - Every event has a length, so it can't begin and end at the same moment.
@@ -30,7 +32,7 @@
 - An event exists while some statement names it. Asking about any other is an error.
 - `import` and `check` take statements in order, and go on after one is rejected. But if any line can't be read, nothing is imported.
 - A tale file's lines end with LF or CR LF. Another kind of line break within a line is refused, even in a comment.
-- In a tale file, statements above the first title belong to a story that's named by the file's path, as it's typed.
+- In a tale file, statements above the first title belong to a story that's named by the file's path, exactly as it's typed. A path that really contains U+FFFD will do.
 - A title may have `#` and brackets in it, so a comment after one begins only where its brackets are all closed. A title that would be cut short by that, such as `Book] #2`, is refused even if the world has it.
 - A statement that the same story has already made, in the same words, is skipped. So a tale can be imported again, though only `revise` retracts the lines that it has lost.
 - `revise` takes all that its files have under one title as that story's draft. Titles match exactly. A repeated line counts once, where it first stands, even if it's rejected.

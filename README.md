@@ -87,7 +87,7 @@ Names are matched whatever their case and spacing. ‘ and ’ count as ', and s
 
 A tale file has a statement on each line, under its story's `[Title]`. `#` begins a comment. A title may have brackets of its own, as in `[Book [2] #3]`, but they have to pair up: each `]` closes an earlier `[`, and none stays open. That goes for a title that's given to `add`, or taken from a path, too.
 
-Give every story a title. One without is named by its file's path as you type it, so importing `salt.tale` and then `./salt.tale` adds its statements twice.
+Give every story a title. One without is named by its file's path as you type it, so importing `salt.tale` and then `./salt.tale` adds its statements twice. A statement above the first title is refused if the path isn't UTF-8, has control characters, or begins or ends with a space.
 
 ## Worlds that an earlier version saved
 They keep every statement's number, story and words, and answer by today's rules. Until such a world next changes, each command but `list` narrows it afresh, which takes about as long as importing it. After that, earlier versions can't read it.
@@ -95,6 +95,8 @@ They keep every statement's number, story and words, and answer by today's rules
 A saved statement may have a name that a new one can't, such as `exile.`, or one with a no-break space and no quotes. Or it may be like `siege began after plague and before exile`, which still means that the whole siege was before the exile. If its author meant only the beginning, correct it with `replace`. If a story's tale has such a saved line word for word, `import` skips it and `revise` keeps it. `check` has no world, and refuses it. `add` and `replace` refuse it too.
 
 A title whose brackets don't pair up still works in `add`, `import`, `revise` and `replace`, for as long as the world has a statement from it. `check` refuses it.
+
+A story that was saved from a path that's now refused keeps its title, such as `����.tale`. To revise it, give the file that title as `list` prints it. Look at the listing first, since several files may have gone into that one story.
 
 Names that were separate events may now be one, and that can make a world's statements conflict. None is dropped. `list` works, and so does a `retract`, `revise` or `replace` whose retractions leave no conflict. Any other command exits 2, changes nothing, and cites the conflicts with their statements' numbers.
 

@@ -51,7 +51,7 @@ data Trouble {
   may_be_saved: Bool = false,  // It's with a line that could be read if a world had it already.
 }
 
-// The names and texts of tale files, as far as one that couldn't be read.
+// The paths and texts of tale files, as far as one that couldn't be read.
 data Tales {
   files: List<(Text, Text)> = [],
   failure: io.Error? = none,
@@ -62,7 +62,7 @@ fn Tales.read(files: [cli.File], may_be_blank: Bool = true) -> Tales {
   var tales = Tales { may_be_blank }
   for file in files {
     text = io.read_text(file.path()) catch e { return Tales { ..tales, failure: e } }
-    tales.files.push((printf.replace_control_chars(file.text()), text))
+    tales.files.push((file.text(), text))
   }
 
   tales
@@ -71,8 +71,9 @@ fn Tales.read(files: [cli.File], may_be_blank: Bool = true) -> Tales {
 // Fails with the first thing that's wrong.
 fn Tales.submissions(self, saved: SavedLines = SavedLines([])) -> Submissions {
   var all = Submissions {}
-  for (name, text) in @files {
-    tale.Tale { stories, lines } = tale.parse(text, name, saved) catch tale.BadLine(line) {
+  for (path, text) in @files {
+    name = printf.replace_control_chars(path)
+    tale.Tale { stories, lines } = tale.parse(text, path, saved) catch tale.BadLine(line) {
       fail Trouble {
         message: "{name}:{line.number}: {line.reason}",
         may_be_saved: line.may_be_saved,
@@ -85,7 +86,7 @@ fn Tales.submissions(self, saved: SavedLines = SavedLines([])) -> Submissions {
 
     all.stories.extend(stories)
     for line in take lines {
-      all.places.push(:line(name, line.number))
+      all.places.push(:line(path, line.number))
       all.drafts.push(take line.draft)
     }
   }

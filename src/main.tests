@@ -1018,6 +1018,25 @@ test "untitled tales whose paths aren't UTF-8 aren't taken for one story" with s
   })
 }
 
+test "a story that was saved from a path that isn't UTF-8 needs its title" with scenarios {
+  with_tool(() => {
+    write_file("world.tales", lenient)
+    command = "{each("import", "revise")} {salt_path()}"
+    write_file(salt_path(), "siege before reign")
+    expect run_leaving_world(command) == trouble("����.tale:1: {needs_title}")
+    write_file(salt_path(), "[����.tale]\nsiege before reign")
+    expect run_leaving_world(command).exit_code == 0
+  })
+}
+
+test "a path is made safe to print where it's cited" with scenarios {
+  with_tool(() => {
+    path = each(salt_path(), "\u{1b}\u{1b}\t\u{202e}.tale")
+    write_file(path, "[Salt]\na before a")
+    expect run_command("check '{path}'").stdout.contains("\n  ����.tale:2  [Salt] a before a\n")
+  })
+}
+
 // What printing, trimming or matching names might lose from a path.
 fn odd_pieces() -> List<Text> {
   pieces: List<Text> = [

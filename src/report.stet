@@ -1,4 +1,5 @@
 // Puts statements to a world, and words what comes of it.
+import printf
 import ./entry { Statement }
 import ./relations { Relation, has }
 import ./replacement { Replacement }
@@ -15,7 +16,7 @@ const may_be_impossible = "What isn't ruled out may still be impossible.\n"
 pub type Place = command_line | line(file: Str, number: Int)
 
 fn Place.text(self) -> Text {
-  if self is :line(file, number) { "{file}:{number}" } else { "new" }
+  if self is :line(file, number) { "{printf.replace_control_chars(file)}:{number}" } else { "new" }
 }
 
 // Each draft has a place. The stories are those that tale files name, even with no statements.

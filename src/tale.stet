@@ -57,6 +57,22 @@ fn title(story: Str, saved: SavedLines) -> Str {
   trimmed
 }
 
+// If a path were altered to make a title, two files could be taken for one story.
+fn title_from_path(path: Str, saved: SavedLines) -> Str {
+  from path
+  claim if succeeds { result == path }
+
+  // The bytes that aren't UTF-8 are among the characters that are unsafe to print.
+  if path.chars.any(c => c.is_unsafe_to_print()) or trim(path) != path {
+    fail Unreadable {
+      reason: "put a [Title] above this statement, as a path can't name a story "
+        + "if it isn't UTF-8, has control characters, or begins or ends with a space",
+    }
+  }
+
+  title(path, saved)
+}
+
 fn has_paired_brackets(text: Str) -> Bool {
   var depth = 0
   for byte in text.bytes {
@@ -113,10 +129,11 @@ pub data BadLine {
 // Its stories are those that it has a title or a statement of, once each.
 pub data Tale { stories: List<Str>, lines: List<Line> }
 
-// Statements that come before any title belong to `default_story`. A line isn't new if it's one of
-// the `saved` statements, in the same story and word for word. Nor is a title that one of them has.
-pub fn parse(text: Str, default_story: Str, saved: SavedLines = SavedLines([])) -> Tale {
-  var story = default_story, stories = Set<Str>(), lines = List<Line>()
+// Statements that come before any title belong to a story that's named by the file's `path`. A line
+// isn't new if it's one of the `saved` statements, in the same story and word for word. Nor is a
+// title that one of them has.
+pub fn parse(text: Str, path: Str, saved: SavedLines = SavedLines([])) -> Tale {
+  var story = path, stories = Set<Str>(), lines = List<Line>()
   for index, untrimmed in text.lines() {
     number = index + 1
     line = trim(untrimmed)
@@ -134,8 +151,8 @@ pub fn parse(text: Str, default_story: Str, saved: SavedLines = SavedLines([])) 
         story = title(rest[..end], saved)
         stories.add(story)
       } else if not without_comment(line).is_empty() {
+        if stories.is_empty() { stories.add(title_from_path(path, saved)) }
         lines.push(Line.read(number, story, without_comment(line), saved))
-        if stories.is_empty() { stories.add(title(default_story, saved)) }
       }
     } catch Unreadable(e) {
       fail BadLine { number, reason: e.reason, may_be_saved: e.may_be_saved }
