@@ -37,6 +37,19 @@ cmp joined world.tales
 "$PROGRAM" retract 999 > out
 "$PROGRAM" ask e0 e999 | grep -q '13 of 13' || complain "the join wasn't retracted"
 
+# 99 statements about 992 events. The clauses about the war play no part in the contradiction.
+awk 'BEGIN {
+  print "[Kings]"
+  for (i = 0; i < 99; i++) {
+    printf "reign%d before reign%d", i, i + 1
+    for (j = 0; j < 9; j++) printf " and contains e%d.%d", i, j
+    print (i > 2 ? "" : " and before or " (i == 1 ? "after" : "during") " war")
+  }
+}' > kings.tale
+"$PROGRAM" -w kings import kings.tale > out
+timed_add kings 1 'reign99 before reign0'
+[ "$(grep -c '^  #' out)" = 99 ] || complain "the kings' loop should cite 99 statements"
+
 # 5,000 statements that are true of one history, so none may be rejected.
 awk 'BEGIN {
   srand(1)
