@@ -1,5 +1,6 @@
 // Shortens the list of statements that a contradiction cites. It comes to the same list as
 // model/conflict, but doesn't narrow facts that it can tell have no contradiction.
+import ./blocks
 import ./fact { Event, Fact, Inference }
 import ./ledger { Ledger }
 import ./narrower { Narrower }
@@ -127,11 +128,16 @@ fn trim(ledger: Ledger, proposed: [Fact], edit owners: List<Size>) -> Bool {
   owners.size < starts.size - 1
 }
 
+// Each fact has to allow something. This narrows only the blocks that it finds no timeline for.
 fn conflicts(event_count: Size, facts: [Fact]) -> Bool {
   if witness.is_found(event_count, facts) { return false }
-  var narrower = Narrower()
-  narrower.make_room(event_count)
-  not narrower.add(facts, 0)
+  blocks.among(event_count, facts).any(positions => {
+    (events, block) = renumber(positions.map(at => facts[at]))
+    if witness.is_found(events.size, block) { return false }
+    var narrower = Narrower()
+    narrower.make_room(events.size)
+    not narrower.add(block, 0)
+  })
 }
 
 // Two facts are in one chain if they're the only ones to name some event. A chain with a fact

@@ -75,6 +75,31 @@ test "a contradiction that narrowing misses isn't called consistent" with scenar
   })
 }
 
+test "a loop among 992 events cites all of its statements, whatever else they say" with scenarios {
+  with_tool(() => {
+    wars = ["before or during", "before or after", "before or during"]
+    lines = List.filled_by(99, at => {
+      events = List.filled_by(9, event => " and contains e{at}.{event}").join("")
+      war = if wars.get(at) is some(ways) { " and {ways} war" } else { "" }
+      "reign{at} before reign{at + 1}{events}{war}\n"
+    })
+
+    write_file("kings.tale", "[Kings]\n" + lines.join(""))
+    write_file("song.tale", "[Song]\nreign99 before reign0\n")
+    rows = List.filled_by(99, at => "  {"kings.tale:{at + 2}".pad_end(14)}  [Kings] {lines[at]}")
+    expect run_command("check kings.tale song.tale") == printed(
+      """
+        Contradiction. These can't all be true, so the last is rejected:
+        {rows.join("")}  song.tale:2     [Song] reign99 before reign0
+
+        99 statements would be added, 1 rejected.
+        New events: reign0, reign1, e0.0, e0.1, e0.2, e0.3, e0.4, e0.5, e0.6, e0.7 and 982 more.
+        """,
+      exit_code: 1,
+    )
+  })
+}
+
 test "a tale that can't be read is trouble, and not a contradiction" with scenarios {
   with_tool(() => {
     write_file("typo", "a before b\nb before")
