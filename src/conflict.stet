@@ -39,13 +39,8 @@ pub fn cite(
   }
 
   var owners = ledger.owners_of(traced.positions)
-  if owners.size > most_to_trim or not trim(ledger, proposed, edit owners) {
-    return Citation { owners, inferences: traced.inferences }
-  }
-
-  derivation =
-    derive(ledger.facts_of_each(owners) + proposed) else panic("trimming keeps the contradiction")
-  Citation { owners, inferences: derivation.inferences }
+  trimmed = if owners.size <= most_to_trim { trim(ledger, proposed, edit owners) } else { none }
+  Citation { owners, inferences: trimmed else traced.inferences }
 }
 
 fn shortcut(ledger: Ledger, mentions: Mentions, fact_count: Size, proposed: [Fact]) -> Derivation? {
@@ -74,11 +69,7 @@ fn derive(facts: [Fact]) -> Derivation? {
   narrower.make_room(events.size)
   if narrower.add(renumbered, 0) { return none }
   var derivation = trace.behind(narrower.changes, 0, (_, _) => [])
-  for edit inference in derivation.inferences {
-    Inference { first, via, second } = inference
-    inference = Inference { first: events[first], via: events[via], second: events[second] }
-  }
-
+  derivation.inferences = with_old_numbers(derivation.inferences, events)
   derivation
 }
 
@@ -95,9 +86,16 @@ fn renumber(facts: [Fact]) -> (List<Event>, List<Fact>) {
   (numbers.keys(), renumbered)
 }
 
-// Drops the statements that the contradiction doesn't need, from the last to the first. Returns
-// true if there were any.
-fn trim(ledger: Ledger, proposed: [Fact], edit owners: List<Size>) -> Bool {
+fn with_old_numbers(inferences: [Inference], events: [Event]) -> List<Inference> {
+  inferences.map(inference => {
+    Inference { first, via, second } = inference
+    Inference { first: events[first], via: events[via], second: events[second] }
+  })
+}
+
+// Drops the statements that the contradiction doesn't need, from the last to the first. If there
+// were any, it returns how the others contradict the proposal.
+fn trim(ledger: Ledger, proposed: [Fact], edit owners: List<Size>) -> List<Inference>? {
   var facts = List<Fact>(), starts: List<Size> = [0]
   for owner in owners {
     facts.extend(ledger.facts_of(owner))
@@ -107,37 +105,44 @@ fn trim(ledger: Ledger, proposed: [Fact], edit owners: List<Size>) -> Bool {
   var (events, rest) = renumber(facts + proposed)
   chains = chains_of(events.size, rest)
 
-  // For each chain, whether the contradiction needs it, once that's known.
-  var verdicts = List.filled<Bool?>(chains.size, none)
+  // For each chain, whether the contradiction is known to need it.
+  var is_needed = List.filled(chains.size, false), latest: Derivation? = none
   for at in reverse 0..owners.size {
     (start, end) = (starts[at], starts[at + 1])
-    if chains[start..end].any(chain => verdicts[chain] == true) { continue }
+    if chains[start..end].any(chain => is_needed[chain]) { continue }
     others = rest[..start] + rest[end..]
-    is_needed = not chains[start..end].all(chain => verdicts[chain] == false)
-      and not conflicts(events.size, others)
-    if end - start == 1 or not is_needed {
-      for chain in chains[start..end] { verdicts[chain] = is_needed }
+
+    // Only later facts have been dropped since it was derived, so these still have their positions.
+    is_unused = latest is some(found) and not found.positions.any(used => start <= used < end)
+    if not is_unused {
+      derivation = derive_by_blocks(events.size, others) else {
+        if end - start == 1 { is_needed[chains[start]] = true }
+        continue
+      }
+
+      latest = derivation
     }
 
-    if not is_needed {
-      rest = others
-      owners.remove(at)
-    }
+    rest = others
+    owners.remove(at)
   }
 
-  owners.size < starts.size - 1
+  with_old_numbers((try latest).inferences, events)
 }
 
-// Each fact has to allow something. This narrows only the blocks that it finds no timeline for.
-fn conflicts(event_count: Size, facts: [Fact]) -> Bool {
-  if witness.is_found(event_count, facts) { return false }
-  blocks.among(event_count, facts).any(positions => {
-    (events, block) = renumber(positions.map(at => facts[at]))
-    if witness.is_found(events.size, block) { return false }
-    var narrower = Narrower()
-    narrower.make_room(events.size)
-    not narrower.add(block, 0)
-  })
+// Finds a contradiction just if `derive` would, given facts that each allow something. It narrows
+// only the blocks that it finds no timeline for.
+fn derive_by_blocks(event_count: Size, facts: [Fact]) -> Derivation? {
+  if witness.is_found(event_count, facts) { return none }
+  for positions in blocks.among(event_count, facts) {
+    block = positions.map(at => facts[at])
+    (events, renumbered) = renumber(block)
+    if witness.is_found(events.size, renumbered) { continue }
+    found = derive(block) else continue
+    return Derivation { ..found, positions: found.positions.map(at => positions[at]) }
+  }
+
+  none
 }
 
 // Two facts are in one chain if they're the only ones to name some event. A chain with a fact

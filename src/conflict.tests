@@ -12,8 +12,9 @@ test "trimming drops just the statements that the model's does" (
     if derive(facts + proposed) is some(derivation) {
       expect refutation.refutes(facts + proposed, derivation.inferences)
       var trimmed = copy owners
-      _ = trim(ledger, proposed, edit trimmed)
+      inferences = trim(ledger, proposed, edit trimmed) else derivation.inferences
       expect trimmed == model.trim(proposed, owners, cited => ledger.facts_of(cited))
+      expect refutation.refutes(ledger.facts_of_each(trimmed) + proposed, inferences)
     } else {
       expect plain.narrowed(few_events, facts + proposed) is not none
       ledger.push(owner, proposed)
