@@ -3,19 +3,28 @@
 import ./fact { Fact }
 import ./relations { Edge, Mask, Relation, Span, anything, has, ordered, relation_between }
 
-// Returns true only if a timeline satisfies the facts. It never goes back on its choice among a
-// fact's alternatives, so it can miss one.
+// A few tries find most timelines, and together cost far less than narrowing.
+const most_tries = 8
+
+// Returns true only if a timeline satisfies the facts. It tries only a few ways to choose among
+// their alternatives, so it can miss one.
 pub fn is_found(event_count: Size, facts: [Fact]) -> Bool {
   var schedule = Schedule.new(event_count)
   for fact in facts {
     if not schedule.require_all(fact) { return false }
   }
 
-  for fact in facts {
-    if shapes[fact.allowed].has_gaps and not schedule.choose(fact) { return false }
+  var choices = facts.filter(fact => shapes[fact.allowed].has_gaps)
+  for _ in 0..most_tries {
+    var attempt = copy schedule
+    stuck = choices.find_where(fact => not attempt.choose(fact))
+      else return facts.all(fact => attempt.satisfies(fact))
+
+    // The earlier choices left this fact none, so next time it goes first.
+    choices.insert(0, choices.remove(stuck))
   }
 
-  facts.all(fact => schedule.satisfies(fact))
+  false
 }
 
 // What a mask says about the order of two spans' edges. Bit `4 * side + 2 * from + to` of `bounds`

@@ -22,3 +22,17 @@ test "a timeline is found for true facts that have no alternatives" (seed: u64) 
 
   expect is_found(timeline.size, facts)
 }
+
+test "a timeline is found though the first choice leaves a later fact none" {
+  before = Relation.before.bit()
+  facts = [
+    Fact { first: 0, second: 1, allowed: before },
+    Fact { first: 1, second: 2, allowed: before },
+    Fact { first: 2, second: 3, allowed: before },
+    Fact { first: 1, second: 4, allowed: plain.mask_of([:before, :during]) },
+    Fact { first: 2, second: 4, allowed: plain.mask_of([:before, :after]) },
+    Fact { first: 3, second: 4, allowed: plain.mask_of([:before, :during]) },
+  ]
+
+  expect is_found(5, facts)
+}
