@@ -313,6 +313,29 @@ test "a pasted space hides no contradiction" with scenarios {
   })
 }
 
+test "clauses, titles and spaces that can't be misread are accepted" with scenarios {
+  with_tool(() => {
+    write_file(
+      "good.tale",
+      """
+        [Book [2] #3] # see [Song]
+        siege began after plague and began before exile
+        flood before exile and began after plague
+        "Great Feast" began after plague and before or meets exile
+        [Song]
+        siege\u{a0} overlaps exile
+        "great\u{a0}feast" ended after flood and contains dance and before exile
+        """,
+    )
+
+    expect run_command("import good.tale") == printed("""
+      5 statements added as #1 to #5.
+      New events: siege, plague, exile, flood, Great Feast, dance.
+      No contradiction found, which doesn't prove that there is none.
+      """)
+  })
+}
+
 test "a comment doesn't swallow the statements after a line break of another kind" with scenarios {
   with_tool(() => {
     write_file("pasted", "siege before exile  # so they say\u{2028}exile before siege\n")
