@@ -12,7 +12,7 @@
 5. An accepted statement is kept until someone retracts it, replaces it or revises it away, even if two editors write at once or the power fails.
 6. Narrowing goes on until nothing changes, so the answers don't depend on the order of the statements.
 7. Adding a statement among a thousand events feels immediate.
-8. No saved statement is lost, renumbered, reworded or given another meaning by a later version.
+8. No saved statement is lost, renumbered or reworded by a later version, or given another meaning than it has today.
 9. A revision is all or nothing, even if two editors write at once or the power fails. Either each named story has exactly its draft's statements, or the world is as it was.
 10. Every statement that a revision doesn't drop keeps its number, story and words.
 11. After a revision or a replacement, just those relations are ruled out that would be in a new world with the same statements.

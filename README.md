@@ -117,11 +117,13 @@ These are whole runs on four cores, in the worlds that test/day.py makes.
 | `retract`, at most | 0.15 s, 12 MB | 0.7 s, 35 MB |
 | The world's file | 3 MB | 10 MB |
 
-An `add` takes about three times as long if it narrows events that were already there, or has several clauses. A `retract` narrows the later statements again, so an early one takes longest, unless it added nothing new. An `add` to a world with a second hard link, or through a symbolic link, rewrites the whole file.
+An `add` takes about three times as long if it narrows events that were already there, or has several clauses. A `retract` narrows the later statements again, so an early one takes longest, unless it added nothing new. An `add` to a world with a second hard link, or through a symbolic link, rewrites the whole file. One under a title whose brackets don't pair up reads every statement first.
+
+A rejection that cites 99 statements about 992 events takes about 20 ms, and at most a few times that in the worlds with alternatives that test/rejections.py makes. It can still take a second or more if the cited statements tie hundreds of events into the same loops, with alternatives that a few tries can't fit together.
 
 Revising a story takes a few milliseconds more than retracting the lines that it drops. Rewriting every story takes about a third longer than importing them. A `replace` takes about as long as a `retract` and an `add`. test/revise.py times all three.
 
-Memory and the file grow as the square of the number of events. A chain of ten thousand takes 76 MB of disk, and 20 to 110 ms and up to 230 MB of memory for an `add`.
+Memory and the file grow as the square of the number of events. A chain of ten thousand takes 76 MB of disk, and 20 to 110 ms and up to 230 MB of memory for most `add`s. One that joins its two halves takes a few seconds and 900 MB, and leaves a file of 176 MB.
 
 ## What's proved, and what's tested
 All of the proofs and checks trust the program to find a tale's statements, split them into words, match their names, and print the results. Those jobs are only tested, so a line that's misread can still be wrongly accepted or rejected.
@@ -148,6 +150,7 @@ All of the proofs and checks trust the program to find a tale's statements, spli
 - Trying a statement that's rejected leaves the world's statements, events and recorded conclusions as they were. It also puts back the working table of relations between events, provided that the table said the same of each pair from both sides. A new table is proved to do so, and to go on doing so as statements are added.
 - Narrowing rejects a statement just when one of its steps leaves some pair with no relation. That doesn't show that it takes every step that it could. A statement of one clause often takes a shortcut, which is only tested.
 - The report of an `add`, `import`, `check`, `revise` or `replace` that rejects nothing ends with the warning that this proves nothing. An answer from `ask` ends with its own warning.
+- A title that's made from a path is exactly that path. That an untitled tale's statements get that title is only tested.
 - A dry run doesn't call the code that saves.
 - When a change is added to the end of the world's file, each write is synced to the disk before the next is made.
 
@@ -156,7 +159,7 @@ src/model is a slow, plain version whose narrowing is proved to rule out only wh
 **Only tested:**
 - That the program takes the same steps as the model, and gives the same answers and citations. Whole runs are also compared with a plain list of statements.
 - That no contradiction is missed that three events at a time can show, and that `ask` rules out all that they do, whatever the order of the statements. That includes saving just the facts that an accepted statement's words say, and keeping track of which event has which name.
-- Finding a tale file's titles, statements and comments, splitting text into words, the keywords' spellings, which statements can't be read, matching names, and wording the output.
+- Finding a tale file's titles, statements and comments, splitting text into words, the keywords' spellings, which statements, titles and paths are refused, which saved ones are excused, matching names, and wording the output.
 - That an import saves the same bytes with or without its rejected statements. That the table of relations says the same of each pair from both sides, once it has been read from a file or rebuilt for a retraction.
 - That a citation has no statement to spare (see NOTES.md), and that retracting leaves the steps that the other statements would have made.
 - That a world reads back as it was saved, by this version or an earlier one, that a rejection leaves its file untouched, and that the file survives crashes, several editors at once, and another program replacing it before a run writes.
