@@ -5,6 +5,7 @@ import server/scenarios {
 }
 import sim
 import ./fact { Fact }
+import ./fixtures { conflicted, lenient, misread }
 import ./plain { SmallFact, few_events }
 import ./relations
 import ./relations { Relation }
@@ -523,9 +524,6 @@ test "a trial run cites the world's statements by number, and its own by their l
   })
 }
 
-// saved.tests lists its statements.
-const misread: [u8] = embed "earlier/misread.tales"
-
 test "a world that an earlier version saved is left as it is until it changes" with scenarios {
   with_tool(() => {
     write_file("world.tales", misread)
@@ -618,9 +616,6 @@ test "a saved line that's retracted during an import doesn't come back as a new 
   })
 }
 
-// A build of the third version saved this, before some of its statements and titles were refused.
-const lenient: [u8] = embed "earlier/lenient.tales"
-
 table Refused  | number: Int | text: Str                                   | pair: Str             | way: Str {
   two_readings | 1           | "siege began after plague and before exile" | "siege exile"         | "before"
   pasted_space | 2           | "flood began after reign\u{a0}began"        | "flood 'reign began'" | "after"
@@ -697,9 +692,6 @@ test "a saved title that's withdrawn during an add doesn't come back as a new on
     check_concurrent("add 'Book [2' 'a before b'", "retract 4", reads: ["list"])
   })
 }
-
-// The second version saved this too.
-const conflicted: [u8] = embed "earlier/conflicted.tales"
 
 const conflicts = """
   tales: this world's statements conflict, now that names that look the same are one event

@@ -1,11 +1,11 @@
 import random
 import system { FakeDisk }
+import ./fixtures { check_saved_world, opened_with }
 import ./model/world as model
 import ./plain
 import ./store
 import ./tale { Draft }
 import ./world { UnknownStatement }
-import ./worlds { check_saved_world, opened_with }
 
 with Fs, Disk, FileInfo, FileControl = FakeDisk.new()
 

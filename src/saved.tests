@@ -1,16 +1,11 @@
 import system { FakeDisk }
+import ./fixtures { misread, world_in }
 import ./model/world as model
 import ./plain { SmallFact }
 import ./replacement { replace_statement }
 import ./tale { Correction }
 
 with Fs, Disk, FileInfo, FileControl = FakeDisk.new()
-
-// The second version made this in several runs. It retracted #3 by narrowing again, and #6 and #8
-// by striking them out.
-const misread: [u8] = embed "earlier/misread.tales"
-
-fn world_in(file: [u8]) -> World { open(:memory(file)).into_world() }
 
 fn file_of(texts: [Text]) -> List<u8> {
   var world = World.new()

@@ -3,15 +3,13 @@ import sim
 import system { FakeDisk }
 import tasks
 import unicode
+import ./fixtures { world_in }
 import ./model/world as model
 import ./plain { FewEvents, SmallFact, few_events, mask_of }
-import ./saved
 import ./store
 import ./trace { TimedStep }
 
 with Fs, Disk, FileInfo, FileControl = FakeDisk.new()
-
-fn world_in(file: [u8]) -> World { saved.open(:memory(file)).into_world() }
 
 fn World.say(edit self, text: Str) -> Outcome { @add(Draft("Tale", text)) }
 

@@ -1,9 +1,22 @@
-// Makes worlds for the tests of revisions and replacements, and compares them with the model's.
+// The worlds that several modules' tests start from, and a comparison with the model's.
 import ./model/world as model
+import ./saved
 import ./saved { Opened }
 import ./store
 import ./tale { Draft }
 import ./world { World }
+
+// The second version made this in several runs. It retracted #3 by narrowing again, and #6 and #8
+// by striking them out. saved.tests lists its statements.
+pub const misread: [u8] = embed "earlier/misread.tales"
+
+// The second version saved this too. Its statements conflict by today's rules for names.
+pub const conflicted: [u8] = embed "earlier/conflicted.tales"
+
+// A build of the third version saved this, before some of its statements and titles were refused.
+pub const lenient: [u8] = embed "earlier/lenient.tales"
+
+pub fn world_in(file: [u8]) -> World { saved.open(:memory(file)).into_world() }
 
 pub fn opened_with(drafts: [Draft]) -> Opened {
   var world = World.new()
