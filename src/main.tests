@@ -23,10 +23,46 @@ const song = """
   feast starts return
   """
 
+const first_draft = """
+  [Salt]
+  siege began during reign and ended before exile
+  plague during siege
+  "Feast of Lamps" before plague
+  [Song]
+  exile meets return
+  wedding after return
+  """
+
+const second_draft = """
+  [Salt]
+  Plague after siege
+  siege began during reign and ended before exile  # as it was
+  famine during plague
+  """
+
 const caveat = "No contradiction found, which doesn't prove that there is none.\n"
 
 fn with_tool(scene: fn()) {
   scenarios.run(main, autostart: false, files: [("salt", salt), ("song", song)], scene)
+}
+
+fn with_first_draft(scene: fn()) {
+  with_tool(() => {
+    write_file("first.tale", first_draft)
+    write_file("salt.tale", second_draft)
+    expect run_command("import first.tale").stdout.starts_with("5 statements added as #1 to #5.")
+    scene()
+  })
+}
+
+fn files_on_disk() -> Map<Text, List<u8>> { main_host().edit_disk(disk => disk.files) }
+
+// Runs a command that mustn't change, make or remove any file.
+fn run_leaving_world(command: Str) -> CommandResult {
+  before = files_on_disk()
+  result = run_command(command)
+  expect files_on_disk() == before
+  result
 }
 
 fn printed(lines: Str, exit_code: Int = 0) -> CommandResult {
@@ -246,13 +282,12 @@ test "a name with nothing to see in it is blank" with scenarios {
 test "punctuation makes no stray events" with scenarios {
   with_tool(() => {
     remedy = "so drop the mark, or put the name in straight double quotes"
-    expect run_command("add Salt 'siege began during reign, and ended before exile.'")
+    expect run_leaving_world("add Salt 'siege began during reign, and ended before exile.'")
       == trouble("the name `reign,` ends with punctuation, {remedy}")
 
     write_file("t.tale", "[Salt]\nexile before siege\n“siege” before “exile”\n")
-    expect run_command("import t.tale")
+    expect run_leaving_world("import t.tale")
       == trouble("t.tale:3: the name `“siege”` has a curly quote in it, {remedy}")
-    expect read_file_bytes("world.tales") is none
 
     expect run_command(`add Salt '"Aldric Jr." before St.Ives and before exile'`) == CommandResult {
       stdout: "1 statement added as #1.\nNew events: Aldric Jr., St.Ives, exile.\n" + caveat,
@@ -357,8 +392,7 @@ test "a world keeps what's accepted, and cites it in later runs" with scenarios 
     expect run_command("add Song 'exile meets return'")
       == CommandResult { stdout: "1 statement added as #3.\nNew events: return.\n" + caveat }
 
-    before = read_file_bytes("world.tales")
-    expect run_command("add Rumor 'return meets ghost and before reign'") == printed(
+    expect run_leaving_world("add Rumor 'return meets ghost and before reign'") == printed(
       """
         Contradiction. These can't all be true, so the last is rejected:
           #1   [The Salt Chronicle] siege began during reign and ended before exile
@@ -370,18 +404,18 @@ test "a world keeps what's accepted, and cites it in later runs" with scenarios 
       exit_code: 1,
     )
 
-    expect run_command("import salt").stdout == "0 statements added, 2 already there.\n" + caveat
-    expect run_command("add --dry-run Song 'return after plague'").stdout
+    expect run_leaving_world("import salt").stdout
+      == "0 statements added, 2 already there.\n" + caveat
+    expect run_leaving_world("add --dry-run Song 'return after plague'").stdout
       == "1 statement would be added.\n" + caveat
-    expect run_command("import --dry-run song").exit_code == 1
-    expect read_file_bytes("world.tales") == before
+    expect run_leaving_world("import --dry-run song").exit_code == 1
     expect run_command("--world other add Rumor 'return before reign'").exit_code == 0
   })
 }
 
 test "no world is made for a statement that's rejected, unreadable or only tried" with scenarios {
   with_tool(() => {
-    expect run_command("add Rumor 'a before a'") == printed(
+    expect run_leaving_world("add Rumor 'a before a'") == printed(
       """
         Contradiction. This can't be true:
           new  [Rumor] a before a
@@ -391,19 +425,17 @@ test "no world is made for a statement that's rejected, unreadable or only tried
       exit_code: 1,
     )
 
-    expect run_command("add ' ' 'a before b'")
+    expect run_leaving_world("add ' ' 'a before b'")
       == trouble("a story's title can't be blank or have control characters")
-    expect run_command("import salt lost") == trouble("lost: no such file or folder")
-    expect run_command("import -n salt").exit_code == 0
-    expect read_file_bytes("world.tales") is none
+    expect run_leaving_world("import salt lost") == trouble("lost: no such file or folder")
+    expect run_leaving_world("import -n salt").exit_code == 0
   })
 }
 
 test "a file that isn't a world is left alone" with scenarios {
   with_tool(() => {
-    expect run_command("-w salt import song")
+    expect run_leaving_world("-w salt import song")
       == trouble("the world's file is damaged, or isn't a world")
-    expect read_file_bytes("salt") == salt.bytes
   })
 }
 
@@ -527,12 +559,12 @@ test "a trial run cites the world's statements by number, and its own by their l
 test "a world that an earlier version saved is left as it is until it changes" with scenarios {
   with_tool(() => {
     write_file("world.tales", misread)
-    listing = run_command("list").stdout
-    expect run_command("ask --why exile 'Feast of Lamps'").stdout.contains("  #4  [Song] exile")
-    expect run_command("add -n Song 'exile meets return'").exit_code == 0
-    expect run_command("add Song 'siege before reign'").exit_code == 1
-    expect run_command("retract 3") == trouble("there's no statement #3")
-    expect read_file_bytes("world.tales") == misread
+    listing = run_leaving_world("list").stdout
+    expect run_leaving_world("ask --why exile 'Feast of Lamps'").stdout
+      .contains("  #4  [Song] exile")
+    expect run_leaving_world("add -n Song 'exile meets return'").exit_code == 0
+    expect run_leaving_world("add Song 'siege before reign'").exit_code == 1
+    expect run_leaving_world("retract 3") == trouble("there's no statement #3")
 
     expect run_command("add Song 'exile meets return'").exit_code == 0
     expect read_file_bytes("world.tales")?.starts_with("Tales 3") == true
@@ -579,8 +611,7 @@ test "import skips a line that its story has, whatever its names, and check refu
     if each(false, true) { expect run_command("retract 1").exit_code == 0 }
     write_file("old", "[Song]\n  “war” before famine.  #7\nexile meets return")
     expect run_command("check old") == trouble("old:2: {curly_war}")
-    expect run_command("-w other import old") == trouble("old:2: {curly_war}")
-    expect read_file_bytes("other") is none
+    expect run_leaving_world("-w other import old") == trouble("old:2: {curly_war}")
     expect run_command("import -n old").stdout
       == "1 statement would be added, 1 already there.\nNew events: return.\n" + caveat
     expect run_command("import old").stdout
@@ -602,8 +633,7 @@ test "a saved line excuses no other, and the first that can't be read is reporte
     )
 
     write_file("old", "[Song]\n“war” before famine.\n{lines}")
-    expect run_command("import old lost") == trouble(message)
-    expect read_file_bytes("world.tales") == misread
+    expect run_leaving_world("import old lost") == trouble(message)
   })
 }
 
@@ -725,8 +755,9 @@ test "a world whose statements now conflict can be listed, and other commands ci
       "retract 8",
     )
 
-    expect run_command(command) == CommandResult { exit_code: 2, stderr: "{conflicts}\n\n{advice}" }
-    expect run_command("list") == printed("""
+    expect run_leaving_world(command)
+      == CommandResult { exit_code: 2, stderr: "{conflicts}\n\n{advice}" }
+    expect run_leaving_world("list") == printed("""
       [Salt]
       "King's Fall" before exile  #1
       siege meets reign  #2
@@ -740,7 +771,6 @@ test "a world whose statements now conflict can be listed, and other commands ci
       siege before or meets reign  #7
       plague during siege  #8
       """)
-    expect read_file_bytes("world.tales") == conflicted
   })
 }
 
@@ -763,9 +793,8 @@ test "a retraction that would leave a conflict changes nothing, and cites what i
       ),
     )
 
-    expect run_command("retract {numbers}")
+    expect run_leaving_world("retract {numbers}")
       == CommandResult { exit_code: 2, stderr: "{conflicts}\n\n{more}{advice}" }
-    expect read_file_bytes("world.tales") == conflicted
   })
 }
 
@@ -786,52 +815,25 @@ test "a retraction that leaves no conflict brings the world back into use" with 
   })
 }
 
+// Makes it look as if a run had stopped while adding to world.tales, and returns the file's bytes.
+// The test runs once with the world that's there, and once with an earlier version's.
+fn cut_off_last_addition() -> List<u8> {
+  var file = each(read_file_bytes("world.tales") else panic("it's saved"), copy misread)
+  file[8] +%= 0x6b  // The header's first turn moves on, and its last doesn't (see archive).
+  write_file("world.tales", file)
+  file
+}
+
 test "a world whose last addition was cut off is saved to vouch for a statement, not to reject one"
     with scenarios {
   with_tool(() => {
     _ = run_command("add Salt 'siege began during or after reign'")
-    var file = each(read_file_bytes("world.tales") else panic("it's saved"), copy misread)
-    file[8] +%= 0x6b  // A turn has begun, and not ended.
-    write_file("world.tales", file)
-    expect run_command("add Song 'siege before reign'").exit_code == 1
-    expect read_file_bytes("world.tales") == file
+    file = cut_off_last_addition()
+    expect run_leaving_world("add Song 'siege before reign'").exit_code == 1
     expect run_command("add Salt 'siege began during or after reign'").stdout
       .starts_with("0 statements added, 1 already there")
     expect read_file_bytes("world.tales") != file
   })
-}
-
-const first_draft = """
-  [Salt]
-  siege began during reign and ended before exile
-  plague during siege
-  "Feast of Lamps" before plague
-  [Song]
-  exile meets return
-  wedding after return
-  """
-
-const second_draft = """
-  [Salt]
-  Plague after siege
-  siege began during reign and ended before exile  # as it was
-  famine during plague
-  """
-
-fn with_first_draft(scene: fn()) {
-  with_tool(() => {
-    write_file("first.tale", first_draft)
-    write_file("salt.tale", second_draft)
-    expect run_command("import first.tale").stdout.starts_with("5 statements added as #1 to #5.")
-    scene()
-  })
-}
-
-fn run_leaving_world(command: Str) -> CommandResult {
-  before = files_on_disk()
-  result = run_command(command)
-  expect files_on_disk() == before
-  result
 }
 
 test "a revision keeps a story's unchanged lines, retracts the rest, and adds the new ones"
@@ -1045,11 +1047,10 @@ test "untitled tales whose paths aren't UTF-8 aren't taken for one story" with s
     write_file(salt_path(), "siege before reign")
     write_file(river_path(), "# Notes\nflood before exile\n[Song]")
     for command in ["import", "revise", "check"] {
-      expect run_command("{command} {salt_path()}") == trouble("����.tale:1: {needs_title}")
-      expect run_command("{command} {river_path()}") == trouble("����.tale:2: {needs_title}")
+      expect run_leaving_world("{command} {salt_path()}") == trouble("����.tale:1: {needs_title}")
+      expect run_leaving_world("{command} {river_path()}") == trouble("����.tale:2: {needs_title}")
     }
 
-    expect read_file_bytes("world.tales") is none
     write_file(salt_path(), "[Salt]\nsiege before reign")
     write_file(river_path(), "# Notes\n[River]\nflood before exile")
     expect run_command("import {salt_path()} {river_path()}").exit_code == 0
@@ -1184,9 +1185,7 @@ test "a world whose last addition was cut off is saved to keep a statement, not 
     with scenarios {
   with_tool(() => {
     _ = run_command("import salt")
-    var file = each(read_file_bytes("world.tales") else panic("it's saved"), copy misread)
-    file[8] +%= 0x6b  // A turn has begun, and not ended.
-    write_file("world.tales", file)
+    file = cut_off_last_addition()
     listing = run_command("list").stdout
     write_file("t", listing + "a before a")
     expect run_leaving_world("revise t").exit_code == 1
@@ -1367,9 +1366,7 @@ test "a world whose last addition was cut off is saved to keep a statement's own
     with scenarios {
   with_tool(() => {
     _ = run_command("add Salt 'siege began during or after reign'")
-    var file = each(read_file_bytes("world.tales") else panic("it's saved"), copy misread)
-    file[8] +%= 0x6b  // A turn has begun, and not ended.
-    write_file("world.tales", file)
+    file = cut_off_last_addition()
     expect run_leaving_world("replace 1 'a before a'").exit_code == 1
     expect run_command("replace 1 'siege began during or after reign'").exit_code == 0
     expect read_file_bytes("world.tales") != file
@@ -1511,8 +1508,6 @@ fn put_in_place(contents: [u8], by_rename: Bool) {
     }
   })
 }
-
-fn files_on_disk() -> Map<Text, List<u8>> { main_host().edit_disk(disk => disk.files) }
 
 test "until a run writes, whatever is put in the world's place counts as having come first"
     with scenarios {
