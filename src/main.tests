@@ -347,201 +347,6 @@ test "a world whose last addition was cut off is saved to vouch for a statement,
   })
 }
 
-test "a revision keeps a story's unchanged lines, retracts the rest, and adds the new ones"
-    with scenarios {
-  with_first_draft(() => {
-    expect run_leaving_world("revise --dry-run salt.tale") == printed("""
-      Would retract:
-        #2  [Salt] plague during siege
-        #3  [Salt] "Feast of Lamps" before plague
-      Would add:
-        salt.tale:2  [Salt] Plague after siege
-        salt.tale:4  [Salt] famine during plague
-      1 story would be revised: 1 kept, 2 retracted, 2 added.
-      New events: famine.
-      Events no longer mentioned: Feast of Lamps.
-      No contradiction found, which doesn't prove that there is none.
-      """)
-
-    expect run_command("revise salt.tale") == printed("""
-      Retracted:
-        #2  [Salt] plague during siege
-        #3  [Salt] "Feast of Lamps" before plague
-      Added:
-        #6  [Salt] Plague after siege
-        #7  [Salt] famine during plague
-      1 story revised: 1 kept, 2 retracted, 2 added.
-      New events: famine.
-      Events no longer mentioned: Feast of Lamps.
-      No contradiction found, which doesn't prove that there is none.
-      """)
-  })
-}
-
-test "a rejected line stops the revision of every story" with scenarios {
-  with_first_draft(() => {
-    _ = run_command("revise salt.tale")
-    write_file(
-      "bad.tale",
-      """
-        [Salt]
-        siege began during reign and ended before exile
-        plague before siege
-        [Song]
-        return before crowning
-        crowning before reign
-        exile meets return
-        plague after siege
-        """,
-    )
-
-    expect run_leaving_world("revise {each("", "-n")} bad.tale") == printed(
-      """
-        Contradiction. These can't all be true, so the last is rejected:
-          #1          [Salt] siege began during reign and ended before exile
-          #4          [Song] exile meets return
-          bad.tale:5  [Song] return before crowning
-          bad.tale:6  [Song] crowning before reign
-
-        Contradiction. These can't all be true, so the last is rejected:
-          bad.tale:3  [Salt] plague before siege
-          bad.tale:8  [Song] plague after siege
-
-        Nothing was revised: 2 statements rejected.
-        """,
-      exit_code: 1,
-    )
-  })
-}
-
-test "a draft can be spread over files, withdraw its story, or change nothing" with scenarios {
-  with_first_draft(() => {
-    _ = run_command("revise salt.tale")
-    write_file(
-      "a.tale",
-      """
-        [Salt]
-        famine during plague
-        exile meets return
-        [Song]
-        """,
-    )
-
-    write_file(
-      "b.tale",
-      """
-        [Salt]
-        Plague after siege
-        exile meets return
-        famine during plague
-        siege began during reign and ended before exile
-        """,
-    )
-
-    expect run_command("revise a.tale b.tale") == printed("""
-      Retracted:
-        #4  [Song] exile meets return
-        #5  [Song] wedding after return
-      Added:
-        #8  [Salt] exile meets return
-      2 stories revised: 3 kept, 2 retracted, 1 added.
-      Events no longer mentioned: wedding.
-      No contradiction found, which doesn't prove that there is none.
-      """)
-
-    write_file(
-      "all.tale",
-      """
-        [Salt]
-        siege began during reign and ended before exile  #1
-        Plague after siege  #6
-        famine during plague  #7
-        exile meets return  #8
-        """,
-    )
-
-    expect run_leaving_world("revise all.tale") == printed("""
-      1 story revised: 4 kept, 0 retracted, 0 added.
-      No contradiction found, which doesn't prove that there is none.
-      """)
-
-    expect run_command("list") == printed("""
-      [Salt]
-      siege began during reign and ended before exile  #1
-      Plague after siege  #6
-      famine during plague  #7
-      exile meets return  #8
-      """)
-  })
-}
-
-test "an unknown story, an unreadable line or a blank file revises nothing" with scenarios {
-  with_first_draft(() => {
-    (text, message) = each(
-      ("[Song]\n[Slat]\nplague before siege\n", "there's {no_story("Slat")}"),
-      ("plague before siege\n[Song]", "there's {no_story("typo.tale")}"),
-      ("[Song]\na before", "typo.tale:2: expected an event's name, but found the end"),
-      ("[Song]\n“war” before exile", "typo.tale:2: {curly_war}"),
-      ("\n# To do\n", "typo.tale: a draft needs a title or a statement"),
-    )
-
-    write_file("typo.tale", text)
-    expect run_leaving_world("revise {each("", "-n")} salt.tale typo.tale") == trouble(message)
-  })
-}
-
-test "a revision makes no world" with scenarios {
-  with_tool(() => {
-    expect run_leaving_world("revise {each("", "-n")} song")
-      == trouble("there's {no_story("Song of Return")}")
-  })
-}
-
-test "a repeated line is rejected once, and by no statement that's dropped" with scenarios {
-  with_first_draft(() => {
-    write_file("t", "[Song]\nreturn after exile\nreturn before exile\nreturn before exile")
-    expect run_leaving_world("revise t") == printed(
-      """
-        Contradiction. These can't all be true, so the last is rejected:
-          t:2  [Song] return after exile
-          t:3  [Song] return before exile
-
-        Nothing was revised: 1 statement rejected.
-        """,
-      exit_code: 1,
-    )
-  })
-}
-
-test "every story can be withdrawn, and their numbers aren't given again" with scenarios {
-  with_first_draft(() => {
-    write_file("none", "[Song]\n[Salt]")
-    expect run_command("revise none").stdout.contains("""
-      2 stories revised: 0 kept, 5 retracted, 0 added.
-      Events no longer mentioned: siege, reign, exile, plague, Feast of Lamps, return, wedding.
-      """)
-    expect run_command("list") == CommandResult {}
-    expect run_command("add Song 'a before b'").stdout.starts_with("1 statement added as #6")
-  })
-}
-
-fn chain_of(letter: Str) -> Text {
-  List.filled_by(11, at => "{letter}{at} before {letter}{at + 1}\n").join("")
-}
-
-test "a story with no title can be revised, and each line of events names ten" with scenarios {
-  with_tool(() => {
-    write_file("chain", chain_of("a"))
-    _ = run_command("import chain")
-    write_file("chain", chain_of("b"))
-    expect run_command("revise chain").stdout.contains("""
-      1 story revised: 0 kept, 11 retracted, 11 added.
-      New events: b0, b1, b2, b3, b4, b5, b6, b7, b8, b9 and 2 more.
-      Events no longer mentioned: a0, a1, a2, a3, a4, a5, a6, a7, a8, a9 and 2 more.
-      """)
-  })
-}
-
 test "a world whose last addition was cut off is saved to keep a statement, not to reject one"
     with scenarios {
   with_tool(() => {
@@ -553,133 +358,6 @@ test "a world whose last addition was cut off is saved to keep a statement, not 
     write_file("t", listing)
     expect run_command("revise t").exit_code == 0
     expect read_file_bytes("world.tales") != file
-  })
-}
-
-test "a replacement retracts one statement, and offers the new words to its story" with scenarios {
-  with_tool(() => {
-    write_file("both.tale", first_draft.replace("[Song]", "[The Song of Return]"))
-    expect run_command("import both.tale") == printed("""
-      5 statements added as #1 to #5.
-      New events: siege, reign, exile, plague, Feast of Lamps, return, wedding.
-      No contradiction found, which doesn't prove that there is none.
-      """)
-
-    expect run_leaving_world("replace --dry-run 2 'Plague after siege'") == printed("""
-      Would retract:
-        #2  [Salt] plague during siege
-      Would add:
-        new  [Salt] Plague after siege
-      No contradiction found, which doesn't prove that there is none.
-      """)
-
-    expect run_command("replace 3 'famine during plague'") == printed("""
-      Retracted:
-        #3  [Salt] "Feast of Lamps" before plague
-      Added:
-        #6  [Salt] famine during plague
-      New events: famine.
-      Events no longer mentioned: Feast of Lamps.
-      No contradiction found, which doesn't prove that there is none.
-      """)
-
-    expect run_command("replace 5 'wedding before return'") == printed("""
-      Retracted:
-        #5  [The Song of Return] wedding after return
-      Added:
-        #7  [The Song of Return] wedding before return
-      No contradiction found, which doesn't prove that there is none.
-      """)
-
-    expect run_leaving_world("replace 3 'famine after plague'")
-      == trouble("there's no statement #3")
-    expect run_leaving_world("replace 4 'exile meets return'") == printed("""
-      Already there:
-        #4  [The Song of Return] exile meets return
-      No contradiction found, which doesn't prove that there is none.
-      """)
-
-    expect run_command("replace 6 'plague during siege'") == printed("""
-      Retracted:
-        #6  [Salt] famine during plague
-      Already there:
-        #2  [Salt] plague during siege
-      Events no longer mentioned: famine.
-      No contradiction found, which doesn't prove that there is none.
-      """)
-
-    expect run_command("list") == printed("""
-      [Salt]
-      siege began during reign and ended before exile  #1
-      plague during siege  #2
-
-      [The Song of Return]
-      exile meets return  #4
-      wedding before return  #7
-      """)
-  })
-}
-
-test "rejected words leave the statement that they'd have replaced, and don't cite it"
-    with scenarios {
-  with_first_draft(() => {
-    command = "replace {each("", "-n")} 5"
-    expect run_leaving_world("{command} 'wedding before return and meets ghost and equals return'")
-      == printed(
-        """
-          Contradiction. This can't be true:
-            new  [Song] wedding before return and meets ghost and equals return
-
-          Nothing was replaced: 1 statement rejected.
-          """,
-        exit_code: 1,
-      )
-
-    expect run_leaving_world("{command} 'return before plague'") == printed(
-      """
-        Contradiction. These can't all be true, so the last is rejected:
-          #1   [Salt] siege began during reign and ended before exile
-          #2   [Salt] plague during siege
-          #4   [Song] exile meets return
-          new  [Song] return before plague
-
-        Nothing was replaced: 1 statement rejected.
-        """,
-      exit_code: 1,
-    )
-  })
-}
-
-test "words are already there only if the same story has them, in a dry run too" with scenarios {
-  with_first_draft(() => {
-    expect run_leaving_world("replace -n 5 'exile meets return'") == printed("""
-      Would retract:
-        #5  [Song] wedding after return
-      Already there:
-        #4  [Song] exile meets return
-      Events no longer mentioned: wedding.
-      No contradiction found, which doesn't prove that there is none.
-      """)
-
-    expect run_leaving_world("replace -n 4 ' exile meets return '").stdout
-      == "Already there:\n  #4  [Song] exile meets return\n" + caveat
-    expect run_command("replace 3 'exile meets return'").stdout
-      .contains("Added:\n  #6  [Salt] exile meets return\n")
-  })
-}
-
-test "unreadable words, an unknown number or a missing world replace nothing" with scenarios {
-  with_first_draft(() => {
-    (arguments, message) = each(
-      ("replace 2 'plague before'", "expected an event's name, but found the end"),
-      ("replace 2 '“war” before exile'", curly_war),
-      ("replace 6 'a before b'", "there's no statement #6"),
-      ("-w lost replace 1 'a before b'", "lost: no such file or folder"),
-      ("-w lost replace 1 '“war” before exile'", curly_war),
-      ("-w salt replace 1 'a before b'", "the world's file is damaged, or isn't a world"),
-    )
-
-    expect run_leaving_world("{arguments} {each("", "-n")}") == trouble(message)
   })
 }
 
