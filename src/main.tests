@@ -5,7 +5,6 @@ import server/scenarios {
 }
 import sim
 import ./fact { Fact }
-import ./fixtures { conflicted, lenient, misread }
 import ./plain { SmallFact, few_events }
 import ./relations
 import ./relations { Relation }
@@ -39,6 +38,10 @@ const second_draft = """
   siege began during reign and ended before exile  # as it was
   famine during plague
   """
+
+// It moves a line from one story to another.
+pub const both_drafts =
+  "[Salt]\nplague during siege\nexile meets return\n[Song]\nwedding before return"
 
 pub const caveat = "No contradiction found, which doesn't prove that there is none.\n"
 
@@ -326,52 +329,6 @@ test "a trial run cites the world's statements by number, and its own by their l
   })
 }
 
-// Makes it look as if a run had stopped while adding to world.tales, and returns the file's bytes.
-// The test runs once with the world that's there, and once with an earlier version's.
-fn cut_off_last_addition() -> List<u8> {
-  var file = each(read_file_bytes("world.tales") else panic("it's saved"), copy misread)
-  file[8] +%= 0x6b  // The header's first turn moves on, and its last doesn't (see archive).
-  write_file("world.tales", file)
-  file
-}
-
-test "a world whose last addition was cut off is saved to vouch for a statement, not to reject one"
-    with scenarios {
-  with_tool(() => {
-    _ = run_command("add Salt 'siege began during or after reign'")
-    file = cut_off_last_addition()
-    expect run_leaving_world("add Song 'siege before reign'").exit_code == 1
-    expect run_command("add Salt 'siege began during or after reign'").stdout
-      .starts_with("0 statements added, 1 already there")
-    expect read_file_bytes("world.tales") != file
-  })
-}
-
-test "a world whose last addition was cut off is saved to keep a statement, not to reject one"
-    with scenarios {
-  with_tool(() => {
-    _ = run_command("import salt")
-    file = cut_off_last_addition()
-    listing = run_command("list").stdout
-    write_file("t", listing + "a before a")
-    expect run_leaving_world("revise t").exit_code == 1
-    write_file("t", listing)
-    expect run_command("revise t").exit_code == 0
-    expect read_file_bytes("world.tales") != file
-  })
-}
-
-test "a world whose last addition was cut off is saved to keep a statement's own words"
-    with scenarios {
-  with_tool(() => {
-    _ = run_command("add Salt 'siege began during or after reign'")
-    file = cut_off_last_addition()
-    expect run_leaving_world("replace 1 'a before a'").exit_code == 1
-    expect run_command("replace 1 'siege began during or after reign'").exit_code == 0
-    expect read_file_bytes("world.tales") != file
-  })
-}
-
 type Action = add(SmallFact) | try_out(SmallFact) | retract(u8) | ask(SmallFact)
 
 // A statement in a plain list, which stands for the world.
@@ -444,183 +401,6 @@ test "a run of commands agrees with a plain list of statements" (
       lines = world.map(listed => "{listed.small.text()}  #{listed.number}\n").join("")
       expect run_command("list").stdout.trim_prefix("[Tale]\n") == lines
     }
-  })
-}
-
-// Each pair of these is run on the same world, with one paused at each of its file operations.
-table Concurrent | arguments: Str {
-  one_way        | "add One 'siege before feast'"
-  other_way      | "add Other 'feast before plague'"
-  song           | "import song"
-  retract        | "retract 2"
-  ask            | "ask siege feast"
-}
-
-test "two editors at once act as if one went first" (first: Concurrent, second: Concurrent)
-    with scenarios {
-  set_time_limit(120s)
-  with_tool(() => {
-    _ = run_command("import salt")
-    check_concurrent(first.arguments, second.arguments)
-  })
-}
-
-test "two editors can start a world at once" with scenarios {
-  with_tool(() => check_concurrent("import salt", "import song", reads: ["list"]))
-}
-
-// Makes world.tales, and returns it with a later version that has another editor's statement too.
-fn ours_and_theirs() -> (List<u8>, List<u8>) {
-  _ = run_command("import salt")
-  ours = read_file_bytes("world.tales") else panic("it's saved")
-  _ = run_command("add Them 'feast after reign and after siege and after plague'")
-  theirs = read_file_bytes("world.tales") else panic("it's saved")
-  write_file("world.tales", ours)
-  (ours, theirs)
-}
-
-test "a world that's copied over the file during a run keeps its statements" with scenarios {
-  with_tool(() => {
-    (_, theirs) = ours_and_theirs()
-    command = each("add Song 'exile meets return'", "retract 2")
-
-    // By this operation, the run has checked the file and has yet to write.
-    (result, copied) = sim.pause_at_file_operation(
-      15,
-      1m,
-      () => run_command(command),
-      _ => { write_file("world.tales", theirs) },
-    )
-
-    expect copied is not none and result.exit_code == 0
-    expect run_command("list").stdout.contains("[Them]")
-  })
-}
-
-// Another program, which takes no lock, overwrites the world or renames a file to its name.
-fn put_in_place(contents: [u8], by_rename: Bool) {
-  if not by_rename { return write_file("world.tales", contents) }
-  main_host().edit_disk(disk => {
-    disk.write_file("incoming", contents)
-    with Fs = edit disk {
-      expect Fs.rename(:path("incoming"), :path("world.tales")) is :done
-    }
-  })
-}
-
-test "until a run writes, whatever is put in the world's place counts as having come first"
-    with scenarios {
-  set_time_limit(120s)
-  with_tool(() => {
-    (ours, theirs) = ours_and_theirs()
-    command = each("add Song 'exile meets return'", "import song", "retract 2")
-    by_rename = each(false, true)
-    files_before = files_on_disk()
-    write_file("world.tales", theirs)
-    expected = (run_command(command), run_command("list"))
-
-    var operation = 1
-    loop {
-      // No program can notice a change that comes just before its first write.
-      write_file("world.tales", ours)
-      (_, has_written) = sim.pause_at_file_operation(
-        operation + 1,
-        1m,
-        () => run_command(command),
-        _ => { files_on_disk() != files_before },
-      )
-
-      if has_written != false { break }
-      write_file("world.tales", ours)
-      (result, _) = sim.pause_at_file_operation(
-        operation,
-        1m,
-        () => run_command(command),
-        _ => { put_in_place(theirs, by_rename) },
-      )
-
-      expect (result, run_command("list")) == expected
-      operation += 1
-    }
-
-    expect operation > 15
-  })
-}
-
-test "whatever fails, the world is the old one or the new one" with scenarios {
-  set_time_limit(120s)
-  with_tool(() => {
-    _ = run_command("import salt")
-    check_all_or_nothing(each("add Song 'exile meets return'", "retract 1"), reads: [
-      "ask siege return", "list",
-    ])
-  })
-}
-
-test "whatever fails, a world that has been added to or is being made is whole" with scenarios {
-  set_time_limit(120s)
-  with_tool(() => {
-    if each(true, false) {
-      _ = run_command("import salt")
-      _ = run_command("add Song 'exile meets return'")
-    }
-
-    check_all_or_nothing("add Song 'return after reign'", reads: ["ask --why reign return", "list"])
-  })
-}
-
-// It moves a line from one story to another.
-const both_drafts = "[Salt]\nplague during siege\nexile meets return\n[Song]\nwedding before return"
-
-test "a revision and another editor's change act as if one went first" with scenarios {
-  set_time_limit(120s)
-  with_first_draft(() => {
-    write_file("both.tale", both_drafts)
-    other = each("revise salt.tale", "add Song 'feast after wedding'", "retract 2", "list")
-    (first, second) = each(("revise both.tale", other), (other, "revise both.tale"))
-    check_concurrent(first, second, reads: ["list"])
-  })
-}
-
-test "whatever fails, every story is revised or none is" with scenarios {
-  set_time_limit(120s)
-  with_first_draft(() => {
-    if each(false, true) { write_file("world.tales", misread) }
-    write_file("both.tale", both_drafts)
-    check_all_or_nothing("revise both.tale", reads: ["ask wedding exile", "list"])
-  })
-}
-
-test "whatever fails, a revision that's added to the file's end is whole" with scenarios {
-  set_time_limit(120s)
-  with_first_draft(() => {
-    // This adds nothing new, so dropping it narrows nothing again.
-    _ = run_command("add Echo 'siege before exile'")
-    write_file("echo.tale", "[Echo]\nfeast after wedding\nfeast meets famine")
-    check_all_or_nothing("revise echo.tale", reads: ["ask famine siege", "list"])
-  })
-}
-
-test "a replacement and another editor's change act as if one went first" with scenarios {
-  set_time_limit(120s)
-  with_first_draft(() => {
-    replacing = "replace 2 'plague after siege'"
-    other = each("replace 2 'plague meets siege'", "add Song 'plague during reign'", "list")
-    (first, second) = each((replacing, other), (other, replacing))
-    check_concurrent(first, second, reads: ["list"])
-  })
-}
-
-test "whatever fails, a statement is replaced or left as it was" with scenarios {
-  set_time_limit(120s)
-  with_first_draft(() => {
-    // This adds nothing new, so its replacement is added to the file's end.
-    _ = run_command("add Echo 'siege before exile'")
-    (is_earlier, number) = each((false, 2), (false, 6), (true, 2))
-    if is_earlier { write_file("world.tales", misread) }
-    check_all_or_nothing("replace {number} 'famine after siege'", reads: [
-      "ask famine reign", "list",
-    ])
   })
 }
 
