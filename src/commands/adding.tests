@@ -136,3 +136,55 @@ test "a file that isn't a world is left alone" with scenarios {
       == trouble("the world's file is damaged, or isn't a world")
   })
 }
+
+test "a dry run tries a tale against the world, and check ignores the world" with scenarios {
+  with_tool(() => {
+    write_file(
+      "salt.tale",
+      "siege during reign\r\n[Song]\r\nreign before exile\r\n"
+        + "exile meets return\r\nreturn before feast\r\n",
+    )
+    expect run_command("--world realm.tales import salt.tale") == printed("""
+      4 statements added as #1 to #4.
+      New events: siege, reign, exile, return, feast.
+      No contradiction found, which doesn't prove that there is none.
+      """)
+
+    write_file(
+      "rumor.tale",
+      "[Song]\nreign before exile\n[Rumor]\nexile before siege\nflood after feast\n",
+    )
+    expect run_leaving_world("--world realm.tales import --dry-run rumor.tale") == printed(
+      """
+        Contradiction. These can't all be true, so the last is rejected:
+          #1            [salt.tale] siege during reign
+          #2            [Song] reign before exile
+          rumor.tale:4  [Rumor] exile before siege
+
+        1 statement would be added, 1 already there, 1 rejected.
+        New events: flood.
+        """,
+      exit_code: 1,
+    )
+
+    expect run_leaving_world("--world realm.tales check rumor.tale") == printed("""
+      3 statements would be added.
+      New events: reign, exile, siege, flood, feast.
+      No contradiction found, which doesn't prove that there is none.
+      """)
+
+    // The rumor fits once a statement that was cited against it has gone.
+    expect run_leaving_world("--world realm.tales retract 2 5")
+      == trouble("there's no statement #5")
+    expect run_command("--world realm.tales retract 4 2") == printed("""
+      Retracted:
+        #2  [Song] reign before exile
+        #4  [Song] return before feast
+      """)
+
+    expect run_command("--world realm.tales ask siege feast")
+      == trouble("no statement mentions feast")
+    expect run_command("--world realm.tales add Rumor 'exile before siege'")
+      == CommandResult { stdout: "1 statement added as #5.\n" + caveat }
+  })
+}

@@ -168,6 +168,34 @@ test "names that look the same hide no contradiction, and are cited word for wor
   })
 }
 
+test "a comment can begin within a word, and names differ by punctuation but not by case"
+    with scenarios {
+  with_tool(() => {
+    write_file(
+      "t.tale",
+      """
+        [Wars]
+        a starts or finishes reign and before or after b and before or after c
+        b starts or finishes reign and before or after c
+        c starts or finishes reign#2
+        exile! before exile
+        Maße before Masse
+        """,
+    )
+
+    expect run_command("check t.tale") == printed(
+      """
+        Contradiction. This can't be true:
+          t.tale:6  [Wars] Maße before Masse
+
+        4 statements would be added, 1 rejected.
+        New events: a, reign, b, c, exile!, exile.
+        """,
+      exit_code: 1,
+    )
+  })
+}
+
 test "a name with nothing to see in it is blank" with scenarios {
   with_tool(() => {
     name = each("\u{200b}", "\"\u{ad} \u{2060}\u{feff}\"")
