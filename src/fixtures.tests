@@ -3,7 +3,7 @@ import ./model/world as model
 import ./saved
 import ./saved { Opened }
 import ./store
-import ./tale { Draft }
+import ./tale { Proposal }
 import ./world { World }
 
 // The second version made this in several runs. It retracted #3 by narrowing again, and #6 and #8
@@ -18,9 +18,9 @@ pub const lenient: [u8] = embed "earlier/lenient.tales"
 
 pub fn world_in(file: [u8]) -> World { saved.open(:memory(file)).into_world() }
 
-pub fn opened_with(drafts: [Draft]) -> Opened {
+pub fn opened_with(proposals: [Proposal]) -> Opened {
   var world = World.new()
-  _ = world.add_each(drafts, (_, _) => {})
+  _ = world.add_each(proposals, (_, _) => {})
   :current(world)
 }
 

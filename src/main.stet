@@ -10,7 +10,7 @@ import ./revision { UnknownStory, revise }
 import ./saved { Opened }
 import ./sentence
 import ./store
-import ./tale { Correction, Draft, SavedLines }
+import ./tale { Correction, Proposal, SavedLines }
 import ./world { Conflicts, UnknownEvent, UnknownStatement, World }
 
 // Checks statements about when things happened, and traces contradictions to their stories.
@@ -87,7 +87,7 @@ fn Tales.submissions(self, saved: SavedLines = SavedLines([])) -> Submissions {
     all.stories.extend(stories)
     for line in take lines {
       all.places.push(:line(path, line.number))
-      all.drafts.push(take line.draft)
+      all.proposals.push(take line.proposal)
     }
   }
 
@@ -144,10 +144,10 @@ fn add_to_world(path: Path, story: Str, text: Str, adding: Adding) -> Report {
   claim if adding.dry_run { store.change never called }
 
   // If only the world can excuse the title, it's read again under the lock.
-  as_new = some(Draft(story, text)) catch sentence.Unreadable { may_be_saved: true, .. } { none }
+  as_new = some(Proposal(story, text)) catch sentence.Unreadable { may_be_saved: true, .. } { none }
   change_world(path, adding, (edit opened) => {
-    draft = as_new else Draft(story, text, SavedLines(opened.statements()))
-    submissions = Submissions { drafts: [draft], places: [:command_line] }
+    proposal = as_new else Proposal(story, text, SavedLines(opened.statements()))
+    submissions = Submissions { proposals: [proposal], places: [:command_line] }
     report.submit(edit opened.world(), submissions, will_save: not adding.dry_run)
   })
 }
@@ -164,7 +164,7 @@ fn revise_world(path: Path, tales: Tales, adding: Adding) -> Report {
   claim if adding.dry_run { store.change never called }
 
   change_by_tales(path, tales, adding, (edit opened, submissions) => {
-    revised = revise(edit opened, submissions.stories.keys(), submissions.drafts)
+    revised = revise(edit opened, submissions.stories.keys(), submissions.proposals)
     report.revision(revised, submissions, will_save: not adding.dry_run)
   })
 }

@@ -68,7 +68,7 @@ pub fn replace_statement(edit opened: Opened, number: Int, correction: Correctio
   original = retracted[0]
   var told: Outcome? = none
   _ = world.add_each([correction.in_story(original.story)], (_, outcome) => { told = outcome })
-  outcome = told else panic("each draft's outcome is told")
+  outcome = told else panic("each proposal's outcome is told")
 
   var events = EventChanges { new: if outcome is :accepted(_, names) { names } else { [] } }
   events.compare(retracted, left: world.event_keys())

@@ -4,13 +4,13 @@ import ./fixtures { check_saved_world, opened_with }
 import ./model/world as model
 import ./plain
 import ./store
-import ./tale { Draft }
+import ./tale { Proposal }
 import ./world { UnknownStatement }
 
 with Fs, Disk, FileInfo, FileControl = FakeDisk.new()
 
 test "new words aren't held against those that they correct" {
-  var opened = opened_with([Draft("Salt", "a before b"), Draft("Song", "b before c")])
+  var opened = opened_with([Proposal("Salt", "a before b"), Proposal("Song", "b before c")])
   replacement = replace_statement(edit opened, 1, Correction("A after b"))
   expect replacement.outcome is :accepted(3, _) and replacement.events == EventChanges {}
   expect opened.statements() == [
@@ -20,13 +20,13 @@ test "new words aren't held against those that they correct" {
 }
 
 test "a statement's own words keep its number, whatever space is around them" {
-  var opened = opened_with([Draft("Salt", "a before b")])
+  var opened = opened_with([Proposal("Salt", "a before b")])
   expect replace_statement(edit opened, 1, Correction(" a before b\n")).outcome == :repeated(1)
   expect opened.statements() == [Statement { number: 1, story: "Salt", text: "a before b" }]
 }
 
 test "a number that no statement has is refused" {
-  var opened = opened_with([Draft("Salt", "a before b"), Draft("Song", "a before b")])
+  var opened = opened_with([Proposal("Salt", "a before b"), Proposal("Song", "a before b")])
   _ = opened.retract([2])
   number = each(-1, 0, 2, 3)
   expect replace_statement(edit opened, number, Correction("a before b")) fails UnknownStatement {
@@ -69,11 +69,11 @@ test "a run of replacements leaves the statements, events and answers that the m
   names = List.filled_by(9, event => "e{event}")
   texts = plain.random_tale(edit rng, names.size, 20)
     .map(text => if rng.below(3) == 0 { text.upper_ascii() } else { text })
-  drafts = [Draft("Salt", "e0 began during e1")]
-    + texts[..rng.below(texts.size)].map(text => Draft(["Salt", "Song"][rng.below(2)], text))
-  for draft in drafts { _ = expected.add(draft) }
+  proposals = [Proposal("Salt", "e0 began during e1")]
+    + texts[..rng.below(texts.size)].map(text => Proposal(["Salt", "Song"][rng.below(2)], text))
+  for proposal in proposals { _ = expected.add(proposal) }
   store.change("world", may_create: true, (edit opened) => {
-    opened = opened_with(drafts)
+    opened = opened_with(proposals)
     true
   })
 

@@ -5,7 +5,7 @@ import ./relations { Relation, has }
 import ./replacement { Replacement }
 import ./revision { EventChanges, Revision }
 import ./sentence { word_for }
-import ./tale { Draft }
+import ./tale { Proposal }
 import ./world { Answer, Conflicts, World }
 
 // Narrowing can miss a contradiction, so this is the only way to say that none turned up.
@@ -19,10 +19,10 @@ fn Place.text(self) -> Text {
   if self is :line(file, number) { "{printf.replace_control_chars(file)}:{number}" } else { "new" }
 }
 
-// Each draft has a place. The stories are those that tale files name, even with no statements.
+// Each proposal has a place. The stories are those that tale files name, even with no statements.
 pub data Submissions {
   stories: Set<Str> = Set(),
-  drafts: List<Draft> = [],
+  proposals: List<Proposal> = [],
   places: List<Place> = [],
 }
 
@@ -44,9 +44,9 @@ pub fn submit(edit world: World, submissions: Submissions, will_save: Bool) -> R
   claim if succeeds and result.rejected == 0 { result.text.ends_with("{none_found}\n") }
 
   var text = "", numbers = List<Int>(), new_events = List<Text>(), repeated = 0, rejected = 0
-  var unsaved = List<Size>()  // For each new number, its draft.
+  var unsaved = List<Size>()  // For each new number, its proposal.
   first_number = world.next_number()
-  _ = world.add_each(submissions.drafts, (at, outcome) => match outcome {
+  _ = world.add_each(submissions.proposals, (at, outcome) => match outcome {
     :accepted(number, names) => {
       numbers.push(number)
       new_events.extend(names)
@@ -68,7 +68,7 @@ pub fn submit(edit world: World, submissions: Submissions, will_save: Bool) -> R
   Report { text, added: numbers.size, repeated, rejected }
 }
 
-// Returns rows for the statements that are cited against a draft, and then for it. The drafts in
+// Returns rows for the statements that are cited against a proposal, and then for it. Those in
 // `unsaved` have the numbers from `first_number` on, and are labeled by their places instead.
 fn Submissions.citation(
   self,
@@ -78,12 +78,17 @@ fn Submissions.citation(
   first_number: Int,
 ) -> List<(Text, Text)> {
   rows = cited.map(statement => {
-    draft = unsaved.get(statement.number - first_number)
-    label = if draft is some(cited_at) { @places[cited_at].text() } else { "#{statement.number}" }
+    proposal = unsaved.get(statement.number - first_number)
+    label = if proposal is some(cited_at) {
+      @places[cited_at].text()
+    } else {
+      "#{statement.number}"
+    }
+
     (label, quoted(statement.story, statement.text))
   })
 
-  rows + [(@places[at].text(), quoted(@drafts[at].story, @drafts[at].text))]
+  rows + [(@places[at].text(), quoted(@proposals[at].story, @proposals[at].text))]
 }
 
 pub fn revision(revised: Revision, submissions: Submissions, will_save: Bool) -> Report {
@@ -104,9 +109,9 @@ pub fn revision(revised: Revision, submissions: Submissions, will_save: Bool) ->
   }
 
   added = List.filled_by(accepted.size, turn => {
-    (draft, place) = (submissions.drafts[accepted[turn]], submissions.places[accepted[turn]])
+    (proposal, place) = (submissions.proposals[accepted[turn]], submissions.places[accepted[turn]])
     label = if will_save { "#{revised.first_number + turn}" } else { place.text() }
-    (label, quoted(draft.story, draft.text))
+    (label, quoted(proposal.story, proposal.text))
   })
 
   var text = ""

@@ -3,55 +3,57 @@ import ./entry { Statement, Wording }
 import ./naming
 import ./saved { Opened }
 import ./sentence
-import ./tale { Draft }
+import ./tale { Proposal }
 import ./world { Conflicts, World, wording_of }
 
 pub data UnknownStory { title: Text }
 
-spec fn is_line_of(draft: Draft, wording: Wording) -> Bool {
-  wording.story == draft.story and wording.text == draft.text
+spec fn is_line_of(proposal: Proposal, wording: Wording) -> Bool {
+  wording.story == proposal.story and wording.text == proposal.text
 }
 
-spec fn is_drafted(wording: Wording, drafts: [Draft]) -> Bool {
-  any draft in drafts { is_line_of(draft, wording) }
+spec fn is_proposed(wording: Wording, proposals: [Proposal]) -> Bool {
+  any proposal in proposals { is_line_of(proposal, wording) }
 }
 
-spec fn is_dropped(wording: Wording, stories: [Str], drafts: [Draft]) -> Bool {
-  (any title in stories { wording.story == title }) and not is_drafted(wording, drafts)
+spec fn is_dropped(wording: Wording, stories: [Str], proposals: [Proposal]) -> Bool {
+  (any title in stories { wording.story == title }) and not is_proposed(wording, proposals)
 }
 
 // What has to change for some stories to have just their drafts' statements.
 data Plan {
   kept: Size,
   dropped: List<Int>,  // The numbers of the statements to retract.
-  new: List<Size>,     // The positions of the drafts to try.
+  new: List<Size>,     // The positions of the proposals to try.
 }
 
-spec fn Plan.tries(self, draft: Draft, drafts: [Draft]) -> Bool {
+spec fn Plan.tries(self, proposal: Proposal, proposals: [Proposal]) -> Bool {
   any at in @new {
-    at < drafts.size and drafts[at].story == draft.story and drafts[at].text == draft.text
+    at < proposals.size
+      and proposals[at].story == proposal.story
+      and proposals[at].text == proposal.text
   }
 }
 
-fn Plan.of(statements: [Statement], stories: [Str], drafts: [Draft]) -> Plan {
+fn Plan.of(statements: [Statement], stories: [Str], proposals: [Proposal]) -> Plan {
   claim if succeeds {
     every number: Int {
       result.dropped.has(number) == any statement in statements {
-        statement.number == number and is_dropped(statement.wording(), stories, drafts)
+        statement.number == number and is_dropped(statement.wording(), stories, proposals)
       }
     }
   }
 
   // Each line is there already, or is tried.
   claim if succeeds {
-    (every at in result.new { at < drafts.size }) and every draft in drafts {
-      (any statement in statements { is_line_of(draft, statement.wording()) })
-        or result.tries(draft, drafts)
+    (every at in result.new { at < proposals.size }) and every proposal in proposals {
+      (any statement in statements { is_line_of(proposal, statement.wording()) })
+        or result.tries(proposal, proposals)
     }
   }
 
   named = Set.of(stories)
-  drafted = Set.of(drafts.map(draft => (draft.story, draft.text)))
+  drafted = Set.of(proposals.map(proposal => (proposal.story, proposal.text)))
   var plan = Plan { kept: 0, dropped: [], new: [] }, found = Set<Str>(), had = Set<(Str, Str)>()
   for statement in statements {
     (story, text) = (statement.story[..], statement.text[..])
@@ -69,27 +71,27 @@ fn Plan.of(statements: [Statement], stories: [Str], drafts: [Draft]) -> Plan {
     if not found.has(title) { fail UnknownStory { title } }
   }
 
-  for at, draft in drafts {
+  for at, proposal in proposals {
     invariant every tried in plan.new { tried < at }
-    invariant every done in drafts[..at] { had.has((done.story, done.text)) }
+    invariant every done in proposals[..at] { had.has((done.story, done.text)) }
     invariant every line in had {
       (any statement in statements { statement.story == line.0 and statement.text == line.1 })
         or any tried in plan.new {
-          drafts[tried].story == line.0 and drafts[tried].text == line.1
+          proposals[tried].story == line.0 and proposals[tried].text == line.1
         }
     }
 
-    if had.add((draft.story, draft.text)) { plan.new.push(at) }
+    if had.add((proposal.story, proposal.text)) { plan.new.push(at) }
   }
 
   plan
 }
 
-// Drafts are given by their positions.
+// Proposals are given by their positions.
 pub data Revision {
   kept: Size,
   retracted: List<Statement>,
-  first_number: Int,  // The accepted drafts have the numbers from this one on.
+  first_number: Int,  // The accepted proposals have the numbers from this one on.
   accepted: List<Size> = [],
   rejected: List<(Size, List<Statement>)> = [],  // Each with what's cited against it.
   events: EventChanges = EventChanges {},
@@ -101,14 +103,14 @@ pub data EventChanges { new: List<Text> = [], lost: List<Text> = [] }
 // For more numbers than this, it's quicker to read the whole world than to find each in its file.
 const few_numbers = 200
 
-// The drafts are all of these stories' lines. If any is rejected, the world is left partly revised,
-// and mustn't be saved.
-pub fn revise(edit opened: Opened, stories: [Str], drafts: [Draft]) -> Revision {
+// The proposals are all the lines of these stories' drafts. If any is rejected, the world is left
+// partly revised, and mustn't be saved.
+pub fn revise(edit opened: Opened, stories: [Str], proposals: [Proposal]) -> Revision {
   // Just the statements that aren't dropped stay, with their numbers, stories and words.
   claim if succeeds and (old opened).is_sound() and opened.is_steady() {
     opened.is_sound() and every wording: Wording {
       if (old opened).has(wording) {
-        opened.has(wording) == not is_dropped(wording, stories, drafts)
+        opened.has(wording) == not is_dropped(wording, stories, proposals)
       }
     }
   }
@@ -117,7 +119,7 @@ pub fn revise(edit opened: Opened, stories: [Str], drafts: [Draft]) -> Revision 
   claim if succeeds and (old opened).is_sound() and opened.is_steady() {
     every wording: Wording {
       if opened.has(wording) and not (old opened).has(wording) {
-        is_drafted(wording, drafts) and wording.number >= (old opened).next_number()
+        is_proposed(wording, proposals) and wording.number >= (old opened).next_number()
       }
     }
   }
@@ -127,42 +129,42 @@ pub fn revise(edit opened: Opened, stories: [Str], drafts: [Draft]) -> Revision 
       and (old opened).is_sound()
       and opened.is_steady()
       and result.rejected.is_empty() {
-    every draft in drafts {
-      any wording: Wording { opened.has(wording) and is_line_of(draft, wording) }
+    every proposal in proposals {
+      any wording: Wording { opened.has(wording) and is_line_of(proposal, wording) }
     }
   }
 
-  plan = plan_for(edit opened, stories, drafts)
+  plan = plan_for(edit opened, stories, proposals)
   retracted = opened.retract(plan.dropped)
   :current(world) = edit opened else panic("a retraction converts it")
   var revision = Revision { kept: plan.kept, retracted, first_number: world.next_number() }
-  revision.try_lines(edit world, drafts, plan.new)
+  revision.try_lines(edit world, proposals, plan.new)
   revision.events.compare(revision.retracted, left: world.event_keys())
   revision
 }
 
-fn plan_for(edit opened: Opened, stories: [Str], drafts: [Draft]) -> Plan {
+fn plan_for(edit opened: Opened, stories: [Str], proposals: [Proposal]) -> Plan {
   claim if succeeds { opened.keeps(old opened) }
   claim if succeeds and (old opened).is_sound() {
     every wording: Wording {
       if opened.has(wording) {
-        result.dropped.has(wording.number) == is_dropped(wording, stories, drafts)
+        result.dropped.has(wording.number) == is_dropped(wording, stories, proposals)
       }
     }
   }
 
   claim if succeeds {
-    every at in result.new { at < drafts.size }
+    every at in result.new { at < proposals.size }
   }
 
   claim if succeeds and (old opened).is_sound() {
-    every draft in drafts {
-      (any wording: Wording { opened.has(wording) and is_line_of(draft, wording) })
-        or result.tries(draft, drafts)
+    every proposal in proposals {
+      (any wording: Wording { opened.has(wording) and is_line_of(proposal, wording) })
+        or result.tries(proposal, proposals)
     }
   }
 
-  plan = Plan.of(opened.statements(), stories, drafts) catch UnknownStory(unknown) {
+  plan = Plan.of(opened.statements(), stories, proposals) catch UnknownStory(unknown) {
     // `import` would be refused by a world with conflicts, so the editor needs those too.
     _ = opened.world() catch Conflicts(found) {
       fail Conflicts { ..found, unknown_story: unknown.title }
@@ -175,17 +177,17 @@ fn plan_for(edit opened: Opened, stories: [Str], drafts: [Draft]) -> Plan {
   plan
 }
 
-// Offers the drafts at these positions, none of which the world has.
-fn Revision.try_lines(edit self, edit world: World, drafts: [Draft], new: [Size]) {
+// Offers the proposals at these positions, none of which the world has.
+fn Revision.try_lines(edit self, edit world: World, proposals: [Proposal], new: [Size]) {
   spec was = (old world).register()
-  proved require every at in new { at < drafts.size }
+  proved require every at in new { at < proposals.size }
   claim if succeeds { world.is_steady() == (old world).is_steady() }
   claim if succeeds and (old world).is_sound() {
     world.is_sound() and every wording: Wording {
       if was.has(wording) {
         world.register().has(wording)
       } else if world.register().has(wording) {
-        is_drafted(wording, drafts) and wording.number >= was.next_number
+        is_proposed(wording, proposals) and wording.number >= was.next_number
       }
     }
   }
@@ -193,13 +195,13 @@ fn Revision.try_lines(edit self, edit world: World, drafts: [Draft], new: [Size]
   claim if succeeds and (old world).is_sound() and @rejected.is_empty() {
     every at in new {
       any wording: Wording {
-        world.register().has(wording) and is_line_of(drafts[at], wording)
+        world.register().has(wording) and is_line_of(proposals[at], wording)
       }
     }
   }
 
   end = world.next_number() + new.size
-  lines = new.map(at => drafts[at])
+  lines = new.map(at => proposals[at])
   _outcomes = world.add_each(lines, (turn, outcome) => match outcome {
     :accepted(_, names) => {
       @accepted.push(new[turn])

@@ -9,7 +9,7 @@ import ./archive
 import ./archive { Damaged, Source }
 import ./entry { Statement, Wording }
 import ./shelf { Shelf }
-import ./tale { Draft }
+import ./tale { Proposal }
 import ./world { Conflicts, UnknownStatement, World, are_numbered_below }
 
 pub type Opened = current(World) | earlier(Earlier)
@@ -205,9 +205,9 @@ fn decode_first_version(file: [u8]) -> Earlier? {
   saved = try bytes.try_decode<SavedWorld>(body)
   var statements = List<Statement>()
   for statement in saved.statements {
-    draft = Draft.as_saved(statement.story, statement.text) catch _ { return none }
+    proposal = Proposal.as_saved(statement.story, statement.text) catch _ { return none }
     number = try Size.of(statement.number)
-    statements.push(Statement { number, story: draft.story, text: draft.text })
+    statements.push(Statement { number, story: proposal.story, text: proposal.text })
   }
 
   Earlier { statements, next_number: try Size.of(saved.next_number) }

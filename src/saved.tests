@@ -9,7 +9,7 @@ with Fs, Disk, FileInfo, FileControl = FakeDisk.new()
 
 fn file_of(texts: [Text]) -> List<u8> {
   var world = World.new()
-  _ = world.add_each(texts.map(text => Draft("Tale", text)), (_, _) => {})
+  _ = world.add_each(texts.map(text => Proposal("Tale", text)), (_, _) => {})
   world.encode().flatten()
 }
 
@@ -35,7 +35,7 @@ fn first_version_of(world: model.World) -> List<u8> {
 
 fn model_of(texts: [Text]) -> model.World {
   var world = model.World.new()
-  for text in texts { _ = world.add(Draft("Tale", text)) }
+  for text in texts { _ = world.add(Proposal("Tale", text)) }
   world
 }
 

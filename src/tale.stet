@@ -7,17 +7,21 @@ import ./entry { Statement }
 import ./sentence { Sentence, Unreadable }
 
 // A statement that has been read, but that no world has accepted yet.
-pub type Draft { pub readonly story: Str, pub readonly text: Str, pub readonly sentence: Sentence }
+pub type Proposal {
+  pub readonly story: Str,
+  pub readonly text: Str,
+  pub readonly sentence: Sentence,
+}
 
-pub fn Draft.new(story: Str, text: Str, saved: SavedLines = SavedLines([])) -> Draft {
+pub fn Proposal.new(story: Str, text: Str, saved: SavedLines = SavedLines([])) -> Proposal {
   from story, text
 
-  Draft { story: title(story, saved), text: trim(text), sentence: sentence.parse(trim(text)) }
+  Proposal { story: title(story, saved), text: trim(text), sentence: sentence.parse(trim(text)) }
 }
 
 // A statement that a world has accepted before keeps its very words, as its facts depend on them.
-pub fn Draft.as_saved(story: Str, text: Str) -> Draft {
-  Draft { story: printable(story), text, sentence: sentence.parse(text, is_saved: true) }
+pub fn Proposal.as_saved(story: Str, text: Str) -> Proposal {
+  Proposal { story: printable(story), text, sentence: sentence.parse(text, is_saved: true) }
 }
 
 // New words that have been read, for a saved statement whose story isn't known yet.
@@ -29,8 +33,8 @@ pub fn Correction.new(text: Str) -> Correction {
 
 // The title isn't read again, as an earlier version may have saved one that's now trimmed or
 // refused.
-pub fn Correction.in_story(self, saved_title: Str) -> Draft {
-  Draft { story: saved_title, text: @text, sentence: @sentence }
+pub fn Correction.in_story(self, saved_title: Str) -> Proposal {
+  Proposal { story: saved_title, text: @text, sentence: @sentence }
 }
 
 // Joining files or pasting from one leaves byte-order marks, which nobody can see.
@@ -116,9 +120,9 @@ pub fn SavedLines.new(statements: [Statement]) -> SavedLines {
   }
 }
 
-fn SavedLines.has(self, draft: Draft) -> Bool { @all.has((draft.story, draft.text)) }
+fn SavedLines.has(self, proposal: Proposal) -> Bool { @all.has((proposal.story, proposal.text)) }
 
-pub data Line { number: Int, draft: Draft }
+pub data Line { number: Int, proposal: Proposal }
 
 pub data BadLine {
   number: Int,
@@ -163,13 +167,13 @@ pub fn parse(text: Str, path: Str, saved: SavedLines = SavedLines([])) -> Tale {
 }
 
 fn Line.read(number: Int, story: Str, text: Str, saved: SavedLines) -> Line {
-  draft = Draft.new(story, text, saved) catch e {
-    as_saved = Draft.as_saved(title(story, saved), trim(text)) catch _ { fail e }
+  proposal = Proposal.new(story, text, saved) catch e {
+    as_saved = Proposal.as_saved(title(story, saved), trim(text)) catch _ { fail e }
     if not saved.has(as_saved) { fail Unreadable { ..e, may_be_saved: true } }
     as_saved
   }
 
-  Line { number, draft }
+  Line { number, proposal }
 }
 
 fn is_line_break(c: Char) -> Bool { c is '\n'..='\r' | '\u{85}' | '\u{2028}' | '\u{2029}' }

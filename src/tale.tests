@@ -1,8 +1,8 @@
 test "a tale has titles, statements, comments and blank lines" {
   text = "\u{feff}a before b\r\n\n  # note\n[ Song #2 ]\n\"#1\" meets b  # why\n"
   expect parse(text, "notes.tale").lines == [
-    Line { number: 1, draft: Draft("notes.tale", "a before b") },
-    Line { number: 5, draft: Draft("Song #2", "\"#1\" meets b") },
+    Line { number: 1, proposal: Proposal("notes.tale", "a before b") },
+    Line { number: 5, proposal: Proposal("Song #2", "\"#1\" meets b") },
   ]
 }
 
@@ -16,7 +16,7 @@ test "a tale's stories include those with no statements, and the default only if
 test "a title can have a comment after it" {
   comment = each("# answers [The Song]", "# second draft")
   expect parse("[Salt]  {comment}\na before b", "x").lines
-    == [Line { number: 2, draft: Draft("Salt", "a before b") }]
+    == [Line { number: 2, proposal: Proposal("Salt", "a before b") }]
 }
 
 test "a mistake is reported with its line" {
@@ -41,8 +41,8 @@ table Sample | line: Str {
 }
 
 // Returns what each statement says, and in which story.
-fn drafts_in(text: Str) -> List<(Text, Text)> {
-  parse(text, "x").lines.map(line => (copy line.draft.story, copy line.draft.text))
+fn proposals_in(text: Str) -> List<(Text, Text)> {
+  parse(text, "x").lines.map(line => (copy line.proposal.story, copy line.proposal.text))
 }
 
 test "a byte-order mark at either end of any line changes nothing" (
@@ -52,7 +52,7 @@ test "a byte-order mark at either end of any line changes nothing" (
     "\u{feff}".repeat(Int(is_before)) + sample.line + "\u{feff}".repeat(Int(is_after))
   })
 
-  expect drafts_in(marked.join("\n")) == drafts_in(lines.map(line => line.0.line).join("\n"))
+  expect proposals_in(marked.join("\n")) == proposals_in(lines.map(line => line.0.line).join("\n"))
 }
 
 // What matters to how a line is cut up.
@@ -69,7 +69,8 @@ fn text_of(pieces: [Piece]) -> Text { pieces.map(piece => piece.text).join("") }
 
 test "a comment after any line changes nothing" (lines: List<(Sample, List<Piece>)>) {
   commented = lines.map(((sample, pieces)) => "{sample.line} #{text_of(pieces)}")
-  expect drafts_in(commented.join("\n")) == drafts_in(lines.map(line => line.0.line).join("\n"))
+  expect proposals_in(commented.join("\n"))
+    == proposals_in(lines.map(line => line.0.line).join("\n"))
 }
 
 fn pairs_up(text: Str) -> Bool {
@@ -102,7 +103,7 @@ test "a title that's given alone, or taken from a path, is accepted just if its 
 ) {
   story = "a{text_of(pieces)}a"
   expect (stories_in("a before b", path: story) == [story]) == pairs_up(story)
-  expect ((Draft(story, "a before b").story == story) catch _ { false }) == pairs_up(story)
+  expect ((Proposal(story, "a before b").story == story) catch _ { false }) == pairs_up(story)
 }
 
 test "any title that's accepted can be written in a tale file" (pieces: [Piece; 7]) {
@@ -115,22 +116,22 @@ test "any title that's accepted can be written in a tale file" (pieces: [Piece; 
       []
     }
   )
-  draft = Draft(story, "a before b", saved) catch _ {
+  proposal = Proposal(story, "a before b", saved) catch _ {
     expect story.is_blank()
       or if is_saved { story.has(']') and story.has('#') } else { not pairs_up(story) }
     return
   }
 
-  expect parse("[{draft.story}]\na before b", "x", saved).lines == [Line { number: 2, draft }]
+  expect parse("[{proposal.story}]\na before b", "x", saved).lines == [Line { number: 2, proposal }]
 }
 
 test "no statement is lost, whatever ends the lines" (lines: [(Sample, Bool); 4]) {
   texts = lines.map(((sample, has_comment)) => sample.line + " # why".repeat(Int(has_comment)))
   ending = each("\r\n", "\r", "\u{b}", "\u{c}", "\u{85}", "\u{2028}", "\u{2029}")
-  found = drafts_in(texts.join(ending)) catch _ {
+  found = proposals_in(texts.join(ending)) catch _ {
     expect ending != "\r\n"
     return
   }
 
-  expect found == drafts_in(texts.join("\n"))
+  expect found == proposals_in(texts.join("\n"))
 }

@@ -24,7 +24,7 @@ import ./sentence
 import ./sentence { Sentence }
 import ./shelf
 import ./shelf { Shelf }
-import ./tale { Draft }
+import ./tale { Proposal }
 import ./timeline { is_impossible }
 
 pub type Outcome =
@@ -314,35 +314,35 @@ fn World.cite(edit self, rejections: [Rejection]) -> List<List<Size>> {
   citing.cite_each(@shelf, @ledger, rejections)
 }
 
-// For more drafts than this, it's quicker to read the whole world than to look things up in its
+// For more proposals than this, it's quicker to read the whole world than to look things up in its
 // file.
-const few_drafts = 4
+const few_proposals = 4
 
 // Rejections are cited together, but before they hold more changes than this between them.
 const most_waiting_changes = 1 << 20
 
-// Offers each draft in turn, and tells `visit` its position and what came of it, in the same order.
-// For the claims, it also returns the outcomes.
+// Offers each proposal in turn, and tells `visit` its position and what came of it, in the same
+// order. For the claims, it also returns the outcomes.
 pub fn World.add_each(
   edit self,
-  drafts: [Draft],
+  proposals: [Proposal],
   visit: fn(Size, Outcome),
   most_waiting: Size = most_waiting_changes,
 ) -> ProofOnly<List<Outcome>> {
-  // No history bears out both a rejected draft and the statements that are handed out with it.
+  // No history bears out both a rejected proposal and the statements that are handed out with it.
   claim before tell(at, outcome, _) {
-    at < drafts.size
+    at < proposals.size
       and if outcome is :rejected(cited) {
         every history: History {
-          not (bears_out_all(history, cited) and history.bears_out(drafts[at].text))
+          not (bears_out_all(history, cited) and history.bears_out(proposals[at].text))
         }
       }
   }
 
-  // Each draft's outcome is told once, in order.
+  // Each proposal's outcome is told once, in order.
   claim before tell(at, _, _) { at == tell.calls.size }
   claim if succeeds {
-    tell.calls.size == drafts.size and result.size == drafts.size
+    tell.calls.size == proposals.size and result.size == proposals.size
   }
 
   claim if succeeds {
@@ -351,36 +351,36 @@ pub fn World.add_each(
 
   claim if succeeds { @shelf.has_file_of(old @shelf) }
   claim if succeeds and (old self).is_sound() {
-    @is_sound() and @comes_of(old self, drafts, result)
+    @is_sound() and @comes_of(old self, proposals, result)
   }
 
-  if drafts.size > few_drafts {
+  if proposals.size > few_proposals {
     @load()
     var names = Set<Str>()
-    for draft in drafts {
-      names.add(draft.sentence.subject)
-      for clause in draft.sentence.clauses { names.add(clause.object) }
+    for proposal in proposals {
+      names.add(proposal.sentence.subject)
+      for clause in proposal.sentence.clauses { names.add(clause.object) }
     }
 
     @narrower.plan_for(@shelf.totals.event_count + names.size)
   }
 
   var done = 0, told: ProofOnly<List<Outcome>> = proof_only([])
-  while done < drafts.size {
-    invariant tell.calls.size == done and done <= drafts.size and told.size == done
-    invariant if (old self).is_sound() { @is_sound() and @comes_of(old self, drafts, told) }
+  while done < proposals.size {
+    invariant tell.calls.size == done and done <= proposals.size and told.size == done
+    invariant if (old self).is_sound() { @is_sound() and @comes_of(old self, proposals, told) }
 
     var outcomes = List<Outcome>(), waiting = List<Rejection>(), change_count = 0
-    for offered, draft in drafts[done..] {
+    for offered, proposal in proposals[done..] {
       invariant outcomes.size == offered and @shelf.has_file_of(old @shelf)
       invariant if (old self).is_sound() {
-        @is_sound() and @comes_of(old self, drafts, told + outcomes)
+        @is_sound() and @comes_of(old self, proposals, told + outcomes)
       }
 
       spec before = self
-      outcome = @offer(draft, edit waiting)
+      outcome = @offer(proposal, edit waiting)
       proof if (old self).is_sound() {
-        one_more_outcome(old self, before, self, drafts, told + outcomes, outcome)
+        one_more_outcome(old self, before, self, proposals, told + outcomes, outcome)
       }
 
       prove told + outcomes + [outcome] == told + (outcomes + [outcome])
@@ -389,17 +389,19 @@ pub fn World.add_each(
       if change_count > most_waiting { break }
     }
 
-    if @index is not none and done + outcomes.size == drafts.size { @put_away() }
+    if @index is not none and done + outcomes.size == proposals.size { @put_away() }
     citations = @cite(waiting)
     var cited_count = 0
     spec start = done
     for count, outcome in outcomes {
       invariant tell.calls.size == done and done == start + count and told.size == done
-      invariant if (old self).is_sound() { @comes_of(old self, drafts, told + outcomes[count..]) }
+      invariant if (old self).is_sound() {
+        @comes_of(old self, proposals, told + outcomes[count..])
+      }
 
       var whole = outcome
       if outcome is :rejected(_) {
-        asserted = assertions_in(drafts[done].text) else panic("it has been read before")
+        asserted = assertions_in(proposals[done].text) else panic("it has been read before")
         whole = :rejected(@testify(citations[cited_count], waiting[cited_count].proposed, asserted))
         cited_count += 1
       }
@@ -415,50 +417,57 @@ pub fn World.add_each(
   told
 }
 
-// The world is what became of `earlier` when the first drafts had these outcomes.
-pub spec fn World.comes_of(self, earlier: World, drafts: [Draft], outcomes: [Outcome]) -> Bool {
+// The world is what became of `earlier` when the first proposals had these outcomes.
+pub spec fn World.comes_of(
+  self,
+  earlier: World,
+  proposals: [Proposal],
+  outcomes: [Outcome],
+) -> Bool {
   opaque
   (was, now) = (earlier.register(), @register())
-  outcomes.size <= drafts.size
-    // It has the earlier statements and the accepted drafts, and nothing else.
+  outcomes.size <= proposals.size
+    // It has the earlier statements and the accepted proposals, and nothing else.
     and (every wording: Wording {
       now.has(wording)
         == (was.has(wording) or any at, outcome in outcomes {
-          outcome is :accepted(number, _) and wording == wording_of(drafts[at], number)
+          outcome is :accepted(number, _) and wording == wording_of(proposals[at], number)
         })
     })
     and now.next_number == was.next_number + outcomes.count(outcome => outcome is :accepted(_, _))
     and every at, outcome in outcomes {
       match outcome {
         :accepted(number, _) => was.next_number <= number < now.next_number
-        :repeated(number) => now.has(wording_of(drafts[at], number))
+        :repeated(number) => now.has(wording_of(proposals[at], number))
         :rejected(cited) => every statement in cited { @has(statement) }
       }
     }
 }
 
-pub spec fn wording_of(draft: Draft, number: Int) -> Wording {
-  Wording { number, story: draft.story, text: draft.text }
+pub spec fn wording_of(proposal: Proposal, number: Int) -> Wording {
+  Wording { number, story: proposal.story, text: proposal.text }
 }
 
 // Claims can name this call, as they can't one of `visit` itself.
 fn tell(at: Size, outcome: Outcome, visit: fn(Size, Outcome)) { visit(at, outcome) }
 
-// If the draft is rejected, this leaves the citing to its caller, and adds what that needs to
+// If the proposal is rejected, this leaves the citing to its caller, and adds what that needs to
 // `waiting`.
-fn World.offer(edit self, draft: Draft, edit waiting: List<Rejection>) -> Outcome {
+fn World.offer(edit self, proposal: Proposal, edit waiting: List<Rejection>) -> Outcome {
   // A statement that isn't accepted changes nothing that's saved, nor how anything is looked up.
   claim if succeeds { result is :accepted(_, _) or @is_as(old self) }
   claim if succeeds { @shelf.has_file_of(old @shelf) }
-  claim if succeeds and (old self).is_sound() { @is_sound() and @is_after(old self, draft, result) }
+  claim if succeeds and (old self).is_sound() {
+    @is_sound() and @is_after(old self, proposal, result)
+  }
 
-  Reading { facts, new_keys, new_names } = @read(draft.sentence)
-  if new_keys.is_empty() and @number_of(draft, facts[0]) is some(number) {
+  Reading { facts, new_keys, new_names } = @read(proposal.sentence)
+  if new_keys.is_empty() and @number_of(proposal, facts[0]) is some(number) {
     return :repeated(number)
   }
 
   number = @next_number()
-  if @add_as(number, draft.story, draft.text, facts, new_keys) is some(rejection) {
+  if @add_as(number, proposal.story, proposal.text, facts, new_keys) is some(rejection) {
     waiting.push(rejection)
     return :rejected([])
   }
@@ -476,15 +485,15 @@ spec fn World.is_as(self, earlier: World) -> Bool {
     }
 }
 
-spec fn World.is_after(self, earlier: World, draft: Draft, outcome: Outcome) -> Bool {
+spec fn World.is_after(self, earlier: World, proposal: Proposal, outcome: Outcome) -> Bool {
   (was, now) = (earlier.register(), @register())
   match outcome {
     :accepted(number, _) => {
       number == was.next_number
         and now.next_number == number + 1
-        and now.adds(was, wording_of(draft, number))
+        and now.adds(was, wording_of(proposal, number))
     }
-    :repeated(number) => now == was and now.has(wording_of(draft, number))
+    :repeated(number) => now == was and now.has(wording_of(proposal, number))
     :rejected(cited) => now == was and cited.is_empty()
   }
 }
@@ -521,15 +530,15 @@ fn World.event_or_next(
 }
 
 // Returns the number of the statement that the same story has made in the same words.
-fn World.number_of(edit self, draft: Draft, first_fact: Fact) -> Int? {
+fn World.number_of(edit self, proposal: Proposal, first_fact: Fact) -> Int? {
   claim if succeeds { @keeps(old self) and @is_as(old self) }
   claim if succeeds and (old self).is_sound() and result is some(number) {
-    @register().has(wording_of(draft, number))
+    @register().has(wording_of(proposal, number))
   }
 
   var candidates = List<Size>()
   if @index is some(index) {
-    var hash = hash_of(draft.story, draft.text)
+    var hash = hash_of(proposal.story, proposal.text)
     while index.positions.get(hash) is some(position) {
       candidates.push(position)
       hash +%= 1
@@ -542,7 +551,9 @@ fn World.number_of(edit self, draft: Draft, first_fact: Fact) -> Int? {
   }
 
   for statement in @quote(candidates) {
-    if statement.story == draft.story and statement.text == draft.text { return statement.number }
+    if statement.story == proposal.story and statement.text == proposal.text {
+      return statement.number
+    }
   }
 
   none

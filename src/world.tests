@@ -11,15 +11,15 @@ import ./trace { TimedStep }
 
 with Fs, Disk, FileInfo, FileControl = FakeDisk.new()
 
-fn World.say(edit self, text: Str) -> Outcome { @add(Draft("Tale", text)) }
+fn World.say(edit self, text: Str) -> Outcome { @add(Proposal("Tale", text)) }
 
-fn World.add_all(edit self, drafts: [Draft]) -> List<Outcome> {
+fn World.add_all(edit self, proposals: [Proposal]) -> List<Outcome> {
   var outcomes = List<Outcome>()
-  _ = @add_each(drafts, (_, outcome) => outcomes.push(outcome))
+  _ = @add_each(proposals, (_, outcome) => outcomes.push(outcome))
   outcomes
 }
 
-fn World.add(edit self, draft: Draft) -> Outcome { @add_all([draft])[0] }
+fn World.add(edit self, proposal: Proposal) -> Outcome { @add_all([proposal])[0] }
 
 fn World.between(edit self, first: Str, second: Str) -> Mask {
   @ask(first, second, will_show_reasons: false).remaining
@@ -64,7 +64,7 @@ test "a rejected statement leaves none of its clauses or events behind" {
 test "answers, reasons and citations agree with the plain version" (given: [SmallFact; 12]) {
   var world = World.new(), accepted = List<Fact>()
   for at, small in given {
-    match world.add(Draft("Tale {at}", small.text())) {
+    match world.add(Proposal("Tale {at}", small.text())) {
       :accepted(_, _) => accepted.push(small.fact())
       :rejected(cited) => {
         facts = cited.map(statement => accepted[statement.number - 1])
@@ -144,7 +144,11 @@ fn cited_by_model(outcome: model.Outcome) -> List<Int>? {
 fn reopened(expected: model.World) -> model.World {
   var world = model.World.new(expected.next_number)
   for at, statement in expected.statements {
-    expect world.restore(statement.number, Draft("Tale", statement.text), expected.inferences(at))
+    expect world.restore(
+      statement.number,
+      Proposal("Tale", statement.text),
+      expected.inferences(at),
+    )
   }
 
   world
@@ -154,9 +158,9 @@ fn reopened(expected: model.World) -> model.World {
 // retractions along the way.
 fn compare_with_model(seed: u64, event_count: Size, size: Size) {
   var rng = random.new(seed), expected = model.World.new(), done = 0
-  drafts = plain.random_tale(edit rng, event_count, size).map(text => Draft("Tale", text))
+  proposals = plain.random_tale(edit rng, event_count, size).map(text => Proposal("Tale", text))
   while done < size {
-    run = drafts[done..].first_items(if rng.below(5) == 0 { size / 6 } else { 1 + rng.below(2) })
+    run = proposals[done..].first_items(if rng.below(5) == 0 { size / 6 } else { 1 + rng.below(2) })
     done += run.size
     store.change("world", may_create: true, (edit opened) => {
       for at, outcome in opened.world().add_all(run) {
@@ -215,8 +219,8 @@ test "a statement that's added without the grid takes the steps that it would wi
 // The proof that a rejection puts the grid back starts from this.
 test "a grid that's read back agrees in both directions, and with the logs" (seed: u64) {
   var rng = random.new(seed)
-  drafts = plain.random_tale(edit rng, 36, 60).map(text => Draft("Tale", text))
-  for run in [drafts[..50], drafts[50..54], drafts[54..]] {
+  proposals = plain.random_tale(edit rng, 36, 60).map(text => Proposal("Tale", text))
+  for run in [proposals[..50], proposals[50..54], proposals[54..]] {
     store.change(
       "world",
       may_create: true,
@@ -243,18 +247,18 @@ test "small worlds answer and cite just as the model does" (seed: u64) {
 
 test "an import has the same outcomes however often it stops to cite" (seed: u64) {
   var rng = random.new(seed), world = World.new(), at_once = World.new(), outcomes = List<Outcome>()
-  drafts = plain.random_tale(edit rng, 20, 90).map(text => Draft("Tale", text))
-  _ = world.add_each(drafts, (_, outcome) => outcomes.push(outcome), most_waiting: each(0, 3))
-  expect outcomes == at_once.add_all(drafts)
+  proposals = plain.random_tale(edit rng, 20, 90).map(text => Proposal("Tale", text))
+  _ = world.add_each(proposals, (_, outcome) => outcomes.push(outcome), most_waiting: each(0, 3))
+  expect outcomes == at_once.add_all(proposals)
   expect world.encode() == at_once.encode()
 }
 
 test "a world that stays in memory does as one that's saved after each change" (seed: u64) {
   var rng = random.new(seed), kept = World.new(), file = World.new().encode().flatten()
-  drafts = plain.random_tale(edit rng, 12, 30).map(text => Draft("Tale", text))
+  proposals = plain.random_tale(edit rng, 12, 30).map(text => Proposal("Tale", text))
   for _ in 0..8 {
     var opened = world_in(file)
-    run = drafts[rng.below(drafts.size)..].first_items(sim.one_of([1, 2, 9]))
+    run = proposals[rng.below(proposals.size)..].first_items(sim.one_of([1, 2, 9]))
     expect kept.add_all(run) == opened.add_all(run)
     if rng.below(2) == 0 and rng.choice(kept.statements()) is some(statement) {
       kept.load()
@@ -297,7 +301,7 @@ fn course_of(names: [Text], given: [SmallFact], spell: fn(Str) -> Text) -> List<
   var file = World.new().encode().flatten(), course = List<Text>()
   for run in [texts[..3], texts[3..9], texts[9..]] {
     var world = world_in(file)
-    for outcome in world.add_all(run.map(text => Draft("Tale", text))) {
+    for outcome in world.add_all(run.map(text => Proposal("Tale", text))) {
       course.push("{outcome.name} {outcome.cited_numbers() else []}")
     }
 
@@ -356,18 +360,18 @@ test "two names are one event just when the model says so" {
   names = pieces.flat_map(one => pieces.map(other => "e{one}{other}x"))
   var world = World.new(), expected = model.World.new()
   texts = names.map(name => "\"{name}\" equals \"{name}\"")
-  drafts = texts.map(text => Draft("Tale", text))
-  _ = world.add_all(drafts)
-  for draft in drafts { _ = expected.add(draft) }
+  proposals = texts.map(text => Proposal("Tale", text))
+  _ = world.add_all(proposals)
+  for proposal in proposals { _ = expected.add(proposal) }
   expect names.map(name => world.event(name)) == names.map(name => expected.event(name))
 }
 
 test "the answers don't depend on the order of the statements" (seed: u64) {
   var rng = random.new(seed), world = World.new(), shuffled = World.new()
-  _ = world.add_all(plain.random_tale(edit rng, 40, 120).map(text => Draft("Tale", text)))
+  _ = world.add_all(plain.random_tale(edit rng, 40, 120).map(text => Proposal("Tale", text)))
   var texts = world.statements().map(statement => statement.text)
   rng.shuffle(edit texts)
-  expect shuffled.add_all(texts.map(text => Draft("Tale", text)))
+  expect shuffled.add_all(texts.map(text => Proposal("Tale", text)))
     .all(outcome => outcome is :accepted(_, _))
   events = world.shelf.keys().map(name => shuffled.event(name) else panic("it's named"))
   for a, event in events {
@@ -383,16 +387,16 @@ test "a statement whose hash another has taken is added once" {
   var index = world.index else panic("it's loaded")
   index.positions[hash_of("Tale", "b after a")] = 0
   world.index = index
-  draft = Draft("Tale", "b after a")
-  expect world.add_all([draft, draft]) == [:accepted(2, []), :repeated(2)]
+  proposal = Proposal("Tale", "b after a")
+  expect world.add_all([proposal, proposal]) == [:accepted(2, []), :repeated(2)]
 }
 
 test "an import with many rejections cites just as the model does" {
   set_time_limit(120s)
   var rng = random.new(each(1, 2)), world = World.new(), expected = model.World.new()
-  drafts = plain.random_tale(edit rng, 90, 600).map(text => Draft("Tale", text))
-  cited = world.add_all(drafts).map(outcome => outcome.cited_numbers())
-  expect cited == drafts.map(draft => cited_by_model(expected.add(draft)))
+  proposals = plain.random_tale(edit rng, 90, 600).map(text => Proposal("Tale", text))
+  cited = world.add_all(proposals).map(outcome => outcome.cited_numbers())
+  expect cited == proposals.map(proposal => cited_by_model(expected.add(proposal)))
   expect cited.count(numbers => numbers is not none) > 30
 }
 
@@ -405,11 +409,11 @@ test "an import saves the same bytes with its rejected statements as without the
   var rng = random.new(seed), world = World.new(), spared = World.new()
   var texts = plain.random_tale(edit rng, 30, 90)
   texts.insert(rng.below(40), wide_contradiction())
-  drafts = texts.map(text => Draft(if text.size % 2 == 0 { "Tale" } else { "Song" }, text))
-  var others = List<Draft>(), outcomes = List<Outcome>()
-  for at, outcome in world.add_all(drafts) {
+  proposals = texts.map(text => Proposal(if text.size % 2 == 0 { "Tale" } else { "Song" }, text))
+  var others = List<Proposal>(), outcomes = List<Outcome>()
+  for at, outcome in world.add_all(proposals) {
     if outcome is :rejected(_) { continue }
-    others.push(drafts[at])
+    others.push(proposals[at])
     outcomes.push(outcome)
   }
 
@@ -421,7 +425,7 @@ test "a retraction takes the steps of a world that never saw a rejected statemen
   var rng = random.new(each(1, 2, 3)), world = World.new(), expected = model.World.new()
   texts = plain.random_tale(edit rng, 30, 90)
   for text in texts[..9] + [wide_contradiction()] + texts[9..] + ["e0 equals e0"] {
-    expect world.say(text).cited_numbers() == cited_by_model(expected.add(Draft("Tale", text)))
+    expect world.say(text).cited_numbers() == cited_by_model(expected.add(Proposal("Tale", text)))
   }
 
   last = world.next_number() - 1

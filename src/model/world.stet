@@ -3,7 +3,7 @@ import unicode
 import /src/fact { Event, Fact, Inference }
 import /src/relations { Mask, anything }
 import /src/sentence { Sentence }
-import /src/tale { Draft }
+import /src/tale { Proposal }
 import /src/timeline { Timeline, is_impossible }
 import ./conflict
 import ./network { Network }
@@ -69,29 +69,29 @@ pub fn World.between(self, first: Event, second: Event) -> Mask {
   @network.between(first, second)
 }
 
-pub fn World.add(edit self, draft: Draft) -> Outcome {
+pub fn World.add(edit self, proposal: Proposal) -> Outcome {
   // A rejected statement changes nothing, and what's cited against it conflicts with it.
   claim result is :accepted(_, _) or @agrees_with(old self)
   claim if result is :rejected(cited) {
-    (old self).is_refuted_by((old self).facts_of(draft.sentence).0, cited)
+    (old self).is_refuted_by((old self).facts_of(proposal.sentence).0, cited)
   }
 
-  if @numbers.get((draft.story, draft.text)) is some(number) { return :repeated(number) }
-  outcome = @add_as(@next_number, draft)
+  if @numbers.get((proposal.story, proposal.text)) is some(number) { return :repeated(number) }
+  outcome = @add_as(@next_number, proposal)
   if outcome is :accepted(_, _) { @next_number += 1 }
   outcome
 }
 
-fn World.add_as(edit self, number: Int, draft: Draft) -> Outcome {
+fn World.add_as(edit self, number: Int, proposal: Proposal) -> Outcome {
   claim result is :accepted(_, _) or @agrees_with(old self)
   claim if result is :rejected(cited) {
-    (old self).is_refuted_by((old self).facts_of(draft.sentence).0, cited)
+    (old self).is_refuted_by((old self).facts_of(proposal.sentence).0, cited)
   }
 
-  (facts, new_events) = @facts_of(draft.sentence)
+  (facts, new_events) = @facts_of(proposal.sentence)
   @network.make_room(@events.size + new_events.size)
   if not @network.add(facts) { return :rejected(@cite(facts)) }
-  @statements.push(Statement { number, story: draft.story, text: draft.text, facts })
+  @statements.push(Statement { number, story: proposal.story, text: proposal.text, facts })
   @index_last(new_events)
   :accepted(number, new_events)
 }
@@ -101,8 +101,11 @@ pub fn World.without(self, numbers: [Int]) -> World {
   var rest = World.new(@next_number)
   for statement in @statements {
     if numbers.has(statement.number) { continue }
-    draft = Draft(statement.story, statement.text) catch _ { panic("it has been read before") }
-    if rest.add_as(statement.number, draft) is :rejected(_) {
+    proposal = Proposal(statement.story, statement.text) catch _ {
+      panic("it has been read before")
+    }
+
+    if rest.add_as(statement.number, proposal) is :rejected(_) {
       panic("fewer statements can't have more contradictions")
     }
   }
@@ -114,20 +117,22 @@ pub data Revision { world: World, citations: List<List<Statement>> }
 
 // Takes out what the stories' drafts lack, and then tries each line of the drafts once. The
 // revision only stands if there are no citations.
-pub fn World.revised(self, stories: [Str], drafts: [Draft]) -> Revision {
+pub fn World.revised(self, stories: [Str], proposals: [Proposal]) -> Revision {
   dropped = @statements.filter(statement => {
     stories.has(statement.story)
-      and not drafts.any(draft => draft.story == statement.story and draft.text == statement.text)
+      and not proposals.any(
+        proposal => proposal.story == statement.story and proposal.text == statement.text
+      )
   })
 
   var world = @without(dropped.map(statement => statement.number))
   var citations = List<List<Statement>>()
-  for at, draft in drafts {
-    if drafts[..at].any(other => other.story == draft.story and other.text == draft.text) {
+  for at, proposal in proposals {
+    if proposals[..at].any(other => other.story == proposal.story and other.text == proposal.text) {
       continue
     }
 
-    if world.add(draft) is :rejected(cited) { citations.push(cited) }
+    if world.add(proposal) is :rejected(cited) { citations.push(cited) }
   }
 
   Revision { world, citations }
@@ -138,7 +143,7 @@ pub fn World.revised(self, stories: [Str], drafts: [Draft]) -> Revision {
 pub fn World.replaced(self, statement: Statement, text: Str) -> (World, Outcome) {
   if text == statement.text { return (self, :repeated(statement.number)) }
   var world = @without([statement.number])
-  outcome = world.add(Draft(statement.story, text))
+  outcome = world.add(Proposal(statement.story, text))
   if outcome is :rejected(_) { (self, outcome) } else { (world, outcome) }
 }
 
@@ -146,8 +151,11 @@ pub fn World.replaced(self, statement: Statement, text: Str) -> (World, Outcome)
 pub fn World.events_not_in(self, other: World) -> List<Text> {
   var names = List<Text>()
   for statement in @statements {
-    draft = Draft(statement.story, statement.text) catch _ { panic("it has been read before") }
-    for name in other.facts_of(draft.sentence).1 {
+    proposal = Proposal(statement.story, statement.text) catch _ {
+      panic("it has been read before")
+    }
+
+    for name in other.facts_of(proposal.sentence).1 {
       if not names.any(known => key_for(known) == key_for(name)) { names.push(name) }
     }
   }
@@ -161,11 +169,11 @@ pub fn World.inferences(self, position: Size) -> List<Inference> {
 }
 
 // Puts back a statement that was saved with its inferences. Returns false if they don't fit.
-pub fn World.restore(edit self, number: Int, draft: Draft, inferences: [Inference]) -> Bool {
-  (facts, new_events) = @facts_of(draft.sentence)
+pub fn World.restore(edit self, number: Int, proposal: Proposal, inferences: [Inference]) -> Bool {
+  (facts, new_events) = @facts_of(proposal.sentence)
   @network.make_room(@events.size + new_events.size)
   if not @network.replay(facts, inferences) { return false }
-  @statements.push(Statement { number, story: draft.story, text: draft.text, facts })
+  @statements.push(Statement { number, story: proposal.story, text: proposal.text, facts })
   @index_last(new_events)
   true
 }
