@@ -3,12 +3,12 @@ import parallel
 import ./change { Change }
 import ./conflict
 import ./fact { Fact, Inference }
-import ./history
-import ./history { Guide, Log }
 import ./ledger { Ledger }
 import ./nearby { Mentions }
 import ./refutation
 import ./shelf { Shelf }
+import ./step_log
+import ./step_log { Guide, Log }
 import ./timeline { Timeline, is_impossible }
 import ./trace
 import ./trace { Derivation }
@@ -81,7 +81,7 @@ fn trace_many(logs: [List<u8>], rejections: [Rejection]) -> List<Derivation> {
     trace.behind(rejection.changes, rejection.time, (a, b) => {
       if max(a, b) >= logs.size { return [] }  // Only the rejected statement names it.
       log_of_a = Log { owner: a, bytes: logs[a], guide: guides[a] }
-      history.steps_between(
+      step_log.steps_between(
         log_of_a,
         Log { owner: b, bytes: logs[b], guide: guides[b] },
         rejection.time,

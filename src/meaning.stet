@@ -23,16 +23,18 @@ pub fn assertions_in(text: Str) -> List<Assertion>? {
 }
 
 // One way that things could have gone, with a span for each event's key.
-pub spec data History { spans: SpecMap<Text, Span> }
+pub spec data CourseOfEvents { spans: SpecMap<Text, Span> }
 
-pub spec fn History.span(self, key: Text) -> Span { @spans.get(key) else Span { start: 0, end: 1 } }
+pub spec fn CourseOfEvents.span(self, key: Text) -> Span {
+  @spans.get(key) else Span { start: 0, end: 1 }
+}
 
-pub spec fn History.fits(self, assertion: Assertion) -> Bool {
+pub spec fn CourseOfEvents.fits(self, assertion: Assertion) -> Bool {
   has(assertion.allowed, relation_between(@span(assertion.first), @span(assertion.second)))
 }
 
 // A text that isn't a statement says nothing, and so can't help to rule anything out.
-pub spec fn History.bears_out(self, text: Str) -> Bool {
+pub spec fn CourseOfEvents.bears_out(self, text: Str) -> Bool {
   if assertions_in(text) is some(assertions) {
     every assertion in assertions { @fits(assertion) }
   }
@@ -41,8 +43,8 @@ pub spec fn History.bears_out(self, text: Str) -> Bool {
 // Returns true only if the assertions say all that the facts do, whichever events have which keys.
 pub fn restate(assertions: [Assertion], facts: [Fact]) -> Bool {
   claim if result and is_impossible(facts) {
-    every history: History {
-      any assertion in assertions { not history.fits(assertion) }
+    every course: CourseOfEvents {
+      any assertion in assertions { not course.fits(assertion) }
     }
   }
 
@@ -59,9 +61,9 @@ pub fn restate(assertions: [Assertion], facts: [Fact]) -> Bool {
       and fact.allowed == assertions[at].allowed
   }
 
-  prove every history: History {
-    if is_same and every assertion in assertions { history.fits(assertion) } {
-      Timeline { spans: keys.map(key => history.span(key)) }.satisfies(facts)
+  prove every course: CourseOfEvents {
+    if is_same and every assertion in assertions { course.fits(assertion) } {
+      Timeline { spans: keys.map(key => course.span(key)) }.satisfies(facts)
     }
   }
 

@@ -4,8 +4,6 @@ import ./change { Change }
 import ./entry
 import ./entry { Head, Mark, Statement, Wording, wording_at }
 import ./fact { Event, Fact }
-import ./history
-import ./history { Guide, Log, Record }
 import ./ledger
 import ./ledger { Ledger, is_struck, owned_by }
 import ./narrower { Narrower, width_for }
@@ -13,6 +11,8 @@ import ./register
 import ./register { Register }
 import ./relations { Mask, anything, converse }
 import ./rows
+import ./step_log
+import ./step_log { Guide, Log, Record }
 import ./trace { TimedStep }
 import ./varint
 
@@ -45,7 +45,7 @@ pub type Shelf {
   archive: Archive,
   pub totals: Totals,
   pub readonly has_current_grid: Bool = false,  // Nothing has changed since `keep_grid`.
-  writer: history.Writer = history.Writer(),
+  writer: step_log.Writer = step_log.Writer(),
   last_story: (Text, Size)? = none,  // A story's title, and the latest entry that spells it out.
 }
 
@@ -355,7 +355,7 @@ fn keys_in(names: Str) -> List<Str> {
 pub fn Shelf.steps_between(self, a: Event, b: Event, end: Size) -> List<TimedStep> {
   (guide, bytes_of_a, bytes_of_b) =
     (Guide.blank(), @archive.whole(first_log + a), @archive.whole(first_log + b))
-  history.steps_between(
+  step_log.steps_between(
     Log { owner: a, bytes: bytes_of_a, guide },
     Log { owner: b, bytes: bytes_of_b, guide },
     end,
@@ -394,7 +394,7 @@ fn Shelf.grid_event_count(self) -> Size {
 inline fn Shelf.each_fresh_record(self, visit: fn(Event, Record)) {
   for owner in 0..Event(@totals.event_count) {
     log = @archive.fresh_part(first_log + owner)
-    _ = history.each_record(log, @totals.step_count, record => visit(owner, record))
+    _ = step_log.each_record(log, @totals.step_count, record => visit(owner, record))
   }
 }
 
@@ -449,7 +449,7 @@ pub fn Shelf.rewind(edit self, position: Size, earlier: Ledger) -> Narrower {
   var narrower = blank_narrower(mark.event_count, capacity: @totals.event_count)
   logs = @logs()
   log_sizes = narrower.fill_rows(mark.event_count, (event, edit row) => {
-    history.each_record(logs[event], mark.step_count, record => {
+    step_log.each_record(logs[event], mark.step_count, record => {
       row[record.other] &= record.allowed
     })
   })
@@ -468,7 +468,7 @@ pub fn Shelf.rewind(edit self, position: Size, earlier: Ledger) -> Narrower {
   columns.truncate(first_log + mark.event_count)
   edit kept_logs = columns[first_log..]
   for event, size in log_sizes { kept_logs[event].truncate(size) }
-  (@writer, @last_story, @has_current_grid) = (history.Writer(), none, false)
+  (@writer, @last_story, @has_current_grid) = (step_log.Writer(), none, false)
   @totals = Totals {
     next_number: @totals.next_number,
     event_count: mark.event_count,

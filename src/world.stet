@@ -14,7 +14,7 @@ import ./fact { Event, Fact }
 import ./ledger
 import ./ledger { Ledger, has_whole_records, is_live, is_struck }
 import ./meaning
-import ./meaning { Assertion, History, assertions_in }
+import ./meaning { Assertion, CourseOfEvents, assertions_in }
 import ./naming
 import ./narrower { Narrower }
 import ./register
@@ -204,9 +204,9 @@ pub data Answer { remaining: Mask, reasons: List<Statement> }
 // It takes longer to find reasons that are few enough to be shown.
 pub fn World.ask(edit self, first: Str, second: Str, will_show_reasons: Bool) -> Answer {
   // A relation is ruled out only when the reasons, as they're worded, exclude it on their own.
-  claim every history: History {
-    if succeeds and bears_out_all(history, result.reasons) {
-      history.fits(Assertion.of(first, second, result.remaining))
+  claim every course: CourseOfEvents {
+    if succeeds and bears_out_all(course, result.reasons) {
+      course.fits(Assertion.of(first, second, result.remaining))
     }
   }
 
@@ -233,8 +233,8 @@ pub fn World.ask(edit self, first: Str, second: Str, will_show_reasons: Bool) ->
   Answer { remaining, reasons: @testify(positions, denial.proposed, [otherwise]) }
 }
 
-spec fn bears_out_all(history: History, statements: [Statement]) -> Bool {
-  every statement in statements { history.bears_out(statement.text) }
+spec fn bears_out_all(course: CourseOfEvents, statements: [Statement]) -> Bool {
+  every statement in statements { course.bears_out(statement.text) }
 }
 
 // Returns the statements at these positions, whose facts conflict with `proposed`. It panics unless
@@ -246,9 +246,9 @@ fn World.testify(
   asserted: [Assertion],
 ) -> List<Statement> {
   proved require is_impossible(@ledger.facts_of_each(positions) + proposed)
-  claim every history: History {
-    if succeeds and bears_out_all(history, result) {
-      any assertion in asserted { not history.fits(assertion) }
+  claim every course: CourseOfEvents {
+    if succeeds and bears_out_all(course, result) {
+      any assertion in asserted { not course.fits(assertion) }
     }
   }
 
@@ -259,9 +259,9 @@ fn World.testify(
   cited = @quote(positions)
   var said = List<Assertion>()
   for statement in cited {
-    invariant every history: History {
-      if bears_out_all(history, cited) {
-        every assertion in said { history.fits(assertion) }
+    invariant every course: CourseOfEvents {
+      if bears_out_all(course, cited) {
+        every assertion in said { course.fits(assertion) }
       }
     }
 
@@ -329,12 +329,12 @@ pub fn World.add_each(
   visit: fn(Size, Outcome),
   most_waiting: Size = most_waiting_changes,
 ) -> ProofOnly<List<Outcome>> {
-  // No history bears out both a rejected proposal and the statements that are handed out with it.
+  // No course of events bears out both a rejected proposal and the statements cited against it.
   claim before tell(at, outcome, _) {
     at < proposals.size
       and if outcome is :rejected(cited) {
-        every history: History {
-          not (bears_out_all(history, cited) and history.bears_out(proposals[at].text))
+        every course: CourseOfEvents {
+          not (bears_out_all(course, cited) and course.bears_out(proposals[at].text))
         }
       }
   }
@@ -691,7 +691,7 @@ pub spec fn are_numbered_below(statements: [Statement], next_number: Int) -> Boo
 }
 
 spec fn conflict_on_their_own(statements: [Statement]) -> Bool {
-  every history: History { not bears_out_all(history, statements) }
+  every course: CourseOfEvents { not bears_out_all(course, statements) }
 }
 
 // Adds the statement, or else returns some that can't all be true, of which it's the last.
