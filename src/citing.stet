@@ -1,12 +1,12 @@
 // Finds the statements behind a contradiction, and has them checked.
 import parallel
 import ./change { Change }
-import ./conflict
 import ./fact { Fact, Inference }
 import ./ledger { Ledger }
 import ./nearby { Mentions }
 import ./refutation
 import ./shelf { Shelf }
+import ./shortening
 import ./step_log
 import ./step_log { Guide, Log }
 import ./timeline { Timeline, is_impossible }
@@ -58,7 +58,7 @@ pub fn cite_each(shelf: Shelf, ledger: Ledger, rejections: [Rejection]) -> List<
   }
 
   // Only the search for a shorter citation needs these.
-  mentions = if traces.any(traced => traced.positions.size > conflict.short_enough + 1) {
+  mentions = if traces.any(traced => traced.positions.size > shortening.short_enough + 1) {
     Mentions(shelf.totals.event_count, ledger)
   } else {
     Mentions(0, Ledger())
@@ -66,7 +66,8 @@ pub fn cite_each(shelf: Shelf, ledger: Ledger, rejections: [Rejection]) -> List<
 
   parallel.filled_by(rejections.size, at => {
     rejection = rejections[at]
-    citation = conflict.cite(ledger, mentions, rejection.fact_count, rejection.proposed, traces[at])
+    citation =
+      shortening.cite(ledger, mentions, rejection.fact_count, rejection.proposed, traces[at])
     insist(ledger, citation.owners, rejection.proposed, citation.inferences)
     citation.owners
   })

@@ -6,7 +6,7 @@ part proofs/narrower
 
 import parallel
 import ./change { Change, by_fact, by_scan, was_linked }
-import ./common
+import ./common_masks
 import ./fact { Event, Fact }
 import ./relations { Mask, Relation, anything, compose, converse, nothing }
 import ./scan
@@ -419,8 +419,8 @@ inline fn turned(cell: u16) -> u16 { converse(cell & anything) | (cell & linked)
 inline fn Narrower.pick(self, first: Event, mask: Mask, links: [Link], reads_column: Bool) -> u64 {
   require 1 <= links.size <= 64
 
-  code = common.code_of(mask) else return u64.max_value() >> (64 - links.size)
-  exclusions = common.exclusions_of(code, is_turned: reads_column)
+  code = common_masks.code_of(mask) else return u64.max_value() >> (64 - links.size)
+  exclusions = common_masks.exclusions_of(code, is_turned: reads_column)
   var picked: u64 = 0
   if reads_column {
     (column, stride) = (@cells[first..], @stride)

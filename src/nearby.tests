@@ -1,5 +1,5 @@
 import random
-import ./model/conflict as model
+import ./model/shortening as model
 import ./plain
 
 test "the nearest facts are the model's, whatever facts come later" (seed: u64) {

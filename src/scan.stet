@@ -1,6 +1,6 @@
 // Finds the cells of a row that can be narrowed, 64 at a time. It ignores the bits above a cell's
 // mask.
-import ./common
+import ./common_masks
 import ./relations {
   Mask, Relation, anything, compose, half_count, halves, mask_of_half, mask_where,
 }
@@ -10,7 +10,7 @@ pub const block_size = 64
 
 // Pushes each i at which `direct[i]` has a relation that `compose(first, onward[i])` lacks.
 pub inline fn find_narrowable(first: Mask, onward: [u16], direct: [u16], edit found: List<u32>) {
-  if common.code_of(first) is some(code) {
+  if common_masks.code_of(first) is some(code) {
     find_by_ladder(ladders[code], onward, direct, edit found)
   } else {
     find_by_shuffles(first, onward, direct, edit found)
@@ -21,7 +21,7 @@ pub inline fn find_narrowable(first: Mask, onward: [u16], direct: [u16], edit fo
 // only on whether the other has a relation of `to_middle`, or of `to_anything`.
 data Ladder { to_middle: u16, to_anything: u16, least_excludes: u16, middle_excludes: u16 }
 
-const ladders: List<Ladder> = common.masks.map(first => {
+const ladders: List<Ladder> = common_masks.all.map(first => {
   rungs = Relation.all.map(relation => compose(first, relation.bit()))
   least = rungs.min_by(rung => rung.count_ones()) else anything
   middle = rungs.first_where(rung => rung != least and rung != anything) else anything

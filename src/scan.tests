@@ -22,11 +22,11 @@ test "the scan finds just the cells that a plain loop does" (first: Mask, seed: 
 }
 
 test "it does for each common mask too" (seed: u64) {
-  for first in common.masks { compare_with_plain(first, seed) }
+  for first in common_masks.all { compare_with_plain(first, seed) }
 }
 
 test "a common mask composes with each relation to a rung of its ladder" {
-  for code, first in common.masks {
+  for code, first in common_masks.all {
     Ladder { to_middle, to_anything, least_excludes, middle_excludes } = ladders[code]
     expect least_excludes & middle_excludes == middle_excludes
     for relation in Relation.all {

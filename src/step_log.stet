@@ -13,7 +13,7 @@
 //
 // A fact's step has its position in place of `via`.
 import ./change { Change, by_fact }
-import ./common
+import ./common_masks
 import ./fact { Cause, Event, Step }
 import ./relations { Mask, converse }
 import ./trace { TimedStep }
@@ -56,7 +56,7 @@ pub fn Writer.add(edit self, edit logs: [List<u8>], changes: [Change], start: Si
       (time - last.time - 1, Int(other) - last.other - 1, course == last.course)
     (last.time, last.course, last.other) = (time, course, other)
     edit log = logs[owner]
-    if not change.has(by_fact) and common.code_of(allowed) is some(code) {
+    if not change.has(by_fact) and common_masks.code_of(allowed) is some(code) {
       if is_alike and wait == 0 and 0 <= gap < 16 {
         log.push(u8((code << 1) | (gap << 4)))
         continue
@@ -81,7 +81,7 @@ inline fn begins_run(changes: [Change], at: Size) -> Bool {
 }
 
 fn put_whole(edit log: List<u8>, record: Record) {
-  code = if record.is_fact { none } else { common.code_of(record.allowed) }
+  code = if record.is_fact { none } else { common_masks.code_of(record.allowed) }
   tag = if code is some(known) {
     0b0111 | (known << 4)
   } else {
@@ -116,14 +116,14 @@ inline fn read_on(log: [u8], from: Bookmark, stop: Size, end: Size, visit: fn(Re
     if tag & 1 == 0 {
       record.time += 1
       record.other += (tag >> 4) + 1
-      record.allowed = common.masks[(tag >> 1) & 7]
+      record.allowed = common_masks.all[(tag >> 1) & 7]
       record.is_fact = false
       at += 1
     } else if tag & 2 == 0 {
       bits = Int(log.load_le16(at))
       record.time += (bits >> 10) + 1
       record.other += ((bits >> 5) & 31) + 1
-      record.allowed = common.masks[(bits >> 2) & 7]
+      record.allowed = common_masks.all[(bits >> 2) & 7]
       record.is_fact = false
       at += 2
     } else if tag & 4 == 0 {
@@ -132,7 +132,7 @@ inline fn read_on(log: [u8], from: Bookmark, stop: Size, end: Size, visit: fn(Re
         time: record.time + (((bits & 255) << 1) | (tag >> 7)) + 1,
         other: bits >> 20,
         via: (bits >> 8) & 4095,
-        allowed: common.masks[(tag >> 3) & 7],
+        allowed: common_masks.all[(tag >> 3) & 7],
         is_reversed: tag & 64 != 0,
         is_fact: false,
       }
@@ -156,7 +156,8 @@ inline fn read_whole(log: [u8], start: Size) -> (Record, Size) {
   via = varint.read(log, edit at)
   other = varint.read(log, edit at)
   is_rare = tag & 8 != 0
-  allowed = if is_rare { Mask(varint.read(log, edit at)) } else { common.masks[(tag >> 4) & 7] }
+  allowed = if is_rare { Mask(varint.read(log, edit at)) } else { common_masks.all[(tag >> 4) & 7] }
+
   is_fact = is_rare and tag & 16 != 0
   (Record { time, other, via, allowed, is_reversed: tag & 128 != 0, is_fact }, at)
 }

@@ -8,7 +8,8 @@ fn random_steps(edit rng: random.Rng, events: [Event]) -> List<Step> {
     if rng.below(6) == 0 { via = events[rng.below(events.size)] }
     second = (second + 1 + rng.below(2)) % events.size
     if first == second { continue }
-    allowed = if rng.below(8) == 0 { u16(rng.below(8192)) } else { common.masks[rng.below(8)] }
+    allowed = if rng.below(8) == 0 { u16(rng.below(8192)) } else { common_masks.all[rng.below(8)] }
+
     cause: Cause = if rng.below(20) == 0 { :fact(via) } else { :via(via) }
     steps.push(Step { first: events[first], second: events[second], allowed, cause })
   }

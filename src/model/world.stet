@@ -5,8 +5,8 @@ import /src/relations { Mask, anything }
 import /src/sentence { Sentence }
 import /src/tale { Proposal }
 import /src/timeline { Timeline, is_impossible }
-import ./conflict
 import ./network { Network }
+import ./shortening
 
 // Its number stays the same for good, and isn't given to another statement.
 pub data Statement { number: Int, story: Text, text: Text, facts: List<Fact> }
@@ -225,13 +225,13 @@ fn World.index_last(edit self, new_events: [Text]) {
 fn World.cite(edit self, proposed: [Fact]) -> List<Statement> {
   claim @agrees_with(old self) and @is_refuted_by(proposed, result)
 
-  var positions = conflict.suspects(edit @network, proposed).map(at => @owners[at]).sorted()
+  var positions = shortening.suspects(edit @network, proposed).map(at => @owners[at]).sorted()
   positions.dedup()
   cited =
-    conflict.trim(proposed, positions.map(at => @statements[at]), statement => statement.facts)
+    shortening.trim(proposed, positions.map(at => @statements[at]), statement => statement.facts)
 
   // Nothing proves the trace, so no author is blamed until the conflict has been found afresh.
-  if not conflict.is_found_among(cited.flat_map(statement => statement.facts) + proposed) {
+  if not shortening.is_found_among(cited.flat_map(statement => statement.facts) + proposed) {
     panic("the cited statements should conflict on their own")
   }
 

@@ -4,7 +4,7 @@ import ./relations { Edge, Mask, Order, compose, converse, ordered }
 
 pub type Code = Int where 0 <= it < 8
 
-pub const masks = make_masks()
+pub const all = make_masks()
 
 fn make_masks() -> [Mask; 8] {
   var made = [Mask(0); 8]
@@ -18,14 +18,14 @@ fn make_masks() -> [Mask; 8] {
 
 pub const mask_count = 1 << 13
 
-const codes: List<u8> = List.filled_by(mask_count, mask => u8(masks.find(u16(mask)) else 8))
+const codes: List<u8> = List.filled_by(mask_count, mask => u8(all.find(u16(mask)) else 8))
 
 pub inline fn code_of(mask: Mask) -> Code? { Code.of(codes[mask]) }
 
 // For each common mask and then each other mask, the relations that their composition lacks. The
 // second half has the converses of those.
 const exclusions: List<Mask> = List.filled_by(16 * mask_count, at => {
-  excluded = 8191 & ~compose(masks[at / mask_count % 8], u16(at % mask_count))
+  excluded = 8191 & ~compose(all[at / mask_count % 8], u16(at % mask_count))
   if at < 8 * mask_count { excluded } else { converse(excluded) }
 })
 

@@ -1,4 +1,4 @@
-import ./model/conflict as model
+import ./model/shortening as model
 import ./plain { SmallFact, few_events }
 import ./refutation
 
