@@ -29,4 +29,11 @@ pub fn Change.step(self) -> Step {
 // A step links its events unless it leaves their cell just the composition of two others.
 // Composition is associative, so whatever follows from such a cell also follows from those two in
 // turn. It's therefore enough to spread a change along links, and most events have few of those.
-pub fn Change.is_link(self) -> Bool { (@packed ^ anything) & (@allowed | by_fact) != 0 }
+pub fn Change.is_link(self) -> Bool {
+  claim result == (@has(by_fact) or @after() != @allowed)
+
+  // It's asked of every step, so it tests both at once. Flipping the mask's bits turns what the
+  // cell held into what it lacked, and leaves the flags as they are.
+  lacked_and_flags = @packed ^ anything
+  lacked_and_flags & (@allowed | by_fact) != 0
+}

@@ -21,7 +21,7 @@ fn Rejection.traced(self, shelf: Shelf) -> Derivation {
   trace.behind(@changes, @time, (a, b) => shelf.steps_between(a, b, @time))
 }
 
-// Returns the positions of statements that bear a rejection out, without looking for fewer.
+// Returns the offsets of statements that bear a rejection out, without looking for fewer.
 pub fn cite_roughly(shelf: Shelf, ledger: Ledger, rejection: Rejection) -> List<Size> {
   claim if succeeds {
     is_impossible(ledger.facts_of_each(result) + rejection.proposed)
@@ -34,9 +34,9 @@ pub fn cite_roughly(shelf: Shelf, ledger: Ledger, rejection: Rejection) -> List<
   }
 
   traced = rejection.traced(shelf)
-  owners = ledger.owners_of(traced.positions.filter(at => at < rejection.fact_count))
-  insist(ledger, owners, rejection.proposed, traced.inferences)
-  owners
+  offsets = ledger.offsets_of(traced.positions.filter(at => at < rejection.fact_count))
+  insist(ledger, offsets, rejection.proposed, traced.inferences)
+  offsets
 }
 
 // Each list of statements can't be true together with what its rejection proposed, whatever else
@@ -47,7 +47,7 @@ pub spec fn refutes_each(ledger: Ledger, cited: [List<Size>], rejections: [Rejec
   }
 }
 
-// Returns the positions of the statements to cite for each rejection.
+// Returns the offsets of the statements to cite for each rejection.
 pub fn cite_each(shelf: Shelf, ledger: Ledger, rejections: [Rejection]) -> List<List<Size>> {
   claim if succeeds { refutes_each(ledger, result, rejections) }
 
@@ -68,8 +68,8 @@ pub fn cite_each(shelf: Shelf, ledger: Ledger, rejections: [Rejection]) -> List<
     rejection = rejections[at]
     citation =
       shortening.cite(ledger, mentions, rejection.fact_count, rejection.proposed, traces[at])
-    insist(ledger, citation.owners, rejection.proposed, citation.inferences)
-    citation.owners
+    insist(ledger, citation.offsets, rejection.proposed, citation.inferences)
+    citation.offsets
   })
 }
 
@@ -92,10 +92,10 @@ fn trace_many(logs: [List<u8>], rejections: [Rejection]) -> List<Derivation> {
 }
 
 // Nothing proves the search, so no author is blamed until the conflict has been worked out afresh.
-fn insist(ledger: Ledger, owners: [Size], proposed: [Fact], inferences: [Inference]) {
-  claim is_impossible(ledger.facts_of_each(owners) + proposed)
+fn insist(ledger: Ledger, offsets: [Size], proposed: [Fact], inferences: [Inference]) {
+  claim is_impossible(ledger.facts_of_each(offsets) + proposed)
 
-  if not refutation.refutes(ledger.facts_of_each(owners) + proposed, inferences) {
+  if not refutation.refutes(ledger.facts_of_each(offsets) + proposed, inferences) {
     panic("the cited statements should conflict on their own")
   }
 }

@@ -1,6 +1,6 @@
 // Nearly every mask that narrowing meets says just that an edge of one event is before, or after,
 // an edge of the other. These eight have quicker ways to be composed, and shorter ways to be saved.
-import ./relations { Edge, Mask, Order, compose, converse, ordered }
+import ./relations { Edge, Mask, Order, anything, compose, converse, ordered }
 
 pub type Code = Int where 0 <= it < 8
 
@@ -25,7 +25,7 @@ pub inline fn code_of(mask: Mask) -> Code? { Code.of(codes[mask]) }
 // For each common mask and then each other mask, the relations that their composition lacks. The
 // second half has the converses of those.
 const exclusions: List<Mask> = List.filled_by(16 * mask_count, at => {
-  excluded = 8191 & ~compose(all[at / mask_count % 8], u16(at % mask_count))
+  excluded = anything & ~compose(all[at / mask_count % 8], u16(at % mask_count))
   if at < 8 * mask_count { excluded } else { converse(excluded) }
 })
 

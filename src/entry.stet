@@ -1,6 +1,9 @@
 // How a statement's words are saved. An entry has its texts' sizes, its numbers, and its texts. If
 // an earlier entry has the same title, the title's size is 0, and the distance back to that entry
 // follows.
+//
+// A statement's offset is the byte at which its entry starts. The program finds statements by their
+// offsets, which a retraction can change. Users know them by their numbers, which never do.
 part proofs/entry
 
 import ./varint
@@ -43,7 +46,7 @@ pub spec fn Head.sizes(self) -> Sizes {
   }
 }
 
-pub spec fn sizes_at(entries: [u8], position: Int) -> Sizes {
+pub spec fn sizes_at(entries: [u8], offset: Int) -> Sizes {
   opaque
 
   claim result.size > 0
@@ -51,37 +54,37 @@ pub spec fn sizes_at(entries: [u8], position: Int) -> Sizes {
     and result.story_size >= 0
     and result.distance >= 0
 
-  second = end_of(entries, position)
+  second = end_of(entries, offset)
   third = end_of(entries, second)
   is_titled = number_at(entries, second) != 0
   at = if is_titled { third } else { end_of(entries, third) }
   Sizes {
-    text_size: number_at(entries, position),
+    text_size: number_at(entries, offset),
     story_size: number_at(entries, second),
     distance: if is_titled { 0 } else { number_at(entries, third) },
     number: number_at(entries, at),
-    size: end_of(entries, end_of(entries, end_of(entries, end_of(entries, at)))) - position,
+    size: end_of(entries, end_of(entries, end_of(entries, end_of(entries, at)))) - offset,
   }
 }
 
-// The statement at this position, or none if there isn't a whole one.
-pub spec fn wording_at(entries: [u8], position: Int) -> Wording? {
+// The statement at this offset, or none if there isn't a whole one.
+pub spec fn wording_at(entries: [u8], offset: Int) -> Wording? {
   opaque
 
-  decreases position
-  claim if result is some(wording) { 0 <= position < entries.size and wording.story.size > 0 }
+  decreases offset
+  claim if result is some(wording) { 0 <= offset < entries.size and wording.story.size > 0 }
 
-  sizes = sizes_at(entries, position)
-  start = position + sizes.size
+  sizes = sizes_at(entries, offset)
+  start = offset + sizes.size
   middle = start + sizes.text_size
-  if position < 0 or middle + sizes.story_size > entries.size { return none }
+  if offset < 0 or middle + sizes.story_size > entries.size { return none }
   text = entries[start..middle]
   if sizes.story_size > 0 {
     return Wording { number: sizes.number, story: entries[middle..middle + sizes.story_size], text }
   }
 
-  if not 0 < sizes.distance <= position { return none }
-  earlier = try wording_at(entries, position - sizes.distance)
+  if not 0 < sizes.distance <= offset { return none }
+  earlier = try wording_at(entries, offset - sizes.distance)
   Wording { number: sizes.number, story: earlier.story, text }
 }
 
@@ -112,11 +115,11 @@ pub fn put(
   distance: Size?,
   stored: ProofOnly<List<u8>>,
 ) {
-  spec position = stored.size + old bytes.size
+  spec offset = stored.size + old bytes.size
   require not story.is_empty()
   claim (old bytes).is_prefix_of(bytes)
-  claim if distance is none or has_title(stored + old bytes, position - (distance else 0), story) {
-    wording_at(stored + bytes, position) == Wording { number, story, text }
+  claim if distance is none or has_title(stored + old bytes, offset - (distance else 0), story) {
+    wording_at(stored + bytes, offset) == Wording { number, story, text }
   }
 
   varint.put(edit bytes, text.size)
@@ -131,10 +134,10 @@ pub fn put(
   if distance is none { bytes.extend(story) }
   proof {
     sizes_move(head, stored + bytes, stored.size, old bytes.size)
-    wording_stays(stored + old bytes, stored + bytes, position - (distance else 0))
+    wording_stays(stored + old bytes, stored + bytes, offset - (distance else 0))
   }
 }
 
-pub spec fn has_title(entries: [u8], position: Int, story: [u8]) -> Bool {
-  wording_at(entries, position) is some(wording) and wording.story == story
+pub spec fn has_title(entries: [u8], offset: Int, story: [u8]) -> Bool {
+  wording_at(entries, offset) is some(wording) and wording.story == story
 }

@@ -8,14 +8,15 @@ test "a ledger agrees with a plain list of statements" (
   for at, (first, second, is_retracted) in given {
     var facts: List<Fact> = [first.fact()]
     if second is some(another) { facts.push(another.fact()) }
-    owner = Size(at << 32)
-    ledger.push(owner, facts)
-    if is_retracted { ledger.strike(owner) } else { expected.push((owner, facts)) }
-    expect ledger.has(owner) != is_retracted and not ledger.has(owner + 1)
+    offset = Size(at << 32)
+    ledger.push(offset, facts)
+    if is_retracted { ledger.strike(offset) } else { expected.push((offset, facts)) }
+    expect ledger.has(offset) != is_retracted and not ledger.has(offset + 1)
   }
 
   later = ledger.split_off(Int(cut % 8) << 32)
-  found =
-    [ledger, later].flat_map(part => part.statements().map(owner => (owner, part.facts_of(owner))))
+  found = [ledger, later].flat_map(
+    part => part.live_offsets().map(offset => (offset, part.facts_of(offset)))
+  )
   expect found == expected
 }

@@ -9,7 +9,7 @@ test "the nearest facts are the model's, whatever facts come later" (seed: u64) 
   proposed = List.filled_by(1 + rng.below(2), _ => plain.true_fact(edit rng, timeline))
   fact_count = rng.below(facts.size)
   var ledger = Ledger()
-  for owner, fact in facts { ledger.push(owner, [fact]) }
+  for offset, fact in facts { ledger.push(offset, [fact]) }
   mentions = Mentions(28, ledger)
   var nearby = Nearby(mentions, fact_count, proposed)
   for event_count in [3, 8, 20, 40] {

@@ -5,7 +5,7 @@ import ./entry
 import ./entry { Statement, Wording, has_title, wording_at }
 import ./fact { Fact }
 import ./ledger
-import ./ledger { Record, is_live, is_struck, owned_by, records_in, struck_out }
+import ./ledger { Record, is_live, is_struck, records_for, records_in, struck_out }
 import ./varint
 
 // The parts of a shelf that say so.
@@ -29,14 +29,14 @@ pub spec fn Register.records(self) -> [Record] {
 // A world has a statement just while some fact of that statement counts.
 pub spec fn Register.has(self, wording: Wording) -> Bool {
   any record in @records() {
-    not is_struck(record.fact) and wording_at(@entries, record.owner) == wording
+    not is_struck(record.fact) and wording_at(@entries, record.offset) == wording
   }
 }
 
 // Every statement has a lower number, even one that has been struck out.
 pub spec fn Register.is_below(self, number: Int) -> Bool {
   every record in @records() {
-    wording_at(@entries, record.owner) is some(wording) and wording.number < number
+    wording_at(@entries, record.offset) is some(wording) and wording.number < number
   }
 }
 
@@ -44,12 +44,12 @@ pub spec fn Register.is_below(self, number: Int) -> Bool {
 pub spec fn Register.is_sound(self) -> Bool {
   @facts.size == ledger.record_size * @fact_count
     and (@struck.last() else 0) < 128
-    and (every position in varint.numbers_from(@struck, 0) { position < @entries.size })
+    and (every offset in varint.numbers_from(@struck, 0) { offset < @entries.size })
     and (if @last_story is some((title, at)) { has_title(@entries, at, title) })
     and @is_below(@next_number)
     and ledger.is_in_order(@records())
     and every earlier in @records(), later in @records() {
-      if earlier.owner < later.owner { @comes_before(earlier.owner, later.owner) }
+      if earlier.offset < later.offset { @comes_before(earlier.offset, later.offset) }
     }
 }
 
@@ -62,20 +62,20 @@ pub spec fn Register.comes_before(self, earlier: Int, later: Int) -> Bool {
 }
 
 pub spec fn Register.has_number(self, number: Int) -> Bool {
-  any record in @records() { @has_at(record.owner, number) }
+  any record in @records() { @has_at(record.offset, number) }
 }
 
-// It has a statement with this number, whose entry is at this position.
-pub spec fn Register.has_at(self, position: Int, number: Int) -> Bool {
-  is_live(@records(), position)
-    and wording_at(@entries, position) is some(wording)
+// It has a statement with this number, whose entry is at this offset.
+pub spec fn Register.has_at(self, offset: Int, number: Int) -> Bool {
+  is_live(@records(), offset)
+    and wording_at(@entries, offset) is some(wording)
     and wording.number == number
 }
 
 // The number of the statement that a record belongs to.
 pub spec fn Register.number_of(self, at: Int) -> Int {
   record = @records().get(at) else return 0
-  wording_at(@entries, record.owner)?.number else 0
+  wording_at(@entries, record.offset)?.number else 0
 }
 
 // No two statements have the same number.

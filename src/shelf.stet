@@ -5,7 +5,7 @@ import ./entry
 import ./entry { Head, Mark, Statement, Wording, wording_at }
 import ./fact { Event, Fact }
 import ./ledger
-import ./ledger { Ledger, is_struck, owned_by }
+import ./ledger { Ledger, is_struck, records_for }
 import ./narrower { Narrower, width_for }
 import ./register
 import ./register { Register }
@@ -20,8 +20,8 @@ import ./varint
 type Column =
   | totals  // The last record counts.
   | entries
-  | facts   // Each with its statement's position among the entries.
-  | struck  // The positions of statements that were retracted without going back to them.
+  | facts   // Each with its statement's offset among the entries.
+  | struck  // The offsets of statements that were retracted without going back to them.
   | names   // Each event's `naming.key_for`, on a line.
   | links   // The events of each step that was a link.
   // As it was when the file was last written whole: where each row starts, and then the rows.
@@ -143,7 +143,7 @@ pub fn Shelf.load(edit self) {
   @archive.fresh.grow_to(first_log + @totals.event_count, [])
 }
 
-// Returns the position that the next statement will have.
+// Returns the offset that the next statement will have.
 pub fn Shelf.end(self) -> Size { @archive.size(Int(Column.entries)) }
 
 // Adds a statement, with the keys of the events that it's the first to name, and what it led to.
@@ -161,16 +161,16 @@ pub fn Shelf.push(
   claim if was.is_sound() and was.is_below(number) {
     @register().is_sound()
       and @register().is_below(number + 1)
-      and @register().records() == was.records() + owned_by(was.entries.size, facts)
+      and @register().records() == was.records() + records_for(was.entries.size, facts)
       and if any fact in facts { not is_struck(fact) } {
         @register().adds(was, Wording { number, story, text })
       }
   }
 
   @has_current_grid = false
-  position = @end()
+  offset = @end()
   @push_entry(number, story, text)
-  ledger.put(edit @archive.end_of(Int(Column.facts)), position, facts)
+  ledger.put(edit @archive.end_of(Int(Column.facts)), offset, facts)
   @totals.fact_count += facts.size
   @totals.next_number = max(@totals.next_number, number + 1)
   proof if was.is_sound() and was.is_below(number) {
@@ -210,9 +210,9 @@ fn Shelf.push_entry(edit self, number: Int, story: Str, text: Str) {
   claim @last_story == was.last_story
     or (@last_story is some((title, at)) and title == story and at == was.entries.size)
 
-  (position, mark) = (@end(), @mark_now())
+  (offset, mark) = (@end(), @mark_now())
   distance = if @last_story is some((title, at)) and title == story {
-    some(Size(position - at))
+    some(Size(offset - at))
   } else {
     none
   }
@@ -222,25 +222,25 @@ fn Shelf.push_entry(edit self, number: Int, story: Str, text: Str) {
 
   entry.put(edit bytes, number, story, text, mark, distance, stored)
 
-  if distance is none { @last_story = (story, position) }
+  if distance is none { @last_story = (story, offset) }
 }
 
-pub fn Shelf.entry(self, position: Size) -> Entry {
-  claim if succeeds and @is_steady() and wording_at(@entries(), position) is some(wording) {
+pub fn Shelf.entry(self, offset: Size) -> Entry {
+  claim if succeeds and @is_steady() and wording_at(@entries(), offset) is some(wording) {
     result.statement.wording() == wording
   }
 
-  end = min(position + entry.most_head_size, @end())
-  head = Head.read(@archive.read(Int(Column.entries), position, end))
+  end = min(offset + entry.most_head_size, @end())
+  head = Head.read(@archive.read(Int(Column.entries), offset, end))
   proof if @is_steady() {
-    entry.sizes_move(@entries()[position..end], @entries(), position, 0)
+    entry.sizes_move(@entries()[offset..end], @entries(), offset, 0)
   }
 
-  text = @text_at(position + head.size, head.text_size)
+  text = @text_at(offset + head.size, head.text_size)
   story = if head.distance > 0 {
-    @entry(position - head.distance).statement.story
+    @entry(offset - head.distance).statement.story
   } else {
-    @text_at(position + head.size + head.text_size, head.story_size)
+    @text_at(offset + head.size + head.text_size, head.story_size)
   }
 
   Entry { statement: Statement { number: head.number, story, text }, mark: head.mark }
@@ -249,30 +249,30 @@ pub fn Shelf.entry(self, position: Size) -> Entry {
 // For more statements than this, one read of all the entries is quicker than a few for each.
 const few_statements = 200
 
-pub fn Shelf.statements(self, positions: [Size]) -> List<Statement> {
-  claim if succeeds { result.size == positions.size }
-  claim if succeeds and @is_steady() { are_at(@entries(), positions, result) }
+pub fn Shelf.statements(self, offsets: [Size]) -> List<Statement> {
+  claim if succeeds { result.size == offsets.size }
+  claim if succeeds and @is_steady() { are_at(@entries(), offsets, result) }
 
-  if positions.size <= few_statements or @is_loaded() { return @read_each(positions) }
-  Shelf { archive: @archive.excerpt(Int(Column.entries)), totals: Totals {} }.read_each(positions)
+  if offsets.size <= few_statements or @is_loaded() { return @read_each(offsets) }
+  Shelf { archive: @archive.excerpt(Int(Column.entries)), totals: Totals {} }.read_each(offsets)
 }
 
-pub spec fn are_at(entries: [u8], positions: [Size], statements: [Statement]) -> Bool {
-  statements.size == positions.size and every at, position in positions {
-    if wording_at(entries, position) is some(wording) { statements[at].wording() == wording }
+pub spec fn are_at(entries: [u8], offsets: [Size], statements: [Statement]) -> Bool {
+  statements.size == offsets.size and every at, offset in offsets {
+    if wording_at(entries, offset) is some(wording) { statements[at].wording() == wording }
   }
 }
 
-fn Shelf.read_each(self, positions: [Size]) -> List<Statement> {
-  claim if succeeds { result.size == positions.size }
-  claim if succeeds and @is_steady() { are_at(@entries(), positions, result) }
+fn Shelf.read_each(self, offsets: [Size]) -> List<Statement> {
+  claim if succeeds { result.size == offsets.size }
+  claim if succeeds and @is_steady() { are_at(@entries(), offsets, result) }
 
   var statements = List<Statement>()
-  statements.reserve_exact(positions.size)
-  for at, position in positions {
-    invariant if @is_steady() { are_at(@entries(), positions[..at], statements) }
+  statements.reserve_exact(offsets.size)
+  for at, offset in offsets {
+    invariant if @is_steady() { are_at(@entries(), offsets[..at], statements) }
 
-    statements.push(@entry(position).statement)
+    statements.push(@entry(offset).statement)
   }
 
   statements
@@ -301,32 +301,32 @@ pub fn Shelf.read_ledger(self) -> Ledger {
       found.records() == ledger.struck_out(whole.records(), done)
     }
 
-    position = varint.read(struck, edit at)
-    found.strike(position)
-    spec done = done + [position]
+    offset = varint.read(struck, edit at)
+    found.strike(offset)
+    spec done = done + [offset]
   }
 
   found
 }
 
-pub fn Shelf.strike(edit self, position: Size) {
+pub fn Shelf.strike(edit self, offset: Size) {
   spec was = (old self).register()
   claim @has_file_of(old self) and @register() == Register { ..was, struck: @register().struck }
-  claim if was.is_sound() and position < was.entries.size {
-    @register().is_sound() and @register().records() == ledger.struck_out(was.records(), [position])
+  claim if was.is_sound() and offset < was.entries.size {
+    @register().is_sound() and @register().records() == ledger.struck_out(was.records(), [offset])
   }
 
-  varint.put(edit @archive.end_of(Int(Column.struck)), position)
-  proof if was.is_sound() and position < was.entries.size {
+  varint.put(edit @archive.end_of(Int(Column.struck)), offset)
+  proof if was.is_sound() and offset < was.entries.size {
     added = @archive.fresh[Int(Column.struck)][(old @archive).fresh_part(Int(Column.struck)).size..]
     varint.one_more_number(was.struck, added, 0)
-    register.after_striking(was, @register(), position)
+    register.after_striking(was, @register(), offset)
   }
 }
 
-// Returns how far the world had got before the statement at this position, or has now if it's none.
-pub fn Shelf.mark(self, position: Size?) -> Mark {
-  if position is some(at) { @entry(at).mark } else { @mark_now() }
+// Returns how far the world had got before the statement at this offset, or has now if it's none.
+pub fn Shelf.mark(self, offset: Size?) -> Mark {
+  if offset is some(at) { @entry(at).mark } else { @mark_now() }
 }
 
 fn Shelf.mark_now(self) -> Mark {
@@ -377,9 +377,9 @@ pub fn Shelf.row(self, event: Event) -> List<Mask> {
     rows.read(bytes, edit row[..width_for(count)])
   }
 
-  @each_fresh_record((owner, record) => {
-    if owner == event { row[record.other] &= record.allowed }
-    if record.other == event { row[owner] &= converse(record.allowed) }
+  @each_fresh_record((offset, record) => {
+    if offset == event { row[record.other] &= record.allowed }
+    if record.other == event { row[offset] &= converse(record.allowed) }
   })
 
   row[..@totals.event_count].map(cell => Mask(cell))
@@ -392,9 +392,9 @@ fn Shelf.grid_event_count(self) -> Size {
 
 // Visits the steps that are in memory, which include all that the grid is missing.
 inline fn Shelf.each_fresh_record(self, visit: fn(Event, Record)) {
-  for owner in 0..Event(@totals.event_count) {
-    log = @archive.fresh_part(first_log + owner)
-    _ = step_log.each_record(log, @totals.step_count, record => visit(owner, record))
+  for offset in 0..Event(@totals.event_count) {
+    log = @archive.fresh_part(first_log + offset)
+    _ = step_log.each_record(log, @totals.step_count, record => visit(offset, record))
   }
 }
 
@@ -407,7 +407,9 @@ pub fn Shelf.narrower(self, capacity: Size) -> Narrower {
     0
   })
 
-  @each_fresh_record((owner, record) => narrower.recall(owner, Event(record.other), record.allowed))
+  @each_fresh_record(
+    (offset, record) => narrower.recall(offset, Event(record.other), record.allowed)
+  )
   @restore_links(edit narrower)
   narrower
 }
@@ -428,14 +430,14 @@ fn Shelf.restore_links(self, edit narrower: Narrower) {
   }
 }
 
-// Goes back to how things were before the statement at this position, and returns a narrower that
+// Goes back to how things were before the statement at this offset, and returns a narrower that
 // has got that far. `earlier` has the facts up to there.
-pub fn Shelf.rewind(edit self, position: Size, earlier: Ledger) -> Narrower {
+pub fn Shelf.rewind(edit self, offset: Size, earlier: Ledger) -> Narrower {
   spec was = (old self).register()
   claim @has_file_of(old self)
-  claim if succeeds and @is_steady() and position <= was.entries.size {
+  claim if succeeds and @is_steady() and offset <= was.entries.size {
     @register() == Register {
-      entries: was.entries[..position],
+      entries: was.entries[..offset],
       facts: earlier.bytes,
       struck: [],
       fact_count: earlier.size(),
@@ -444,7 +446,7 @@ pub fn Shelf.rewind(edit self, position: Size, earlier: Ledger) -> Narrower {
     }
   }
 
-  mark = @entry(position).mark
+  mark = @entry(offset).mark
   @load()
   var narrower = blank_narrower(mark.event_count, capacity: @totals.event_count)
   logs = @logs()
@@ -456,7 +458,7 @@ pub fn Shelf.rewind(edit self, position: Size, earlier: Ledger) -> Narrower {
 
   narrower.match_directions()
   edit columns = @archive.fresh
-  columns[Int(Column.entries)].truncate(position)
+  columns[Int(Column.entries)].truncate(offset)
   columns[Int(Column.links)].truncate(mark.links_size)
   edit names = columns[Int(Column.names)]
   var names_size = 0

@@ -18,8 +18,8 @@ pub const short_enough = 3
 // How many events around a proposal that search takes in, at each try.
 const search_sizes = [16, 64, 256]
 
-// Some statements, by their numbers in the ledger, and how they contradict a proposal.
-pub data Citation { owners: List<Size>, inferences: List<Inference> }
+// Some statements, by their offsets, and how they contradict a proposal.
+pub data Citation { offsets: List<Size>, inferences: List<Inference> }
 
 // `traced` is how `proposed` was found to contradict the ledger's first `fact_count` facts.
 pub fn cite(
@@ -38,9 +38,9 @@ pub fn cite(
     traced = found
   }
 
-  var owners = ledger.owners_of(traced.positions)
-  trimmed = if owners.size <= most_to_trim { trim(ledger, proposed, edit owners) } else { none }
-  Citation { owners, inferences: trimmed else traced.inferences }
+  var offsets = ledger.offsets_of(traced.positions)
+  trimmed = if offsets.size <= most_to_trim { trim(ledger, proposed, edit offsets) } else { none }
+  Citation { offsets, inferences: trimmed else traced.inferences }
 }
 
 fn shortcut(ledger: Ledger, mentions: Mentions, fact_count: Size, proposed: [Fact]) -> Derivation? {
@@ -95,10 +95,10 @@ fn with_old_numbers(inferences: [Inference], events: [Event]) -> List<Inference>
 
 // Drops the statements that the contradiction doesn't need, from the last to the first. If there
 // were any, it returns how the others contradict the proposal.
-fn trim(ledger: Ledger, proposed: [Fact], edit owners: List<Size>) -> List<Inference>? {
+fn trim(ledger: Ledger, proposed: [Fact], edit offsets: List<Size>) -> List<Inference>? {
   var facts = List<Fact>(), starts: List<Size> = [0]
-  for owner in owners {
-    facts.extend(ledger.facts_of(owner))
+  for offset in offsets {
+    facts.extend(ledger.facts_of(offset))
     starts.push(facts.size)
   }
 
@@ -107,7 +107,7 @@ fn trim(ledger: Ledger, proposed: [Fact], edit owners: List<Size>) -> List<Infer
 
   // For each chain, whether the contradiction is known to need it.
   var is_needed = List.filled(chains.size, false), latest: Derivation? = none
-  for at in reverse 0..owners.size {
+  for at in reverse 0..offsets.size {
     (start, end) = (starts[at], starts[at + 1])
     if chains[start..end].any(chain => is_needed[chain]) { continue }
     others = rest[..start] + rest[end..]
@@ -124,7 +124,7 @@ fn trim(ledger: Ledger, proposed: [Fact], edit owners: List<Size>) -> List<Infer
     }
 
     rest = others
-    owners.remove(at)
+    offsets.remove(at)
   }
 
   with_old_numbers((try latest).inferences, events)

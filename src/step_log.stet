@@ -75,8 +75,14 @@ pub fn Writer.add(edit self, edit logs: [List<u8>], changes: [Change], start: Si
   }
 }
 
+// The first step of a run takes about five bytes, and each of the others about one. So from this
+// many steps on, a run is worth starting in its first event's log.
+const shortest_run = 4
+
+// A run's steps have the same first event and via, as a scan's do. This looks only at the two ends,
+// since a wrong guess costs just a few bytes.
 inline fn begins_run(changes: [Change], at: Size) -> Bool {
-  later = changes.get(at + 3) else return false
+  later = changes.get(at + (shortest_run - 1)) else return false
   (later.first == changes[at].first) & (later.source == changes[at].source)
 }
 
@@ -164,6 +170,9 @@ inline fn read_whole(log: [u8], start: Size) -> (Record, Size) {
 
 const part_count = 8
 
+// This is the largest Size, so reading up to it leaves no record out.
+const end_of_time: Size = 1 << 56
+
 // Cuts a log into parts, and has a bit for each part that names each other event. A blank guide
 // says nothing, so that the whole log is read.
 pub type Guide { starts: List<Bookmark> = [], parts_naming: List<u8> = [] }
@@ -179,7 +188,7 @@ fn Guide.of(log: [u8], event_count: Size) -> Guide {
   var starts: List<Bookmark> = [beginning], parts_naming = List.filled(event_count, u8(0))
   for part in 0..part_count {
     stop = log.size * (part + 1) / part_count
-    starts.push(read_on(log, starts[part], stop, 1 << 56, record => {
+    starts.push(read_on(log, starts[part], stop, end_of_time, record => {
       parts_naming[record.other] |= u8(1) << part
     }))
   }

@@ -18,12 +18,9 @@ pub fn behind<E>(
   earlier: fn(Event, Event) -> List<TimedStep> fails E,
 ) -> Derivation {
   last = changes.last() else panic("a contradiction takes at least one step")
-  recent = Recent.new(changes)
+  recent = Recent(changes, start)
   var search = Search {}, derivation = Derivation { positions: [], inferences: [] }
-  emptied = search.cell_for(last.first, last.second, (a, b) => {
-    earlier(a, b) + recent.steps_of(changes, start, a, b)
-  })
-
+  emptied = search.cell_for(last.first, last.second, recent, earlier)
   search.demand(emptied, last.first, nothing, start + changes.size)
   while search.next() is some((number, at)) {
     TimedStep { time, step } = search.cells[number].steps[at]
@@ -41,10 +38,8 @@ pub fn behind<E>(
       :fact(position) => derivation.positions.push(position)
       :via(via) => {
         derivation.inferences.push(Inference { first, via, second })
-        [left, right] = [(first, via), (via, second)].map(((from, to)) => {
-          search.cell_for(from, to, (a, b) => earlier(a, b) + recent.steps_of(changes, start, a, b))
-        }) else panic("there are two")
-
+        left = search.cell_for(first, via, recent, earlier)
+        right = search.cell_for(via, second, recent, earlier)
         (left_goal, right_goal) = loosen(
           search.cells[left].held_before(time, first),
           search.cells[right].held_before(time, via),
@@ -87,15 +82,20 @@ type Search {
   waiting: Heap<(Size, Size, Size)> = Heap(),  // A step's time, its cell, and its place there.
 }
 
+// Returns the number of two events' cell, and gathers its steps the first time that it's asked for.
 fn Search.cell_for<E>(
   edit self,
   a: Event,
   b: Event,
-  steps_of: fn(Event, Event) -> List<TimedStep> fails E,
+  recent: Recent,
+  earlier: fn(Event, Event) -> List<TimedStep> fails E,
 ) -> Size {
   (low, high) = (min(a, b), max(a, b))
   number = @numbers.get_or_insert((low, high), @cells.size)
-  if number == @cells.size { @cells.push(Cell { low, high, steps: steps_of(low, high) }) }
+  if number == @cells.size {
+    @cells.push(Cell { low, high, steps: earlier(low, high) + recent.steps_of(low, high) })
+  }
+
   number
 }
 
@@ -114,11 +114,11 @@ fn Search.next(edit self) -> (Size, Size)? {
   (latest.1, latest.2)
 }
 
-// Chains some changes together by the lower of their two events.
-type Recent { heads: List<Int> = [], previous: List<Int> = [] }
+// Chains some changes together by the lower of their two events. The first was at the time `start`.
+type Recent { changes: [Change], start: Size, heads: List<Int> = [], previous: List<Int> = [] }
 
-fn Recent.new(changes: [Change]) -> Recent {
-  var recent = Recent {}
+fn Recent.new(changes: [Change], start: Size) -> Recent {
+  var recent = Recent { changes, start }
   for at, change in changes {
     low = min(change.first, change.second)
     recent.heads.grow_to(low + 1, -1)
@@ -128,18 +128,12 @@ fn Recent.new(changes: [Change]) -> Recent {
   recent
 }
 
-fn Recent.steps_of(
-  self,
-  changes: [Change],
-  start: Size,
-  low: Event,
-  high: Event,
-) -> List<TimedStep> {
+fn Recent.steps_of(self, low: Event, high: Event) -> List<TimedStep> {
   var steps = List<TimedStep>(), at = @heads.get(low) else -1
   while at >= 0 {
-    step = changes[at].step()
+    step = @changes[at].step()
     if max(step.first, step.second) == high {
-      steps.insert(0, TimedStep { time: start + at, step })
+      steps.insert(0, TimedStep { time: @start + at, step })
     }
 
     at = @previous[at]

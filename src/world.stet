@@ -43,13 +43,13 @@ pub type World {
 
 // Finds events by their keys, and statements by a hash of their story and text. A statement whose
 // hash is taken has the next one that isn't.
-type Index { events: Map<Text, Event>, positions: Map<u64, Size> }
+type Index { events: Map<Text, Event>, offsets: Map<u64, Size> }
 
 fn hash_of(story: Str, text: Str) -> u64 { xxh.xxh64(text, seed: xxh.xxh64(story)) }
 
-fn Index.add(edit self, story: Str, text: Str, position: Size) {
+fn Index.add(edit self, story: Str, text: Str, offset: Size) {
   var hash = hash_of(story, text)
-  while @positions.get_or_insert(hash, position) != position { hash +%= 1 }
+  while @offsets.get_or_insert(hash, offset) != offset { hash +%= 1 }
 }
 
 pub spec fn World.register(self) -> Register { @shelf.register() }
@@ -131,7 +131,7 @@ pub fn World.statements(edit self) -> List<Statement> {
   }
 
   @load_ledger()
-  @shelf.statements(@ledger.statements())
+  @shelf.statements(@ledger.live_offsets())
 }
 
 pub fn World.statement(edit self, number: Int) -> Statement? {
@@ -145,22 +145,22 @@ pub fn World.statement(edit self, number: Int) -> Statement? {
   }
 
   @load_ledger()
-  position = try @position_of(number)
-  @quote([position])[0]
+  offset = try @offset_of(number)
+  @quote([offset])[0]
 }
 
-// Returns the statements at these positions, and panics if one has been retracted.
-fn World.quote(self, positions: [Size]) -> List<Statement> {
+// Returns the statements at these offsets, and panics if one has been retracted.
+fn World.quote(self, offsets: [Size]) -> List<Statement> {
   claim if succeeds and @is_sound() {
-    shelf.are_at(@register().entries, positions, result)
+    shelf.are_at(@register().entries, offsets, result)
       and every statement in result { @has(statement) }
   }
 
-  if not positions.all(position => @ledger.has(position)) {
+  if not offsets.all(offset => @ledger.has(offset)) {
     panic("only the world's statements are quoted")
   }
 
-  @shelf.statements(positions)
+  @shelf.statements(offsets)
 }
 
 fn World.has_ledger(self) -> Bool { @ledger.size() == @shelf.totals.fact_count }
@@ -186,11 +186,11 @@ pub fn World.load(edit self) {
   @load_narrower()
   @load_ledger()
   @shelf.load()
-  var index = Index { events: Map(), positions: Map() }
+  var index = Index { events: Map(), offsets: Map() }
   for event, key in @shelf.keys() { index.events[key] = Event(event) }
-  for position in @ledger.statements() {
-    statement = @shelf.entry(position).statement
-    index.add(statement.story, statement.text, position)
+  for offset in @ledger.live_offsets() {
+    statement = @shelf.entry(offset).statement
+    index.add(statement.story, statement.text, offset)
   }
 
   @index = index
@@ -223,29 +223,29 @@ pub fn World.ask(edit self, first: Str, second: Str, will_show_reasons: Bool) ->
   remaining = @cell(a, b)
   denial = @denial(a, b, remaining)
   @load_ledger()
-  positions = if will_show_reasons {
+  offsets = if will_show_reasons {
     citing.cite_each(@shelf, @ledger, [denial])[0]
   } else {
     citing.cite_roughly(@shelf, @ledger, denial)
   }
 
   otherwise = Assertion.of(first, second, anything & ~remaining)
-  Answer { remaining, reasons: @testify(positions, denial.proposed, [otherwise]) }
+  Answer { remaining, reasons: @testify(offsets, denial.proposed, [otherwise]) }
 }
 
 spec fn bears_out_all(course: CourseOfEvents, statements: [Statement]) -> Bool {
   every statement in statements { course.bears_out(statement.text) }
 }
 
-// Returns the statements at these positions, whose facts conflict with `proposed`. It panics unless
+// Returns the statements at these offsets, whose facts conflict with `proposed`. It panics unless
 // their words conflict with `asserted` in the same way.
 fn World.testify(
   self,
-  positions: [Size],
+  offsets: [Size],
   proposed: [Fact],
   asserted: [Assertion],
 ) -> List<Statement> {
-  proved require is_impossible(@ledger.facts_of_each(positions) + proposed)
+  proved require is_impossible(@ledger.facts_of_each(offsets) + proposed)
   claim every course: CourseOfEvents {
     if succeeds and bears_out_all(course, result) {
       any assertion in asserted { not course.fits(assertion) }
@@ -256,7 +256,7 @@ fn World.testify(
     every statement in result { @has(statement) }
   }
 
-  cited = @quote(positions)
+  cited = @quote(offsets)
   var said = List<Assertion>()
   for statement in cited {
     invariant every course: CourseOfEvents {
@@ -268,7 +268,7 @@ fn World.testify(
     said.append(assertions_in(statement.text) else panic("only statements are saved"))
   }
 
-  if not meaning.restate(said + asserted, @ledger.facts_of_each(positions) + proposed) {
+  if not meaning.restate(said + asserted, @ledger.facts_of_each(offsets) + proposed) {
     panic("the cited statements' words should say what their facts do")
   }
 
@@ -304,7 +304,7 @@ fn World.rejection(self, proposed: [Fact], changes: [Change]) -> Rejection {
   }
 }
 
-// Returns the positions of the statements to cite for each.
+// Returns the offsets of the statements to cite for each.
 fn World.cite(edit self, rejections: [Rejection]) -> List<List<Size>> {
   claim if succeeds { citing.refutes_each(@ledger, result, rejections) }
   claim if succeeds { @keeps(old self) }
@@ -539,14 +539,14 @@ fn World.number_of(edit self, proposal: Proposal, first_fact: Fact) -> Int? {
   var candidates = List<Size>()
   if @index is some(index) {
     var hash = hash_of(proposal.story, proposal.text)
-    while index.positions.get(hash) is some(position) {
-      candidates.push(position)
+    while index.offsets.get(hash) is some(offset) {
+      candidates.push(offset)
       hash +%= 1
     }
   } else {
     @load_ledger()
     for at in 0..@ledger.size() {
-      if @ledger.fact(at) == first_fact { candidates.push(@ledger.owner(at)) }
+      if @ledger.fact(at) == first_fact { candidates.push(@ledger.offset(at)) }
     }
   }
 
@@ -624,18 +624,18 @@ fn World.enter(edit self, story: Str, text: Str, facts: [Fact], new_keys: [Text]
   claim if (old self).has_ledger() and has_whole_records(old @ledger.bytes) {
     has_whole_records(@ledger.bytes)
       and @ledger.records()
-        == (old @ledger).records() + ledger.owned_by(@register().entries.size, facts)
+        == (old @ledger).records() + ledger.records_for(@register().entries.size, facts)
   }
 
   claim (old self).has_ledger() or @ledger == old @ledger
 
-  position = @shelf.end()
+  offset = @shelf.end()
   if edit @index is some(index) {
-    index.add(story, text, position)
+    index.add(story, text, offset)
     for key in new_keys { index.events[key] = Event(index.events.size) }
   }
 
-  if @has_ledger() { @ledger.push(position, facts) }
+  if @has_ledger() { @ledger.push(offset, facts) }
 }
 
 // The statements in each list can't all be true, and the others can go together without the last of
@@ -716,8 +716,8 @@ fn World.restore(edit self, statement: Statement) -> List<Statement>? {
   Reading { facts, new_keys, .. } = @read(parsed)
   rejection = try @add_as(statement.number, statement.story, statement.text, facts, new_keys)
   asserted = assertions_in(statement.text) else panic("it has been read before")
-  positions = @cite([rejection])[0]
-  var conflict = @testify(positions, rejection.proposed, asserted)
+  offsets = @cite([rejection])[0]
+  var conflict = @testify(offsets, rejection.proposed, asserted)
   conflict.push(statement)
   conflict
 }
@@ -749,26 +749,26 @@ pub fn World.retract(edit self, numbers: [Int]) -> List<Statement> {
   }
 
   @load_ledger()
-  positions = @positions_of(numbers)
-  retracted = @quote(positions)
-  from = @strike_out(positions)
+  offsets = @offsets_of(numbers)
+  retracted = @quote(offsets)
+  from = @strike_out(offsets)
   proof if (old self).is_sound() {
-    register.after_striking_all(was, @register(), positions, numbers)
+    register.after_striking_all(was, @register(), offsets, numbers)
   }
 
   @index = none
-  if from is some(position) { @redo(position) }
+  if from is some(offset) { @redo(offset) }
   retracted
 }
 
 // Returns them in order, and once each.
-fn World.positions_of(self, numbers: [Int]) -> List<Size> {
+fn World.offsets_of(self, numbers: [Int]) -> List<Size> {
   claim if succeeds and @is_sound() and @has_current_ledger() {
-    (every position in result {
-      any number in numbers { @register().has_at(position, number) }
+    (every offset in result {
+      any number in numbers { @register().has_at(offset, number) }
     })
       and every number in numbers {
-        any position in result { @register().has_at(position, number) }
+        any offset in result { @register().has_at(offset, number) }
       }
   }
 
@@ -777,28 +777,28 @@ fn World.positions_of(self, numbers: [Int]) -> List<Size> {
       and if @is_sound() and @has_current_ledger() { not @register().has_number(unknown.number) }
   }
 
-  var positions = List<Size>()
+  var offsets = List<Size>()
   for at, number in numbers {
-    invariant positions.size == at
+    invariant offsets.size == at
     invariant if @is_sound() and @has_current_ledger() {
-      every done in 0..at { @register().has_at(positions[done], numbers[done]) }
+      every done in 0..at { @register().has_at(offsets[done], numbers[done]) }
     }
 
-    positions.push(@position_of(number) else fail UnknownStatement { number })
+    offsets.push(@offset_of(number) else fail UnknownStatement { number })
   }
 
-  spec found = positions
-  positions.sort()
-  positions.dedup()
-  prove every position in positions { found.has(position) }
-  prove every position in found { positions.has(position) }
-  positions
+  spec found = offsets
+  offsets.sort()
+  offsets.dedup()
+  prove every offset in offsets { found.has(offset) }
+  prove every offset in found { offsets.has(offset) }
+  offsets
 }
 
-fn World.position_of(self, number: Int) -> Size? {
+fn World.offset_of(self, number: Int) -> Size? {
   claim if succeeds and @is_sound() and @has_current_ledger() {
-    if result is some(position) {
-      @register().has_at(position, number)
+    if result is some(offset) {
+      @register().has_at(offset, number)
     } else {
       not @register().has_number(number)
     }
@@ -820,8 +820,8 @@ fn World.position_of(self, number: Int) -> Size? {
   }
 
   if at == @ledger.size() or @number_at(at) != number { return none }
-  position = @ledger.owner(at)
-  if @ledger.has(position) { position } else { none }
+  offset = @ledger.offset(at)
+  if @ledger.has(offset) { offset } else { none }
 }
 
 // Returns the number of the statement that a fact in the ledger belongs to.
@@ -830,48 +830,48 @@ fn World.number_at(self, at: Size) -> Int {
     result == @register().number_of(at)
   }
 
-  @shelf.entry(@ledger.owner(at)).statement.number
+  @shelf.entry(@ledger.offset(at)).statement.number
 }
 
-// Returns the position from which the statements have to be narrowed again, if any do.
-fn World.strike_out(edit self, positions: [Size]) -> Size? {
+// Returns the offset from which the statements have to be narrowed again, if any do.
+fn World.strike_out(edit self, offsets: [Size]) -> Size? {
   spec was = (old self).register()
   claim @shelf.has_file_of(old @shelf)
   claim if succeeds
       and (old self).is_sound()
       and (old self).has_current_ledger()
-      and every position in positions { position < was.entries.size } {
+      and every offset in offsets { offset < was.entries.size } {
     @is_sound()
       and @has_current_ledger()
       and @register() == Register { ..was, struck: @register().struck }
-      and @register().records() == ledger.struck_out(was.records(), positions)
+      and @register().records() == ledger.struck_out(was.records(), offsets)
   }
 
   // Without a statement that led to no step and named no new event, the others would do as they
   // did.
   var from: Size? = none
-  for at, position in positions {
+  for at, offset in offsets {
     invariant @shelf.has_file_of(old @shelf)
       and @register() == Register { ..was, struck: @register().struck }
     invariant if (old self).is_sound()
         and (old self).has_current_ledger()
-        and every struck in positions { struck < was.entries.size } {
+        and every struck in offsets { struck < was.entries.size } {
       @is_sound()
         and @has_current_ledger()
-        and @register().records() == ledger.struck_out(was.records(), positions[..at])
+        and @register().records() == ledger.struck_out(was.records(), offsets[..at])
     }
 
-    next = @ledger.owner_after(position)
-    if @shelf.mark(position) != @shelf.mark(next) { from = min(position, from else position) }
-    @ledger.strike(position)
-    @shelf.strike(position)
-    proof ledger.one_more_struck(was.records(), positions[..at], position)
+    next = @ledger.offset_after(offset)
+    if @shelf.mark(offset) != @shelf.mark(next) { from = min(offset, from else offset) }
+    @ledger.strike(offset)
+    @shelf.strike(offset)
+    proof ledger.one_more_struck(was.records(), offsets[..at], offset)
   }
 
   from
 }
 
-// Narrowing can't be undone out of order, so this goes back to the statement at the position
+// Narrowing can't be undone out of order, so this goes back to the statement at the offset
 // `from`, and adds it and the later ones again, apart from those that have been struck out.
 fn World.redo(edit self, from: Size) {
   spec was = (old self).register()
@@ -881,15 +881,15 @@ fn World.redo(edit self, from: Size) {
 
   @shelf.load()
   later = @ledger.split_off(from)
-  positions = later.statements()
-  statements = @shelf.statements(positions)
+  offsets = later.live_offsets()
+  statements = @shelf.statements(offsets)
   keys = @shelf.keys()
   @narrower = Narrower()
-  (@narrower, @has_narrower) = (@shelf.rewind(later.owner(0), @ledger), true)
+  (@narrower, @has_narrower) = (@shelf.rewind(later.offset(0), @ledger), true)
   spec cut = @register()
   proof if (old self).is_sound() and (old self).has_current_ledger() {
     register.after_cutting(was, cut, later.records())
-    register.rest_comes_after(was, cut, later.records(), positions, statements)
+    register.rest_comes_after(was, cut, later.records(), offsets, statements)
   }
 
   // Events are numbered in the order that they're first named, which may now be another.
@@ -906,7 +906,7 @@ fn World.redo(edit self, from: Size) {
         }
     }
 
-    var facts = later.facts_of(positions[at]), new_keys = List<Text>()
+    var facts = later.facts_of(offsets[at]), new_keys = List<Text>()
     spec masks = facts.map(fact => fact.allowed)
     for edit fact in facts {
       fact.first = @rename(fact.first, keys, edit renamed, edit new_keys)

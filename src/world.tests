@@ -96,7 +96,7 @@ test "a contradiction that's too long to trim is cited all the same" {
 
 fn World.live_facts(edit self) -> List<Fact> {
   @load_ledger()
-  @ledger.statements().flat_map(owner => @ledger.facts_of(owner))
+  @ledger.live_offsets().flat_map(offset => @ledger.facts_of(offset))
 }
 
 // Gives facts the positions that they'd have without those that are struck out.
@@ -385,7 +385,7 @@ test "a statement whose hash another has taken is added once" {
   _ = world.say("a before b")
   world.load()
   var index = world.index else panic("it's loaded")
-  index.positions[hash_of("Tale", "b after a")] = 0
+  index.offsets[hash_of("Tale", "b after a")] = 0
   world.index = index
   proposal = Proposal("Tale", "b after a")
   expect world.add_all([proposal, proposal]) == [:accepted(2, []), :repeated(2)]

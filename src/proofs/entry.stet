@@ -10,16 +10,14 @@ pub proof fn sizes_move(part: [u8], whole: [u8], offset: Int, at: Int) {
   varint.numbers_move(part, whole, offset)
 }
 
-pub proof fn wording_stays(entries: [u8], longer: [u8], position: Int) {
+pub proof fn wording_stays(entries: [u8], longer: [u8], offset: Int) {
   require entries.is_prefix_of(longer)
-  decreases position
-  claim if wording_at(entries, position) is some(wording) {
-    wording_at(longer, position) == wording
-  }
+  decreases offset
+  claim if wording_at(entries, offset) is some(wording) { wording_at(longer, offset) == wording }
 
-  if position >= 0 {
-    sizes_move(entries, longer, 0, position)
-    distance = sizes_at(entries, position).distance
-    if 0 < distance <= position { wording_stays(entries, longer, position - distance) }
+  if offset >= 0 {
+    sizes_move(entries, longer, 0, offset)
+    distance = sizes_at(entries, offset).distance
+    if 0 < distance <= offset { wording_stays(entries, longer, offset - distance) }
   }
 }

@@ -7,6 +7,7 @@ pub proof fn records_join(earlier: [u8], later: [u8]) {
   }
 }
 
-pub proof fn one_more_struck(records: [Record], owners: [Int], owner: Int) {
-  claim struck_out(struck_out(records, owners), [owner]) == struck_out(records, owners + [owner])
+pub proof fn one_more_struck(records: [Record], offsets: [Int], offset: Int) {
+  claim struck_out(struck_out(records, offsets), [offset])
+    == struck_out(records, offsets + [offset])
 }
