@@ -285,7 +285,7 @@ fn Narrower.settle(edit self) -> Bool {
     (mask, second_count) = (change.after(), @touch_count(second))
     if change.has(by_scan) and second_count == 1 {
       fits = if @has_laggards(next - 1) {
-        @spread_along(second, first, converse(mask), by_laggards: true, reads_column: true)
+        @spread_along(second, first, converse(mask), along: :laggards, reads_column: true)
       } else {
         @spread(second, first, converse(mask), reads_column: true)
       }
@@ -320,7 +320,7 @@ inline fn Narrower.spread(
   claim @follows(old self, fits: result)
 
   if @has_many_links(via) { return @spread_by_scan(first, via) }
-  @spread_along(first, via, mask, by_laggards: false, reads_column: reads_column)
+  @spread_along(first, via, mask, along: :links, reads_column: reads_column)
 }
 
 // Finding a scan's laggards pays if it took this many steps.
@@ -375,49 +375,58 @@ fn Narrower.spread_by_scan(edit self, first: Event, via: Event) -> Bool {
   true
 }
 
-// Like `spread`, for the events that `via` is linked to, or else for `laggards`.
+// The events that a spread tries: all those that its `via` is linked to, or just the laggards.
+type Route = links | laggards
+
+inline fn Narrower.links_along(self, route: Route, via: Event) -> [Link] {
+  if route == :laggards { @laggards[..] } else { @ties[via].links[..] }
+}
+
+// Links are tried this many at a time, as `pick` has a bit for each.
+const batch_size = 64
+
+// Like `spread`, for just the events along a route.
 inline fn Narrower.spread_along(
   edit self,
   first: Event,
   via: Event,
   mask: Mask,
-  by_laggards: Bool,
+  along: Route,
   reads_column: Bool,
 ) -> Bool {
   claim @follows(old self, fits: result)
 
   var start = 0
   loop {
-    links =
-      (if by_laggards { @laggards[..] } else { @ties[via].links[..] })[start..].first_items(64)
-    if links.is_empty() { return true }
-    var picked = @pick(first, mask, links, reads_column)
-    is_last = links.size < 64
+    batch = @links_along(along, via)[start..].first_items(batch_size)
+    if batch.is_empty() { return true }
+    var picked = @pick(first, mask, batch, reads_column)
+    is_last = batch.size < batch_size
     while picked != 0 {
-      at = start + picked.trailing_zeros()
+      link = @links_along(along, via)[start + picked.trailing_zeros()]
       picked &= picked - 1
-      link = if by_laggards { @laggards[at] } else { @ties[via].links[at] }
-      held = if reads_column {
-        turned(@cells[@place(link.other, first)])
-      } else {
-        @cells[@place(first, link.other)]
-      }
-
+      held = @held(first, link.other, reads_column)
       if not @narrow(first, link.other, held, compose(mask, link.mask), via, 0) { return false }
     }
 
     if is_last { return true }
-    start += 64
+    start += batch_size
   }
+}
+
+// Returns the cell for two events, with its `linked` bit. `first`'s row and column give the same
+// answer, so `reads_column` only says which is likelier to be in the cache.
+inline fn Narrower.held(self, first: Event, second: Event, reads_column: Bool) -> u16 {
+  if reads_column { turned(@cells[@place(second, first)]) } else { @cells[@place(first, second)] }
 }
 
 // A cell as it's seen from its other event.
 inline fn turned(cell: u16) -> u16 { converse(cell & anything) | (cell & linked) }
 
-// Returns a bit for each of up to 64 links whose cell in `first`'s row may have something to lose.
+// Returns a bit for each link of a batch whose cell in `first`'s row may have something to lose.
 // Few have, and those unpredictably, so this doesn't branch on that.
 inline fn Narrower.pick(self, first: Event, mask: Mask, links: [Link], reads_column: Bool) -> u64 {
-  require 1 <= links.size <= 64
+  require 1 <= links.size <= batch_size
 
   code = common_masks.code_of(mask) else return u64.max_value() >> (64 - links.size)
   exclusions = common_masks.exclusions_of(code, is_turned: reads_column)
