@@ -4,12 +4,14 @@ import io
 import printf
 import system
 import ./archive
+import ./effect { Effect, needs_saving }
 import ./replacement { replace_statement }
 import ./report { Report, Submissions }
 import ./revision { UnknownStory, revise }
 import ./saved { Opened }
 import ./sentence
 import ./store
+import ./submission { submit }
 import ./tale { Correction, Proposal, SavedLines }
 import ./world { Conflicts, UnknownEvent, UnknownStatement, World }
 
@@ -95,29 +97,28 @@ fn Tales.submissions(self, saved: SavedLines = SavedLines([])) -> Submissions {
   all
 }
 
-// Saves the world if the report says that it has changed. Unless `may_create`, its file has to
-// exist.
+// What a command did to the world in memory, and what to say of it.
+data Done { effect: Effect, report: Report }
+
+// Every command that may change the world goes through here, and its effect alone decides whether
+// the world is saved. Unless `may_create`, the file has to exist.
 fn change_world<E>(
   path: Path,
-  adding: Adding,
+  is_dry_run: Bool,
   may_create: Bool = true,
-  apply: fn(edit Opened) -> Report fails E,
+  apply: fn(edit Opened) -> Done fails E,
 ) -> Report {
-  if adding.dry_run {
+  if is_dry_run {
     is_new = may_create and not io.exists(path)
     var opened = if is_new { :current(World.new()) } else { store.read(path) }
-    return apply(edit opened)
+    return apply(edit opened).report
   }
 
   var result = Report { text: "" }
   store.change(path, may_create, (edit opened) => {
-    result = apply(edit opened)
-
-    // An addition that was cut off may read back without being on the disk, so it's saved afresh
-    // before anyone is told that a statement is already there.
-    result.added > 0
-      or result.retracted > 0
-      or (result.repeated > 0 and opened.world().was_interrupted)
+    done = apply(edit opened)
+    result = take done.report
+    needs_saving(done.effect, opened.was_interrupted())
   })
 
   result
@@ -127,17 +128,26 @@ fn change_by_tales<E>(
   path: Path,
   tales: Tales,
   adding: Adding,
-  apply: fn(edit Opened, Submissions) -> Report fails E,
+  apply: fn(edit Opened, Submissions) -> Done fails E,
 ) -> Report {
   submissions = tales.submissions() catch Trouble { may_be_saved: true, .. } {
     // They're read again under the lock, or another editor could retract that line in between.
-    return change_world(path, adding, (edit opened) => {
+    return change_world(path, adding.dry_run, (edit opened) => {
       saved = SavedLines(opened.statements())
       apply(edit opened, tales.submissions(saved))
     })
   }
 
-  change_world(path, adding, (edit opened) => apply(edit opened, submissions))
+  change_world(path, adding.dry_run, (edit opened) => apply(edit opened, submissions))
+}
+
+fn add_all(edit world: World, submissions: Submissions, will_save: Bool) -> Done {
+  var rejections = ""
+  tally = submit(edit world, submissions.proposals, (so_far, at, cited) => {
+    rejections.add(report.rejection(submissions, at, cited, so_far, will_save))
+  })
+
+  Done { effect: tally.effect(), report: report.submission(rejections, tally, will_save) }
 }
 
 fn add_to_world(path: Path, story: Str, text: Str, adding: Adding) -> Report {
@@ -145,10 +155,10 @@ fn add_to_world(path: Path, story: Str, text: Str, adding: Adding) -> Report {
 
   // If only the world can excuse the title, it's read again under the lock.
   as_new = some(Proposal(story, text)) catch sentence.Unreadable { may_be_saved: true, .. } { none }
-  change_world(path, adding, (edit opened) => {
+  change_world(path, adding.dry_run, (edit opened) => {
     proposal = as_new else Proposal(story, text, SavedLines(opened.statements()))
     submissions = Submissions { proposals: [proposal], places: [:command_line] }
-    report.submit(edit opened.world(), submissions, will_save: not adding.dry_run)
+    add_all(edit opened.world(), submissions, will_save: not adding.dry_run)
   })
 }
 
@@ -156,7 +166,7 @@ fn import_to_world(path: Path, tales: Tales, adding: Adding) -> Report {
   claim if adding.dry_run { store.change never called }
 
   change_by_tales(path, tales, adding, (edit opened, submissions) => {
-    report.submit(edit opened.world(), submissions, will_save: not adding.dry_run)
+    add_all(edit opened.world(), submissions, will_save: not adding.dry_run)
   })
 }
 
@@ -165,27 +175,30 @@ fn revise_world(path: Path, tales: Tales, adding: Adding) -> Report {
 
   change_by_tales(path, tales, adding, (edit opened, submissions) => {
     revised = revise(edit opened, submissions.stories.keys(), submissions.proposals)
-    report.revision(revised, submissions, will_save: not adding.dry_run)
+    Done {
+      effect: revised.effect(),
+      report: report.revision(revised, submissions, will_save: not adding.dry_run),
+    }
   })
 }
 
 fn replace_in_world(path: Path, number: Int, correction: Correction, adding: Adding) -> Report {
   claim if adding.dry_run { store.change never called }
 
-  change_world(path, adding, may_create: false, (edit opened) => {
+  change_world(path, adding.dry_run, may_create: false, (edit opened) => {
     replaced = replace_statement(edit opened, number, correction)
-    report.replacement(replaced, correction.text, will_save: not adding.dry_run)
+    Done {
+      effect: replaced.effect(),
+      report: report.replacement(replaced, correction.text, will_save: not adding.dry_run),
+    }
   })
 }
 
 fn retract_from_world(path: Path, numbers: [Int]) -> Report {
-  var text = ""
-  store.change(path, may_create: false, (edit opened) => {
-    text = report.retraction(opened.retract(numbers))
-    true
+  change_world(path, is_dry_run: false, may_create: false, (edit opened) => {
+    retracted = opened.retract(numbers)
+    Done { effect: :changed, report: Report { text: report.retraction(retracted) } }
   })
-
-  Report { text }
 }
 
 fn run(options: Options) -> Report {
@@ -197,7 +210,8 @@ fn run(options: Options) -> Report {
     :replace(number, text, adding) => replace_in_world(path, number, Correction(text), adding)
     :ask(event, other, asking) => {
       var world = store.read(path).into_world()
-      Report { text: report.answer(edit world, event, other, says_why: asking.why) }
+      answer = world.ask(event, other, will_show_reasons: asking.why)
+      Report { text: report.answer(answer, event, other, says_why: asking.why) }
     }
     :list => {
       var opened = store.read(path)
@@ -207,7 +221,7 @@ fn run(options: Options) -> Report {
     :check(files) => {
       var empty = World.new()
       tales = Tales.read(files)
-      report.submit(edit empty, tales.submissions(), will_save: false)
+      add_all(edit empty, tales.submissions(), will_save: false).report
     }
   }
 }

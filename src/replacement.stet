@@ -1,4 +1,5 @@
 // Corrects one statement, which is given by its number.
+import ./effect { Effect }
 import ./entry { Statement, Wording }
 import ./revision { EventChanges }
 import ./saved { Opened }
@@ -9,6 +10,16 @@ pub data Replacement {
   original: Statement,
   outcome: Outcome,  // What came of the new words. The original's own repeat its number.
   events: EventChanges = EventChanges {},
+}
+
+pub fn Replacement.repeats_original(self) -> Bool { @outcome == :repeated(@original.number) }
+
+pub fn Replacement.effect(self) -> Effect {
+  // Rejected words give no reason to save the world, so the original stays in its file.
+  claim if @outcome is :rejected(_) { result == :abandoned }
+
+  if @outcome is :rejected(_) { return :abandoned }
+  if @repeats_original() { :confirmed } else { :changed }
 }
 
 // If the new words are rejected, the world is left without the original, and mustn't be saved.

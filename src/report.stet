@@ -1,12 +1,13 @@
-// Puts statements to a world, and words what comes of it.
+// Words what came of a command. Nothing here reads or changes a world, or decides if it's saved.
 import printf
 import ./entry { Statement }
 import ./relations { Relation, has }
 import ./replacement { Replacement }
 import ./revision { EventChanges, Revision }
 import ./sentence { word_for }
+import ./submission { Tally }
 import ./tale { Proposal }
-import ./world { Answer, Conflicts, World }
+import ./world { Answer, Conflicts }
 
 // Narrowing can miss a contradiction, so this is the only way to say that none turned up.
 const none_found = "No contradiction found, which doesn't prove that there is none."
@@ -26,46 +27,40 @@ pub data Submissions {
   places: List<Place> = [],
 }
 
-pub data Report {
-  text: Text,
-  added: Int = 0,
-  retracted: Int = 0,
-  repeated: Int = 0,
-  rejected: Int = 0,
-}
+// What to print, and how many statements it says were rejected.
+pub data Report { text: Text, rejected: Int = 0 }
 
 // New events are named, so that a misspelled one is noticed.
 const most_events_named = 10
 
-// Offers each statement in turn. One that's rejected doesn't stop those after it. If the world
-// won't be saved, the new statements' numbers would mean nothing, so they're cited by their places.
-pub fn submit(edit world: World, submissions: Submissions, will_save: Bool) -> Report {
+// If the world won't be saved, the new statements' numbers would mean nothing, so they're cited by
+// their places.
+pub fn rejection(
+  submissions: Submissions,
+  at: Size,
+  cited: [Statement],
+  so_far: Tally,
+  will_save: Bool,
+) -> Text {
+  unsaved: [Size] = if will_save { [] } else { so_far.accepted }
+  contradiction(submissions.citation(at, cited, unsaved, so_far.first_number))
+}
+
+// `rejections` has the text of each `rejection`, and the totals follow it.
+pub fn submission(take rejections: Text, tally: Tally, will_save: Bool) -> Report {
   // Finding no contradiction always comes with its warning.
-  claim if succeeds and result.rejected == 0 { result.text.ends_with("{none_found}\n") }
+  claim if result.rejected == 0 { result.text.ends_with("{none_found}\n") }
 
-  var text = "", numbers = List<Int>(), new_events = List<Text>(), repeated = 0, rejected = 0
-  var unsaved = List<Size>()  // For each new number, its proposal.
-  first_number = world.next_number()
-  _ = world.add_each(submissions.proposals, (at, outcome) => match outcome {
-    :accepted(number, names) => {
-      numbers.push(number)
-      new_events.extend(names)
-      if not will_save { unsaved.push(at) }
-    }
-    :repeated(_) => repeated += 1
-    :rejected(cited) => {
-      rejected += 1
-      text.add(contradiction(submissions.citation(at, cited, unsaved, first_number)))
-    }
-  })
-
-  text.add(numbers.size.with_noun("statement", "statements"))
-  text.add(if will_save { " added{as_numbers(numbers)}" } else { " would be added" })
+  Tally { first_number, accepted, new_events, repeated, rejected } = tally
+  var text = rejections
+  text.add(accepted.size.with_noun("statement", "statements"))
+  text.add(if will_save { " added" } else { " would be added" })
+  if will_save { text.add(as_numbers(first_number, accepted.size)) }
   if repeated > 0 { text.add(", {repeated} already there") }
   text.add(if rejected > 0 { ", {rejected} rejected.\n" } else { ".\n" })
   text.add(events_line("New events", new_events))
   if rejected == 0 { text.add("{none_found}\n") }
-  Report { text, added: numbers.size, repeated, rejected }
+  Report { text, rejected }
 }
 
 // Returns rows for the statements that are cited against a proposal, and then for it. Those in
@@ -93,12 +88,7 @@ fn Submissions.citation(
 
 pub fn revision(revised: Revision, submissions: Submissions, will_save: Bool) -> Report {
   claim if result.rejected == 0 { result.text.ends_with("{none_found}\n") }
-
-  // A revision with a rejection gives no reason to save the world.
   claim result.rejected == revised.rejected.size
-  claim if result.rejected > 0 {
-    (result.added, result.retracted, result.repeated) == (0, 0, 0)
-  }
 
   if not revised.rejected.is_empty() { return rejected_revision(revised, submissions) }
   Revision { kept, retracted, accepted, .. } = revised
@@ -121,7 +111,7 @@ pub fn revision(revised: Revision, submissions: Submissions, will_save: Bool) ->
   text.add(" {revising}: {kept} kept, {retracted.size} retracted, {added.size} added.\n")
   text.add(events_lines(revised.events))
   text.add("{none_found}\n")
-  Report { text, added: added.size, retracted: retracted.size, repeated: kept }
+  Report { text }
 }
 
 fn rejected_revision(revised: Revision, submissions: Submissions) -> Report {
@@ -137,11 +127,7 @@ fn rejected_revision(revised: Revision, submissions: Submissions) -> Report {
 
 pub fn replacement(replaced: Replacement, words: Str, will_save: Bool) -> Report {
   claim if result.rejected == 0 { result.text.ends_with("{none_found}\n") }
-
-  // Rejected words give no reason to save the world, so the original stays.
-  claim if replaced.outcome is :rejected(_) {
-    (result.added, result.retracted, result.repeated, result.rejected) == (0, 0, 0, 1)
-  }
+  claim if replaced.outcome is :rejected(_) { result.rejected == 1 }
 
   Replacement { original, outcome, events } = replaced
   (new_label, row) = (Place.command_line.text(), quoted(original.story, words))
@@ -158,26 +144,23 @@ pub fn replacement(replaced: Replacement, words: Str, will_save: Bool) -> Report
     }
   }
 
-  (is_added, is_retracted) = (outcome is :accepted(_, _), outcome != :repeated(original.number))
   retracting = if will_save { "Retracted" } else { "Would retract" }
   var text = ""
-  if is_retracted { text.add("{retracting}:\n{numbered([original])}") }
+  if not replaced.repeats_original() { text.add("{retracting}:\n{numbered([original])}") }
   text.add("{heading}:\n{two_columns([(label, row)])}")
   text.add(events_lines(events))
   text.add("{none_found}\n")
-  Report { text, added: Int(is_added), retracted: Int(is_retracted), repeated: Int(not is_added) }
+  Report { text }
 }
 
 pub fn unknown_story(title: Str) -> Text {
   "no statement from [{title}], so check its title, or use `import` for a new story"
 }
 
-fn as_numbers(consecutive: [Int]) -> Text {
-  match consecutive {
-    [] => ""
-    [only] => " as #{only}"
-    [first, .., last] => " as #{first} to #{last}"
-  }
+table as_numbers(first: Int, count: Size) -> Text {
+  _ | 0 => ""
+  _ | 1 => " as #{first}"
+  _ | _ => " as #{first} to #{first + count - 1}"
 }
 
 fn events_lines(events: EventChanges) -> Text {
@@ -209,10 +192,10 @@ fn contradiction(rows: [(Text, Text)]) -> Text {
 }
 
 // Lists the ways in which one event may still relate to another.
-pub fn answer(edit world: World, first_name: Str, second_name: Str, says_why: Bool) -> Text {
-  claim if succeeds { result.ends_with(may_be_impossible) }
+pub fn answer(found: Answer, first_name: Str, second_name: Str, says_why: Bool) -> Text {
+  claim result.ends_with(may_be_impossible)
 
-  Answer { remaining, reasons } = world.ask(first_name, second_name, will_show_reasons: says_why)
+  Answer { remaining, reasons } = found
   rows = Relation.all
     .filter(relation => has(remaining, relation))
     .map(relation => (word_for(relation), meaning(relation, second_name)))

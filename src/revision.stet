@@ -1,4 +1,5 @@
 // Replaces stories' statements with those of their new drafts.
+import ./effect { Effect }
 import ./entry { Statement, Wording }
 import ./naming
 import ./saved { Opened }
@@ -95,6 +96,14 @@ pub data Revision {
   accepted: List<Size> = [],
   rejected: List<(Size, List<Statement>)> = [],  // Each with what's cited against it.
   events: EventChanges = EventChanges {},
+}
+
+pub fn Revision.effect(self) -> Effect {
+  // A revision with a rejection gives no reason to save the world.
+  claim if not @rejected.is_empty() { result == :abandoned }
+
+  if not @rejected.is_empty() { return :abandoned }
+  if @retracted.is_empty() and @accepted.is_empty() { :confirmed } else { :changed }
 }
 
 // The events that a world has gained and lost.

@@ -80,6 +80,14 @@ pub fn Opened.into_world(take self) -> World {
   }
 }
 
+// The last run that added to the world's file didn't finish.
+pub fn Opened.was_interrupted(self) -> Bool {
+  match self {
+    :current(world) => world.was_interrupted
+    :earlier(earlier) => earlier.was_interrupted
+  }
+}
+
 // Reads all of the world, for work that's going to need much of it.
 pub fn Opened.load(edit self) {
   claim if succeeds { @keeps(old self) }
