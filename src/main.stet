@@ -5,6 +5,7 @@ import printf
 import system
 import ./archive
 import ./effect { Effect, needs_saving }
+import ./excuse { Excusable, SavedLines, nothing_is_saved }
 import ./replacement { replace_statement }
 import ./report { Report, Submissions }
 import ./revision { UnknownStory, revise }
@@ -12,7 +13,7 @@ import ./saved { Opened }
 import ./sentence
 import ./store
 import ./submission { submit }
-import ./tale { Correction, Proposal, SavedLines }
+import ./tale { Correction, Proposal }
 import ./world { Conflicts, UnknownEvent, UnknownStatement, World }
 
 // Checks statements about when things happened, and traces contradictions to their stories.
@@ -48,10 +49,7 @@ Command is cli.Cli { import_tales as "import" }
 Adding is cli.Cli { dry_run as "-n --dry-run" }
 
 // The command couldn't be carried out.
-data Trouble {
-  message: Text,
-  may_be_saved: Bool = false,  // It's with a line that could be read if a world had it already.
-}
+data Trouble { message: Text }
 
 // The paths and texts of tale files, as far as one that couldn't be read.
 data Tales {
@@ -71,15 +69,12 @@ fn Tales.read(files: [cli.File], may_be_blank: Bool = true) -> Tales {
 }
 
 // Fails with the first thing that's wrong.
-fn Tales.submissions(self, saved: SavedLines = SavedLines([])) -> Submissions {
+fn Tales.submissions<E>(self, is_saved: fn(Excusable) -> Bool fails E) -> Submissions {
   var all = Submissions {}
   for (path, text) in @files {
     name = printf.replace_control_chars(path)
-    tale.Tale { stories, lines } = tale.parse(text, path, saved) catch tale.BadLine(line) {
-      fail Trouble {
-        message: "{name}:{line.number}: {line.reason}",
-        may_be_saved: line.may_be_saved,
-      }
+    tale.Tale { stories, lines } = tale.parse(text, path, is_saved) catch tale.BadLine(line) {
+      fail Trouble { message: "{name}:{line.number}: {line.reason}" }
     }
 
     if stories.is_empty() and not @may_be_blank {
@@ -95,6 +90,18 @@ fn Tales.submissions(self, saved: SavedLines = SavedLines([])) -> Submissions {
 
   if @failure is some(error) { fail copy error }
   all
+}
+
+// Where a command's statements come from.
+type Input = typed(story: Str, text: Str) | tales(Tales)
+
+fn Input.submissions<E>(self, is_saved: fn(Excusable) -> Bool fails E) -> Submissions {
+  match self {
+    :typed(story, text) => {
+      Submissions { proposals: [Proposal(story, text, is_saved)], places: [:command_line] }
+    }
+    :tales(tales) => tales.submissions(is_saved)
+  }
 }
 
 // What a command did to the world in memory, and what to say of it.
@@ -124,21 +131,22 @@ fn change_world<E>(
   result
 }
 
-fn change_by_tales<E>(
+data NeedsWorld {}
+
+// Most input is read, or refused, before the world is opened. If it has a statement or a title that
+// only the world can excuse, it's read again under the lock, so that nobody can retract that first.
+fn change_by_input<E>(
   path: Path,
-  tales: Tales,
-  adding: Adding,
+  input: Input,
+  is_dry_run: Bool,
   apply: fn(edit Opened, Submissions) -> Done fails E,
 ) -> Report {
-  submissions = tales.submissions() catch Trouble { may_be_saved: true, .. } {
-    // They're read again under the lock, or another editor could retract that line in between.
-    return change_world(path, adding.dry_run, (edit opened) => {
-      saved = SavedLines(opened.statements())
-      apply(edit opened, tales.submissions(saved))
-    })
-  }
-
-  change_world(path, adding.dry_run, (edit opened) => apply(edit opened, submissions))
+  early = some(input.submissions(_ => fail NeedsWorld {})) catch NeedsWorld {} { none }
+  change_world(path, is_dry_run, (edit opened) => {
+    if early is some(submissions) { return apply(edit opened, submissions) }
+    saved = SavedLines(opened.statements())
+    apply(edit opened, input.submissions(excusable => saved.has(excusable)))
+  })
 }
 
 fn add_all(edit world: World, submissions: Submissions, will_save: Bool) -> Done {
@@ -150,30 +158,18 @@ fn add_all(edit world: World, submissions: Submissions, will_save: Bool) -> Done
   Done { effect: tally.effect(), report: report.submission(rejections, tally, will_save) }
 }
 
-fn add_to_world(path: Path, story: Str, text: Str, adding: Adding) -> Report {
+fn add_to_world(path: Path, input: Input, adding: Adding) -> Report {
   claim if adding.dry_run { store.change never called }
 
-  // If only the world can excuse the title, it's read again under the lock.
-  as_new = some(Proposal(story, text)) catch sentence.Unreadable { may_be_saved: true, .. } { none }
-  change_world(path, adding.dry_run, (edit opened) => {
-    proposal = as_new else Proposal(story, text, SavedLines(opened.statements()))
-    submissions = Submissions { proposals: [proposal], places: [:command_line] }
+  change_by_input(path, input, adding.dry_run, (edit opened, submissions) => {
     add_all(edit opened.world(), submissions, will_save: not adding.dry_run)
   })
 }
 
-fn import_to_world(path: Path, tales: Tales, adding: Adding) -> Report {
+fn revise_world(path: Path, input: Input, adding: Adding) -> Report {
   claim if adding.dry_run { store.change never called }
 
-  change_by_tales(path, tales, adding, (edit opened, submissions) => {
-    add_all(edit opened.world(), submissions, will_save: not adding.dry_run)
-  })
-}
-
-fn revise_world(path: Path, tales: Tales, adding: Adding) -> Report {
-  claim if adding.dry_run { store.change never called }
-
-  change_by_tales(path, tales, adding, (edit opened, submissions) => {
+  change_by_input(path, input, adding.dry_run, (edit opened, submissions) => {
     revised = revise(edit opened, submissions.stories.keys(), submissions.proposals)
     Done {
       effect: revised.effect(),
@@ -204,9 +200,12 @@ fn retract_from_world(path: Path, numbers: [Int]) -> Report {
 fn run(options: Options) -> Report {
   path: Path = options.world?.path() else "world.tales"
   match options.command {
-    :add(story, text, adding) => add_to_world(path, story, text, adding)
-    :import_tales(files, adding) => import_to_world(path, Tales.read(files), adding)
-    :revise(files, adding) => revise_world(path, Tales.read(files, may_be_blank: false), adding)
+    :add(story, text, adding) => add_to_world(path, :typed(story, text), adding)
+    :import_tales(files, adding) => add_to_world(path, :tales(Tales.read(files)), adding)
+    :revise(files, adding) => {
+      drafts = Tales.read(files, may_be_blank: false)
+      revise_world(path, :tales(drafts), adding)
+    }
     :replace(number, text, adding) => replace_in_world(path, number, Correction(text), adding)
     :ask(event, other, asking) => {
       var world = store.read(path).into_world()
@@ -221,7 +220,7 @@ fn run(options: Options) -> Report {
     :check(files) => {
       var empty = World.new()
       tales = Tales.read(files)
-      add_all(edit empty, tales.submissions(), will_save: false).report
+      add_all(edit empty, tales.submissions(nothing_is_saved), will_save: false).report
     }
   }
 }

@@ -244,10 +244,7 @@ pub fn EventChanges.compare(edit self, retracted: [Statement], left: [Text]) {
 fn events_in(statements: [Statement]) -> Map<Text, Text> {
   var names = Set<Str>(), events = Map<Text, Text>()
   for statement in statements {
-    parsed = sentence.parse(statement.text, is_saved: true) catch _ {
-      panic("only statements are saved")
-    }
-
+    parsed = sentence.of(statement)
     names.add(parsed.subject)
     for clause in parsed.clauses { names.add(clause.object) }
   }

@@ -8,8 +8,9 @@ import xxh
 import ./archive
 import ./archive { Damaged, Source }
 import ./entry { Statement, Wording }
+import ./sentence
 import ./shelf { Shelf }
-import ./tale { Proposal }
+import ./tale
 import ./world { Conflicts, UnknownStatement, World, are_numbered_below }
 
 pub type Opened = current(World) | earlier(Earlier)
@@ -213,9 +214,9 @@ fn decode_first_version(file: [u8]) -> Earlier? {
   saved = try bytes.try_decode<SavedWorld>(body)
   var statements = List<Statement>()
   for statement in saved.statements {
-    proposal = Proposal.as_saved(statement.story, statement.text) catch _ { return none }
-    number = try Size.of(statement.number)
-    statements.push(Statement { number, story: proposal.story, text: proposal.text })
+    SavedStatement { number, story, text, .. } = statement
+    if not tale.is_printable(story) or sentence.as_saved(text) is none { return none }
+    statements.push(Statement { number: try Size.of(number), story, text })
   }
 
   Earlier { statements, next_number: try Size.of(saved.next_number) }

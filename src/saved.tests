@@ -3,7 +3,7 @@ import ./fixtures { misread, world_in }
 import ./model/world as model
 import ./plain { SmallFact }
 import ./replacement { replace_statement }
-import ./tale { Correction }
+import ./tale { Correction, Proposal }
 
 with Fs, Disk, FileInfo, FileControl = FakeDisk.new()
 

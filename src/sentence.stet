@@ -6,6 +6,7 @@
 part proofs/sentence
 
 import unicode
+import ./entry { Statement }
 import ./naming
 import ./relations { Edge, Mask, Relation, Span, has, nothing, ordered, relation_between }
 
@@ -13,10 +14,7 @@ import ./relations { Edge, Mask, Relation, Span, has, nothing, ordered, relation
 pub data Clause { allowed: Mask, object: Str } where allowed != nothing
 pub data Sentence { subject: Str, clauses: List<Clause> } where clauses.size > 0
 
-pub data Unreadable {
-  reason: Text,
-  may_be_saved: Bool = false,  // It could be read if a world had it already.
-}
+pub data Unreadable { reason: Text }
 
 // A word in quotes is always a name, and so has no keyword.
 data Word { text: Str, is_quoted: Bool, keyword: Keyword? }
@@ -46,6 +44,16 @@ pub fn parse(text: Str, is_saved: Bool = false) -> Sentence {
   if words.at < words.all.size { fail words.expected("`and` or the end") }
   if not is_saved { check_order_of_clauses(words.all[1..]) }
   Sentence { subject, clauses }
+}
+
+// Returns none if no version could have saved this text as a statement.
+pub fn as_saved(text: Str) -> Sentence? {
+  some(parse(text, is_saved: true)) catch _ { none }
+}
+
+// Reads the words of one of a world's statements.
+pub fn of(statement: Statement) -> Sentence {
+  as_saved(statement.text) else panic("only statements are saved")
 }
 
 // In `began after plague and before exile`, a reader may carry `began` over to the second clause.

@@ -112,7 +112,7 @@ table Mistake | text: Str                | reason: Str {
 
 test "a mistake is named" {
   mistake = each(Mistake.all)
-  expect parse(mistake.text) fails Unreadable { reason: mistake.reason, .. }
+  expect parse(mistake.text) fails Unreadable { reason: mistake.reason }
 }
 
 test "a keyword isn't a name, even with an unusual space beside it" {

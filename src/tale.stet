@@ -3,7 +3,7 @@
 //     [The Salt Chronicle]
 //     siege began during reign  # a comment
 import unicode
-import ./entry { Statement }
+import ./excuse { Excusable, nothing_is_saved }
 import ./sentence { Sentence, Unreadable }
 
 // A statement that has been read, but that no world has accepted yet.
@@ -13,15 +13,14 @@ pub type Proposal {
   pub readonly sentence: Sentence,
 }
 
-pub fn Proposal.new(story: Str, text: Str, saved: SavedLines = SavedLines([])) -> Proposal {
+pub fn Proposal.new<E>(
+  story: Str,
+  text: Str,
+  is_saved: fn(Excusable) -> Bool fails E = nothing_is_saved,
+) -> Proposal {
   from story, text
 
-  Proposal { story: title(story, saved), text: trim(text), sentence: sentence.parse(trim(text)) }
-}
-
-// A statement that a world has accepted before keeps its very words, as its facts depend on them.
-pub fn Proposal.as_saved(story: Str, text: Str) -> Proposal {
-  Proposal { story: printable(story), text, sentence: sentence.parse(text, is_saved: true) }
+  Proposal { story: title(story, is_saved), text: trim(text), sentence: sentence.parse(trim(text)) }
 }
 
 // New words that have been read, for a saved statement whose story isn't known yet.
@@ -42,27 +41,28 @@ fn trim(text: Str) -> Str {
   unicode.trim_where(text, c => c.is_space() or c == '\u{feff}')
 }
 
-fn title(story: Str, saved: SavedLines) -> Str {
+fn title<E>(story: Str, is_saved: fn(Excusable) -> Bool fails E) -> Str {
   from story
 
-  trimmed = printable(trim(story))
+  trimmed = trim(story)
+  if not is_printable(trimmed) {
+    fail Unreadable { reason: "a story's title can't be blank or have control characters" }
+  }
+
   if end_of_title("{trimmed}]") != trimmed.size {
     fail Unreadable { reason: "a story's title can't have a stray ] and then #" }
   }
 
   // Otherwise a line such as `[1] b before a [sic]` would be a title.
-  if not has_paired_brackets(trimmed) and not saved.stories.has(trimmed) {
-    fail Unreadable {
-      reason: "the brackets in the title `{trimmed}` don't pair up",
-      may_be_saved: true,
-    }
+  if not has_paired_brackets(trimmed) and not is_saved(:title(trimmed)) {
+    fail Unreadable { reason: "the brackets in the title `{trimmed}` don't pair up" }
   }
 
   trimmed
 }
 
 // If a path were altered to make a title, two files could be taken for one story.
-fn title_from_path(path: Str, saved: SavedLines) -> Str {
+fn title_from_path<E>(path: Str, is_saved: fn(Excusable) -> Bool fails E) -> Str {
   from path
   claim if succeeds { result == path }
 
@@ -74,7 +74,7 @@ fn title_from_path(path: Str, saved: SavedLines) -> Str {
     }
   }
 
-  title(path, saved)
+  title(path, is_saved)
 }
 
 fn has_paired_brackets(text: Str) -> Bool {
@@ -102,41 +102,23 @@ fn end_of_title(rest: Str) -> Size? {
   none
 }
 
-fn printable(story: Str) -> Str {
-  if story.is_empty() or story.chars.any(c => c.is_unsafe_to_print()) {
-    fail Unreadable { reason: "a story's title can't be blank or have control characters" }
-  }
-
-  story
+// Every version has asked this much of a title.
+pub fn is_printable(story: Str) -> Bool {
+  not story.is_empty() and not story.chars.any(c => c.is_unsafe_to_print())
 }
-
-// The story and the words of each of a world's statements.
-pub type SavedLines { all: Set<(Text, Text)>, stories: Set<Text> }
-
-pub fn SavedLines.new(statements: [Statement]) -> SavedLines {
-  SavedLines {
-    all: Set.of(statements.map(statement => (statement.story, statement.text))),
-    stories: Set.of(statements.map(statement => statement.story)),
-  }
-}
-
-fn SavedLines.has(self, proposal: Proposal) -> Bool { @all.has((proposal.story, proposal.text)) }
 
 pub data Line { number: Int, proposal: Proposal }
-
-pub data BadLine {
-  number: Int,
-  reason: Text,
-  may_be_saved: Bool = false,  // It could be read if a world had it already.
-}
+pub data BadLine { number: Int, reason: Text }
 
 // Its stories are those that it has a title or a statement of, once each.
 pub data Tale { stories: List<Str>, lines: List<Line> }
 
-// Statements that come before any title belong to a story that's named by the file's `path`. A line
-// isn't new if it's one of the `saved` statements, in the same story and word for word. Nor is a
-// title that one of them has.
-pub fn parse(text: Str, path: Str, saved: SavedLines = SavedLines([])) -> Tale {
+// Statements that come before any title belong to a story that's named by the file's `path`.
+pub fn parse<E>(
+  text: Str,
+  path: Str,
+  is_saved: fn(Excusable) -> Bool fails E = nothing_is_saved,
+) -> Tale {
   var story = path, stories = Set<Str>(), lines = List<Line>()
   for index, untrimmed in text.lines() {
     number = index + 1
@@ -152,28 +134,32 @@ pub fn parse(text: Str, path: Str, saved: SavedLines = SavedLines([])) -> Tale {
           reason: "a title's line has to end with ], or with ] and a comment",
         }
 
-        story = title(rest[..end], saved)
+        story = title(rest[..end], is_saved)
         stories.add(story)
       } else if not without_comment(line).is_empty() {
-        if stories.is_empty() { stories.add(title_from_path(path, saved)) }
-        lines.push(Line.read(number, story, without_comment(line), saved))
+        if stories.is_empty() { stories.add(title_from_path(path, is_saved)) }
+        proposal = read_statement(story, trim(without_comment(line)), is_saved)
+        lines.push(Line { number, proposal })
       }
     } catch Unreadable(e) {
-      fail BadLine { number, reason: e.reason, may_be_saved: e.may_be_saved }
+      fail BadLine { number, reason: e.reason }
     }
   }
 
   Tale { stories: stories.keys(), lines }
 }
 
-fn Line.read(number: Int, story: Str, text: Str, saved: SavedLines) -> Line {
-  proposal = Proposal.new(story, text, saved) catch e {
-    as_saved = Proposal.as_saved(title(story, saved), trim(text)) catch _ { fail e }
-    if not saved.has(as_saved) { fail Unreadable { ..e, may_be_saved: true } }
+// A line that's refused as a new statement is excused if its story has saved it.
+fn read_statement<E>(story: Str, text: Str, is_saved: fn(Excusable) -> Bool fails E) -> Proposal {
+  from story, text
+
+  parsed = sentence.parse(text) catch refusal {
+    as_saved = sentence.as_saved(text) else fail refusal
+    if not is_saved(:line(story, text)) { fail refusal }
     as_saved
   }
 
-  Line { number, proposal }
+  Proposal { story, text, sentence: parsed }
 }
 
 fn is_line_break(c: Char) -> Bool { c is '\n'..='\r' | '\u{85}' | '\u{2028}' | '\u{2029}' }

@@ -1,3 +1,6 @@
+import ./entry { Statement }
+import ./excuse { SavedLines }
+
 test "a tale has titles, statements, comments and blank lines" {
   text = "\u{feff}a before b\r\n\n  # note\n[ Song #2 ]\n\"#1\" meets b  # why\n"
   expect parse(text, "notes.tale").lines == [
@@ -24,6 +27,15 @@ test "a mistake is reported with its line" {
     number: 2,
     ..,
   }
+}
+
+data Asked {}
+
+test "the world is asked only if the first mistake is one that it could excuse" {
+  (excusable, hopeless) = (each("a before b.", "[Book [2]"), each("a. before", "[ ]"))
+  expect parse("[Book [2]]\na before b", "x", _ => fail Asked {}).lines.size == 1
+  expect parse("{excusable}\n{hopeless}", "x", _ => fail Asked {}) fails Asked {}
+  expect parse("{hopeless}\n{excusable}", "x", _ => fail Asked {}) fails BadLine { number: 1, .. }
 }
 
 test "any text is read or refused" (text: Text) {
@@ -116,13 +128,14 @@ test "any title that's accepted can be written in a tale file" (pieces: [Piece; 
       []
     }
   )
-  proposal = Proposal(story, "a before b", saved) catch _ {
+  proposal = Proposal(story, "a before b", excusable => saved.has(excusable)) catch _ {
     expect story.is_blank()
       or if is_saved { story.has(']') and story.has('#') } else { not pairs_up(story) }
     return
   }
 
-  expect parse("[{proposal.story}]\na before b", "x", saved).lines == [Line { number: 2, proposal }]
+  expect parse("[{proposal.story}]\na before b", "x", excusable => saved.has(excusable)).lines
+    == [Line { number: 2, proposal }]
 }
 
 test "no statement is lost, whatever ends the lines" (lines: [(Sample, Bool); 4]) {

@@ -709,11 +709,7 @@ fn World.restore(edit self, statement: Statement) -> List<Statement>? {
       and @register().adds(was, statement.wording())
   }
 
-  parsed = sentence.parse(statement.text, is_saved: true) catch _ {
-    panic("only statements are saved")
-  }
-
-  Reading { facts, new_keys, .. } = @read(parsed)
+  Reading { facts, new_keys, .. } = @read(sentence.of(statement))
   rejection = try @add_as(statement.number, statement.story, statement.text, facts, new_keys)
   asserted = assertions_in(statement.text) else panic("it has been read before")
   offsets = @cite([rejection])[0]
