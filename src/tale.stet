@@ -49,13 +49,18 @@ fn title<E>(story: Str, is_saved: fn(Excusable) -> Bool fails E) -> Str {
     fail Unreadable { reason: "a story's title can't be blank or have control characters" }
   }
 
-  if end_of_title("{trimmed}]") != trimmed.size {
-    fail Unreadable { reason: "a story's title can't have a stray ] and then #" }
-  }
+  match brackets_in(trimmed) {
+    :paired => {}
 
-  // Otherwise a line such as `[1] b before a [sic]` would be a title.
-  if not has_paired_brackets(trimmed) and not is_saved(:title(trimmed)) {
-    fail Unreadable { reason: "the brackets in the title `{trimmed}` don't pair up" }
+    // If new ones were allowed, a line such as `[1] b before a [sic]` would be a title.
+    :unpaired => if not is_saved(:title(trimmed)) {
+      fail Unreadable { reason: "the brackets in the title `{trimmed}` don't pair up" }
+    }
+
+    // In a tale file, such a title would end at that ], and the rest would be a comment.
+    :stray_before_hash => {
+      fail Unreadable { reason: "a story's title can't have a stray ] and then #" }
+    }
   }
 
   trimmed
@@ -77,14 +82,20 @@ fn title_from_path<E>(path: Str, is_saved: fn(Excusable) -> Bool fails E) -> Str
   title(path, is_saved)
 }
 
-fn has_paired_brackets(text: Str) -> Bool {
-  var depth = 0
-  for byte in text.bytes {
+type Brackets = paired | unpaired | stray_before_hash
+
+// A ] is stray if the title has then closed more brackets than it has opened.
+fn brackets_in(story: Str) -> Brackets {
+  var depth = 0, has_stray = false
+  for at, byte in story.bytes {
     depth += Int(byte == '[') - Int(byte == ']')
-    if depth < 0 { return false }
+    if byte == ']' and depth < 0 {
+      if trim(story[at + 1..]).starts_with("#") { return :stray_before_hash }
+      has_stray = true
+    }
   }
 
-  depth == 0
+  if depth == 0 and not has_stray { :paired } else { :unpaired }
 }
 
 // Returns the position of the ] that ends a title, given what follows its [. A title may have # and

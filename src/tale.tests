@@ -138,6 +138,12 @@ test "any title that's accepted can be written in a tale file" (pieces: [Piece; 
     == [Line { number: 2, proposal }]
 }
 
+test "a saved title is refused just if a tale file would cut it short" (pieces: [Piece; 7]) {
+  story = "a{text_of(pieces)}a"
+  is_accepted = (title(story, _ => true) == story) catch _ { false }
+  expect is_accepted == (end_of_title("{story}]") == story.size)
+}
+
 test "no statement is lost, whatever ends the lines" (lines: [(Sample, Bool); 4]) {
   texts = lines.map(((sample, has_comment)) => sample.line + " # why".repeat(Int(has_comment)))
   ending = each("\r\n", "\r", "\u{b}", "\u{c}", "\u{85}", "\u{2028}", "\u{2029}")
