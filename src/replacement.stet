@@ -70,7 +70,7 @@ pub fn replace_statement(edit opened: Opened, number: Int, correction: Correctio
   }
 
   if opened.statement(number) is some(original) and original.text == correction.text {
-    _ = opened.retract([])  // This fails if the world's statements conflict.
+    opened.convert()  // Nothing is retracted, so any conflicts in the world still stand.
     return Replacement { original, outcome: :repeated(number) }
   }
 

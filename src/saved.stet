@@ -67,9 +67,20 @@ pub fn open(take source: Source) -> Opened {
   })
 }
 
-// Fails with the conflicts, if today's rules find any among an earlier version's statements.
-pub fn Opened.world(edit self) -> edit World fails Conflicts | Damaged | io.Error {
+// Narrows an earlier version's statements by today's rules, and fails with any conflicts among
+// them.
+pub fn Opened.convert(edit self) {
+  claim if succeeds and (old self).is_sound() and @is_steady() {
+    @is_sound()
+      and @next_number() == (old self).next_number()
+      and every wording: Wording { @has(wording) == (old self).has(wording) }
+  }
+
   if self is :earlier(earlier) { self = :current(earlier.world()) }
+}
+
+pub fn Opened.world(edit self) -> edit World fails Conflicts | Damaged | io.Error {
+  @convert()
   :current(world) = edit self else panic("it has just been converted")
   world
 }
