@@ -9,7 +9,7 @@ import ./excuse { Excusable, SavedLines, nothing_is_saved }
 import ./replacement { replace_statement }
 import ./report { Report, Submissions }
 import ./revision { UnknownStory, revise }
-import ./saved { Opened }
+import ./saved { Opened, UnknownAmidConflicts }
 import ./sentence
 import ./store
 import ./submission { submit }
@@ -225,6 +225,12 @@ fn run(options: Options) -> Report {
   }
 }
 
+// Prints a message of several lines, which `io.report` can't, and returns the exit code.
+fn refuse_at_length(message: Str) -> u8 {
+  io.print_error("tales: {message}")
+  2
+}
+
 fn main() -> u8 {
   options = cli.read<Options>("tales") catch e { return cli.report(e) }
   result = run(options) catch e {
@@ -232,11 +238,11 @@ fn main() -> u8 {
       Trouble(trouble) => trouble.message
       sentence.Unreadable(mistake) => mistake.reason
       UnknownEvent(event) => "no statement mentions {event.name}"
-      UnknownStatement(statement) => "there's no statement #{statement.number}"
-      UnknownStory(story) => "there's {report.unknown_story(story.title)}"
-      Conflicts(conflicts) => {
-        io.print_error("tales: {report.conflicts(conflicts)}")
-        return 2
+      UnknownStatement(unknown) => "there's {report.lack_of(:statement(unknown.number))}"
+      UnknownStory(unknown) => "there's {report.lack_of(:story(unknown.title))}"
+      Conflicts(conflicts) => return refuse_at_length(report.conflicts(conflicts))
+      UnknownAmidConflicts(both) => {
+        return refuse_at_length(report.conflicts(both.conflicts, both.unknown))
       }
       archive.Damaged(_) => "the world's file is damaged, or isn't a world"
       io.Error(error) => error.unquoted()

@@ -4,6 +4,7 @@ import ./entry { Statement }
 import ./relations { Relation, has }
 import ./replacement { Replacement }
 import ./revision { EventChanges, Revision }
+import ./saved { Unknown }
 import ./sentence { word_for }
 import ./submission { Tally }
 import ./tale { Proposal }
@@ -153,8 +154,14 @@ pub fn replacement(replaced: Replacement, words: Str, will_save: Bool) -> Report
   Report { text }
 }
 
-pub fn unknown_story(title: Str) -> Text {
-  "no statement from [{title}], so check its title, or use `import` for a new story"
+// Returns the words that follow "there's".
+pub fn lack_of(unknown: Unknown) -> Text {
+  match unknown {
+    :statement(number) => "no statement #{number}"
+    :story(title) => {
+      "no statement from [{title}], so check its title, or use `import` for a new story"
+    }
+  }
 }
 
 table as_numbers(first: Int, count: Size) -> Text {
@@ -238,15 +245,14 @@ pub fn listing(all: [Statement]) -> Text {
 pub fn retraction(statements: [Statement]) -> Text { "Retracted:\n{numbered(statements)}" }
 
 // Says why a world that an earlier version saved can't be used yet.
-pub fn conflicts(found: Conflicts) -> Text {
+pub fn conflicts(found: Conflicts, unknown: Unknown? = none) -> Text {
   var text = "this world's statements conflict, now that names that look the same are one event\n\n"
   for list in found.lists {
     verdict = if list.size == 1 { "This can't be true" } else { "These can't all be true" }
     text.add("{verdict}:\n{numbered(list)}\n")
   }
 
-  if found.unknown_number is some(number) { text.add("There's no statement #{number}.\n") }
-  if found.unknown_story is some(title) { text.add("There's {unknown_story(title)}.\n") }
+  if unknown is some(named) { text.add("There's {lack_of(named)}.\n") }
   text + "Nothing was changed. One `retract` has to end them all, as the last of each would."
 }
 

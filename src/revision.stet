@@ -2,7 +2,7 @@
 import ./effect { Effect }
 import ./entry { Statement, Wording }
 import ./naming
-import ./saved { Opened }
+import ./saved { Opened, UnknownAmidConflicts }
 import ./sentence
 import ./tale { Proposal }
 import ./world { Conflicts, World, wording_of }
@@ -175,8 +175,8 @@ fn plan_for(edit opened: Opened, stories: [Str], proposals: [Proposal]) -> Plan 
 
   plan = Plan.of(opened.statements(), stories, proposals) catch UnknownStory(unknown) {
     // `import` would be refused by a world with conflicts, so the editor needs those too.
-    _ = opened.world() catch Conflicts(found) {
-      fail Conflicts { ..found, unknown_story: unknown.title }
+    opened.convert() catch Conflicts(conflicts) {
+      fail UnknownAmidConflicts { unknown: :story(unknown.title), conflicts }
     }
 
     fail unknown

@@ -139,6 +139,12 @@ pub fn Opened.statement(edit self, number: Int) -> Statement? {
   earlier.statements.first_where(statement => statement.number == number)
 }
 
+// What a command named, and the world doesn't have.
+pub type Unknown = statement(number: Int) | story(title: Text)
+
+// The editor is told of both, since the conflicts may stop the corrected command too.
+pub data UnknownAmidConflicts { unknown: Unknown, conflicts: Conflicts }
+
 // Returns the statements that it took out. It fails with the conflicts if any would be left.
 pub fn Opened.retract(edit self, numbers: [Int]) -> List<Statement> {
   claim if succeeds { self is :current(_) }
@@ -156,16 +162,19 @@ pub fn Opened.retract(edit self, numbers: [Int]) -> List<Statement> {
 
   :earlier(earlier) = self else return @world().retract(numbers)
   (world, retracted) = earlier.without(numbers) catch e {
-    // As nothing is taken out, the editor needs all of the world's conflicts too.
-    var found = earlier.conflicts()
     match e {
-      Conflicts(left) => for list in left.lists { found.lists.push_unique(list) }
-      UnknownStatement(unknown) if found.lists.is_empty() => fail unknown
-      UnknownStatement(unknown) => found.unknown_number = unknown.number
+      // As nothing is taken out, the editor needs all of the world's conflicts too.
+      Conflicts(left) => {
+        var conflicts = earlier.conflicts() else Conflicts { lists: [] }
+        for list in left.lists { conflicts.lists.push_unique(list) }
+        fail conflicts
+      }
+      UnknownStatement(unknown) => {
+        conflicts = earlier.conflicts() else fail unknown
+        fail UnknownAmidConflicts { unknown: :statement(unknown.number), conflicts }
+      }
       else => fail e
     }
-
-    fail found
   }
 
   self = :current(world)
@@ -178,9 +187,9 @@ fn Earlier.world(self) -> World {
   world
 }
 
-fn Earlier.conflicts(self) -> Conflicts {
+fn Earlier.conflicts(self) -> Conflicts? {
   _ = @world() catch Conflicts(found) { return found }
-  Conflicts { lists: [] }
+  none
 }
 
 // Returns the world of the other statements, and those that have these numbers.

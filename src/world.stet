@@ -640,11 +640,7 @@ fn World.enter(edit self, story: Str, text: Str, facts: [Fact], new_keys: [Text]
 
 // The statements in each list can't all be true, and the others can go together without the last of
 // each.
-pub data Conflicts {
-  lists: List<List<Statement>>,
-  unknown_number: Int? = none,  // A retraction was given it, and no statement has it.
-  unknown_story: Text? = none,  // Likewise for a revision.
-}
+pub data Conflicts { lists: List<List<Statement>> }
 
 // Makes a world from the words of statements that have their numbers already.
 pub fn World.of_statements(statements: [Statement], next_number: Int) -> World {
