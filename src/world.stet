@@ -2,6 +2,9 @@
 //
 // A world is a shelf, most of which usually stays on the disk, and whatever a command has needed to
 // work out from that so far.
+part world/asking
+part world/evidence
+part world/converting
 part proofs/world
 
 import xxh
@@ -196,85 +199,6 @@ pub fn World.load(edit self) {
   @index = index
 }
 
-pub data UnknownEvent { name: Text }
-
-// The ways in which one event may still relate to another, and statements that exclude the rest.
-pub data Answer { remaining: Mask, reasons: List<Statement> }
-
-// It takes longer to find reasons that are few enough to be shown.
-pub fn World.ask(edit self, first: Str, second: Str, will_show_reasons: Bool) -> Answer {
-  // A relation is ruled out only when the reasons, as they're worded, exclude it on their own.
-  claim every course: CourseOfEvents {
-    if succeeds and bears_out_all(course, result.reasons) {
-      course.fits(Assertion.of(first, second, result.remaining))
-    }
-  }
-
-  // The reasons are statements that the world has.
-  claim if succeeds and (old self).is_sound() {
-    every reason in result.reasons { @has(reason) }
-  }
-
-  claim if succeeds { @keeps(old self) }
-  claim never uses files except [files.read]
-
-  a = @event(first) else fail UnknownEvent { name: first }
-  b = @event(second) else fail UnknownEvent { name: second }
-  remaining = @cell(a, b)
-  denial = @denial(a, b, remaining)
-  @load_ledger()
-  offsets = if will_show_reasons {
-    citing.cite_each(@shelf, @ledger, [denial])[0]
-  } else {
-    citing.cite_roughly(@shelf, @ledger, denial)
-  }
-
-  otherwise = Assertion.of(first, second, anything & ~remaining)
-  Answer { remaining, reasons: @testify(offsets, denial.proposed, [otherwise]) }
-}
-
-spec fn bears_out_all(course: CourseOfEvents, statements: [Statement]) -> Bool {
-  every statement in statements { course.bears_out(statement.text) }
-}
-
-// Returns the statements at these offsets, whose facts conflict with `proposed`. It panics unless
-// their words conflict with `asserted` in the same way.
-fn World.testify(
-  self,
-  offsets: [Size],
-  proposed: [Fact],
-  asserted: [Assertion],
-) -> List<Statement> {
-  proved require is_impossible(@ledger.facts_of_each(offsets) + proposed)
-  claim every course: CourseOfEvents {
-    if succeeds and bears_out_all(course, result) {
-      any assertion in asserted { not course.fits(assertion) }
-    }
-  }
-
-  claim if succeeds and @is_sound() {
-    every statement in result { @has(statement) }
-  }
-
-  cited = @quote(offsets)
-  var said = List<Assertion>()
-  for statement in cited {
-    invariant every course: CourseOfEvents {
-      if bears_out_all(course, cited) {
-        every assertion in said { course.fits(assertion) }
-      }
-    }
-
-    said.append(assertions_in(statement.text) else panic("only statements are saved"))
-  }
-
-  if not meaning.restate(said + asserted, @ledger.facts_of_each(offsets) + proposed) {
-    panic("the cited statements' words should say what their facts do")
-  }
-
-  cited
-}
-
 // What the logs say of two events, which nothing has checked.
 fn World.cell(self, first: Event, second: Event) -> Mask {
   var held = if first == second { Relation.equals.bit() } else { anything }
@@ -287,31 +211,6 @@ fn World.cell(self, first: Event, second: Event) -> Mask {
   }
 
   held
-}
-
-// The rejection of a statement that two events relate in none of the ways that remain.
-fn World.denial(self, first: Event, second: Event, remaining: Mask) -> Rejection {
-  fact = Fact { first, second, allowed: anything & ~remaining }
-  @rejection([fact], [Change.of(fact, @shelf.totals.fact_count, remaining)])
-}
-
-fn World.rejection(self, proposed: [Fact], changes: [Change]) -> Rejection {
-  Rejection {
-    proposed,
-    changes,
-    time: @shelf.totals.step_count,
-    fact_count: @shelf.totals.fact_count,
-  }
-}
-
-// Returns the offsets of the statements to cite for each.
-fn World.cite(edit self, rejections: [Rejection]) -> List<List<Size>> {
-  claim if succeeds { citing.refutes_each(@ledger, result, rejections) }
-  claim if succeeds { @keeps(old self) }
-
-  if rejections.is_empty() { return [] }
-  @load_ledger()
-  citing.cite_each(@shelf, @ledger, rejections)
 }
 
 // For more proposals than this, it's quicker to read the whole world than to look things up in its
@@ -636,82 +535,6 @@ fn World.enter(edit self, story: Str, text: Str, facts: [Fact], new_keys: [Text]
   }
 
   if @has_ledger() { @ledger.push(offset, facts) }
-}
-
-// The statements in each list can't all be true, and the others can go together without the last of
-// each.
-pub data Conflicts { lists: List<List<Statement>> }
-
-// Makes a world from the words of statements that have their numbers already.
-pub fn World.of_statements(statements: [Statement], next_number: Int) -> World {
-  // No statement is lost, renumbered or reworded, and no number is given again.
-  claim if succeeds and result.is_steady() and are_numbered_below(statements, next_number) {
-    result.is_sound() and result.register().next_number == next_number and every wording: Wording {
-      result.register().has(wording)
-        == any statement in statements { statement.wording() == wording }
-    }
-  }
-
-  // It fails only with statements that can't all be true, as they're worded.
-  claim if fails Conflicts(found) {
-    found.lists.size > 0 and every list in found.lists { conflict_on_their_own(list) }
-  }
-
-  var world = World.new(next_number), lists = List<List<Statement>>()
-  world.load()
-  for at, statement in statements {
-    invariant if lists.is_empty()
-        and world.is_steady()
-        and are_numbered_below(statements, next_number) {
-      world.is_sound()
-        and world.register().next_number == next_number
-        and (at == statements.size or world.register().is_below(statements[at].number))
-        and every wording: Wording {
-          world.register().has(wording)
-            == any done in 0..at { statements[done].wording() == wording }
-        }
-    }
-
-    if world.restore(statement) is some(conflict) { lists.push(conflict) }
-  }
-
-  if not lists.is_empty() { fail Conflicts { lists } }
-  world
-}
-
-pub spec fn are_numbered_below(statements: [Statement], next_number: Int) -> Bool {
-  (every statement in statements { statement.number < next_number })
-    and every later in 0..statements.size, earlier in 0..later {
-      statements[earlier].number < statements[later].number
-    }
-}
-
-spec fn conflict_on_their_own(statements: [Statement]) -> Bool {
-  every course: CourseOfEvents { not bears_out_all(course, statements) }
-}
-
-// Adds the statement, or else returns some that can't all be true, of which it's the last.
-fn World.restore(edit self, statement: Statement) -> List<Statement>? {
-  spec was = (old self).register()
-  claim if succeeds { @shelf.has_file_of(old @shelf) }
-  claim if succeeds and result is some(conflict) { conflict_on_their_own(conflict) }
-  claim if succeeds
-      and result is none
-      and (old self).is_sound()
-      and was.is_below(statement.number) {
-    @is_sound()
-      and @register().is_below(statement.number + 1)
-      and @register().next_number == max(was.next_number, statement.number + 1)
-      and @register().adds(was, statement.wording())
-  }
-
-  Reading { facts, new_keys, .. } = @read(sentence.of(statement))
-  rejection = try @add_as(statement.number, statement.story, statement.text, facts, new_keys)
-  asserted = assertions_in(statement.text) else panic("it has been read before")
-  offsets = @cite([rejection])[0]
-  var conflict = @testify(offsets, rejection.proposed, asserted)
-  conflict.push(statement)
-  conflict
 }
 
 pub data UnknownStatement { number: Int }
