@@ -1,11 +1,14 @@
 // The statements that have been accepted, the events that they name, and what follows from them.
 //
 // A world is a shelf, most of which usually stays on the disk, and whatever a command has needed to
-// work out from that so far.
+// work out from that so far. This file loads it and looks statements up, and each of its other jobs
+// has a part of its own.
 part world/asking
 part world/evidence
 part world/converting
 part world/retracting
+part world/entering
+part world/adding
 part proofs/world
 
 import xxh
@@ -30,11 +33,6 @@ import ./shelf
 import ./shelf { Shelf }
 import ./tale { Proposal }
 import ./timeline { is_impossible }
-
-pub type Outcome =
-  | accepted(number: Int, new_events: List<Text>)
-  | repeated(number: Int)
-  | rejected(cited: List<Statement>)
 
 pub type World {
   shelf: Shelf,
@@ -250,328 +248,4 @@ fn World.cell(self, first: Event, second: Event) -> Mask {
   }
 
   held
-}
-
-// For more proposals than this, it's quicker to read the whole world than to look things up in its
-// file.
-const few_proposals = 4
-
-// Rejections are cited together, but before they hold more changes than this between them.
-const most_waiting_changes = 1 << 20
-
-// Offers each proposal in turn, and tells `visit` its position and what came of it, in the same
-// order. For the claims, it also returns the outcomes.
-pub fn World.add_each(
-  edit self,
-  proposals: [Proposal],
-  visit: fn(Size, Outcome),
-  most_waiting: Size = most_waiting_changes,
-) -> ProofOnly<List<Outcome>> {
-  // No course of events bears out both a rejected proposal and the statements cited against it.
-  claim before tell(at, outcome, _) {
-    at < proposals.size
-      and if outcome is :rejected(cited) {
-        every course: CourseOfEvents {
-          not (bears_out_all(course, cited) and course.bears_out(proposals[at].text))
-        }
-      }
-  }
-
-  // Each proposal's outcome is told once, in order.
-  claim before tell(at, _, _) { at == tell.calls.size }
-  claim if succeeds {
-    tell.calls.size == proposals.size and result.size == proposals.size
-  }
-
-  claim if succeeds {
-    every tell(at, outcome, _) returned _ { at < result.size and result[at] == outcome }
-  }
-
-  claim if succeeds { @shelf.has_file_of(old @shelf) }
-  claim if succeeds and (old self).is_sound() {
-    @is_sound() and @comes_of(old self, proposals, result)
-  }
-
-  if proposals.size > few_proposals {
-    @load()
-    var names = Set<Str>()
-    for proposal in proposals {
-      names.add(proposal.sentence.subject)
-      for clause in proposal.sentence.clauses { names.add(clause.object) }
-    }
-
-    @narrower.plan_for(@shelf.totals.event_count + names.size)
-  }
-
-  var done = 0, told: ProofOnly<List<Outcome>> = proof_only([])
-  while done < proposals.size {
-    invariant tell.calls.size == done and done <= proposals.size and told.size == done
-    invariant if (old self).is_sound() { @is_sound() and @comes_of(old self, proposals, told) }
-
-    var outcomes = List<Outcome>(), waiting = List<Rejection>(), change_count = 0
-    for offered, proposal in proposals[done..] {
-      invariant outcomes.size == offered and @shelf.has_file_of(old @shelf)
-      invariant if (old self).is_sound() {
-        @is_sound() and @comes_of(old self, proposals, told + outcomes)
-      }
-
-      spec before = self
-      outcome = @offer(proposal, edit waiting)
-      proof if (old self).is_sound() {
-        one_more_outcome(old self, before, self, proposals, told + outcomes, outcome)
-      }
-
-      prove told + outcomes + [outcome] == told + (outcomes + [outcome])
-      if outcome is :rejected(_) { change_count += waiting[waiting.size - 1].changes.size }
-      outcomes.push(outcome)
-      if change_count > most_waiting { break }
-    }
-
-    if @index is not none and done + outcomes.size == proposals.size { @put_away() }
-    citations = @cite(waiting)
-    var cited_count = 0
-    spec start = done
-    for count, outcome in outcomes {
-      invariant tell.calls.size == done and done == start + count and told.size == done
-      invariant if (old self).is_sound() {
-        @comes_of(old self, proposals, told + outcomes[count..])
-      }
-
-      var whole = outcome
-      if outcome is :rejected(_) {
-        asserted = assertions_in(proposals[done].text) else panic("it has been read before")
-        whole = :rejected(@testify(citations[cited_count], waiting[cited_count].proposed, asserted))
-        cited_count += 1
-      }
-
-      prove told + [whole] + outcomes[count + 1..]
-        == (told + outcomes[count..]).with_item_at(done, whole)
-      tell(done, whole, visit)
-      told = proof_only(told + [whole])
-      done += 1
-    }
-  }
-
-  told
-}
-
-// The world is what became of `earlier` when the first proposals had these outcomes.
-pub spec fn World.comes_of(
-  self,
-  earlier: World,
-  proposals: [Proposal],
-  outcomes: [Outcome],
-) -> Bool {
-  opaque
-  (was, now) = (earlier.register(), @register())
-  outcomes.size <= proposals.size
-    // It has the earlier statements and the accepted proposals, and nothing else.
-    and (every wording: Wording {
-      now.has(wording)
-        == (was.has(wording) or any at, outcome in outcomes {
-          outcome is :accepted(number, _) and wording == wording_of(proposals[at], number)
-        })
-    })
-    and now.next_number == was.next_number + outcomes.count(outcome => outcome is :accepted(_, _))
-    and every at, outcome in outcomes {
-      match outcome {
-        :accepted(number, _) => was.next_number <= number < now.next_number
-        :repeated(number) => now.has(wording_of(proposals[at], number))
-        :rejected(cited) => every statement in cited { @has(statement) }
-      }
-    }
-}
-
-pub spec fn wording_of(proposal: Proposal, number: Int) -> Wording {
-  Wording { number, story: proposal.story, text: proposal.text }
-}
-
-// Claims can name this call, as they can't one of `visit` itself.
-fn tell(at: Size, outcome: Outcome, visit: fn(Size, Outcome)) { visit(at, outcome) }
-
-// If the proposal is rejected, this leaves the citing to its caller, and adds what that needs to
-// `waiting`.
-fn World.offer(edit self, proposal: Proposal, edit waiting: List<Rejection>) -> Outcome {
-  // A statement that isn't accepted changes nothing that's saved, nor how anything is looked up.
-  claim if succeeds { result is :accepted(_, _) or @is_as(old self) }
-  claim if succeeds { @shelf.has_file_of(old @shelf) }
-  claim if succeeds and (old self).is_sound() {
-    @is_sound() and @is_after(old self, proposal, result)
-  }
-
-  Reading { facts, new_keys, new_names } = @read(proposal.sentence)
-  if new_keys.is_empty() and @number_of(proposal, facts[0]) is some(number) {
-    return :repeated(number)
-  }
-
-  number = @next_number()
-  if @add_as(number, proposal.story, proposal.text, facts, new_keys) is some(rejection) {
-    waiting.push(rejection)
-    return :rejected([])
-  }
-
-  :accepted(number, new_names)
-}
-
-// It's the same, though it may have read its ledger or its grid, or made more room.
-spec fn World.is_as(self, earlier: World) -> Bool {
-  identical(@shelf, earlier.shelf)
-    and identical(@index, earlier.index)
-    and (not earlier.has_ledger() or @ledger == earlier.ledger)
-    and if earlier.has_narrower and earlier.narrower.is_mirrored() {
-      @has_narrower and @narrower.has_masks_of(earlier.narrower)
-    }
-}
-
-spec fn World.is_after(self, earlier: World, proposal: Proposal, outcome: Outcome) -> Bool {
-  (was, now) = (earlier.register(), @register())
-  match outcome {
-    :accepted(number, _) => {
-      number == was.next_number
-        and now.next_number == number + 1
-        and now.adds(was, wording_of(proposal, number))
-    }
-    :repeated(number) => now == was and now.has(wording_of(proposal, number))
-    :rejected(cited) => now == was and cited.is_empty()
-  }
-}
-
-// A sentence's facts, and the events in it that the world doesn't have, which get the next numbers.
-data Reading { facts: List<Fact> = [], new_keys: List<Text> = [], new_names: List<Text> = [] }
-
-fn World.read(self, sentence: Sentence) -> Reading {
-  claim if succeeds { result.facts.size > 0 and not is_struck(result.facts[0]) }
-
-  var reading = Reading {}, unknown = Map<Text, Event>()
-  first = @event_or_next(sentence.subject, edit unknown, edit reading)
-  for clause in sentence.clauses {
-    second = @event_or_next(clause.object, edit unknown, edit reading)
-    reading.facts.push(Fact { first, second, allowed: clause.allowed })
-  }
-
-  reading
-}
-
-fn World.event_or_next(
-  self,
-  name: Str,
-  edit unknown: Map<Text, Event>,
-  edit reading: Reading,
-) -> Event {
-  key = naming.key_for(name)
-  if (unknown.get(key) else @event_with_key(key)) is some(event) { return event }
-  next = Event(@shelf.totals.event_count + unknown.size)
-  unknown[key] = next
-  reading.new_keys.push(key)
-  reading.new_names.push(name)
-  next
-}
-
-// Returns the number of the statement that the same story has made in the same words.
-fn World.number_of(edit self, proposal: Proposal, first_fact: Fact) -> Int? {
-  claim if succeeds { @keeps(old self) and @is_as(old self) }
-  claim if succeeds and (old self).is_sound() and result is some(number) {
-    @register().has(wording_of(proposal, number))
-  }
-
-  var candidates = List<Size>()
-  if @index is some(index) {
-    var hash = hash_of(proposal.story, proposal.text)
-    while index.offsets.get(hash) is some(offset) {
-      candidates.push(offset)
-      hash +%= 1
-    }
-  } else {
-    @load_ledger()
-    for at in 0..@ledger.size() {
-      if @ledger.fact(at) == first_fact { candidates.push(@ledger.offset(at)) }
-    }
-  }
-
-  for statement in @quote(candidates) {
-    if statement.story == proposal.story and statement.text == proposal.text {
-      return statement.number
-    }
-  }
-
-  none
-}
-
-fn World.add_as(
-  edit self,
-  number: Int,
-  story: Str,
-  text: Str,
-  facts: [Fact],
-  new_keys: [Text],
-) -> Rejection? {
-  spec was = (old self).register()
-  claim if succeeds { result is none or @is_as(old self) }
-  claim if succeeds { @shelf.has_file_of(old @shelf) }
-  claim if succeeds and (old self).is_sound() and was.is_below(number) { @is_sound() }
-  claim if succeeds and (old self).is_sound() and was.is_below(number) and result is none {
-    @register().is_below(number + 1)
-      and @register().next_number == max(was.next_number, number + 1)
-      and if any fact in facts { not is_struck(fact) } {
-        @register().adds(was, Wording { number, story, text })
-      }
-  }
-
-  if not @has_narrower and facts is [fact] and @evident_changes(fact) is some(changes) {
-    if changes is [change] and change.after() == nothing { return @rejection(facts, changes) }
-    @enter(story, text, facts, new_keys)
-    @shelf.push(number, story, text, facts, new_keys, changes)
-    return none
-  }
-
-  @load_narrower(new_keys.size)
-  if not @narrower.add(facts, @shelf.totals.fact_count) {
-    return @rejection(facts, @narrower.changes)
-  }
-
-  @enter(story, text, facts, new_keys)
-  @shelf.push(number, story, text, facts, new_keys, @narrower.changes)
-  none
-}
-
-// Returns the changes that narrowing would make for a fact, if that's clear without the whole grid.
-fn World.evident_changes(self, fact: Fact) -> List<Change>? {
-  stated = Change.of(fact, @shelf.totals.fact_count, @cell(fact.first, fact.second))
-  if stated.after() == stated.before() { return [] }
-  if stated.after() == nothing { return [stated] }
-
-  // A new event's row is that of the one event that it's tied to, seen through the fact.
-  // Composition is associative, so nothing more follows.
-  (first, via) = (max(fact.first, fact.second), min(fact.first, fact.second))
-  if first < @shelf.totals.event_count { return none }
-  tie = if first == fact.first { fact.allowed } else { converse(fact.allowed) }
-  row = @shelf.row(via)
-  var changes: List<Change> = [stated]
-  changes.reserve_exact(row.size)
-  for second, onward in row {
-    allowed = compose(tie, onward)
-    if allowed == anything or second == via { continue }
-    changes.push(Change { first, second: Event(second), source: via, allowed, packed: anything })
-  }
-
-  changes
-}
-
-// Notes a statement that's about to go on the shelf.
-fn World.enter(edit self, story: Str, text: Str, facts: [Fact], new_keys: [Text]) {
-  claim if (old self).has_ledger() and has_whole_records(old @ledger.bytes) {
-    has_whole_records(@ledger.bytes)
-      and @ledger.records()
-        == (old @ledger).records() + ledger.records_for(@register().entries.size, facts)
-  }
-
-  claim (old self).has_ledger() or @ledger == old @ledger
-
-  offset = @shelf.end()
-  if edit @index is some(index) {
-    index.add(story, text, offset)
-    for key in new_keys { index.events[key] = Event(index.events.size) }
-  }
-
-  if @has_ledger() { @ledger.push(offset, facts) }
 }
