@@ -3,12 +3,12 @@
 // A world is a shelf, most of which usually stays on the disk, and whatever a command has needed to
 // work out from that so far. This file loads it and looks statements up, and each of its other jobs
 // has a part of its own.
-part world/asking
-part world/evidence
-part world/converting
-part world/retracting
-part world/entering
 part world/adding
+part world/asking
+part world/converting
+part world/entering
+part world/evidence
+part world/retracting
 part proofs/world
 
 import xxh

@@ -70,9 +70,8 @@ fn World.restore(edit self, statement: Statement) -> List<Statement>? {
 
   Reading { facts, new_keys, .. } = @read(sentence.of(statement))
   rejection = try @add_as(statement.number, statement.story, statement.text, facts, new_keys)
-  asserted = assertions_in(statement.text) else panic("it has been read before")
   offsets = @cite([rejection])[0]
-  var conflict = @testify(offsets, rejection.proposed, asserted)
+  var conflict = @testify_against(statement.text, rejection.proposed, offsets)
   conflict.push(statement)
   conflict
 }

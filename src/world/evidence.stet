@@ -61,3 +61,20 @@ fn World.testify(
 
   cited
 }
+
+// Like `testify`, against a statement with these words, whose facts are `proposed`.
+fn World.testify_against(self, text: Str, proposed: [Fact], offsets: [Size]) -> List<Statement> {
+  proved require is_impossible(@ledger.facts_of_each(offsets) + proposed)
+  claim every course: CourseOfEvents {
+    if succeeds {
+      not (bears_out_all(course, result) and course.bears_out(text))
+    }
+  }
+
+  claim if succeeds and @is_sound() {
+    every statement in result { @has(statement) }
+  }
+
+  asserted = assertions_in(text) else panic("it has been read before")
+  @testify(offsets, proposed, asserted)
+}
