@@ -77,12 +77,7 @@ pub fn replace_statement(edit opened: Opened, number: Int, correction: Correctio
   retracted = opened.retract([number])
   :current(world) = edit opened else panic("a retraction converts it")
   original = retracted[0]
-  proposal = correction.in_story(original.story)
-  var told: Outcome? = none
-  _outcomes = world.add_each([proposal], (_, outcome) => { told = outcome })
-  outcome = told else panic("each proposal's outcome is told")
-  prove _outcomes == [outcome]
-
+  outcome = world.add(correction.in_story(original.story))
   var events = EventChanges { new: if outcome is :accepted(_, names) { names } else { [] } }
   events.compare(retracted, left: world.event_keys())
   Replacement { original, outcome, events }

@@ -19,8 +19,6 @@ fn World.add_all(edit self, proposals: [Proposal]) -> List<Outcome> {
   outcomes
 }
 
-fn World.add(edit self, proposal: Proposal) -> Outcome { @add_all([proposal])[0] }
-
 fn World.between(edit self, first: Str, second: Str) -> Mask {
   @ask(first, second, will_show_reasons: false).remaining
 }

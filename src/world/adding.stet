@@ -101,6 +101,19 @@ pub fn World.add_each(
   told
 }
 
+pub fn World.add(edit self, proposal: Proposal) -> Outcome {
+  claim if succeeds { @is_steady() == (old self).is_steady() }
+  claim if succeeds and (old self).is_sound() {
+    @is_sound() and @comes_of(old self, [proposal], [result])
+  }
+
+  var told: Outcome? = none
+  _outcomes = @add_each([proposal], (_, outcome) => { told = outcome })
+  outcome = told else panic("each proposal's outcome is told")
+  prove _outcomes == [outcome]
+  outcome
+}
+
 // Claims can name this call, as they can't one of `visit` itself.
 fn tell(at: Size, outcome: Outcome, visit: fn(Size, Outcome)) { visit(at, outcome) }
 
