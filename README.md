@@ -172,7 +172,7 @@ The next rules are proved of the world that a run holds in memory. They suppose 
 - `replace` takes out no statement but the one that it's given, and never cites that one. It can add only the new words, and the story has them unless they're rejected.
 - `list` has just the world's statements, and no retracted one is cited.
 - No two statements have the same number, and a number is never given again.
-- Converting a world from an earlier format keeps just its statements, with their numbers, stories and words.
+- Converting a world from an earlier format keeps just its statements, with their numbers, stories and words. That supposes that its numbers rise, and are below the next one to be given.
 
 Three things are proved about saving. A dry run never calls the code that saves. A rejected revision or replacement counts as abandoned work, and the rule for when to save refuses such work. When a change is added to the end of the file, each write is synced before the next is made.
 
